@@ -1,7 +1,9 @@
 // Small, round-numbered samples, for tests whose answers are worked out by hand.
 import ./clock { Minute, at }
+import ./days { Day, Run }
 import ./town { District, Pickup, Route, Street, Truck }
 import ./trays { Journey, Label, Tray }
+import ./trips
 
 pub fn label(
   pieces: Size,
@@ -44,3 +46,10 @@ pub const route = Route {
 pub const load: List<Tray> = [
   tray(200, 0, at(7, 0)), tray(100, 0, at(9, 0)), tray(400, 5, at(10, 0)),
 ]
+
+pub fn day() -> Day {
+  Day {
+    setbacks: [],
+    runs: [Run { route, trays: load, trip: trips.drive(route, load, route.leaves, []) }],
+  }
+}
