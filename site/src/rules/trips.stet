@@ -59,10 +59,11 @@ pub fn Trip.overtime(self, now: Minute) -> Int { max(0, min(now, @back) - shift_
 
 pub type Collection = made | customer_closed | missed_evening_truck
 
-// Returns how a pickup turns out, and the minute at which that's settled.
+// Returns how a pickup turns out, and the minute at which that's settled. However late a customer
+// stays open, it's settled by the time that the evening truck goes.
 pub fn Trip.collection(self, pickup: Pickup) -> (Collection, Minute) {
   is_in_time = @finishes(pickup.street) is some(reached) and reached <= pickup.closes
-  if not is_in_time { return (:customer_closed, pickup.closes) }
+  if not is_in_time { return (:customer_closed, min(pickup.closes, evening_truck)) }
   if @back > evening_truck { return (:missed_evening_truck, evening_truck) }
   (:made, @back)
 }

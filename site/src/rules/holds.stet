@@ -1,0 +1,80 @@
+// Trial holds, and the alternative day that follows from them.
+import ./clock { Minute, last_call }
+import ./days { Day, Run }
+import ./places { Place }
+import ./setbacks { Setback }
+import ./trips
+
+// When the supervisor told a van to wait, and when she gave up and sent it anyway, if she did.
+pub data Hold { decided: Minute, sent: Minute? = none }
+
+// The hold on each route that has one, by the route's number.
+pub type Holds = Map<Int, Hold>
+
+// A held van leaves once all of its mail is ready, unless it's sent first or last call comes.
+fn departure(run: Run, hold: Hold) -> Minute {
+  all_ready = run.trays.map(tray => tray.journey.ready).max() else run.trip.departs
+  gives_up = min(hold.sent else last_call, last_call)
+  max(run.trip.departs, min(all_ready, gives_up))
+}
+
+pub fn held_run(run: Run, hold: Hold?, setbacks: [Setback]) -> Run {
+  // A hold moves nothing but the van. It never sends one out early, or calls one back.
+  claim identical(result.route, run.route) and identical(result.trays, run.trays)
+  claim result.trip.departs >= run.trip.departs
+  claim identical(result, run) or (hold is some(made) and made.decided < run.trip.departs)
+
+  // A van that's left to wait takes every tray that's ready by last call.
+  claim if hold is some(made) and made.decided < run.trip.departs and made.sent is none {
+    every tray in run.trays {
+      if tray.journey.ready <= last_call { result.trip.carries(tray) }
+    }
+  }
+
+  decision = hold else return run
+  if decision.decided >= run.trip.departs { return run }
+  Run { ..run, trip: trips.drive(run.route, run.trays, departure(run, decision), setbacks) }
+}
+
+// Returns the trial day. The recorded day is only read, so it can't be altered.
+pub fn trial(recorded: Day, holds: Holds) -> Day {
+  claim result.runs.size == recorded.runs.size
+
+  // A route that isn't held is untouched, and one that is looks the same up to its decision.
+  claim every index, run in recorded.runs {
+    match holds.get(run.route.number) {
+      none => identical(result.runs[index], run)
+      some(hold) => every now: Minute {
+        if now <= hold.decided { looks_the_same(result.runs[index], run, now) }
+      }
+    }
+  }
+
+  runs = recorded.runs.map(run => held_run(run, holds.get(run.route.number), recorded.setbacks))
+  Day { ..recorded, runs }
+}
+
+// Every piece is in the same place, with the same overtime worked and the same collections missed.
+spec fn looks_the_same(a: Run, b: Run, now: Minute) -> Bool {
+  identical(a.route, b.route)
+    and identical(a.trays, b.trays)
+    and (every tray in a.trays {
+      every place: Place {
+        places.pieces_at(place, tray, a.trip, now) == places.pieces_at(place, tray, b.trip, now)
+      }
+    })
+    and a.trip.overtime(now) == b.trip.overtime(now)
+    and (every pickup in a.route.pickups {
+      a.trip.has_missed(pickup, now) == b.trip.has_missed(pickup, now)
+    })
+}
+
+// Two runs that differ only in their trips can't be told apart while both vans are in the yard.
+proof fn alike_until_one_leaves(a: Run, b: Run, now: Minute) {
+  about looks_the_same
+
+  require identical(a.route, b.route) and identical(a.trays, b.trays)
+  require now < a.trip.departs and now < b.trip.departs
+
+  claim looks_the_same(a, b, now)
+}
