@@ -55,7 +55,7 @@ pub fn Trip.finishes(self, street: Street) -> Minute? {
 }
 
 // The minutes of overtime that have been worked by `now`.
-pub fn Trip.overtime(self, now: Minute) -> Int { max(0, min(now, @back) - shift_ends) }
+pub fn Trip.overtime(self, now: Minute) -> Int { max(min(now, @back), shift_ends) - shift_ends }
 
 pub type Collection = made | customer_closed | missed_evening_truck
 
