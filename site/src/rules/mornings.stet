@@ -42,7 +42,7 @@ const sorter_jam = Morning {
   setbacks: [
     Setback {
       from: at(6, 5),
-      until: at(7, 30),
+      until: at(7, 55),
       stage: :plant_sort,
       news: "A belt has snapped on the plant's sorter. Three trucks can't leave until it's mended.",
     },
@@ -63,21 +63,21 @@ const breakdown = Morning {
     },
     Setback {
       from: at(8, 30),
-      until: at(9, 15),
+      until: at(9, 5),
       stage: :road,
       trucks: [:valley],
       news: "The valley truck won't start. The mechanic says that it's only a hose.",
     },
     Setback {
-      from: at(9, 15),
-      until: at(10, 5),
+      from: at(9, 5),
+      until: at(9, 45),
       stage: :road,
       trucks: [:valley],
       news: "It wasn't the hose. Somebody has gone for a water pump.",
     },
     Setback {
-      from: at(10, 5),
-      until: at(11, 0),
+      from: at(9, 45),
+      until: at(10, 30),
       stage: :road,
       trucks: [:valley],
       news: "The pump doesn't fit. The valley truck will be towed in.",

@@ -1,0 +1,33 @@
+// Puts a price on a hold, so that pieces, overtime and collections can be weighed together.
+import ./clock { day_ends, day_starts }
+import ./days { Day, Run, Score }
+import ./holds { Hold }
+
+// What it's worth to deliver a piece today, and what an hour of overtime and a missed collection
+// cost.
+pub data Prices { piece_cents: Int = 15, overtime_dollars: Int = 45, missed_dollars: Int = 40 }
+
+// These take the change that a hold makes to a score, and return cents.
+pub fn Prices.gain(self, change: Score) -> Int { change.delivered * @piece_cents }
+
+pub fn Prices.cost(self, change: Score) -> Int {
+  change.overtime * @overtime_dollars * 100 / 60 + change.missed * @missed_dollars * 100
+}
+
+pub fn Prices.net(self, change: Score) -> Int { @gain(change) - @cost(change) }
+
+// Returns what holding each route for all of its mail would change by the end of the day, in the
+// order of the routes. It's none for a route that has nothing to wait for.
+pub fn stakes(day: Day) -> List<Score?> { day.runs.map(run => stake(run, day)) }
+
+fn stake(run: Run, day: Day) -> Score? {
+  if run.short_by() == 0 { return none }
+  held = holds.held_run(run, Hold { decided: day_starts }, day.setbacks)
+  held.score(day_ends).minus(run.score(day_ends))
+}
+
+// Returns the numbers of the routes that are worth holding. A route that only breaks even isn't.
+pub fn paying_routes(day: Day, prices: Prices) -> List<Int> {
+  paying = day.runs.filter(run => stake(run, day) is some(change) and prices.net(change) > 0)
+  paying.map(run => run.route.number)
+}
