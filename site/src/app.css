@@ -1,0 +1,10 @@
+.app {
+  display: grid;
+  grid-template: auto minmax(0, 1fr) / minmax(0, 1fr);
+  height: 100dvh;
+}
+
+.replay {
+  display: grid;
+  grid-template: minmax(0, 1fr) / minmax(0, 1fr);
+}

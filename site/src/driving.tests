@@ -1,0 +1,39 @@
+// Helpers for the page tests.
+//
+// Many of those follow route 2, Guildhall, on Monday, which is worked out by hand here. Its van is
+// due out at 08:42 and drives 6 minutes each way. A street takes 50 minutes, and 1 more for each 20
+// pieces. Its three late trays are ready at 09:20, 09:24 and 09:32.
+//
+//   Street          1      2      3      4      5      6      Back
+//   Pieces in time  246    121    133    321    323    291    (1,435)
+//   Pieces late     0      162    179    162    0      0      (503)
+//   Done, really    09:51  10:48  11:45  12:52  13:59  15:04  15:10
+//   Done, if held   10:41  11:46  12:52  14:07  15:14  16:19  16:25
+//
+// Its collections are after street 2, by 11:15, and after street 4, by 13:30.
+import test_tabs { BrowserTab, css }
+import ./rules/clock { time_text }
+
+// Returns the text of some parts of a route's row.
+pub fn row(tab: BrowserTab, route: Int, parts: Str) -> List<Text> {
+  tab.texts(css("#route-{route} :is({parts})"))
+}
+
+// These read what's drawn back off the screen, as times on the board's clock.
+pub fn drawn_spans(tab: BrowserTab, selector: Str) -> List<Text> {
+  boxes = tab.bounding_boxes(css(selector))
+  boxes.map(box => "{time_under(tab, box.x)}-{time_under(tab, box.x + box.width)}")
+}
+
+pub fn drawn_times(tab: BrowserTab, selector: Str) -> List<Text> {
+  tab.bounding_boxes(css(selector)).map(box => time_under(tab, box.x + box.width / 2.0))
+}
+
+fn time_under(tab: BrowserTab, x: F64) -> Text {
+  [six, eighteen] = ["06", "18"].map(hour => {
+    label = tab.bounding_box(css(".board .hour", text: hour))
+    label.x + label.width / 2.0
+  }) else panic("there are two labels")
+
+  time_text((360.0 + 720.0 * (x - six) / (eighteen - six)).round().to_int_clamped(0, 1440))
+}

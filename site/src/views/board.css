@@ -1,0 +1,68 @@
+.board {
+  --gutter: 24px;
+  --before-lane: calc(var(--gutter) + 120px + 52px + 56px + 84px);
+  --after-lane: calc(52px + 100px);
+
+  /* Rows grow until all 36 just fill the window. */
+  --row-height: clamp(18px, (100dvh - 290px) / 36, 30px);
+
+  overflow-y: auto;
+  font-size: 12.5px;
+  line-height: 1.1;
+}
+
+/* The headings, the trucks and the routes all share these columns. */
+.board :global(.board-row) {
+  display: grid;
+  grid-template:
+    "name ready upstream action lane back trial" var(--row-height)
+    / 120px 52px 56px 84px minmax(0, 1fr) 52px 100px;
+  align-items: center;
+  margin: 0;
+  padding-left: var(--gutter);
+}
+
+.board :global(.name) { grid-area: name; padding-left: 6px; white-space: nowrap; }
+.board :global(.ready) { grid-area: ready; }
+.board :global(.upstream) { grid-area: upstream; }
+.board :global(.back) { grid-area: back; }
+.board :global(.figure) { text-align: right; }
+.board :global(.lane) { grid-area: lane; position: relative; align-self: stretch; }
+
+.pinned { position: sticky; top: 0; z-index: 3; background: var(--paper); border-bottom: 1px solid var(--rule); }
+.headings { --row-height: 34px; font-size: 11px; color: var(--muted-foreground); }
+.hour { position: absolute; top: 3px; translate: -50%; padding: 1px 0; background: var(--paper); }
+
+.districts, .district { position: relative; }
+.district { padding: 2px 0; border-bottom: 1px solid var(--rule); }
+.district ul { margin: 0; padding: 0; list-style: none; }
+
+.district h2 {
+  position: absolute;
+  inset: 0 auto 0 0;
+  margin: 0;
+  writing-mode: vertical-rl;
+  rotate: 180deg;
+  font: 600 10px / var(--gutter) var(--font-sans);
+  letter-spacing: 0.09em;
+  text-align: center;
+  text-transform: uppercase;
+  color: var(--muted-foreground);
+  background: var(--desk);
+}
+
+/* The background has a line for each of the day's 14 hours. */
+.rules {
+  position: absolute;
+  inset: 0 var(--after-lane) 0 var(--before-lane);
+  background: linear-gradient(to right, color-mix(in srgb, var(--rule) 55%, transparent) 1px, transparent 1px)
+    0 0 / calc(100% / 14) 100%;
+  pointer-events: none;
+}
+
+.pinned .rules { top: 24px; }
+.rules div { position: absolute; top: 0; bottom: 0; }
+.after-hours { right: 0; background: color-mix(in srgb, var(--loss) 5%, transparent); }
+.after-dark { right: 0; background: color-mix(in srgb, var(--real) 11%, transparent); }
+.deadline { border-left: 1px dashed color-mix(in srgb, var(--loss) 50%, transparent); }
+.playhead { z-index: 2; width: 1.5px; translate: -50%; background: var(--foreground); }

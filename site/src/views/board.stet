@@ -1,0 +1,50 @@
+// Every route, on one clock.
+import ../desk
+import ../rules/clock { day_ends, day_starts }
+import ../rules/town { District }
+import ./lane { across }
+import ./route_row { RouteRow }
+
+pub view Board() {
+  <section class="board" aria-label="Routes">
+    <div class="pinned">
+      <Rules/>
+      <Headings/>
+    </div>
+    <div class="districts">
+      <Rules/>
+      for district in District.all {
+        <section class="district">
+          <h2>{district.label}</h2>
+          <ul>
+            for route in town.routes if route.district == district { <RouteRow route={route}/> }
+          </ul>
+        </section>
+      }
+    </div>
+  </section>
+}
+
+view Headings() {
+  <div class="board-row headings">
+    <span class="name">"Route"</span>
+    <span class="figure ready">"Ready or aboard"</span>
+    <span class="figure upstream">"Still upstream"</span>
+    <div class="lane">
+      for hour in day_starts..day_ends by 60 {
+        <span class="hour" style.left="{across(hour)}%">{(hour / 60).zero_pad(2)}</span>
+      }
+    </div>
+    <span class="figure back">"Due back"</span>
+  </div>
+}
+
+// The lines that run down through the lanes.
+view Rules() {
+  <div class="rules">
+    <div class="after-hours" style.left="{across(clock.shift_ends)}%"></div>
+    <div class="deadline" style.left="{across(clock.evening_truck)}%"></div>
+    <div class="after-dark" style.left="{across(clock.dusk)}%"></div>
+    <div class="playhead" style.left="{across(desk.now)}%"></div>
+  </div>
+}

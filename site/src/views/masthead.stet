@@ -1,0 +1,21 @@
+import ../desk
+import ../rules/mornings { week }
+
+pub view Masthead() {
+  <header class="masthead dark">
+    <h1><img src="/icon.svg" alt=""/>"Hold the Vans"</h1>
+    <div class="mornings" role="group" aria-label="Morning">
+      for index, morning in week key index {
+        <button
+          class="plain"
+          aria-label="{morning.weekday}: {morning.title}"
+          aria-pressed={index == desk.weekday}
+          on.click={desk.choose_morning(index)}
+        >
+          <small>{morning.weekday}</small>
+          {morning.title}
+        </button>
+      }
+    </div>
+  </header>
+}

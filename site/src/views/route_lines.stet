@@ -1,0 +1,58 @@
+// A route's day, drawn against the clock.
+import ../rules/clock { shift_ends, time_text }
+import ../rules/days { Run }
+import ../rules/town { Pickup }
+import ../rules/trays { Tray }
+import ../rules/trips { Trip }
+import ./lane { Mark, Stretch }
+
+pub view RealLine(run: Run) {
+  trip = run.trip
+
+  <Stretch kind="driving" from={trip.departs} until={trip.back}/>
+  for street, visit in trip.visits key street {
+    <Stretch
+      kind="street"
+      from={visit.from}
+      until={min(visit.until, trip.turns_back)}
+      tip="{run.route.street_name(street)}: doorstep scans from {time_text(visit.from)}"
+    />
+  }
+  <Stretch
+    kind="overtime"
+    from={shift_ends}
+    until={trip.back}
+    tip="Overtime until {time_text(trip.back)}"
+  />
+  for tray in run.trays key tray.label.code {
+    <Mark
+      kind={if trip.carries(tray) { "tray" } else { "late-tray" }}
+      time={tray.journey.ready}
+      tip={tray_tip(tray)}
+    />
+  }
+  for pickup in run.route.pickups key pickup.name {
+    (outcome, settled) = trip.collection(pickup)
+    if outcome == :made {
+      <Mark
+        kind="collected"
+        time={trip.visits[pickup.street].until}
+        tip={pickup_text(pickup, trip)}
+      />
+    } else {
+      <Mark kind="missed" time={settled} tip={pickup_text(pickup, trip)}/>
+    }
+  }
+}
+
+fn tray_tip(tray: Tray) -> Text {
+  "Tray {tray.label.code}: {tray.label.pieces} pieces, ready at {time_text(tray.journey.ready)}"
+}
+
+fn pickup_text(pickup: Pickup, trip: Trip) -> Text {
+  match trip.collection(pickup).0 {
+    :made => "{pickup.name}: collection at {time_text(trip.visits[pickup.street].until)}"
+    :customer_closed => "{pickup.name}: not collected by {time_text(pickup.closes)}"
+    :missed_evening_truck => "{pickup.name}: collected, but too late for the evening truck"
+  }
+}
