@@ -1,11 +1,20 @@
 // The page's state, and the days that follow from it.
+import ./rules/clock { Minute, day_ends, day_starts }
 import ./rules/days
 import ./rules/mornings { week }
 import ./rules/replay { Replay }
 
+pub table Speed | label: Str | minutes_a_second: F64 {
+  slow          | "Slow"     | 2.0
+  steady        | "Steady"   | 10.0
+  fast          | "Fast"     | 40.0
+}
+
 // The morning that's showing, as its place in the week. Each one keeps its own clock and holds.
 pub var weekday = 0
 var replays = week.map(each_morning => Replay(each_morning.opens))
+pub var is_playing = false
+pub var speed = Speed.steady
 
 pub live morning = week[@weekday]
 pub live current = @replays[@weekday]
@@ -18,4 +27,38 @@ pub live recorded = days.record(@morning)
 pub live known = @morning.known_at(@now)
 pub live forecast = days.record(@known)
 
-pub fn choose_morning(index: Int) { @weekday = index }
+pub fn choose_morning(index: Int) {
+  @is_playing = false
+  @weekday = index
+}
+
+// Moving the clock by hand pauses it, so that it stays where it's put.
+pub fn jump_to(time: Minute) {
+  @is_playing = false
+  @replays[@weekday].seek(time)
+}
+
+pub fn play_or_pause() {
+  if @now == day_ends { jump_to(day_starts) }
+  @is_playing = not @is_playing
+}
+
+pub fn set_speed(chosen: Speed) { @speed = chosen }
+
+// The clock only ever moves by whole minutes, so the frame rate has no effect on any figure.
+task play {
+  run while @is_playing
+
+  var last_frame = await Window.next_frame(), owed = 0.0
+  loop {
+    frame = await Window.next_frame()
+
+    // A hidden tab gets no frames, and the day shouldn't leap ahead when it comes back.
+    owed += min(frame - last_frame, 250.0) / 1000.0 * @speed.minutes_a_second
+    last_frame = frame
+    minutes = owed.floor().to_int_clamped(0, day_ends)
+    owed -= F64(minutes)
+    if minutes > 0 { @replays[@weekday].seek(@now + minutes) }
+    if @now == day_ends { @is_playing = false }
+  }
+}

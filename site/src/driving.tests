@@ -11,8 +11,14 @@
 //   Done, if held   10:41  11:46  12:52  14:07  15:14  16:19  16:25
 //
 // Its collections are after street 2, by 11:15, and after street 4, by 13:30.
-import test_tabs { BrowserTab, css }
-import ./rules/clock { time_text }
+import test_tabs { BrowserTab, css, role }
+import ./rules/clock { at, time_text }
+
+pub fn scrub_to(tab: BrowserTab, hour: Int, minute: Int) {
+  tab.type("Time of day", "{at(hour, minute)}")
+}
+
+pub fn time_shown(tab: BrowserTab) -> Text { tab.texts(role(:timer))[0] }
 
 // Returns the text of some parts of a route's row.
 pub fn row(tab: BrowserTab, route: Int, parts: Str) -> List<Text> {

@@ -31,7 +31,6 @@
 
 .pinned { position: sticky; top: 0; z-index: 3; background: var(--paper); border-bottom: 1px solid var(--rule); }
 .headings { --row-height: 34px; font-size: 11px; color: var(--muted-foreground); }
-.hour { position: absolute; top: 3px; translate: -50%; padding: 1px 0; background: var(--paper); }
 
 .districts, .district { position: relative; }
 .district { padding: 2px 0; border-bottom: 1px solid var(--rule); }

@@ -1,9 +1,10 @@
 // Every route, on one clock.
 import ../desk
-import ../rules/clock { day_ends, day_starts }
+import ../rules/clock
 import ../rules/town { District }
 import ./lane { across }
 import ./route_row { RouteRow }
+import ./scrubber { Scrubber }
 
 pub view Board() {
   <section class="board" aria-label="Routes">
@@ -30,11 +31,7 @@ view Headings() {
     <span class="name">"Route"</span>
     <span class="figure ready">"Ready or aboard"</span>
     <span class="figure upstream">"Still upstream"</span>
-    <div class="lane">
-      for hour in day_starts..day_ends by 60 {
-        <span class="hour" style.left="{across(hour)}%">{(hour / 60).zero_pad(2)}</span>
-      }
-    </div>
+    <div class="lane"><Scrubber label="Time of day"/></div>
     <span class="figure back">"Due back"</span>
   </div>
 }

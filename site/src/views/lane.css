@@ -1,3 +1,5 @@
+.lane { position: relative; cursor: ew-resize; user-select: none; }
+
 .stretch, .mark { position: absolute; top: var(--level, 40%); }
 
 .stretch {

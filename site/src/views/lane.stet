@@ -5,6 +5,31 @@ import ../rules/clock { Minute, day_ends, day_starts }
 // How far through the day a time is, as a percentage.
 pub fn across(time: Minute) -> F64 { F64(time - day_starts) * 100.0 / F64(day_ends - day_starts) }
 
+// A strip that's as wide as the day. Dragging along it moves the clock, though not with a finger,
+// which needs to scroll.
+pub view Lane(children: view()) {
+  var is_dragging = false
+
+  fn follow(event: PointerEvent) {
+    if not @is_dragging or event.width <= 0.0 { return }
+    time = F64(day_starts) + event.x / event.width * F64(day_ends - day_starts)
+    desk.jump_to(time.round().to_int_clamped(day_starts, day_ends))
+  }
+
+  <div
+    class="lane"
+    on.pointerdown={
+      @is_dragging = event.button == 0 and not event.touch
+      follow(event)
+    }
+    on.pointermove={follow(event)}
+    on.pointerup={@is_dragging = false}
+    on.pointercancel={@is_dragging = false}
+  >
+    children()
+  </div>
+}
+
 // A length of time. The part that has passed is solid, and the part that's only expected is pale.
 pub view Stretch(kind: Literal, from: Minute, until: Minute, tip: Str? = none) {
   live passed = desk.now.clamp(from, max(from, until)) - from

@@ -2,6 +2,7 @@ import ../desk
 import ../rules/clock { shift_ends, time_text }
 import ../rules/town { Route }
 import ../words { count_or_dash }
+import ./lane { Lane }
 import ./route_lines { RealLine }
 
 pub view RouteRow(route: Route) {
@@ -16,7 +17,7 @@ pub view RouteRow(route: Route) {
     <span class="figure upstream" class.short={@upstream > 0 and @expected.short_by() > 0}>
       {count_or_dash(@upstream)}
     </span>
-    <div class="lane"><RealLine run={@expected}/></div>
+    <Lane><RealLine run={@expected}/></Lane>
     <span class="figure back" class.over={@expected.trip.back > shift_ends}>
       {time_text(@expected.trip.back)}
     </span>
