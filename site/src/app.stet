@@ -1,5 +1,6 @@
 import widgets/tooltips
 import ./views/board { Board }
+import ./views/bulletin { Bulletin }
 import ./views/masthead { Masthead }
 import ./views/transport { Transport }
 
@@ -7,7 +8,7 @@ view Page() {
   <div class="app">
     <Masthead/>
     <main class="replay">
-      <div class="controls"><Transport/></div>
+      <div class="controls"><Transport/><Bulletin/></div>
       <Board/>
     </main>
     <tooltips.Tooltips/>

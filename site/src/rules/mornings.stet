@@ -150,7 +150,7 @@ const short_handed = Morning {
       until: at(7, 50),
       stage: :loading,
       trucks: [:last],
-      news: "First three clerks, on catalog day, and now the last truck's driver is off sick too.",
+      news: "It's catalog day, three clerks are off sick, and now so is the last truck's driver.",
     },
   ],
 }

@@ -34,7 +34,7 @@
 
 .districts, .district { position: relative; }
 .district { padding: 2px 0; border-bottom: 1px solid var(--rule); }
-.district ul { margin: 0; padding: 0; list-style: none; }
+ul { margin: 0; padding: 0; list-style: none; }
 
 .district h2 {
   position: absolute;
@@ -65,3 +65,9 @@
 .after-dark { right: 0; background: color-mix(in srgb, var(--real) 11%, transparent); }
 .deadline { border-left: 1px dashed color-mix(in srgb, var(--loss) 50%, transparent); }
 .playhead { z-index: 2; width: 1.5px; translate: -50%; background: var(--foreground); }
+
+/* The lines are only named once, at the top. */
+.rules span { position: absolute; left: 4px; top: 12px; font-size: 11px; white-space: nowrap; color: var(--muted-foreground); }
+.rules .deadline span { top: 30px; }
+.rules .after-dark span { top: 48px; }
+.districts .rules span { display: none; }

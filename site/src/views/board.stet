@@ -1,16 +1,23 @@
 // Every route, on one clock.
 import ../desk
+import ../rules/arrivals
 import ../rules/clock
 import ../rules/town { District }
 import ./lane { across }
 import ./route_row { RouteRow }
 import ./scrubber { Scrubber }
+import ./truck_row { TruckRow }
 
 pub view Board() {
+  live trucks = arrivals.of_trucks(desk.forecast)
+
   <section class="board" aria-label="Routes">
     <div class="pinned">
       <Rules/>
       <Headings/>
+      <ul aria-label="Trucks">
+        for arrival in @trucks { <TruckRow arrival={arrival}/> }
+      </ul>
     </div>
     <div class="districts">
       <Rules/>
@@ -39,9 +46,13 @@ view Headings() {
 // The lines that run down through the lanes.
 view Rules() {
   <div class="rules">
-    <div class="after-hours" style.left="{across(clock.shift_ends)}%"></div>
-    <div class="deadline" style.left="{across(clock.evening_truck)}%"></div>
-    <div class="after-dark" style.left="{across(clock.dusk)}%"></div>
+    <div class="after-hours" style.left="{across(clock.shift_ends)}%"><span>"Overtime"</span></div>
+    <div class="deadline" style.left="{across(clock.evening_truck)}%">
+      <span>"Evening truck takes collections"</span>
+    </div>
+    <div class="after-dark" style.left="{across(clock.dusk)}%">
+      <span>"Dusk: vans turn back"</span>
+    </div>
     <div class="playhead" style.left="{across(desk.now)}%"></div>
   </div>
 }

@@ -1,0 +1,50 @@
+import test_tabs { css, open_tab }
+import ../driving { drawn_spans, row, scrub_to }
+
+with test_tabs
+
+test "the bulletin's shortfall is the sum of the rows that are short" {
+  tab = open_tab("/")
+  short = tab.texts(css(".route .short")).map(text => text.to_int() else panic("it's a count"))
+  expect (short.size, short.sum()) == (30, 7761)
+  expect tab.texts(css(".outlook"))
+    == ["30 routes are short of 7,761 pieces. The last tray should be ready at 09:40."]
+}
+
+test "nothing gives a setback away before its news comes" {
+  tab = open_tab("/")
+  scrub_to(tab, 7, 33)
+  expect tab.texts(css(".bulletin p"))
+    == ["Nothing has gone wrong yet.", "Every tray should make its van."]
+  expect tab.texts(css(".arrival"))[3] == "07:55, on time"
+  expect tab.count(css(".route .late-tray, .route .short")) == 0
+
+  scrub_to(tab, 7, 34)
+  expect tab.has_text(css(".news"), "07:34 The last truck has a flat tire")
+  expect tab.texts(css(".arrival"))[3] == "09:15, 1 h 20 min late"
+  expect drawn_spans(tab, ".late-haul") == ["07:55-09:15"]
+}
+
+test "a broken-down truck's arrival slips with each piece of news" {
+  tab = open_tab("/")
+  tab.click("Wednesday: Nearly there")
+  expect tab.texts(css(".arrival.late")) == ["08:38, 1 h 18 min late"]
+  scrub_to(tab, 9, 5)
+  expect tab.texts(css(".arrival.late")) == ["09:53, 2 h 33 min late"]
+}
+
+test "a stray cage is told apart from a late truck" {
+  tab = open_tab("/")
+  tab.click("Thursday: Stray cage")
+  expect tab.texts(css(".arrival.late")) == ["09:25, one cage 2 h 15 min late"]
+}
+
+test "a projected return moves when the snow comes, and not before" {
+  tab = open_tab("/")
+  tab.click("Friday: Snow")
+  at_first = row(tab, 36, ".back")
+  scrub_to(tab, 10, 29)
+  expect row(tab, 36, ".back") == at_first
+  scrub_to(tab, 10, 30)
+  expect row(tab, 36, ".back") > at_first
+}
