@@ -25,3 +25,6 @@ body {
   background: var(--paper);
   font-variant-numeric: tabular-nums;
 }
+
+.gain { color: var(--gain); }
+.loss { color: var(--loss); }

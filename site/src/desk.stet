@@ -1,8 +1,11 @@
 // The page's state, and the days that follow from it.
 import ./rules/clock { Minute, day_ends, day_starts }
 import ./rules/days
+import ./rules/holds
 import ./rules/mornings { week }
 import ./rules/replay { Replay }
+import ./rules/town { Route }
+import ./rules/worth { Prices }
 
 pub table Speed | label: Str | minutes_a_second: F64 {
   slow          | "Slow"     | 2.0
@@ -15,10 +18,13 @@ pub var weekday = 0
 var replays = week.map(each_morning => Replay(each_morning.opens))
 pub var is_playing = false
 pub var speed = Speed.steady
+pub var prices = Prices {}
 
 pub live morning = week[@weekday]
 pub live current = @replays[@weekday]
 pub live now = @current.now
+pub live decisions = @current.holds
+pub live decisions_so_far = @current.decisions_so_far()
 
 // What happened. It depends on the morning alone.
 pub live recorded = days.record(@morning)
@@ -26,6 +32,10 @@ pub live recorded = days.record(@morning)
 // What the office expects, going by the news so far. It's the same as the record up to now.
 pub live known = @morning.known_at(@now)
 pub live forecast = days.record(@known)
+
+// The same two days, with the holds.
+pub live trial = holds.trial(@recorded, @decisions)
+pub live trial_forecast = holds.trial(@forecast, @decisions_so_far)
 
 pub fn choose_morning(index: Int) {
   @is_playing = false
@@ -44,6 +54,16 @@ pub fn play_or_pause() {
 }
 
 pub fn set_speed(chosen: Speed) { @speed = chosen }
+
+pub fn hold(routes: [Route]) {
+  for route in routes { @replays[@weekday].hold(route) }
+}
+
+pub fn send(routes: [Route]) {
+  for route in routes { @replays[@weekday].send(route.number) }
+}
+
+pub fn take_back(route: Int) { @replays[@weekday].take_back(route) }
 
 // The clock only ever moves by whole minutes, so the frame rate has no effect on any figure.
 task play {

@@ -10,5 +10,23 @@ pub fn duration(minutes: Int) -> Text {
   if minutes % 60 == 0 { "{minutes / 60} h" } else { "{minutes / 60} h {minutes % 60} min" }
 }
 
+pub fn signed(count: Int) -> Text { "{sign(count)}{count.abs().with_commas()}" }
+
+// Rounds to the nearest dollar, but keeps the sign of a smaller amount.
+pub fn signed_dollars(cents: Int) -> Text {
+  "{sign(cents)}${((cents.abs() + 50) / 100).with_commas()}"
+}
+
+pub fn sign(amount: Int) -> Str {
+  if amount > 0 { "+" } else if amount < 0 { "−" } else { "" }
+}
+
+// The class that colors an amount, where more is better.
+pub fn tone(amount: Int) -> Literal {
+  if amount > 0 { "gain" } else if amount < 0 { "loss" } else { "even" }
+}
+
+expect [0, 1250, -3].map(signed) == ["0", "+1,250", "−3"]
+expect [0, 1250, -2330, -20].map(signed_dollars) == ["$0", "+$13", "−$23", "−$0"]
 expect [0, 59, 60, 135].map(duration) == ["0 min", "59 min", "1 h", "2 h 15 min"]
 expect [0, 1250].map(count_or_dash) == ["–", "1,250"]

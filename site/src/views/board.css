@@ -1,7 +1,7 @@
 .board {
   --gutter: 24px;
   --before-lane: calc(var(--gutter) + 120px + 52px + 56px + 84px);
-  --after-lane: calc(52px + 100px);
+  --after-lane: calc(44px + 44px + 60px);
 
   /* Rows grow until all 36 just fill the window. */
   --row-height: clamp(18px, (100dvh - 290px) / 36, 30px);
@@ -15,8 +15,8 @@
 .board :global(.board-row) {
   display: grid;
   grid-template:
-    "name ready upstream action lane back trial" var(--row-height)
-    / 120px 52px 56px 84px minmax(0, 1fr) 52px 100px;
+    "name ready upstream action lane back held-back worth" var(--row-height)
+    / 120px 52px 56px 84px minmax(0, 1fr) 44px 44px 60px;
   align-items: center;
   margin: 0;
   padding-left: var(--gutter);
@@ -26,6 +26,8 @@
 .board :global(.ready) { grid-area: ready; }
 .board :global(.upstream) { grid-area: upstream; }
 .board :global(.back) { grid-area: back; }
+.board :global(.held-back) { grid-area: held-back; }
+.board :global(.worth) { grid-area: worth; padding-right: 10px; }
 .board :global(.figure) { text-align: right; }
 .board :global(.lane) { grid-area: lane; position: relative; align-self: stretch; }
 

@@ -1,5 +1,5 @@
 // A route's day, drawn against the clock.
-import ../rules/clock { shift_ends, time_text }
+import ../rules/clock { Minute, shift_ends, time_text }
 import ../rules/days { Run }
 import ../rules/town { Pickup }
 import ../rules/trays { Tray }
@@ -41,6 +41,36 @@ pub view RealLine(run: Run) {
       />
     } else {
       <Mark kind="missed" time={settled} tip={pickup_text(pickup, trip)}/>
+    }
+  }
+}
+
+// The faint line beneath, which begins at the decision to hold.
+pub view TrialLine(run: Run, decided: Minute) {
+  trip = run.trip
+
+  <Stretch
+    kind="trial-wait"
+    from={decided}
+    until={trip.departs}
+    tip="Trial: waits until {time_text(trip.departs)}"
+  />
+  <Stretch
+    kind="trial-trip"
+    from={trip.departs}
+    until={trip.back}
+    tip="Trial: out from {time_text(trip.departs)} to {time_text(trip.back)}"
+  />
+  <Stretch
+    kind="trial-overtime"
+    from={shift_ends}
+    until={trip.back}
+    tip="Trial: overtime until {time_text(trip.back)}"
+  />
+  for pickup in run.route.pickups key pickup.name {
+    (outcome, settled) = trip.collection(pickup)
+    if outcome != :made {
+      <Mark kind="trial-missed" time={settled} tip="Trial: {pickup_text(pickup, trip)}"/>
     }
   }
 }

@@ -4,3 +4,5 @@
 .upstream { color: var(--muted-foreground); }
 .short { color: var(--late-text); font-weight: 700; }
 .over { color: var(--loss); }
+.held-back { color: var(--primary-text); }
+.worth { font-weight: 700; }

@@ -1,13 +1,16 @@
 import ../desk
-import ../rules/clock { shift_ends, time_text }
+import ../rules/clock { day_ends, shift_ends, time_text }
 import ../rules/town { Route }
-import ../words { count_or_dash }
+import ../words { count_or_dash, signed_dollars, tone }
+import ./hold_buttons { HoldButtons }
 import ./lane { Lane }
-import ./route_lines { RealLine }
+import ./route_lines { RealLine, TrialLine }
 
 pub view RouteRow(route: Route) {
   live real = desk.recorded.run(route.number)
   live expected = desk.forecast.run(route.number)
+  live tried = desk.trial_forecast.run(route.number)
+  live hold = desk.decisions_so_far.get(route.number)
   live ready = @real.pieces_at(:ready, desk.now) + @real.pieces_at(:van, desk.now)
   live upstream = @real.upstream(desk.now)
 
@@ -17,9 +20,18 @@ pub view RouteRow(route: Route) {
     <span class="figure upstream" class.short={@upstream > 0 and @expected.short_by() > 0}>
       {count_or_dash(@upstream)}
     </span>
-    <Lane><RealLine run={@expected}/></Lane>
+    <HoldButtons route={route}/>
+    <Lane>
+      <RealLine run={@expected}/>
+      if @hold is some(hold) { <TrialLine run={@tried} decided={hold.decided}/> }
+    </Lane>
     <span class="figure back" class.over={@expected.trip.back > shift_ends}>
       {time_text(@expected.trip.back)}
     </span>
+    if @hold is not none {
+      net = desk.prices.net(@tried.score(day_ends).minus(@expected.score(day_ends)))
+      <span class="figure held-back">{time_text(@tried.trip.back)}</span>
+      <span class="figure worth {tone(net)}">{signed_dollars(net)}</span>
+    }
   </li>
 }

@@ -1,0 +1,57 @@
+import test_tabs { css, open_tab }
+import ../driving { drawn_spans, drawn_times, row, scrub_to, time_shown }
+
+with test_tabs
+
+// 503 pieces at 15¢, less 25 minutes at $45 an hour and two collections at $40, is −$23.30.
+test "a hold adds its own return and its worth to the row, until it's taken back" {
+  tab = open_tab("/")
+  tab.click("Hold Guildhall")
+  expect row(tab, 2, ".back, .held-back, .worth") == ["15:10", "16:25", "−$23"]
+  tab.click("Hold Guildhall")
+  expect row(tab, 2, ".back, .held-back, .worth") == ["15:10"]
+}
+
+test "the trial is drawn from the decision on, beneath a real line that doesn't move" {
+  tab = open_tab("/")
+  tab.click("Hold Guildhall")
+  expect drawn_spans(tab, "#route-2 :is(.driving, .trial-wait, .trial-trip, .trial-overtime)")
+    == ["08:42-15:10", "08:10-09:32", "09:32-16:25", "16:00-16:25"]
+  expect drawn_times(tab, "#route-2 .trial-missed") == ["11:15", "13:30"]
+  expect tab.bounding_box(css("#route-2 .trial-trip")).y
+    > tab.bounding_box(css("#route-2 .driving")).y
+}
+
+// It leaves with 162 of its late pieces, which add 8 minutes, so it's back 46 minutes later.
+test "a waiting van can be sent with the mail that it has" {
+  tab = open_tab("/")
+  tab.click("Hold Guildhall")
+  expect not tab.is_visible("Go now: Guildhall")
+  scrub_to(tab, 9, 20)
+  tab.click("Go now: Guildhall")
+  expect row(tab, 2, ".held-back, .worth") == ["15:56", "−$56"]
+  expect not tab.is_visible("Go now: Guildhall")
+
+  scrub_to(tab, 9, 19)
+  expect row(tab, 2, ".held-back") == ["16:25"]
+}
+
+test "holding a van that has left rewinds first, so that no decision is backdated" {
+  tab = open_tab("/")
+  scrub_to(tab, 8, 42)
+  tab.click("Hold Guildhall")
+  expect time_shown(tab) == "08:10"
+  expect row(tab, 2, ".held-back") == ["16:25"]
+}
+
+test "a hold is kept through a rewind and a look at another morning, and shows in neither" {
+  tab = open_tab("/")
+  tab.click("Hold Guildhall")
+  scrub_to(tab, 8, 9)
+  expect row(tab, 2, ".held-back").is_empty() and tab.count(css(".route .trial-trip")) == 0
+  tab.click("Friday: Snow")
+  expect tab.attribute("Hold Guildhall", "aria-pressed") == "false"
+  tab.click("Monday: Flat tire")
+  scrub_to(tab, 8, 10)
+  expect row(tab, 2, ".held-back") == ["16:25"]
+}
