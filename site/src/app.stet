@@ -1,6 +1,7 @@
 import widgets/tooltips
 import ./views/board { Board }
 import ./views/bulletin { Bulletin }
+import ./views/hold_menu { HoldMenu }
 import ./views/masthead { Masthead }
 import ./views/transport { Transport }
 
@@ -8,7 +9,7 @@ view Page() {
   <div class="app">
     <Masthead/>
     <main class="replay">
-      <div class="controls"><Transport/><Bulletin/></div>
+      <div class="controls"><Transport/><Bulletin/><HoldMenu/></div>
       <Board/>
     </main>
     <tooltips.Tooltips/>

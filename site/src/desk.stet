@@ -37,6 +37,16 @@ pub live forecast = days.record(@known)
 pub live trial = holds.trial(@recorded, @decisions)
 pub live trial_forecast = holds.trial(@forecast, @decisions_so_far)
 
+// The routes that are about to leave without some of their mail, and could still be held.
+pub live holdable = town.routes.filter(
+  route => @current.can_hold(route) and @forecast.run(route.number).short_by() > 0
+)
+
+// Whether a van is still in the yard only because it's held.
+pub fn is_waiting(route: Route) -> Bool {
+  route.leaves <= @now < @trial.run(route.number).trip.departs
+}
+
 pub fn choose_morning(index: Int) {
   @is_playing = false
   @weekday = index
@@ -64,6 +74,8 @@ pub fn send(routes: [Route]) {
 }
 
 pub fn take_back(route: Int) { @replays[@weekday].take_back(route) }
+
+pub fn take_back_all() { @replays[@weekday].take_back_all() }
 
 // The clock only ever moves by whole minutes, so the frame rate has no effect on any figure.
 task play {

@@ -9,7 +9,6 @@ pub view HoldButtons(route: Route) {
   live is_ahead = @hold is some(hold) and hold.decided > desk.now
   live has_left = desk.now >= route.leaves
   live is_short = desk.forecast.run(route.number).short_by() > 0
-  live is_waiting = @has_left and desk.now < desk.trial.run(route.number).trip.departs
   live tip = if @hold is some(hold) {
     "Held from {time_text(hold.decided)}. Press to take that back."
   } else if @has_left {
@@ -37,7 +36,7 @@ pub view HoldButtons(route: Route) {
       if @hold is none and @has_left { <Icon name={icons.rotate_ccw}/> }
       if @hold is none { "Hold" } else { "Held" }
     </button>
-    if @is_waiting {
+    if desk.is_waiting(route) {
       <button
         class="plain send"
         aria-label="Go now: {route.name}"

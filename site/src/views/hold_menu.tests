@@ -1,0 +1,46 @@
+import test_tabs { BrowserTab, css, open_tab }
+import ../driving { row, scrub_to }
+
+with test_tabs
+
+fn pick(tab: BrowserTab, item: Str) {
+  tab.click("Hold several")
+  tab.click(css("[role=menuitem]", showing: item))
+}
+
+fn held(tab: BrowserTab) -> Int { tab.count(css(".hold[aria-pressed=true]")) }
+
+test "a district's short routes are held together, and then cleared" {
+  tab = open_tab("/")
+  pick(tab, "Short in Harbor (5)")
+  expect held(tab) == 5 and tab.attribute("Hold Quayside", "aria-pressed") == "true"
+  pick(tab, "Every route that's short (25)")
+  expect held(tab) == 30
+  tab.click("Clear holds")
+  expect held(tab) == 0 and tab.is_disabled("Clear holds")
+}
+
+test "those that should pay are just the ones whose rows show a gain" {
+  tab = open_tab("/")
+  pick(tab, "Those that should pay")
+  paying = held(tab)
+  expect paying > 0 and tab.count(css(".worth.gain")) == paying
+  pick(tab, "Every route that's short")
+  expect tab.count(css(".worth.gain")) == paying and paying < 30
+}
+
+// At 08:49, only Infirmary's and Station Flats' vans are still in the yard.
+test "vans that have left aren't held" {
+  tab = open_tab("/")
+  scrub_to(tab, 8, 49)
+  pick(tab, "Every route that's short (2)")
+  expect held(tab) == 2
+}
+
+test "every waiting van can be sent at once" {
+  tab = open_tab("/")
+  pick(tab, "Short in Old Town")
+  scrub_to(tab, 9, 0)
+  pick(tab, "Send the waiting vans now (6)")
+  expect row(tab, 2, ".held-back") == ["15:28"] and tab.count(css(".send")) == 0
+}
