@@ -6,7 +6,7 @@
 
 .replay {
   display: grid;
-  grid-template: auto minmax(0, 1fr) / minmax(0, 1fr);
+  grid-template: auto minmax(0, 1fr) / minmax(0, 1fr) clamp(316px, 21vw, 400px);
 }
 
 .controls {
@@ -19,3 +19,7 @@
   border-bottom: 1px solid var(--rule);
   background: var(--desk);
 }
+
+.side { overflow-y: auto; border-left: 1px solid var(--rule); font-size: 13px; line-height: 1.35; }
+.side :global(section) { display: grid; grid-template-columns: minmax(0, 1fr); align-content: start; gap: 6px; padding: 10px 14px; border-bottom: 1px solid var(--rule); }
+.side :global(h2) { margin: 0; font-size: 17px; }

@@ -1,6 +1,7 @@
 import widgets/tooltips
 import ./views/board { Board }
 import ./views/bulletin { Bulletin }
+import ./views/comparison { Comparison }
 import ./views/hold_menu { HoldMenu }
 import ./views/masthead { Masthead }
 import ./views/transport { Transport }
@@ -11,6 +12,7 @@ view Page() {
     <main class="replay">
       <div class="controls"><Transport/><Bulletin/><HoldMenu/></div>
       <Board/>
+      <aside class="side"><Comparison/></aside>
     </main>
     <tooltips.Tooltips/>
   </div>

@@ -20,6 +20,13 @@ pub fn scrub_to(tab: BrowserTab, hour: Int, minute: Int) {
 
 pub fn time_shown(tab: BrowserTab) -> Text { tab.texts(role(:timer))[0] }
 
+// Reads the digits and the sign of a figure, so that "−$1,234.50" is -123450.
+pub fn number(text: Str) -> Int {
+  digits = text.bytes.filter(byte => byte.is_digit()).utf8_lossy()
+  size = digits.to_int() else 0
+  if text.starts_with("−") { -size } else { size }
+}
+
 // Returns the text of some parts of a route's row.
 pub fn row(tab: BrowserTab, route: Int, parts: Str) -> List<Text> {
   tab.texts(css("#route-{route} :is({parts})"))

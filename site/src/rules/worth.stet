@@ -31,3 +31,8 @@ pub fn paying_routes(day: Day, prices: Prices) -> List<Int> {
   paying = day.runs.filter(run => stake(run, day) is some(change) and prices.net(change) > 0)
   paying.map(run => run.route.number)
 }
+
+// What holding just those routes is worth, in cents.
+pub fn best_net(day: Day, prices: Prices) -> Int {
+  stakes(day).sum(found => if found is some(change) { max(0, prices.net(change)) } else { 0 })
+}

@@ -1,0 +1,54 @@
+import test_tabs { BrowserTab, css, open_tab }
+import ../driving { number, scrub_to }
+
+with test_tabs
+
+// Pieces, overtime, collections and worth.
+fn so_far(tab: BrowserTab) -> List<Text> { tab.texts(css(".score dd:nth-of-type(1)")) }
+
+fn by_night(tab: BrowserTab) -> List<Text> { tab.texts(css(".score dd:nth-of-type(2)")) }
+
+test "the comparison runs with the clock, and ends where it was projected to" {
+  tab = open_tab("/")
+  tab.click("Hold Guildhall")
+  expect so_far(tab) == ["0", "0m", "0", "$0.00"]
+  expect by_night(tab) == ["+503", "+25m", "+2", "−$23.30"]
+
+  // The real van has done four streets, with 821 pieces, and the held one three, with 841.
+  scrub_to(tab, 12, 52)
+  expect so_far(tab) == ["+20", "0m", "+1", "−$37.00"]
+
+  tab.click("Skip to the end")
+  expect so_far(tab) == ["+503", "+25m", "+2", "−$23.30"]
+  expect tab.texts(css(".both"))
+    == ["Real 34,496, trial 34,999", "Real 3 min, trial 28 min", "Real 0, trial 2"]
+}
+
+test "the whole trial's worth is that of its rows, give or take their rounding" {
+  tab = open_tab("/")
+  tab.click("Hold 30 short routes")
+  rows = tab.texts(css(".route .worth")).map(number)
+  expect rows.size == 30 and tab.is_visible("30 routes held") and by_night(tab)[0] == "+7,761"
+  expect (number(by_night(tab)[3]) - rows.sum() * 100).abs() <= 30 * 50
+}
+
+test "a hold that looked good turns bad as the truck slips" {
+  tab = open_tab("/")
+  tab.click("Wednesday: Nearly there")
+  tab.click(css(".comparison .primary"))
+  expect number(by_night(tab)[3]) > 0
+  scrub_to(tab, 9, 45)
+  expect number(by_night(tab)[3]) < 0
+}
+
+test "hindsight comes at the end, and replaying it earns what it promised" {
+  tab = open_tab("/")
+  tab.click("Hold Guildhall")
+  expect not tab.is_visible("Replay with those held")
+  tab.click("Skip to the end")
+  promised = tab.texts(css(".hindsight b"))[0]
+  tab.click("Replay with those held")
+  expect tab.is_visible("Pause") and tab.attribute("Hold Guildhall", "aria-pressed") == "false"
+  tab.click("Skip to the end")
+  expect so_far(tab)[3] == promised
+}
