@@ -1,6 +1,7 @@
 import widgets/tooltips
 import ./views/board { Board }
 import ./views/bulletin { Bulletin }
+import ./views/census { Census }
 import ./views/comparison { Comparison }
 import ./views/hold_menu { HoldMenu }
 import ./views/masthead { Masthead }
@@ -12,7 +13,7 @@ view Page() {
     <main class="replay">
       <div class="controls"><Transport/><Bulletin/><HoldMenu/></div>
       <Board/>
-      <aside class="side"><Comparison/></aside>
+      <aside class="side"><Comparison/><Census/></aside>
     </main>
     <tooltips.Tooltips/>
   </div>

@@ -1,0 +1,32 @@
+import test_tabs { css, open_tab }
+import ../driving { number, scrub_to }
+
+with test_tabs
+
+test "held mail waits on its shelf in the trial, and ends up delivered" {
+  tab = open_tab("/")
+  tab.click("Hold Guildhall")
+  scrub_to(tab, 9, 0)
+  expect tab.texts(css(".census tbody tr"))[2..5]
+    == ["On a truck 7,761 7,761", "Office sorting – –", "Ready to go – 1,435"]
+  tab.click("Skip to the end")
+  expect tab.texts(css(".census tbody tr"))[6..]
+    == ["Delivered 34,496 34,999", "Left behind 7,761 7,258", "Brought back – –"]
+  expect tab.texts(css(".total > *")) == ["Of 42,257 that entered", "42,257", "42,257"]
+}
+
+test "both columns add up to what has entered, all through a day of snow" {
+  tab = open_tab("/")
+  tab.click("Friday: Snow")
+  tab.click(css(".comparison .primary"))
+  for hour in 5..=19 {
+    scrub_to(tab, hour, 0)
+    entered = number(tab.texts(css(".total span"))[0])
+    for column in [2, 3] {
+      expect tab.texts(css(".census td:nth-child({column})")).sum(number) == entered
+    }
+
+    expect tab.texts(css(".route .upstream")).sum(number)
+      == tab.texts(css(".census td:nth-child(2)"))[..4].sum(number)
+  }
+}
