@@ -28,3 +28,5 @@ body {
 
 .gain { color: var(--gain); }
 .loss { color: var(--loss); }
+
+button.outlined { border: 1px solid var(--input); background: var(--paper); }

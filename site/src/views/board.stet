@@ -41,7 +41,7 @@ view Headings() {
     <div class="lane"><Scrubber label="Time of day"/></div>
     <span class="figure back">"Due back"</span>
     <span class="figure held-back">"Back if held"</span>
-    <span class="figure worth">"Worth by night"</span>
+    <span class="figure worth">"Worth" <br/> "by night"</span>
   </div>
 }
 

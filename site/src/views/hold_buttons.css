@@ -23,7 +23,12 @@ button :global(svg) { width: 0.9em; height: 0.9em; }
 .hold { width: 4.1em; }
 .send { width: 2.2em; }
 .quiet { border-color: transparent; font-weight: 400; color: var(--muted-foreground); }
-.hold[aria-pressed="true"] { font-weight: 600; color: var(--primary-foreground); background: var(--primary); }
+.hold[aria-pressed="true"] {
+  border-color: transparent;
+  font-weight: 600;
+  color: var(--foreground);
+  background: color-mix(in srgb, var(--trial) 36%, var(--paper));
+}
 
 /* The clock has been wound back to before this hold. */
 .hold.ahead { border: 1px dashed var(--trial); color: var(--primary-text); background: var(--selected); }

@@ -11,7 +11,7 @@ pub view HoldMenu() {
   live waiting = town.routes.filter(route => desk.is_waiting(route))
 
   <div class="row">
-    <menus.Menu>
+    <menus.Menu class="outlined">
       view label() { "Hold several" <Icon name={icons.chevron_down}/> }
       <HoldItem label="Every route that's short" routes={desk.holdable}/>
       <HoldItem

@@ -1,6 +1,6 @@
 .lane { position: relative; cursor: ew-resize; user-select: none; }
 
-.stretch, .mark { position: absolute; top: var(--level, 40%); }
+.stretch, .mark { position: absolute; top: var(--level, 44%); }
 
 .stretch {
   height: var(--weight, 7px);
@@ -10,6 +10,8 @@
 
 .stretch i { display: block; height: 100%; background: var(--color); }
 
+.haul { --color: var(--real); --weight: 5px; }
+.late-haul { --color: var(--late); --weight: 5px; }
 .driving { --color: var(--real); --weight: 2px; }
 .street { --color: var(--real); border-right: 1px solid var(--paper); }
 .overtime { --color: var(--loss); }
