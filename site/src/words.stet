@@ -17,6 +17,8 @@ pub fn signed_dollars(cents: Int) -> Text {
   "{sign(cents)}${((cents.abs() + 50) / 100).with_commas()}"
 }
 
+pub fn dollars(cents: Int) -> Text { signed_dollars(cents).replace("+", "") }
+
 pub fn exact_dollars(cents: Int) -> Text {
   "{sign(cents)}${(cents.abs() / 100).with_commas()}.{(cents.abs() % 100).zero_pad(2)}"
 }

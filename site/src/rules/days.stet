@@ -80,10 +80,11 @@ pub fn Day.entered(self, now: Minute) -> Int {
 }
 
 pub fn Day.score(self, now: Minute) -> Score {
+  scores = @runs.map(run => run.score(now))
   Score {
-    delivered: @runs.sum(run => run.score(now).delivered),
-    overtime: @runs.sum(run => run.score(now).overtime),
-    missed: @runs.sum(run => run.score(now).missed),
+    delivered: scores.sum(score => score.delivered),
+    overtime: scores.sum(score => score.overtime),
+    missed: scores.sum(score => score.missed),
   }
 }
 

@@ -4,6 +4,7 @@ import ../rules/clock { day_ends, time_text }
 import ../rules/town
 import ../rules/worth
 import ../words { duration, exact_dollars, signed, signed_duration, tone }
+import ./trend_chart { TrendChart }
 
 pub view Comparison() {
   <section class="comparison" tabindex="-1">
@@ -67,6 +68,7 @@ view Scores() {
       <dd class={tone(@net_by_night)}>{exact_dollars(@net_by_night)}</dd>
     </div>
   </dl>
+  <TrendChart/>
 }
 
 view Both(real: Str, trial: Str) { <dd class="both">"Real {real}, trial {trial}"</dd> }

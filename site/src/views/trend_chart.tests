@@ -1,0 +1,28 @@
+import test_tabs { BrowserTab, css, open_tab }
+import ../driving { scrub_to }
+
+with test_tabs
+
+// Reads the end of a line back as minutes past 05:00, and a height above the line for $0.
+fn end_of(tab: BrowserTab, line: Str) -> (F64, F64) {
+  zero = tab.attribute(css(".zero"), "y1")?.to_float() else panic("it's a number")
+  drawn = tab.attribute(css(line), "points") else panic("it has points")
+  figures = drawn.replace(" ", ",").split(',').list().filter_map(part => part.to_float())
+  ((figures[figures.size - 2] - 4.0) * 3.0, zero - figures[figures.size - 1])
+}
+
+test "the chart draws gain and cost to one scale, up to now and as projected" {
+  tab = open_tab("/")
+  tab.click("Hold Guildhall")
+  scrub_to(tab, 12, 52)
+  expect tab.texts(css("figcaption span")) == ["Pieces $3", "Overtime and collections $40"]
+
+  a_dollar = end_of(tab, ".projected .loss").1 / 98.75
+  for (line, minutes, worth) in [
+    (".so-far .gain", 472.0, 3.0), (".so-far .loss", 472.0, 40.0),
+    (".projected .gain", 840.0, 75.45),
+  ] {
+    (time, height) = end_of(tab, line)
+    expect (time - minutes).abs() < 0.5 and (height / a_dollar - worth).abs() < 0.5
+  }
+}
