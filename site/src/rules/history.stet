@@ -1,0 +1,62 @@
+// A tray's way to the office so far, and where it stalled.
+import ./clock { Minute }
+import ./places { Place }
+import ./setbacks { Setback, Stage }
+import ./trays { Journey, Tray }
+
+// A shorter delay than this is just the luck of the queue.
+const least_stall = 5
+
+// The time that a tray has spent in one place, beside what it would have on a smooth morning.
+pub data Stay {
+  key place: Place,
+  from: Minute,
+  minutes: Int,
+  usual: Int,
+  is_over: Bool,
+  causes: List<Setback>,
+}
+
+pub fn Stay.lost(self) -> Int { @minutes - @usual }
+
+data Leg { place: Place, stage: Stage, from: Minute, until: Minute }
+
+fn legs(journey: Journey) -> List<Leg> {
+  [
+    Leg { place: :plant_sorter, stage: :plant_sort, from: journey.entered, until: journey.sorted },
+    Leg { place: :plant_dock, stage: :loading, from: journey.sorted, until: journey.loaded },
+    Leg { place: :truck, stage: :road, from: journey.loaded, until: journey.arrived },
+    Leg { place: :office_sort, stage: :office_sort, from: journey.arrived, until: journey.ready },
+  ]
+}
+
+// `smooth` is the same tray's journey with no setbacks. Nothing after `now` is given away.
+pub fn stays(tray: Tray, smooth: Journey, all: [Setback], now: Minute) -> List<Stay> {
+  usual = legs(smooth).map(leg => leg.until - leg.from)
+  var so_far = List<Stay>()
+  for index, leg in legs(tray.journey) {
+    if leg.from > now { break }
+    causes = setbacks.known_at(all, now).filter(setback => is_hit(leg, tray, setback))
+    minutes = min(leg.until, now) - leg.from
+    so_far.push(Stay {
+      place: leg.place,
+      from: leg.from,
+      minutes,
+      usual: usual[index],
+      is_over: leg.until <= now,
+      causes,
+    })
+  }
+
+  so_far
+}
+
+fn is_hit(leg: Leg, tray: Tray, setback: Setback) -> Bool {
+  overlaps = setback.from < leg.until and leg.from < setback.until
+  overlaps and setback.slows(leg.stage, tray.label.truck, tray.label.district)
+}
+
+// Returns the stay that has lost the most time, if any has lost enough to matter.
+pub fn stall(so_far: [Stay]) -> Stay? {
+  so_far.filter(stay => stay.lost() >= least_stall).max_by(stay => stay.lost())
+}
