@@ -30,3 +30,16 @@ body {
 .loss { color: var(--loss); }
 
 button.outlined { border: 1px solid var(--input); background: var(--paper); }
+
+/* The places that mail can be in. */
+.swatch { display: inline-block; width: 9px; height: 9px; margin-right: 7px; border-radius: 2px; }
+
+.at-plant_sorter { background: #8c5a1e; }
+.at-plant_dock { background: #bf7a22; }
+.at-truck { background: var(--late); }
+.at-office_sort { background: #f3c778; }
+.at-ready { background: color-mix(in srgb, var(--real) 50%, var(--paper)); }
+.at-van { background: var(--real); }
+.at-delivered { background: #3fa575; }
+.at-left_behind { background: var(--loss); }
+.at-brought_back { background: #8a8194; }

@@ -1,10 +1,12 @@
 // The page's state, and the days that follow from it.
 import ./rules/clock { Minute, day_ends, day_starts }
 import ./rules/days
+import ./rules/history { Stay }
 import ./rules/holds
-import ./rules/mornings { week }
+import ./rules/mornings { Morning, week }
 import ./rules/replay { Replay }
 import ./rules/town { Route }
+import ./rules/trays { Tray }
 import ./rules/worth { Prices }
 
 pub table Speed | label: Str | minutes_a_second: F64 {
@@ -37,6 +39,9 @@ pub live forecast = days.record(@known)
 pub live trial = holds.trial(@recorded, @decisions)
 pub live trial_forecast = holds.trial(@forecast, @decisions_so_far)
 
+// The day as it would have gone with no setbacks, which is what a stall is measured against.
+live smooth = days.record(Morning { ..@morning, setbacks: [] })
+
 // The routes that are about to leave without some of their mail, and could still be held.
 pub live holdable = town.routes.filter(
   route => @current.can_hold(route) and @forecast.run(route.number).short_by() > 0
@@ -45,6 +50,12 @@ pub live holdable = town.routes.filter(
 // Whether a van is still in the yard only because it's held.
 pub fn is_waiting(route: Route) -> Bool {
   route.leaves <= @now < @trial.run(route.number).trip.departs
+}
+
+pub fn stays(tray: Tray) -> List<Stay> {
+  usual = @smooth.run(tray.label.route).trays.first_where(other => other.label == tray.label)
+    else panic("setbacks don't change which trays there are")
+  history.stays(tray, usual.journey, @morning.setbacks, @now)
 }
 
 pub fn choose_morning(index: Int) {

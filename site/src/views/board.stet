@@ -2,13 +2,15 @@
 import ../desk
 import ../rules/arrivals
 import ../rules/clock
-import ../rules/town { District }
+import ../rules/town { District, Route }
 import ./lane { across }
+import ./route_dialog { RouteDialog }
 import ./route_row { RouteRow }
 import ./scrubber { Scrubber }
 import ./truck_row { TruckRow }
 
 pub view Board() {
+  var opened: Route? = none
   live trucks = arrivals.of_trucks(desk.forecast)
 
   <section class="board" aria-label="Routes">
@@ -25,12 +27,17 @@ pub view Board() {
         <section class="district">
           <h2>{district.label}</h2>
           <ul>
-            for route in town.routes if route.district == district { <RouteRow route={route}/> }
+            for route in town.routes if route.district == district {
+              <RouteRow route={route} on.open={@opened = route}/>
+            }
           </ul>
         </section>
       }
     </div>
   </section>
+  if @opened is some(route) {
+    <RouteDialog key={route.number} route={route} on.close={@opened = none}/>
+  }
 }
 
 view Headings() {

@@ -1,17 +1,5 @@
 .shares { display: flex; height: 10px; overflow: hidden; border-radius: 3px; }
 
-.place i { display: inline-block; width: 9px; height: 9px; margin-right: 7px; border-radius: 2px; }
-
-.at-plant_sorter { background: #8c5a1e; }
-.at-plant_dock { background: #bf7a22; }
-.at-truck { background: var(--late); }
-.at-office_sort { background: #f3c778; }
-.at-ready { background: color-mix(in srgb, var(--real) 50%, var(--paper)); }
-.at-van { background: var(--real); }
-.at-delivered { background: #3fa575; }
-.at-left_behind { background: var(--loss); }
-.at-brought_back { background: #8a8194; }
-
 .census :global(div:has(> table)) { border: 0; border-radius: 0; background: none; }
 .census :global(table) { width: 100%; table-layout: fixed; font-size: 12.5px; }
 .census :global(tr) { height: auto; background: none; }

@@ -26,8 +26,8 @@ pub view Census() {
     <data_table.Table table={@table} label="Pieces in each place" cards={false}>
       view cell(count, field) {
         match field {
-          "place" => <span class="place">
-            <i class="at-{count.place.name}"></i>{count.place.label}
+          "place" => <span>
+            <i class="swatch at-{count.place.name}"></i>{count.place.label}
           </span>
           "real" => "{count_or_dash(count.real)}"
           else => "{count_or_dash(count.trial)}"

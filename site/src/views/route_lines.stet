@@ -37,10 +37,10 @@ pub view RealLine(run: Run) {
       <Mark
         kind="collected"
         time={trip.visits[pickup.street].until}
-        tip={pickup_text(pickup, trip)}
+        tip="{pickup.name}: {pickup_text(pickup, trip)}"
       />
     } else {
-      <Mark kind="missed" time={settled} tip={pickup_text(pickup, trip)}/>
+      <Mark kind="missed" time={settled} tip="{pickup.name}: {pickup_text(pickup, trip)}"/>
     }
   }
 }
@@ -70,7 +70,11 @@ pub view TrialLine(run: Run, decided: Minute) {
   for pickup in run.route.pickups key pickup.name {
     (outcome, settled) = trip.collection(pickup)
     if outcome != :made {
-      <Mark kind="trial-missed" time={settled} tip="Trial: {pickup_text(pickup, trip)}"/>
+      <Mark
+        kind="trial-missed"
+        time={settled}
+        tip="{pickup.name}, in the trial: {pickup_text(pickup, trip)}"
+      />
     }
   }
 }
@@ -79,10 +83,10 @@ fn tray_tip(tray: Tray) -> Text {
   "Tray {tray.label.code}: {tray.label.pieces} pieces, ready at {time_text(tray.journey.ready)}"
 }
 
-fn pickup_text(pickup: Pickup, trip: Trip) -> Text {
+pub fn pickup_text(pickup: Pickup, trip: Trip) -> Text {
   match trip.collection(pickup).0 {
-    :made => "{pickup.name}: collection at {time_text(trip.visits[pickup.street].until)}"
-    :customer_closed => "{pickup.name}: not collected by {time_text(pickup.closes)}"
-    :missed_evening_truck => "{pickup.name}: collected, but too late for the evening truck"
+    :made => "collection at {time_text(trip.visits[pickup.street].until)}"
+    :customer_closed => "not collected by {time_text(pickup.closes)}"
+    :missed_evening_truck => "collected, but too late for the evening truck"
   }
 }

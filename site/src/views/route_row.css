@@ -1,5 +1,8 @@
 .route:hover { background: color-mix(in srgb, var(--real) 7%, transparent); }
 
+.name { display: block; height: var(--row-height); min-height: 0; font: inherit; text-align: left; outline-offset: -2px; }
+.name span { text-decoration: underline dotted color-mix(in srgb, currentColor 40%, transparent); text-underline-offset: 2px; }
+.name:hover span { text-decoration: underline; }
 .name small { margin-right: 6px; font-size: 10.5px; color: var(--muted-foreground); }
 .upstream { color: var(--muted-foreground); }
 .short { color: var(--late-text); font-weight: 700; }

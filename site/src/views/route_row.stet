@@ -6,7 +6,7 @@ import ./hold_buttons { HoldButtons }
 import ./lane { Lane }
 import ./route_lines { RealLine, TrialLine }
 
-pub view RouteRow(route: Route) {
+pub view RouteRow(route: Route, on.open) {
   live real = desk.recorded.run(route.number)
   live expected = desk.forecast.run(route.number)
   live tried = desk.trial_forecast.run(route.number)
@@ -15,7 +15,14 @@ pub view RouteRow(route: Route) {
   live upstream = @real.upstream(desk.now)
 
   <li id="route-{route.number}" class="board-row route">
-    <span class="name"><small>{route.number.zero_pad(2)}</small>{route.name}</span>
+    <button
+      class="plain name"
+      aria-label="Trays for {route.name}"
+      data-tip="See its trays, and where they stalled."
+      on.click={on.open()}
+    >
+      <small>{route.number.zero_pad(2)}</small><span>{route.name}</span>
+    </button>
     <span class="figure ready">{count_or_dash(@ready)}</span>
     <span class="figure upstream" class.short={@upstream > 0 and @expected.short_by() > 0}>
       {count_or_dash(@upstream)}

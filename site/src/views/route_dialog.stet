@@ -1,0 +1,86 @@
+// One route's trays, with the history of the one that's chosen.
+import icons { Icon }
+import widgets/dialog
+import ../desk
+import ../rules/clock { time_text }
+import ../rules/history
+import ../rules/places
+import ../rules/town { Route }
+import ../rules/trays { Tray }
+import ../words { duration }
+import ./route_lines { pickup_text }
+import ./scrubber { Scrubber }
+import ./transport { Transport }
+import ./tray_history { TrayHistory }
+
+pub view RouteDialog(route: Route, on.close) {
+  // It opens on the tray that a held van would wait longest for.
+  var chosen = desk.forecast.run(route.number).trays.max_by(tray => tray.journey.ready)?.label.code
+  live mail = desk.recorded.run(route.number).trays.sorted_by(tray => tray.label.code).reversed()
+
+  <dialog.Dialog class="route-dialog" aria-label={route.name} on.close={on.close()}>
+    <header>
+      <hgroup>
+        <h2>"Route {route.number}, {route.name}"</h2>
+        <p>
+          "{route.district.label}. Due out at {time_text(route.leaves)}, with a {route.drive}-minute drive."
+        </p>
+      </hgroup>
+      <button class="ghost icon" aria-label="Close" on.click={on.close()}>
+        <Icon name={icons.x}/>
+      </button>
+    </header>
+    <div class="timing"><Transport/><Scrubber label="Time in this history"/></div>
+    <div class="halves">
+      <ul class="trays" aria-label="Trays">
+        for tray in @mail key tray.label.code {
+          <li>
+            <TrayButton
+              tray={tray}
+              aria-pressed={@chosen == tray.label.code}
+              on.click={@chosen = tray.label.code}
+            />
+          </li>
+        }
+      </ul>
+      if @mail.first_where(tray => @chosen == tray.label.code) is some(tray) {
+        <TrayHistory tray={tray}/>
+      }
+    </div>
+    <Collections route={route}/>
+  </dialog.Dialog>
+}
+
+view TrayButton(tray: Tray, ...button) {
+  live place = places.place_of(tray, desk.recorded.run(tray.label.route).trip, desk.now)
+  live stall = history.stall(desk.stays(tray))
+
+  <button class="plain tray-button" ...>
+    <b>{tray.label.code}</b>
+    <span>"{tray.label.pieces} pieces"</span>
+    if @place is some(place) {
+      <span><i class="swatch at-{place.name}"></i>{place.label}</span>
+    } else {
+      <span class="muted">"Not in yet"</span>
+    }
+    if @stall is some(stall) { <span class="lost">"stalled {duration(stall.lost())}"</span> }
+  </button>
+}
+
+view Collections(route: Route) {
+  live real = desk.forecast.run(route.number).trip
+  live tried = desk.trial_forecast.run(route.number).trip
+
+  if route.pickups.is_empty() { return }
+  <div class="collections">
+    <h3>"Collections, as things stand"</h3>
+    for pickup in route.pickups key pickup.name {
+      <p>
+        <span>"{pickup.name}: {pickup_text(pickup, @real)}. "</span>
+        if desk.decisions_so_far.has(route.number) {
+          <span class="tried">"Trial: {pickup_text(pickup, @tried)}."</span>
+        }
+      </p>
+    }
+  </div>
+}
