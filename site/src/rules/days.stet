@@ -25,6 +25,14 @@ pub fn Score.minus(self, other: Score) -> Score {
   }
 }
 
+pub fn total(scores: [Score]) -> Score {
+  Score {
+    delivered: scores.sum(score => score.delivered),
+    overtime: scores.sum(score => score.overtime),
+    missed: scores.sum(score => score.missed),
+  }
+}
+
 // The day as it goes when every van leaves on time, with or without its mail.
 pub fn record(morning: Morning) -> Day {
   mail = inbound.carry(trays.postings(morning), morning.setbacks)
@@ -80,12 +88,7 @@ pub fn Day.entered(self, now: Minute) -> Int {
 }
 
 pub fn Day.score(self, now: Minute) -> Score {
-  scores = @runs.map(run => run.score(now))
-  Score {
-    delivered: scores.sum(score => score.delivered),
-    overtime: scores.sum(score => score.overtime),
-    missed: scores.sum(score => score.missed),
-  }
+  total(@runs.map(run => run.score(now)))
 }
 
 // Returns how many pieces are in each place, in the order of `Place.all`.

@@ -1,0 +1,43 @@
+// Judges each route over all the mornings of the week.
+import ./days { Score }
+import ./mornings { week }
+import ./town { Route }
+import ./worth { Prices }
+
+pub table Verdict | label: Str {
+  always_hold     | "Worth holding"
+  depends         | "It depends"
+  always_go       | "Always go"
+}
+
+// `nets` has the worth of a hold on each morning that the route was short.
+pub fn judge(nets: [Int]) -> Verdict {
+  // Nobody is told always to hold a route that ever lost by it, or to send one that ever gained.
+  claim (result == :always_go) == (every net in nets { net <= 0 })
+  claim (result == :always_hold) == (not nets.is_empty() and (every net in nets { net > 0 }))
+
+  if not nets.any(net => net > 0) { return :always_go }
+  if nets.any(net => net <= 0) { :depends } else { :always_hold }
+}
+
+// What holding a route would have changed on each morning, or none where it wasn't short.
+pub data RouteWeek { route: Route, stakes: List<Score?> }
+
+pub fn try_every_hold() -> List<RouteWeek> {
+  by_morning = week.map(morning => worth.stakes(days.record(morning)))
+  town.routes.map(route => RouteWeek {
+    route,
+    stakes: by_morning.map(stakes => stakes[route.number - 1]),
+  })
+}
+
+pub fn RouteWeek.nets(self, prices: Prices) -> List<Int> {
+  @stakes.filter_map(stake => prices.net(try stake))
+}
+
+pub fn RouteWeek.total(self) -> Score { days.total(@stakes.filter_map(stake => stake)) }
+
+expect judge([5, 1]) == :always_hold
+expect judge([5, 0]) == :depends
+expect judge([0, -5]) == :always_go
+expect judge([]) == :always_go
