@@ -4,6 +4,8 @@
   height: 100dvh;
 }
 
+.screen { display: grid; grid-template: minmax(0, 1fr) / minmax(0, 1fr); margin: 0; padding: 0; }
+
 .replay {
   display: grid;
   grid-template: auto minmax(0, 1fr) / minmax(0, 1fr) clamp(316px, 21vw, 400px);

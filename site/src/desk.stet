@@ -15,6 +15,13 @@ pub table Speed | label: Str | minutes_a_second: F64 {
   fast          | "Fast"     | 40.0
 }
 
+pub table Screen | label: Str {
+  replay         | "Replay"
+  verdicts       | "Verdicts"
+}
+
+pub var screen = Screen.replay
+
 // The morning that's showing, as its place in the week. Each one keeps its own clock and holds.
 pub var weekday = 0
 var replays = week.map(each_morning => Replay(each_morning.opens))
@@ -58,8 +65,13 @@ pub fn stays(tray: Tray) -> List<Stay> {
   history.stays(tray, usual.journey, @morning.setbacks, @now)
 }
 
-pub fn choose_morning(index: Int) {
+pub fn show(chosen: Screen) {
   @is_playing = false
+  @screen = chosen
+}
+
+pub fn choose_morning(index: Int) {
+  show(:replay)
   @weekday = index
 }
 
@@ -75,6 +87,8 @@ pub fn play_or_pause() {
 }
 
 pub fn set_speed(chosen: Speed) { @speed = chosen }
+
+pub fn set_prices(chosen: Prices) { @prices = chosen }
 
 pub fn hold(routes: [Route]) {
   for route in routes { @replays[@weekday].hold(route) }

@@ -87,9 +87,7 @@ pub fn Day.entered(self, now: Minute) -> Int {
   @runs.sum(run => run.entered(now))
 }
 
-pub fn Day.score(self, now: Minute) -> Score {
-  total(@runs.map(run => run.score(now)))
-}
+pub fn Day.score(self, now: Minute) -> Score { total(@runs.map(run => run.score(now))) }
 
 // Returns how many pieces are in each place, in the order of `Place.all`.
 pub fn Day.census(self, now: Minute) -> List<Int> {

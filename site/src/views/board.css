@@ -7,6 +7,7 @@
   --row-height: clamp(18px, (100dvh - 290px) / 36, 30px);
 
   overflow-y: auto;
+  scroll-padding-top: 110px;
   font-size: 12.5px;
   line-height: 1.1;
 }

@@ -25,6 +25,7 @@ pub view HoldButtons(route: Route) {
 
   <div class="action">
     <button
+      id="hold-{route.number}"
       class="plain hold"
       class.quiet={@has_left or not @is_short}
       class.ahead={@is_ahead}

@@ -31,3 +31,5 @@ h1 img { width: 34px; }
 .mornings small { color: inherit; font-size: 11px; font-weight: 400; opacity: 0.75; }
 .mornings button:hover { background: #ffffff1f; }
 .mornings button[aria-pressed="true"] { color: var(--night); background: #fffdf8; }
+
+.screens { margin: 0; border: 0; box-shadow: none; }

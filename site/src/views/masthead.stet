@@ -1,4 +1,6 @@
-import ../desk
+import widgets/tabs
+
+import ../desk { Screen }
 import ../rules/mornings { week }
 
 pub view Masthead() {
@@ -9,7 +11,7 @@ pub view Masthead() {
         <button
           class="plain"
           aria-label="{morning.weekday}: {morning.title}"
-          aria-pressed={index == desk.weekday}
+          aria-pressed={desk.screen == :replay and index == desk.weekday}
           on.click={desk.choose_morning(index)}
         >
           <small>{morning.weekday}</small>
@@ -17,5 +19,15 @@ pub view Masthead() {
         </button>
       }
     </div>
+    <tabs.Tabs
+      id="screens"
+      class="screens"
+      aria-label="Screens"
+      items={Screen.all}
+      selected={desk.screen}
+      on.select={desk.show(value)}
+    >
+      view label(screen) { {screen.label} }
+    </tabs.Tabs>
   </header>
 }

@@ -1,4 +1,4 @@
-.route:hover { background: color-mix(in srgb, var(--real) 7%, transparent); }
+.route:is(:hover, :focus-within) { background: color-mix(in srgb, var(--real) 7%, transparent); }
 
 .name { display: block; height: var(--row-height); min-height: 0; font: inherit; text-align: left; outline-offset: -2px; }
 .name span { text-decoration: underline dotted color-mix(in srgb, currentColor 40%, transparent); text-underline-offset: 2px; }

@@ -50,7 +50,9 @@ view StayStep(stay: Stay, is_stall: Bool) {
         "{duration(stay.minutes)}{if stay.is_over { "" } else { " so far" }}, usually {duration(stay.usual)}"
       </p>
       if is_stall {
-        for cause in stay.causes key cause.from { <p class="cause">"{time_text(cause.from)}: {cause.news}"</p> }
+        for cause in stay.causes key cause.from {
+          <p class="cause">"{time_text(cause.from)}: {cause.news}"</p>
+        }
         if stay.causes.is_empty() { <p class="cause">"It had to wait for other trays."</p> }
       }
     </div>

@@ -1,0 +1,64 @@
+// Which routes are worth holding, and which should always go.
+import ../desk
+import ../rules/town { Route }
+import ../rules/verdicts { RouteWeek, Verdict }
+import ../words { signed_dollars }
+import ./price_sliders { PriceSliders }
+import ./week_table { WeekTable }
+
+pub view WeekReview() {
+  live routes = verdicts.try_every_hold()
+
+  <main class="review">
+    <header>
+      <hgroup>
+        <h2>"Which routes are worth holding?"</h2>
+        <p>
+          "Here each route has been held for all of its mail, on every morning that it was short. "
+          "Pick a figure to add that hold to the morning's trial, and watch it play out."
+        </p>
+      </hgroup>
+      <PriceSliders/>
+    </header>
+    <div class="groups">
+      for verdict in Verdict.all {
+        <Group
+          verdict={verdict}
+          routes={@routes.filter(tried => verdicts.judge(tried.nets(desk.prices)) == verdict)}
+        />
+      }
+    </div>
+    <WeekTable routes={@routes} on.watch={watch(value.0, value.1)}/>
+  </main>
+}
+
+action watch(route: Route, weekday: Int) {
+  restart if running
+
+  desk.choose_morning(weekday)
+  desk.jump_to(desk.morning.opens)
+  desk.take_back(route.number)
+  desk.hold([route])
+  await next_draw()
+  Window.focus("hold-{route.number}")
+}
+
+table meaning(verdict: Verdict) -> Str {
+  :always_hold => "Waiting paid every time"
+  :depends     => "Waiting paid on some mornings"
+  :always_go   => "Waiting never paid"
+}
+
+view Group(verdict: Verdict, routes: [RouteWeek]) {
+  <section class="group is-{verdict.name}">
+    <h3>"{verdict.label}: {routes.size.with_noun("route", "routes")}"</h3>
+    if routes.is_empty() {
+      <p>"There are none at these prices."</p>
+    } else {
+      <p class="meaning">
+        "{meaning(verdict)}: {signed_dollars(routes.sum(tried => tried.nets(desk.prices).sum()))} over the week."
+      </p>
+      <p class="muted">{routes.map(tried => tried.route.name).join(", ")}</p>
+    }
+  </section>
+}

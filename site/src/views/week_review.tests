@@ -1,0 +1,66 @@
+import test_tabs { css, open_tab, wait }
+import ../driving { number, row, scrub_to, time_shown }
+
+with test_tabs
+
+test "each row's verdict and total follow from its mornings" {
+  tab = open_tab("/")
+  tab.click("Verdicts")
+  cells = tab.texts(css(".week-table tr:has(.verdict) td"))
+  expect cells.size == 36 * 12
+  for line in cells.chunks(12) {
+    mornings = line[2..8].filter(text => text != "–")
+    gains = mornings.count(text => text.starts_with("+"))
+    verdict = if gains == 0 {
+      "Always go"
+    } else if gains < mornings.size {
+      "It depends"
+    } else {
+      "Worth holding"
+    }
+
+    expect line[1] == verdict
+    expect tab.has_text(css(".group", showing: verdict), line[0][3..])
+    expect (mornings.sum(number) - number(line[11])).abs() <= 3
+    cents = number(line[8]) * 15 - minutes(line[9]) * 75 - number(line[10]) * 40_00
+    expect (cents - number(line[11]) * 100).abs() <= 50
+  }
+}
+
+fn minutes(text: Str) -> Int { number(text) / 100 * 60 + number(text) % 100 }
+
+test "picking a figure opens its morning with that hold, even over an earlier try" {
+  tab = open_tab("/")
+  tab.click("Hold Guildhall")
+  scrub_to(tab, 9, 20)
+  tab.click("Go now: Guildhall")
+  tab.click("Friday: Snow")
+  tab.click("Verdicts")
+  tab.click("−$23: watch Guildhall on Monday")
+  expect time_shown(tab) == "08:10" and row(tab, 2, ".worth") == ["−$23"]
+  expect tab.is_focused("Hold Guildhall")
+}
+
+// 503 pieces at 20¢, less 25 minutes at $60 an hour and two collections at $5, is $65.60.
+test "prices change the verdicts and the replay" {
+  tab = open_tab("/")
+  tab.click("Hold Guildhall")
+  tab.click("Verdicts")
+  tab.type("A piece delivered today", "0")
+  expect tab.texts(css(".group h3"))
+    == ["Worth holding: 0 routes", "It depends: 0 routes", "Always go: 36 routes"]
+  tab.type("A piece delivered today", "20")
+  tab.type("An hour of overtime", "60")
+  tab.type("A missed collection", "5")
+  tab.click("Replay")
+  expect row(tab, 2, ".worth") == ["+$66"]
+}
+
+test "the replay doesn't run on while it's out of sight" {
+  tab = open_tab("/")
+  tab.click("Play")
+  tab.click("Verdicts")
+  wait(2s)
+  tab.click("Replay")
+  expect time_shown(tab) == "08:10"
+}
