@@ -8,13 +8,17 @@
 
 .replay {
   display: grid;
-  grid-template: auto minmax(0, 1fr) / minmax(0, 1fr) clamp(316px, 21vw, 400px);
+  grid-template:
+    "controls controls" auto
+    "board    side" minmax(0, 1fr)
+    "legend   side" auto
+    / minmax(0, 1fr) clamp(316px, 21vw, 400px);
 }
 
 .controls {
   display: flex;
   flex-wrap: wrap;
-  grid-column: 1 / -1;
+  grid-area: controls;
   align-items: center;
   gap: 8px 20px;
   padding: 8px 16px;
@@ -22,6 +26,6 @@
   background: var(--desk);
 }
 
-.side { overflow-y: auto; border-left: 1px solid var(--rule); font-size: 13px; line-height: 1.35; }
+.side { grid-area: side; overflow-y: auto; border-left: 1px solid var(--rule); font-size: 13px; line-height: 1.35; }
 .side :global(section) { display: grid; grid-template-columns: minmax(0, 1fr); align-content: start; gap: 6px; padding: 10px 14px; border-bottom: 1px solid var(--rule); }
 .side :global(h2) { margin: 0; font-size: 17px; }

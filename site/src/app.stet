@@ -1,18 +1,29 @@
+import widgets/shortcuts
 import widgets/tabs
 import widgets/tooltips
 
+import ./commands
 import ./desk
 import ./views/board { Board }
 import ./views/bulletin { Bulletin }
 import ./views/census { Census }
 import ./views/comparison { Comparison }
+import ./views/help { Help }
 import ./views/hold_menu { HoldMenu }
+import ./views/legend { Legend }
 import ./views/masthead { Masthead }
 import ./views/transport { Transport }
 import ./views/week_review { WeekReview }
 
 view Page() {
-  <div class="app">
+  var listener = shortcuts.Listener()
+
+  fn hear(key: KeyEvent) {
+    if desk.screen != :replay { return }
+    if @listener.press(key, commands.all) is some(shortcut) { commands.run(shortcut) }
+  }
+
+  <div class="app" on.keydown={hear(event)}>
     <Masthead/>
     <tabs.Panel id="screens" class="screen">
       match desk.screen {
@@ -20,6 +31,7 @@ view Page() {
         :verdicts => <WeekReview/>
       }
     </tabs.Panel>
+    if commands.shows_help { <Help/> }
     <tooltips.Tooltips/>
   </div>
 }
@@ -28,6 +40,7 @@ view ReplayScreen() {
   <main class="replay">
     <div class="controls"><Transport/><Bulletin/><HoldMenu/></div>
     <Board/>
+    <Legend on.help={commands.run(:help)}/>
     <aside class="side"><Comparison/><Census/></aside>
   </main>
 }

@@ -6,6 +6,7 @@
   /* Rows grow until all 36 just fill the window. */
   --row-height: clamp(18px, (100dvh - 290px) / 36, 30px);
 
+  grid-area: board;
   overflow-y: auto;
   scroll-padding-top: 110px;
   font-size: 12.5px;

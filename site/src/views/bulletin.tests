@@ -22,7 +22,7 @@ test "nothing gives a setback away before its news comes" {
   scrub_to(tab, 7, 34)
   expect tab.has_text(css(".news"), "07:34 The last truck has a flat tire")
   expect tab.texts(css(".arrival"))[3] == "09:15, 1 h 20 min late"
-  expect drawn_spans(tab, ".late-haul") == ["07:55-09:15"]
+  expect drawn_spans(tab, ".truck .late-haul") == ["07:55-09:15"]
 }
 
 test "a broken-down truck's arrival slips with each piece of news" {

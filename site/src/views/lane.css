@@ -29,3 +29,7 @@
 .collected { width: 7px; height: 7px; border: 1.5px solid var(--real); border-radius: 50%; background: var(--paper); }
 .missed, .trial-missed { width: 7px; height: 7px; rotate: 45deg; background: var(--loss); outline: 1px solid var(--paper); }
 .trial-missed { --level: 80%; width: 6px; height: 6px; }
+
+.sample { position: static; translate: none; }
+.sample.stretch { width: 24px; }
+.sample i { width: 50%; }

@@ -57,3 +57,8 @@ pub view Mark(kind: Literal, time: Minute, tip: Str) {
     data-tip={tip}
   ></span>
 }
+
+// These two are for the legend.
+pub view StretchSample(kind: Literal) { <span class="stretch sample {kind}"><i></i></span> }
+
+pub view MarkSample(kind: Literal) { <span class="mark sample {kind}"></span> }
