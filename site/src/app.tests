@@ -1,9 +1,67 @@
-import test_tabs { css, open_tab }
+// Holds the whole page to the brief's rules.
+import test_tabs { BrowserTab, css, open_tab, wait }
+import ./driving { number, scrub_to, time_shown }
 
 with test_tabs
+
+const real_figures =
+  ".route :is(.ready, .upstream, .back), .arrival, .bulletin, .census td:nth-child(2)"
+
+fn open_with_holds(morning: Str) -> BrowserTab {
+  tab = open_tab("/")
+  tab.click(morning)
+  tab.click(css(".comparison .primary"))
+  tab
+}
 
 test "the page opens on Monday, with every route on the board" {
   tab = open_tab("/")
   expect tab.attribute("Monday: Flat tire", "aria-pressed") == "true"
   expect tab.count(css(".route")) == 36
+}
+
+test "playing, jumping and rewinding to a time all show the same figures" {
+  set_time_limit(120s)
+  morning = each("Wednesday: Nearly there", "Friday: Snow")
+  player = open_with_holds(morning)
+  player.set_frame_rate(5)
+  player.type("Speed", "Fast")
+  player.click("Play")
+  wait(each(2s, 13s))
+  player.click("Pause")
+  played = player.texts(css(".clock, .bulletin, .board, .side"))
+  reached = number(time_shown(player))
+  expect 900 < reached < 1900
+
+  jumper = open_with_holds(morning)
+  for start in [5, 19] {
+    scrub_to(jumper, start, 0)
+    scrub_to(jumper, reached / 100, reached % 100)
+    expect jumper.texts(css(".clock, .bulletin, .board, .side")) == played
+  }
+}
+
+test "holds leave every figure of the recorded day as it was" {
+  set_time_limit(120s)
+  held = open_with_holds("Friday: Snow")
+  plain = open_tab("/")
+  plain.click("Friday: Snow")
+  for hour in [8, 9, 13, 17, 19] {
+    scrub_to(held, hour, 0)
+    scrub_to(plain, hour, 0)
+    expect held.texts(css(real_figures)) == plain.texts(css(real_figures))
+  }
+}
+
+test "before the decision, a trial shows no difference, even in its projections" {
+  tab = open_with_holds("Tuesday: Sorter jam")
+  scrub_to(tab, 8, 9)
+  expect tab.texts(css(".score dd:not(.both)"))
+    == ["0", "0", "0m", "0m", "0", "0", "$0.00", "$0.00"]
+  expect tab.texts(css(".census td:nth-child(3)")) == tab.texts(css(".census td:nth-child(2)"))
+}
+
+test "the page stands up to random use" {
+  set_time_limit(120s)
+  open_tab("/").run_random_steps(60)
 }

@@ -1,4 +1,6 @@
 import ./clock { at }
+import ./days { Day, Score }
+import ./mornings { week }
 import ./samples { route }
 
 test "the clock stays within the day" {
@@ -53,4 +55,34 @@ test "rewinding hides a decision until the clock gets back to it" {
   expect replay.decisions_so_far().get(1) == Hold { decided: at(8, 0) }
   replay.seek(at(9, 0))
   expect replay.decisions_so_far().get(1) == Hold { decided: at(8, 0), sent: at(9, 0) }
+}
+
+type RouteIndex = Int where 0 <= it < 3
+type MorningMinute = Int where at(7, 30) <= it <= at(11, 0)
+type Decision = hold | send
+
+// Everything that can be read from a day at one minute.
+fn figures(day: Day, now: Minute) -> (List<Int>, List<Score>) {
+  (day.census(now), day.runs.map(run => run.score(now)))
+}
+
+const tuesday = days.record(week[1])
+
+test "no decision, in any order, changes a figure before it" (
+  moves: List<(MorningMinute, Decision, RouteIndex)>,
+) {
+  recorded = Day { setbacks: tuesday.setbacks, runs: tuesday.runs[..3] }
+  var replay = Replay(at(8, 0))
+  for (now, decision, index) in moves {
+    replay.seek(now)
+    before = holds.trial(recorded, replay.holds)
+    match decision {
+      :hold => replay.hold(recorded.runs[index].route)
+      :send => replay.send(index + 1)
+    }
+
+    after = holds.trial(recorded, replay.holds)
+    expect figures(after, now - 1) == figures(before, now - 1)
+    expect figures(after, now) == figures(holds.trial(recorded, replay.decisions_so_far()), now)
+  }
 }
