@@ -65,3 +65,12 @@ test "the page stands up to random use" {
   set_time_limit(120s)
   open_tab("/").run_random_steps(60)
 }
+
+test "the replay fits a phone, a tablet and a small laptop" {
+  tab = open_with_holds("Friday: Snow")
+  for width in [390, 800, 1120] {
+    tab.resize(width, 800)
+    expect not tab.overflows_horizontally(css("html"))
+      and not tab.overflows_horizontally(css(".board"))
+  }
+}

@@ -75,3 +75,37 @@ ul { margin: 0; padding: 0; list-style: none; }
 .rules .deadline span { top: 30px; }
 .rules .after-dark span { top: 48px; }
 .districts .rules span { display: none; }
+
+@media (width >= 1600px) and (height >= 950px) {
+  .board { font-size: 13.5px; }
+}
+
+@media (width < 1100px) or (height < 560px) {
+  .board { --row-height: 26px; overflow: clip visible; }
+  .pinned { top: 54px; }
+}
+
+/* On a phone, each lane goes under its row's figures. */
+@media (width < 760px) {
+  .board { --gutter: 0px; --before-lane: 12px; --after-lane: 12px; font-size: 11.5px; }
+
+  .board :global(.board-row) {
+    grid-template:
+      "name ready upstream action back held-back worth" var(--row-height)
+      "lane lane  lane     lane   lane lane      lane" minmax(18px, auto)
+      / minmax(0, 1fr) 36px 44px 80px 34px 36px 44px;
+  }
+
+  .board :global(.lane) { margin-inline: 12px; }
+  .board :global(.name) { overflow: hidden; text-overflow: ellipsis; }
+  .board :global(.worth) { padding-right: 4px; }
+  .board :global(.truck) { grid-template: "lane" var(--row-height) / minmax(0, 1fr); }
+  .board :global(.truck .name) { grid-area: lane; justify-self: end; padding-right: 14px; }
+  .board :global(.truck svg) { display: none; }
+
+  .headings { --row-height: 26px; font-size: 9px; }
+  .pinned .rules { top: 50px; }
+  .rules span { display: none; }
+  .playhead { opacity: 0.3; }
+  .district h2 { position: relative; padding-left: 6px; writing-mode: initial; rotate: none; line-height: 22px; text-align: left; }
+}

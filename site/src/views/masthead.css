@@ -33,3 +33,7 @@ h1 img { width: 34px; }
 .mornings button[aria-pressed="true"] { color: var(--night); background: #fffdf8; }
 
 .screens { margin: 0; border: 0; box-shadow: none; }
+
+@media (width < 920px) {
+  .mornings { order: 1; width: 100%; }
+}

@@ -28,3 +28,7 @@ h2 { margin-bottom: 4px; font: 700 27px / 1.2 var(--font-heading); }
 
 .group h3 { font-size: 16px; color: var(--verdict); }
 .meaning { margin-bottom: 4px; }
+
+@media (width < 1100px) or (height < 560px) {
+  .review :global(.week-table) { max-height: 85dvh; }
+}
