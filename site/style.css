@@ -31,6 +31,9 @@ body {
 
 button.outlined { border: 1px solid var(--input); background: var(--paper); }
 
+/* The board is too dense for a tip to take the clicks that land on it. */
+.tip { pointer-events: none; }
+
 /* The places that mail can be in. */
 .swatch { display: inline-block; width: 9px; height: 9px; margin-right: 7px; border-radius: 2px; }
 

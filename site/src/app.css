@@ -26,8 +26,23 @@
   background: var(--desk);
 }
 
-.side { grid-area: side; overflow-y: auto; border-left: 1px solid var(--rule); font-size: 13px; line-height: 1.35; }
-.side :global(section) { display: grid; grid-template-columns: minmax(0, 1fr); align-content: start; gap: 6px; padding: 10px 14px; border-bottom: 1px solid var(--rule); }
+.side {
+  grid-area: side;
+  overflow-y: auto;
+  border-left: 1px solid var(--rule);
+  font-size: 13px;
+  line-height: 1.35;
+}
+
+.side :global(section) {
+  display: grid;
+  grid-template-columns: minmax(0, 1fr);
+  align-content: start;
+  gap: 6px;
+  padding: 10px 14px;
+  border-bottom: 1px solid var(--rule);
+}
+
 .side :global(h2) { margin: 0; font-size: 17px; }
 
 /* With no room for a side panel, the page is one column that scrolls under the clock. */
@@ -37,7 +52,15 @@
   .controls, .side { display: contents; }
 
   .controls > :global(*) { flex: none; padding: 0 14px 8px; border: 0; background: var(--desk); }
-  .controls > :global(.transport) { position: sticky; top: 0; z-index: 4; height: 54px; padding-bottom: 0; }
+
+  .controls > :global(.transport) {
+    position: sticky;
+    top: 0;
+    z-index: 4;
+    height: 54px;
+    padding-bottom: 0;
+  }
+
   .controls > :global(*), .side > :global(.comparison) { order: -1; }
   .side :global(section) { padding-inline: max(14px, (100% - 440px) / 2); }
 }

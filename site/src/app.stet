@@ -1,3 +1,4 @@
+import widgets/floating
 import widgets/shortcuts
 import widgets/tabs
 import widgets/tooltips
@@ -32,7 +33,11 @@ view Page() {
       }
     </tabs.Panel>
     if commands.shows_help { <Help/> }
-    <tooltips.Tooltips/>
+    // A tip below a row's button would hide the next row's.
+    <tooltips.Tooltips
+      placement={floating.Placement { side: :right, align: :center }}
+      popup_class="tip"
+    />
   </div>
 }
 

@@ -13,7 +13,7 @@ pub const all: List<Command<Shortcut>> = [
   Command { id: Shortcut.step(-1), label: "Back a minute", keys: "," },
   Command { id: Shortcut.step(1), label: "On a minute", keys: "." },
   Command { id: Shortcut.rewind, label: "Back to the decision", keys: "d" },
-  Command { id: Shortcut.finish, label: "On to the end of the day", keys: "e" },
+  Command { id: Shortcut.finish, label: "Skip to the end", keys: "e" },
   Command { id: Shortcut.help, label: "Show this help", keys: "?" },
 ]
 

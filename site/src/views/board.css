@@ -33,7 +33,14 @@
 .board :global(.figure) { text-align: right; }
 .board :global(.lane) { grid-area: lane; position: relative; align-self: stretch; }
 
-.pinned { position: sticky; top: 0; z-index: 3; background: var(--paper); border-bottom: 1px solid var(--rule); }
+.pinned {
+  position: sticky;
+  top: 0;
+  z-index: 3;
+  background: var(--paper);
+  border-bottom: 1px solid var(--rule);
+}
+
 .headings { --row-height: 34px; font-size: 11px; color: var(--muted-foreground); }
 
 .districts, .district { position: relative; }
@@ -71,7 +78,15 @@ ul { margin: 0; padding: 0; list-style: none; }
 .playhead { z-index: 2; width: 1.5px; translate: -50%; background: var(--foreground); }
 
 /* The lines are only named once, at the top. */
-.rules span { position: absolute; left: 4px; top: 12px; font-size: 11px; white-space: nowrap; color: var(--muted-foreground); }
+.rules span {
+  position: absolute;
+  left: 4px;
+  top: 12px;
+  font-size: 11px;
+  white-space: nowrap;
+  color: var(--muted-foreground);
+}
+
 .rules .deadline span { top: 30px; }
 .rules .after-dark span { top: 48px; }
 .districts .rules span { display: none; }
@@ -93,7 +108,7 @@ ul { margin: 0; padding: 0; list-style: none; }
     grid-template:
       "name ready upstream action back held-back worth" var(--row-height)
       "lane lane  lane     lane   lane lane      lane" minmax(18px, auto)
-      / minmax(0, 1fr) 36px 44px 80px 34px 36px 44px;
+      / minmax(0, 1fr) 38px 44px 78px 34px 36px 44px;
   }
 
   .board :global(.lane) { margin-inline: 12px; }
@@ -107,5 +122,13 @@ ul { margin: 0; padding: 0; list-style: none; }
   .pinned .rules { top: 50px; }
   .rules span { display: none; }
   .playhead { opacity: 0.3; }
-  .district h2 { position: relative; padding-left: 6px; writing-mode: initial; rotate: none; line-height: 22px; text-align: left; }
+
+  .district h2 {
+    position: relative;
+    padding-left: 6px;
+    writing-mode: initial;
+    rotate: none;
+    line-height: 22px;
+    text-align: left;
+  }
 }

@@ -1,4 +1,10 @@
-.bulletin { flex: 1 1 320px; padding-left: 16px; border-left: 1px solid var(--rule); line-height: 1.4; }
+.bulletin {
+  flex: 1 1 320px;
+  padding-left: 16px;
+  border-left: 1px solid var(--rule);
+  line-height: 1.4;
+}
+
 p { margin: 0; }
 
 .news { font-weight: 600; }

@@ -68,6 +68,10 @@ view Scores() {
       <dd class={tone(@net_by_night)}>{exact_dollars(@net_by_night)}</dd>
     </div>
   </dl>
+  <p class="prices">
+    "At {desk.prices.piece_cents}¢ a piece, ${desk.prices.overtime_dollars} an hour and "
+    "${desk.prices.missed_dollars} a collection"
+  </p>
   <TrendChart/>
 }
 
@@ -92,7 +96,7 @@ view Hindsight() {
         "With hindsight, {@best.size.with_noun("route was", "routes were")} worth the full wait, for "
         <b>{exact_dollars(worth.best_net(desk.recorded, desk.prices))}</b> "."
       </p>
-      <button class="small" on.click={replay_the_best()}>"Replay with those held"</button>
+      <button class="small primary" on.click={replay_the_best()}>"Replay with those held"</button>
     }
   </div>
 }

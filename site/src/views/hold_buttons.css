@@ -31,4 +31,8 @@ button :global(svg) { width: 0.9em; height: 0.9em; }
 }
 
 /* The clock has been wound back to before this hold. */
-.hold.ahead { border: 1px dashed var(--trial); color: var(--primary-text); background: var(--selected); }
+.hold.ahead {
+  border: 1px dashed var(--trial);
+  color: var(--primary-text);
+  background: var(--selected);
+}

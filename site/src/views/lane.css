@@ -16,9 +16,16 @@
 .street { --color: var(--real); border-right: 1px solid var(--paper); }
 .overtime { --color: var(--loss); }
 
-.trial-wait, .trial-trip, .trial-overtime { --color: var(--trial); --level: 80%; --weight: 3px; --paleness: 55%; opacity: 0.7; }
+.trial-wait, .trial-trip, .trial-overtime {
+  --color: var(--trial);
+  --level: 82%;
+  --weight: 3px;
+  --paleness: 55%;
+  opacity: 0.62;
+}
+
 .trial-wait { mask: repeating-linear-gradient(to right, black 0 2px, transparent 2px 4px); }
-.trial-overtime { --color: var(--loss); opacity: 0.85; }
+.trial-overtime { --color: var(--loss); }
 
 .mark { translate: -50% -50%; }
 .mark.ahead { opacity: 0.75; }
@@ -26,8 +33,22 @@
 .tray { width: 2px; height: 9px; background: color-mix(in srgb, var(--real) 65%, var(--paper)); }
 .late-tray { width: 3px; height: 11px; background: var(--late); }
 
-.collected { width: 7px; height: 7px; border: 1.5px solid var(--real); border-radius: 50%; background: var(--paper); }
-.missed, .trial-missed { width: 7px; height: 7px; rotate: 45deg; background: var(--loss); outline: 1px solid var(--paper); }
+.collected {
+  width: 7px;
+  height: 7px;
+  border: 1.5px solid var(--real);
+  border-radius: 50%;
+  background: var(--paper);
+}
+
+.missed, .trial-missed {
+  width: 7px;
+  height: 7px;
+  rotate: 45deg;
+  background: var(--loss);
+  outline: 1px solid var(--paper);
+}
+
 .trial-missed { --level: 80%; width: 6px; height: 6px; }
 
 .sample { position: static; translate: none; }

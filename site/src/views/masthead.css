@@ -13,7 +13,15 @@
     var(--night);
 }
 
-h1 { display: flex; align-items: center; gap: 6px; margin: 0; font-size: 21px; white-space: nowrap; }
+h1 {
+  display: flex;
+  align-items: center;
+  gap: 6px;
+  margin: 0;
+  font-size: 21px;
+  white-space: nowrap;
+}
+
 h1 img { width: 34px; }
 
 .mornings { display: flex; gap: 2px; overflow-x: auto; }
@@ -36,4 +44,8 @@ h1 img { width: 34px; }
 
 @media (width < 920px) {
   .mornings { order: 1; width: 100%; }
+}
+
+@media (width < 600px) {
+  .mornings { display: grid; grid-template-columns: repeat(3, auto); }
 }

@@ -1,7 +1,12 @@
 /* It hangs from the top, so that the clock's controls stay put as a history grows. */
-.route-dialog { width: min(900px, 100vw - 20px); max-width: none; max-height: calc(100dvh - 40px); margin: 20px auto auto; }
+.route-dialog {
+  width: min(900px, 100vw - 20px);
+  max-width: none;
+  max-height: calc(100dvh - 40px);
+  margin: 20px auto auto;
+}
 
-header { display: flex; align-items: start; justify-content: space-between; }
+header { display: flex; flex-wrap: nowrap; align-items: start; justify-content: space-between; }
 h2 { font-size: 22px; }
 h2, p { margin: 0; }
 
@@ -15,7 +20,13 @@ h2, p { margin: 0; }
   background: var(--desk);
 }
 
-.halves { display: grid; grid-template-columns: repeat(2, minmax(0, 1fr)); align-items: start; gap: 20px; }
+.halves {
+  display: grid;
+  grid-template-columns: repeat(2, minmax(0, 1fr));
+  align-items: start;
+  gap: 20px;
+}
+
 .trays { margin: 0; padding: 0; list-style: none; }
 .trays li { margin: 0; }
 
@@ -41,7 +52,14 @@ h2, p { margin: 0; }
 .tried { color: var(--primary-text); }
 
 @media (width < 800px) {
+  .route-dialog { padding: 14px 10px; }
   .timing, .halves { grid-template-columns: minmax(0, 1fr); }
-  .trays { max-height: 150px; overflow-y: auto; }
-  .tray-button { grid-template-columns: 36px 62px auto auto; gap: 3px; padding: 7px 6px; font-size: 12px; }
+  .trays { max-height: 168px; overflow-y: auto; }
+
+  .tray-button {
+    grid-template-columns: 36px 62px auto auto;
+    gap: 3px;
+    padding: 7px 6px;
+    font-size: 12px;
+  }
 }

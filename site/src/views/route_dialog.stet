@@ -23,7 +23,7 @@ pub view RouteDialog(route: Route, on.close) {
       <hgroup>
         <h2>"Route {route.number}, {route.name}"</h2>
         <p>
-          "{route.district.label}. Due out at {time_text(route.leaves)}, with a {route.drive}-minute drive."
+          "{route.district.label}, {route.drive} minutes away. Due out at {time_text(route.leaves)}."
         </p>
       </hgroup>
       <button class="ghost icon" aria-label="Close" on.click={on.close()}>

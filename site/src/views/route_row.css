@@ -1,7 +1,19 @@
 .route:is(:hover, :focus-within) { background: color-mix(in srgb, var(--real) 7%, transparent); }
 
-.name { display: block; height: var(--row-height); min-height: 0; font: inherit; text-align: left; outline-offset: -2px; }
-.name span { text-decoration: underline dotted color-mix(in srgb, currentColor 40%, transparent); text-underline-offset: 2px; }
+.name {
+  display: block;
+  height: var(--row-height);
+  min-height: 0;
+  font: inherit;
+  text-align: left;
+  outline-offset: -2px;
+}
+
+.name span {
+  text-decoration: underline dotted color-mix(in srgb, currentColor 40%, transparent);
+  text-underline-offset: 2px;
+}
+
 .name:hover span { text-decoration: underline; }
 .name small { margin-right: 6px; font-size: 10.5px; color: var(--muted-foreground); }
 .upstream { color: var(--muted-foreground); }

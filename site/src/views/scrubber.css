@@ -1,6 +1,13 @@
 .scrubber { --thumb: 14px; position: relative; height: 34px; container-type: inline-size; }
 
-.hour { position: absolute; top: 4px; translate: -50%; font-size: 11px; line-height: 1; color: var(--muted-foreground); }
+.hour {
+  position: absolute;
+  top: 4px;
+  translate: -50%;
+  font-size: 11px;
+  line-height: 1;
+  color: var(--muted-foreground);
+}
 
 @container (width < 380px) {
   .hour:nth-child(odd) { display: none; }
@@ -21,7 +28,13 @@ input {
   cursor: ew-resize;
 }
 
-input::-webkit-slider-runnable-track { height: 4px; margin: 0; border-radius: 2px; background: var(--rule); }
+input::-webkit-slider-runnable-track {
+  height: 4px;
+  margin: 0;
+  border-radius: 2px;
+  background: var(--rule);
+}
+
 input::-moz-range-track { height: 4px; border-radius: 2px; background: var(--rule); }
 
 input::-webkit-slider-thumb {

@@ -13,7 +13,13 @@ p { margin: 0; font-size: 13px; }
 ol { margin: 12px 0 0; padding: 0; list-style: none; }
 
 li { display: grid; grid-template-columns: 50px 1fr; margin: 0; }
-li > div { position: relative; padding: 0 0 10px 14px; border-left: 2px solid var(--step, var(--real)); }
+
+li > div {
+  position: relative;
+  padding: 0 0 10px 14px;
+  border-left: 2px solid var(--step, var(--real));
+}
+
 li:last-child > div { border-color: transparent; }
 
 li > div::before {

@@ -7,5 +7,12 @@ polyline { fill: none; stroke: currentColor; stroke-width: 2; stroke-linejoin: r
 .projected polyline { stroke-width: 1.2; stroke-dasharray: 3 3; opacity: 0.65; }
 .zero { stroke: var(--rule); }
 
-figcaption { display: flex; justify-content: space-between; margin: 2px 0 0; font-size: 11px; white-space: nowrap; }
+figcaption {
+  display: flex;
+  justify-content: space-between;
+  margin: 2px 0 0;
+  font-size: 11px;
+  white-space: nowrap;
+}
+
 figcaption span::before { content: "● "; }

@@ -10,7 +10,14 @@
 .review :global(.is-depends) { --verdict: var(--late-text); }
 .review :global(.is-always_go) { --verdict: var(--loss); }
 
-header { display: flex; flex-wrap: wrap; align-items: center; justify-content: space-between; gap: 12px 40px; }
+header {
+  display: flex;
+  flex-wrap: wrap;
+  align-items: center;
+  justify-content: space-between;
+  gap: 12px 40px;
+}
+
 hgroup { flex: 1 1 360px; max-width: 600px; }
 h2, h3, p { margin: 0; }
 h2 { margin-bottom: 4px; font: 700 27px / 1.2 var(--font-heading); }

@@ -54,6 +54,7 @@ test "prices change the verdicts and the replay" {
   tab.type("A missed collection", "5")
   tab.click("Replay")
   expect row(tab, 2, ".worth") == ["+$66"]
+  expect tab.is_visible("At 20¢ a piece, $60 an hour and $5 a collection")
 }
 
 test "the replay doesn't run on while it's out of sight" {

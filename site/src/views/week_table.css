@@ -7,7 +7,14 @@
 .route-name small { margin-right: 3px; color: var(--muted-foreground); }
 .verdict { font-weight: 600; color: var(--verdict); }
 
-.stake, .no-stake { display: block; width: 100%; padding: 0 9px; line-height: 25px; text-align: right; }
+.stake, .no-stake {
+  display: block;
+  width: 100%;
+  padding: 0 9px;
+  line-height: 25px;
+  text-align: right;
+}
+
 .no-stake { color: var(--muted-foreground); }
 .stake { position: relative; min-height: 0; border-radius: 3px; }
 .stake:hover { outline: 2px solid; outline-offset: -2px; }
