@@ -17,3 +17,7 @@ test "a row draws its streets, late trays and collections at their times" {
   expect drawn_times(tab, "#route-2 .collected") == ["10:48", "12:52"]
   expect drawn_times(tab, ".districts .playhead") == ["08:10"]
 }
+
+test "overtime is drawn from the end of the shift, and only for a van that's out past it" {
+  expect drawn_spans(open_tab("/"), ".route .overtime") == ["16:00-16:03"]
+}

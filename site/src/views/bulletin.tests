@@ -48,3 +48,9 @@ test "a projected return moves when the snow comes, and not before" {
   scrub_to(tab, 10, 30)
   expect row(tab, 36, ".back") > at_first
 }
+
+test "trucks that are kept at the plant aren't drawn as on the road" {
+  tab = open_tab("/")
+  tab.click("Tuesday: Sorter jam")
+  expect drawn_spans(tab, ".truck .haul") == ["05:30-06:10"]
+}

@@ -30,3 +30,12 @@ test "both columns add up to what has entered, all through a day of snow" {
       == tab.texts(css(".census td:nth-child(2)"))[..4].sum(number)
   }
 }
+
+test "the bar shares out the real day's mail" {
+  tab = open_tab("/")
+  tab.click("Hold Guildhall")
+  tab.click("Skip to the end")
+  share =
+    tab.bounding_box(css(".shares .at-left_behind")).width / tab.bounding_box(css(".shares")).width
+  expect (share - 7761.0 / 42_257.0).abs() < 0.001
+}

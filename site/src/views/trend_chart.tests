@@ -26,3 +26,12 @@ test "the chart draws gain and cost to one scale, up to now and as projected" {
     expect (time - minutes).abs() < 0.5 and (height / a_dollar - worth).abs() < 0.5
   }
 }
+
+test "the projected lines only cross over once the bad news has come" {
+  tab = open_tab("/")
+  tab.click("Wednesday: Nearly there")
+  tab.click(css(".comparison .primary"))
+  expect end_of(tab, ".projected .gain").1 > end_of(tab, ".projected .loss").1
+  scrub_to(tab, 9, 45)
+  expect end_of(tab, ".projected .gain").1 < end_of(tab, ".projected .loss").1
+}

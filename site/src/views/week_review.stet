@@ -50,13 +50,15 @@ table meaning(verdict: Verdict) -> Str {
 }
 
 view Group(verdict: Verdict, routes: [RouteWeek]) {
+  live total = routes.sum(tried => tried.nets(desk.prices).sum())
+
   <section class="group is-{verdict.name}">
     <h3>"{verdict.label}: {routes.size.with_noun("route", "routes")}"</h3>
     if routes.is_empty() {
       <p>"There are none at these prices."</p>
     } else {
       <p class="meaning">
-        "{meaning(verdict)}: {signed_dollars(routes.sum(tried => tried.nets(desk.prices).sum()))} over the week."
+        "{meaning(verdict)}: " <b>{signed_dollars(@total)}</b> " over the week."
       </p>
       <p class="muted">{routes.map(tried => tried.route.name).join(", ")}</p>
     }

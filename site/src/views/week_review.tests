@@ -65,3 +65,13 @@ test "the replay doesn't run on while it's out of sight" {
   tab.click("Replay")
   expect time_shown(tab) == "08:10"
 }
+
+test "each verdict's total is that of its rows, give or take their rounding" {
+  tab = open_tab("/")
+  tab.click("Verdicts")
+  for verdict in Verdict.all {
+    rows = tab.texts(css("tr:has(.is-{verdict.name}) td:last-child")).map(number)
+    total = number(tab.texts(css(".is-{verdict.name} .meaning b"))[0])
+    expect 2 * (total - rows.sum()).abs() <= rows.size + 1
+  }
+}
