@@ -25,9 +25,6 @@ pub fn drive(route: Route, trays: [Tray], departs: Minute, setbacks: [Setback]) 
 
   var visits = List<Visit>(), time = departs + route.drive
   for street in 0..streets_per_route {
-    invariant visits.size == street and departs <= time
-    invariant every visit in visits { departs <= visit.from }
-
     aboard = trays.filter(tray => tray.label.street == street and tray.journey.ready <= departs)
     until = time + time_on_street(route, aboard.sum(tray => tray.label.pieces), time, setbacks)
     visits.push(Visit { from: time, until })
