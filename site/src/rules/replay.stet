@@ -6,8 +6,13 @@ import ./town { Route }
 
 pub type Replay { pub readonly now: Minute, pub readonly holds: Holds }
   claim day_starts <= @now <= day_ends
+  // No van is sent before it's held.
+  claim every _, hold in @holds { hold.decided <= (hold.sent else hold.decided) }
 
 pub fn Replay.new(opens: Minute) -> Replay {
+  claim if day_starts <= opens <= day_ends { result.now == opens }
+  claim result.holds.is_empty()
+
   Replay { now: opens.clamp(day_starts, day_ends), holds: Map() }
 }
 
@@ -29,28 +34,62 @@ pub fn Replay.hold(edit self, route: Route) {
     (old @holds).get(number) == hold or (number == route.number and hold == Hold { decided: @now })
   }
 
+  // It's recorded whenever it's allowed, and no other route loses its hold.
+  claim if (old self).can_hold(route) {
+    @holds.get(route.number) == Hold { decided: @now }
+  } else {
+    identical(self, old self)
+  }
+
+  claim same_except(route.number, @holds, old @holds)
+
   if @can_hold(route) { @holds[route.number] = Hold { decided: @now } }
 }
 
 pub fn Replay.can_hold(self, route: Route) -> Bool {
+  claim result == (@now < route.leaves and as_it_stood(@holds.get(route.number), @now) is none)
+
   is_held = @holds.get(route.number) is some(hold) and hold.decided <= @now
   @now < route.leaves and not is_held
 }
 
 // Tells a held van to stop waiting, unless it has been told already.
 pub fn Replay.send(edit self, route: Int) {
+  claim @now == old @now
+
+  // The order bears the time on the clock. One that was given later in the day gives way to it.
+  claim if as_it_stood((old @holds).get(route), @now) is some(made) and made.sent is none {
+    @holds.get(route) == Hold { decided: made.decided, sent: @now }
+  } else {
+    identical(self, old self)
+  }
+
+  claim same_except(route, @holds, old @holds)
+
   hold = @decisions_so_far().get(route) else return
   if hold.sent is none { @holds[route] = Hold { ..hold, sent: @now } }
 }
 
 // Forgets a hold, as if it had never been tried.
-pub fn Replay.take_back(edit self, route: Int) { _ = @holds.swap_remove(route) }
+pub fn Replay.take_back(edit self, route: Int) {
+  claim @now == old @now
+  claim not @holds.has(route)
+  claim same_except(route, @holds, old @holds)
 
-pub fn Replay.take_back_all(edit self) { @holds = Map() }
+  _ = @holds.swap_remove(route)
+}
+
+pub fn Replay.take_back_all(edit self) {
+  claim @now == old @now
+  claim @holds.is_empty()
+
+  @holds = Map()
+}
 
 // After a rewind, some decisions lie ahead. Projections mustn't see those.
 pub fn Replay.decisions_so_far(self) -> Holds {
   claim every _, hold in result { hold.decided <= @now and (hold.sent else @now) <= @now }
+  claim every route: Int { result.get(route) == as_it_stood(@holds.get(route), @now) }
 
   var made: Holds = Map()
   for route, hold in @holds {
@@ -60,4 +99,15 @@ pub fn Replay.decisions_so_far(self) -> Holds {
   }
 
   made
+}
+
+// As much of a hold as had been decided by `now`.
+spec fn as_it_stood(hold: Hold?, now: Minute) -> Hold? {
+  made = try hold
+  if now < made.decided { return none }
+  if made.sent is some(sent) and now < sent { Hold { decided: made.decided } } else { made }
+}
+
+spec fn same_except(route: Int, a: Holds, b: Holds) -> Bool {
+  every other: Int { other == route or a.get(other) == b.get(other) }
 }

@@ -12,6 +12,17 @@ test "a hold adds its own return and its worth to the row, until it's taken back
   expect row(tab, 2, ".back, .held-back, .worth") == ["15:10"]
 }
 
+test "taking one hold back leaves the others" {
+  tab = open_tab("/")
+  tab.click("Hold Guildhall")
+  tab.click("Hold Quayside")
+  quayside = row(tab, 7, ".held-back, .worth")
+  expect quayside.size == 2 and tab.is_visible("2 routes held")
+  tab.click("Hold Guildhall")
+  expect tab.is_visible("1 route held") and row(tab, 2, ".held-back, .worth").is_empty()
+  expect row(tab, 7, ".held-back, .worth") == quayside
+}
+
 test "the trial is drawn from the decision on, beneath a real line that doesn't move" {
   tab = open_tab("/")
   tab.click("Hold Guildhall")
