@@ -1,5 +1,5 @@
 // Trial holds, and the alternative day that follows from them.
-import ./clock { Minute, last_call }
+import ./clock { Minute, at, last_call }
 import ./days { Day, Run }
 import ./places { Place }
 import ./setbacks { Setback }
@@ -31,9 +31,35 @@ pub fn held_run(run: Run, hold: Hold?, setbacks: [Setback]) -> Run {
     }
   }
 
+  // No van is kept late after its mail is ready, after it's sent, or past noon.
+  claim if result.trip.departs > run.trip.departs {
+    (any tray in run.trays { result.trip.departs <= tray.journey.ready })
+      and (if hold?.sent is some(sent) { result.trip.departs <= sent })
+      and result.trip.departs <= at(12, 0)
+  }
+
+  claim leaves_when_it_should(result, run, hold)
+
   decision = hold else return run
   if decision.decided >= run.trip.departs { return run }
   Run { ..run, trip: trips.drive(run.route, run.trays, departure(run, decision), setbacks) }
+}
+
+// Once it's due out, a van is in the yard for just those minutes when it has a reason to be.
+spec fn leaves_when_it_should(tried: Run, real: Run, hold: Hold?) -> Bool {
+  every now: Minute {
+    (now < tried.trip.departs) == (now < real.trip.departs or is_kept_waiting(real, hold, now))
+  }
+}
+
+// It was held in time, it hasn't been sent, last call hasn't come, and a tray is still missing.
+spec fn is_kept_waiting(real: Run, hold: Hold?, now: Minute) -> Bool {
+  made = hold else return false
+  is_sent = made.sent is some(sent) and sent <= now
+  made.decided < real.trip.departs
+    and not is_sent
+    and now < last_call
+    and (any tray in real.trays { now < tray.journey.ready })
 }
 
 // Returns the trial day. The recorded day is only read, so it can't be altered.
@@ -48,6 +74,11 @@ pub fn trial(recorded: Day, holds: Holds) -> Day {
         if now <= hold.decided { looks_the_same(result.runs[index], run, now) }
       }
     }
+  }
+
+  // Each van follows its own route's hold.
+  claim every index, run in recorded.runs {
+    leaves_when_it_should(result.runs[index], run, holds.get(run.route.number))
   }
 
   runs = recorded.runs.map(run => held_run(run, holds.get(run.route.number), recorded.setbacks))
