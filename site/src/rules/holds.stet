@@ -11,6 +11,13 @@ pub data Hold { decided: Minute, sent: Minute? = none }
 // The hold on each route that has one, by the route's number.
 pub type Holds = Map<Int, Hold>
 
+// As much of a hold as had been decided by `now`.
+pub spec fn as_it_stood(hold: Hold?, now: Minute) -> Hold? {
+  made = try hold
+  if now < made.decided { return none }
+  if made.sent is some(sent) and now < sent { Hold { decided: made.decided } } else { made }
+}
+
 // A held van leaves once all of its mail is ready, unless it's sent first or last call comes.
 fn departure(run: Run, hold: Hold) -> Minute {
   all_ready = run.trays.map(tray => tray.journey.ready).max() else run.trip.departs
@@ -83,6 +90,24 @@ pub fn trial(recorded: Day, holds: Holds) -> Day {
 
   runs = recorded.runs.map(run => held_run(run, holds.get(run.route.number), recorded.setbacks))
   Day { ..recorded, runs }
+}
+
+// What a trial shows at any minute depends only on what had been decided by then.
+pub proof fn later_decisions_change_nothing(one: Holds, other: Holds, now: Minute) {
+  require every route: Int {
+    as_it_stood(one.get(route), now) == as_it_stood(other.get(route), now)
+  }
+
+  claim trials_look_the_same(one, other, now)
+}
+
+// Whatever the recorded day is, no route looks different at `now` in the two trials.
+pub spec fn trials_look_the_same(one: Holds, other: Holds, now: Minute) -> Bool {
+  every recorded: Day {
+    if trial(recorded, one) returns a and trial(recorded, other) returns b {
+      every index in 0..recorded.runs.size { looks_the_same(a.runs[index], b.runs[index], now) }
+    }
+  }
 }
 
 // Every piece is in the same place, with the same overtime worked and the same collections missed.

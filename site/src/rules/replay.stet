@@ -1,7 +1,7 @@
 // All that a replay remembers: the minute on its clock, and the decisions that have been made.
 // Every figure is worked out afresh from those, so it can't matter how the minute was reached.
 import ./clock { Minute, day_ends, day_starts }
-import ./holds { Hold, Holds }
+import ./holds { Hold, Holds, as_it_stood, trials_look_the_same }
 import ./town { Route }
 
 pub type Replay { pub readonly now: Minute, pub readonly holds: Holds }
@@ -42,6 +42,7 @@ pub fn Replay.hold(edit self, route: Route) {
   }
 
   claim same_except(route.number, @holds, old @holds)
+  claim past_is_unchanged(@holds, old @holds, @now)
 
   if @can_hold(route) { @holds[route.number] = Hold { decided: @now } }
 }
@@ -65,6 +66,7 @@ pub fn Replay.send(edit self, route: Int) {
   }
 
   claim same_except(route, @holds, old @holds)
+  claim past_is_unchanged(@holds, old @holds, @now)
 
   hold = @decisions_so_far().get(route) else return
   if hold.sent is none { @holds[route] = Hold { ..hold, sent: @now } }
@@ -91,6 +93,9 @@ pub fn Replay.decisions_so_far(self) -> Holds {
   claim every _, hold in result { hold.decided <= @now and (hold.sent else @now) <= @now }
   claim every route: Int { result.get(route) == as_it_stood(@holds.get(route), @now) }
 
+  // Leaving them out makes no difference to the present.
+  claim trials_look_the_same(result, @holds, @now)
+
   var made: Holds = Map()
   for route, hold in @holds {
     if hold.decided > @now { continue }
@@ -101,11 +106,11 @@ pub fn Replay.decisions_so_far(self) -> Holds {
   made
 }
 
-// As much of a hold as had been decided by `now`.
-spec fn as_it_stood(hold: Hold?, now: Minute) -> Hold? {
-  made = try hold
-  if now < made.decided { return none }
-  if made.sent is some(sent) and now < sent { Hold { decided: made.decided } } else { made }
+// At every minute before `now`, the trial looks just as it did.
+spec fn past_is_unchanged(after: Holds, before: Holds, now: Minute) -> Bool {
+  every earlier: Minute {
+    if earlier < now { trials_look_the_same(after, before, earlier) }
+  }
 }
 
 spec fn same_except(route: Int, a: Holds, b: Holds) -> Bool {
