@@ -5,7 +5,7 @@ import ./mornings { Morning }
 import ./places { Place }
 import ./setbacks { Setback }
 import ./town { Route }
-import ./trays { Tray }
+import ./trays { Posting, Tray, as_posted }
 import ./trips { Trip }
 
 // One route's share of a day.
@@ -35,13 +35,34 @@ pub fn total(scores: [Score]) -> Score {
 
 // The day as it goes when every van leaves on time, with or without its mail.
 pub fn record(morning: Morning) -> Day {
-  mail = inbound.carry(trays.postings(morning), morning.setbacks)
-  runs = town.routes.map(route => {
-    own = mail.filter(tray => tray.label.route == route.number)
-    Run { route, trays: own, trip: trips.drive(route, own, route.leaves, morning.setbacks) }
-  })
+  // Every route has a run, which leaves on time and has only its own trays.
+  claim result.runs.size == town.routes.size
+  claim every index, run in result.runs {
+    identical(run.route, town.routes[index]) and run.route.number == index + 1
+  }
 
+  claim every run in result.runs { run.trip.departs == run.route.leaves }
+  claim every run in result.runs {
+    every tray in run.trays { tray.label.route == run.route.number }
+  }
+
+  // Every tray that's posted is in the day, once, and no other is.
+  claim is_permutation(as_posted(result.mail()), trays.postings(morning))
+
+  posted = trays.postings(morning)
+  mail = inbound.carry(posted, morning.setbacks)
+  runs = town.routes.map(route => on_time(route, mail, morning.setbacks))
+  proof town.routes_are_numbered_in_order()
+  proof all_is_shared_out(posted, mail, runs)
   Day { setbacks: morning.setbacks, runs }
+}
+
+fn on_time(route: Route, mail: [Tray], setbacks: [Setback]) -> Run {
+  claim identical(result.route, route) and result.trip.departs == route.leaves
+  claim identical(result.trays, mail.filter(tray => tray.label.route == route.number))
+
+  own = mail.filter(tray => tray.label.route == route.number)
+  Run { route, trays: own, trip: trips.drive(route, own, route.leaves, setbacks) }
 }
 
 pub fn Day.run(self, route: Int) -> read Run { @runs[route - 1] }
@@ -137,4 +158,35 @@ spec fn count_at(run: Run, place: Place, now: Minute) -> Int {
 
 spec fn count_entered(run: Run, now: Minute) -> Int {
   run.trays.sum(tray => places.pieces_entered(tray, now))
+}
+
+spec fn Day.mail(self) -> [Tray] { @runs.flat_map(run => run.trays) }
+
+proof fn runs_share_out(mail: [Tray], runs: [Run]) {
+  require every index, run in runs {
+    identical(run.trays, mail.filter(tray => tray.label.route == index + 1))
+  }
+
+  claim is_permutation(
+    runs.flat_map(run => run.trays),
+    mail.filter(tray => 1 <= tray.label.route <= runs.size),
+  )
+
+  if runs.size > 0 { runs_share_out(mail, runs[..runs.size - 1]) }
+}
+
+proof fn all_is_shared_out(posted: [Posting], mail: [Tray], runs: [Run]) {
+  require is_permutation(as_posted(mail), posted)
+  require every posting in posted { 1 <= posting.label.route <= runs.size }
+  require every index, run in runs {
+    identical(run.trays, mail.filter(tray => tray.label.route == index + 1))
+  }
+
+  claim is_permutation(as_posted(runs.flat_map(run => run.trays)), posted)
+
+  runs_share_out(mail, runs)
+  permutation_all(as_posted(mail), posted, posting => 1 <= posting.label.route <= runs.size)
+  prove every index, tray in mail { as_posted(mail)[index].label.route == tray.label.route }
+  filter_all(mail, tray => 1 <= tray.label.route <= runs.size)
+  permutation_map(runs.flat_map(run => run.trays), mail, tray => tray.posting())
 }

@@ -3,13 +3,16 @@
 import ./clock { Minute }
 import ./setbacks { Setback, Stage }
 import ./town { District, Truck }
-import ./trays { Journey, Label, Posting, Tray }
+import ./trays { Journey, Label, Posting, Tray, as_posted }
 
 const plant_sort_minutes = 12
 const loading_minutes = 5
 const pieces_sorted_a_minute = 130
 
 pub fn carry(postings: [Posting], setbacks: [Setback]) -> List<Tray> {
+  // No tray is lost, doubled or relabeled, and each enters the stream when it was due to.
+  claim is_permutation(as_posted(result), postings)
+
   var landed = List<Tray>()
   for truck in Truck.all {
     landed.append(
@@ -23,6 +26,8 @@ pub fn carry(postings: [Posting], setbacks: [Setback]) -> List<Tray> {
 // A truck waits for the last of its trays to be sorted. Those that it brings still have to be
 // given their turn at the office's benches.
 fn truck_in(truck: Truck, load: [Posting], setbacks: [Setback]) -> List<Tray> {
+  claim identical(as_posted(result), load)
+
   sorted = load.map(
     posting => finish(:plant_sort, posting.label, posting.enters, plant_sort_minutes, setbacks)
   )
@@ -49,6 +54,8 @@ fn truck_in(truck: Truck, load: [Posting], setbacks: [Setback]) -> List<Tray> {
 
 // Each district has one bench, which sorts its trays one at a time, in the order that they came.
 fn sort_at_office(take landed: List<Tray>, setbacks: [Setback]) -> List<Tray> {
+  claim is_permutation(as_posted(result), as_posted(old landed))
+
   landed.sort_by(tray => (tray.journey.arrived, tray.journey.entered))
   var bench_free = Map<District, Minute>()
   for edit tray in landed {

@@ -88,6 +88,10 @@ pub const routes: List<Route> = [
   route(36, "World's End", 42, 57, 40, 1, [pickup("The Last Inn", 5, at(17, 0))]),
 ]
 
+pub proof fn routes_are_numbered_in_order() {
+  claim every index, listed in routes { listed.number == index + 1 }
+}
+
 // Routes are numbered through the districts, and a district's vans leave two minutes apart.
 fn route(
   number: Int,

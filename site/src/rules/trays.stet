@@ -24,15 +24,25 @@ pub data Posting { label: Label, enters: Minute }
 
 pub data Tray { label: Label, journey: Journey }
 
+// What a tray was posted as.
+pub spec fn Tray.posting(self) -> Posting { Posting { label: @label, enters: @journey.entered } }
+
+pub spec fn as_posted(mail: [Tray]) -> [Posting] { mail.map(tray => tray.posting()) }
+
 // The plant stops taking a truck's mail this many minutes before that truck is due to leave.
 const cutoff = 17
 
 // The setbacks play no part in this, so a forecast has the same trays as the real day.
 pub fn postings(morning: Morning) -> List<Posting> {
+  claim every posting in result { 1 <= posting.label.route <= town.routes.size }
+
+  proof town.routes_are_numbered_in_order()
   town.routes.flat_map(route => postings_for(route, morning))
 }
 
 fn postings_for(route: Route, morning: Morning) -> List<Posting> {
+  claim every posting in result { posting.label.route == route.number }
+
   var rng = random.stream(morning.seed, route.number), made = List<Posting>()
   loads = [
     (Truck.dawn, streets_per_route),
