@@ -5,8 +5,10 @@ import ./mornings { Morning }
 import ./places { Place }
 import ./setbacks { Setback }
 import ./town { Route }
-import ./trays { Posting, Tray, as_posted }
+import ./trays { Posting, Tray, as_posted, pieces_due_by }
 import ./trips { Trip }
+
+part proofs/days
 
 // One route's share of a day.
 pub data Run { route: Route, trays: List<Tray>, trip: Trip }
@@ -104,7 +106,9 @@ pub fn Day.pieces_at(self, place: Place, now: Minute) -> Int {
 
 pub fn Day.entered(self, now: Minute) -> Int {
   claim result == @runs.sum(run => count_entered(run, now))
+  claim result == pieces_due_by(as_posted(@mail()), now)
 
+  proof entered_as_posted(@runs, now)
   @runs.sum(run => run.entered(now))
 }
 
@@ -114,41 +118,16 @@ pub fn Day.score(self, now: Minute) -> Score { total(@runs.map(run => run.score(
 pub fn Day.census(self, now: Minute) -> List<Int> {
   // On any day at all, they add up to what has entered the stream.
   claim result.sum() == @runs.sum(run => count_entered(run, now))
+  claim result.sum() == pieces_due_by(as_posted(@mail()), now)
 
-  proof totals_match(self, now)
-  Place.all.map(place => @pieces_at(place, now))
-}
-
-proof fn totals_match(day: Day, now: Minute) {
-  claim Place.all.sum(place => day.runs.sum(run => count_at(run, place, now)))
-    == day.runs.sum(run => count_entered(run, now))
-
-  // Counting place by place comes to the same as counting route by route.
-  prove every run in day.runs {
-    count_entered(run, now) == Place.all.sum(place => count_at(run, place, now))
-  } by {
-    route_totals_match(run, now)
+  claim result.size == Place.all.size
+  claim every place: Place {
+    result[Int(place)] == @runs.sum(run => count_at(run, place, now))
   }
 
-  sum_by_rows_or_columns(
-    day.runs,
-    Place.all,
-    (run, place) => count_at(run, place, now),
-    run => count_entered(run, now),
-    place => day.runs.sum(run => count_at(run, place, now)),
-  )
-}
-
-proof fn route_totals_match(run: Run, now: Minute) {
-  claim count_entered(run, now) == Place.all.sum(place => count_at(run, place, now))
-
-  sum_by_rows_or_columns(
-    run.trays,
-    Place.all,
-    (tray, place) => places.pieces_at(place, tray, run.trip, now),
-    tray => places.pieces_entered(tray, now),
-    place => count_at(run, place, now),
-  )
+  proof totals_match(self, now)
+  proof entered_as_posted(@runs, now)
+  Place.all.map(place => @pieces_at(place, now))
 }
 
 // These are Run.pieces_at and Run.entered in a proof's arithmetic, which can't overflow.
@@ -160,33 +139,4 @@ spec fn count_entered(run: Run, now: Minute) -> Int {
   run.trays.sum(tray => places.pieces_entered(tray, now))
 }
 
-spec fn Day.mail(self) -> [Tray] { @runs.flat_map(run => run.trays) }
-
-proof fn runs_share_out(mail: [Tray], runs: [Run]) {
-  require every index, run in runs {
-    identical(run.trays, mail.filter(tray => tray.label.route == index + 1))
-  }
-
-  claim is_permutation(
-    runs.flat_map(run => run.trays),
-    mail.filter(tray => 1 <= tray.label.route <= runs.size),
-  )
-
-  if runs.size > 0 { runs_share_out(mail, runs[..runs.size - 1]) }
-}
-
-proof fn all_is_shared_out(posted: [Posting], mail: [Tray], runs: [Run]) {
-  require is_permutation(as_posted(mail), posted)
-  require every posting in posted { 1 <= posting.label.route <= runs.size }
-  require every index, run in runs {
-    identical(run.trays, mail.filter(tray => tray.label.route == index + 1))
-  }
-
-  claim is_permutation(as_posted(runs.flat_map(run => run.trays)), posted)
-
-  runs_share_out(mail, runs)
-  permutation_all(as_posted(mail), posted, posting => 1 <= posting.label.route <= runs.size)
-  prove every index, tray in mail { as_posted(mail)[index].label.route == tray.label.route }
-  filter_all(mail, tray => 1 <= tray.label.route <= runs.size)
-  permutation_map(runs.flat_map(run => run.trays), mail, tray => tray.posting())
-}
+pub spec fn Day.mail(self) -> [Tray] { @runs.flat_map(run => run.trays) }

@@ -1,8 +1,10 @@
 // Trial holds, and the alternative day that follows from them.
 import ./clock { Minute, at, last_call }
 import ./days { Day, Run }
+import ./mornings { Morning }
 import ./places { Place }
 import ./setbacks { Setback }
+import ./trays { pieces_due_by }
 import ./trips
 
 // When the supervisor told a van to wait, and when she gave up and sent it anyway, if she did.
@@ -72,6 +74,7 @@ spec fn is_kept_waiting(real: Run, hold: Hold?, now: Minute) -> Bool {
 // Returns the trial day. The recorded day is only read, so it can't be altered.
 pub fn trial(recorded: Day, holds: Holds) -> Day {
   claim result.runs.size == recorded.runs.size
+  claim identical(result.mail(), recorded.mail())
 
   // A route that isn't held is untouched, and one that is looks the same up to its decision.
   claim every index, run in recorded.runs {
@@ -90,6 +93,18 @@ pub fn trial(recorded: Day, holds: Holds) -> Day {
 
   runs = recorded.runs.map(run => held_run(run, holds.get(run.route.number), recorded.setbacks))
   Day { ..recorded, runs }
+}
+
+// On any morning, with any holds, both days account for just the pieces that have been posted.
+pub proof fn totals_match_the_post(morning: Morning, holds: Holds, now: Minute) {
+  claim if trays.postings(morning) returns posted
+      and days.record(morning) returns recorded
+      and trial(recorded, holds) returns tried
+      and recorded.census(now) returns real_counts
+      and tried.census(now) returns trial_counts {
+    real_counts.sum() == pieces_due_by(posted, now)
+      and trial_counts.sum() == pieces_due_by(posted, now)
+  }
 }
 
 // What a trial shows at any minute depends only on what had been decided by then.

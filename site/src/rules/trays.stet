@@ -29,6 +29,18 @@ pub spec fn Tray.posting(self) -> Posting { Posting { label: @label, enters: @jo
 
 pub spec fn as_posted(mail: [Tray]) -> [Posting] { mail.map(tray => tray.posting()) }
 
+pub spec fn pieces_due_by(posted: [Posting], now: Minute) -> Int {
+  posted.sum(posting => if posting.enters <= now { posting.label.pieces } else { 0 })
+}
+
+proof fn order_does_not_change_what_is_due(a: [Posting], b: [Posting], now: Minute) {
+  about pieces_due_by(a, now), pieces_due_by(b, now)
+
+  require is_permutation(a, b)
+
+  claim pieces_due_by(a, now) == pieces_due_by(b, now)
+}
+
 // The plant stops taking a truck's mail this many minutes before that truck is due to leave.
 const cutoff = 17
 
