@@ -29,6 +29,26 @@ test "those that should pay are just the ones whose rows show a gain" {
   expect tab.count(css(".worth.gain")) == paying and paying < 30
 }
 
+// Trade Park's mail should just make its van, until the truck won't start at 08:30.
+test "a route isn't offered for holding until the news makes it short" {
+  tab = open_tab("/")
+  tab.click("Wednesday: Nearly there")
+  tab.click("Hold 17 short routes")
+  expect held(tab) == 17 and tab.attribute("Hold Trade Park", "aria-pressed") == "false"
+  scrub_to(tab, 8, 30)
+  pick(tab, "Every route that's short (1)")
+  expect held(tab) == 18 and tab.attribute("Hold Trade Park", "aria-pressed") == "true"
+}
+
+test "those that should pay are picked by the news so far, and can turn out to lose" {
+  tab = open_tab("/")
+  tab.click("Wednesday: Nearly there")
+  pick(tab, "Those that should pay (17)")
+  expect tab.count(css(".worth.gain")) == 17
+  tab.click("Skip to the end")
+  expect tab.count(css(".worth.loss")) > 0
+}
+
 // At 08:49, only Infirmary's and Station Flats' vans are still in the yard.
 test "vans that have left aren't held" {
   tab = open_tab("/")

@@ -48,3 +48,65 @@ test "a tray that came on time has no stall" {
   expect tab.texts(css(".history time")) == ["04:44", "04:56", "05:30", "06:10", "06:18"]
   expect tab.is_visible("Waiting for its van to leave.") and not tab.is_visible("Stalled here")
 }
+
+// The snow reaches the Orchards at 10:30.
+test "a route's collections only go wrong once the bad news has come" {
+  tab = open_tab("/")
+  tab.click("Friday: Snow")
+  tab.click("Hold Glasshouses")
+  tab.click("Trays for Glasshouses")
+  for (hour, minute) in [(8, 10), (10, 29)] {
+    scrub_to(tab, hour, minute)
+    expect tab.texts(css(".collections p"))
+      == ["Bulb nursery: collection at 13:58. Trial: collection at 14:22."]
+  }
+
+  scrub_to(tab, 10, 30)
+  expect tab.texts(css(".collections p"))
+    == ["Bulb nursery: not collected by 14:45. Trial: not collected by 14:45."]
+}
+
+// The valley truck breaks down at 07:12. Until then, it's due well before the last truck.
+test "a route opens on the tray that's expected last, going by the news so far" {
+  tab = open_tab("/")
+  tab.click("Wednesday: Nearly there")
+  for (minute, code, truck) in [(11, "20-11", "last truck"), (12, "20-07", "valley truck")] {
+    driving.scrub_to(tab, 7, minute)
+    tab.click("Trays for College")
+    expect tab.texts(css(".history h3")) == ["Tray {code}"] and tab.has_text(css(".history"), truck)
+    tab.click("Close")
+  }
+}
+
+test "a route's dialog says nothing of the trial until the minute of the decision" {
+  tab = open_tab("/")
+  tab.click("Hold Guildhall")
+  tab.click("Trays for Guildhall")
+  tab.click(css(".tray-button", showing: "02-01"))
+  for minute in [0, 9] {
+    scrub_to(tab, 8, minute)
+    expect tab.texts(css(".fate")) == ["Waiting for its van to leave."]
+    expect not tab.has_text(role(:dialog), "Trial:")
+  }
+
+  scrub_to(tab, 8, 10)
+  expect tab.texts(css(".tried")) == [
+    "Trial: Waiting for its van to leave.",
+    "Trial: not collected by 11:15.",
+    "Trial: not collected by 13:30.",
+  ]
+}
+
+// Sent at 09:00, it has no more mail than the real van, and is 18 minutes behind it.
+test "a route's collections don't count on an order to go that hasn't been given yet" {
+  tab = open_tab("/")
+  tab.click("Hold Guildhall")
+  driving.scrub_to(tab, 9, 0)
+  tab.click("Go now: Guildhall")
+  tab.click("Trays for Guildhall")
+  expect tab.texts(css(".collections .tried"))
+    == ["Trial: collection at 11:06.", "Trial: collection at 13:10."]
+  scrub_to(tab, 8, 59)
+  expect tab.texts(css(".collections .tried"))
+    == ["Trial: not collected by 11:15.", "Trial: not collected by 13:30."]
+}
