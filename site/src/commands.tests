@@ -1,5 +1,5 @@
 import test_tabs { open_tab, role, wait }
-import ./driving { time_shown }
+import ./driving { other_prices, set_prices, time_shown }
 
 with test_tabs
 
@@ -24,6 +24,13 @@ test "the help opens by its key or its button" {
   expect tab.count(role(:dialog)) == 0
   tab.click("How it works")
   expect tab.has_text(role(:dialog), "Play or pause")
+}
+
+test "the help gives the user's prices" {
+  tab = open_tab("/")
+  set_prices(tab, other_prices)
+  tab.click("How it works")
+  expect tab.has_text(role(:dialog), "20¢ a piece, less $60 an hour of overtime and $5 a missed")
 }
 
 test "the keys leave the replay alone while it's out of sight" {

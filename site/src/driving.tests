@@ -13,10 +13,23 @@
 // Its collections are after street 2, by 11:15, and after street 4, by 13:30.
 import test_tabs { BrowserTab, css, role }
 import ./rules/clock { at, time_text }
+import ./rules/worth { Prices }
 
 pub fn scrub_to(tab: BrowserTab, hour: Int, minute: Int) {
   tab.type("Time of day", "{at(hour, minute)}")
 }
+
+// Sets the prices under Verdicts, and goes back to the replay.
+pub fn set_prices(tab: BrowserTab, prices: Prices) {
+  tab.click("Verdicts")
+  tab.type("A piece delivered today", "{prices.piece_cents}")
+  tab.type("An hour of overtime", "{prices.overtime_dollars}")
+  tab.type("A missed collection", "{prices.missed_dollars}")
+  tab.click("Replay")
+}
+
+// Guildhall's hold loses at the usual prices, but at these it gains $100.60 and costs $35.
+pub const other_prices = Prices { piece_cents: 20, overtime_dollars: 60, missed_dollars: 5 }
 
 pub fn time_shown(tab: BrowserTab) -> Text { tab.texts(role(:timer))[0] }
 

@@ -1,5 +1,6 @@
 import test_tabs { BrowserTab, css, open_tab }
-import ../driving { number, scrub_to }
+import ../driving { number, other_prices, scrub_to, set_prices }
+import ../rules/worth { Prices }
 
 with test_tabs
 
@@ -51,4 +52,28 @@ test "hindsight comes at the end, and replaying it earns what it promised" {
   expect tab.is_visible("Pause") and tab.attribute("Hold Guildhall", "aria-pressed") == "false"
   tab.click("Skip to the end")
   expect so_far(tab)[3] == promised
+}
+
+// If waiting costs nothing, all 30 short routes pay, and their 7,761 pieces are worth $1,552.20.
+test "hindsight picks its routes at the user's prices" {
+  tab = open_tab("/")
+  tab.click("Skip to the end")
+  set_prices(tab, Prices { piece_cents: 0 })
+  expect tab.texts(css(".hindsight"))
+    == ["With hindsight, no route was worth holding for all of its mail."]
+
+  set_prices(tab, Prices { piece_cents: 20, overtime_dollars: 0, missed_dollars: 0 })
+  expect tab.texts(css(".hindsight p"))
+    == ["With hindsight, 30 routes were worth the full wait, for +$1,552.20."]
+  tab.click("Replay with those held")
+  tab.click("Skip to the end")
+  expect tab.is_visible("30 routes held") and so_far(tab)[3] == "+$1,552.20"
+}
+
+test "the comparison is at the user's prices" {
+  tab = open_tab("/")
+  set_prices(tab, other_prices)
+  tab.click("Hold Guildhall")
+  scrub_to(tab, 12, 52)
+  expect (so_far(tab)[3], by_night(tab)[3]) == ("−$1.00", "+$65.60")
 }

@@ -1,5 +1,6 @@
 import test_tabs { BrowserTab, css, open_tab }
-import ../driving { row, scrub_to }
+import ../driving { other_prices, row, scrub_to, set_prices }
+import ../rules/worth { Prices }
 
 with test_tabs
 
@@ -27,6 +28,21 @@ test "those that should pay are just the ones whose rows show a gain" {
   expect paying > 0 and tab.count(css(".worth.gain")) == paying
   pick(tab, "Every route that's short")
   expect tab.count(css(".worth.gain")) == paying and paying < 30
+}
+
+test "those that should pay are picked at the user's prices" {
+  tab = open_tab("/")
+  set_prices(tab, other_prices)
+  pick(tab, "Those that should pay")
+  paying = held(tab)
+  expect row(tab, 2, ".worth") == ["+$66"] and tab.count(css(".worth.gain")) == paying
+  pick(tab, "Every route that's short")
+  expect tab.count(css(".worth.gain")) == paying and paying < 30
+
+  tab.click("Clear holds")
+  set_prices(tab, Prices { piece_cents: 0 })
+  tab.click("Hold several")
+  expect tab.is_disabled("Those that should pay (0)")
 }
 
 // Trade Park's mail should just make its van, until the truck won't start at 08:30.

@@ -1,5 +1,5 @@
 import test_tabs { BrowserTab, css, open_tab }
-import ../driving { scrub_to }
+import ../driving { other_prices, scrub_to, set_prices }
 
 with test_tabs
 
@@ -34,4 +34,14 @@ test "the projected lines only cross over once the bad news has come" {
   expect end_of(tab, ".projected .gain").1 > end_of(tab, ".projected .loss").1
   scrub_to(tab, 9, 45)
   expect end_of(tab, ".projected .gain").1 < end_of(tab, ".projected .loss").1
+}
+
+test "the chart is drawn at the user's prices" {
+  tab = open_tab("/")
+  set_prices(tab, other_prices)
+  tab.click("Hold Guildhall")
+  scrub_to(tab, 12, 52)
+  expect tab.texts(css("figcaption span")) == ["Pieces $4", "Overtime and collections $5"]
+  a_dollar = end_of(tab, ".projected .loss").1 / 35.0
+  expect (end_of(tab, ".projected .gain").1 / a_dollar - 100.6).abs() < 0.5
 }

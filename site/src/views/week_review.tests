@@ -1,10 +1,13 @@
 import test_tabs { css, open_tab, wait }
-import ../driving { number, row, scrub_to, time_shown }
+import ../driving { number, other_prices, row, scrub_to, set_prices, time_shown }
+import ../rules/worth { Prices }
 
 with test_tabs
 
 test "each row's verdict and total follow from its mornings" {
   tab = open_tab("/")
+  prices = each(Prices { piece_cents: 15, overtime_dollars: 45, missed_dollars: 40 }, other_prices)
+  set_prices(tab, prices)
   tab.click("Verdicts")
   cells = tab.texts(css(".week-table tr:has(.verdict) td"))
   expect cells.size == 36 * 12
@@ -22,7 +25,9 @@ test "each row's verdict and total follow from its mornings" {
     expect line[1] == verdict
     expect tab.has_text(css(".group", showing: verdict), line[0][3..])
     expect (mornings.sum(number) - number(line[11])).abs() <= 3
-    cents = number(line[8]) * 15 - minutes(line[9]) * 75 - number(line[10]) * 40_00
+    cents = number(line[8]) * prices.piece_cents
+      - minutes(line[9]) * prices.overtime_dollars * 100 / 60
+      - number(line[10]) * prices.missed_dollars * 100
     expect (cents - number(line[11]) * 100).abs() <= 50
   }
 }
@@ -68,6 +73,7 @@ test "the replay doesn't run on while it's out of sight" {
 
 test "each verdict's total is that of its rows, give or take their rounding" {
   tab = open_tab("/")
+  set_prices(tab, each(Prices {}, other_prices))
   tab.click("Verdicts")
   for verdict in Verdict.all {
     rows = tab.texts(css("tr:has(.is-{verdict.name}) td:last-child")).map(number)
