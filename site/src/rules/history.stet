@@ -32,6 +32,16 @@ fn legs(journey: Journey) -> List<Leg> {
 
 // `smooth` is the same tray's journey with no setbacks. Nothing after `now` is given away.
 pub fn stays(tray: Tray, smooth: Journey, all: [Setback], now: Minute) -> List<Stay> {
+  claim every stay in result { stay.from <= stay.from + stay.minutes <= now }
+  claim every stay in result { stay.is_over or stay.from + stay.minutes == now }
+  claim every stay in result {
+    every cause in stay.causes { cause.from <= now }
+  }
+
+  // The stays account for every minute since it entered, until it's ready.
+  claim result.sum(stay => stay.minutes)
+    == max(0, min(now, tray.journey.ready) - tray.journey.entered)
+
   usual = legs(smooth).map(leg => leg.until - leg.from)
   var so_far = List<Stay>()
   for index, leg in legs(tray.journey) {

@@ -1,6 +1,9 @@
 import ./clock { at, day_ends }
 import ./days { Score }
+import ./mornings { week }
 import ./samples
+import ./setbacks { Stage }
+import ./town { District, Truck }
 
 fn tried(hold: Hold) -> Run {
   trial(samples.day(), Map.of([1], route => (route, hold))).runs[0]
@@ -28,4 +31,68 @@ test "no van waits past last call, or for mail that it already has" {
   expect departure(Run { ..run, trays: [samples.tray(100, 0, at(13, 0))] }, hold) == at(12, 0)
   expect departure(Run { ..run, trays: [samples.tray(100, 0, at(7, 0))] }, hold) == at(8, 30)
   expect departure(Run { ..run, trays: [] }, hold) == at(8, 30)
+}
+
+// The page takes some figures from the record and others from the forecast, so they have to agree.
+fn expect_forecast_agrees(morning: Morning, hold: Hold, now: Minute) {
+  (real, forecast) = (days.record(morning), days.record(morning.known_at(now)))
+  all_held = Map.of(town.routes, route => (route.number, hold))
+  for (a, b) in [(real, forecast), (trial(real, all_held), trial(forecast, all_held))] {
+    for index, run in a.runs { expect so_far(run, now) == so_far(b.runs[index], now) }
+  }
+}
+
+// A run's score, and each tray's place and doorstep scans.
+fn so_far(run: Run, now: Minute) -> (Score, List<(Place?, Int)>) {
+  mail = run.trays.sorted_by(tray => tray.label.code)
+  (
+    run.score(now),
+    mail.map(tray => (places.place_of(tray, run.trip, now), places.scanned(tray, run.trip, now))),
+  )
+}
+
+test "on either side of each piece of news, the forecast has every tray where it really is" {
+  morning = week[each(0..6)]
+  for setback in morning.setbacks {
+    for now in [setback.from - 1, setback.from] {
+      expect_forecast_agrees(morning, Hold { decided: morning.opens }, now)
+    }
+  }
+}
+
+type WorkingMinute = Int where at(5, 0) <= it <= at(17, 0)
+type Length = Int where 1 <= it <= 240
+type Speed = Size where it < 100
+
+data Trouble {
+  from: WorkingMinute,
+  lasts: Length,
+  stage: Stage,
+  speed: Speed,
+  truck: Truck?,
+  district: District?,
+}
+
+type Troubles = List<Trouble> where 1 <= it.size <= 3
+
+test "whatever goes wrong, and in any order, a forecast is right until the next news" (
+  troubles: Troubles,
+) {
+  set_time_limit(120s)
+  met = troubles.map(trouble => Setback {
+    from: trouble.from,
+    until: trouble.from + trouble.lasts,
+    stage: trouble.stage,
+    speed: trouble.speed,
+    trucks: Truck.all.filter(truck => truck == (trouble.truck else truck)),
+    districts: District.all.filter(district => district == (trouble.district else district)),
+  })
+
+  for setback in met {
+    expect_forecast_agrees(
+      Morning { ..week[0], setbacks: met },
+      Hold { decided: at(8, 0) },
+      setback.from - 1,
+    )
+  }
 }

@@ -15,7 +15,23 @@ pub data Morning {
 
 // The morning as the office expects it at `now`, which is with no trouble that it hasn't heard of.
 pub fn Morning.known_at(self, now: Minute) -> Morning {
+  claim identical(result, Morning { ..self, setbacks: result.setbacks })
+  claim every setback in result.setbacks { setback.from <= now }
+
   Morning { ..self, setbacks: setbacks.known_at(@setbacks, now) }
+}
+
+// Whatever else goes wrong later, the office expects the very same morning now.
+pub proof fn later_news_is_unknown(
+  morning: Morning,
+  worse: Morning,
+  later: [Setback],
+  now: Minute,
+) {
+  require identical(worse, Morning { ..morning, setbacks: worse.setbacks })
+  require identical(worse.setbacks, morning.setbacks + later)
+  require every setback in later { now < setback.from }
+  claim if morning.known_at(now) returns a and worse.known_at(now) returns b { identical(a, b) }
 }
 
 pub const week: List<Morning> = [flat_tire, sorter_jam, breakdown, stray_cage, snow, short_handed]
