@@ -140,6 +140,12 @@ spec fn looks_the_same(a: Run, b: Run, now: Minute) -> Bool {
     })
 }
 
+// A score reads nothing that `looks_the_same` leaves out.
+pub proof fn same_looks_score_the_same(a: Run, b: Run, now: Minute) {
+  require looks_the_same(a, b, now)
+  claim if a.score(now) returns one and b.score(now) returns other { one == other }
+}
+
 // Two runs that differ only in their trips can't be told apart while both vans are in the yard.
 proof fn alike_until_one_leaves(a: Run, b: Run, now: Minute) {
   about looks_the_same
