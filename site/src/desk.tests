@@ -1,0 +1,143 @@
+// Drives the page beside a plain model of its clocks and holds, which is written from README.md.
+import random
+import test_tabs { BrowserTab, open_tab }
+import ./driving { row, scrub_to, time_shown }
+import ./rules/clock { at, time_text }
+import ./rules/trips
+
+with test_tabs
+
+// With so few mornings, routes and times, random steps often meet.
+table Weekday | index: Int {
+  wednesday   | 2
+  friday      | 4
+}
+
+table Van     | number: Int {
+  trade_park  | 22
+  glasshouses | 28
+}
+
+table Time       | minute: Minute {
+  early          | at(7, 0)
+  one_is_due     | at(8, 35)
+  one_has_left   | at(8, 36)
+  both_have_left | at(8, 46)
+  later          | at(8, 50)
+  much_later     | at(10, 30)
+}
+
+type Step = choose(Weekday) | scrub(Time) | press_hold(Van) | press_go(Van, Time) | clear
+
+// The minute at which each route was held, and at which it was sent.
+data Model {
+  morning: Morning,
+  now: Minute = at(8, 10),
+  held: Map<Int, Minute> = Map(),
+  sent: Map<Int, Minute> = Map(),
+}
+
+fn Model.has_come(self, time: Minute?) -> Bool { time is some(minute) and minute <= @now }
+
+// A route's projected trip on the real day, and in the trial.
+fn Model.trips(self, route: Route) -> (trips.Trip, trips.Trip) {
+  heard = @morning.setbacks.filter(setback => @has_come(setback.from))
+  mail = days.record(Morning { ..@morning, setbacks: heard }).run(route.number).trays
+  sent = @sent.get(route.number)
+  var departs = route.leaves
+  while @has_come(@held.get(route.number)) and mail.any(tray => tray.journey.ready > departs) {
+    if departs == at(12, 0) or (@has_come(sent) and sent == departs) { break }
+    departs += 1
+  }
+
+  (trips.drive(route, mail, route.leaves, heard), trips.drive(route, mail, departs, heard))
+}
+
+fn Model.is_waiting(self, route: Route) -> Bool { route.leaves <= @now < @trips(route).1.departs }
+
+fn scrub(tab: BrowserTab, edit model: Model, time: Time) {
+  scrub_to(tab, 0, time.minute)
+  model.now = time.minute
+}
+
+fn press_hold(tab: BrowserTab, edit model: Model, route: Route) {
+  tab.click("Hold {route.name}")
+  _ = model.sent.swap_remove(route.number)
+  if model.held.swap_remove(route.number) is not none { return }
+  if model.now >= route.leaves { model.now = at(8, 10) }
+  model.held[route.number] = model.now
+}
+
+fn press_go(tab: BrowserTab, edit model: Model, route: Route) {
+  if not model.is_waiting(route) { return }
+  tab.click("Go now: {route.name}")
+  model.sent[route.number] = model.now
+}
+
+fn expect_to_match(tab: BrowserTab, model: Model) {
+  expect time_shown(tab) == time_text(model.now)
+  for van in Van.all {
+    route = town.routes[van.number - 1]
+    (real, tried) = model.trips(route)
+    var returns: List<Text> = [time_text(real.back)]
+    if model.has_come(model.held.get(route.number)) { returns.push(time_text(tried.back)) }
+    expect row(tab, route.number, ".back, .held-back") == returns
+    expect tab.attribute("Hold {route.name}", "aria-pressed") == "{model.held.has(route.number)}"
+    expect tab.is_visible("Go now: {route.name}") == model.is_waiting(route)
+  }
+}
+
+fn follow(steps: [Step]) {
+  tab = open_tab("/")
+  var models = week.map(each_morning => Model { morning: each_morning }), shown = 0
+  for step in steps {
+    if step is :choose(day) { shown = day.index }
+    edit model = models[shown]
+    match step {
+      :choose(_) => tab.click("{model.morning.weekday}: {model.morning.title}")
+      :scrub(time) => scrub(tab, edit model, time)
+      :press_hold(van) => press_hold(tab, edit model, town.routes[van.number - 1])
+      :press_go(van, time) => {
+        scrub(tab, edit model, time)
+        press_go(tab, edit model, town.routes[van.number - 1])
+      }
+      :clear => if not model.held.is_empty() {
+        tab.click("Clear holds")
+        model = Model { morning: model.morning, now: model.now }
+      }
+    }
+
+    expect_to_match(tab, model)
+  }
+}
+
+// A page is too slow for hundreds of generated runs, so there are a few long ones from fixed seeds.
+fn random_steps(seed: Int) -> List<Step> {
+  var rng = random.new(seed), steps: List<Step> = [:choose(:wednesday)]
+  for _ in 0..30 {
+    (van, time) = (Van.all[rng.below(Van.all.size)], Time.all[rng.below(Time.all.size)])
+    steps.push(match rng.below(12) {
+      0 => :clear
+      1..=2 => :choose(Weekday.all[rng.below(Weekday.all.size)])
+      3..=4 => :scrub(time)
+      5..=7 => :press_hold(van)
+      else => :press_go(van, time)
+    })
+  }
+
+  steps
+}
+
+test "the page agrees with a plain model of its clocks and holds" {
+  set_time_limit(120s)
+  follow(random_steps(each(0..4)))
+}
+
+test "sending, taking back and clearing only touch the morning that's showing" {
+  follow([
+    :choose(:wednesday), :press_hold(:trade_park), :press_hold(:glasshouses),
+    :choose(:friday), :press_hold(:trade_park), :press_hold(:glasshouses),
+    :press_go(:glasshouses, :later), :press_hold(:trade_park), :clear,
+    :choose(:wednesday), :scrub(:later),
+  ])
+}
