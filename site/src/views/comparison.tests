@@ -42,6 +42,28 @@ test "a hold that looked good turns bad as the truck slips" {
   expect number(by_night(tab)[3]) < 0
 }
 
+test "a hold is counted from its decision, and projected to matter from the bad news" {
+  tab = open_tab("/")
+  scrub_to(tab, 7, 33)
+  tab.click("Hold Guildhall")
+  expect tab.is_visible("1 route held") and by_night(tab) == ["0", "0m", "0", "$0.00"]
+  scrub_to(tab, 7, 34)
+  expect by_night(tab) == ["+503", "+25m", "+2", "−$23.30"]
+  scrub_to(tab, 7, 32)
+  expect tab.is_visible("0 routes held")
+}
+
+test "hindsight is about the recorded day, whatever has been held" {
+  tab = open_tab("/")
+  tab.click("Hold 30 short routes")
+  tab.click("Skip to the end")
+  with_holds = tab.texts(css(".hindsight p"))
+  tab.click("Clear holds")
+  expect tab.texts(css(".hindsight p")) == with_holds and tab.is_visible("Replay with those held")
+  scrub_to(tab, 18, 59)
+  expect tab.count(css(".hindsight")) == 0
+}
+
 test "hindsight comes at the end, and replaying it earns what it promised" {
   tab = open_tab("/")
   tab.click("Hold Guildhall")

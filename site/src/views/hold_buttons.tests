@@ -47,6 +47,14 @@ test "a waiting van can be sent with the mail that it has" {
   expect row(tab, 2, ".held-back") == ["16:25"]
 }
 
+test "a Hold button only stands out from the bad news until its van leaves" {
+  tab = open_tab("/")
+  for (hour, minute, is_quiet) in [(7, 33, true), (7, 34, false), (8, 41, false), (8, 42, true)] {
+    scrub_to(tab, hour, minute)
+    expect tab.is_visible(css("#hold-2.quiet")) == is_quiet
+  }
+}
+
 test "holding a van that has left rewinds first, so that no decision is backdated" {
   tab = open_tab("/")
   scrub_to(tab, 8, 42)

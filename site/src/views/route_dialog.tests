@@ -29,6 +29,7 @@ test "a history follows the clock, on the real day and in the trial" {
     "Left behind. Its van went at 08:42.",
     "Trial: In the van since 09:32, with 89 of 179 delivered.",
   ]
+  expect tab.has_text(css(".tray-button[aria-pressed=true]"), "Left behind")
   scrub_to(tab, 12, 52)
   expect tab.texts(css(".fate"))[1] == "Trial: Delivered. The last doorstep scan was at 12:52."
   expect tab.texts(css(".collections p"))[0]

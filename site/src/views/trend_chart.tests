@@ -36,6 +36,15 @@ test "the projected lines only cross over once the bad news has come" {
   expect end_of(tab, ".projected .gain").1 < end_of(tab, ".projected .loss").1
 }
 
+test "the projected lines are flat until there's news of anything to wait for" {
+  tab = open_tab("/")
+  scrub_to(tab, 7, 33)
+  tab.click("Hold Guildhall")
+  for line in [".projected .gain", ".projected .loss"] { expect end_of(tab, line).1 == 0.0 }
+  scrub_to(tab, 7, 34)
+  for line in [".projected .gain", ".projected .loss"] { expect end_of(tab, line).1 > 0.0 }
+}
+
 test "the chart is drawn at the user's prices" {
   tab = open_tab("/")
   set_prices(tab, other_prices)
