@@ -30,3 +30,45 @@ test "a tray has stalled once it's five minutes overdue, and only its own setbac
   worst = stall(stays_at(at(12, 0))) else panic("it stalled")
   expect (worst.place, worst.lost(), worst.causes) == (:truck, 120, [flat_tire])
 }
+
+test "one stay ends, and the next begins, at the minute of the scan" {
+  expect stays_at(at(6, 30)).map(stay => (stay.minutes, stay.is_over))
+    == [(10, true), (20, true), (0, false)]
+}
+
+// It loses 10 minutes in the sorter, 30 on the dock, 5 on the road and 20 at the office.
+fn unlucky_stays(met: [Setback]) -> List<Stay> {
+  smooth = samples.tray(100, 0, at(7, 0))
+  journey = Journey {
+    entered: at(6, 0),
+    sorted: at(6, 20),
+    loaded: at(7, 10),
+    arrived: at(7, 40),
+    ready: at(8, 5),
+  }
+
+  stays(Tray { ..smooth, journey }, smooth.journey, met, at(12, 0))
+}
+
+test "a tray that's held up in several places stalled where it lost the most" {
+  expect unlucky_stays([]).map(stay => stay.lost()) == [10, 30, 5, 20]
+  expect stall(unlucky_stays([]))?.place == :plant_dock
+}
+
+test "a setback is blamed only for the stay at its own stage" {
+  for (stage, place) in [
+    (Stage.plant_sort, Place.plant_sorter),
+    (Stage.loading, Place.plant_dock),
+    (Stage.road, Place.truck),
+    (Stage.office_sort, Place.office_sort),
+  ] {
+    all_morning = Setback { from: at(5, 0), until: at(12, 0), stage }
+    blamed = unlucky_stays([all_morning]).filter(stay => not stay.causes.is_empty())
+    expect blamed.map(stay => stay.place) == [place]
+  }
+}
+
+test "a setback that begins as a tray moves on isn't blamed" {
+  jam = Setback { from: at(6, 19), until: at(7, 0), stage: :plant_sort }
+  expect unlucky_stays([jam, Setback { ..jam, from: at(6, 20) }])[0].causes == [jam]
+}
