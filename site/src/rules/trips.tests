@@ -35,6 +35,11 @@ test "a carrier turns back at dusk" {
   expect (trip.finishes(4), trip.finishes(5), trip.back) == (at(17, 25), none, at(18, 10))
 }
 
+test "a street that's finished at the stroke of dusk counts as finished" {
+  expect leaving_at(at(11, 15)).finishes(5) == dusk
+  expect leaving_at(at(11, 16)).finishes(5) is none
+}
+
 test "ice slows the streets that are begun after it comes" {
   ice = Setback { from: at(13, 0), until: at(19, 0), stage: :streets, speed: 50 }
   expect drive(samples.route, samples.load, at(8, 30), [ice]).back == at(16, 0)
