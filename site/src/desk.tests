@@ -141,3 +141,10 @@ test "sending, taking back and clearing only touch the morning that's showing" {
     :choose(:wednesday), :scrub(:later),
   ])
 }
+
+test "an order to go is hidden by a rewind, and gives way to an earlier one" {
+  follow([
+    :choose(:wednesday), :press_hold(:glasshouses), :press_go(:glasshouses, :later),
+    :scrub(:one_has_left), :press_go(:glasshouses, :both_have_left), :scrub(:much_later),
+  ])
+}
