@@ -54,7 +54,6 @@ pub fn record(morning: Morning) -> Day {
   posted = trays.postings(morning)
   mail = inbound.carry(posted, morning.setbacks)
   runs = town.routes.map(route => on_time(route, mail, morning.setbacks))
-  proof town.routes_are_numbered_in_order()
   proof all_is_shared_out(posted, mail, runs)
   Day { setbacks: morning.setbacks, runs }
 }

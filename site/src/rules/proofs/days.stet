@@ -33,6 +33,7 @@ proof fn route_totals_match(run: Run, now: Minute) {
   )
 }
 
+// Between them, the first few runs have each tray for the first few routes, once.
 proof fn runs_share_out(mail: [Tray], runs: [Run]) {
   require every index, run in runs {
     identical(run.trays, mail.filter(tray => tray.label.route == index + 1))
@@ -46,6 +47,7 @@ proof fn runs_share_out(mail: [Tray], runs: [Run]) {
   if runs.size > 0 { runs_share_out(mail, runs[..runs.size - 1]) }
 }
 
+// Nothing is posted for any other route, so no tray is left over.
 proof fn all_is_shared_out(posted: [Posting], mail: [Tray], runs: [Run]) {
   require is_permutation(as_posted(mail), posted)
   require every posting in posted { 1 <= posting.label.route <= runs.size }
@@ -56,12 +58,10 @@ proof fn all_is_shared_out(posted: [Posting], mail: [Tray], runs: [Run]) {
   claim is_permutation(as_posted(runs.flat_map(run => run.trays)), posted)
 
   runs_share_out(mail, runs)
-  permutation_all(as_posted(mail), posted, posting => 1 <= posting.label.route <= runs.size)
-  prove every index, tray in mail { as_posted(mail)[index].label.route == tray.label.route }
   filter_all(mail, tray => 1 <= tray.label.route <= runs.size)
-  permutation_map(runs.flat_map(run => run.trays), mail, tray => tray.posting())
 }
 
+// Counting route by route comes to the same as counting tray by tray.
 proof fn entered_as_posted(runs: [Run], now: Minute) {
   claim runs.sum(run => count_entered(run, now))
     == pieces_due_by(as_posted(runs.flat_map(run => run.trays)), now)
