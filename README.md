@@ -37,32 +37,70 @@ been tried in Chromium.
 
 The rules are in `site/src/rules`, the state in `site/src/desk.stet`, and the views in
 `site/src/views`. The proofs are about the rules, for calls that return. That the page hands them
-the right values, and draws their answers, is only tested.
+the right day, holds and prices, and draws their answers, is only tested. `desk.tests` does that
+beside a plain model of the clocks and holds.
 
 **Every piece is in exactly one place, and the totals match what entered.**
-Proved, for any trays, trips and minute: a piece that has entered is in just one of the nine places,
-a place's figure is the number of pieces there (`places.stet`), and a day's figures add up to what
-has entered (`days.stet`). Only tested: that every tray made for a morning gets into its day, once.
 
-**Playing, jumping and rewinding give identical figures.**
-No figure is ever stepped forward. Each is worked out afresh from the morning, the holds, the prices
-and a whole minute. Proved: moving the clock to a minute of the day lands on it, and leaves the holds
-alone (`replay.stet`). Only tested: that the page reads the same by all three ways.
+- Proved: every tray that's posted for a morning is in its day once, on its own route, and a trial has
+  the same trays (`inbound.stet`, `days.stet`, `holds.stet`).
+- Proved: a piece that has entered is in just one of the nine places, and a place's figure is the
+  number of pieces there (`places.stet`, `days.stet`).
+- Proved: at any minute of any morning, with any holds, the real day's figures and the trial's each
+  add up to the pieces posted so far (`holds.stet`).
+- Only tested: which trays a morning posts, and how many of a tray's pieces have been delivered by a
+  given minute. The proofs take those two as they come.
 
-**A hold never alters the recorded day, or anything before the decision.**
-The recorded day is worked out from the morning alone, and the code for a trial can only read it.
-Proved: a route that isn't held is untouched, and up to the minute of the decision a held one has
-the same pieces in each place, overtime and missed collections (`holds.stet`). A new hold bears the
-time on the clock (`replay.stet`). Only tested: that sending a waiting van leaves the past alone
-too, and that no projection gives away later news.
+**Playing, jumping and rewinding give identical figures.** No figure is ever stepped forward. Each is
+worked out afresh from the morning, the holds, the prices and a whole minute.
 
-Also proved: a hold never makes a van leave early, and a van that's held in time and left to wait
-takes every tray that's ready by noon. Given what its holds were worth, a route is "Worth holding"
-just when it has some and they all paid, and "Always go" just when none did (`verdicts.stet`).
+- Proved: moving the clock to a minute of the day lands on it, and leaves the holds alone. After a
+  rewind, decisions that lie ahead make no difference to the trial at that minute (`replay.stet`).
+- Only tested: that the page reads the same by all three ways.
+
+**A hold never alters the recorded day, or anything before the decision.** The recorded day is worked
+out from the morning alone, and the code for a trial can only read it.
+
+- Proved: a route that isn't held is untouched, and up to the minute of the decision a held one has
+  the same pieces in each place, overtime and missed collections (`holds.stet`).
+- Proved: whatever has been decided already, holding or sending a van changes none of those at any
+  earlier minute (`replay.stet`). Taking a hold back can, since it forgets that the hold was tried.
+- Only tested: adding the routes' scores up for the comparison.
+
+**Vans do as they're told.**
+
+- Proved: holding a van that isn't yet due out or held records the time on the clock, and so does
+  sending a held van that hasn't yet been sent. Taking a hold back removes it. None of them moves the
+  clock, or touches another route's hold (`replay.stet`).
+- Proved: a real van leaves on time (`days.stet`). A held one never leaves early, and otherwise goes
+  at the first minute when its mail is all ready, it has been sent, or it's noon. Left to wait, it
+  takes every tray that's ready by noon (`holds.stet`).
+- Only tested: that holding a van that has left rewinds first, and that each morning keeps its own
+  clock and holds.
+
+**Projections use only the news and the decisions so far.**
+
+- Proved: the news so far is just the setbacks that have begun (`setbacks.stet`), and the decisions so
+  far are just those made by now (`replay.stet`). Adding later setbacks doesn't change the morning
+  that the office expects (`mornings.stet`).
+- Proved: no stay in a tray's history runs past the present, or is blamed on later news
+  (`history.stet`).
+- Only tested: that the rows, the chart, a route's dialog and the suggested holds use those and not
+  the recorded day, and that a forecast has every tray where it really is until the next news.
+
+**Verdicts follow from what the holds were worth, at your prices.**
+
+- Proved: given what its holds were worth, a route is "Worth holding" just when it has some and they
+  all paid, and "Always go" just when none did (`verdicts.stet`).
+- Only tested: what a hold is worth, that trying it earns that much, which routes should pay, and that
+  every screen uses your prices.
 
 Everything else is only tested, mostly against answers worked out by hand: the times of trucks,
-sorting and streets, the amounts of overtime and missed collections, what a hold is worth, and where
-a tray stalled.
+sorting and streets, the amounts of overtime and missed collections, and where a tray stalled.
+
+Some things are checked as the page runs, wherever the compiler couldn't prove them: that a tray's
+scans come in order, that a street takes some time, that an index is in range, and that no sum
+overflows. A failed check stops that view or click, and doesn't show a wrong figure.
 
 ## Stet's parts
 
