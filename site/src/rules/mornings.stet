@@ -17,6 +17,9 @@ pub data Morning {
 pub fn Morning.known_at(self, now: Minute) -> Morning {
   claim identical(result, Morning { ..self, setbacks: result.setbacks })
   claim every setback in result.setbacks { setback.from <= now }
+  claim every setback in @setbacks {
+    if setback.from <= now { result.setbacks.has(setback) }
+  }
 
   Morning { ..self, setbacks: setbacks.known_at(@setbacks, now) }
 }
