@@ -80,3 +80,14 @@ test "every waiting van can be sent at once" {
   pick(tab, "Send the waiting vans now (6)")
   expect row(tab, 2, ".held-back") == ["15:28"] and tab.count(css(".send")) == 0
 }
+
+test "holding a route again after a rewind keeps its order to go" {
+  tab = open_tab("/")
+  tab.click("Hold Guildhall")
+  scrub_to(tab, 9, 0)
+  tab.click("Go now: Guildhall")
+  scrub_to(tab, 8, 0)
+  pick(tab, "Short in Old Town")
+  scrub_to(tab, 9, 0)
+  expect row(tab, 2, ".held-back") == ["15:28"]
+}
