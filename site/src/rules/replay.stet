@@ -8,6 +8,8 @@ pub type Replay { pub readonly now: Minute, pub readonly holds: Holds }
   claim day_starts <= @now <= day_ends
   // No van is sent before it's held.
   claim every _, hold in @holds { hold.decided <= (hold.sent else hold.decided) }
+  // No decision is lost unless it's taken back.
+  claim every method except [take_back, take_back_all] { keeps_decisions(@holds, old @holds) }
 
 pub fn Replay.new(opens: Minute) -> Replay {
   claim if day_starts <= opens <= day_ends { result.now == opens }
@@ -104,6 +106,15 @@ pub fn Replay.decisions_so_far(self) -> Holds {
   }
 
   made
+}
+
+// Each van that was held still is, and each that was sent still is, by the same minute or sooner.
+spec fn keeps_decisions(after: Holds, before: Holds) -> Bool {
+  every route, was in before {
+    after.get(route) is some(hold)
+      and hold.decided <= was.decided
+      and (if was.sent is some(sent) { hold.sent is some(still) and still <= sent })
+  }
 }
 
 // At every minute before `now`, the trial looks just as it did.
