@@ -27,18 +27,18 @@ pub fn Replay.seek(edit self, time: Minute) {
 }
 
 // Holds a route from this minute on, unless its van has left or is being held already. A hold
-// that was decided later in the day gives way to this one.
+// that was decided later in the day is brought forward, and keeps any order to go.
 pub fn Replay.hold(edit self, route: Route) {
   claim @now == old @now
 
   // A decision is never backdated, and is only about its own route.
   claim every number, hold in @holds {
-    (old @holds).get(number) == hold or (number == route.number and hold == Hold { decided: @now })
+    (old @holds).get(number) == hold or (number == route.number and hold.decided == @now)
   }
 
   // It's recorded whenever it's allowed, and no other route loses its hold.
   claim if (old self).can_hold(route) {
-    @holds.get(route.number) == Hold { decided: @now }
+    @holds.get(route.number) == Hold { decided: @now, sent: (old @holds).get(route.number)?.sent }
   } else {
     identical(self, old self)
   }
@@ -46,7 +46,8 @@ pub fn Replay.hold(edit self, route: Route) {
   claim same_except(route.number, @holds, old @holds)
   claim past_is_unchanged(@holds, old @holds, @now)
 
-  if @can_hold(route) { @holds[route.number] = Hold { decided: @now } }
+  if not @can_hold(route) { return }
+  @holds[route.number] = Hold { decided: @now, sent: @holds.get(route.number)?.sent }
 }
 
 pub fn Replay.can_hold(self, route: Route) -> Bool {
