@@ -76,6 +76,16 @@ test "hindsight comes at the end, and replaying it earns what it promised" {
   expect so_far(tab)[3] == promised
 }
 
+test "replaying with hindsight leaves the user's own holds alone unless she agrees" {
+  tab = open_tab("/")
+  tab.click("Hold Guildhall")
+  tab.click("Skip to the end")
+  tab.click("Replay with those held")
+  tab.press("escape")
+  expect tab.attribute("Hold Guildhall", "aria-pressed") == "true"
+  expect so_far(tab) == ["+503", "+25m", "+2", "−$23.30"]
+}
+
 // If waiting costs nothing, all 30 short routes pay, and their 7,761 pieces are worth $1,552.20.
 test "hindsight picks its routes at the user's prices" {
   tab = open_tab("/")

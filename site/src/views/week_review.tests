@@ -46,6 +46,19 @@ test "picking a figure opens its morning with that hold, even over an earlier tr
   expect tab.is_focused("Hold Guildhall")
 }
 
+test "picking a figure leaves that van's order to go alone unless the user agrees" {
+  tab = open_tab("/")
+  tab.click("Hold Guildhall")
+  scrub_to(tab, 9, 20)
+  tab.click("Go now: Guildhall")
+  tab.click("Verdicts")
+  tab.click("−$23: watch Guildhall on Monday")
+  tab.press("escape")
+  tab.click("Replay")
+  scrub_to(tab, 9, 20)
+  expect row(tab, 2, ".worth") == ["−$56"]
+}
+
 // 503 pieces at 20¢, less 25 minutes at $60 an hour and two collections at $5, is $65.60.
 test "prices change the verdicts and the replay" {
   tab = open_tab("/")
