@@ -1,3 +1,4 @@
+import widgets/dialog
 import widgets/floating
 import widgets/shortcuts
 import widgets/tabs
@@ -5,16 +6,22 @@ import widgets/tooltips
 
 import ./commands
 import ./desk
+import ./rules/replay { Replay }
 import ./views/board { Board }
 import ./views/bulletin { Bulletin }
 import ./views/census { Census }
 import ./views/comparison { Comparison }
 import ./views/help { Help }
+import ./views/hold_buttons
 import ./views/hold_menu { HoldMenu }
 import ./views/legend { Legend }
 import ./views/masthead { Masthead }
 import ./views/transport { Transport }
 import ./views/week_review { WeekReview }
+
+// Decisions are only forgotten by the two buttons that are for that.
+claim never uses Replay.take_back except [hold_buttons.toggle]
+claim never uses Replay.take_back_all except [hold_menu.clear]
 
 view Page() {
   var listener = shortcuts.Listener()

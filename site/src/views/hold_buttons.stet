@@ -17,12 +17,6 @@ pub view HoldButtons(route: Route) {
     "Keep this van until all of its mail is ready."
   }
 
-  fn toggle() {
-    if @hold is not none { return desk.take_back(route.number) }
-    if @has_left { desk.jump_to(desk.morning.opens) }
-    desk.hold([route])
-  }
-
   <div class="action">
     <button
       id="hold-{route.number}"
@@ -32,7 +26,7 @@ pub view HoldButtons(route: Route) {
       aria-label="Hold {route.name}"
       aria-pressed={@hold is not none}
       data-tip={@tip}
-      on.click={toggle()}
+      on.click={toggle(route)}
     >
       if @hold is none and @has_left { <Icon name={icons.rotate_ccw}/> }
       if @hold is none { "Hold" } else { "Held" }
@@ -48,4 +42,10 @@ pub view HoldButtons(route: Route) {
       </button>
     }
   </div>
+}
+
+fn toggle(route: Route) {
+  if desk.decisions.has(route.number) { return desk.take_back(route.number) }
+  if desk.now >= route.leaves { desk.jump_to(desk.morning.opens) }
+  desk.hold([route])
 }

@@ -35,11 +35,14 @@ pub view HoldMenu() {
         </menus.MenuItem>
       }
     </menus.Menu>
-    <button class="ghost" disabled={desk.decisions.is_empty()} on.click={desk.take_back_all()}>
+    <button class="ghost" disabled={desk.decisions.is_empty()} on.click={clear()}>
       "Clear holds"
     </button>
   </div>
 }
+
+// This has a name so that the claim in app.stet can allow it.
+fn clear() { desk.take_back_all() }
 
 view HoldItem(label: Str, routes: [Route]) {
   <menus.MenuItem disabled={routes.is_empty()} on.click={desk.hold(routes)}>
