@@ -19,9 +19,10 @@ import ./views/masthead { Masthead }
 import ./views/transport { Transport }
 import ./views/week_review { WeekReview }
 
-// Decisions are only forgotten by the two buttons that are for that.
-claim never uses Replay.take_back except [hold_buttons.toggle]
+// Decisions are only forgotten by the two buttons that are for that, or once the user has agreed.
+claim never uses Replay.take_back except [hold_buttons.toggle, desk.forget]
 claim never uses Replay.take_back_all except [hold_menu.clear]
+claim before desk.forget { dialog.confirm returned true }
 
 view Page() {
   var listener = shortcuts.Listener()
@@ -40,6 +41,7 @@ view Page() {
       }
     </tabs.Panel>
     if commands.shows_help { <Help/> }
+    <dialog.ConfirmDialog/>
     // A tip below a row's button would hide the next row's.
     <tooltips.Tooltips
       placement={floating.Placement { side: :right, align: :center }}

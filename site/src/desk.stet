@@ -1,8 +1,10 @@
 // The page's state, and the days that follow from it.
+import widgets/dialog
+
 import ./rules/clock { Minute, day_ends, day_starts }
 import ./rules/days
 import ./rules/history { Stay }
-import ./rules/holds
+import ./rules/holds { Holds }
 import ./rules/mornings { Morning, week }
 import ./rules/replay { Replay }
 import ./rules/town { Route }
@@ -54,6 +56,8 @@ pub live holdable = town.routes.filter(
   route => @current.can_hold(route) and @forecast.run(route.number).short_by() > 0
 )
 
+pub fn decisions_on(index: Int) -> Holds { @replays[index].holds }
+
 // Whether a van is still in the yard only because it's held.
 pub fn is_waiting(route: Route) -> Bool {
   route.leaves <= @now < @trial.run(route.number).trip.departs
@@ -101,6 +105,25 @@ pub fn send(routes: [Route]) {
 pub fn take_back(route: Int) { @replays[@weekday].take_back(route) }
 
 pub fn take_back_all() { @replays[@weekday].take_back_all() }
+
+// Makes way for a suggested trial by forgetting some of a morning's holds. Returns false if the
+// user would rather keep them.
+pub fn make_way(index: Int, routes: [Int], warning: Str) -> Bool {
+  if routes.is_empty() { return true }
+  agrees = await dialog.confirm(
+    "Replace what you decided?",
+    detail: warning,
+    accept: "Replace",
+    decline: "Keep mine",
+    is_destructive: true,
+  )
+  if agrees { forget(index, routes) }
+  agrees
+}
+
+fn forget(index: Int, routes: [Int]) {
+  for route in routes { @replays[index].take_back(route) }
+}
 
 // The clock only ever moves by whole minutes, so the frame rate has no effect on any figure.
 task play {

@@ -81,8 +81,13 @@ view Both(real: Str, trial: Str) { <dd class="both">"Real {real}, trial {trial}"
 view Hindsight() {
   live best = worth.paying_routes(desk.recorded, desk.prices)
 
-  fn replay_the_best() {
-    desk.take_back_all()
+  action replay_the_best() {
+    skip if running
+
+    in_the_way =
+      desk.decisions.filter((route, hold) => not @best.has(route) or hold.sent is not none)
+    warning = "You chose differently for {in_the_way.size.with_noun("route", "routes")}."
+    if not await desk.make_way(desk.weekday, in_the_way.keys(), warning) { return }
     desk.jump_to(desk.morning.opens)
     desk.hold(town.routes.filter(route => @best.has(route.number)))
     desk.play_or_pause()

@@ -67,10 +67,16 @@ test "hindsight is about the recorded day, whatever has been held" {
 test "hindsight comes at the end, and replaying it earns what it promised" {
   tab = open_tab("/")
   tab.click("Hold Guildhall")
+  tab.click("Hold College")
+  tab.click("Hold Wharf Lofts")
+  scrub_to(tab, 9, 0)
+  tab.click("Go now: College")
   expect not tab.is_visible("Replay with those held")
   tab.click("Skip to the end")
   promised = tab.texts(css(".hindsight b"))[0]
   tab.click("Replay with those held")
+  expect tab.is_visible("You chose differently for 2 routes.")
+  tab.click("Replace")
   expect tab.is_visible("Pause") and tab.attribute("Hold Guildhall", "aria-pressed") == "false"
   tab.click("Skip to the end")
   expect so_far(tab)[3] == promised

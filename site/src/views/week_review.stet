@@ -1,5 +1,6 @@
 // Which routes are worth holding, and which should always go.
 import ../desk
+import ../rules/clock { time_text }
 import ../rules/town { Route }
 import ../rules/verdicts { RouteWeek, Verdict }
 import ../words { signed_dollars }
@@ -35,9 +36,13 @@ pub view WeekReview() {
 action watch(route: Route, weekday: Int) {
   restart if running
 
+  if desk.decisions_on(weekday).get(route.number)?.sent is some(sent) {
+    warning = "You sent {route.name} at {time_text(sent)}. This holds it for all of its mail."
+    if not await desk.make_way(weekday, [route.number], warning) { return }
+  }
+
   desk.choose_morning(weekday)
   desk.jump_to(desk.morning.opens)
-  desk.take_back(route.number)
   desk.hold([route])
   await next_draw()
   Window.focus("hold-{route.number}")

@@ -42,8 +42,17 @@ test "picking a figure opens its morning with that hold, even over an earlier tr
   tab.click("Friday: Snow")
   tab.click("Verdicts")
   tab.click("−$23: watch Guildhall on Monday")
+  tab.click("Replace")
   expect time_shown(tab) == "08:10" and row(tab, 2, ".worth") == ["−$23"]
   expect tab.is_focused("Hold Guildhall")
+}
+
+test "picking a figure adds its hold to the others, with no question if nothing is lost" {
+  tab = open_tab("/")
+  tab.click("Hold Quayside")
+  tab.click("Verdicts")
+  tab.click("−$23: watch Guildhall on Monday")
+  expect tab.is_visible("2 routes held") and tab.is_focused("Hold Guildhall")
 }
 
 test "picking a figure leaves that van's order to go alone unless the user agrees" {
