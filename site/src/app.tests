@@ -1,6 +1,6 @@
 // Holds the whole page to the brief's rules.
 import test_tabs { BrowserTab, css, open_tab, wait }
-import ./driving { number, scrub_to, time_shown }
+import ./driving { number, other_prices, row, scrub_to, set_prices, time_shown }
 
 with test_tabs
 
@@ -59,6 +59,18 @@ test "before the decision, a trial shows no difference, even in its projections"
   expect tab.texts(css(".score dd:not(.both)"))
     == ["0", "0", "0m", "0m", "0", "0", "$0.00", "$0.00"]
   expect tab.texts(css(".census td:nth-child(3)")) == tab.texts(css(".census td:nth-child(2)"))
+}
+
+// Sent at 09:20, it has 162 more pieces at 20¢, and misses two collections at $5.
+test "holds, orders to go and prices outlast a reload" {
+  tab = open_tab("/")
+  set_prices(tab, other_prices)
+  tab.click("Hold Guildhall")
+  scrub_to(tab, 9, 20)
+  tab.click("Go now: Guildhall")
+  tab.reload()
+  scrub_to(tab, 9, 20)
+  expect row(tab, 2, ".held-back, .worth") == ["15:56", "+$22"]
 }
 
 test "the page stands up to random use" {
