@@ -27,7 +27,7 @@ table Time       | minute: Minute {
   much_later     | at(10, 30)
 }
 
-type Step = choose(Weekday) | scrub(Time) | press_hold(Van) | press_go(Van, Time) | clear
+type Step = choose(Weekday) | scrub(Time) | press_hold(Van) | press_go(Van, Time) | clear | reload
 
 // The minute at which each route was held, and at which it was sent.
 data Model {
@@ -92,6 +92,11 @@ fn follow(steps: [Step]) {
   var models = week.map(each_morning => Model { morning: each_morning }), shown = 0
   for step in steps {
     if step is :choose(day) { shown = day.index }
+    if step is :reload {
+      shown = 0
+      for edit reopened in models { reopened.now = at(8, 10) }
+    }
+
     edit model = models[shown]
     match step {
       :choose(_) => tab.click("{model.morning.weekday}: {model.morning.title}")
@@ -105,6 +110,7 @@ fn follow(steps: [Step]) {
         tab.click("Clear holds")
         model = Model { morning: model.morning, now: model.now }
       }
+      :reload => tab.reload()
     }
 
     expect_to_match(tab, model)
@@ -125,7 +131,8 @@ fn random_steps(seed: Int) -> List<Step> {
     })
   }
 
-  steps
+  // Whatever has been decided by now has to come back.
+  steps + [:reload, :choose(:wednesday), :scrub(:much_later), :choose(:friday), :scrub(:much_later)]
 }
 
 test "the page agrees with a plain model of its clocks and holds" {
