@@ -28,10 +28,13 @@ been tried in Chromium.
 - On the real day, every van leaves on time. A held van waits for all of its mail, but not past noon.
 - Projections use only the news and the decisions so far, so they can turn out wrong.
 - Holding a van that has already left rewinds to 08:10 first, so that no decision is backdated.
-- Rewinding past a decision keeps it, and it takes effect again when the clock reaches it.
+- Rewinding past a decision keeps it, and it takes effect again when the clock reaches it. Holding
+  that route again from the menu brings the hold forward, and keeps its order to go.
 - Routes share no carriers, so holding one never helps or hurts another.
 - A hold that only breaks even isn't worth making. Rows round to the dollar, so a few cents show as +$0.
-- Each morning keeps its own clock and holds until the page is reloaded. Nothing is saved.
+- Each morning keeps its own clock and holds. Holds and prices are saved in the browser, and shared by
+  its tabs. Clocks aren't, so a reload opens on Monday at 08:10.
+- A suggested trial asks before it replaces a hold or an order to go.
 
 ## The rules that it keeps
 

@@ -7,8 +7,8 @@ with test_tabs
 const real_figures =
   ".route :is(.ready, .upstream, .back), .arrival, .bulletin, .census td:nth-child(2)"
 
-fn open_with_holds(morning: Str) -> BrowserTab {
-  tab = open_tab("/")
+fn open_with_holds(morning: Str, browser: Str = "held") -> BrowserTab {
+  tab = open_tab("/", browser: browser)
   tab.click(morning)
   tab.click(css(".comparison .primary"))
   tab
@@ -33,7 +33,7 @@ test "playing, jumping and rewinding to a time all show the same figures" {
   reached = number(time_shown(player))
   expect 900 < reached < 1900
 
-  jumper = open_with_holds(morning)
+  jumper = open_with_holds(morning, browser: "jumper")
   for start in [5, 19] {
     scrub_to(jumper, start, 0)
     scrub_to(jumper, reached / 100, reached % 100)
@@ -71,6 +71,43 @@ test "holds, orders to go and prices outlast a reload" {
   tab.reload()
   scrub_to(tab, 9, 20)
   expect row(tab, 2, ".held-back, .worth") == ["15:56", "+$22"]
+}
+
+test "two tabs add to the same holds, each by its own clock" {
+  (one, other) = (open_tab("/"), open_tab("/"))
+  one.click("Hold Guildhall")
+  scrub_to(one, 9, 20)
+  other.click("Hold Quayside")
+  one.click("Go now: Guildhall")
+  other.click("Hold College")
+  expect (time_shown(one), time_shown(other)) == ("09:20", "08:10")
+  expect one.is_visible("3 routes held") and other.is_visible("3 routes held")
+  expect row(one, 2, ".held-back") == ["15:56"] and row(other, 2, ".held-back") == ["16:25"]
+}
+
+test "saved holds and prices are only used if the page could have made them" {
+  (hold, prices, is_valid) = each(
+    (`{"decided":490,"sent":560}`, `{"overtime_dollars":60}`, true),
+    (`{"decided":490,"sent":480}`, `{"overtime_dollars":61}`, false),
+    (`{"decided":-1}`, `{"overtime_dollars":9000000000000000000}`, false),
+    (`{`, `{`, false),
+  )
+  tab = open_tab("/")
+  tab.store(:local, "holds", `{"Monday":[[2,` + hold + `]]}`)
+  tab.store(:local, "prices", prices)
+  tab.reload()
+  tab.click("Hold Quayside")
+  expect tab.is_visible(if is_valid { "2 routes held" } else { "1 route held" })
+  expect tab.has_text(css(".prices"), if is_valid { "$60 an hour" } else { "$45 an hour" })
+}
+
+test "holds and prices still work when they can't be saved" {
+  tab = open_tab("/")
+  tab.set_storage_full(true)
+  set_prices(tab, other_prices)
+  tab.click("Hold Guildhall")
+  tab.click("Hold Quayside")
+  expect tab.is_visible("2 routes held") and row(tab, 2, ".worth") == ["+$66"]
 }
 
 test "the page stands up to random use" {

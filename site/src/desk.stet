@@ -1,4 +1,5 @@
 // The page's state, and the days that follow from it.
+import storage
 import widgets/dialog
 
 import ./rules/clock { Minute, day_ends, day_starts }
@@ -26,13 +27,17 @@ pub var screen = Screen.replay
 
 // The morning that's showing, as its place in the week. Each one keeps its own clock and holds.
 pub var weekday = 0
-var replays = week.map(each_morning => Replay(each_morning.opens))
+var clocks = week.map(each_morning => each_morning.opens)
 pub var is_playing = false
 pub var speed = Speed.steady
-pub var prices = Prices {}
+
+// What the user has chosen is saved, and shared by her tabs. The holds are filed by weekday.
+live saved_holds = storage.slot("holds", Map<Text, Holds>())
+live saved_prices = storage.slot("prices", Prices {})
+pub live prices = @saved_prices.value
 
 pub live morning = week[@weekday]
-pub live current = @replays[@weekday]
+pub live current = Replay(@clocks[@weekday], decided: decisions_on(@weekday))
 pub live now = @current.now
 pub live decisions = @current.holds
 pub live decisions_so_far = @current.decisions_so_far()
@@ -56,7 +61,7 @@ pub live holdable = town.routes.filter(
   route => @current.can_hold(route) and @forecast.run(route.number).short_by() > 0
 )
 
-pub fn decisions_on(index: Int) -> Holds { @replays[index].holds }
+pub fn decisions_on(index: Int) -> Holds { @saved_holds.value.get(week[index].weekday) else Map() }
 
 // Whether a van is still in the yard only because it's held.
 pub fn is_waiting(route: Route) -> Bool {
@@ -82,7 +87,13 @@ pub fn choose_morning(index: Int) {
 // Moving the clock by hand pauses it, so that it stays where it's put.
 pub fn jump_to(time: Minute) {
   @is_playing = false
-  @replays[@weekday].seek(time)
+  seek(time)
+}
+
+fn seek(time: Minute) {
+  var moved = copy @current
+  moved.seek(time)
+  @clocks[@weekday] = moved.now
 }
 
 pub fn play_or_pause() {
@@ -92,19 +103,29 @@ pub fn play_or_pause() {
 
 pub fn set_speed(chosen: Speed) { @speed = chosen }
 
-pub fn set_prices(chosen: Prices) { @prices = chosen }
+pub fn set_prices(chosen: Prices) { @saved_prices.set(chosen) }
+
+// Changes a morning's newest saved holds, as of the minute on its clock.
+fn decide(index: Int, change: pure fn(edit Replay)) {
+  (name, time) = (week[index].weekday, @clocks[index])
+  @saved_holds.change(saved => {
+    var changed = Replay(time, decided: copy saved.get(name) else Map())
+    change(edit changed)
+    saved[name] = changed.holds
+  })
+}
 
 pub fn hold(routes: [Route]) {
-  for route in routes { @replays[@weekday].hold(route) }
+  decide(@weekday, it => for route in routes { it.hold(route) })
 }
 
 pub fn send(routes: [Route]) {
-  for route in routes { @replays[@weekday].send(route.number) }
+  decide(@weekday, it => for route in routes { it.send(route.number) })
 }
 
-pub fn take_back(route: Int) { @replays[@weekday].take_back(route) }
+pub fn take_back(route: Int) { decide(@weekday, it => it.take_back(route)) }
 
-pub fn take_back_all() { @replays[@weekday].take_back_all() }
+pub fn take_back_all() { decide(@weekday, it => it.take_back_all()) }
 
 // Makes way for a suggested trial by forgetting some of a morning's holds. Returns false if the
 // user would rather keep them.
@@ -122,7 +143,7 @@ pub fn make_way(index: Int, routes: [Int], warning: Str) -> Bool {
 }
 
 fn forget(index: Int, routes: [Int]) {
-  for route in routes { @replays[index].take_back(route) }
+  decide(index, it => for route in routes { it.take_back(route) })
 }
 
 // The clock only ever moves by whole minutes, so the frame rate has no effect on any figure.
@@ -138,7 +159,7 @@ task play {
     last_frame = frame
     minutes = owed.floor().to_int_clamped(0, day_ends)
     owed -= F64(minutes)
-    if minutes > 0 { @replays[@weekday].seek(@now + minutes) }
+    if minutes > 0 { seek(@now + minutes) }
     if @now == day_ends { @is_playing = false }
   }
 }

@@ -1,5 +1,6 @@
 // Trial holds, and the alternative day that follows from them.
-import ./clock { Minute, at, last_call }
+import json { Json }
+import ./clock { Minute, at, day_starts, last_call }
 import ./days { Day, Run }
 import ./mornings { Morning }
 import ./places { Place }
@@ -9,6 +10,9 @@ import ./trips
 
 // When the supervisor told a van to wait, and when she gave up and sent it anyway, if she did.
 pub data Hold { decided: Minute, sent: Minute? = none }
+  where day_starts <= decided <= (sent else decided)
+
+Hold is Json
 
 // The hold on each route that has one, by the route's number.
 pub type Holds = Map<Int, Hold>

@@ -11,11 +11,11 @@ pub type Replay { pub readonly now: Minute, pub readonly holds: Holds }
   // No decision is lost unless it's taken back.
   claim every method except [take_back, take_back_all] { keeps_decisions(@holds, old @holds) }
 
-pub fn Replay.new(opens: Minute) -> Replay {
-  claim if day_starts <= opens <= day_ends { result.now == opens }
-  claim result.holds.is_empty()
+pub fn Replay.new(time: Minute, take decided: Holds = Map()) -> Replay {
+  claim if day_starts <= time <= day_ends { result.now == time }
+  claim identical(result.holds, old decided)
 
-  Replay { now: opens.clamp(day_starts, day_ends), holds: Map() }
+  Replay { now: time.clamp(day_starts, day_ends), holds: decided }
 }
 
 // Playing, jumping and rewinding all come through here.

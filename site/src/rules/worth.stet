@@ -1,11 +1,25 @@
 // Puts a price on a hold, so that pieces, overtime and collections can be weighed together.
+import json { Json }
 import ./clock { day_ends, day_starts }
 import ./days { Day, Run, Score }
 import ./holds { Hold }
 
+pub const most_piece_cents = 60
+pub const most_overtime_dollars = 120
+pub const most_missed_dollars = 150
+
+// Steps of $3 an hour keep a minute to whole cents, so that every total is exact.
+pub const overtime_step = 3
+
 // What it's worth to deliver a piece today, and what an hour of overtime and a missed collection
 // cost.
 pub data Prices { piece_cents: Int = 15, overtime_dollars: Int = 45, missed_dollars: Int = 40 }
+  where 0 <= piece_cents <= most_piece_cents
+    and 0 <= overtime_dollars <= most_overtime_dollars
+    and overtime_dollars % overtime_step == 0
+    and 0 <= missed_dollars <= most_missed_dollars
+
+Prices is Json
 
 // These take the change that a hold makes to a score, and return cents.
 pub fn Prices.gain(self, change: Score) -> Int { change.delivered * @piece_cents }

@@ -8,23 +8,22 @@ pub view PriceSliders() {
       label="A piece delivered today"
       shown="{desk.prices.piece_cents}¢"
       amount={desk.prices.piece_cents}
-      most={60}
+      most={worth.most_piece_cents}
       on.change={desk.set_prices(Prices { ..desk.prices, piece_cents: value })}
     />
-    // Steps of $3 keep a minute to whole cents, so that every total is exact.
     <Slider
       label="An hour of overtime"
       shown="${desk.prices.overtime_dollars}"
       amount={desk.prices.overtime_dollars}
-      most={120}
-      step={3}
+      most={worth.most_overtime_dollars}
+      step={worth.overtime_step}
       on.change={desk.set_prices(Prices { ..desk.prices, overtime_dollars: value })}
     />
     <Slider
       label="A missed collection"
       shown="${desk.prices.missed_dollars}"
       amount={desk.prices.missed_dollars}
-      most={150}
+      most={worth.most_missed_dollars}
       step={5}
       on.change={desk.set_prices(Prices { ..desk.prices, missed_dollars: value })}
     />
