@@ -1,4 +1,4 @@
-import test_tabs { open_tab }
+import test_tabs { css, open_tab }
 import ../driving { drawn_spans, drawn_times, row }
 
 with test_tabs
@@ -20,4 +20,14 @@ test "a row draws its streets, late trays and collections at their times" {
 
 test "overtime is drawn from the end of the shift, and only for a van that's out past it" {
   expect drawn_spans(open_tab("/"), ".route .overtime") == ["16:00-16:03"]
+}
+
+test "in a small window, Shift+Tab doesn't take the focus under the pinned clock" {
+  tab = open_tab("/")
+  tab.resize(844, 390)
+  tab.focus("Hold World's End")
+  for _ in 0..20 {
+    tab.press("shift+tab")
+    expect not tab.bounding_box(css(":focus")).overlaps(tab.bounding_box(css(".pinned")))
+  }
 }

@@ -74,3 +74,11 @@ test "a hold is kept through a rewind and a look at another morning, and shows i
   scrub_to(tab, 8, 10)
   expect row(tab, 2, ".held-back") == ["16:25"]
 }
+
+test "sending a van by the keyboard leaves the focus on its row" {
+  tab = open_tab("/")
+  tab.click("Hold College")
+  scrub_to(tab, 9, 0)
+  tab.press_in("Go now: College", "enter")
+  expect tab.count(css("#route-20 :focus")) == 1
+}
