@@ -1,0 +1,38 @@
+// The page as it's used by someone who has only a keyboard.
+import test_tabs { css, open_tab }
+import ./driving { scrub_to }
+import ./rules/clock { at }
+import ./rules/town
+
+with test_tabs
+
+// Guildhall's last tray is ready at 09:32, so a step of the clock takes its Go button away.
+test "when a button goes away, the focus stays in the same part of the page" {
+  (time, part, button, key) = each(
+    (at(9, 0), "#route-2", "Go now: Guildhall", "enter"),
+    (at(9, 31), "#route-2", "Go now: Guildhall", "."),
+    (at(8, 10), ".comparison", "Hold 30 short routes", "enter"),
+    (at(9, 0), ".comparison", "Go to the decision at 08:10", "enter"),
+    (at(19, 0), ".comparison", "Replay with those held", "enter"),
+    (at(19, 0), ".comparison", "Replay with those held", ","),
+  )
+  tab = open_tab("/")
+  if part == "#route-2" { tab.click("Hold Guildhall") }
+  scrub_to(tab, 0, time)
+  tab.press_in(button, key)
+  expect not tab.is_visible(button)
+  expect tab.count(css("{part}:focus, {part} :focus")) == 1
+}
+
+test "in every layout, a row that has the focus is clear of what's pinned above it" {
+  set_time_limit(120s)
+  (width, height) = each((390, 700), (844, 390), (900, 700), (1366, 640))
+  tab = open_tab("/")
+  tab.resize(width, height)
+  for route in reverse town.routes {
+    if route.number % 3 != 0 { continue }
+    tab.focus("Hold {route.name}")
+    pinned = tab.bounding_box(css(".pinned"))
+    expect tab.bounding_box(css(":focus")).y >= pinned.y + pinned.height
+  }
+}
