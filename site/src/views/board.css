@@ -98,6 +98,9 @@ ul { margin: 0; padding: 0; list-style: none; }
 @media (width < 1100px) or (height < 560px) {
   .board { --row-height: 26px; overflow: clip visible; }
   .pinned { top: 54px; }
+
+  /* Here it's the page that scrolls, so the board's padding can't keep the focus in sight. */
+  .districts :global(button) { scroll-margin-top: 205px; }
 }
 
 /* On a phone, each lane goes under its row's figures. */

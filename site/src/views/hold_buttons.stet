@@ -17,7 +17,8 @@ pub view HoldButtons(route: Route) {
     "Keep this van until all of its mail is ready."
   }
 
-  <div class="action">
+  // The tabindex catches the focus when Go is removed.
+  <div class="action" tabindex="-1">
     <button
       id="hold-{route.number}"
       class="plain hold"
