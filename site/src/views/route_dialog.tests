@@ -111,3 +111,17 @@ test "a route's collections don't count on an order to go that hasn't been given
   expect tab.texts(css(".collections .tried"))
     == ["Trial: not collected by 11:15.", "Trial: not collected by 13:30."]
 }
+
+test "a route's dialog says when its tray should be ready, and when its vans should be where" {
+  tab = open_tab("/")
+  tab.click("Hold Guildhall")
+  tab.click("Trays for Guildhall")
+  expect tab.texts(css(".history .expected")) == ["It should be ready at 09:32."]
+  expect tab.texts(css(".van p")) == [
+    "Out from 08:42 to 15:10. Trial: out from 09:32 to 16:25.",
+    "Doorstep scans on the real day: Chapel Street from 08:48, Juniper Road from 09:51, "
+      + "Quill Lane from 10:48, Yew Terrace from 11:45, Gorse Way from 12:52, Bell Close from 13:59.",
+  ]
+  scrub_to(tab, 9, 32)
+  expect tab.count(css(".history .expected")) == 0
+}
