@@ -1,5 +1,5 @@
 // The page as it's used by someone who has only a keyboard.
-import test_tabs { css, open_tab }
+import test_tabs { BrowserTab, css, open_tab }
 import ./driving { scrub_to }
 import ./rules/clock { at }
 import ./rules/town
@@ -34,5 +34,45 @@ test "in every layout, a row that has the focus is clear of what's pinned above 
     tab.focus("Hold {route.name}")
     pinned = tab.bounding_box(css(".pinned"))
     expect tab.bounding_box(css(":focus")).y >= pinned.y + pinned.height
+  }
+}
+
+fn lane_tips(tab: BrowserTab, route: Int) -> List<Text> {
+  marks = "#route-{route} .lane > *"
+  List
+    .filled_by(tab.count(css(marks)), index => css("{marks}:nth-child({index + 1})"))
+    .filter_map(mark => tab.attribute(mark, "data-tip"))
+}
+
+fn times_in(text: Str) -> List<Text> {
+  text.split(' ').list().filter(word => word.size == 5 and word[2] == ':').map(word => "{word}")
+}
+
+// Wednesday's and Friday's forecasts are wrong at 08:10, so the record wouldn't match their lanes.
+test "every time that a lane's tooltips give is in the route's dialog too" {
+  set_time_limit(120s)
+  (morning, time) = each(
+    ("Wednesday: Nearly there", at(8, 10)),
+    ("Friday: Snow", at(8, 10)),
+    ("Friday: Snow", at(19, 0)),
+  )
+  tab = open_tab("/")
+  tab.click(morning)
+  tab.click("Hold Glasshouses")
+  scrub_to(tab, 0, time)
+  tips = lane_tips(tab, 28)
+  expect tips.size >= 18
+
+  tab.press_in("Trays for Glasshouses", "enter")
+  for tip in tips {
+    var part = ".route-dialog > :not(.timing, .halves)"
+    if tip.starts_with("Tray") {
+      tab.press_in(css(".tray-button", showing: tip[5..10]), "enter")
+      part = ".history"
+    }
+
+    shown = tab.texts(css(part)).join(" ")
+    expect not times_in(tip).is_empty()
+    expect times_in(tip).filter(given => not shown.contains(given)) == []
   }
 }
