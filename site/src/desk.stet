@@ -3,13 +3,13 @@ import storage
 import widgets/dialog
 
 import ./rules/clock { Minute, day_ends, day_starts }
-import ./rules/days
+import ./rules/days { Day }
 import ./rules/history { Stay }
 import ./rules/holds { Holds }
 import ./rules/mornings { Morning, week }
 import ./rules/replay { Replay }
 import ./rules/town { Route }
-import ./rules/trays { Tray }
+import ./rules/trays { Journey, Tray }
 import ./rules/worth { Prices }
 
 pub table Speed | label: Str | minutes_a_second: F64 {
@@ -69,9 +69,15 @@ pub fn is_waiting(route: Route) -> Bool {
 }
 
 pub fn stays(tray: Tray) -> List<Stay> {
-  usual = @smooth.run(tray.label.route).trays.first_where(other => other.label == tray.label)
+  history.stays(tray, journey_on(@smooth, tray), @morning.setbacks, @now)
+}
+
+pub fn expected_ready(tray: Tray) -> Minute { journey_on(@forecast, tray).ready }
+
+fn journey_on(day: Day, tray: Tray) -> Journey {
+  same = day.run(tray.label.route).trays.first_where(other => other.label == tray.label)
     else panic("setbacks don't change which trays there are")
-  history.stays(tray, usual.journey, @morning.setbacks, @now)
+  same.journey
 }
 
 pub fn show(chosen: Screen) {

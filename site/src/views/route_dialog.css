@@ -47,8 +47,8 @@ h2, p { margin: 0; }
 .tray-button[aria-pressed="true"] { background: var(--desk); box-shadow: inset 3px 0 var(--real); }
 .lost { font-size: 12px; font-weight: 600; text-align: right; color: var(--late-text); }
 
-.collections { padding-top: 10px; border-top: 1px solid var(--rule); font-size: 13px; }
-.collections h3 { margin: 0 0 2px; font-size: 13px; }
+.van, .collections { padding-top: 10px; border-top: 1px solid var(--rule); font-size: 13px; }
+h3 { margin: 0 0 2px; font-size: 13px; }
 .tried { color: var(--primary-text); }
 
 @media (width < 800px) {

@@ -7,6 +7,7 @@ import ../rules/history
 import ../rules/places
 import ../rules/town { Route }
 import ../rules/trays { Tray }
+import ../rules/trips { Trip }
 import ../words { duration }
 import ./route_lines { pickup_text }
 import ./scrubber { Scrubber }
@@ -47,6 +48,7 @@ pub view RouteDialog(route: Route, on.close) {
         <TrayHistory tray={tray}/>
       }
     </div>
+    <Van route={route}/>
     <Collections route={route}/>
   </dialog.Dialog>
 }
@@ -65,6 +67,35 @@ view TrayButton(tray: Tray, ...button) {
     }
     if @stall is some(stall) { <span class="lost">"stalled {duration(stall.lost())}"</span> }
   </button>
+}
+
+// This and the collections put the route's lane into words, since its tooltips need a mouse.
+view Van(route: Route) {
+  live real = desk.forecast.run(route.number).trip
+  live tried = desk.trial_forecast.run(route.number).trip
+
+  <div class="van">
+    <h3>"The van, as things stand"</h3>
+    <p>
+      <span>"Out from {time_text(@real.departs)} to {time_text(@real.back)}. "</span>
+      if desk.decisions_so_far.has(route.number) {
+        <span class="tried">
+          "Trial: out from {time_text(@tried.departs)} to {time_text(@tried.back)}."
+        </span>
+      }
+    </p>
+    <p class="muted">"Doorstep scans on the real day: {streets_text(route, @real)}."</p>
+  </div>
+}
+
+fn streets_text(route: Route, trip: Trip) -> Text {
+  var begun = List<Text>()
+  for street, visit in trip.visits {
+    if visit.from >= trip.turns_back { break }
+    begun.push("{route.street_name(street)} from {time_text(visit.from)}")
+  }
+
+  begun.join(", ")
 }
 
 view Collections(route: Route) {

@@ -93,6 +93,7 @@ test "a route's dialog says nothing of the trial until the minute of the decisio
   scrub_to(tab, 8, 10)
   expect tab.texts(css(".tried")) == [
     "Trial: Waiting for its van to leave.",
+    "Trial: out from 09:32 to 16:25.",
     "Trial: not collected by 11:15.",
     "Trial: not collected by 13:30.",
   ]

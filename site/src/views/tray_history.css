@@ -37,6 +37,7 @@ time, li > div > * { position: relative; top: -5px; }
 
 .stall { --step: var(--late); }
 .cause { margin-top: 3px; color: var(--late-text); }
+.expected { margin-bottom: 8px; font-style: italic; }
 .tried { color: var(--primary-text); }
 
 .stamp {

@@ -37,6 +37,9 @@ pub view TrayHistory(tray: Tray) {
         </li>
       }
     </ol>
+    if desk.now < tray.journey.ready {
+      <p class="expected">"It should be ready at {time_text(desk.expected_ready(tray))}."</p>
+    }
   </article>
 }
 
