@@ -103,3 +103,17 @@ test "each verdict's total is that of its rows, give or take their rounding" {
     expect 2 * (total - rows.sum()).abs() <= rows.size + 1
   }
 }
+
+test "a route that gained by a short wait isn't said never to have gained by waiting" {
+  tab = open_tab("/")
+  tab.click("Friday: Snow")
+  tab.click("Hold Trade Park")
+  scrub_to(tab, 9, 0)
+  tab.click("Go now: Trade Park")
+  tab.click("Skip to the end")
+  expect row(tab, 22, ".worth") == ["+$32"]
+  tab.click("Verdicts")
+  expect tab.texts(css(".is-always_go .meaning"))
+    == ["The full wait never paid: −$1,116 over the week."]
+  expect tab.has_text(css(".exceptions"), "Trade Park")
+}
