@@ -1,5 +1,9 @@
 import test_tabs { css, open_tab, wait }
 import ../driving { number, other_prices, row, scrub_to, set_prices, time_shown }
+import ../rules/clock { day_ends, last_call }
+import ../rules/days { Day }
+import ../rules/holds { Hold }
+import ../rules/mornings { week }
 import ../rules/worth { Prices }
 
 with test_tabs
@@ -116,4 +120,31 @@ test "a route that gained by a short wait isn't said never to have gained by wai
   expect tab.texts(css(".is-always_go .meaning"))
     == ["The full wait never paid: −$1,116 over the week."]
   expect tab.has_text(css(".exceptions"), "Trade Park")
+}
+
+// Tries sending the van at every minute that the user could.
+fn can_gain(route: Route, day: Day, prices: Prices) -> Bool {
+  real = day.run(route.number)
+  for sent in route.leaves..=last_call {
+    tried = holds.held_run(real, Hold { decided: route.leaves - 1, sent }, day.setbacks)
+    if prices.net(tried.score(day_ends).minus(real.score(day_ends))) > 0 { return true }
+    if tried.trip.departs < sent { break }
+  }
+
+  false
+}
+
+test "of the routes that should always go, just those that any wait can pay for are pointed out" {
+  set_time_limit(120s)
+  prices = each(Prices {}, Prices { piece_cents: 5 }, Prices { missed_dollars: 150 })
+  tab = open_tab("/")
+  set_prices(tab, prices)
+  tab.click("Verdicts")
+  always_go = tab.texts(css(".is-always_go .muted")).join("")
+  exceptions = tab.texts(css(".exceptions")).join("")
+  recorded = week.map(morning => days.record(morning))
+  for route in town.routes {
+    gains = always_go.contains(route.name) and recorded.any(day => can_gain(route, day, prices))
+    expect (route.name, exceptions.contains(route.name)) == (route.name, gains)
+  }
 }
