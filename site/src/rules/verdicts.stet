@@ -10,7 +10,7 @@ pub table Verdict | label: Str {
   always_go       | "Always go"
 }
 
-// `nets` has the worth of a hold on each morning that the route was short.
+// `nets` has the worth of the full wait on each morning that the route was short.
 pub fn judge(nets: [Int]) -> Verdict {
   // Nobody is told always to hold a route that ever lost by it, or to send one that ever gained.
   claim (result == :always_go) == (every net in nets { net <= 0 })
@@ -21,18 +21,25 @@ pub fn judge(nets: [Int]) -> Verdict {
 }
 
 // What holding a route would have changed on each morning, or none where it wasn't short.
-pub data RouteWeek { route: Route, stakes: List<Score?> }
+// `waits` has the same for waiting until each of the week's late trays.
+pub data RouteWeek { route: Route, stakes: List<Score?>, waits: List<Score> }
 
 pub fn try_every_hold() -> List<RouteWeek> {
-  by_morning = week.map(morning => worth.stakes(days.record(morning)))
+  recorded = week.map(morning => days.record(morning))
+  by_morning = recorded.map(day => worth.stakes(day))
   town.routes.map(route => RouteWeek {
     route,
     stakes: by_morning.map(stakes => stakes[route.number - 1]),
+    waits: recorded.flat_map(day => worth.stakes_by_tray(route.number, day)),
   })
 }
 
 pub fn RouteWeek.nets(self, prices: Prices) -> List<Int> {
   @stakes.filter_map(stake => prices.net(try stake))
+}
+
+pub fn RouteWeek.any_wait_pays(self, prices: Prices) -> Bool {
+  @waits.any(change => prices.net(change) > 0)
 }
 
 pub fn RouteWeek.total(self) -> Score { days.total(@stakes.filter_map(stake => stake)) }

@@ -6,7 +6,7 @@ test "a route's week leaves out the mornings when it had all its mail" {
     none,
     some(Score { delivered: 20, overtime: 8, missed: 1 }),
   ]
-  tried = RouteWeek { route: samples.route, stakes }
+  tried = RouteWeek { route: samples.route, stakes, waits: [] }
   expect tried.nets(Prices {}) == [12_00, -43_00]
   expect tried.total() == Score { delivered: 120, overtime: 12, missed: 1 }
 }

@@ -36,8 +36,21 @@ pub fn stakes(day: Day) -> List<Score?> { day.runs.map(run => stake(run, day)) }
 
 fn stake(run: Run, day: Day) -> Score? {
   if run.short_by() == 0 { return none }
-  held = holds.held_run(run, Hold { decided: day_starts }, day.setbacks)
-  held.score(day_ends).minus(run.score(day_ends))
+  change_by_night(run, Hold { decided: day_starts }, day)
+}
+
+// Returns what waiting for each late tray, and then going, would change. No other wait is worth
+// trying, since it takes the same mail as one of these and leaves later.
+pub fn stakes_by_tray(route: Int, day: Day) -> List<Score> {
+  run = day.run(route)
+  late = run.trays.filter(tray => not run.trip.carries(tray))
+  late.map(
+    tray => change_by_night(run, Hold { decided: day_starts, sent: tray.journey.ready }, day)
+  )
+}
+
+fn change_by_night(run: Run, hold: Hold, day: Day) -> Score {
+  holds.held_run(run, hold, day.setbacks).score(day_ends).minus(run.score(day_ends))
 }
 
 // Returns the numbers of the routes that are worth holding. A route that only breaks even isn't.

@@ -49,13 +49,14 @@ action watch(route: Route, weekday: Int) {
 }
 
 table meaning(verdict: Verdict) -> Str {
-  :always_hold => "Waiting paid every time"
-  :depends     => "Waiting paid on some mornings"
-  :always_go   => "Waiting never paid"
+  :always_hold => "The full wait paid every time"
+  :depends     => "The full wait paid on some mornings"
+  :always_go   => "The full wait never paid"
 }
 
 view Group(verdict: Verdict, routes: [RouteWeek]) {
   live total = routes.sum(tried => tried.nets(desk.prices).sum())
+  live paying = routes.filter(tried => tried.any_wait_pays(desk.prices))
 
   <section class="group is-{verdict.name}">
     <h3>"{verdict.label}: {routes.size.with_noun("route", "routes")}"</h3>
@@ -65,7 +66,12 @@ view Group(verdict: Verdict, routes: [RouteWeek]) {
       <p class="meaning">
         "{meaning(verdict)}: " <b>{signed_dollars(@total)}</b> " over the week."
       </p>
-      <p class="muted">{routes.map(tried => tried.route.name).join(", ")}</p>
+      <p class="muted">{names(routes)}</p>
+      if verdict == :always_go and not @paying.is_empty() {
+        <p class="exceptions">"But a shorter wait did pay for {names(@paying)}."</p>
+      }
     }
   </section>
 }
+
+fn names(routes: [RouteWeek]) -> Text { routes.map(tried => tried.route.name).join(", ") }
