@@ -111,6 +111,17 @@ pub proof fn totals_match_the_post(morning: Morning, holds: Holds, now: Minute) 
   }
 }
 
+// A held van meets the same streets and weather as the real one, so a hold that doesn't delay it
+// gains and costs nothing.
+pub proof fn no_delay_no_difference(real: Run, hold: Hold?, setbacks: [Setback]) {
+  claim if trips.drive(real.route, real.trays, real.trip.departs, setbacks) returns trip
+      and identical(real.trip, trip)
+      and held_run(real, hold, setbacks) returns tried
+      and tried.trip.departs == real.trip.departs {
+    identical(tried, real)
+  }
+}
+
 // What a trial shows at any minute depends only on what had been decided by then.
 pub proof fn later_decisions_change_nothing(one: Holds, other: Holds, now: Minute) {
   require every route: Int {

@@ -16,7 +16,7 @@ pub data Morning {
 // The morning as the office expects it at `now`, which is with no trouble that it hasn't heard of.
 pub fn Morning.known_at(self, now: Minute) -> Morning {
   claim identical(result, Morning { ..self, setbacks: result.setbacks })
-  claim every setback in result.setbacks { setback.from <= now }
+  claim every setback in result.setbacks { setback.from <= now and @setbacks.has(setback) }
   claim every setback in @setbacks {
     if setback.from <= now { result.setbacks.has(setback) }
   }

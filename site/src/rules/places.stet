@@ -34,6 +34,12 @@ pub fn place_of(tray: Tray, trip: Trip, now: Minute) -> Place? {
 pub fn scanned(tray: Tray, trip: Trip, now: Minute) -> Int {
   claim 0 <= result <= tray.label.pieces
 
+  // None is delivered before a van has brought it to its street, and all are once that's done.
+  spec went_out = tray.journey.ready <= trip.departs
+  spec street = trip.visits[tray.label.street]
+  claim if not went_out or min(now, trip.turns_back) <= street.from { result == 0 }
+  claim if went_out and street.until <= min(now, trip.turns_back) { result == tray.label.pieces }
+
   visit = trip.visits[tray.label.street]
   worked_until = min(now, trip.turns_back)
   if not trip.carries(tray) or worked_until <= visit.from { return 0 }
@@ -81,6 +87,18 @@ pub proof fn each_piece_is_in_one_place(piece: Int, tray: Tray, trip: Trip, now:
   claim every a: Place {
     every b: Place {
       if is_at(a, piece, tray, trip, now) and is_at(b, piece, tray, trip, now) { a == b }
+    }
+  }
+}
+
+// A piece never goes back to a place that comes earlier, and once delivered it stays delivered.
+pub proof fn pieces_only_move_on(piece: Int, tray: Tray, trip: Trip, now: Minute, later: Minute) {
+  require 0 <= piece < tray.label.pieces and now <= later
+  claim every a: Place {
+    every b: Place {
+      if is_at(a, piece, tray, trip, now) and is_at(b, piece, tray, trip, later) {
+        a == b or (Int(a) < Int(b) and Int(a) < Int(Place.delivered))
+      }
     }
   }
 }

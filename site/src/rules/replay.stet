@@ -80,6 +80,9 @@ pub fn Replay.take_back(edit self, route: Int) {
   claim @now == old @now
   claim not @holds.has(route)
   claim same_except(route, @holds, old @holds)
+  claim if (old @holds).get(route) is some(hold) {
+    past_is_unchanged(@holds, old @holds, hold.decided)
+  }
 
   _ = @holds.swap_remove(route)
 }

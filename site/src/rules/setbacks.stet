@@ -22,7 +22,7 @@ pub fn Setback.slows(self, stage: Stage, truck: Truck, district: District) -> Bo
 }
 
 pub fn known_at(setbacks: [Setback], now: Minute) -> List<Setback> {
-  claim every setback in result { setback.from <= now }
+  claim every setback in result { setback.from <= now and setbacks.has(setback) }
   claim every setback in setbacks {
     if setback.from <= now { result.has(setback) }
   }

@@ -25,6 +25,10 @@ Prices is Json
 pub fn Prices.gain(self, change: Score) -> Int { change.delivered * @piece_cents }
 
 pub fn Prices.cost(self, change: Score) -> Int {
+  // Nothing is rounded away, so the routes' costs add up to the day's.
+  claim result * 60
+    == 100 * (change.overtime * @overtime_dollars + 60 * change.missed * @missed_dollars)
+
   change.overtime * @overtime_dollars * 100 / 60 + change.missed * @missed_dollars * 100
 }
 
