@@ -1,3 +1,5 @@
+import ./clock { day_ends }
+import ./holds { Hold }
 import ./samples
 
 test "a route's week leaves out the mornings when it had all its mail" {
@@ -14,4 +16,12 @@ test "a route's week leaves out the mornings when it had all its mail" {
 test "at the usual prices, the town has several routes of each verdict" {
   found = try_every_hold().map(tried => judge(tried.nets(Prices {})))
   for verdict in Verdict.all { expect found.count(other => other == verdict) >= 5 }
+}
+
+test "each morning's stakes add up to what holding every route does in its replay" {
+  index = each(0..week.size)
+  day = days.record(week[index])
+  all_held = Map.of(town.routes, route => (route.number, Hold { decided: week[index].opens }))
+  expect days.total(try_every_hold().filter_map(tried => tried.stakes[index]))
+    == holds.trial(day, all_held).score(day_ends).minus(day.score(day_ends))
 }

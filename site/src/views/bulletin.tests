@@ -54,3 +54,11 @@ test "trucks that are kept at the plant aren't drawn as on the road" {
   tab.click("Tuesday: Sorter jam")
   expect drawn_spans(tab, ".truck .haul") == ["05:30-06:10"]
 }
+
+test "the last tray is spoken of as past from the minute that it's ready" {
+  tab = open_tab("/")
+  for (minute, verb) in [(39, "should be"), (40, "was")] {
+    scrub_to(tab, 9, minute)
+    expect tab.has_text(css(".outlook"), "The last tray {verb} ready at 09:40.")
+  }
+}

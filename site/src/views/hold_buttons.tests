@@ -53,6 +53,9 @@ test "a Hold button only stands out from the bad news until its van leaves" {
     scrub_to(tab, hour, minute)
     expect tab.is_visible(css("#hold-2.quiet")) == is_quiet
   }
+
+  tab.click("Hold Guildhall")
+  expect not tab.is_visible(css("#hold-2.quiet"))
 }
 
 test "holding a van that has left rewinds first, so that no decision is backdated" {

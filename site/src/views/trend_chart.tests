@@ -54,3 +54,19 @@ test "the chart is drawn at the user's prices" {
   a_dollar = end_of(tab, ".projected .loss").1 / 35.0
   expect (end_of(tab, ".projected .gain").1 / a_dollar - 100.6).abs() < 0.5
 }
+
+test "with no more news, the day follows its projected lines at each quarter of an hour" {
+  tab = open_tab("/")
+  tab.click("Hold Guildhall")
+  line = each(".gain", ".loss")
+  projected = corners(tab, ".projected {line}")
+  for (hour, minute) in [(9, 45), (12, 45), (14, 30), (16, 15)] {
+    scrub_to(tab, hour, minute)
+    expect corners(tab, ".so-far {line}").last() is some(reached) and projected.has(reached)
+  }
+}
+
+fn corners(tab: BrowserTab, line: Str) -> List<Text> {
+  drawn = tab.attribute(css(line), "points") else panic("it has points")
+  drawn.split(' ').list().map(corner => "{corner}")
+}

@@ -38,6 +38,13 @@ test "each row's verdict and total follow from its mornings" {
 
 fn minutes(text: Str) -> Int { number(text) / 100 * 60 + number(text) % 100 }
 
+test "a figure's tip says what it's made of" {
+  tab = open_tab("/")
+  tab.click("Verdicts")
+  expect tab.attribute("−$23: watch Guildhall on Monday", "data-tip")
+    == "+503 pieces, 25 min of overtime, 2 collections missed"
+}
+
 test "picking a figure opens its morning with that hold, even over an earlier try" {
   tab = open_tab("/")
   tab.click("Hold Guildhall")
