@@ -10,6 +10,18 @@ been tried in Chromium.
     stet test    # needs Node 22.15 or later, and Chromium
     stet prove
 
+## Questions for the owner
+
+- **Should a short wait count toward a verdict?** Verdicts judge waiting for all of a route's mail. At
+  the usual prices, four of the five "Always go" routes gain on some morning by waiting for part of
+  it, and their card says so. Counting that would leave only Curlew Moor there.
+- **Should a held route's row count its waiting van's mail?** "Ready or aboard" is always the real
+  van's. On Friday at 09:10, College's row shows 894, while *Go* would send 1,663.
+- **Should the office know when a setback will end?** It does, to the minute, as soon as it hears of
+  one. So projections at 08:10 are exact on every morning but Wednesday and Friday. Each piece of news
+  could carry an estimate instead.
+- **Should *Held* and *Clear holds* have an undo?** They forget holds, and their orders to go, at once.
+
 ## Using it
 
 - **Pick a morning.** It opens at 08:10, with bad news in and every van still in the yard.
@@ -17,9 +29,10 @@ been tried in Chromium.
   real one. *Go* sends a waiting van with what it has, and pressing *Held* takes the hold back.
 - **Play, or drag along the clock.** The side panel sets pieces delivered against overtime and missed
   collections, and accounts for every piece.
-- **Pick a route's name** to open its trays and see where each one stalled.
-- **Verdicts** tries every hold on every morning, at prices that you set, and sorts the routes into
-  those worth holding, those that depend and those that should always go.
+- **Pick a route's name** to open its trays and see where each one stalled. It also gives the times
+  that are in the lane's tooltips.
+- **Verdicts** tries the full wait on every route and morning, at prices that you set, and sorts the
+  routes into those worth holding, those that depend and those that should always go.
 
 *How it works*, or the `?` key, gives the town's deadlines and the keyboard shortcuts.
 
@@ -39,9 +52,9 @@ been tried in Chromium.
 ## The rules that it keeps
 
 The rules are in `site/src/rules`, the state in `site/src/desk.stet`, and the views in
-`site/src/views`. The proofs are about the rules, for calls that return. That the page hands them
-the right day, holds and prices, and draws their answers, is only tested. `desk.tests` does that
-beside a plain model of the clocks and holds.
+`site/src/views`. But for the claims in `app.stet`, the proofs are about the rules, for calls that
+return. That the page hands them the right day, holds and prices, and draws their answers, is only
+tested. `desk.tests` does that beside a plain model of the clocks and holds.
 
 **Every piece is in exactly one place, and the totals match what entered.**
 
@@ -51,8 +64,9 @@ beside a plain model of the clocks and holds.
   number of pieces there (`places.stet`, `days.stet`).
 - Proved: at any minute of any morning, with any holds, the real day's figures and the trial's each
   add up to the pieces posted so far (`holds.stet`).
-- Only tested: which trays a morning posts, and how many of a tray's pieces have been delivered by a
-  given minute. The proofs take those two as they come.
+- Proved: a piece only moves onward, and once delivered it stays so. None is delivered before its van
+  has brought it to its street, and all that the van brought are once that's done (`places.stet`).
+- Only tested: which trays a morning posts, and the pace of the scans along a street.
 
 **Playing, jumping and rewinding give identical figures.** No figure is ever stepped forward. Each is
 worked out afresh from the morning, the holds, the prices and a whole minute.
@@ -67,7 +81,8 @@ out from the morning alone, and the code for a trial can only read it.
 - Proved: a route that isn't held is untouched, and up to the minute of the decision a held one has
   the same pieces in each place, overtime and missed collections (`holds.stet`).
 - Proved: whatever has been decided already, holding or sending a van changes none of those at any
-  earlier minute (`replay.stet`). Taking a hold back can, since it forgets that the hold was tried.
+  earlier minute (`replay.stet`). Taking a hold back forgets that it was tried, and changes none of
+  them before the minute that it was decided.
 - Only tested: adding the routes' scores up for the comparison.
 
 **Vans do as they're told.**
@@ -78,8 +93,19 @@ out from the morning alone, and the code for a trial can only read it.
 - Proved: a real van leaves on time (`days.stet`). A held one never leaves early, and otherwise goes
   at the first minute when its mail is all ready, it has been sent, or it's noon. Left to wait, it
   takes every tray that's ready by noon (`holds.stet`).
-- Only tested: that holding a van that has left rewinds first, and that each morning keeps its own
-  clock and holds.
+- Proved: given the setbacks that the real van met, a hold that doesn't delay it changes nothing
+  (`holds.stet`).
+- Only tested: that a trial is given those setbacks, that holding a van that has left rewinds first,
+  and that each morning keeps its own clock and holds.
+
+**Your decisions aren't lost.**
+
+- Proved: moving the clock, holding and sending keep every hold and order to go, at the same minute
+  or a sooner one (`replay.stet`).
+- Proved: the page only takes a hold back from *Held*, from *Clear holds*, or after you've said yes
+  (`app.stet`). This relies on Stet's experimental model of a page.
+- Only tested: which holds a yes replaces, and that holds and prices are saved, read back and shared
+  between tabs.
 
 **Projections use only the news and the decisions so far.**
 
@@ -93,17 +119,20 @@ out from the morning alone, and the code for a trial can only read it.
 
 **Verdicts follow from what the holds were worth, at your prices.**
 
-- Proved: given what its holds were worth, a route is "Worth holding" just when it has some and they
-  all paid, and "Always go" just when none did (`verdicts.stet`).
-- Only tested: what a hold is worth, that trying it earns that much, which routes should pay, and that
-  every screen uses your prices.
+- Proved: given what its full waits were worth, a route is "Worth holding" just when it has some and
+  they all paid, and "Always go" just when none did (`verdicts.stet`).
+- Proved: overtime and missed collections are priced with no rounding (`worth.stet`).
+- Only tested: what a hold is worth, that trying it earns that much, which routes should pay, where a
+  shorter wait paid, and that every screen uses your prices.
 
 Everything else is only tested, mostly against answers worked out by hand: the times of trucks,
 sorting and streets, the amounts of overtime and missed collections, and where a tray stalled.
+`keyboard.tests` follows the focus, and checks that a lane's times can be read without a mouse.
 
 Some things are checked as the page runs, wherever the compiler couldn't prove them: that a tray's
 scans come in order, that a street takes some time, that an index is in range, and that no sum
-overflows. A failed check stops that view or click, and doesn't show a wrong figure.
+overflows. A failed check stops that view or click, and doesn't show a wrong figure. Saved holds and
+prices are checked as they're read, and the page starts without any that it can't use.
 
 ## Stet's parts
 

@@ -12,7 +12,7 @@ pub table Verdict | label: Str {
 
 // `nets` has the worth of the full wait on each morning that the route was short.
 pub fn judge(nets: [Int]) -> Verdict {
-  // Nobody is told always to hold a route that ever lost by it, or to send one that ever gained.
+  // "Worth holding" means that the full wait always gained, and "Always go" that it never did.
   claim (result == :always_go) == (every net in nets { net <= 0 })
   claim (result == :always_hold) == (not nets.is_empty() and (every net in nets { net > 0 }))
 
