@@ -132,7 +132,8 @@ sorting and streets, the amounts of overtime and missed collections, and where a
 Some things are checked as the page runs, wherever the compiler couldn't prove them: that a tray's
 scans come in order, that a street takes some time, that an index is in range, and that no sum
 overflows. A failed check stops that view or click, and doesn't show a wrong figure. Saved holds and
-prices are checked as they're read, and the page starts without any that it can't use.
+prices are checked as they're read, and if they're damaged, the page starts with no holds or the usual
+prices.
 
 ## Stet's parts
 

@@ -47,7 +47,9 @@ pub fn Replay.hold(edit self, route: Route) {
   claim past_is_unchanged(@holds, old @holds, @now)
 
   if not @can_hold(route) { return }
-  @holds[route.number] = Hold { decided: @now, sent: @holds.get(route.number)?.sent }
+  sent = @holds.get(route.number)?.sent
+  prove @now <= (sent else @now)  // So Hold's check can't fail.
+  @holds[route.number] = Hold { decided: @now, sent }
 }
 
 pub fn Replay.can_hold(self, route: Route) -> Bool {
@@ -72,6 +74,7 @@ pub fn Replay.send(edit self, route: Int) {
   claim past_is_unchanged(@holds, old @holds, @now)
 
   hold = @decisions_so_far().get(route) else return
+  prove hold.decided <= @now  // So Hold's check can't fail.
   if hold.sent is none { @holds[route] = Hold { ..hold, sent: @now } }
 }
 
