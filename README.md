@@ -10,18 +10,6 @@ been tried in Chromium.
     stet test    # needs Node 22.15 or later, and Chromium
     stet prove
 
-## Questions for the owner
-
-- **Should a short wait count toward a verdict?** Verdicts judge waiting for all of a route's mail. At
-  the usual prices, four of the five "Always go" routes gain on some morning by waiting for part of
-  it, and their card says so. Counting that would leave only Curlew Moor there.
-- **Should a held route's row count its waiting van's mail?** "Ready or aboard" is always the real
-  van's. On Friday at 09:10, College's row shows 894, while *Go* would send 1,663.
-- **Should the office know when a setback will end?** It does, to the minute, as soon as it hears of
-  one. So projections at 08:10 are exact on every morning but Wednesday and Friday. Each piece of news
-  could carry an estimate instead.
-- **Should *Held* and *Clear holds* have an undo?** They forget holds, and their orders to go, at once.
-
 ## Using it
 
 - **Pick a morning.** It opens at 08:10, with bad news in and every van still in the yard.
@@ -35,6 +23,19 @@ been tried in Chromium.
   routes into those worth holding, those that depend and those that should always go.
 
 *How it works*, or the `?` key, gives the town's deadlines and the keyboard shortcuts.
+
+## The owner's rules
+
+- **A held route's row counts its trial van's mail.** From the minute of the hold, "Ready or aboard"
+  has the trial's figure beside the real one, with a dash for none. Taking the trial's wherever there
+  is one, the rows add up to the trial's "Ready to go" and "In a van" in the side panel.
+- **There's no undo, so the page asks first.** Without a yes, no press forgets an order to go, or more
+  than one hold. *Clear holds* always asks, and says how many holds and orders to go it would forget.
+  *Held* asks only if that hold has an order to go, and gives its time. Both count decisions that lie
+  ahead of the clock. Declining, or Escape, leaves every decision as it was.
+- **The office knows when a setback will end,** to the minute, as soon as it hears of it. That's a
+  limit of the replay, since a real office is less sure. Here only fresh news makes a projection wrong.
+- **A short wait doesn't change a route's verdict.** The three groups judge the full wait.
 
 ## What was decided where the brief is silent
 
