@@ -126,3 +126,42 @@ test "a route's dialog says when its tray should be ready, and when its vans sho
   scrub_to(tab, 9, 32)
   expect tab.count(css(".history .expected")) == 0
 }
+
+fn open_tray(morning: Str, code: Str) -> BrowserTab {
+  tab = open_tab("/")
+  tab.click(morning)
+  tab.click("Trays for Market Cross")
+  tab.click(css(".tray-button", showing: code))
+  tab
+}
+
+const belt_news =
+  "06:05: A belt has snapped on the plant's sorter. Three trucks can't leave until it's mended."
+
+test "a tray whose truck waits for other trays gives the news of what held those up" {
+  why = "Its truck had to wait for other trays. {belt_news}"
+  tab = open_tray("Tuesday: Sorter jam", "01-07")
+  scrub_to(tab, 6, 29)
+  expect tab.count(css(".stall, .cause")) == 0
+  scrub_to(tab, 6, 30)
+  expect tab.texts(css(".stall"))
+    == ["06:00 Plant dock Stalled here 30 min so far, usually 25 min {why}"]
+  scrub_to(tab, 10, 0)
+  expect tab.texts(css(".stall"))
+    == ["06:00 Plant dock Stalled here 2 h 12 min, usually 25 min {why}"]
+}
+
+test "a tray that met a setback itself gives just that one" {
+  tuesday = open_tray("Tuesday: Sorter jam", "01-11")
+  scrub_to(tuesday, 10, 0)
+  expect tuesday.texts(css(".stall b, .cause")) == ["Plant sorter", belt_news]
+  tuesday.click(css(".tray-button", showing: "01-01"))
+  expect tuesday.count(css(".stall, .cause")) == 0
+
+  saturday = open_tray("Saturday: Short-handed", "01-12")
+  scrub_to(saturday, 10, 0)
+  expect saturday.texts(css(".stall b, .cause")) == [
+    "Plant dock",
+    "07:05: It's catalog day, three clerks are off sick, and now so is the last truck's driver.",
+  ]
+}
