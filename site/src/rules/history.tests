@@ -1,4 +1,6 @@
 import ./clock { at }
+import ./inbound
+import ./mornings { Morning, week }
 import ./samples
 
 const flat_tire = Setback { from: at(6, 45), until: at(8, 45), stage: :road }
@@ -71,4 +73,41 @@ test "a setback is blamed only for the stay at its own stage" {
 test "a setback that begins as a tray moves on isn't blamed" {
   jam = Setback { from: at(6, 19), until: at(7, 0), stage: :plant_sort }
   expect unlucky_stays([jam, Setback { ..jam, from: at(6, 20) }])[0].causes == [jam]
+}
+
+// A morning's trays as they'd go with just these setbacks, always in the same order.
+fn mail_with(morning: Morning, met: [Setback]) -> List<Tray> {
+  inbound.carry(trays.postings(morning), met).sorted_by(tray => tray.label.code)
+}
+
+fn minutes_at(place: Place, tray: Tray) -> Int {
+  Journey { entered, sorted, loaded, arrived, ready } = tray.journey
+  [sorted - entered, loaded - sorted, arrived - loaded, ready - arrived][Int(place)]
+}
+
+// A setback led to a stall if the tray would have spent less time there without it.
+test "at every minute of every morning, a stall names the setbacks so far that led to it" {
+  set_time_limit(120s)
+  morning = week[each(0..6)]
+  (mail, smooth) = (mail_with(morning, morning.setbacks), mail_with(morning, []))
+  without = Map.of(morning.setbacks, left_out => {
+    (left_out.from, mail_with(morning, morning.setbacks.filter(other => other != left_out)))
+  })
+
+  var stalls = 0
+  for index, tray in mail {
+    for now in tray.journey.entered..=tray.journey.ready {
+      worst = stall(stays(tray, smooth[index].journey, morning.setbacks, now)) else continue
+      to_blame = morning.setbacks.filter(setback => {
+        spared = (without.get(setback.from) else panic("each one was left out"))[index]
+        setback.from <= now and minutes_at(worst.place, spared) < minutes_at(worst.place, tray)
+      })
+
+      expect (tray.label.code, now, worst.causes) == (tray.label.code, now, to_blame)
+      expect not worst.causes.is_empty()
+      stalls += 1
+    }
+  }
+
+  expect stalls > 0
 }
