@@ -44,6 +44,7 @@ pub live decisions_so_far = @current.decisions_so_far()
 
 // What happened. It depends on the morning alone.
 pub live recorded = days.record(@morning)
+live all_trays = @recorded.runs.flat_map(run => run.trays)
 
 // What the office expects, going by the news so far. It's the same as the record up to now.
 pub live known = @morning.known_at(@now)
@@ -69,7 +70,7 @@ pub fn is_waiting(route: Route) -> Bool {
 }
 
 pub fn stays(tray: Tray) -> List<Stay> {
-  history.stays(tray, journey_on(@smooth, tray), @morning.setbacks, @now)
+  history.stays(tray, journey_on(@smooth, tray), @all_trays, @morning.setbacks, @now)
 }
 
 pub fn expected_ready(tray: Tray) -> Minute { journey_on(@forecast, tray).ready }

@@ -1,5 +1,6 @@
 // A tray's way to the office so far, and where it stalled.
 import ./clock { Minute }
+import ./inbound
 import ./places { Place }
 import ./setbacks { Setback, Stage }
 import ./trays { Journey, Tray }
@@ -19,23 +20,38 @@ pub data Stay {
 
 pub fn Stay.lost(self) -> Int { @minutes - @usual }
 
+// Whether its truck was waiting for trays that were still in the sorter.
+pub fn Stay.truck_waited(self) -> Bool {
+  @place == :plant_dock and @causes.any(cause => cause.stage == :plant_sort)
+}
+
 data Leg { place: Place, stage: Stage, from: Minute, until: Minute }
+
+fn in_sorter(journey: Journey) -> Leg {
+  Leg { place: :plant_sorter, stage: :plant_sort, from: journey.entered, until: journey.sorted }
+}
 
 fn legs(journey: Journey) -> List<Leg> {
   [
-    Leg { place: :plant_sorter, stage: :plant_sort, from: journey.entered, until: journey.sorted },
+    in_sorter(journey),
     Leg { place: :plant_dock, stage: :loading, from: journey.sorted, until: journey.loaded },
     Leg { place: :truck, stage: :road, from: journey.loaded, until: journey.arrived },
     Leg { place: :office_sort, stage: :office_sort, from: journey.arrived, until: journey.ready },
   ]
 }
 
-// `smooth` is the same tray's journey with no setbacks. Nothing after `now` is given away.
-pub fn stays(tray: Tray, smooth: Journey, all: [Setback], now: Minute) -> List<Stay> {
+// `smooth` is the same tray's journey with no setbacks, and `mail` is all of the morning's trays.
+// Nothing after `now` is given away.
+pub fn stays(tray: Tray, smooth: Journey, mail: [Tray], all: [Setback], now: Minute) -> List<Stay> {
   claim every stay in result { stay.from <= stay.from + stay.minutes <= now }
   claim every stay in result { stay.is_over or stay.from + stay.minutes == now }
   claim every stay in result {
     every cause in stay.causes { cause.from <= now }
+  }
+
+  // No tray is told of trouble that didn't happen, or that only another truck had.
+  claim every stay in result {
+    every cause in stay.causes { all.has(cause) and cause.trucks.has(tray.label.truck) }
   }
 
   // The stays account for every minute since it entered, until it's ready.
@@ -46,7 +62,12 @@ pub fn stays(tray: Tray, smooth: Journey, all: [Setback], now: Minute) -> List<S
   var so_far = List<Stay>()
   for index, leg in legs(tray.journey) {
     if leg.from > now { break }
-    causes = setbacks.known_at(all, now).filter(setback => is_hit(leg, tray, setback))
+    awaited = if leg.place == :plant_dock { stragglers(tray, mail, now) } else { List<Tray>() }
+    causes = setbacks.known_at(all, now).filter(setback => {
+      is_hit(leg, tray, setback)
+        or awaited.any(other => is_hit(in_sorter(other.journey), other, setback))
+    })
+
     minutes = min(leg.until, now) - leg.from
     so_far.push(Stay {
       place: leg.place,
@@ -59,6 +80,14 @@ pub fn stays(tray: Tray, smooth: Journey, all: [Setback], now: Minute) -> List<S
   }
 
   so_far
+}
+
+// The trays that have kept this one's truck waiting, while it was on the dock.
+fn stragglers(tray: Tray, mail: [Tray], now: Minute) -> List<Tray> {
+  waits_from = max(tray.journey.sorted, inbound.loading_due(tray.label.truck))
+  mail.filter(
+    other => other.label.truck == tray.label.truck and waits_from < min(other.journey.sorted, now)
+  )
 }
 
 fn is_hit(leg: Leg, tray: Tray, setback: Setback) -> Bool {

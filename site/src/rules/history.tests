@@ -2,6 +2,7 @@ import ./clock { at }
 import ./inbound
 import ./mornings { Morning, week }
 import ./samples
+import ./trays { Posting }
 
 const flat_tire = Setback { from: at(6, 45), until: at(8, 45), stage: :road }
 
@@ -14,6 +15,7 @@ fn stays_at(now: Minute) -> List<Stay> {
   stays(
     samples.tray(100, 0, at(9, 0)),
     samples.tray(100, 0, at(7, 0)).journey,
+    [],
     [flat_tire] + others,
     now,
   )
@@ -49,7 +51,7 @@ fn unlucky_stays(met: [Setback]) -> List<Stay> {
     ready: at(8, 5),
   }
 
-  stays(Tray { ..smooth, journey }, smooth.journey, met, at(12, 0))
+  stays(Tray { ..smooth, journey }, smooth.journey, [], met, at(12, 0))
 }
 
 test "a tray that's held up in several places stalled where it lost the most" {
@@ -97,7 +99,7 @@ test "at every minute of every morning, a stall names the setbacks so far that l
   var stalls = 0
   for index, tray in mail {
     for now in tray.journey.entered..=tray.journey.ready {
-      worst = stall(stays(tray, smooth[index].journey, morning.setbacks, now)) else continue
+      worst = stall(stays(tray, smooth[index].journey, mail, morning.setbacks, now)) else continue
       to_blame = morning.setbacks.filter(setback => {
         spared = (without.get(setback.from) else panic("each one was left out"))[index]
         setback.from <= now and minutes_at(worst.place, spared) < minutes_at(worst.place, tray)
@@ -110,4 +112,54 @@ test "at every minute of every morning, a stall names the setbacks so far that l
   }
 
   expect stalls > 0
+}
+
+// Harbor's tray is on the dock from 06:32, and its truck should be loaded from 07:10. The truck's
+// other trays should be sorted by 06:52 and 07:02.
+fn on_the_dock(met: [Setback], now: Minute) -> Stay {
+  posted = [
+    Posting { label: samples.label(100), enters: at(6, 20) },
+    Posting { label: samples.label(101, district: :dunes), enters: at(6, 40) },
+    Posting { label: samples.label(102, district: :uplands), enters: at(6, 50) },
+    Posting { label: samples.label(103, truck: :coast), enters: at(6, 0) },
+  ]
+  mail = inbound.carry(posted, met).sorted_by(tray => tray.label.code)
+  smooth = inbound.carry(posted, []).sorted_by(tray => tray.label.code)
+  stays(mail[0], smooth[0].journey, mail, met, now)[1]
+}
+
+const uplands_jam = Setback {
+  from: at(7, 0),
+  until: at(8, 0),
+  stage: :plant_sort,
+  districts: [:uplands],
+}
+
+test "a wait for other trays isn't blamed on a setback that didn't make the truck wait" {
+  bystander = each(
+    // Another truck's tray is stuck.
+    Setback { from: at(6, 5), until: at(9, 0), stage: :plant_sort, trucks: [:coast] },
+    // This tray, or another, is held up, but is sorted by 07:10.
+    Setback { from: at(6, 25), until: at(6, 35), stage: :plant_sort },
+    Setback { from: at(6, 45), until: at(7, 3), stage: :plant_sort, districts: [:dunes] },
+    // This tray is late itself, but that's over before it's on the dock.
+    Setback { from: at(6, 25), until: at(7, 20), stage: :plant_sort, districts: [:harbor] },
+    // The trouble is elsewhere, or begins as the last tray comes out.
+    Setback { from: at(6, 0), until: at(9, 0), stage: :road },
+    Setback { from: at(8, 2), until: at(9, 0), stage: :plant_sort },
+  )
+  stay = on_the_dock([bystander, uplands_jam], at(12, 0))
+  expect stay.causes == [uplands_jam] and stay.truck_waited()
+}
+
+test "a wait on the dock gives each of its setbacks once, as the news comes" {
+  dunes_jam = Setback { from: at(6, 45), until: at(7, 4), stage: :plant_sort, districts: [:dunes] }
+  second_jam = Setback { from: at(8, 0), until: at(8, 30), stage: :plant_sort }
+  no_driver = Setback { from: at(8, 20), until: at(9, 0), stage: :loading }
+  met = [dunes_jam, uplands_jam, second_jam, no_driver]
+  for (now, count) in [(at(7, 10), 0), (at(7, 59), 2), (at(8, 0), 3), (at(12, 0), 4)] {
+    expect on_the_dock(met, now).causes == met[..count]
+  }
+
+  expect not on_the_dock([Setback { ..no_driver, from: at(7, 0) }], at(12, 0)).truck_waited()
 }

@@ -23,6 +23,9 @@ pub fn carry(postings: [Posting], setbacks: [Setback]) -> List<Tray> {
   sort_at_office(landed, setbacks)
 }
 
+// A tray that's still in the sorter after this makes its truck late.
+pub fn loading_due(truck: Truck) -> Minute { truck.leaves - loading_minutes }
+
 // A truck waits for the last of its trays to be sorted. Those that it brings still have to be
 // given their turn at the office's benches.
 fn truck_in(truck: Truck, load: [Posting], setbacks: [Setback]) -> List<Tray> {
@@ -32,7 +35,7 @@ fn truck_in(truck: Truck, load: [Posting], setbacks: [Setback]) -> List<Tray> {
     posting => finish(:plant_sort, posting.label, posting.enters, plant_sort_minutes, setbacks)
   )
   last_sorted = sorted.max() else return []
-  loading_starts = max(last_sorted, truck.leaves - loading_minutes)
+  loading_starts = max(last_sorted, loading_due(truck))
 
   var landed = List<Tray>()
   for index, posting in load {
