@@ -1,4 +1,4 @@
-import test_tabs { BrowserTab, css, open_tab, role }
+import test_tabs { BrowserTab, css, open_tab, role, wait }
 import ../driving { time_shown }
 import ../rules/clock { at }
 
@@ -164,4 +164,16 @@ test "a tray that met a setback itself gives just that one" {
     "Plant dock",
     "07:05: It's catalog day, three clerks are off sick, and now so is the last truck's driver.",
   ]
+}
+
+test "the clock's keys step through a tray's morning" {
+  tab = open_tray("Monday: Flat tire", "01-10")
+  for (key, time) in [
+    ("l", "08:25"), (",", "08:24"), ("j", "08:09"), (".", "08:10"), ("e", "19:00"), ("d", "08:10"),
+    ("k", "08:20"), ("k", "08:20"),
+  ] {
+    tab.press(key)
+    wait(1080ms)
+    expect time_shown(tab) == time and tab.texts(css(".history h3")) == ["Tray 01-10"]
+  }
 }
