@@ -1,4 +1,4 @@
-import test_tabs { open_tab, role, wait }
+import test_tabs { css, open_tab, role, wait }
 import ./driving { other_prices, set_prices, time_shown }
 
 with test_tabs
@@ -40,4 +40,22 @@ test "the keys leave the replay alone while it's out of sight" {
   wait(1s)
   tab.click("Replay")
   expect time_shown(tab) == "08:10"
+}
+
+test "every key but the help's does the same in a route's dialog as on the board" {
+  (board, route) = (open_tab("/"), open_tab("/"))
+  route.click("Trays for Guildhall")
+  place = each(".history h3", "header button", ".play", "input", ".tray-button[aria-pressed=true]")
+  target = css(".route-dialog {place}")
+  if place == ".history h3" { route.click(target) } else { route.focus(target) }
+
+  for command in all.filter(listed => listed.id != :help) {
+    for tab in [board, route] { tab.press(command.keys) }
+    expect time_shown(route) == time_shown(board)
+    expect route.is_visible("Pause") == board.is_visible("Pause")
+    expect route.texts(css(".history h3")) == ["Tray 02-12"]
+  }
+
+  route.press("?")
+  expect route.count(css("dialog")) == 1
 }
