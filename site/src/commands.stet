@@ -6,7 +6,7 @@ import ./rules/clock { day_ends }
 
 pub type Shortcut = play | step(Int) | rewind | finish | help
 
-pub const all: List<Command<Shortcut>> = [
+pub const for_the_clock: List<Command<Shortcut>> = [
   Command { id: Shortcut.play, label: "Play or pause", keys: "k" },
   Command { id: Shortcut.step(-15), label: "Back 15 minutes", keys: "j" },
   Command { id: Shortcut.step(15), label: "On 15 minutes", keys: "l" },
@@ -14,8 +14,10 @@ pub const all: List<Command<Shortcut>> = [
   Command { id: Shortcut.step(1), label: "On a minute", keys: "." },
   Command { id: Shortcut.rewind, label: "Back to the decision", keys: "d" },
   Command { id: Shortcut.finish, label: "Skip to the end", keys: "e" },
-  Command { id: Shortcut.help, label: "Show this help", keys: "?" },
 ]
+
+pub const all: List<Command<Shortcut>> =
+  for_the_clock + [Command { id: Shortcut.help, label: "Show this help", keys: "?" }]
 
 pub var shows_help = false
 

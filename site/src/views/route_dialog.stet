@@ -1,6 +1,8 @@
 // One route's trays, with the history of the one that's chosen.
 import icons { Icon }
 import widgets/dialog
+import widgets/shortcuts
+import ../commands
 import ../desk
 import ../rules/clock { time_text }
 import ../rules/history
@@ -18,8 +20,19 @@ pub view RouteDialog(route: Route, on.close) {
   // It opens on the tray that a held van would wait longest for.
   var chosen = desk.forecast.run(route.number).trays.max_by(tray => tray.journey.ready)?.label.code
   live mail = desk.recorded.run(route.number).trays.sorted_by(tray => tray.label.code).reversed()
+  var listener = shortcuts.Listener()
 
-  <dialog.Dialog class="route-dialog" aria-label={route.name} on.close={on.close()}>
+  // A key press never leaves a dialog, so the page's own listener doesn't hear these.
+  fn hear(key: KeyEvent) {
+    if @listener.press(key, commands.for_the_clock) is some(shortcut) { commands.run(shortcut) }
+  }
+
+  <dialog.Dialog
+    class="route-dialog"
+    aria-label={route.name}
+    on.close={on.close()}
+    on.keydown={hear(event)}
+  >
     <header>
       <hgroup>
         <h2>"Route {route.number}, {route.name}"</h2>
