@@ -80,6 +80,12 @@ pub fn Run.entered(self, now: Minute) -> Int {
   @trays.sum(tray => places.pieces_entered(tray, now))
 }
 
+pub fn Run.ready_or_aboard(self, now: Minute) -> Int {
+  claim result == count_ready_or_aboard(self, now)
+
+  @pieces_at(:ready, now) + @pieces_at(:van, now)
+}
+
 pub fn Run.upstream(self, now: Minute) -> Int {
   Place.all.sum(place => if place.is_upstream { @pieces_at(place, now) } else { 0 })
 }
@@ -124,14 +130,21 @@ pub fn Day.census(self, now: Minute) -> List<Int> {
     result[Int(place)] == @runs.sum(run => count_at(run, place, now))
   }
 
+  claim result[Int(Place.ready)] + result[Int(Place.van)]
+    == @runs.sum(run => count_ready_or_aboard(run, now))
+
   proof totals_match(self, now)
   proof entered_as_posted(@runs, now)
   Place.all.map(place => @pieces_at(place, now))
 }
 
-// These are Run.pieces_at and Run.entered in a proof's arithmetic, which can't overflow.
+// These are a Run's figures in a proof's arithmetic, which can't overflow.
 spec fn count_at(run: Run, place: Place, now: Minute) -> Int {
   run.trays.sum(tray => places.pieces_at(place, tray, run.trip, now))
+}
+
+pub spec fn count_ready_or_aboard(run: Run, now: Minute) -> Int {
+  count_at(run, :ready, now) + count_at(run, :van, now)
 }
 
 spec fn count_entered(run: Run, now: Minute) -> Int {

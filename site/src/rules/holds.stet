@@ -1,7 +1,7 @@
 // Trial holds, and the alternative day that follows from them.
 import json { Json }
 import ./clock { Minute, at, day_starts, last_call }
-import ./days { Day, Run }
+import ./days { Day, Run, count_ready_or_aboard }
 import ./mornings { Morning }
 import ./places { Place }
 import ./setbacks { Setback }
@@ -108,6 +108,28 @@ pub proof fn totals_match_the_post(morning: Morning, holds: Holds, now: Minute) 
       and tried.census(now) returns trial_counts {
     real_counts.sum() == pieces_due_by(posted, now)
       and trial_counts.sum() == pieces_due_by(posted, now)
+  }
+}
+
+// A row gives the trial's mail once its route is held, and only the real day's until then. Between
+// them, the rows have just what the trial has ready to go and in its vans.
+pub proof fn rows_add_up_to_the_trial(recorded: Day, holds: Holds, now: Minute, rows: [Int]) {
+  require rows.size == recorded.runs.size
+  claim if trial(recorded, holds) returns tried
+      and tried.census(now) returns counts
+      and (every index, real in recorded.runs {
+        is_held = as_it_stood(holds.get(real.route.number), now) is not none
+        rows[index] == count_ready_or_aboard(if is_held { tried.runs[index] } else { real }, now)
+      }) {
+    rows.sum() == counts[Int(Place.ready)] + counts[Int(Place.van)]
+  }
+
+  if trial(recorded, holds) returns tried {
+    prove every index, real in recorded.runs {
+      if as_it_stood(holds.get(real.route.number), now) is none {
+        count_ready_or_aboard(real, now) == count_ready_or_aboard(tried.runs[index], now)
+      }
+    }
   }
 }
 

@@ -1,6 +1,6 @@
 .board {
   --gutter: 24px;
-  --before-lane: calc(var(--gutter) + 120px + 52px + 56px + 84px);
+  --before-lane: calc(var(--gutter) + 120px + 44px + 44px + 56px + 84px);
   --after-lane: calc(44px + 44px + 60px);
 
   /* Rows grow until all 36 just fill the window. */
@@ -17,8 +17,8 @@
 .board :global(.board-row) {
   display: grid;
   grid-template:
-    "name ready upstream action lane back held-back worth" var(--row-height)
-    / 120px 52px 56px 84px minmax(0, 1fr) 44px 44px 60px;
+    "name ready held-ready upstream action lane back held-back worth" var(--row-height)
+    / 120px 44px 44px 56px 84px minmax(0, 1fr) 44px 44px 60px;
   align-items: center;
   margin: 0;
   padding-left: var(--gutter);
@@ -26,6 +26,7 @@
 
 .board :global(.name) { grid-area: name; padding-left: 6px; white-space: nowrap; }
 .board :global(.ready) { grid-area: ready; }
+.board :global(.held-ready) { grid-area: held-ready; }
 .board :global(.upstream) { grid-area: upstream; }
 .board :global(.back) { grid-area: back; }
 .board :global(.held-back) { grid-area: held-back; }
@@ -42,6 +43,11 @@
 }
 
 .headings { --row-height: 34px; font-size: 11px; color: var(--muted-foreground); }
+
+/* One heading covers the real figure and the trial's. */
+.both-ready { display: grid; grid-area: ready / ready / ready / held-ready; grid-template-columns: subgrid; }
+.both-ready .title { grid-column: span 2; white-space: nowrap; }
+.both-ready .trial { color: var(--primary-text); }
 
 .districts, .district { position: relative; }
 .district { padding: 2px 0; border-bottom: 1px solid var(--rule); }
@@ -103,22 +109,28 @@ ul { margin: 0; padding: 0; list-style: none; }
   .districts :global(button) { scroll-margin-top: 205px; }
 }
 
-/* On a phone, each lane goes under its row's figures. */
+/* In a short lane, these have to keep clear of the coast truck's longest caption. */
+@media (width < 820px) {
+  .rules .deadline span { top: 57px; }
+  .rules .after-dark span { top: 42px; }
+}
+
+/* On a phone, a row has two lines, and the lane starts the second. */
 @media (width < 760px) {
-  .board { --gutter: 0px; --before-lane: 12px; --after-lane: 12px; font-size: 11.5px; }
+  .board { --gutter: 0px; --before-lane: 12px; --after-lane: calc(34px + 36px + 44px); font-size: 11.5px; }
 
   .board :global(.board-row) {
     grid-template:
-      "name ready upstream action back held-back worth" var(--row-height)
-      "lane lane  lane     lane   lane lane      lane" minmax(18px, auto)
-      / minmax(0, 1fr) 38px 44px 78px 34px 36px 44px;
+      "name ready held-ready upstream upstream action    action" var(--row-height)
+      "lane lane  lane       lane     back     held-back worth" minmax(18px, auto)
+      / minmax(0, 1fr) 38px 38px 12px 34px 36px 44px;
   }
 
-  .board :global(.lane) { margin-inline: 12px; }
+  .board :global(.lane) { margin-left: 12px; }
   .board :global(.name) { overflow: hidden; text-overflow: ellipsis; }
   .board :global(.worth) { padding-right: 4px; }
-  .board :global(.truck) { grid-template: "lane" var(--row-height) / minmax(0, 1fr); }
-  .board :global(.truck .name) { grid-area: lane; justify-self: end; padding-right: 14px; }
+  .board :global(.truck) { grid-template: "lane name" var(--row-height) / minmax(0, 1fr) var(--after-lane); }
+  .board :global(.truck .name) { justify-self: end; padding-right: 4px; }
   .board :global(.truck svg) { display: none; }
 
   .headings { --row-height: 26px; font-size: 9px; }

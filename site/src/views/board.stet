@@ -43,7 +43,11 @@ pub view Board() {
 view Headings() {
   <div class="board-row headings">
     <span class="name">"Route"</span>
-    <span class="figure ready">"Ready or aboard"</span>
+    <div class="figure both-ready">
+      <span class="title">"Ready or aboard"</span>
+      <span>"Real"</span>
+      <span class="trial">"Trial"</span>
+    </div>
     <span class="figure upstream">"Still upstream"</span>
     <div class="lane"><Scrubber label="Time of day"/></div>
     <span class="figure back">"Due back"</span>

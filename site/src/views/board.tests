@@ -1,5 +1,5 @@
 import test_tabs { css, open_tab }
-import ../driving { drawn_spans, drawn_times, row }
+import ../driving { drawn_spans, drawn_times, row, scrub_to }
 
 with test_tabs
 
@@ -29,5 +29,89 @@ test "in a small window, Shift+Tab doesn't take the focus under the pinned clock
   for _ in 0..20 {
     tab.press("shift+tab")
     expect not tab.bounding_box(css(":focus")).overlaps(tab.bounding_box(css(".pinned")))
+  }
+}
+
+test "a held route's row counts its trial van's mail beside the real one's" {
+  tab = open_tab("/")
+  tab.click("Friday: Snow")
+  tab.click("Hold College")
+  expect row(tab, 20, ".held-ready") == row(tab, 20, ".ready")
+  scrub_to(tab, 8, 41)
+  expect row(tab, 20, ".ready, .held-ready") == ["945", "945"]
+  scrub_to(tab, 9, 10)
+  expect row(tab, 20, ".ready, .held-ready, .upstream") == ["894", "1,663", "441"]
+  scrub_to(tab, 9, 40)
+  expect row(tab, 20, ".ready, .held-ready") == ["808", "2,046"]
+  expect row(tab, 21, ".held-ready").is_empty()
+  scrub_to(tab, 19, 0)
+  expect row(tab, 20, ".ready, .held-ready") == ["–", "–"]
+}
+
+test "the trial's figure follows an order to go, and isn't there before the hold" {
+  tab = open_tab("/")
+  tab.click("Friday: Snow")
+  tab.click("Hold College")
+  scrub_to(tab, 9, 10)
+  tab.click("Go now: College")
+  scrub_to(tab, 9, 40)
+  expect row(tab, 20, ".ready, .held-ready") == ["808", "1,557"]
+  scrub_to(tab, 8, 9)
+  expect row(tab, 20, ".held-ready").is_empty()
+}
+
+test "in every layout, the heading says which figure is real, and which is the trial's" {
+  tab = open_tab("/")
+  tab.click("Hold Guildhall")
+  expect tab.texts(css(".both-ready > *")) == ["Ready or aboard", "Real", "Trial"]
+  for width in [320, 390, 800, 1366] {
+    tab.resize(width, 800)
+    for (word, part) in [("Real", ".ready"), ("Trial", ".held-ready")] {
+      heading = tab.bounding_box(css(".both-ready > *", text: word))
+      figure = tab.bounding_box(css("#route-2 {part}"))
+      expect (heading.x, heading.width) == (figure.x, figure.width)
+    }
+  }
+}
+
+test "a laptop shows 28 routes at once, and a larger one 35, even when they're held" {
+  tab = open_tab("/")
+  tab.click("Hold 30 short routes")
+  for (width, height, fitting) in [(1366, 768, 28), (1440, 900, 35)] {
+    tab.resize(width, height)
+    board = tab.bounding_box(css(".board"))
+    rows = tab.bounding_boxes(css(".route"))
+    expect rows.count(box => box.y + box.height <= board.y + board.height) == fitting
+  }
+}
+
+// Saturday has the largest figures, and Thursday the longest caption for a truck.
+test "on a phone, nothing on the board overlaps or is cut off" {
+  set_time_limit(120s)
+  tab = open_tab("/")
+  tab.click(each("Thursday: Stray cage", "Saturday: Short-handed"))
+  tab.click(css(".comparison .primary"))
+  scrub_to(tab, 9, 10)
+  for width in [320, 360, 390] {
+    tab.resize(width, 800)
+    boxes =
+      tab.bounding_boxes(css(".board :is(.figure, .name, .hold, .send, .arrival), .route .lane"))
+    for index, box in boxes {
+      expect 0.0 <= box.x and box.x + box.width <= F64(width)
+      expect boxes[..index].filter(other => other.overlaps(box)) == []
+    }
+
+    cells = tab.bounding_boxes(css(".route .name"))
+    for index, name in tab.bounding_boxes(css(".route .name span")) {
+      expect name.x + name.width <= cells[index].x + cells[index].width
+    }
+
+    for part in [".ready", ".held-ready", ".upstream", ".back", ".held-back", ".worth"] {
+      expect not tab.overflows_horizontally(css("#route-12 {part}"))
+    }
+
+    expect not tab.overflows_horizontally(css(".both-ready"))
+    expect drawn_spans(tab, ".haul")[0] == "05:30-06:10"
+    expect drawn_times(tab, ".districts .playhead") == ["09:10"]
   }
 }

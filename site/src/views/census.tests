@@ -39,3 +39,21 @@ test "the bar shares out the real day's mail" {
     tab.bounding_box(css(".shares .at-left_behind")).width / tab.bounding_box(css(".shares")).width
   expect (share - 7761.0 / 42_257.0).abs() < 0.001
 }
+
+// Weir Gardens is held late, and College is sent early.
+test "the rows add up to the trial's mail that's ready or in a van" {
+  set_time_limit(120s)
+  tab = open_tab("/")
+  tab.click(each("Wednesday: Nearly there", "Friday: Snow"))
+  for name in ["College", "Tannery", "Glasshouses"] { tab.click("Hold {name}") }
+  scrub_to(tab, 8, 30)
+  tab.click("Hold Weir Gardens")
+  scrub_to(tab, 9, 0)
+  tab.click("Go now: College")
+  for (hour, minute) in [(8, 9), (8, 29), (8, 59), (9, 0), (10, 45), (14, 0), (17, 30), (19, 0)] {
+    scrub_to(tab, hour, minute)
+    rows = tab.texts(css(".route .held-ready, .route:not(:has(.held-ready)) .ready"))
+    expect rows.size == 36
+    expect rows.sum(number) == tab.texts(css(".census td:nth-child(3)"))[4..6].sum(number)
+  }
+}

@@ -1,4 +1,4 @@
-.route:is(:hover, :focus-within) { background: color-mix(in srgb, var(--real) 7%, transparent); }
+.route:is(:hover, :focus-within) { background-color: color-mix(in srgb, var(--real) 7%, transparent); }
 
 .name {
   display: block;
@@ -19,5 +19,15 @@
 .upstream { color: var(--muted-foreground); }
 .short { color: var(--late-text); font-weight: 700; }
 .over { color: var(--loss); }
-.held-back { color: var(--primary-text); }
+.held-ready, .held-back { color: var(--primary-text); }
 .worth { font-weight: 700; }
+
+/* On a phone, the first line covers the lanes' rules, which would run through its figures. */
+@media (width < 760px) {
+  .route:is(:hover, :focus-within) { --cover: color-mix(in srgb, var(--real) 7%, var(--paper)); }
+
+  .route {
+    background-image: linear-gradient(var(--cover, var(--paper)) var(--row-height), transparent 0);
+    box-shadow: inset 0 1px var(--rule);
+  }
+}

@@ -11,7 +11,8 @@ pub view RouteRow(route: Route, on.open) {
   live expected = desk.forecast.run(route.number)
   live tried = desk.trial_forecast.run(route.number)
   live hold = desk.decisions_so_far.get(route.number)
-  live ready = @real.pieces_at(:ready, desk.now) + @real.pieces_at(:van, desk.now)
+  live ready = @real.ready_or_aboard(desk.now)
+  live held_ready = desk.trial.run(route.number).ready_or_aboard(desk.now)
   live upstream = @real.upstream(desk.now)
 
   <li id="route-{route.number}" class="board-row route">
@@ -24,6 +25,9 @@ pub view RouteRow(route: Route, on.open) {
       <small>{route.number.zero_pad(2)}</small><span>{route.name}</span>
     </button>
     <span class="figure ready">{count_or_dash(@ready)}</span>
+    if @hold is not none {
+      <span class="figure held-ready">{count_or_dash(@held_ready)}</span>
+    }
     <span class="figure upstream" class.short={@upstream > 0 and @expected.short_by() > 0}>
       {count_or_dash(@upstream)}
     </span>

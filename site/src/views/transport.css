@@ -21,3 +21,7 @@
 .play :global(svg) { fill: currentColor; }
 
 select { width: auto; }
+
+@media (width < 360px) {
+  .clock { font-size: 26px; }
+}

@@ -53,7 +53,9 @@ view StayStep(stay: Stay, is_stall: Bool) {
         "{duration(stay.minutes)}{if stay.is_over { "" } else { " so far" }}, usually {duration(stay.usual)}"
       </p>
       if is_stall {
-        if stay.truck_waited() { <p class="cause">"Its truck had to wait for other trays."</p> }
+        if stay.truck_waited() {
+          <p class="cause">"Its truck had to wait for other trays."</p>
+        }
         for cause in stay.causes key cause.from {
           <p class="cause">"{time_text(cause.from)}: {cause.news}"</p>
         }
