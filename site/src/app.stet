@@ -19,9 +19,9 @@ import ./views/masthead { Masthead }
 import ./views/transport { Transport }
 import ./views/week_review { WeekReview }
 
-// Decisions are only forgotten by the two buttons that are for that, or once the user has agreed.
-claim never uses Replay.take_back except [hold_buttons.toggle, desk.forget]
-claim never uses Replay.take_back_all except [hold_menu.clear]
+// Decisions are only forgotten by pressing Held, or once the user has agreed.
+claim never uses Replay.take_back except [hold_buttons.toggle]
+claim never uses Replay.forget except [desk.forget]
 claim before desk.forget { dialog.confirm returned true }
 
 view Page() {

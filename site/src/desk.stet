@@ -132,26 +132,36 @@ pub fn send(routes: [Route]) {
 
 pub fn take_back(route: Int) { decide(@weekday, it => it.take_back(route)) }
 
-pub fn take_back_all() { decide(@weekday, it => it.take_back_all()) }
+// Forgets all of the morning's holds. Returns false if the user would rather keep them.
+pub fn take_back_all() -> Bool {
+  held = @decisions.size.with_noun("hold", "holds")
+  sent = @decisions.count((_, made) => made.sent is not none).with_noun("order", "orders")
+  title = "Clear {@morning.weekday}'s holds?"
+  warning = "This forgets {held} and {sent} to go."
+  await ask_to_forget(@weekday, copy @decisions, title, warning, "Clear")
+}
 
 // Makes way for a suggested trial by forgetting some of a morning's holds. Returns false if the
 // user would rather keep them.
 pub fn make_way(index: Int, routes: [Int], warning: Str) -> Bool {
   if routes.is_empty() { return true }
+  in_the_way = decisions_on(index).filter((route, _) => routes.has(route))
+  await ask_to_forget(index, in_the_way, "Replace what you decided?", warning, "Replace")
+}
+
+fn ask_to_forget(index: Int, take at_stake: Holds, title: Str, warning: Str, accept: Str) -> Bool {
   agrees = await dialog.confirm(
-    "Replace what you decided?",
+    title,
     detail: warning,
-    accept: "Replace",
+    accept: accept,
     decline: "Keep mine",
     is_destructive: true,
   )
-  if agrees { forget(index, routes) }
+  if agrees { forget(index, at_stake) }
   agrees
 }
 
-fn forget(index: Int, routes: [Int]) {
-  decide(index, it => for route in routes { it.take_back(route) })
-}
+fn forget(index: Int, agreed: Holds) { decide(index, it => it.forget(agreed)) }
 
 // The clock only ever moves by whole minutes, so the frame rate has no effect on any figure.
 task play {

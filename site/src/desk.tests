@@ -108,6 +108,7 @@ fn follow(steps: [Step]) {
       }
       :clear => if not model.held.is_empty() {
         tab.click("Clear holds")
+        tab.click("Clear")
         model = Model { morning: model.morning, now: model.now }
       }
       :reload => tab.reload()

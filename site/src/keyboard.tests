@@ -24,6 +24,24 @@ test "when a button goes away, the focus stays in the same part of the page" {
   expect tab.count(css("{part}:focus, {part} :focus")) == 1
 }
 
+// A second Enter has to decline, or a slip of the finger would still lose the holds.
+test "after a question, the keyboard is where it was, or beside it if that's disabled" {
+  (button, answer, focused) = each(
+    ("Clear holds", "escape", "Clear holds"),
+    ("Clear holds", "enter", "Clear holds"),
+    ("Clear holds", "Clear", "Hold several"),
+  )
+  tab = open_tab("/")
+  tab.click("Hold Guildhall")
+  scrub_to(tab, 9, 0)
+  tab.click("Go now: Guildhall")
+  tab.press_in(button, "enter")
+  declines = answer == "escape" or answer == "enter"
+  if declines { tab.press(answer) } else { tab.press_in(answer, "enter") }
+  expect tab.count(css("dialog")) == 0 and tab.is_focused(focused)
+  expect tab.attribute("Hold Guildhall", "aria-pressed") == "{declines}"
+}
+
 test "in every layout, a row that has the focus is clear of what's pinned above it" {
   set_time_limit(120s)
   (width, height) = each((390, 700), (844, 390), (900, 700), (1366, 640))

@@ -9,7 +9,7 @@ pub type Replay { pub readonly now: Minute, pub readonly holds: Holds }
   // No van is sent before it's held.
   claim every _, hold in @holds { hold.decided <= (hold.sent else hold.decided) }
   // No decision is lost unless it's taken back.
-  claim every method except [take_back, take_back_all] { keeps_decisions(@holds, old @holds) }
+  claim every method except [take_back, forget] { keeps_decisions(@holds, old @holds) }
 
 pub fn Replay.new(time: Minute, take decided: Holds = Map()) -> Replay {
   claim if day_starts <= time <= day_ends { result.now == time }
@@ -90,11 +90,16 @@ pub fn Replay.take_back(edit self, route: Int) {
   _ = @holds.swap_remove(route)
 }
 
-pub fn Replay.take_back_all(edit self) {
+// Forgets the holds that the user has agreed to lose. One that has been made or changed since she
+// was asked, in another tab, isn't among them.
+pub fn Replay.forget(edit self, agreed: Holds) {
   claim @now == old @now
-  claim @holds.is_empty()
+  claim every route: Int {
+    was = (old @holds).get(route)
+    if was == agreed.get(route) { not @holds.has(route) } else { @holds.get(route) == was }
+  }
 
-  @holds = Map()
+  @holds.retain((route, hold) => agreed.get(route) != hold)
 }
 
 // After a rewind, some decisions lie ahead. Projections mustn't see those.

@@ -59,6 +59,7 @@ test "hindsight is about the recorded day, whatever has been held" {
   tab.click("Skip to the end")
   with_holds = tab.texts(css(".hindsight p"))
   tab.click("Clear holds")
+  tab.click("Clear")
   expect tab.texts(css(".hindsight p")) == with_holds and tab.is_visible("Replay with those held")
   scrub_to(tab, 18, 59)
   expect tab.count(css(".hindsight")) == 0

@@ -11,7 +11,7 @@ pub view HoldMenu() {
   live waiting = town.routes.filter(route => desk.is_waiting(route))
 
   <div class="row">
-    <menus.Menu class="outlined">
+    <menus.Menu id="hold-several" class="outlined">
       view label() { "Hold several" <Icon name={icons.chevron_down}/> }
       <HoldItem label="Every route that's short" routes={desk.holdable}/>
       <HoldItem
@@ -41,8 +41,12 @@ pub view HoldMenu() {
   </div>
 }
 
-// This has a name so that the claim in app.stet can allow it.
-fn clear() { desk.take_back_all() }
+action clear() {
+  skip if running
+
+  // With nothing left to clear, the button is disabled and can't keep the focus.
+  if await desk.take_back_all() { Window.focus("hold-several") }
+}
 
 view HoldItem(label: Str, routes: [Route]) {
   <menus.MenuItem disabled={routes.is_empty()} on.click={desk.hold(routes)}>

@@ -18,6 +18,7 @@ test "a district's short routes are held together, and then cleared" {
   pick(tab, "Every route that's short (25)")
   expect held(tab) == 30
   tab.click("Clear holds")
+  tab.click("Clear")
   expect held(tab) == 0 and tab.is_disabled("Clear holds")
 }
 
@@ -40,6 +41,7 @@ test "those that should pay are picked at the user's prices" {
   expect tab.count(css(".worth.gain")) == paying and paying < 30
 
   tab.click("Clear holds")
+  tab.click("Clear")
   set_prices(tab, Prices { piece_cents: 0 })
   tab.click("Hold several")
   expect tab.is_disabled("Those that should pay (0)")
@@ -90,4 +92,48 @@ test "holding a route again after a rewind keeps its order to go" {
   pick(tab, "Short in Old Town")
   scrub_to(tab, 9, 0)
   expect row(tab, 2, ".held-back") == ["15:28"]
+}
+
+test "Clear holds asks first, and counts decisions that lie ahead of the clock" {
+  tab = open_tab("/")
+  tab.click("Tuesday: Sorter jam")
+  tab.click("Hold Guildhall")
+  tab.click("Monday: Flat tire")
+  tab.click("Hold 30 short routes")
+  scrub_to(tab, 9, 0)
+  tab.click("Go now: Guildhall")
+  saved = tab.stored(:local, "holds")
+  expect tab.texts(css(".net dd"))[1] == "+$449.20"
+
+  tab.click("Clear holds")
+  expect tab.is_visible("This forgets 30 holds and 1 order to go.")
+  if each(true, false) { tab.press("escape") } else { tab.click("Keep mine") }
+  expect tab.texts(css(".net dd"))[1] == "+$449.20" and tab.stored(:local, "holds") == saved
+
+  scrub_to(tab, 8, 0)
+  tab.click("Clear holds")
+  expect tab.is_visible("Clear Monday's holds?")
+  expect tab.is_visible("This forgets 30 holds and 1 order to go.")
+  tab.click("Clear")
+  expect held(tab) == 0
+  tab.reload()
+  expect held(tab) == 0
+  tab.click("Tuesday: Sorter jam")
+  expect held(tab) == 1
+  tab.click("Clear holds")
+  expect tab.is_visible("This forgets 1 hold and 0 orders to go.")
+}
+
+test "a yes doesn't forget what another tab decided while the question was open" {
+  (one, other) = (open_tab("/"), open_tab("/"))
+  one.click("Hold Guildhall")
+  one.click("Hold Quayside")
+  one.click("Clear holds")
+  other.click("Hold College")
+  scrub_to(other, 9, 0)
+  other.click("Go now: Guildhall")
+  expect one.is_visible("This forgets 2 holds and 0 orders to go.")
+  one.click("Clear")
+  expect held(one) == 2 and one.attribute("Hold Quayside", "aria-pressed") == "false"
+  expect row(other, 2, ".held-back") == ["15:28"]
 }
