@@ -2,7 +2,7 @@
 import storage
 import widgets/dialog
 
-import ./rules/clock { Minute, day_ends, day_starts }
+import ./rules/clock { Minute, day_ends, day_starts, time_text }
 import ./rules/days { Day }
 import ./rules/history { Stay }
 import ./rules/holds { Holds }
@@ -130,7 +130,16 @@ pub fn send(routes: [Route]) {
   decide(@weekday, it => for route in routes { it.send(route.number) })
 }
 
-pub fn take_back(route: Int) { decide(@weekday, it => it.take_back(route)) }
+// A hold with an order to go takes a yes. That's looked for last, since the first step reads the
+// newest saved holds, and another tab may have just sent the van.
+pub fn take_back(route: Route) {
+  decide(@weekday, it => it.take_back(route.number))
+  sent = @decisions.get(route.number)?.sent else return
+  at_stake = @decisions.filter((number, _) => number == route.number)
+  title = "Take back the hold on {route.name}?"
+  warning = "This also forgets your order to go at {time_text(sent)}."
+  _ = await ask_to_forget(@weekday, at_stake, title, warning, "Take back")
+}
 
 // Forgets all of the morning's holds. Returns false if the user would rather keep them.
 pub fn take_back_all() -> Bool {

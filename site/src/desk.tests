@@ -62,7 +62,11 @@ fn scrub(tab: BrowserTab, edit model: Model, time: Time) {
 
 fn press_hold(tab: BrowserTab, edit model: Model, route: Route) {
   tab.click("Hold {route.name}")
-  _ = model.sent.swap_remove(route.number)
+  if model.sent.swap_remove(route.number) is some(sent) {
+    expect tab.is_visible("This also forgets your order to go at {time_text(sent)}.")
+    tab.click("Take back")
+  }
+
   if model.held.swap_remove(route.number) is not none { return }
   if model.now >= route.leaves { model.now = at(8, 10) }
   model.held[route.number] = model.now
@@ -108,6 +112,9 @@ fn follow(steps: [Step]) {
       }
       :clear => if not model.held.is_empty() {
         tab.click("Clear holds")
+        held = model.held.size.with_noun("hold", "holds")
+        sent = model.sent.size.with_noun("order", "orders")
+        expect tab.is_visible("This forgets {held} and {sent} to go.")
         tab.click("Clear")
         model = Model { morning: model.morning, now: model.now }
       }

@@ -30,6 +30,9 @@ test "after a question, the keyboard is where it was, or beside it if that's dis
     ("Clear holds", "escape", "Clear holds"),
     ("Clear holds", "enter", "Clear holds"),
     ("Clear holds", "Clear", "Hold several"),
+    ("Hold Guildhall", "escape", "Hold Guildhall"),
+    ("Hold Guildhall", "enter", "Hold Guildhall"),
+    ("Hold Guildhall", "Take back", "Hold Guildhall"),
   )
   tab = open_tab("/")
   tab.click("Hold Guildhall")

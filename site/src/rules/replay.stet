@@ -10,6 +10,10 @@ pub type Replay { pub readonly now: Minute, pub readonly holds: Holds }
   claim every _, hold in @holds { hold.decided <= (hold.sent else hold.decided) }
   // No decision is lost unless it's taken back.
   claim every method except [take_back, forget] { keeps_decisions(@holds, old @holds) }
+  // Even then, no order to go is lost unless the user has agreed.
+  claim every method except [forget] {
+    every route, was in old @holds { was.sent is none or @holds.get(route)?.sent is not none }
+  }
 
 pub fn Replay.new(time: Minute, take decided: Holds = Map()) -> Replay {
   claim if day_starts <= time <= day_ends { result.now == time }
@@ -78,16 +82,21 @@ pub fn Replay.send(edit self, route: Int) {
   if hold.sent is none { @holds[route] = Hold { ..hold, sent: @now } }
 }
 
-// Forgets a hold, as if it had never been tried.
+// Forgets a hold, as if it had never been tried, unless it has an order to go.
 pub fn Replay.take_back(edit self, route: Int) {
   claim @now == old @now
-  claim not @holds.has(route)
+  claim if (old @holds).get(route)?.sent is none {
+    not @holds.has(route)
+  } else {
+    identical(self, old self)
+  }
+
   claim same_except(route, @holds, old @holds)
   claim if (old @holds).get(route) is some(hold) {
     past_is_unchanged(@holds, old @holds, hold.decided)
   }
 
-  _ = @holds.swap_remove(route)
+  if @holds.get(route)?.sent is none { _ = @holds.swap_remove(route) }
 }
 
 // Forgets the holds that the user has agreed to lose. One that has been made or changed since she
@@ -97,6 +106,12 @@ pub fn Replay.forget(edit self, agreed: Holds) {
   claim every route: Int {
     was = (old @holds).get(route)
     if was == agreed.get(route) { not @holds.has(route) } else { @holds.get(route) == was }
+  }
+
+  claim every time: Minute {
+    if (every _, hold in agreed { time <= hold.decided }) {
+      past_is_unchanged(@holds, old @holds, time)
+    }
   }
 
   @holds.retain((route, hold) => agreed.get(route) != hold)

@@ -1,4 +1,4 @@
-import test_tabs { css, open_tab }
+import test_tabs { css, open_tab, wait }
 import ../driving { drawn_spans, drawn_times, row, scrub_to, time_shown }
 
 with test_tabs
@@ -84,4 +84,53 @@ test "sending a van by the keyboard leaves the focus on its row" {
   scrub_to(tab, 9, 0)
   tab.press_in("Go now: College", "enter")
   expect tab.count(css("#route-20 :focus")) == 1
+}
+
+test "Held asks only if there's an order to go, even one that lies ahead of the clock" {
+  warning = "This also forgets your order to go at 09:09."
+  tab = open_tab("/")
+  tab.click("Tuesday: Sorter jam")
+  tab.click("Hold Guildhall")
+  scrub_to(tab, 9, 9)
+  tab.click("Go now: Guildhall")
+  expect row(tab, 2, ".held-back, .worth") == ["15:28", "+$73"]
+  tab.click("Hold Guildhall")
+  expect tab.is_visible("Take back the hold on Guildhall?") and tab.is_visible(warning)
+  if each(true, false) { tab.press("escape") } else { tab.click("Keep mine") }
+  expect row(tab, 2, ".held-back, .worth") == ["15:28", "+$73"]
+
+  scrub_to(tab, 8, each(30, 0))
+  tab.click("Hold Guildhall")
+  expect tab.is_visible(warning)
+  tab.click("Take back")
+  expect tab.attribute("Hold Guildhall", "aria-pressed") == "false"
+  for is_held in [true, false] {
+    tab.click("Hold Guildhall")
+    expect tab.count(css("dialog")) == 0
+    expect tab.attribute("Hold Guildhall", "aria-pressed") == "{is_held}"
+  }
+}
+
+test "Held asks about an order to go that this tab hadn't yet heard of" {
+  tab = open_tab("/")
+  tab.click("Hold Guildhall")
+  tab.store(:local, "holds", `{"Monday":[[2,{"decided":490,"sent":560}]]}`, is_heard: false)
+  tab.click("Hold Guildhall")
+  expect tab.is_visible("This also forgets your order to go at 09:20.")
+  tab.press("escape")
+  scrub_to(tab, 9, 20)
+  expect row(tab, 2, ".held-back") == ["15:56"]
+}
+
+test "Held's question outlasts a playing clock, and a yes leaves the other routes alone" {
+  tab = open_tab("/")
+  tab.set_frame_rate(5)
+  for name in ["Guildhall", "College"] { tab.click("Hold {name}") }
+  scrub_to(tab, 9, 0)
+  for name in ["Guildhall", "College"] { tab.click("Go now: {name}") }
+  tab.click("Play")
+  tab.click("Hold College")
+  wait(1s)
+  tab.click("Take back")
+  expect tab.is_visible("1 route held") and row(tab, 2, ".held-back") == ["15:28"]
 }
