@@ -26,6 +26,15 @@ test "the help opens by its key or its button" {
   expect tab.has_text(role(:dialog), "Play or pause")
 }
 
+test "the help says that a real office is less sure when a setback will end" {
+  tab = open_tab("/")
+  tab.click("How it works")
+  expect tab.has_text(
+    role(:dialog),
+    "knows when a setback will end as soon as it hears of it. A real office is less sure.",
+  )
+}
+
 test "the help gives the user's prices" {
   tab = open_tab("/")
   set_prices(tab, other_prices)

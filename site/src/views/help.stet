@@ -32,7 +32,8 @@ pub view Help() {
         </p>
         <p>
           <b>"Projections"</b>
-          " only use the news so far, so a hold that looks good can still go wrong."
+          " only use the news so far, so a hold that looks good can still go wrong. But this office "
+          "knows when a setback will end as soon as it hears of it. A real office is less sure."
         </p>
       </div>
       <shortcuts.Sheet commands={commands.all}/>
