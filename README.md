@@ -18,7 +18,7 @@ been tried in Chromium.
 - **Play, or drag along the clock.** The side panel sets pieces delivered against overtime and missed
   collections, and accounts for every piece.
 - **Pick a route's name** to open its trays and see where each one stalled. It also gives the times
-  that are in the lane's tooltips.
+  that are in the lane's tooltips, and the clock's keys work there as they do on the board.
 - **Verdicts** tries the full wait on every route and morning, at prices that you set, and sorts the
   routes into those worth holding, those that depend and those that should always go.
 
@@ -26,6 +26,8 @@ been tried in Chromium.
 
 ## The owner's rules
 
+- **Every stall names a setback that led to it,** and never one that's later than the clock. A tray
+  whose truck waits for other trays says so, and gives the news of what held those up.
 - **A held route's row counts its trial van's mail.** From the minute of the hold, "Ready or aboard"
   has the trial's figure beside the real one, with a dash for none. Taking the trial's wherever there
   is one, the rows add up to the trial's "Ready to go" and "In a van" in the side panel.
@@ -34,7 +36,7 @@ been tried in Chromium.
   *Held* asks only if that hold has an order to go, and gives its time. Both count decisions that lie
   ahead of the clock. Declining, or Escape, leaves every decision as it was.
 - **The office knows when a setback will end,** to the minute, as soon as it hears of it. That's a
-  limit of the replay, since a real office is less sure. Here only fresh news makes a projection wrong.
+  limit of the replay, since a real office is less sure.
 - **A short wait doesn't change a route's verdict.** The three groups judge the full wait.
 
 ## What was decided where the brief is silent
@@ -43,12 +45,17 @@ been tried in Chromium.
 - Projections use only the news and the decisions so far, so they can turn out wrong.
 - Holding a van that has already left rewinds to 08:10 first, so that no decision is backdated.
 - Rewinding past a decision keeps it, and it takes effect again when the clock reaches it. Holding
-  that route again from the menu brings the hold forward, and keeps its order to go.
+  that route again from the menu brings the hold forward, and keeps its order to go. Pressing *Go*
+  again brings that order forward. Neither forgets anything, so neither asks.
 - Routes share no carriers, so holding one never helps or hurts another.
 - A hold that only breaks even isn't worth making. Rows round to the dollar, so a few cents show as +$0.
 - Each morning keeps its own clock and holds. Holds and prices are saved in the browser, and shared by
   its tabs. Clocks aren't, so a reload opens on Monday at 08:10.
 - A suggested trial asks before it replaces a hold or an order to go.
+- A yes forgets only what the question was about. A hold that another tab made or changed meanwhile
+  stays. A question doesn't pause the clock.
+- After a question, the focus is back on its button. If *Clear holds* has nothing left to clear, it's
+  disabled, and the focus is beside it on *Hold several*.
 
 ## The rules that it keeps
 
@@ -67,7 +74,10 @@ tested. `desk.tests` does that beside a plain model of the clocks and holds.
   add up to the pieces posted so far (`holds.stet`).
 - Proved: a piece only moves onward, and once delivered it stays so. None is delivered before its van
   has brought it to its street, and all that the van brought are once that's done (`places.stet`).
-- Only tested: which trays a morning posts, and the pace of the scans along a street.
+- Proved: each route's mail that's ready or aboard, taking the trial's once it's held, adds up to what
+  the trial has ready to go and in its vans (`holds.stet`).
+- Only tested: which trays a morning posts, the pace of the scans along a street, and that a row shows
+  the trial's figure from the minute of its hold.
 
 **Playing, jumping and rewinding give identical figures.** No figure is ever stepped forward. Each is
 worked out afresh from the morning, the holds, the prices and a whole minute.
@@ -89,8 +99,8 @@ out from the morning alone, and the code for a trial can only read it.
 **Vans do as they're told.**
 
 - Proved: holding a van that isn't yet due out or held records the time on the clock, and so does
-  sending a held van that hasn't yet been sent. Taking a hold back removes it. None of them moves the
-  clock, or touches another route's hold (`replay.stet`).
+  sending a held van that hasn't yet been sent. Taking back a hold with no order to go removes it. None
+  of them moves the clock, or touches another route's hold (`replay.stet`).
 - Proved: a real van leaves on time (`days.stet`). A held one never leaves early, and otherwise goes
   at the first minute when its mail is all ready, it has been sent, or it's noon. Left to wait, it
   takes every tray that's ready by noon (`holds.stet`).
@@ -103,18 +113,20 @@ out from the morning alone, and the code for a trial can only read it.
 
 - Proved: moving the clock, holding and sending keep every hold and order to go, at the same minute
   or a sooner one (`replay.stet`).
-- Proved: the page only takes a hold back from *Held*, from *Clear holds*, or after you've said yes
-  (`app.stet`). This relies on Stet's experimental model of a page.
-- Only tested: which holds a yes replaces, and that holds and prices are saved, read back and shared
-  between tabs.
+- Proved: the page only forgets a hold from *Held* or after you've said yes, and an order to go only
+  after a yes (`app.stet`, `replay.stet`). This relies on Stet's experimental model of a page.
+- Proved: given the holds that you agreed to lose, just those that are still the same are forgotten
+  (`replay.stet`).
+- Only tested: that *Held* takes back just its own route's hold, what a question says and which holds
+  it's about, and that holds and prices are saved, read back and shared between tabs.
 
 **Projections use only the news and the decisions so far.**
 
 - Proved: the news so far is just the setbacks that have begun (`setbacks.stet`), and the decisions so
   far are just those made by now (`replay.stet`). Adding later setbacks doesn't change the morning
   that the office expects (`mornings.stet`).
-- Proved: no stay in a tray's history runs past the present, or is blamed on later news
-  (`history.stet`).
+- Proved: no stay in a tray's history runs past the present, or is blamed on later news or on trouble
+  that only another truck had (`history.stet`).
 - Only tested: that the rows, the chart, a route's dialog and the suggested holds use those and not
   the recorded day, and that a forecast has every tray where it really is until the next news.
 
@@ -128,6 +140,8 @@ out from the morning alone, and the code for a trial can only read it.
 
 Everything else is only tested, mostly against answers worked out by hand: the times of trucks,
 sorting and streets, the amounts of overtime and missed collections, and where a tray stalled.
+`history.tests` checks each stall of the week, at every minute, against its morning without each
+setback. `board.tests` checks that the board fits a laptop and a phone.
 `keyboard.tests` follows the focus, and checks that a lane's times can be read without a mouse.
 
 Some things are checked as the page runs, wherever the compiler couldn't prove them: that a tray's
