@@ -27,7 +27,7 @@ pub view HoldButtons(route: Route) {
       aria-label="Hold {route.name}"
       aria-pressed={@hold is not none}
       data-tip={@tip}
-      on.click={await toggle(route)}
+      on.click={toggle(route)}
     >
       if @hold is none and @has_left { <Icon name={icons.rotate_ccw}/> }
       if @hold is none { "Hold" } else { "Held" }
@@ -45,7 +45,9 @@ pub view HoldButtons(route: Route) {
   </div>
 }
 
-fn toggle(route: Route) {
+action toggle(route: Route) {
+  skip if running
+
   if desk.decisions.has(route.number) { return await desk.take_back(route) }
   if desk.now >= route.leaves { desk.jump_to(desk.morning.opens) }
   desk.hold([route])
