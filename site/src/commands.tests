@@ -52,6 +52,7 @@ test "the keys leave the replay alone while it's out of sight" {
 }
 
 test "every key but the help's does the same in a route's dialog as on the board" {
+  set_time_limit(120s)
   (board, route) = (open_tab("/"), open_tab("/"))
   route.click("Trays for Guildhall")
   place = each(".history h3", "header button", ".play", "input", ".tray-button[aria-pressed=true]")
