@@ -31,13 +31,44 @@ been tried in Chromium.
 - **A held route's row counts its trial van's mail.** From the minute of the hold, "Ready or aboard"
   has the trial's figure beside the real one, with a dash for none. Taking the trial's wherever there
   is one, the rows add up to the trial's "Ready to go" and "In a van" in the side panel.
-- **There's no undo, so the page asks first.** Without a yes, no press forgets an order to go, or more
-  than one hold. *Clear holds* always asks, and says how many holds and orders to go it would forget.
-  *Held* asks only if that hold has an order to go, and gives its time. Both count decisions that lie
-  ahead of the clock. Declining, or Escape, leaves every decision as it was.
+- **There's no undo, so the page asks first.** Without a yes, no press forgets an order to go, a
+  cut-off, or more than one hold. *Clear holds* always asks, and says how many of each it would forget.
+  *Held* asks only if that hold has an order to go or a cut-off, and gives their times. Both count
+  decisions that lie ahead of the clock. Declining, or Escape, leaves every decision as it was.
 - **The office knows when a setback will end,** to the minute, as soon as it hears of it. That's a
   limit of the replay, since a real office is less sure.
-- **A short wait doesn't change a route's verdict.** The three groups judge the full wait.
+- **A short wait doesn't change a route's verdict.** The three groups, hindsight and *Those that
+  should pay* judge the full wait.
+- **Every collection gives its closing time,** to show the slack.
+- **Once every real van has left, the news says what they left behind.**
+
+### Cut-offs
+
+A cut-off says "wait until 09:05, then go". It's a whole minute later than the clock, up to 12:00, and
+giving one also holds the route.
+
+- **The van leaves at the first of these:** its mail is all ready, its cut-off, *Go*, noon. It never
+  leaves before it's due out, and takes any tray that's ready that very minute.
+- **The trial's van must still be in the yard.** Otherwise, or for a bad time, the page says why and
+  changes nothing, not even the clock.
+- **A hold has one cut-off,** even if that was given later than the clock. To change it, take the hold
+  back. A cut-off and an order to go never erase each other.
+- **From the minute it's given,** the row shows it and projections use it. Rewinding keeps it, as does
+  bringing its hold forward. It's saved and shared between tabs with its hold.
+- **A van in the yard has choices:** leaving as soon as it can, and each later minute, up to noon, when
+  one of its trays should be ready. The *best time* is the one worth most by night, at your prices and
+  on the news so far, or the earliest of equals.
+- **An unheld row that's short, and not yet due out, gives its best time.** That's only advice, and
+  counts in no total.
+- **A route's standing cut-off** is the one that would have earned most if used on all six mornings,
+  or the earliest of equals. If none earns anything, it's "On time".
+
+These must always hold:
+
+- Whatever news comes, no van that's due out waits past its cut-off.
+- A cut-off changes no figure, even a projected one, before the minute it was given.
+- On the same news and prices, no minute at which a van could still leave is worth more than its best
+  time.
 
 ## What was decided where the brief is silent
 
@@ -51,7 +82,11 @@ been tried in Chromium.
 - A hold that only breaks even isn't worth making. Rows round to the dollar, so a few cents show as +$0.
 - Each morning keeps its own clock and holds. Holds and prices are saved in the browser, and shared by
   its tabs. Clocks aren't, so a reload opens on Monday at 08:10.
-- A suggested trial asks before it replaces a hold or an order to go.
+- A route whose hold lies ahead of the clock counts as unheld. Its row gives advice, a cut-off of its
+  own brings the hold forward, and *Cut-off for all held vans* neither sets nor counts it.
+- A van that has a cut-off still lists all of its choices, so that you can see whether to change it.
+- A time is typed on the page's 24-hour clock, as 09:05, 9:05 or, for a phone's keypad, 905.
+- A suggested trial asks before it replaces a hold, a cut-off or an order to go.
 - A yes forgets only what the question was about. A hold that another tab made or changed meanwhile
   stays. A question doesn't pause the clock.
 - After a question, the focus is back on its button. If *Clear holds* has nothing left to clear, it's
