@@ -8,11 +8,18 @@ import ./setbacks { Setback }
 import ./trays { pieces_due_by }
 import ./trips
 
+// At `given`, the supervisor said "wait until `time`, then go".
+pub data Cutoff { given: Minute, time: Minute } where given < time <= last_call
+
+Cutoff is Json
+
 // When the supervisor told a van to wait, and when she gave up and sent it anyway, if she did.
-pub data Hold { decided: Minute, sent: Minute? = none }
-  where day_starts <= decided <= (sent else decided)
+pub data Hold { decided: Minute, sent: Minute? = none, cutoff: Cutoff? = none }
+  where day_starts <= decided <= (sent else decided) and decided <= (cutoff?.given else decided)
 
 Hold is Json
+
+pub fn Hold.is_full_wait(self) -> Bool { @sent is none and @cutoff is none }
 
 // The hold on each route that has one, by the route's number.
 pub type Holds = Map<Int, Hold>
@@ -21,14 +28,27 @@ pub type Holds = Map<Int, Hold>
 pub spec fn as_it_stood(hold: Hold?, now: Minute) -> Hold? {
   made = try hold
   if now < made.decided { return none }
-  if made.sent is some(sent) and now < sent { Hold { decided: made.decided } } else { made }
+  Hold {
+    decided: made.decided,
+    sent: if made.sent is some(sent) and now < sent { none } else { made.sent },
+    cutoff: if made.cutoff is some(cutoff) and now < cutoff.given { none } else { made.cutoff },
+  }
 }
 
-// A held van leaves once all of its mail is ready, unless it's sent first or last call comes.
+// A held van leaves once all of its mail is ready, unless it's sent first, or its cut-off or last
+// call comes.
 fn departure(run: Run, hold: Hold) -> Minute {
   all_ready = run.trays.map(tray => tray.journey.ready).max() else run.trip.departs
-  gives_up = min(hold.sent else last_call, last_call)
+  gives_up = min(hold.sent else last_call, hold.cutoff?.time else last_call)
   max(run.trip.departs, min(all_ready, gives_up))
+}
+
+// Whether the trial's van has yet to leave.
+pub fn is_in_yard(real: Run, hold: Hold?, now: Minute) -> Bool {
+  claim result == (now < real.trip.departs or is_kept_waiting(real, hold, now))
+
+  if hold is some(made) and made.decided < real.trip.departs { return now < departure(real, made) }
+  now < real.trip.departs
 }
 
 pub fn held_run(run: Run, hold: Hold?, setbacks: [Setback]) -> Run {
@@ -37,10 +57,10 @@ pub fn held_run(run: Run, hold: Hold?, setbacks: [Setback]) -> Run {
   claim result.trip.departs >= run.trip.departs
   claim identical(result, run) or (hold is some(made) and made.decided < run.trip.departs)
 
-  // A van that's left to wait takes every tray that's ready by last call.
+  // A van that's left to wait takes every tray that's ready by its cut-off, or else by last call.
   claim if hold is some(made) and made.decided < run.trip.departs and made.sent is none {
     every tray in run.trays {
-      if tray.journey.ready <= last_call { result.trip.carries(tray) }
+      if tray.journey.ready <= (made.cutoff?.time else last_call) { result.trip.carries(tray) }
     }
   }
 
@@ -65,12 +85,15 @@ spec fn leaves_when_it_should(tried: Run, real: Run, hold: Hold?) -> Bool {
   }
 }
 
-// It was held in time, it hasn't been sent, last call hasn't come, and a tray is still missing.
+// It was held in time, it hasn't been sent, neither its cut-off nor last call has come, and a tray
+// is still missing.
 spec fn is_kept_waiting(real: Run, hold: Hold?, now: Minute) -> Bool {
   made = hold else return false
   is_sent = made.sent is some(sent) and sent <= now
+  is_cut_off = made.cutoff is some(cutoff) and cutoff.time <= now
   made.decided < real.trip.departs
     and not is_sent
+    and not is_cut_off
     and now < last_call
     and (any tray in real.trays { now < tray.journey.ready })
 }
@@ -93,6 +116,13 @@ pub fn trial(recorded: Day, holds: Holds) -> Day {
   // Each van follows its own route's hold.
   claim every index, run in recorded.runs {
     leaves_when_it_should(result.runs[index], run, holds.get(run.route.number))
+  }
+
+  // Whatever the day brings, no van that's due out waits past its cut-off.
+  claim every index, run in recorded.runs {
+    if holds.get(run.route.number)?.cutoff is some(cutoff) {
+      result.runs[index].trip.departs <= max(run.trip.departs, cutoff.time)
+    }
   }
 
   runs = recorded.runs.map(run => held_run(run, holds.get(run.route.number), recorded.setbacks))

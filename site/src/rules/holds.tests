@@ -21,6 +21,21 @@ test "a van that's sent early takes what's ready by then" {
   expect run.score(day_ends) == Score { delivered: 300, overtime: 0, missed: 0 }
 }
 
+test "a van leaves at the first of its cut-off, its order to go and its last tray, but not early" {
+  cases: List<(Minute, Minute?, Minute, Int)> = [
+    (at(8, 20), none, at(8, 30), 200),
+    (at(8, 59), none, at(8, 59), 200),
+    (at(9, 0), none, at(9, 0), 300),
+    (at(12, 0), none, at(10, 0), 700),
+    (at(9, 30), some(at(8, 45)), at(8, 45), 200),
+    (at(9, 30), some(at(9, 45)), at(9, 30), 300),
+  ]
+  for (time, sent, departs, delivered) in cases {
+    run = tried(Hold { decided: at(8, 0), sent, cutoff: Cutoff { given: at(8, 0), time } })
+    expect (run.trip.departs, run.score(day_ends).delivered) == (departs, delivered)
+  }
+}
+
 test "a van that has left can't be held" {
   expect tried(Hold { decided: at(8, 30) }) == samples.day().runs[0]
 }

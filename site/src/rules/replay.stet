@@ -1,7 +1,8 @@
 // All that a replay remembers: the minute on its clock, and the decisions that have been made.
 // Every figure is worked out afresh from those, so it can't matter how the minute was reached.
-import ./clock { Minute, day_ends, day_starts }
-import ./holds { Hold, Holds, as_it_stood, trials_look_the_same }
+import ./clock { Minute, day_ends, day_starts, last_call }
+import ./days { Run }
+import ./holds { Cutoff, Hold, Holds, as_it_stood, trials_look_the_same }
 import ./town { Route }
 
 pub type Replay { pub readonly now: Minute, pub readonly holds: Holds }
@@ -10,9 +11,14 @@ pub type Replay { pub readonly now: Minute, pub readonly holds: Holds }
   claim every _, hold in @holds { hold.decided <= (hold.sent else hold.decided) }
   // No decision is lost unless it's taken back.
   claim every method except [take_back, forget] { keeps_decisions(@holds, old @holds) }
-  // Even then, no order to go is lost unless the user has agreed.
+  // Even then, no order to go or cut-off is lost unless the user has agreed.
   claim every method except [forget] {
     every route, was in old @holds { was.sent is none or @holds.get(route)?.sent is not none }
+  }
+  claim every method except [forget] {
+    every route, was in old @holds {
+      was.cutoff is none or @holds.get(route)?.cutoff == was.cutoff
+    }
   }
 
 pub fn Replay.new(time: Minute, take decided: Holds = Map()) -> Replay {
@@ -31,7 +37,7 @@ pub fn Replay.seek(edit self, time: Minute) {
 }
 
 // Holds a route from this minute on, unless its van has left or is being held already. A hold
-// that was decided later in the day is brought forward, and keeps any order to go.
+// that was decided later in the day is brought forward, and keeps any order to go or cut-off.
 pub fn Replay.hold(edit self, route: Route) {
   claim @now == old @now
 
@@ -42,7 +48,8 @@ pub fn Replay.hold(edit self, route: Route) {
 
   // It's recorded whenever it's allowed, and no other route loses its hold.
   claim if (old self).can_hold(route) {
-    @holds.get(route.number) == Hold { decided: @now, sent: (old @holds).get(route.number)?.sent }
+    was = (old @holds).get(route.number)
+    @holds.get(route.number) == Hold { decided: @now, sent: was?.sent, cutoff: was?.cutoff }
   } else {
     identical(self, old self)
   }
@@ -53,7 +60,7 @@ pub fn Replay.hold(edit self, route: Route) {
   if not @can_hold(route) { return }
   sent = @holds.get(route.number)?.sent
   prove @now <= (sent else @now)  // So Hold's check can't fail.
-  @holds[route.number] = Hold { decided: @now, sent }
+  @holds[route.number] = Hold { decided: @now, sent, cutoff: @holds.get(route.number)?.cutoff }
 }
 
 pub fn Replay.can_hold(self, route: Route) -> Bool {
@@ -69,7 +76,8 @@ pub fn Replay.send(edit self, route: Int) {
 
   // The order bears the time on the clock. One that was given later in the day gives way to it.
   claim if as_it_stood((old @holds).get(route), @now) is some(made) and made.sent is none {
-    @holds.get(route) == Hold { decided: made.decided, sent: @now }
+    @holds.get(route)
+      == Hold { decided: made.decided, sent: @now, cutoff: (old @holds).get(route)?.cutoff }
   } else {
     identical(self, old self)
   }
@@ -79,13 +87,73 @@ pub fn Replay.send(edit self, route: Int) {
 
   hold = @decisions_so_far().get(route) else return
   prove hold.decided <= @now  // So Hold's check can't fail.
-  if hold.sent is none { @holds[route] = Hold { ..hold, sent: @now } }
+  if hold.sent is not none { return }
+
+  // A cut-off that lies ahead isn't among the decisions so far, but has to be kept.
+  @holds[route] = Hold { ..hold, sent: @now, cutoff: @holds.get(route)?.cutoff }
 }
 
-// Forgets a hold, as if it had never been tried, unless it has an order to go.
+// Why a cut-off can't be given.
+pub type Refusal = too_soon | too_late | has_left | has_one(Cutoff)
+
+pub fn Replay.time_refusal(self, time: Minute) -> Refusal? {
+  if time > last_call { :too_late } else if time <= @now { :too_soon } else { none }
+}
+
+// Why a van can't take any cut-off at all. `real` is its run on the real day.
+pub fn Replay.van_refusal(self, real: Run) -> Refusal? {
+  hold = @holds.get(real.route.number)
+  if not holds.is_in_yard(real, hold, @now) { return :has_left }
+  :has_one(try hold?.cutoff)
+}
+
+// Tells a van to wait until `time` at most, and holds it if it isn't held. Returns false if that's
+// refused.
+pub fn Replay.cut_off(edit self, real: Run, time: Minute) -> Bool {
+  spec was = (old @holds).get(real.route.number)
+  claim @now == old @now
+  claim result
+    == (@now < time <= clock.at(12, 0)
+      and holds.is_in_yard(real, was, @now)
+      and was?.cutoff is none)
+
+  claim if result {
+    @holds.get(real.route.number) is some(hold)
+      and hold.cutoff == Cutoff { given: @now, time }
+      and hold.decided == (as_it_stood(was, @now)?.decided else @now)
+      and hold.sent == was?.sent
+  } else {
+    identical(self, old self)
+  }
+
+  claim same_except(real.route.number, @holds, old @holds)
+  claim past_is_unchanged(@holds, old @holds, @now)
+
+  // Nor does it change an earlier projection, since those are made from the decisions as they
+  // stood.
+  claim every earlier: Minute {
+    every route: Int {
+      if earlier < @now {
+        as_it_stood(@holds.get(route), earlier) == as_it_stood((old @holds).get(route), earlier)
+      }
+    }
+  }
+
+  if @van_refusal(real) is not none or @time_refusal(time) is not none { return false }
+  made = @holds.get(real.route.number) else Hold { decided: @now }
+  @holds[real.route.number] = Hold {
+    ..made,
+    decided: min(made.decided, @now),
+    cutoff: Cutoff { given: @now, time },
+  }
+
+  true
+}
+
+// Forgets a hold, as if it had never been tried, unless it has an order to go or a cut-off.
 pub fn Replay.take_back(edit self, route: Int) {
   claim @now == old @now
-  claim if (old @holds).get(route)?.sent is none {
+  claim if (old @holds).get(route)?.sent is none and (old @holds).get(route)?.cutoff is none {
     not @holds.has(route)
   } else {
     identical(self, old self)
@@ -96,7 +164,7 @@ pub fn Replay.take_back(edit self, route: Int) {
     past_is_unchanged(@holds, old @holds, hold.decided)
   }
 
-  if @holds.get(route)?.sent is none { _ = @holds.swap_remove(route) }
+  if @holds.get(route) is some(hold) and hold.is_full_wait() { _ = @holds.swap_remove(route) }
 }
 
 // Forgets the holds that the user has agreed to lose. One that has been made or changed since she
@@ -120,6 +188,7 @@ pub fn Replay.forget(edit self, agreed: Holds) {
 // After a rewind, some decisions lie ahead. Projections mustn't see those.
 pub fn Replay.decisions_so_far(self) -> Holds {
   claim every _, hold in result { hold.decided <= @now and (hold.sent else @now) <= @now }
+  claim every _, hold in result { (hold.cutoff?.given else @now) <= @now }
   claim every route: Int { result.get(route) == as_it_stood(@holds.get(route), @now) }
 
   // Leaving them out makes no difference to the present.
@@ -129,7 +198,12 @@ pub fn Replay.decisions_so_far(self) -> Holds {
   for route, hold in @holds {
     if hold.decided > @now { continue }
     is_sent = hold.sent is some(sent) and sent <= @now
-    made[route] = if is_sent { hold } else { Hold { decided: hold.decided } }
+    is_given = hold.cutoff is some(cutoff) and cutoff.given <= @now
+    made[route] = Hold {
+      decided: hold.decided,
+      sent: if is_sent { hold.sent } else { none },
+      cutoff: if is_given { hold.cutoff } else { none },
+    }
   }
 
   made

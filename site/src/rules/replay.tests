@@ -57,9 +57,50 @@ test "rewinding hides a decision until the clock gets back to it" {
   expect replay.decisions_so_far().get(1) == Hold { decided: at(8, 0), sent: at(9, 0) }
 }
 
+const sample = samples.day().runs[0]
+
+test "a cut-off needs a time after the clock and by noon, and a van in the yard" {
+  for (now, time, is_given) in [
+    (at(8, 0), at(8, 0), false),
+    (at(8, 0), at(8, 1), true),
+    (at(8, 0), at(12, 0), true),
+    (at(8, 0), at(12, 1), false),
+    (at(8, 29), at(9, 0), true),
+    (at(8, 30), at(9, 0), false),
+  ] {
+    var replay = Replay(now)
+    expect replay.cut_off(sample, time) == is_given
+    expect replay.holds.has(1) == is_given and replay.now == now
+  }
+}
+
+test "a cut-off that lies ahead outlasts an earlier order to go and hold, and bars another" {
+  cutoff = Cutoff { given: at(9, 10), time: at(9, 30) }
+  var replay = Replay(at(8, 0))
+  replay.hold(route)
+  replay.seek(cutoff.given)
+  expect replay.cut_off(sample, cutoff.time)
+  replay.seek(at(9, 9))
+  expect replay.decisions_so_far().get(1) == Hold { decided: at(8, 0) }
+  expect replay.van_refusal(sample) == :has_one(cutoff)
+  replay.send(1)
+  replay.seek(at(7, 0))
+  replay.hold(route)
+  replay.take_back(1)
+  expect replay.holds.get(1) == Hold { decided: at(7, 0), sent: at(9, 9), cutoff }
+}
+
+test "a cut-off brings a later hold forward, with its order to go" {
+  later = Hold { decided: at(8, 0), sent: at(9, 0) }
+  var replay = Replay(at(7, 0), decided: Map.of([1], number => (number, later)))
+  expect replay.cut_off(sample, at(9, 30))
+  expect replay.holds.get(1)
+    == Hold { ..later, decided: at(7, 0), cutoff: Cutoff { given: at(7, 0), time: at(9, 30) } }
+}
+
 type RouteIndex = Int where 0 <= it < 3
 type MorningMinute = Int where at(7, 30) <= it <= at(11, 0)
-type Decision = hold | send
+type Decision = hold | send | cut_off(MorningMinute)
 
 // Everything that can be read from a day at one minute.
 fn figures(day: Day, now: Minute) -> (List<Int>, List<Score>) {
@@ -79,6 +120,7 @@ test "no decision, in any order, changes a figure before it" (
     match decision {
       :hold => replay.hold(recorded.runs[index].route)
       :send => replay.send(index + 1)
+      :cut_off(time) => _ = replay.cut_off(recorded.runs[index], time)
     }
 
     after = holds.trial(recorded, replay.holds)
