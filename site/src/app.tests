@@ -90,6 +90,8 @@ test "saved holds and prices are only used if the page could have made them" {
     (`{"decided":490,"sent":560}`, `{"overtime_dollars":60}`, true),
     (`{"decided":490,"sent":480}`, `{"overtime_dollars":61}`, false),
     (`{"decided":-1}`, `{"overtime_dollars":9000000000000000000}`, false),
+    (`{"decided":490,"cutoff":{"given":480,"time":560}}`, `{`, false),
+    (`{"decided":490,"cutoff":{"given":490,"time":721}}`, `{`, false),
     (`{`, `{`, false),
   )
   tab = open_tab("/")

@@ -5,9 +5,9 @@ import widgets/dialog
 import ./rules/clock { Minute, day_ends, day_starts, time_text }
 import ./rules/days { Day }
 import ./rules/history { Stay }
-import ./rules/holds { Holds }
+import ./rules/holds { Cutoff, Holds }
 import ./rules/mornings { Morning, week }
-import ./rules/replay { Replay }
+import ./rules/replay { Refusal, Replay }
 import ./rules/town { Route }
 import ./rules/trays { Journey, Tray }
 import ./rules/worth { Prices }
@@ -128,6 +128,23 @@ pub fn hold(routes: [Route]) {
 
 pub fn send(routes: [Route]) {
   decide(@weekday, it => for route in routes { it.send(route.number) })
+}
+
+// Gives each route its cut-off, unless that's refused, and returns how many were given.
+pub fn cut_off(orders: [(Route, Minute)]) -> Int {
+  allowed = orders
+    .filter(((route, time)) => refusal(route, time) is none)
+    .map(((route, time)) => (copy @recorded.run(route.number), Cutoff { given: @now, time }))
+  if allowed.is_empty() { return 0 }
+  decide(@weekday, it => for (real, cutoff) in allowed { _ = it.cut_off(real, cutoff.time) })
+
+  // Another tab may have got there first.
+  allowed.count(((real, cutoff)) => @decisions.get(real.route.number)?.cutoff == cutoff)
+}
+
+pub fn refusal(route: Route, time: Minute) -> Refusal? {
+  if @current.van_refusal(@recorded.run(route.number)) is some(why) { return why }
+  @current.time_refusal(time)
 }
 
 // A hold with an order to go takes a yes. That's looked for last, since the first step reads the

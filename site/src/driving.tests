@@ -11,13 +11,33 @@
 //   Done, if held   10:41  11:46  12:52  14:07  15:14  16:19  16:25
 //
 // Its collections are after street 2, by 11:15, and after street 4, by 13:30.
-import test_tabs { BrowserTab, css, role }
+import test_tabs { BrowserTab, css, open_tab, role }
 import ./rules/clock { at, time_text }
 import ./rules/worth { Prices }
 
 pub fn scrub_to(tab: BrowserTab, hour: Int, minute: Int) {
   tab.type("Time of day", "{at(hour, minute)}")
 }
+
+pub fn open_morning(morning: Str) -> BrowserTab {
+  tab = open_tab("/")
+  tab.click(css(".mornings button", showing: morning))
+  tab
+}
+
+// Types a cut-off into the dialog that's open.
+pub fn enter_cutoff(tab: BrowserTab, time: Str) {
+  tab.type(css(".cutoff-form input"), time)
+  tab.press_in(css(".cutoff-form input"), "enter")
+}
+
+pub fn give_cutoff(tab: BrowserTab, route: Str, time: Str) {
+  tab.click("Trays for {route}")
+  enter_cutoff(tab, time)
+  tab.press("escape")
+}
+
+pub fn worth_by_night(tab: BrowserTab) -> Text { tab.texts(css(".net dd"))[1] }
 
 // Sets the prices under Verdicts, and goes back to the replay.
 pub fn set_prices(tab: BrowserTab, prices: Prices) {

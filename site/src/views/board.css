@@ -1,7 +1,7 @@
 .board {
   --gutter: 24px;
   --before-lane: calc(var(--gutter) + 120px + 44px + 44px + 56px + 84px);
-  --after-lane: calc(44px + 44px + 60px);
+  --after-lane: calc(44px + 44px + 44px + 60px);
 
   /* Rows grow until all 36 just fill the window. */
   --row-height: clamp(18px, (100dvh - 290px) / 36, 30px);
@@ -17,8 +17,8 @@
 .board :global(.board-row) {
   display: grid;
   grid-template:
-    "name ready held-ready upstream action lane back held-back worth" var(--row-height)
-    / 120px 44px 44px 56px 84px minmax(0, 1fr) 44px 44px 60px;
+    "name ready held-ready upstream action lane back cutoff held-back worth" var(--row-height)
+    / 120px 44px 44px 56px 84px minmax(0, 1fr) 44px 44px 44px 60px;
   align-items: center;
   margin: 0;
   padding-left: var(--gutter);
@@ -29,6 +29,7 @@
 .board :global(.held-ready) { grid-area: held-ready; }
 .board :global(.upstream) { grid-area: upstream; }
 .board :global(.back) { grid-area: back; }
+.board :global(.cutoff) { grid-area: cutoff; }
 .board :global(.held-back) { grid-area: held-back; }
 .board :global(.worth) { grid-area: worth; padding-right: 10px; }
 .board :global(.figure) { text-align: right; }
@@ -46,8 +47,8 @@
 
 /* One heading covers the real figure and the trial's. */
 .both-ready { display: grid; grid-area: ready / ready / ready / held-ready; grid-template-columns: subgrid; }
-.both-ready .title { grid-column: span 2; white-space: nowrap; }
-.both-ready .trial { color: var(--primary-text); }
+.both-ready .title { grid-column: 1 / -1; white-space: nowrap; }
+.both-ready .trial { grid-column: 2 / -1; color: var(--primary-text); }
 
 .districts, .district { position: relative; }
 .district { padding: 2px 0; border-bottom: 1px solid var(--rule); }
@@ -117,13 +118,13 @@ ul { margin: 0; padding: 0; list-style: none; }
 
 /* On a phone, a row has two lines, and the lane starts the second. */
 @media (width < 760px) {
-  .board { --gutter: 0px; --before-lane: 12px; --after-lane: calc(34px + 36px + 44px); font-size: 11.5px; }
+  .board { --gutter: 0px; --before-lane: 12px; --after-lane: calc(34px + 36px + 36px + 44px); font-size: 11.5px; }
 
   .board :global(.board-row) {
     grid-template:
-      "name ready held-ready upstream upstream action    action" var(--row-height)
-      "lane lane  lane       lane     back     held-back worth" minmax(18px, auto)
-      / minmax(0, 1fr) 38px 38px 12px 34px 36px 44px;
+      "name ready held-ready held-ready upstream upstream action    action" var(--row-height)
+      "lane lane  lane       back       back     cutoff   held-back worth" minmax(18px, auto)
+      / minmax(0, 1fr) 38px 14px 24px 10px 36px 36px 44px;
   }
 
   .board :global(.lane) { margin-left: 12px; }

@@ -51,6 +51,7 @@ view Headings() {
     <span class="figure upstream">"Still upstream"</span>
     <div class="lane"><Scrubber label="Time of day"/></div>
     <span class="figure back">"Due back"</span>
+    <span class="figure cutoff">"Cut-off"</span>
     <span class="figure held-back">"Back if held"</span>
     <span class="figure worth">"Worth" <br/> "by night"</span>
   </div>

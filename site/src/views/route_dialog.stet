@@ -1,4 +1,4 @@
-// One route's trays, with the history of the one that's chosen.
+// When one route's van leaves, and its trays, with the history of the one that's chosen.
 import icons { Icon }
 import widgets/dialog
 import widgets/shortcuts
@@ -11,6 +11,7 @@ import ../rules/town { Route }
 import ../rules/trays { Tray }
 import ../rules/trips { Trip }
 import ../words { duration }
+import ./leaving { Leaving }
 import ./route_lines { pickup_text }
 import ./scrubber { Scrubber }
 import ./transport { Transport }
@@ -45,6 +46,7 @@ pub view RouteDialog(route: Route, on.close) {
       </button>
     </header>
     <div class="timing"><Transport/><Scrubber label="Time in this history"/></div>
+    <Leaving route={route}/>
     <div class="halves">
       <ul class="trays" aria-label="Trays">
         for tray in @mail key tray.label.code {

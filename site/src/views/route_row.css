@@ -19,8 +19,8 @@
 .upstream { color: var(--muted-foreground); }
 .short { color: var(--late-text); font-weight: 700; }
 .over { color: var(--loss); }
-.held-ready, .held-back { color: var(--primary-text); }
-.worth { font-weight: 700; }
+.held-ready, .cutoff, .held-back { color: var(--primary-text); }
+.cutoff, .worth { font-weight: 700; }
 
 /* On a phone, the first line covers the lanes' rules, which would run through its figures. */
 @media (width < 760px) {

@@ -19,7 +19,7 @@ pub view RouteRow(route: Route, on.open) {
     <button
       class="plain name"
       aria-label="Trays for {route.name}"
-      data-tip="See its trays, and where they stalled."
+      data-tip="Give it a cut-off, or see where its trays stalled."
       on.click={on.open()}
     >
       <small>{route.number.zero_pad(2)}</small><span>{route.name}</span>
@@ -39,6 +39,9 @@ pub view RouteRow(route: Route, on.open) {
     <span class="figure back" class.over={@expected.trip.back > shift_ends}>
       {time_text(@expected.trip.back)}
     </span>
+    if @hold?.cutoff is some(cutoff) {
+      <span class="figure cutoff">{time_text(cutoff.time)}</span>
+    }
     if @hold is not none {
       net = desk.prices.net(@tried.score(day_ends).minus(@expected.score(day_ends)))
       <span class="figure held-back">{time_text(@tried.trip.back)}</span>

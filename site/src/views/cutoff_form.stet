@@ -1,0 +1,41 @@
+// Asks for the time of a cut-off, and says why if it's refused.
+import ../rules/clock { Minute, last_call, read_time, time_text }
+import ../rules/replay { Refusal }
+
+// `on.give` gets none if what was typed isn't a time.
+pub view CutoffForm(refusal: Refusal?, on.give: Minute?) {
+  var typed = ""
+  var is_unreadable = false
+
+  fn give() {
+    time = read_time(@typed)
+    @is_unreadable = time is none
+    on.give(time)
+  }
+
+  <form class="cutoff-form" on.submit={give()}>
+    <label>
+      "Cut-off"
+      <input inputmode="numeric" autocomplete="off" placeholder="hh:mm" value={edit @typed}/>
+    </label>
+    <button class="primary">"Set cut-off"</button>
+    <p class="refusal loss" role="alert">
+      if refusal is some(why) {
+        {refusal_text(why)}
+      } else if @is_unreadable {
+        "Give a time in hours and minutes, such as 09:05."
+      }
+    </p>
+  </form>
+}
+
+fn refusal_text(refusal: Refusal) -> Text {
+  match refusal {
+    :too_soon => "A cut-off has to be later than the clock."
+    :too_late => "A cut-off can't be later than {time_text(last_call)}."
+    :has_left => "This van has already left. Rewind to give it a cut-off."
+    :has_one(cutoff) =>
+      "This hold already has a cut-off of {time_text(cutoff.time)}, given at {time_text(cutoff.given)}. "
+        + "To change it, take the hold back."
+  }
+}
