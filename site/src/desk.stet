@@ -5,7 +5,7 @@ import widgets/dialog
 import ./rules/clock { Minute, day_ends, day_starts, time_text }
 import ./rules/days { Day }
 import ./rules/history { Stay }
-import ./rules/holds { Cutoff, Holds }
+import ./rules/holds { Cutoff, Hold, Holds }
 import ./rules/mornings { Morning, week }
 import ./rules/replay { Refusal, Replay }
 import ./rules/town { Route }
@@ -147,23 +147,32 @@ pub fn refusal(route: Route, time: Minute) -> Refusal? {
   @current.time_refusal(time)
 }
 
-// A hold with an order to go takes a yes. That's looked for last, since the first step reads the
-// newest saved holds, and another tab may have just sent the van.
+// A hold with an order to go or a cut-off takes a yes. Those are looked for last, since the first
+// step reads the newest saved holds, and another tab may have just given one.
 pub fn take_back(route: Route) {
   decide(@weekday, it => it.take_back(route.number))
-  sent = @decisions.get(route.number)?.sent else return
+  kept = @decisions.get(route.number) else return
   at_stake = @decisions.filter((number, _) => number == route.number)
   title = "Take back the hold on {route.name}?"
-  warning = "This also forgets your order to go at {time_text(sent)}."
+  warning = "This also forgets {orders_text(kept)}."
   _ = await ask_to_forget(@weekday, at_stake, title, warning, "Take back")
+}
+
+fn orders_text(made: Hold) -> Text {
+  var orders = List<Text>()
+  if made.sent is some(sent) { orders.push("your order to go at {time_text(sent)}") }
+  if made.cutoff is some(cutoff) { orders.push("your cut-off of {time_text(cutoff.time)}") }
+  orders.join(" and ")
 }
 
 // Forgets all of the morning's holds. Returns false if the user would rather keep them.
 pub fn take_back_all() -> Bool {
   held = @decisions.size.with_noun("hold", "holds")
   sent = @decisions.count((_, made) => made.sent is not none).with_noun("order", "orders")
+  cutoffs = @decisions.count((_, made) => made.cutoff is not none)
+  cut = if cutoffs == 0 { "" } else { ", {cutoffs.with_noun("cut-off", "cut-offs")}" }
   title = "Clear {@morning.weekday}'s holds?"
-  warning = "This forgets {held} and {sent} to go."
+  warning = "This forgets {held}{cut} and {sent} to go."
   await ask_to_forget(@weekday, copy @decisions, title, warning, "Clear")
 }
 

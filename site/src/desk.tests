@@ -1,7 +1,7 @@
 // Drives the page beside a plain model of its clocks and holds, which is written from README.md.
 import random
 import test_tabs { BrowserTab, open_tab }
-import ./driving { row, scrub_to, time_shown }
+import ./driving { give_cutoff, row, scrub_to, time_shown }
 import ./rules/clock { at, time_text }
 import ./rules/trips
 
@@ -27,17 +27,30 @@ table Time       | minute: Minute {
   much_later     | at(10, 30)
 }
 
-type Step = choose(Weekday) | scrub(Time) | press_hold(Van) | press_go(Van, Time) | clear | reload
+type Step =
+  | choose(Weekday)
+  | scrub(Time)
+  | press_hold(Van)
+  | press_go(Van, Time)
+  | cut_off(Van, Time)
+  | clear
+  | reload
 
-// The minute at which each route was held, and at which it was sent.
+// The minute at which each route was held, sent and given a cut-off, and that cut-off's time.
 data Model {
   morning: Morning,
   now: Minute = at(8, 10),
   held: Map<Int, Minute> = Map(),
   sent: Map<Int, Minute> = Map(),
+  cutoffs: Map<Int, (Minute, Minute)> = Map(),
 }
 
 fn Model.has_come(self, time: Minute?) -> Bool { time is some(minute) and minute <= @now }
+
+fn Model.cutoff(self, route: Route) -> Minute? {
+  (given, time) = try @cutoffs.get(route.number)
+  if @has_come(given) { time } else { none }
+}
 
 // A route's projected trip on the real day, and in the trial.
 fn Model.trips(self, route: Route) -> (trips.Trip, trips.Trip) {
@@ -47,6 +60,7 @@ fn Model.trips(self, route: Route) -> (trips.Trip, trips.Trip) {
   var departs = route.leaves
   while @has_come(@held.get(route.number)) and mail.any(tray => tray.journey.ready > departs) {
     if departs == at(12, 0) or (@has_come(sent) and sent == departs) { break }
+    if @cutoff(route) is some(time) and time <= departs { break }
     departs += 1
   }
 
@@ -62,8 +76,12 @@ fn scrub(tab: BrowserTab, edit model: Model, time: Time) {
 
 fn press_hold(tab: BrowserTab, edit model: Model, route: Route) {
   tab.click("Hold {route.name}")
-  if model.sent.swap_remove(route.number) is some(sent) {
-    expect tab.is_visible("This also forgets your order to go at {time_text(sent)}.")
+  lost = [
+    model.sent.swap_remove(route.number).map(sent => "your order to go at {time_text(sent)}"),
+    model.cutoffs.swap_remove(route.number).map(cutoff => "your cut-off of {time_text(cutoff.1)}"),
+  ].filter_map(order => order)
+  if not lost.is_empty() {
+    expect tab.is_visible("This also forgets {lost.join(" and ")}.")
     tab.click("Take back")
   }
 
@@ -78,14 +96,23 @@ fn press_go(tab: BrowserTab, edit model: Model, route: Route) {
   model.sent[route.number] = model.now
 }
 
+fn try_cutoff(tab: BrowserTab, edit model: Model, route: Route, time: Minute) {
+  give_cutoff(tab, route.name, time_text(time))
+  has_left = model.trips(route).1.departs <= model.now
+  if has_left or time <= model.now or model.cutoffs.has(route.number) { return }
+  if not model.has_come(model.held.get(route.number)) { model.held[route.number] = model.now }
+  model.cutoffs[route.number] = (model.now, time)
+}
+
 fn expect_to_match(tab: BrowserTab, model: Model) {
   expect time_shown(tab) == time_text(model.now)
   for van in Van.all {
     route = town.routes[van.number - 1]
     (real, tried) = model.trips(route)
     var returns: List<Text> = [time_text(real.back)]
+    if model.cutoff(route) is some(time) { returns.push(time_text(time)) }
     if model.has_come(model.held.get(route.number)) { returns.push(time_text(tried.back)) }
-    expect row(tab, route.number, ".back, .held-back") == returns
+    expect row(tab, route.number, ".back, .cutoff, .held-back") == returns
     expect tab.attribute("Hold {route.name}", "aria-pressed") == "{model.held.has(route.number)}"
     expect tab.is_visible("Go now: {route.name}") == model.is_waiting(route)
   }
@@ -110,9 +137,14 @@ fn follow(steps: [Step]) {
         scrub(tab, edit model, time)
         press_go(tab, edit model, town.routes[van.number - 1])
       }
+      :cut_off(van, time) => try_cutoff(tab, edit model, town.routes[van.number - 1], time.minute)
       :clear => if not model.held.is_empty() {
         tab.click("Clear holds")
-        held = model.held.size.with_noun("hold", "holds")
+        var held = model.held.size.with_noun("hold", "holds")
+        if model.cutoffs.size > 0 {
+          held.add(", {model.cutoffs.size.with_noun("cut-off", "cut-offs")}")
+        }
+
         sent = model.sent.size.with_noun("order", "orders")
         expect tab.is_visible("This forgets {held} and {sent} to go.")
         tab.click("Clear")
@@ -130,11 +162,12 @@ fn random_steps(seed: Int) -> List<Step> {
   var rng = random.new(seed), steps: List<Step> = [:choose(:wednesday)]
   for _ in 0..30 {
     (van, time) = (Van.all[rng.below(Van.all.size)], Time.all[rng.below(Time.all.size)])
-    steps.push(match rng.below(12) {
+    steps.push(match rng.below(16) {
       0 => :clear
       1..=2 => :choose(Weekday.all[rng.below(Weekday.all.size)])
       3..=4 => :scrub(time)
       5..=7 => :press_hold(van)
+      8..=11 => :cut_off(van, time)
       else => :press_go(van, time)
     })
   }
@@ -161,5 +194,15 @@ test "an order to go is hidden by a rewind, and gives way to an earlier one" {
   follow([
     :choose(:wednesday), :press_hold(:glasshouses), :press_go(:glasshouses, :later),
     :scrub(:one_has_left), :press_go(:glasshouses, :both_have_left), :scrub(:much_later),
+  ])
+}
+
+test "a cut-off and an order to go don't erase each other, whichever is given first" {
+  set_time_limit(120s)
+  follow([
+    :choose(:friday), :press_hold(:glasshouses), :scrub(:both_have_left),
+    :cut_off(:glasshouses, :later), :press_go(:glasshouses, :one_has_left), :scrub(:later),
+    :press_hold(:trade_park), :press_go(:trade_park, :later), :scrub(:early),
+    :cut_off(:trade_park, :much_later), :scrub(:much_later), :clear,
   ])
 }

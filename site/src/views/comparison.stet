@@ -85,7 +85,7 @@ view Hindsight() {
     skip if running
 
     in_the_way =
-      desk.decisions.filter((route, hold) => not @best.has(route) or hold.sent is not none)
+      desk.decisions.filter((route, hold) => not @best.has(route) or not hold.is_full_wait())
     warning = "You chose differently for {in_the_way.size.with_noun("route", "routes")}."
     if not await desk.make_way(desk.weekday, in_the_way.keys(), warning) { return }
     desk.jump_to(desk.morning.opens)

@@ -1,5 +1,5 @@
 import test_tabs { BrowserTab, css, open_tab }
-import ../driving { number, other_prices, scrub_to, set_prices }
+import ../driving { give_cutoff, number, other_prices, scrub_to, set_prices }
 import ../rules/worth { Prices }
 
 with test_tabs
@@ -91,6 +91,18 @@ test "replaying with hindsight leaves the user's own holds alone unless she agre
   tab.press("escape")
   expect tab.attribute("Hold Guildhall", "aria-pressed") == "true"
   expect so_far(tab) == ["+503", "+25m", "+2", "−$23.30"]
+}
+
+test "replaying with hindsight asks before it turns a cut-off into the full wait" {
+  tab = open_tab("/")
+  give_cutoff(tab, "Wharf Lofts", "09:00")
+  tab.click("Skip to the end")
+  promised = tab.texts(css(".hindsight b"))[0]
+  tab.click("Replay with those held")
+  expect tab.is_visible("You chose differently for 1 route.")
+  tab.click("Replace")
+  tab.click("Skip to the end")
+  expect so_far(tab)[3] == promised
 }
 
 // If waiting costs nothing, all 30 short routes pay, and their 7,761 pieces are worth $1,552.20.

@@ -1,5 +1,5 @@
 import test_tabs { css, open_tab, wait }
-import ../driving { drawn_spans, drawn_times, row, scrub_to, time_shown }
+import ../driving { drawn_spans, drawn_times, give_cutoff, open_morning, row, scrub_to, time_shown }
 
 with test_tabs
 
@@ -133,4 +133,25 @@ test "Held's question outlasts a playing clock, and a yes leaves the other route
   wait(1s)
   tab.click("Take back")
   expect tab.is_visible("1 route held") and row(tab, 2, ".held-back") == ["15:28"]
+}
+
+test "Held asks about a cut-off, and about both it and an order to go" {
+  tab = open_morning("Wednesday")
+  tab.click("Hold College")
+  scrub_to(tab, 9, 10)
+  give_cutoff(tab, "College", "09:30")
+  scrub_to(tab, 9, 9)
+  tab.click("Hold College")
+  expect tab.is_visible("This also forgets your cut-off of 09:30.")
+  tab.click("Keep mine")
+
+  scrub_to(tab, 9, 20)
+  tab.click("Go now: College")
+  expect row(tab, 20, ".cutoff, .held-back") == ["09:30", "15:26"]
+  scrub_to(tab, 9, 15)
+  expect row(tab, 20, ".cutoff, .held-back") == ["09:30", "15:36"]
+  tab.click("Hold College")
+  expect tab.is_visible("This also forgets your order to go at 09:20 and your cut-off of 09:30.")
+  tab.click("Take back")
+  expect row(tab, 20, ".cutoff, .held-back").is_empty()
 }

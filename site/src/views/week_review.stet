@@ -36,8 +36,14 @@ pub view WeekReview() {
 action watch(route: Route, weekday: Int) {
   restart if running
 
-  if desk.decisions_on(weekday).get(route.number)?.sent is some(sent) {
-    warning = "You sent {route.name} at {time_text(sent)}. This holds it for all of its mail."
+  if desk.decisions_on(weekday).get(route.number) is some(hold) and not hold.is_full_wait() {
+    var warning = ""
+    if hold.sent is some(sent) { warning.add("You sent {route.name} at {time_text(sent)}. ") }
+    if hold.cutoff is some(cutoff) {
+      warning.add("You gave {route.name} a cut-off of {time_text(cutoff.time)}. ")
+    }
+
+    warning.add("This holds it for all of its mail.")
     if not await desk.make_way(weekday, [route.number], warning) { return }
   }
 

@@ -1,5 +1,5 @@
 import test_tabs { css, open_tab, wait }
-import ../driving { number, other_prices, row, scrub_to, set_prices, time_shown }
+import ../driving { give_cutoff, number, other_prices, row, scrub_to, set_prices, time_shown }
 import ../rules/clock { day_ends, last_call }
 import ../rules/days { Day }
 import ../rules/holds { Hold }
@@ -77,6 +77,22 @@ test "picking a figure leaves that van's order to go alone unless the user agree
   tab.click("Replay")
   scrub_to(tab, 9, 20)
   expect row(tab, 2, ".worth") == ["−$56"]
+}
+
+test "picking a figure asks about a cut-off and an order to go, on whichever morning they are" {
+  tab = open_tab("/")
+  give_cutoff(tab, "Guildhall", "09:24")
+  scrub_to(tab, 9, 20)
+  tab.click("Go now: Guildhall")
+  tab.click("Friday: Snow")
+  tab.click("Verdicts")
+  tab.click("−$23: watch Guildhall on Monday")
+  expect tab.has_text(
+    css("dialog"),
+    "You sent Guildhall at 09:20. You gave Guildhall a cut-off of 09:24.",
+  )
+  tab.click("Replace")
+  expect row(tab, 2, ".cutoff, .worth") == ["−$23"]
 }
 
 // 503 pieces at 20¢, less 25 minutes at $60 an hour and two collections at $5, is $65.60.
