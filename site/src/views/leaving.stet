@@ -1,10 +1,15 @@
 // The part of a route's dialog that decides when its van leaves.
 import ../desk
+import ../rules/choices
 import ../rules/clock { Minute, time_text }
 import ../rules/town { Route }
+import ./choice_table { ChoiceTable }
 import ./cutoff_form { CutoffForm }
 
 pub view Leaving(route: Route) {
+  live is_in_yard = desk.now < desk.trial.run(route.number).trip.departs
+  live open = choices.open_at(desk.now, desk.forecast.run(route.number), desk.forecast.setbacks)
+
   // The reason is worked out afresh, so that it stays true as the clock moves.
   var refused: Minute? = none
   live refusal = if @refused is some(time) { desk.refusal(route, time) } else { none }
@@ -14,7 +19,14 @@ pub view Leaving(route: Route) {
     if asked is some(time) and desk.cut_off([(route, time)]) == 0 { @refused = time }
   }
 
-  <div class="leaving">
+  // The tabindex catches the focus when the clock passes a choice.
+  <div class="leaving" tabindex="-1">
+    if @is_in_yard {
+      <div>
+        <h3>"When to leave, against the real day by night"</h3>
+        <ChoiceTable open={@open} on.pick={give(value)}/>
+      </div>
+    }
     <div class="order">
       <CutoffForm refusal={@refusal} on.give={give(value)}/>
       <p role="status">
@@ -24,6 +36,7 @@ pub view Leaving(route: Route) {
           </b>
         } else {
           <span class="muted">
+            if @is_in_yard { "Pick a time, or type one. " }
             "A cut-off holds the van until then, or until its mail is all ready."
           </span>
         }
