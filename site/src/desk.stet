@@ -2,6 +2,7 @@
 import storage
 import widgets/dialog
 
+import ./rules/choices { Choice }
 import ./rules/clock { Minute, day_ends, day_starts, time_text }
 import ./rules/days { Day }
 import ./rules/history { Stay }
@@ -61,6 +62,16 @@ live smooth = days.record(Morning { ..@morning, setbacks: [] })
 pub live holdable = town.routes.filter(
   route => @current.can_hold(route) and @forecast.run(route.number).short_by() > 0
 )
+
+// Until a van is due out, its choices don't depend on the clock, so playing doesn't redo these.
+live best_times = @forecast.runs.map(
+  real => choices.best(choices.open_at(day_starts, real, @forecast.setbacks), @prices)
+)
+
+// The best time to leave, for a route that's short and could still be held.
+pub fn advice(route: Route) -> Choice? {
+  if @holdable.any(short => short.number == route.number) { @best_times[route.number - 1] } else { none }
+}
 
 pub fn decisions_on(index: Int) -> Holds { @saved_holds.value.get(week[index].weekday) else Map() }
 

@@ -1,5 +1,8 @@
 import test_tabs { css, open_tab }
-import ../driving { drawn_spans, drawn_times, row, scrub_to }
+import ../driving {
+  drawn_spans, drawn_times, open_morning, row, scrub_to, set_prices, worth_by_night,
+}
+import ../rules/worth { Prices }
 
 with test_tabs
 
@@ -71,6 +74,43 @@ test "in every layout, the heading says which figure is real, and which is the t
       figure = tab.bounding_box(css("#route-2 {part}"))
       expect (heading.x, heading.width) == (figure.x, figure.width)
     }
+  }
+}
+
+test "a short row advises its best time at the user's prices, which counts in no total" {
+  tab = open_morning("Friday")
+  expect row(tab, 22, ".advice, .cutoff, .held-back, .worth") == ["Best: go 09:24, +$49"]
+  expect row(tab, 6, ".advice") == ["Best: go on time"] and row(tab, 17, ".advice").is_empty()
+  expect tab.count(css(".route .trial-trip, .hold[aria-pressed=true]")) == 0
+  tab.click("Hold Salt Pans")
+  expect tab.is_visible("1 route held") and worth_by_night(tab) == "$0.00"
+  set_prices(tab, Prices { missed_dollars: 0 })
+  expect row(tab, 22, ".advice") == ["Best: go 09:29, +$63"]
+  set_prices(tab, Prices { piece_cents: 0 })
+  expect row(tab, 22, ".advice") == ["Best: go on time"]
+}
+
+test "a row has advice from the bad news until it's due out, or until the minute of its hold" {
+  tab = open_tab("/")
+  for (hour, minute, count) in [(7, 33, 0), (7, 34, 1), (8, 41, 1), (8, 42, 0)] {
+    scrub_to(tab, hour, minute)
+    expect row(tab, 2, ".advice").size == count
+  }
+
+  tab.click("Hold Guildhall")
+  expect row(tab, 2, ".advice").is_empty()
+  scrub_to(tab, 8, 9)
+  expect row(tab, 2, ".advice") == ["Best: go on time"]
+}
+
+// Tuesday's advice has the largest sums.
+test "advice fits beside the real return, in every layout" {
+  tab = open_morning("Tuesday")
+  for width in [320, 800, 1366] {
+    tab.resize(width, 800)
+    expect not tab.overflows_horizontally(css(".advice"))
+    expect not tab.bounding_box(css("#route-12 .advice"))
+      .overlaps(tab.bounding_box(css("#route-12 .back")))
   }
 }
 

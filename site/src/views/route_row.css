@@ -22,8 +22,19 @@
 .held-ready, .cutoff, .held-back { color: var(--primary-text); }
 .cutoff, .worth { font-weight: 700; }
 
+/* Advice lies where a hold's figures would, in words and with none of their colors. */
+.advice {
+  grid-area: cutoff / cutoff / cutoff / worth;
+  padding-left: 12px;
+  font-size: 0.9em;
+  font-style: italic;
+  white-space: nowrap;
+  color: var(--muted-foreground);
+}
+
 /* On a phone, the first line covers the lanes' rules, which would run through its figures. */
 @media (width < 760px) {
+  .advice { padding-left: 7px; }
   .route:is(:hover, :focus-within) { --cover: color-mix(in srgb, var(--real) 7%, var(--paper)); }
 
   .route {

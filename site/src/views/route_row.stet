@@ -14,6 +14,7 @@ pub view RouteRow(route: Route, on.open) {
   live ready = @real.ready_or_aboard(desk.now)
   live held_ready = desk.trial.run(route.number).ready_or_aboard(desk.now)
   live upstream = @real.upstream(desk.now)
+  live advice = desk.advice(route)
 
   <li id="route-{route.number}" class="board-row route">
     <button
@@ -39,6 +40,15 @@ pub view RouteRow(route: Route, on.open) {
     <span class="figure back" class.over={@expected.trip.back > shift_ends}>
       {time_text(@expected.trip.back)}
     </span>
+    if @advice is some(best) {
+      <span class="advice">
+        if best.leaves == route.leaves {
+          "Best: go on time"
+        } else {
+          "Best: go {time_text(best.leaves)}, {signed_dollars(desk.prices.net(best.change))}"
+        }
+      </span>
+    }
     if @hold?.cutoff is some(cutoff) {
       <span class="figure cutoff">{time_text(cutoff.time)}</span>
     }
