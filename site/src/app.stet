@@ -2,6 +2,7 @@ import widgets/dialog
 import widgets/floating
 import widgets/shortcuts
 import widgets/tabs
+import widgets/toasts
 import widgets/tooltips
 
 import ./commands
@@ -42,6 +43,7 @@ view Page() {
     </tabs.Panel>
     if commands.shows_help { <Help/> }
     <dialog.ConfirmDialog/>
+    <toasts.ToastList/>
     // A tip below a row's button would hide the next row's.
     <tooltips.Tooltips
       placement={floating.Placement { side: :right, align: :center }}

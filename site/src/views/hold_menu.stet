@@ -1,14 +1,23 @@
 import icons { Icon }
+import widgets/dialog
 import widgets/menus
+import widgets/toasts
 import ../desk
-import ../rules/clock { time_text }
+import ../rules/clock { Minute, time_text }
 import ../rules/town { District, Route }
 import ../rules/worth
+import ./cutoff_form { CutoffForm }
 
 // Acts on several routes at once.
 pub view HoldMenu() {
   live paying = worth.paying_routes(desk.forecast, desk.prices)
   live waiting = town.routes.filter(route => desk.is_waiting(route))
+  live best_waits = town.routes.filter_map(route => {
+    time = (try desk.advice(route)).leaves
+    if time > route.leaves and desk.refusal(route, time) is none { (route, time) } else { none }
+  })
+
+  var asks_for_cutoff = false
 
   <div class="row">
     <menus.Menu id="hold-several" class="outlined">
@@ -18,6 +27,9 @@ pub view HoldMenu() {
         label="Those that should pay"
         routes={desk.holdable.filter(route => @paying.has(route.number))}
       />
+      <menus.MenuItem disabled={@best_waits.is_empty()} on.click={_ = desk.cut_off(@best_waits)}>
+        "Each until its best time ({@best_waits.size})"
+      </menus.MenuItem>
       <hr/>
       for district in District.all {
         <HoldItem
@@ -26,6 +38,12 @@ pub view HoldMenu() {
         />
       }
       <hr/>
+      <menus.MenuItem
+        disabled={desk.decisions_so_far.is_empty()}
+        on.click={@asks_for_cutoff = true}
+      >
+        "Cut-off for all held vans"
+      </menus.MenuItem>
       <menus.MenuItem disabled={@waiting.is_empty()} on.click={desk.send(@waiting)}>
         "Send the waiting vans now ({@waiting.size})"
       </menus.MenuItem>
@@ -38,7 +56,33 @@ pub view HoldMenu() {
     <button class="ghost" disabled={desk.decisions.is_empty()} on.click={clear()}>
       "Clear holds"
     </button>
+    if @asks_for_cutoff { <CutoffForAll on.close={@asks_for_cutoff = false}/> }
   </div>
+}
+
+view CutoffForAll(on.close) {
+  var tried: Minute? = none
+  live refusal = if @tried is some(time) { desk.current.time_refusal(time) } else { none }
+
+  fn give(asked: Minute?) {
+    @tried = asked
+    time = asked else return
+    if desk.current.time_refusal(time) is not none { return }
+    held = town.routes.filter(route => desk.decisions_so_far.has(route.number))
+    given = desk.cut_off(held.map(route => (route, time)))
+    toasts.show(
+      "Cut-off of {time_text(time)}: set {given}, skipped {held.size - given}.",
+      duration: 10s,
+    )
+    on.close()
+  }
+
+  <dialog.Dialog aria-label="Cut-off for all held vans" on.close={on.close()}>
+    <h2>"Cut-off for all held vans"</h2>
+    <p>"It's {time_text(desk.now)}. A van that has left, or already has a cut-off, is skipped."</p>
+    <CutoffForm refusal={@refusal} on.give={give(value)}/>
+    <footer><button on.click={on.close()}>"Cancel"</button></footer>
+  </dialog.Dialog>
 }
 
 action clear() {

@@ -1,5 +1,7 @@
 import test_tabs { BrowserTab, css, open_tab }
-import ../driving { other_prices, row, scrub_to, set_prices }
+import ../driving {
+  enter_cutoff, give_cutoff, open_morning, other_prices, row, scrub_to, set_prices, worth_by_night,
+}
 import ../rules/worth { Prices }
 
 with test_tabs
@@ -136,4 +138,76 @@ test "a yes doesn't forget what another tab decided while the question was open"
   one.click("Clear")
   expect held(one) == 2 and one.attribute("Hold Quayside", "aria-pressed") == "false"
   expect row(other, 2, ".held-back") == ["15:28"]
+}
+
+test "each route whose best is to wait is held until then, which limits the loss from later news" {
+  (morning, count, promised, earned) =
+    each(("Wednesday", 17, "+$711.15", "−$32.25"), ("Tuesday", 33, "+$2,483.45", "+$2,483.45"))
+  tab = open_morning(morning)
+  pick(tab, "Each until its best time ({count})")
+  expect held(tab) == count and worth_by_night(tab) == promised
+  tab.click("Skip to the end")
+  expect tab.texts(css(".net dd")) == [earned, earned]
+}
+
+test "after a rewind, a best time brings a hold forward, but skips one that has a cut-off" {
+  tab = open_morning("Tuesday")
+  give_cutoff(tab, "Guildhall", "09:29")
+  tab.click("Hold Market Cross")
+  scrub_to(tab, 8, 0)
+  pick(tab, "Each until its best time (32)")
+  expect row(tab, 1, ".cutoff") == ["09:38"] and tab.is_visible("32 routes held")
+  scrub_to(tab, 8, 10)
+  expect row(tab, 2, ".cutoff") == ["09:29"]
+  tab.click("Hold several")
+  expect tab.is_disabled("Each until its best time (0)")
+}
+
+test "one cut-off is given to every held van that hasn't one, and is only forgotten after a yes" {
+  set_time_limit(120s)
+  tab = open_morning("Tuesday")
+  tab.click("Hold 36 short routes")
+  give_cutoff(tab, "Guildhall", "09:09")
+  pick(tab, "Cut-off for all held vans")
+  enter_cutoff(tab, "09:30")
+  expect tab.is_visible("Cut-off of 09:30: set 35, skipped 1.") and tab.is_focused("Hold several")
+  expect worth_by_night(tab) == "+$1,751.15"
+  tab.reload()
+  tab.click("Tuesday: Sorter jam")
+  expect worth_by_night(tab) == "+$1,751.15"
+
+  saved = tab.stored(:local, "holds")
+  tab.click("Clear holds")
+  expect tab.is_visible("This forgets 36 holds, 36 cut-offs and 0 orders to go.")
+  tab.click("Keep mine")
+  tab.click("Verdicts")
+  for answer in ["Keep mine", "Replace"] {
+    expect tab.stored(:local, "holds") == saved
+    tab.click("+$39: watch Guildhall on Tuesday")
+    expect tab.has_text(css("dialog"), "You gave Guildhall a cut-off of 09:09.")
+    tab.click(answer)
+  }
+
+  expect row(tab, 2, ".cutoff, .worth") == ["+$39"]
+  expect tab.count(css(".route .cutoff", text: "09:30")) == 35
+}
+
+test "a cut-off for all refuses a bad time, skips vans that have left, and holds no others" {
+  tab = open_tab("/")
+  tab.click("Hold several")
+  expect tab.is_disabled("Cut-off for all held vans")
+  tab.press("escape")
+  for name in ["Guildhall", "Quayside", "College"] { tab.click("Hold {name}") }
+  scrub_to(tab, 8, 40)
+  tab.click("Go now: Quayside")
+  saved = tab.stored(:local, "holds")
+  pick(tab, "Cut-off for all held vans")
+  for (time, why) in [("08:40", "than the clock"), ("12:01", "than 12:00"), ("", "Give a time")] {
+    enter_cutoff(tab, time)
+    expect tab.has_text(css(".refusal"), why) and tab.stored(:local, "holds") == saved
+  }
+
+  enter_cutoff(tab, "09:20")
+  expect tab.is_visible("Cut-off of 09:20: set 2, skipped 1.")
+  expect held(tab) == 3 and row(tab, 7, ".cutoff").is_empty()
 }
