@@ -13,13 +13,6 @@ test "the choices are the soonest minute and each later tray's, in order, once e
   expect open_at(at(9, 0), real, []).map(choice => choice.leaves) == [at(9, 0), at(12, 0)]
 }
 
-const some_prices = [
-  Prices {},
-  Prices { piece_cents: 0 },
-  Prices { piece_cents: 60, overtime_dollars: 0, missed_dollars: 0 },
-  Prices { piece_cents: 4, overtime_dollars: 120, missed_dollars: 150 },
-]
-
 // Gives the van each cut-off in turn, until its mail is all ready.
 fn every_cutoff(real: Run, setbacks: [Setback]) -> List<Choice> {
   var found = List<Choice>()
@@ -43,7 +36,7 @@ test "after each piece of news, the best time is the one found by trying every c
       tried = every_cutoff(real, day.setbacks)
       for from in 0..tried.size by 17 {
         open = open_at(tried[from].leaves, real, day.setbacks)
-        for prices in some_prices {
+        for prices in samples.some_prices {
           most = tried[from..].map(choice => prices.net(choice.change)).max()
           expect best(open, prices)
             == tried[from..].first_where(choice => prices.net(choice.change) == most)

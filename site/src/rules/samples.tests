@@ -4,6 +4,7 @@ import ./days { Day, Run }
 import ./town { District, Pickup, Route, Street, Truck }
 import ./trays { Journey, Label, Tray }
 import ./trips
+import ./worth { Prices }
 
 pub fn label(
   pieces: Size,
@@ -53,3 +54,10 @@ pub fn day() -> Day {
     runs: [Run { route, trays: load, trip: trips.drive(route, load, route.leaves, []) }],
   }
 }
+
+pub const some_prices = [
+  Prices {},
+  Prices { piece_cents: 0 },
+  Prices { piece_cents: 60, overtime_dollars: 0, missed_dollars: 0 },
+  Prices { piece_cents: 4, overtime_dollars: 120, missed_dollars: 150 },
+]

@@ -1,5 +1,7 @@
 // Judges each route over all the mornings of the week.
-import ./days { Score }
+import ./clock { Minute, day_starts, last_call }
+import ./days { Day, Score }
+import ./holds { Cutoff, Hold }
 import ./mornings { week }
 import ./town { Route }
 import ./worth { Prices }
@@ -20,9 +22,17 @@ pub fn judge(nets: [Int]) -> Verdict {
   if nets.any(net => net <= 0) { :depends } else { :always_hold }
 }
 
+// What one cut-off would have changed, if it had been used on every morning.
+pub data Standing { time: Minute, change: Score }
+
 // What holding a route would have changed on each morning, or none where it wasn't short.
 // `waits` has the same for waiting until each of the week's late trays.
-pub data RouteWeek { route: Route, stakes: List<Score?>, waits: List<Score> }
+pub data RouteWeek {
+  route: Route,
+  stakes: List<Score?>,
+  waits: List<Score>,
+  cutoffs: List<Standing>,
+}
 
 pub fn try_every_hold() -> List<RouteWeek> {
   recorded = week.map(morning => days.record(morning))
@@ -31,7 +41,29 @@ pub fn try_every_hold() -> List<RouteWeek> {
     route,
     stakes: by_morning.map(stakes => stakes[route.number - 1]),
     waits: recorded.flat_map(day => worth.stakes_by_tray(route.number, day)),
+    cutoffs: try_cutoffs(route, recorded),
   })
+}
+
+// Only a minute when a tray was ready is worth trying. Any other takes the same mail as the minute
+// before it, on every morning, and leaves no sooner.
+fn try_cutoffs(route: Route, recorded: [Day]) -> List<Standing> {
+  ready = recorded.flat_map(day => day.run(route.number).trays.map(tray => tray.journey.ready))
+  var tried = List<Standing>()
+  for time in route.leaves + 1..=last_call {
+    if not ready.has(time) { continue }
+    hold = Hold { decided: day_starts, cutoff: Cutoff { given: day_starts, time } }
+    changes = recorded.map(day => worth.change_by_night(day.run(route.number), hold, day))
+    tried.push(Standing { time, change: days.total(changes) })
+  }
+
+  tried
+}
+
+// The cut-off that earns most, or the earliest of equals. It's none if none earns anything.
+pub fn RouteWeek.standing_cutoff(self, prices: Prices) -> Standing? {
+  best = try @cutoffs.max_by(tried => (prices.net(tried.change), -tried.time))
+  if prices.net(best.change) > 0 { best } else { none }
 }
 
 pub fn RouteWeek.nets(self, prices: Prices) -> List<Int> {

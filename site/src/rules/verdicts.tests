@@ -1,5 +1,4 @@
-import ./clock { day_ends }
-import ./holds { Hold }
+import ./clock { at, day_ends }
 import ./samples
 
 test "a route's week leaves out the mornings when it had all its mail" {
@@ -8,7 +7,7 @@ test "a route's week leaves out the mornings when it had all its mail" {
     none,
     some(Score { delivered: 20, overtime: 8, missed: 1 }),
   ]
-  tried = RouteWeek { route: samples.route, stakes, waits: [] }
+  tried = RouteWeek { route: samples.route, stakes, waits: [], cutoffs: [] }
   expect tried.nets(Prices {}) == [12_00, -43_00]
   expect tried.total() == Score { delivered: 120, overtime: 12, missed: 1 }
 }
@@ -24,4 +23,27 @@ test "each morning's stakes add up to what holding every route does in its repla
   all_held = Map.of(town.routes, route => (route.number, Hold { decided: week[index].opens }))
   expect days.total(try_every_hold().filter_map(tried => tried.stakes[index]))
     == holds.trial(day, all_held).score(day_ends).minus(day.score(day_ends))
+}
+
+test "a standing cut-off is the one found by trying every minute on all six mornings" {
+  set_time_limit(120s)
+  recorded = week.map(morning => days.record(morning))
+  for tried in try_every_hold() {
+    var all = List<Standing>()
+    for time in at(8, 11)..=at(12, 0) {
+      hold = Hold { decided: at(8, 10), cutoff: Cutoff { given: at(8, 10), time } }
+      changes = recorded.map(day => {
+        real = day.run(tried.route.number)
+        holds.held_run(real, hold, day.setbacks).score(day_ends).minus(real.score(day_ends))
+      })
+
+      all.push(Standing { time, change: days.total(changes) })
+    }
+
+    for prices in samples.some_prices {
+      most = all.map(found => prices.net(found.change)).filter(net => net > 0).max()
+      expect tried.standing_cutoff(prices)
+        == all.first_where(found => prices.net(found.change) == most)
+    }
+  }
 }

@@ -53,7 +53,7 @@ pub fn stakes_by_tray(route: Int, day: Day) -> List<Score> {
   )
 }
 
-fn change_by_night(run: Run, hold: Hold, day: Day) -> Score {
+pub fn change_by_night(run: Run, hold: Hold, day: Day) -> Score {
   holds.held_run(run, hold, day.setbacks).score(day_ends).minus(run.score(day_ends))
 }
 

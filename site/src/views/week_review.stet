@@ -16,7 +16,8 @@ pub view WeekReview() {
         <h2>"Which routes are worth holding?"</h2>
         <p>
           "Here each route has been held for all of its mail, on every morning that it was short. "
-          "Pick a figure to add that hold to the morning's trial, and watch it play out."
+          "Pick a figure to add that hold to the morning's trial, and watch it play out. "
+          "A standing cut-off is the one time that would have earned most over all six mornings."
         </p>
       </hgroup>
       <PriceSliders/>

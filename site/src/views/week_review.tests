@@ -14,9 +14,9 @@ test "each row's verdict and total follow from its mornings" {
   set_prices(tab, prices)
   tab.click("Verdicts")
   cells = tab.texts(css(".week-table tr:has(.verdict) td"))
-  expect cells.size == 36 * 12
-  for line in cells.chunks(12) {
-    mornings = line[2..8].filter(text => text != "–")
+  expect cells.size == 36 * 13
+  for line in cells.chunks(13) {
+    mornings = line[3..9].filter(text => text != "–")
     gains = mornings.count(text => text.starts_with("+"))
     verdict = if gains == 0 {
       "Always go"
@@ -28,11 +28,11 @@ test "each row's verdict and total follow from its mornings" {
 
     expect line[1] == verdict
     expect tab.has_text(css(".group", showing: verdict), line[0][3..])
-    expect (mornings.sum(number) - number(line[11])).abs() <= 3
-    cents = number(line[8]) * prices.piece_cents
-      - minutes(line[9]) * prices.overtime_dollars * 100 / 60
-      - number(line[10]) * prices.missed_dollars * 100
-    expect (cents - number(line[11]) * 100).abs() <= 50
+    expect (mornings.sum(number) - number(line[12])).abs() <= 3
+    cents = number(line[9]) * prices.piece_cents
+      - minutes(line[10]) * prices.overtime_dollars * 100 / 60
+      - number(line[11]) * prices.missed_dollars * 100
+    expect (cents - number(line[12]) * 100).abs() <= 50
   }
 }
 
@@ -170,4 +170,30 @@ test "of the routes that should always go, just those that any wait can pay for 
     gains = always_go.contains(route.name) and recorded.any(day => can_gain(route, day, prices))
     expect (route.name, exceptions.contains(route.name)) == (route.name, gains)
   }
+}
+
+test "each route has a standing cut-off beside its verdict, at the user's prices" {
+  tab = open_tab("/")
+  tab.click("Verdicts")
+  cells = tab.texts(css(".route-name, .verdict, .standing"))
+  for (name, verdict, standing) in [
+    ("Trade Park", "Always go", "09:03 for +$61"),
+    ("College", "It depends", "09:54 for +$461"),
+    ("Wharf Lofts", "Worth holding", "09:54 for +$558"),
+    ("World's End", "Always go", "On time"),
+  ] {
+    line = cells.chunks(3).first_where(found => found[0].ends_with(name)) else panic("it's listed")
+    expect line[1..] == [verdict, standing]
+  }
+
+  tab.type("A piece delivered today", "0")
+  expect tab.count(css(".standing", text: "On time")) == 36
+}
+
+test "a laptop shows every column of the week, even with the largest sums" {
+  tab = open_tab("/")
+  tab.click("Verdicts")
+  tab.type("A piece delivered today", "60")
+  tab.resize(1366, 768)
+  expect not tab.overflows_horizontally(css(".week-table, .week-table :is(th, td), .standing"))
 }

@@ -6,6 +6,7 @@
 
 .route-name small { margin-right: 3px; color: var(--muted-foreground); }
 .verdict { font-weight: 600; color: var(--verdict); }
+.standing { display: block; text-align: left; }
 
 .stake, .no-stake {
   display: block;

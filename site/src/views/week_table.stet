@@ -3,6 +3,7 @@ import fields
 import extra/data_table
 
 import ../desk
+import ../rules/clock { Minute, time_text }
 import ../rules/days { Score }
 import ../rules/mornings { week }
 import ../rules/town { Route }
@@ -13,6 +14,8 @@ data Summary {
   number: Int,
   route: Text,
   verdict: Verdict,
+  cutoff: Minute?,
+  cutoff_net: Int,
   delivered: Int,
   overtime: Int,
   missed: Int,
@@ -24,10 +27,13 @@ Summary is fields.Fields
 fn summarize(tried: RouteWeek) -> Summary {
   nets = tried.nets(desk.prices)
   Score { delivered, overtime, missed } = tried.total()
+  standing = tried.standing_cutoff(desk.prices)
   Summary {
     number: tried.route.number,
     route: tried.route.name,
     verdict: verdicts.judge(nets),
+    cutoff: standing?.time,
+    cutoff_net: if standing is some(best) { desk.prices.net(best.change) } else { 0 },
     delivered,
     overtime,
     missed,
@@ -37,20 +43,22 @@ fn summarize(tried: RouteWeek) -> Summary {
 
 fn columns() -> List<data_table.Column> {
   var all: List<data_table.Column> = [
-    data_table.column("route", "Route", width: 144),
-    data_table.column("verdict", "Verdict", width: 120),
+    data_table.column("route", "Route", width: 136),
+    data_table.column("verdict", "Verdict", width: 112),
+    data_table.column("cutoff_net", "Standing cut-off", width: 132),
   ]
   for morning in week {
+    width = max(66, 28 + 6 * morning.title.size)
     all.push(
-      data_table.column(morning.weekday, morning.title, width: 102, numeric: true, has_data: false)
+      data_table.column(morning.weekday, morning.title, width: width, numeric: true, has_data: false)
     )
   }
 
   all + [
-    data_table.column("delivered", "Pieces", width: 88),
-    data_table.column("overtime", "Overtime", width: 98),
-    data_table.column("missed", "Missed", width: 86),
-    data_table.column("net", "Week", width: 92),
+    data_table.column("delivered", "Pieces", width: 78),
+    data_table.column("overtime", "Overtime", width: 92),
+    data_table.column("missed", "Missed", width: 80),
+    data_table.column("net", "Week", width: 84),
   ]
 }
 
@@ -83,6 +91,13 @@ pub view WeekTable(routes: [RouteWeek], on.watch: (Route, Int)) {
           <small>{summary.number.zero_pad(2)}</small>" {tried.route.name}"
         </span>
         "verdict" => <span class="verdict is-{summary.verdict.name}">{summary.verdict.label}</span>
+        "cutoff_net" => <span class="standing">
+          if summary.cutoff is some(time) {
+            <b>{time_text(time)}</b>" for "<span class="gain">{signed_dollars(summary.cutoff_net)}</span>
+          } else {
+            "On time"
+          }
+        </span>
         "delivered" => "{signed(summary.delivered)}"
         "overtime" => "{signed_duration(summary.overtime)}"
         "missed" => "{signed(summary.missed)}"
