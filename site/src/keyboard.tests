@@ -66,7 +66,8 @@ fn lane_tips(tab: BrowserTab, route: Int) -> List<Text> {
 }
 
 fn times_in(text: Str) -> List<Text> {
-  text.split(' ').list().filter(word => word.size == 5 and word[2] == ':').map(word => "{word}")
+  words = text.replace(")", " ")
+  words.split(' ').list().filter(word => word.size == 5 and word[2] == ':').map(word => "{word}")
 }
 
 // Wednesday's and Friday's forecasts are wrong at 08:10, so the record wouldn't match their lanes.

@@ -6,7 +6,8 @@ import ../rules/town { Route }
 import ./choice_table { ChoiceTable }
 import ./cutoff_form { CutoffForm }
 
-pub view Leaving(route: Route) {
+// `children` go under the cut-off, beside the choices.
+pub view Leaving(route: Route, children: view()) {
   live is_in_yard = desk.now < desk.trial.run(route.number).trip.departs
   live open = choices.open_at(desk.now, desk.forecast.run(route.number), desk.forecast.setbacks)
 
@@ -41,6 +42,7 @@ pub view Leaving(route: Route) {
           </span>
         }
       </p>
+      children()
     </div>
   </div>
 }

@@ -48,6 +48,7 @@ h2, p { margin: 0; }
 .lost { font-size: 12px; font-weight: 600; text-align: right; color: var(--late-text); }
 
 .van, .collections { padding-top: 10px; border-top: 1px solid var(--rule); font-size: 13px; }
+.collections { margin-top: 10px; }
 h3 { margin: 0 0 2px; font-size: 13px; }
 .tried { color: var(--primary-text); }
 

@@ -12,7 +12,7 @@ import ../rules/trays { Tray }
 import ../rules/trips { Trip }
 import ../words { duration }
 import ./leaving { Leaving }
-import ./route_lines { pickup_text }
+import ./route_lines { pickup_label, pickup_text }
 import ./scrubber { Scrubber }
 import ./transport { Transport }
 import ./tray_history { TrayHistory }
@@ -46,7 +46,7 @@ pub view RouteDialog(route: Route, on.close) {
       </button>
     </header>
     <div class="timing"><Transport/><Scrubber label="Time in this history"/></div>
-    <Leaving route={route}/>
+    <Leaving route={route}><Collections route={route}/></Leaving>
     <div class="halves">
       <ul class="trays" aria-label="Trays">
         for tray in @mail key tray.label.code {
@@ -64,7 +64,6 @@ pub view RouteDialog(route: Route, on.close) {
       }
     </div>
     <Van route={route}/>
-    <Collections route={route}/>
   </dialog.Dialog>
 }
 
@@ -122,7 +121,7 @@ view Collections(route: Route) {
     <h3>"Collections, as things stand"</h3>
     for pickup in route.pickups key pickup.name {
       <p>
-        <span>"{pickup.name}: {pickup_text(pickup, @real)}. "</span>
+        <span>"{pickup_label(pickup)}: {pickup_text(pickup, @real)}. "</span>
         if desk.decisions_so_far.has(route.number) {
           <span class="tried">"Trial: {pickup_text(pickup, @tried)}."</span>
         }

@@ -1,5 +1,5 @@
 import test_tabs { BrowserTab, css, open_tab, role, wait }
-import ../driving { time_shown }
+import ../driving { open_morning, time_shown }
 import ../rules/clock { at }
 
 with test_tabs
@@ -33,7 +33,7 @@ test "a history follows the clock, on the real day and in the trial" {
   scrub_to(tab, 12, 52)
   expect tab.texts(css(".fate"))[1] == "Trial: Delivered. The last doorstep scan was at 12:52."
   expect tab.texts(css(".collections p"))[0]
-    == "County court: collection at 10:48. Trial: not collected by 11:15."
+    == "County court (closes at 11:15): collection at 10:48. Trial: not collected by 11:15."
 
   scrub_to(tab, 6, 47)
   expect tab.is_visible("It hasn't reached the plant yet.")
@@ -59,12 +59,32 @@ test "a route's collections only go wrong once the bad news has come" {
   for (hour, minute) in [(8, 10), (10, 29)] {
     scrub_to(tab, hour, minute)
     expect tab.texts(css(".collections p"))
-      == ["Bulb nursery: collection at 13:58. Trial: collection at 14:22."]
+      == ["Bulb nursery (closes at 14:45): collection at 13:58. Trial: collection at 14:22."]
   }
 
   scrub_to(tab, 10, 30)
   expect tab.texts(css(".collections p"))
-    == ["Bulb nursery: not collected by 14:45. Trial: not collected by 14:45."]
+    == ["Bulb nursery (closes at 14:45): not collected by 14:45. Trial: not collected by 14:45."]
+}
+
+test "a collection gives its closing time, in the dialog and on the lane" {
+  seeds = "Seed catalog (closes at 12:30): collection at 11:49"
+  tab = open_morning("Friday")
+  expect tab.count(css("#route-22 .collected[data-tip='{seeds}']")) == 1
+  tab.click("Trays for Trade Park")
+  expect tab.texts(css(".collections p"))[0] == "{seeds}."
+}
+
+// Sent at 10:00, it's back at 17:22, which is 42 minutes after its last street.
+test "so does one that misses the evening truck" {
+  tab = open_morning("Wednesday")
+  driving.give_cutoff(tab, "World's End", "10:00")
+  tab.click("Skip to the end")
+  tab.click("Trays for World's End")
+  expect tab.texts(css(".collections span")) == [
+    "The Last Inn (closes at 17:00): collection at 15:10.",
+    "Trial: collected at 16:40, but too late for the evening truck.",
+  ]
 }
 
 // The valley truck breaks down at 07:12. Until then, it's due well before the last truck.
@@ -92,10 +112,10 @@ test "a route's dialog says nothing of the trial until the minute of the decisio
 
   scrub_to(tab, 8, 10)
   expect tab.texts(css(".tried")) == [
-    "Trial: Waiting for its van to leave.",
-    "Trial: out from 09:32 to 16:25.",
     "Trial: not collected by 11:15.",
     "Trial: not collected by 13:30.",
+    "Trial: Waiting for its van to leave.",
+    "Trial: out from 09:32 to 16:25.",
   ]
 }
 

@@ -37,10 +37,10 @@ pub view RealLine(run: Run) {
       <Mark
         kind="collected"
         time={trip.visits[pickup.street].until}
-        tip="{pickup.name}: {pickup_text(pickup, trip)}"
+        tip="{pickup_label(pickup)}: {pickup_text(pickup, trip)}"
       />
     } else {
-      <Mark kind="missed" time={settled} tip="{pickup.name}: {pickup_text(pickup, trip)}"/>
+      <Mark kind="missed" time={settled} tip="{pickup_label(pickup)}: {pickup_text(pickup, trip)}"/>
     }
   }
 }
@@ -73,7 +73,7 @@ pub view TrialLine(run: Run, decided: Minute) {
       <Mark
         kind="trial-missed"
         time={settled}
-        tip="{pickup.name}, in the trial: {pickup_text(pickup, trip)}"
+        tip="{pickup_label(pickup)}, in the trial: {pickup_text(pickup, trip)}"
       />
     }
   }
@@ -83,10 +83,13 @@ fn tray_tip(tray: Tray) -> Text {
   "Tray {tray.label.code}: {tray.label.pieces} pieces, ready at {time_text(tray.journey.ready)}"
 }
 
+pub fn pickup_label(pickup: Pickup) -> Text { "{pickup.name} (closes at {time_text(pickup.closes)})" }
+
 pub fn pickup_text(pickup: Pickup, trip: Trip) -> Text {
+  reached = time_text(trip.visits[pickup.street].until)
   match trip.collection(pickup).0 {
-    :made => "collection at {time_text(trip.visits[pickup.street].until)}"
+    :made => "collection at {reached}"
     :customer_closed => "not collected by {time_text(pickup.closes)}"
-    :missed_evening_truck => "collected, but too late for the evening truck"
+    :missed_evening_truck => "collected at {reached}, but too late for the evening truck"
   }
 }
