@@ -62,3 +62,16 @@ test "the last tray is spoken of as past from the minute that it's ready" {
     expect tab.has_text(css(".outlook"), "The last tray {verb} ready at 09:40.")
   }
 }
+
+// The last vans are due out at 08:50.
+test "once every real van has left, it says what they left behind, whatever is held" {
+  tab = open_tab("/")
+  tab.click("Hold Guildhall")
+  scrub_to(tab, 8, 49)
+  expect tab.has_text(css(".outlook"), "30 routes are short of 7,761 pieces.")
+  for (hour, minute, verb) in [(8, 50, "should be"), (19, 0, "was")] {
+    scrub_to(tab, hour, minute)
+    expect tab.texts(css(".outlook"))
+      == ["30 vans left 7,761 pieces behind. The last tray {verb} ready at 09:40."]
+  }
+}
