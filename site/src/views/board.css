@@ -87,15 +87,24 @@ ul { margin: 0; padding: 0; list-style: none; }
 /* The lines are only named once, at the top. */
 .rules span {
   position: absolute;
-  left: 4px;
+  left: 2px;
   top: 12px;
   font-size: 11px;
   white-space: nowrap;
   color: var(--muted-foreground);
 }
 
-.rules .deadline span { top: 30px; }
-.rules .after-dark span { top: 48px; }
+/* The lines pass behind their names, and behind the trucks' captions. */
+.rules span, .pinned :global(.arrival) {
+  z-index: 3;
+  padding: 0 2px;
+  border-radius: 2px;
+  background: var(--paper);
+}
+
+/* These keep clear of the coast truck's line, which has the longest caption. */
+.rules .deadline span { top: 57px; }
+.rules .after-dark span { top: 42px; }
 .districts .rules span { display: none; }
 
 @media (width >= 1600px) and (height >= 950px) {
@@ -108,12 +117,6 @@ ul { margin: 0; padding: 0; list-style: none; }
 
   /* Here it's the page that scrolls, so the board's padding can't keep the focus in sight. */
   .districts :global(button) { scroll-margin-top: 205px; }
-}
-
-/* In a short lane, these have to keep clear of the coast truck's longest caption. */
-@media (width < 820px) {
-  .rules .deadline span { top: 57px; }
-  .rules .after-dark span { top: 42px; }
 }
 
 /* On a phone, a row has two lines, and the lane starts the second. */
@@ -137,7 +140,9 @@ ul { margin: 0; padding: 0; list-style: none; }
   .headings { --row-height: 26px; font-size: 9px; }
   .pinned .rules { top: 50px; }
   .rules span { display: none; }
-  .playhead { opacity: 0.3; }
+
+  /* A row's first line and a district's heading cover this, as they do the other lines. */
+  .districts .playhead { z-index: auto; }
 
   .district h2 {
     position: relative;

@@ -2,6 +2,7 @@ import test_tabs { css, open_tab }
 import ../driving {
   drawn_spans, drawn_times, open_morning, row, scrub_to, set_prices, worth_by_night,
 }
+import ../rules/mornings { week }
 import ../rules/worth { Prices }
 
 with test_tabs
@@ -153,5 +154,22 @@ test "on a phone, nothing on the board overlaps or is cut off" {
     expect not tab.overflows_horizontally(css(".both-ready"))
     expect drawn_spans(tab, ".haul")[0] == "05:30-06:10"
     expect drawn_times(tab, ".districts .playhead") == ["09:10"]
+  }
+}
+
+// Each has a background, to hide the lines, and would hide another label too.
+test "where the lane is shortest, the labels above the routes keep clear of each other" {
+  set_time_limit(120s)
+  tab = open_tab("/")
+  for width in [760, 1100] {
+    tab.resize(width, 800)
+    for morning in week {
+      tab.click("{morning.weekday}: {morning.title}")
+      scrub_to(tab, 10, 0)
+      boxes = tab.bounding_boxes(css(".arrival, .pinned .rules span"))
+      for index, box in boxes {
+        expect boxes[..index].filter(other => other.overlaps(box)) == []
+      }
+    }
   }
 }
