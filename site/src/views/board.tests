@@ -1,6 +1,6 @@
 import test_tabs { css, open_tab }
 import ../driving {
-  drawn_spans, drawn_times, open_morning, row, scrub_to, set_prices, worth_by_night,
+  drawn_spans, drawn_times, give_cutoff, open_morning, row, scrub_to, set_prices, worth_by_night,
 }
 import ../rules/mornings { week }
 import ../rules/worth { Prices }
@@ -132,6 +132,7 @@ test "on a phone, nothing on the board overlaps or is cut off" {
   tab = open_tab("/")
   tab.click(each("Thursday: Stray cage", "Saturday: Short-handed"))
   tab.click(css(".comparison .primary"))
+  give_cutoff(tab, "Wharf Lofts", "09:48")
   scrub_to(tab, 9, 10)
   for width in [320, 360, 390] {
     tab.resize(width, 800)
@@ -147,7 +148,7 @@ test "on a phone, nothing on the board overlaps or is cut off" {
       expect name.x + name.width <= cells[index].x + cells[index].width
     }
 
-    for part in [".ready", ".held-ready", ".upstream", ".back", ".held-back", ".worth"] {
+    for part in [".ready", ".held-ready", ".upstream", ".back", ".cutoff", ".held-back", ".worth"] {
       expect not tab.overflows_horizontally(css("#route-12 {part}"))
     }
 

@@ -16,3 +16,8 @@ time { margin-right: 4px; color: var(--late-text); }
 @keyframes arrive {
   from { background: color-mix(in srgb, var(--late) 35%, transparent); }
 }
+
+@media (width < 360px) {
+  .bulletin { font-size: 13px; line-height: 1.2; }
+  .outlook { font-size: 12px; }
+}

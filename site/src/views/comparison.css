@@ -24,6 +24,8 @@ dt + dd { font-size: 15px; font-weight: 700; }
 }
 
 .net { margin-top: 3px; padding: 6px 0 0; border-top: 1px solid var(--rule); }
+.workings { display: grid; grid-template-columns: minmax(0, 1fr); gap: 6px; }
+.unfold { display: none; }
 .prices { margin-top: -6px; font-size: 11.5px; color: var(--muted-foreground); }
 
 .hindsight {
@@ -32,4 +34,10 @@ dt + dd { font-size: 15px; font-weight: 700; }
   padding: 8px 10px;
   border-radius: var(--radius);
   background: var(--selected);
+}
+
+@media (width < 760px) {
+  .unfold { display: inline-flex; gap: 2px; min-height: 24px; margin-left: 10px; font-size: 12px; }
+  .folded .score:not(.net), .workings.folded { display: none; }
+  .folded .net { margin: -4px 0; padding: 0; border: 0; }
 }

@@ -1,4 +1,5 @@
 // The running comparison of the trial with the real day.
+import icons { Icon }
 import ../desk
 import ../rules/clock { day_ends, time_text }
 import ../rules/town
@@ -38,12 +39,15 @@ view Scores() {
   live net_so_far = desk.prices.net(@so_far)
   live net_by_night = desk.prices.net(@by_night)
 
+  // On a phone, all but the worth is folded away until it's asked for, to keep a route in sight.
+  var is_folded = true
+
   <header class="score">
     <h2>"{desk.decisions_so_far.size.with_noun("route", "routes")} held"</h2>
     <small>"So far"</small>
     <small>"By night"</small>
   </header>
-  <dl>
+  <dl class.folded={@is_folded}>
     <div class="score">
       <dt>"Delivered today"</dt>
       <dd class={tone(@so_far.delivered)}>{signed(@so_far.delivered)}</dd>
@@ -63,16 +67,27 @@ view Scores() {
       <Both real="{@real.missed}" trial="{@trial.missed}"/>
     </div>
     <div class="score net">
-      <dt>"Worth"</dt>
+      <dt>
+        "Worth"
+        <button
+          class="link unfold"
+          aria-expanded={not @is_folded}
+          on.click={@is_folded = not @is_folded}
+        >
+          "Details" <Icon name={if @is_folded { icons.chevron_down } else { icons.chevron_up }}/>
+        </button>
+      </dt>
       <dd class={tone(@net_so_far)}>{exact_dollars(@net_so_far)}</dd>
       <dd class={tone(@net_by_night)}>{exact_dollars(@net_by_night)}</dd>
     </div>
   </dl>
-  <p class="prices">
-    "At {desk.prices.piece_cents}¢ a piece, ${desk.prices.overtime_dollars} an hour and "
-    "${desk.prices.missed_dollars} a collection"
-  </p>
-  <TrendChart/>
+  <div class="workings" class.folded={@is_folded}>
+    <p class="prices">
+      "At {desk.prices.piece_cents}¢ a piece, ${desk.prices.overtime_dollars} an hour and "
+      "${desk.prices.missed_dollars} a collection"
+    </p>
+    <TrendChart/>
+  </div>
 }
 
 view Both(real: Str, trial: Str) { <dd class="both">"Real {real}, trial {trial}"</dd> }

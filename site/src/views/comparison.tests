@@ -1,5 +1,5 @@
 import test_tabs { BrowserTab, css, open_tab }
-import ../driving { give_cutoff, number, other_prices, scrub_to, set_prices }
+import ../driving { give_cutoff, number, open_morning, other_prices, scrub_to, set_prices }
 import ../rules/worth { Prices }
 
 with test_tabs
@@ -127,4 +127,29 @@ test "the comparison is at the user's prices" {
   tab.click("Hold Guildhall")
   scrub_to(tab, 12, 52)
   expect (so_far(tab)[3], by_night(tab)[3]) == ("−$1.00", "+$65.60")
+}
+
+// Tuesday's news is the longest, and by 19:00 there's hindsight to fit in too.
+test "on a phone, a whole route is on the first screen when there are holds" {
+  tab = open_morning("Tuesday")
+  tab.click("Hold 36 short routes")
+  for (hour, width, height) in [(8, 320, 568), (19, 375, 667)] {
+    scrub_to(tab, hour, 0)
+    tab.resize(width, height)
+    first = tab.bounding_box(css("#route-1"))
+    expect tab.bounding_box(css(".masthead")).y == 0.0
+    expect first.y + first.height <= F64(height)
+    expect not tab.overflows_horizontally(css(".net, .net dt"))
+  }
+}
+
+test "a phone shows the worth, and the rest of the comparison when it's asked for" {
+  tab = open_tab("/")
+  tab.click("Hold Guildhall")
+  expect not tab.is_visible("Details")
+  tab.resize(390, 800)
+  expect by_night(tab) == ["−$23.30"] and not tab.is_visible(css(".comparison figure"))
+  tab.press_in("Details", "enter")
+  expect by_night(tab) == ["+503", "+25m", "+2", "−$23.30"]
+  expect tab.is_visible(css(".comparison figure"))
 }

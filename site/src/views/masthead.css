@@ -47,5 +47,6 @@ h1 img { width: 34px; }
 }
 
 @media (width < 600px) {
-  .mornings { display: grid; grid-template-columns: repeat(3, auto); }
+  .mornings { display: grid; grid-template-columns: repeat(3, 1fr); }
+  .mornings button { justify-content: start; gap: 1px; padding: 5px 7px; font-size: 13px; white-space: nowrap; }
 }

@@ -55,6 +55,7 @@ h3 { margin: 0 0 2px; font-size: 13px; }
 @media (width < 800px) {
   .route-dialog { padding: 14px 10px; }
   .timing, .halves { grid-template-columns: minmax(0, 1fr); }
+  .timing :global(.transport) { flex-wrap: wrap; }
   .trays { max-height: 168px; overflow-y: auto; }
 
   .tray-button {
@@ -63,4 +64,9 @@ h3 { margin: 0 0 2px; font-size: 13px; }
     padding: 7px 6px;
     font-size: 12px;
   }
+}
+
+@media (width < 360px) {
+  .tray-button { grid-template-columns: 32px 56px auto auto; padding-inline: 4px; font-size: 11px; }
+  .lost { font-size: 10px; }
 }
