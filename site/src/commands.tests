@@ -35,6 +35,13 @@ test "the help says that a real office is less sure when a setback will end" {
   )
 }
 
+test "the help explains cut-offs and best times" {
+  tab = open_tab("/")
+  tab.click("How it works")
+  expect tab.has_text(role(:dialog), "To change a cut-off, take the hold back.")
+  expect tab.has_text(role(:dialog), "The best time to leave is the one that should be worth most")
+}
+
 test "the help gives the user's prices" {
   tab = open_tab("/")
   set_prices(tab, other_prices)

@@ -20,6 +20,17 @@ pub view Help() {
           "It has more to deliver, too, so it's out for longer."
         </p>
         <p>
+          <b>"A cut-off"</b>
+          " says “wait until 09:05, then go”. Pick a route's name to give one, while its van is in the "
+          "yard. The van goes sooner if its mail is all ready, but never before it's due out. To change "
+          "a cut-off, take the hold back."
+        </p>
+        <p>
+          <b>"The best time"</b>
+          " to leave is the one that should be worth most by night. On a row that isn't held, it's only "
+          "advice. Verdicts gives each route one standing cut-off for the whole week."
+        </p>
+        <p>
           <b>"The costs."</b>
           " Overtime starts at {time_text(shift_ends)}. A collection is missed if the customer closes "
           "first, or the van is back after the {time_text(evening_truck)} truck. At {time_text(dusk)}, "
