@@ -70,7 +70,11 @@ live best_times = @forecast.runs.map(
 
 // The best time to leave, for a route that's short and could still be held.
 pub fn advice(route: Route) -> Choice? {
-  if @holdable.any(short => short.number == route.number) { @best_times[route.number - 1] } else { none }
+  if @holdable.any(short => short.number == route.number) {
+    @best_times[route.number - 1]
+  } else {
+    none
+  }
 }
 
 pub fn decisions_on(index: Int) -> Holds { @saved_holds.value.get(week[index].weekday) else Map() }

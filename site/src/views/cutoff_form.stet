@@ -34,8 +34,7 @@ fn refusal_text(refusal: Refusal) -> Text {
     :too_soon => "A cut-off has to be later than the clock."
     :too_late => "A cut-off can't be later than {time_text(last_call)}."
     :has_left => "This van has already left. Rewind to give it a cut-off."
-    :has_one(cutoff) =>
-      "This hold already has a cut-off of {time_text(cutoff.time)}, given at {time_text(cutoff.given)}. "
-        + "To change it, take the hold back."
+    :has_one(cutoff) => "This hold already has a cut-off of {time_text(cutoff.time)}, given at {time_text(cutoff.given)}. "
+      + "To change it, take the hold back."
   }
 }

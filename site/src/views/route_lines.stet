@@ -83,7 +83,9 @@ fn tray_tip(tray: Tray) -> Text {
   "Tray {tray.label.code}: {tray.label.pieces} pieces, ready at {time_text(tray.journey.ready)}"
 }
 
-pub fn pickup_label(pickup: Pickup) -> Text { "{pickup.name} (closes at {time_text(pickup.closes)})" }
+pub fn pickup_label(pickup: Pickup) -> Text {
+  "{pickup.name} (closes at {time_text(pickup.closes)})"
+}
 
 pub fn pickup_text(pickup: Pickup, trip: Trip) -> Text {
   reached = time_text(trip.visits[pickup.street].until)

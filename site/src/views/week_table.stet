@@ -50,7 +50,13 @@ fn columns() -> List<data_table.Column> {
   for morning in week {
     width = max(66, 28 + 6 * morning.title.size)
     all.push(
-      data_table.column(morning.weekday, morning.title, width: width, numeric: true, has_data: false)
+      data_table.column(
+        morning.weekday,
+        morning.title,
+        width: width,
+        numeric: true,
+        has_data: false,
+      )
     )
   }
 
@@ -93,7 +99,9 @@ pub view WeekTable(routes: [RouteWeek], on.watch: (Route, Int)) {
         "verdict" => <span class="verdict is-{summary.verdict.name}">{summary.verdict.label}</span>
         "cutoff_net" => <span class="standing">
           if summary.cutoff is some(time) {
-            <b>{time_text(time)}</b>" for "<span class="gain">{signed_dollars(summary.cutoff_net)}</span>
+            <b>{time_text(time)}</b>
+            " for "
+            <span class="gain">{signed_dollars(summary.cutoff_net)}</span>
           } else {
             "On time"
           }
