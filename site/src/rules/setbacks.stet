@@ -2,6 +2,8 @@
 import ./clock { Minute }
 import ./town { District, Truck }
 
+part proofs/setbacks
+
 // The work that's done on a tray, in order.
 pub type Stage = plant_sort | loading | road | office_sort | streets
 
@@ -33,8 +35,17 @@ pub fn known_at(setbacks: [Setback], now: Minute) -> List<Setback> {
 // Returns how long a job that usually takes `minutes` takes if it's begun at `start`. Where
 // setbacks overlap, the worst of them sets the speed.
 pub fn time_taken(start: Minute, minutes: Int, setbacks: [Setback]) -> Size {
+  // It ends at the first minute when its work is all done.
+  claim work_done(start, start + result, setbacks) >= minutes * 100
+  claim every time in start..start + result { work_done(start, time, setbacks) < minutes * 100 }
+
   var taken: Size = 0, work_left = minutes * 100
   while work_left > 0 {
+    invariant work_left == minutes * 100 - work_done(start, start + taken, setbacks)
+    invariant every time in start..start + taken {
+      work_done(start, time, setbacks) < minutes * 100
+    }
+
     work_left -= speed_at(start + taken, setbacks)
     taken += 1
   }
@@ -43,6 +54,8 @@ pub fn time_taken(start: Minute, minutes: Int, setbacks: [Setback]) -> Size {
 }
 
 fn speed_at(time: Minute, setbacks: [Setback]) -> Int {
+  claim result == worst_speed(time, setbacks)
+
   var speed = 100
   for setback in setbacks {
     if setback.from <= time < setback.until { speed = min(speed, setback.speed) }

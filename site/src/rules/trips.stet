@@ -4,6 +4,8 @@ import ./setbacks { Setback }
 import ./town { Pickup, Route, Street, streets_per_route }
 import ./trays { Tray }
 
+part proofs/trips
+
 const pieces_delivered_a_minute = 20
 
 // The time that a carrier needs on one street. It's cut short, or never begun, at `turns_back`.
@@ -22,17 +24,22 @@ pub type Trip {
 // The van takes every tray that's ready when it leaves, and the more it takes the longer it's out.
 pub fn drive(route: Route, trays: [Tray], departs: Minute, setbacks: [Setback]) -> Trip {
   claim result.departs == departs
+  claim follows_route(result, route, trays, setbacks)
 
   var visits = List<Visit>(), time = departs + route.drive
   for street in 0..streets_per_route {
-    aboard = trays.filter(tray => tray.label.street == street and tray.journey.ready <= departs)
-    until = time + time_on_street(route, aboard.sum(tray => tray.label.pieces), time, setbacks)
+    until = time + time_on_street(route, pieces_aboard(street, trays, departs), time, setbacks)
     visits.push(Visit { from: time, until })
     time = until
   }
 
   turns_back = min(time, max(dusk, departs))
   Trip { departs, visits, turns_back, back: turns_back + route.drive }
+}
+
+fn pieces_aboard(street: Int, trays: [Tray], departs: Minute) -> Int {
+  aboard = trays.filter(tray => tray.label.street == street and tray.journey.ready <= departs)
+  aboard.sum(tray => tray.label.pieces)
 }
 
 // A street's pace is set as it's begun, so that later news can't change scans already made.
