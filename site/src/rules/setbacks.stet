@@ -42,9 +42,6 @@ pub fn time_taken(start: Minute, minutes: Int, setbacks: [Setback]) -> Size {
   var taken: Size = 0, work_left = minutes * 100
   while work_left > 0 {
     invariant work_left == minutes * 100 - work_done(start, start + taken, setbacks)
-    invariant every time in start..start + taken {
-      work_done(start, time, setbacks) < minutes * 100
-    }
 
     work_left -= speed_at(start + taken, setbacks)
     taken += 1

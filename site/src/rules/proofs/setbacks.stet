@@ -55,5 +55,6 @@ pub proof fn later_job_ends_no_sooner(
     start + a <= later + b
   }
 
+  // By the time that the later job ends, the earlier one has had at least as much work done.
   if time_taken(later, minutes, more) returns b { less_is_done(start, later, later + b, few, more) }
 }
