@@ -15,12 +15,16 @@ been tried in Chromium.
 - **Pick a morning.** It opens at 08:10, with bad news in and every van still in the yard.
 - **Hold** a route from its row, or many from *Hold several*. The trial runs as a faint line under the
   real one. *Go* sends a waiting van with what it has, and pressing *Held* takes the hold back.
+- **Give a cut-off** by picking a route's name, and then one of its times to leave or a time of your
+  own. A short row advises its best time. *Hold several* can give each route its best time, or one
+  cut-off to all held vans, and skips any that can't take one.
 - **Play, or drag along the clock.** The side panel sets pieces delivered against overtime and missed
   collections, and accounts for every piece.
 - **Pick a route's name** to open its trays and see where each one stalled. It also gives the times
   that are in the lane's tooltips, and the clock's keys work there as they do on the board.
 - **Verdicts** tries the full wait on every route and morning, at prices that you set, and sorts the
-  routes into those worth holding, those that depend and those that should always go.
+  routes into those worth holding, those that depend and those that should always go. It also gives
+  each route a standing cut-off.
 
 *How it works*, or the `?` key, gives the town's deadlines and the keyboard shortcuts.
 
@@ -72,9 +76,10 @@ These must always hold:
 
 ## What was decided where the brief is silent
 
-- On the real day, every van leaves on time. A held van waits for all of its mail, but not past noon.
+- On the real day, every van leaves on time. With no cut-off or order to go, a held van waits for all
+  of its mail, but not past noon.
 - Projections use only the news and the decisions so far, so they can turn out wrong.
-- Holding a van that has already left rewinds to 08:10 first, so that no decision is backdated.
+- Pressing *Hold* for a van that has left rewinds to 08:10 first, so that no decision is backdated.
 - Rewinding past a decision keeps it, and it takes effect again when the clock reaches it. Holding
   that route again from the menu brings the hold forward, and keeps its order to go. Pressing *Go*
   again brings that order forward. Neither forgets anything, so neither asks.
@@ -85,6 +90,9 @@ These must always hold:
 - A route whose hold lies ahead of the clock counts as unheld. Its row gives advice, a cut-off of its
   own brings the hold forward, and *Cut-off for all held vans* neither sets nor counts it.
 - A van that has a cut-off still lists all of its choices, so that you can see whether to change it.
+- The menu's counts say what a press would do. So after a rewind, *Each until its best time* doesn't
+  count a route whose cut-off lies ahead.
+- On a phone, the comparison shows just the trial's worth until you press *Details*.
 - A time is typed on the page's 24-hour clock, as 09:05, 9:05 or, for a phone's keypad, 905.
 - A suggested trial asks before it replaces a hold, a cut-off or an order to go.
 - A yes forgets only what the question was about. A hold that another tab made or changed meanwhile
@@ -126,30 +134,35 @@ out from the morning alone, and the code for a trial can only read it.
 
 - Proved: a route that isn't held is untouched, and up to the minute of the decision a held one has
   the same pieces in each place, overtime and missed collections (`holds.stet`).
-- Proved: whatever has been decided already, holding or sending a van changes none of those at any
-  earlier minute (`replay.stet`). Taking a hold back forgets that it was tried, and changes none of
-  them before the minute that it was decided.
+- Proved: whatever has been decided already, holding, sending or giving a cut-off changes none of those
+  at any earlier minute (`replay.stet`). Taking a hold back forgets that it was tried, and changes none
+  of them before the minute that it was decided.
 - Only tested: adding the routes' scores up for the comparison.
 
 **Vans do as they're told.**
 
 - Proved: holding a van that isn't yet due out or held records the time on the clock, and so does
-  sending a held van that hasn't yet been sent. Taking back a hold with no order to go removes it. None
-  of them moves the clock, or touches another route's hold (`replay.stet`).
+  sending a held van that hasn't yet been sent. Taking back a hold with no order to go or cut-off
+  removes it. None of them moves the clock, or touches another route's hold (`replay.stet`).
 - Proved: a real van leaves on time (`days.stet`). A held one never leaves early, and otherwise goes
-  at the first minute when its mail is all ready, it has been sent, or it's noon. Left to wait, it
-  takes every tray that's ready by noon (`holds.stet`).
+  at the first minute when its mail is all ready, it has been sent, its cut-off has come, or it's
+  noon. Left to wait, it takes every tray that's ready by its cut-off, or else by noon (`holds.stet`).
+- Proved: on any day at all, no van that's due out waits past its cut-off (`holds.stet`).
+- Proved: a cut-off is taken just when its time is good, the trial's van is in the yard and its hold has
+  none. It then holds the route and keeps any order to go. Otherwise nothing changes (`replay.stet`).
 - Proved: given the setbacks that the real van met, a hold that doesn't delay it changes nothing
   (`holds.stet`).
 - Only tested: that a trial is given those setbacks, that holding a van that has left rewinds first,
-  and that each morning keeps its own clock and holds.
+  reading a typed time, the reason for a refusal, the menu's items, and that each morning keeps its own
+  clock and holds.
 
 **Your decisions aren't lost.**
 
-- Proved: moving the clock, holding and sending keep every hold and order to go, at the same minute
-  or a sooner one (`replay.stet`).
-- Proved: the page only forgets a hold from *Held* or after you've said yes, and an order to go only
-  after a yes (`app.stet`, `replay.stet`). This relies on Stet's experimental model of a page.
+- Proved: moving the clock, holding, sending and giving a cut-off keep every hold and order to go, at
+  the same minute or a sooner one, and every cut-off just as it was (`replay.stet`).
+- Proved: the page only forgets a hold from *Held* or after you've said yes, and an order to go or a
+  cut-off only after a yes (`app.stet`, `replay.stet`). This relies on Stet's experimental model of a
+  page.
 - Proved: given the holds that you agreed to lose, just those that are still the same are forgotten
   (`replay.stet`).
 - Only tested: that *Held* takes back just its own route's hold, what a question says and which holds
@@ -160,10 +173,19 @@ out from the morning alone, and the code for a trial can only read it.
 - Proved: the news so far is just the setbacks that have begun (`setbacks.stet`), and the decisions so
   far are just those made by now (`replay.stet`). Adding later setbacks doesn't change the morning
   that the office expects (`mornings.stet`).
+- Proved: giving a cut-off leaves the decisions as they stood at every earlier minute (`replay.stet`).
 - Proved: no stay in a tray's history runs past the present, or is blamed on later news or on trouble
   that only another truck had (`history.stet`).
 - Only tested: that the rows, the chart, a route's dialog and the suggested holds use those and not
   the recorded day, and that a forecast has every tray where it really is until the next news.
+
+**No minute is worth more than the best time.**
+
+- Proved: for any route, trays, news and prices, leaving at any minute from the soonest until noon is
+  worth no more than the best time. Of the choices that are worth as much, it's the earliest
+  (`choices.stet`). That's because a van that leaves later with the same mail is never ahead.
+- Only tested: which other choices are listed, and that a choice's figures are what that cut-off then
+  gives. `choices.tests` compares the best time with trying every cut-off, after each piece of news.
 
 **Verdicts follow from what the holds were worth, at your prices.**
 
@@ -171,13 +193,15 @@ out from the morning alone, and the code for a trial can only read it.
   they all paid, and "Always go" just when none did (`verdicts.stet`).
 - Proved: overtime and missed collections are priced with no rounding (`worth.stet`).
 - Only tested: what a hold is worth, that trying it earns that much, which routes should pay, where a
-  shorter wait paid, and that every screen uses your prices.
+  shorter wait paid, and that every screen uses your prices. So are the standing cut-offs, which
+  `verdicts.tests` compares with trying every minute on all six mornings.
 
 Everything else is only tested, mostly against answers worked out by hand: the times of trucks,
 sorting and streets, the amounts of overtime and missed collections, and where a tray stalled.
 `history.tests` checks each stall of the week, at every minute, against its morning without each
 setback. `board.tests` checks that the board fits a laptop and a phone.
-`keyboard.tests` follows the focus, and checks that a lane's times can be read without a mouse.
+`keyboard.tests` follows the focus, and checks that a lane's times can be read without a mouse. That
+the clock's lines pass behind the labels has only been checked by eye.
 
 Some things are checked as the page runs, wherever the compiler couldn't prove them: that a tray's
 scans come in order, that a street takes some time, that an index is in range, and that no sum
@@ -187,8 +211,8 @@ prices.
 
 ## Stet's parts
 
-It uses the starter's look, icons, `extra/data_table` for both tables, and the dialog, tabs, menus,
-tooltips and shortcuts widgets. These might have fitted, and were left:
+It uses the starter's look, icons, `extra/data_table` for the three tables, and the dialog, tabs, menus,
+toasts, tooltips and shortcuts widgets. These might have fitted, and were left:
 
 - `extra/data_table` for the board, which is a chart. Its rows share one time axis with the trucks,
   the slider and the lines that run down through them.
@@ -196,4 +220,4 @@ tooltips and shortcuts widgets. These might have fitted, and were left:
   out of sight.
 - `extra/panes`, since the side panel needs one width, and joins a single column on a small screen.
 - The combobox's `MultiSelect`, since routes are chosen on their rows, beside their figures.
-- Toasts, since the news belongs to the replay's clock and has to come and go as that's scrubbed.
+- Toasts for the news, which belongs to the replay's clock and has to come and go as that's scrubbed.
