@@ -21,7 +21,8 @@ been tried in Chromium.
 - **Play, or drag along the clock.** The side panel sets pieces delivered against overtime and missed
   collections, and accounts for every piece.
 - **Pick a route's name** to open its trays and see where each one stalled. It also gives the times
-  that are in the lane's tooltips, and the clock's keys work there as they do on the board.
+  that are in the lane's tooltips, and the clock's keys work there as they do on the board, except
+  while you're typing a cut-off.
 - **Verdicts** tries the full wait on every route and morning, at prices that you set, and sorts the
   routes into those worth holding, those that depend and those that should always go. It also gives
   each route a standing cut-off.

@@ -62,7 +62,13 @@ test "every key but the help's does the same in a route's dialog as on the board
   set_time_limit(120s)
   (board, route) = (open_tab("/"), open_tab("/"))
   route.click("Trays for Guildhall")
-  place = each(".history h3", "header button", ".play", "input", ".tray-button[aria-pressed=true]")
+  place = each(
+    ".history h3",
+    "header button",
+    ".play",
+    ".scrubber input",
+    ".tray-button[aria-pressed=true]",
+  )
   target = css(".route-dialog {place}")
   if place == ".history h3" { route.click(target) } else { route.focus(target) }
 
