@@ -18,6 +18,7 @@ been tried in Chromium.
 - **Give a cut-off** by picking a route's name, and then one of its times to leave or a time of your
   own. A short row advises its best time. *Hold several* can give each route its best time, or one
   cut-off to all held vans, and skips any that can't take one.
+- **Change a cut-off** in the same dialog. Pick or type another time, or press *Ten more minutes*.
 - **Play, or drag along the clock.** The side panel sets pieces delivered against overtime and missed
   collections, and accounts for every piece.
 - **Pick a route's name** to open its trays and see where each one stalled. It also gives the times
@@ -45,7 +46,7 @@ been tried in Chromium.
 - **A short wait doesn't change a route's verdict.** The three groups, hindsight and *Those that
   should pay* judge the full wait.
 - **Every collection gives its closing time,** to show the slack.
-- **Once every real van has left, the news says what they left behind.**
+- **Once every real van has left, the news says how many pieces they left without.**
 
 ### Cut-offs
 
@@ -55,11 +56,15 @@ giving one also holds the route.
 - **The van leaves at the first of these:** its mail is all ready, its cut-off, *Go*, noon. It never
   leaves before it's due out, and takes any tray that's ready that very minute.
 - **The trial's van must still be in the yard.** Otherwise, or for a bad time, the page says why and
-  changes nothing, not even the clock.
-- **A hold has one cut-off,** even if that was given later than the clock. To change it, take the hold
-  back. A cut-off and an order to go never erase each other.
-- **From the minute it's given,** the row shows it and projections use it. Rewinding keeps it, as does
-  bringing its hold forward. It's saved and shared between tabs with its hold.
+  changes nothing, not even the clock. Once the van has left, its dialog says when.
+- **A hold has one cut-off,** however often it's changed, and even if it was given later than the
+  clock. *Hold several* skips a van that has one. A cut-off and an order to go never erase each other.
+- **It can be changed while its row shows it** and the trial's van is in the yard, to any time that a
+  new one could have. The page doesn't ask first. The time that it already has changes nothing.
+- ***Ten more minutes*** is offered just then. It adds ten minutes to the cut-off, stopping at 12:00,
+  and once there says that it can't be later.
+- **From the minute it's given or changed,** the row shows it and projections use it. Rewinding keeps
+  it, as does bringing its hold forward. It's saved and shared between tabs with its hold.
 - **A van in the yard has choices:** leaving as soon as it can, and each later minute, up to noon, when
   one of its trays should be ready. The *best time* is the one worth most by night, at your prices and
   on the news so far, or the earliest of equals.
@@ -70,8 +75,10 @@ giving one also holds the route.
 
 These must always hold:
 
-- Whatever news comes, no van that's due out waits past its cut-off.
-- A cut-off changes no figure, even a projected one, before the minute it was given.
+- Whatever news comes, no van that's due out waits past the cut-off that its row shows.
+- A cut-off changes no figure, even a projected one, before the minute it was given. Nor does a change
+  to one, so a rewind shows the time that it had then.
+- Changing a cut-off never moves the clock or touches another route.
 - On the same news and prices, no minute at which a van could still leave is worth more than its best
   time.
 
@@ -91,6 +98,14 @@ These must always hold:
 - A route whose hold lies ahead of the clock counts as unheld. Its row gives advice, a cut-off of its
   own brings the hold forward, and *Cut-off for all held vans* neither sets nor counts it.
 - A van that has a cut-off still lists all of its choices, so that you can see whether to change it.
+- Changing a cut-off after a rewind keeps the changes that lie ahead, since the page doesn't ask and so
+  mustn't forget them. The dialog then names the next one. Each takes effect again at its minute, unless
+  the cut-off has sent the van by then. Of two changes in one minute, the second replaces the first.
+- A cut-off can pass before its van is due out, and can still be changed. *Ten more minutes* is refused
+  if that wouldn't bring it past the clock.
+- While a cut-off can be changed, the time when the van is due out can be picked too, if it's still to
+  come.
+- A question about a changed cut-off gives the time that it ends up with, even if that change lies ahead.
 - The menu's counts say what a press would do. So after a rewind, *Each until its best time* doesn't
   count a route whose cut-off lies ahead.
 - On a phone, the comparison shows just the trial's worth until you press *Details*.
