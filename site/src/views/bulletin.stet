@@ -19,7 +19,7 @@ pub view Bulletin() {
       if @shortfall is some(short) {
         verb = if short.ready > desk.now { "should be" } else { "was" }
         if @have_left {
-          "{short.routes.with_noun("van", "vans")} left {short.pieces.with_commas()} pieces behind. "
+          "{short.routes.with_noun("van", "vans")} left without {short.pieces.with_commas()} pieces. "
         } else {
           "{short.routes.with_noun("route is", "routes are")} short of {short.pieces.with_commas()} pieces. "
         }

@@ -64,7 +64,7 @@ test "the last tray is spoken of as past from the minute that it's ready" {
 }
 
 // The last vans are due out at 08:50.
-test "once every real van has left, it says what they left behind, whatever is held" {
+test "once every real van has left, it says what they left without, whatever is held" {
   tab = open_tab("/")
   tab.click("Hold Guildhall")
   scrub_to(tab, 8, 49)
@@ -72,6 +72,13 @@ test "once every real van has left, it says what they left behind, whatever is h
   for (hour, minute, verb) in [(8, 50, "should be"), (19, 0, "was")] {
     scrub_to(tab, hour, minute)
     expect tab.texts(css(".outlook"))
-      == ["30 vans left 7,761 pieces behind. The last tray {verb} ready at 09:40."]
+      == ["30 vans left without 7,761 pieces. The last tray {verb} ready at 09:40."]
   }
+}
+
+test "pieces that are still on a truck aren't said to be left behind" {
+  tab = open_tab("/")
+  tab.click("Wednesday: Nearly there")
+  scrub_to(tab, 9, 6)
+  expect tab.has_text(css(".outlook"), "18 vans left without 6,032 pieces.")
 }
