@@ -8,7 +8,8 @@ import ./cutoff_form { CutoffForm }
 
 // `children` go under the cut-off, beside the choices.
 pub view Leaving(route: Route, children: view()) {
-  live is_in_yard = desk.now < desk.trial.run(route.number).trip.departs
+  live departs = desk.trial.run(route.number).trip.departs
+  live is_in_yard = desk.now < @departs
   live open = choices.open_at(desk.now, desk.forecast.run(route.number), desk.forecast.setbacks)
 
   // The reason is worked out afresh, so that it stays true as the clock moves.
@@ -31,14 +32,17 @@ pub view Leaving(route: Route, children: view()) {
     <div class="order">
       <CutoffForm refusal={@refusal} on.give={give(value)}/>
       <p role="status">
+        if not @is_in_yard {
+          van = if desk.decisions_so_far.has(route.number) { "The trial's van" } else { "The van" }
+          <b>"{van} left at {time_text(@departs)}. "</b>
+        }
         if desk.decisions_so_far.get(route.number)?.cutoff is some(cutoff) {
           <b class="given">
             "Its cut-off is {time_text(cutoff.time)}, given at {time_text(cutoff.given)}."
           </b>
-        } else {
+        } else if @is_in_yard {
           <span class="muted">
-            if @is_in_yard { "Pick a time, or type one. " }
-            "A cut-off holds the van until then, or until its mail is all ready."
+            "Pick a time, or type one. A cut-off holds the van until then, or until its mail is all ready."
           </span>
         }
       </p>

@@ -2,9 +2,12 @@ import test_tabs { BrowserTab, css, open_tab }
 import ../driving {
   enter_cutoff, give_cutoff, open_morning, row, scrub_to, set_prices, time_shown, worth_by_night,
 }
+import ../rules/clock { at }
 import ../rules/worth { Prices }
 
 with test_tabs
+
+const status = css(".order [role=status]")
 
 test "a cut-off holds a route until then, or until its mail is ready, but never sends it early" {
   (time, leaves, back, worth) = each(
@@ -133,6 +136,25 @@ test "a van has choices until the minute that it leaves, and the focus outlasts 
   tab.press_in("Cut-off at 09:29", ".")
   expect time_shown(tab) == "08:42" and tab.count(css(".choices")) == 0
   expect tab.is_focused(css(".leaving"))
+}
+
+test "from the minute that the trial's van leaves, its dialog says when, and invites nothing" {
+  (hold, leaves, said) = each(
+    (`[]`, at(8, 42), "The van left at 08:42."),
+    (`[[2,{"decided":490}]]`, at(9, 50), "The trial's van left at 09:50."),
+    (`[[2,{"decided":490,"sent":540}]]`, at(9, 0), "The trial's van left at 09:00."),
+  )
+  tab = open_morning("Tuesday")
+  tab.store(:local, "holds", `{"Tuesday":` + hold + `}`)
+  scrub_to(tab, 0, leaves - 1)
+  tab.click("Trays for Guildhall")
+  expect tab.texts(status) == [
+    "Pick a time, or type one. A cut-off holds the van until then, or until its mail is all ready.",
+  ]
+  for key in [".", "e"] {
+    tab.press_in("Close", key)
+    expect tab.texts(status) == [said]
+  }
 }
 
 test "the choices use only the news so far" {
