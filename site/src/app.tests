@@ -92,6 +92,12 @@ test "saved holds and prices are only used if the page could have made them" {
     (`{"decided":-1}`, `{"overtime_dollars":9000000000000000000}`, false),
     (`{"decided":490,"cutoff":{"given":480,"time":560}}`, `{`, false),
     (`{"decided":490,"cutoff":{"given":490,"time":721}}`, `{`, false),
+    (`{"decided":490,"changes":[{"given":500,"time":560}]}`, `{`, false),
+    (
+      `{"decided":490,"cutoff":{"given":490,"time":560},"changes":[{"given":490,"time":570}]}`,
+      `{`,
+      false,
+    ),
     (`{`, `{`, false),
   )
   tab = open_tab("/")

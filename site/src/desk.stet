@@ -84,6 +84,8 @@ pub fn is_waiting(route: Route) -> Bool {
   route.leaves <= @now < @trial.run(route.number).trip.departs
 }
 
+pub fn cutoff_for(route: Route) -> Cutoff? { @current.cutoff(@recorded.run(route.number)) }
+
 pub fn stays(tray: Tray) -> List<Stay> {
   history.stays(tray, journey_on(@smooth, tray), @all_trays, @morning.setbacks, @now)
 }
@@ -169,14 +171,17 @@ pub fn take_back(route: Route) {
   kept = @decisions.get(route.number) else return
   at_stake = @decisions.filter((number, _) => number == route.number)
   title = "Take back the hold on {route.name}?"
-  warning = "This also forgets {orders_text(kept)}."
+  warning = "This also forgets {orders_text(route, kept)}."
   _ = await ask_to_forget(@weekday, at_stake, title, warning, "Take back")
 }
 
-fn orders_text(made: Hold) -> Text {
+fn orders_text(route: Route, made: Hold) -> Text {
   var orders = List<Text>()
   if made.sent is some(sent) { orders.push("your order to go at {time_text(sent)}") }
-  if made.cutoff is some(cutoff) { orders.push("your cut-off of {time_text(cutoff.time)}") }
+  if made.last_cutoff(route.leaves) is some(cutoff) {
+    orders.push("your cut-off of {time_text(cutoff.time)}")
+  }
+
   orders.join(" and ")
 }
 

@@ -14,12 +14,56 @@ pub data Cutoff { given: Minute, time: Minute } where given < time <= last_call
 Cutoff is Json
 
 // When the supervisor told a van to wait, and when she gave up and sent it anyway, if she did.
-pub data Hold { decided: Minute, sent: Minute? = none, cutoff: Cutoff? = none }
-  where day_starts <= decided <= (sent else decided) and decided <= (cutoff?.given else decided)
+// `cutoff` is as it was first given, and `changes` has each time that it was given later, since a
+// rewind has to show what the van had been told by then.
+pub data Hold {
+  decided: Minute,
+  sent: Minute? = none,
+  cutoff: Cutoff? = none,
+  changes: List<Cutoff> = [],
+}
+  where day_starts <= decided <= (sent else decided)
+    and decided <= (cutoff?.given else decided)
+    and (changes.is_empty() or (cutoff is some(first) and follow_in_order(first, changes)))
 
 Hold is Json
 
+// A minute has one change at most.
+fn follow_in_order(first: Cutoff, changes: [Cutoff]) -> Bool {
+  every index, change in changes {
+    first.given < change.given and (index == 0 or changes[index - 1].given < change.given)
+  }
+}
+
 pub fn Hold.is_full_wait(self) -> Bool { @sent is none and @cutoff is none }
+
+// The cut-off that's in force at `now`, for a van that's due out at `due`. After a rewind, she can
+// cut a van off before a change that she'd already made, which then comes too late to count.
+pub fn Hold.cutoff_at(self, now: Minute, due: Minute) -> Cutoff? {
+  var current = try @cutoff
+  if now < current.given { return none }
+  for change in @changes {
+    if now < change.given or max(due, current.time) <= change.given { break }
+    current = change
+  }
+
+  current
+}
+
+// The cut-off that a van ends up with, once every change has been made.
+pub fn Hold.last_cutoff(self, due: Minute) -> Cutoff? { @cutoff_at(last_call, due) }
+
+// Whether a time that the van was given has come by `now`, and wasn't changed before it came.
+spec fn is_cut_off(hold: Hold, due: Minute, now: Minute) -> Bool {
+  first = hold.cutoff else return false
+  stands_until(first, hold, due, now)
+    or (any change in hold.changes { stands_until(change, hold, due, now) })
+}
+
+spec fn stands_until(cutoff: Cutoff, hold: Hold, due: Minute, now: Minute) -> Bool {
+  comes = max(due, cutoff.time)
+  comes <= now and not (any change in hold.changes { cutoff.given < change.given < comes })
+}
 
 // The hold on each route that has one, by the route's number.
 pub type Holds = Map<Int, Hold>
@@ -32,6 +76,7 @@ pub spec fn as_it_stood(hold: Hold?, now: Minute) -> Hold? {
     decided: made.decided,
     sent: if made.sent is some(sent) and now < sent { none } else { made.sent },
     cutoff: if made.cutoff is some(cutoff) and now < cutoff.given { none } else { made.cutoff },
+    changes: made.changes.filter(change => change.given <= now),
   }
 }
 
@@ -39,19 +84,20 @@ pub spec fn as_it_stood(hold: Hold?, now: Minute) -> Hold? {
 // call comes.
 fn departure(run: Run, hold: Hold) -> Minute {
   all_ready = run.trays.map(tray => tray.journey.ready).max() else run.trip.departs
-  gives_up = min(hold.sent else last_call, hold.cutoff?.time else last_call)
+  cutoff = hold.last_cutoff(run.trip.departs)
+  gives_up = min(hold.sent else last_call, cutoff?.time else last_call)
   max(run.trip.departs, min(all_ready, gives_up))
 }
 
 // Whether the trial's van has yet to leave.
-pub fn is_in_yard(real: Run, hold: Hold?, now: Minute) -> Bool {
+pub fn is_in_yard(real: Run, hold: read Hold?, now: Minute) -> Bool {
   claim result == (now < real.trip.departs or is_kept_waiting(real, hold, now))
 
   if hold is some(made) and made.decided < real.trip.departs { return now < departure(real, made) }
   now < real.trip.departs
 }
 
-pub fn held_run(run: Run, hold: Hold?, setbacks: [Setback]) -> Run {
+pub fn held_run(run: Run, hold: read Hold?, setbacks: [Setback]) -> Run {
   // A hold moves nothing but the van. It never sends one out early, or calls one back.
   claim identical(result.route, run.route) and identical(result.trays, run.trays)
   claim result.trip.departs >= run.trip.departs
@@ -60,7 +106,9 @@ pub fn held_run(run: Run, hold: Hold?, setbacks: [Setback]) -> Run {
   // A van that's left to wait takes every tray that's ready by its cut-off, or else by last call.
   claim if hold is some(made) and made.decided < run.trip.departs and made.sent is none {
     every tray in run.trays {
-      if tray.journey.ready <= (made.cutoff?.time else last_call) { result.trip.carries(tray) }
+      if tray.journey.ready <= (made.last_cutoff(run.trip.departs)?.time else last_call) {
+        result.trip.carries(tray)
+      }
     }
   }
 
@@ -90,10 +138,9 @@ spec fn leaves_when_it_should(tried: Run, real: Run, hold: Hold?) -> Bool {
 spec fn is_kept_waiting(real: Run, hold: Hold?, now: Minute) -> Bool {
   made = hold else return false
   is_sent = made.sent is some(sent) and sent <= now
-  is_cut_off = made.cutoff is some(cutoff) and cutoff.time <= now
   made.decided < real.trip.departs
     and not is_sent
-    and not is_cut_off
+    and not is_cut_off(made, real.trip.departs, now)
     and now < last_call
     and (any tray in real.trays { now < tray.journey.ready })
 }
@@ -118,10 +165,15 @@ pub fn trial(recorded: Day, holds: Holds) -> Day {
     leaves_when_it_should(result.runs[index], run, holds.get(run.route.number))
   }
 
-  // Whatever the day brings, no van that's due out waits past its cut-off.
+  // Whatever the day brings, no van that's due out waits past the cut-off that's in force. If
+  // that's due in the next minute, it's too late to change it.
   claim every index, run in recorded.runs {
-    if holds.get(run.route.number)?.cutoff is some(cutoff) {
-      result.runs[index].trip.departs <= max(run.trip.departs, cutoff.time)
+    every now: Minute {
+      if holds.get(run.route.number) is some(hold)
+          and hold.cutoff_at(now, run.trip.departs) is some(cutoff)
+          and max(run.trip.departs, cutoff.time) <= now + 1 {
+        result.runs[index].trip.departs <= max(run.trip.departs, cutoff.time)
+      }
     }
   }
 

@@ -36,6 +36,24 @@ test "a van leaves at the first of its cut-off, its order to go and its last tra
   }
 }
 
+// The van is due out at 08:30.
+test "a change to a cut-off counts if it's made before that cut-off sends the van" {
+  cases: List<(Minute, List<(Minute, Minute)>, Minute)> = [
+    (at(9, 0), [(at(8, 59), at(9, 30))], at(9, 30)),
+    (at(9, 0), [(at(9, 0), at(9, 30))], at(9, 0)),
+    (at(9, 0), [(at(8, 40), at(8, 50))], at(8, 50)),
+    (at(8, 10), [(at(8, 29), at(9, 30))], at(9, 30)),
+    (at(8, 10), [(at(8, 30), at(9, 30))], at(8, 30)),
+    (at(9, 0), [(at(8, 50), at(9, 20)), (at(9, 10), at(9, 40))], at(9, 40)),
+    (at(9, 0), [(at(9, 5), at(9, 20)), (at(9, 10), at(9, 40))], at(9, 0)),
+  ]
+  for (time, later, departs) in cases {
+    changes = later.map(change => Cutoff { given: change.0, time: change.1 })
+    hold = Hold { decided: at(8, 0), cutoff: Cutoff { given: at(8, 0), time }, changes }
+    expect tried(hold).trip.departs == departs
+  }
+}
+
 test "a van that has left can't be held" {
   expect tried(Hold { decided: at(8, 30) }) == samples.day().runs[0]
 }

@@ -17,7 +17,10 @@ pub type Replay { pub readonly now: Minute, pub readonly holds: Holds }
   }
   claim every method except [forget] {
     every route, was in old @holds {
-      was.cutoff is none or @holds.get(route)?.cutoff == was.cutoff
+      was.cutoff is none
+        or (@holds.get(route) is some(hold)
+          and hold.cutoff == was.cutoff
+          and hold.changes == was.changes)
     }
   }
 
@@ -48,8 +51,8 @@ pub fn Replay.hold(edit self, route: Route) {
 
   // It's recorded whenever it's allowed, and no other route loses its hold.
   claim if (old self).can_hold(route) {
-    was = (old @holds).get(route.number)
-    @holds.get(route.number) == Hold { decided: @now, sent: was?.sent, cutoff: was?.cutoff }
+    was = (old @holds).get(route.number) else Hold { decided: @now }
+    @holds.get(route.number) == Hold { ..was, decided: @now }
   } else {
     identical(self, old self)
   }
@@ -58,9 +61,9 @@ pub fn Replay.hold(edit self, route: Route) {
   claim past_is_unchanged(@holds, old @holds, @now)
 
   if not @can_hold(route) { return }
-  sent = @holds.get(route.number)?.sent
-  prove @now <= (sent else @now)  // So Hold's check can't fail.
-  @holds[route.number] = Hold { decided: @now, sent, cutoff: @holds.get(route.number)?.cutoff }
+  made = @holds.get(route.number) else Hold { decided: @now }
+  prove @now <= (made.sent else @now)  // So Hold's check can't fail.
+  @holds[route.number] = Hold { ..copy made, decided: @now }
 }
 
 pub fn Replay.can_hold(self, route: Route) -> Bool {
@@ -76,8 +79,7 @@ pub fn Replay.send(edit self, route: Int) {
 
   // The order bears the time on the clock. One that was given later in the day gives way to it.
   claim if as_it_stood((old @holds).get(route), @now) is some(made) and made.sent is none {
-    @holds.get(route)
-      == Hold { decided: made.decided, sent: @now, cutoff: (old @holds).get(route)?.cutoff }
+    (old @holds).get(route) is some(was) and @holds.get(route) == Hold { ..was, sent: @now }
   } else {
     identical(self, old self)
   }
@@ -85,12 +87,14 @@ pub fn Replay.send(edit self, route: Int) {
   claim same_except(route, @holds, old @holds)
   claim past_is_unchanged(@holds, old @holds, @now)
 
-  hold = @decisions_so_far().get(route) else return
-  prove hold.decided <= @now  // So Hold's check can't fail.
-  if hold.sent is not none { return }
+  hold = @holds.get(route) else return
+  is_sent = hold.sent is some(sent) and sent <= @now
+  if hold.decided <= @now and not is_sent { @holds[route] = Hold { ..copy hold, sent: @now } }
+}
 
-  // A cut-off that lies ahead isn't among the decisions so far, but has to be kept.
-  @holds[route] = Hold { ..hold, sent: @now, cutoff: @holds.get(route)?.cutoff }
+// The cut-off that a route's row shows. `real` is its run on the real day.
+pub fn Replay.cutoff(self, real: Run) -> Cutoff? {
+  (try @holds.get(real.route.number)).cutoff_at(@now, real.trip.departs)
 }
 
 // Why a cut-off can't be given.
@@ -100,9 +104,9 @@ pub fn Replay.time_refusal(self, time: Minute) -> Refusal? {
   if time > last_call { :too_late } else if time <= @now { :too_soon } else { none }
 }
 
-// Why a van can't take any cut-off at all. `real` is its run on the real day.
+// Why a van can't take any cut-off at all.
 pub fn Replay.van_refusal(self, real: Run) -> Refusal? {
-  hold = @holds.get(real.route.number)
+  hold: read Hold? = @holds.get(real.route.number)
   if not holds.is_in_yard(real, hold, @now) { return :has_left }
   :has_one(try hold?.cutoff)
 }
@@ -120,6 +124,7 @@ pub fn Replay.cut_off(edit self, real: Run, time: Minute) -> Bool {
   claim if result {
     @holds.get(real.route.number) is some(hold)
       and hold.cutoff == Cutoff { given: @now, time }
+      and hold.changes.is_empty()
       and hold.decided == (as_it_stood(was, @now)?.decided else @now)
       and hold.sent == was?.sent
   } else {
@@ -142,7 +147,7 @@ pub fn Replay.cut_off(edit self, real: Run, time: Minute) -> Bool {
   if @van_refusal(real) is not none or @time_refusal(time) is not none { return false }
   made = @holds.get(real.route.number) else Hold { decided: @now }
   @holds[real.route.number] = Hold {
-    ..made,
+    ..copy made,
     decided: min(made.decided, @now),
     cutoff: Cutoff { given: @now, time },
   }
@@ -189,6 +194,10 @@ pub fn Replay.forget(edit self, agreed: Holds) {
 pub fn Replay.decisions_so_far(self) -> Holds {
   claim every _, hold in result { hold.decided <= @now and (hold.sent else @now) <= @now }
   claim every _, hold in result { (hold.cutoff?.given else @now) <= @now }
+  claim every _, hold in result {
+    every change in hold.changes { change.given <= @now }
+  }
+
   claim every route: Int { result.get(route) == as_it_stood(@holds.get(route), @now) }
 
   // Leaving them out makes no difference to the present.
@@ -203,6 +212,7 @@ pub fn Replay.decisions_so_far(self) -> Holds {
       decided: hold.decided,
       sent: if is_sent { hold.sent } else { none },
       cutoff: if is_given { hold.cutoff } else { none },
+      changes: hold.changes.filter(change => change.given <= @now),
     }
   }
 

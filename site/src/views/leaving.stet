@@ -10,6 +10,7 @@ import ./cutoff_form { CutoffForm }
 pub view Leaving(route: Route, children: view()) {
   live departs = desk.trial.run(route.number).trip.departs
   live is_in_yard = desk.now < @departs
+  live cutoff = desk.cutoff_for(route)
   live open = choices.open_at(desk.now, desk.forecast.run(route.number), desk.forecast.setbacks)
 
   // The reason is worked out afresh, so that it stays true as the clock moves.
@@ -36,7 +37,7 @@ pub view Leaving(route: Route, children: view()) {
           van = if desk.decisions_so_far.has(route.number) { "The trial's van" } else { "The van" }
           <b>"{van} left at {time_text(@departs)}. "</b>
         }
-        if desk.decisions_so_far.get(route.number)?.cutoff is some(cutoff) {
+        if @cutoff is some(cutoff) {
           <b class="given">
             "Its cut-off is {time_text(cutoff.time)}, given at {time_text(cutoff.given)}."
           </b>

@@ -79,6 +79,30 @@ test "a cut-off is added to a hold that was saved without one, and reaches other
   }
 }
 
+test "a saved cut-off shows the time that it had at each minute, and questions give its last" {
+  tab = open_morning("Wednesday")
+  first = `"decided":490,"cutoff":{"given":490,"time":541}`
+  changes = `"changes":[{"given":510,"time":576},{"given":545,"time":616}]`
+  tab.store(:local, "holds", `{"Wednesday":[[20,{` + "{first},{changes}" + `}]]}`)
+  for (now, time, back) in [
+    (at(9, 5), "10:16", "16:48"),
+    (at(9, 4), "09:36", "16:08"),
+    (at(8, 30), "09:36", "16:08"),
+  ] {
+    scrub_to(tab, 0, now)
+    expect row(tab, 20, ".cutoff, .held-back") == [time, back]
+  }
+
+  scrub_to(tab, 8, 29)
+  expect row(tab, 20, ".cutoff") == ["09:01"]
+  tab.click("Hold College")
+  expect tab.is_visible("This also forgets your cut-off of 10:16.")
+  tab.click("Keep mine")
+  tab.click("Verdicts")
+  tab.click(css(`.stake[aria-label$="watch College on Wednesday"]`))
+  expect tab.has_text(css("dialog"), "You gave College a cut-off of 10:16.")
+}
+
 test "a cut-off that this tab hadn't yet heard of isn't replaced" {
   tab = open_tab("/")
   tab.click("Trays for Guildhall")

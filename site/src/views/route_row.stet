@@ -11,6 +11,7 @@ pub view RouteRow(route: Route, on.open) {
   live expected = desk.forecast.run(route.number)
   live tried = desk.trial_forecast.run(route.number)
   live hold = desk.decisions_so_far.get(route.number)
+  live cutoff = desk.cutoff_for(route)
   live ready = @real.ready_or_aboard(desk.now)
   live held_ready = desk.trial.run(route.number).ready_or_aboard(desk.now)
   live upstream = @real.upstream(desk.now)
@@ -49,7 +50,7 @@ pub view RouteRow(route: Route, on.open) {
         }
       </span>
     }
-    if @hold?.cutoff is some(cutoff) {
+    if @cutoff is some(cutoff) {
       <span class="figure cutoff">{time_text(cutoff.time)}</span>
     }
     if @hold is not none {

@@ -40,7 +40,7 @@ action watch(route: Route, weekday: Int) {
   if desk.decisions_on(weekday).get(route.number) is some(hold) and not hold.is_full_wait() {
     var warning = ""
     if hold.sent is some(sent) { warning.add("You sent {route.name} at {time_text(sent)}. ") }
-    if hold.cutoff is some(cutoff) {
+    if hold.last_cutoff(route.leaves) is some(cutoff) {
       warning.add("You gave {route.name} a cut-off of {time_text(cutoff.time)}. ")
     }
 
