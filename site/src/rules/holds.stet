@@ -53,6 +53,14 @@ pub fn Hold.cutoff_at(self, now: Minute, due: Minute) -> Cutoff? {
 // The cut-off that a van ends up with, once every change has been made.
 pub fn Hold.last_cutoff(self, due: Minute) -> Cutoff? { @cutoff_at(last_call, due) }
 
+// Puts a change in its place among the others, in place of anything said in the same minute.
+pub fn Hold.with_change(self, change: Cutoff) -> Hold {
+  if @cutoff?.given == change.given { return Hold { ..self, cutoff: change } }
+  before = @changes.filter(other => other.given < change.given)
+  after = @changes.filter(other => other.given > change.given)
+  Hold { ..self, changes: before + [change] + after }
+}
+
 // Whether a time that the van was given has come by `now`, and wasn't changed before it came.
 spec fn is_cut_off(hold: Hold, due: Minute, now: Minute) -> Bool {
   first = hold.cutoff else return false

@@ -15,7 +15,7 @@ pub type Replay { pub readonly now: Minute, pub readonly holds: Holds }
   claim every method except [forget] {
     every route, was in old @holds { was.sent is none or @holds.get(route)?.sent is not none }
   }
-  claim every method except [forget] {
+  claim every method except [forget, change_cutoff] {
     every route, was in old @holds {
       was.cutoff is none
         or (@holds.get(route) is some(hold)
@@ -23,6 +23,8 @@ pub type Replay { pub readonly now: Minute, pub readonly holds: Holds }
           and hold.changes == was.changes)
     }
   }
+  // A change to a cut-off replaces only what was said in that same minute.
+  claim every method except [forget] { keeps_cutoffs(@holds, old @holds, @now) }
 
 pub fn Replay.new(time: Minute, take decided: Holds = Map()) -> Replay {
   claim if day_starts <= time <= day_ends { result.now == time }
@@ -97,18 +99,18 @@ pub fn Replay.cutoff(self, real: Run) -> Cutoff? {
   (try @holds.get(real.route.number)).cutoff_at(@now, real.trip.departs)
 }
 
-// Why a cut-off can't be given.
-pub type Refusal = too_soon | too_late | has_left | has_one(Cutoff)
+// Why a cut-off can't be given or changed.
+pub type Refusal = too_soon | too_late | has_left | has_one(Cutoff) | has_none
 
 pub fn Replay.time_refusal(self, time: Minute) -> Refusal? {
   if time > last_call { :too_late } else if time <= @now { :too_soon } else { none }
 }
 
-// Why a van can't take any cut-off at all.
+// Why a van can't take a new cut-off, whatever its time.
 pub fn Replay.van_refusal(self, real: Run) -> Refusal? {
   hold: read Hold? = @holds.get(real.route.number)
   if not holds.is_in_yard(real, hold, @now) { return :has_left }
-  :has_one(try hold?.cutoff)
+  :has_one(@cutoff(real) else try hold?.cutoff)
 }
 
 // Tells a van to wait until `time` at most, and holds it if it isn't held. Returns false if that's
@@ -133,16 +135,7 @@ pub fn Replay.cut_off(edit self, real: Run, time: Minute) -> Bool {
 
   claim same_except(real.route.number, @holds, old @holds)
   claim past_is_unchanged(@holds, old @holds, @now)
-
-  // Nor does it change an earlier projection, since those are made from the decisions as they
-  // stood.
-  claim every earlier: Minute {
-    every route: Int {
-      if earlier < @now {
-        as_it_stood(@holds.get(route), earlier) == as_it_stood((old @holds).get(route), earlier)
-      }
-    }
-  }
+  claim stood_the_same(@holds, old @holds, @now)
 
   if @van_refusal(real) is not none or @time_refusal(time) is not none { return false }
   made = @holds.get(real.route.number) else Hold { decided: @now }
@@ -153,6 +146,50 @@ pub fn Replay.cut_off(edit self, real: Run, time: Minute) -> Bool {
   }
 
   true
+}
+
+// Why a van's cut-off can't be changed, whatever the new time.
+pub fn Replay.change_refusal(self, real: Run) -> Refusal? {
+  if not holds.is_in_yard(real, @holds.get(real.route.number), @now) { return :has_left }
+  if @cutoff(real) is none { :has_none } else { none }
+}
+
+// Gives a new time to the cut-off that a row shows, from this minute on. Returns false if that's
+// refused.
+pub fn Replay.change_cutoff(edit self, real: Run, time: Minute) -> Bool {
+  spec was = (old @holds).get(real.route.number)
+  claim @now == old @now
+  claim result
+    == (@now < time <= clock.at(12, 0)
+      and holds.is_in_yard(real, was, @now)
+      and as_it_stood(was, @now)?.cutoff is not none)
+
+  claim if result and (old self).cutoff(real)?.time != time {
+    @cutoff(real) == Cutoff { given: @now, time }
+      and @holds.get(real.route.number)?.decided == was?.decided
+      and @holds.get(real.route.number)?.sent == was?.sent
+  } else {
+    identical(self, old self)
+  }
+
+  // A change never sends the van there and then.
+  claim if result { holds.is_in_yard(real, @holds.get(real.route.number), @now) }
+  claim same_except(real.route.number, @holds, old @holds)
+  claim past_is_unchanged(@holds, old @holds, @now)
+  claim stood_the_same(@holds, old @holds, @now)
+
+  if @change_refusal(real) is not none or @time_refusal(time) is not none { return false }
+  if @cutoff(real)?.time == time { return true }
+  hold = @holds.get(real.route.number) else panic("a van that has a cut-off is held")
+  @holds[real.route.number] = hold.with_change(Cutoff { given: @now, time })
+  true
+}
+
+// The change that the clock will come to next, if the cut-off won't have sent the van by then.
+pub fn Replay.change_ahead(self, real: Run) -> Cutoff? {
+  hold = try @holds.get(real.route.number)
+  next = try hold.changes.first_where(change => change.given > @now)
+  if hold.cutoff_at(next.given, real.trip.departs) == next { next } else { none }
 }
 
 // Forgets a hold, as if it had never been tried, unless it has an order to go or a cut-off.
@@ -225,6 +262,30 @@ spec fn keeps_decisions(after: Holds, before: Holds) -> Bool {
     after.get(route) is some(hold)
       and hold.decided <= was.decided
       and (if was.sent is some(sent) { hold.sent is some(still) and still <= sent })
+  }
+}
+
+// Each cut-off still dates from the same minute, and has every time that it was given, unless that
+// was at `now`.
+spec fn keeps_cutoffs(after: Holds, before: Holds, now: Minute) -> Bool {
+  every route, was in before {
+    if was.cutoff is some(first) {
+      after.get(route) is some(hold)
+        and hold.cutoff?.given == first.given
+        and (first.given == now or hold.cutoff == first)
+        and (every change in was.changes { change.given == now or hold.changes.has(change) })
+    }
+  }
+}
+
+// No projection before `now` has changed, since those are made from the decisions as they stood.
+spec fn stood_the_same(after: Holds, before: Holds, now: Minute) -> Bool {
+  every earlier: Minute {
+    every route: Int {
+      if earlier < now {
+        as_it_stood(after.get(route), earlier) == as_it_stood(before.get(route), earlier)
+      }
+    }
   }
 }
 

@@ -98,9 +98,64 @@ test "a cut-off brings a later hold forward, with its order to go" {
     == Hold { ..later, decided: at(7, 0), cutoff: Cutoff { given: at(7, 0), time: at(9, 30) } }
 }
 
+// The sample's van is held at 08:00, and then given each time at its minute.
+fn told(orders: [(Minute, Minute)]) -> Replay {
+  var replay = Replay(at(8, 0))
+  replay.hold(route)
+  for (now, time) in orders {
+    replay.seek(now)
+    expect replay.cut_off(sample, time) or replay.change_cutoff(sample, time)
+  }
+
+  replay
+}
+
+fn Replay.time_shown_at(edit self, now: Minute) -> Minute? {
+  @seek(now)
+  @cutoff(sample)?.time
+}
+
+test "a cut-off can be changed once it has been given, to a good time, until its van leaves" {
+  for (now, time, is_changed) in [
+    (at(8, 9), at(9, 30), false),
+    (at(8, 10), at(9, 30), true),
+    (at(8, 40), at(8, 40), false),
+    (at(8, 40), at(8, 41), true),
+    (at(8, 40), at(12, 0), true),
+    (at(8, 40), at(12, 1), false),
+    (at(8, 59), at(9, 30), true),
+    (at(9, 0), at(9, 30), false),
+  ] {
+    var replay = told([(at(8, 10), at(9, 0))])
+    replay.seek(now)
+    expect replay.change_cutoff(sample, time) == is_changed and replay.now == now
+    expect replay.time_shown_at(day_ends) == if is_changed { time } else { at(9, 0) }
+  }
+}
+
+test "the time that a cut-off already has changes nothing, and a minute keeps its last word" {
+  first = (at(8, 10), at(9, 0))
+  expect told([first, (at(8, 20), at(9, 0))]).holds == told([first]).holds
+  expect told([(at(8, 10), at(9, 30)), first]).holds == told([first]).holds
+  expect told([first, (at(8, 20), at(9, 20)), (at(8, 20), at(9, 30))]).holds
+    == told([first, (at(8, 20), at(9, 30))]).holds
+}
+
+test "a change that lies ahead is kept, but doesn't call back a van that has been cut off" {
+  ahead = Cutoff { given: at(8, 50), time: at(9, 40) }
+  for (time, ends_up) in [(at(8, 51), ahead.time), (at(8, 50), at(8, 50))] {
+    var replay = told([(at(8, 10), at(9, 0)), (ahead.given, ahead.time), (at(8, 20), time)])
+    expect (replay.change_ahead(sample) == ahead) == (ends_up == ahead.time)
+    expect holds.trial(samples.day(), replay.holds).runs[0].trip.departs == ends_up
+    for (now, shown) in [(at(8, 19), at(9, 0)), (at(8, 49), time), (at(8, 50), ends_up)] {
+      expect replay.time_shown_at(now) == shown
+    }
+  }
+}
+
 type RouteIndex = Int where 0 <= it < 3
 type MorningMinute = Int where at(7, 30) <= it <= at(11, 0)
-type Decision = hold | send | cut_off(MorningMinute)
+type Decision = hold | send | cut_off(MorningMinute) | change(MorningMinute)
 
 // Everything that can be read from a day at one minute.
 fn figures(day: Day, now: Minute) -> (List<Int>, List<Score>) {
@@ -121,10 +176,34 @@ test "no decision, in any order, changes a figure before it" (
       :hold => replay.hold(recorded.runs[index].route)
       :send => replay.send(index + 1)
       :cut_off(time) => _ = replay.cut_off(recorded.runs[index], time)
+      :change(time) => _ = replay.change_cutoff(recorded.runs[index], time)
     }
 
     after = holds.trial(recorded, replay.holds)
     expect figures(after, now - 1) == figures(before, now - 1)
     expect figures(after, now) == figures(holds.trial(recorded, replay.decisions_so_far()), now)
   }
+}
+
+// The plain way: a minute at a time, with a note of the last thing that the van was told.
+test "a van leaves when it would if it were told each time as its minute came" (
+  orders: List<(MorningMinute, MorningMinute)>,
+) {
+  var replay = told([(at(8, 0), at(9, 30))]), said = Map<Minute, Minute>()
+  for (now, time) in orders {
+    replay.seek(now)
+    is_new = replay.cutoff(sample)?.time != time
+    if replay.change_cutoff(sample, time) and is_new { said[now] = time }
+  }
+
+  var now = at(8, 0), cutoff = at(9, 30)
+  while now < route.leaves or now < cutoff {
+    cutoff = said.get(now) else cutoff
+    expect replay.time_shown_at(now) == cutoff
+    now += 1
+  }
+
+  // Its last tray is ready at 10:00.
+  expect holds.trial(samples.day(), replay.holds).runs[0].trip.departs == min(now, at(10, 0))
+  expect replay.time_shown_at(day_ends) == cutoff
 }

@@ -35,6 +35,7 @@ fn refusal_text(refusal: Refusal) -> Text {
     :too_late => "A cut-off can't be later than {time_text(last_call)}."
     :has_left => "This van has already left. Rewind to give it a cut-off."
     :has_one(cutoff) => "This hold already has a cut-off of {time_text(cutoff.time)}, given at {time_text(cutoff.given)}. "
-      + "To change it, take the hold back."
+      + "It can be changed from then until the van leaves."
+    :has_none => "This van has no cut-off to change."
   }
 }
