@@ -164,6 +164,19 @@ pub fn refusal(route: Route, time: Minute) -> Refusal? {
   @current.time_refusal(time)
 }
 
+// Returns false if that's refused. It's asked afterward, since another tab may have got there
+// first.
+pub fn change_cutoff(route: Route, time: Minute) -> Bool {
+  real = copy @recorded.run(route.number)
+  decide(@weekday, it => _ = it.change_cutoff(real, time))
+  change_refusal(route, time) is none
+}
+
+pub fn change_refusal(route: Route, time: Minute) -> Refusal? {
+  if @current.change_refusal(@recorded.run(route.number)) is some(why) { return why }
+  @current.time_refusal(time)
+}
+
 // A hold with an order to go or a cut-off takes a yes. Those are looked for last, since the first
 // step reads the newest saved holds, and another tab may have just given one.
 pub fn take_back(route: Route) {

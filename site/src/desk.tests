@@ -36,31 +36,41 @@ type Step =
   | clear
   | reload
 
-// The minute at which each route was held, sent and given a cut-off, and that cut-off's time.
+// The minute at which each route was held and sent, and the cut-off that it was told at each
+// minute.
 data Model {
   morning: Morning,
   now: Minute = at(8, 10),
   held: Map<Int, Minute> = Map(),
   sent: Map<Int, Minute> = Map(),
-  cutoffs: Map<Int, (Minute, Minute)> = Map(),
+  cutoffs: Map<Int, Map<Minute, Minute>> = Map(),
 }
 
 fn Model.has_come(self, time: Minute?) -> Bool { time is some(minute) and minute <= @now }
 
-fn Model.cutoff(self, route: Route) -> Minute? {
-  (given, time) = try @cutoffs.get(route.number)
-  if @has_come(given) { time } else { none }
+// The last time that a van has heard by `until`. It hears no more once one of them has sent it.
+fn Model.cutoff_by(self, route: Route, until: Minute) -> Minute? {
+  told = try @cutoffs.get(route.number)
+  var heard: Minute? = none
+  for minute in 0..=until {
+    if heard is some(time) and time <= minute and route.leaves <= minute { break }
+    if told.get(minute) is some(time) { heard = time }
+  }
+
+  heard
 }
+
+fn Model.cutoff(self, route: Route) -> Minute? { @cutoff_by(route, @now) }
 
 // A route's projected trip on the real day, and in the trial.
 fn Model.trips(self, route: Route) -> (trips.Trip, trips.Trip) {
   heard = @morning.setbacks.filter(setback => @has_come(setback.from))
   mail = days.record(Morning { ..@morning, setbacks: heard }).run(route.number).trays
-  sent = @sent.get(route.number)
+  (sent, cutoff) = (@sent.get(route.number), @cutoff(route))
   var departs = route.leaves
   while @has_come(@held.get(route.number)) and mail.any(tray => tray.journey.ready > departs) {
     if departs == at(12, 0) or (@has_come(sent) and sent == departs) { break }
-    if @cutoff(route) is some(time) and time <= departs { break }
+    if cutoff is some(time) and time <= departs { break }
     departs += 1
   }
 
@@ -78,8 +88,9 @@ fn press_hold(tab: BrowserTab, edit model: Model, route: Route) {
   tab.click("Hold {route.name}")
   lost = [
     model.sent.swap_remove(route.number).map(sent => "your order to go at {time_text(sent)}"),
-    model.cutoffs.swap_remove(route.number).map(cutoff => "your cut-off of {time_text(cutoff.1)}"),
+    model.cutoff_by(route, at(19, 0)).map(time => "your cut-off of {time_text(time)}"),
   ].filter_map(order => order)
+  _ = model.cutoffs.swap_remove(route.number)
   if not lost.is_empty() {
     expect tab.is_visible("This also forgets {lost.join(" and ")}.")
     tab.click("Take back")
@@ -99,9 +110,10 @@ fn press_go(tab: BrowserTab, edit model: Model, route: Route) {
 fn try_cutoff(tab: BrowserTab, edit model: Model, route: Route, time: Minute) {
   give_cutoff(tab, route.name, time_text(time))
   has_left = model.trips(route).1.departs <= model.now
-  if has_left or time <= model.now or model.cutoffs.has(route.number) { return }
+  is_ahead = model.cutoffs.has(route.number) and model.cutoff(route) is none
+  if has_left or time <= model.now or is_ahead or model.cutoff(route) == time { return }
   if not model.has_come(model.held.get(route.number)) { model.held[route.number] = model.now }
-  model.cutoffs[route.number] = (model.now, time)
+  model.cutoffs.get_or_insert(route.number, Map())[model.now] = time
 }
 
 fn expect_to_match(tab: BrowserTab, model: Model) {
@@ -204,5 +216,16 @@ test "a cut-off and an order to go don't erase each other, whichever is given fi
     :cut_off(:glasshouses, :later), :press_go(:glasshouses, :one_has_left), :scrub(:later),
     :press_hold(:trade_park), :press_go(:trade_park, :later), :scrub(:early),
     :cut_off(:trade_park, :much_later), :scrub(:much_later), :clear,
+  ])
+}
+
+test "changes to a cut-off outlast a rewind and an order to go" {
+  set_time_limit(120s)
+  follow([
+    :choose(:friday), :cut_off(:trade_park, :later), :scrub(:both_have_left),
+    :cut_off(:trade_park, :much_later), :scrub(:one_is_due), :cut_off(:trade_park, :both_have_left),
+    :scrub(:later), :scrub(:one_has_left), :cut_off(:trade_park, :later),
+    :press_go(:trade_park, :later), :scrub(:early), :cut_off(:trade_park, :later),
+    :scrub(:much_later), :press_hold(:trade_park),
   ])
 }

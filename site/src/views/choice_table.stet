@@ -16,7 +16,8 @@ fn line_for(choice: Choice) -> Line {
   Line { leaves: choice.leaves, back: choice.back, delivered, overtime, missed, net }
 }
 
-pub view ChoiceTable(open: [Choice], on.pick: Minute) {
+// The soonest choice takes no cut-off, so it's only worth picking to change one.
+pub view ChoiceTable(open: [Choice], can_pick_soonest: Bool, on.pick: Minute) {
   live best = choices.best(open, desk.prices)?.leaves
   live lines = open.map(choice => line_for(choice))
   live columns = [
@@ -33,7 +34,7 @@ pub view ChoiceTable(open: [Choice], on.pick: Minute) {
     view cell(line, field) {
       match field {
         "leaves" => <span class="when">
-          if line.leaves == open.first()?.leaves {
+          if line.leaves == open.first()?.leaves and not can_pick_soonest {
             <span class="soonest">{time_text(line.leaves)}</span>
           } else {
             <button

@@ -3,17 +3,10 @@ import ../rules/clock { Minute, last_call, read_time, time_text }
 import ../rules/replay { Refusal }
 
 // `on.give` gets none if what was typed isn't a time.
-pub view CutoffForm(refusal: Refusal?, on.give: Minute?) {
+pub view CutoffForm(refusal: Refusal?, is_unreadable: Bool, on.give: Minute?) {
   var typed = ""
-  var is_unreadable = false
 
-  fn give() {
-    time = read_time(@typed)
-    @is_unreadable = time is none
-    on.give(time)
-  }
-
-  <form class="cutoff-form" on.submit={give()}>
+  <form class="cutoff-form" on.submit={on.give(read_time(@typed))}>
     <label>
       "Cut-off"
       <input inputmode="numeric" autocomplete="off" placeholder="hh:mm" value={edit @typed}/>
@@ -22,7 +15,7 @@ pub view CutoffForm(refusal: Refusal?, on.give: Minute?) {
     <p class="refusal loss" role="alert">
       if refusal is some(why) {
         {refusal_text(why)}
-      } else if @is_unreadable {
+      } else if is_unreadable {
         "Give a time in hours and minutes, such as 09:05."
       }
     </p>

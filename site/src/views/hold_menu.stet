@@ -62,10 +62,12 @@ pub view HoldMenu() {
 
 view CutoffForAll(on.close) {
   var tried: Minute? = none
+  var is_unreadable = false
   live refusal = if @tried is some(time) { desk.current.time_refusal(time) } else { none }
 
   fn give(asked: Minute?) {
     @tried = asked
+    @is_unreadable = asked is none
     time = asked else return
     if desk.current.time_refusal(time) is not none { return }
     held = town.routes.filter(route => desk.decisions_so_far.has(route.number))
@@ -80,7 +82,7 @@ view CutoffForAll(on.close) {
   <dialog.Dialog aria-label="Cut-off for all held vans" on.close={on.close()}>
     <h2>"Cut-off for all held vans"</h2>
     <p>"It's {time_text(desk.now)}. A van that has left, or already has a cut-off, is skipped."</p>
-    <CutoffForm refusal={@refusal} on.give={give(value)}/>
+    <CutoffForm refusal={@refusal} is_unreadable={@is_unreadable} on.give={give(value)}/>
     <footer><button on.click={on.close()}>"Cancel"</button></footer>
   </dialog.Dialog>
 }

@@ -6,6 +6,9 @@ import ../rules/town { Route }
 import ./choice_table { ChoiceTable }
 import ./cutoff_form { CutoffForm }
 
+// What came of the last thing that was asked for here.
+type Outcome = settled | changed(when: Minute) | unreadable | not_given(Minute) | not_changed(Minute)
+
 // `children` go under the cut-off, beside the choices.
 pub view Leaving(route: Route, children: view()) {
   live departs = desk.trial.run(route.number).trip.departs
@@ -14,12 +17,23 @@ pub view Leaving(route: Route, children: view()) {
   live open = choices.open_at(desk.now, desk.forecast.run(route.number), desk.forecast.setbacks)
 
   // The reason is worked out afresh, so that it stays true as the clock moves.
-  var refused: Minute? = none
-  live refusal = if @refused is some(time) { desk.refusal(route, time) } else { none }
+  var outcome = Outcome.settled
+  live refusal = match @outcome {
+    :not_given(time) => desk.refusal(route, time)
+    :not_changed(time) => desk.change_refusal(route, time)
+    else => none
+  }
 
   fn give(asked: Minute?) {
-    @refused = none
-    if asked is some(time) and desk.cut_off([(route, time)]) == 0 { @refused = time }
+    @outcome = match asked {
+      none => :unreadable
+      some(time) if @cutoff is none => if desk.cut_off([(route, time)]) == 0 {
+        :not_given(time)
+      } else {
+        :settled
+      }
+      some(time) => if desk.change_cutoff(route, time) { :changed(desk.now) } else { :not_changed(time) }
+    }
   }
 
   // The tabindex catches the focus when the clock passes a choice.
@@ -27,11 +41,15 @@ pub view Leaving(route: Route, children: view()) {
     if @is_in_yard {
       <div>
         <h3>"When to leave, against the real day by night"</h3>
-        <ChoiceTable open={@open} on.pick={give(value)}/>
+        <ChoiceTable
+          open={@open}
+          can_pick_soonest={@cutoff is not none and desk.now < route.leaves}
+          on.pick={give(value)}
+        />
       </div>
     }
     <div class="order">
-      <CutoffForm refusal={@refusal} on.give={give(value)}/>
+      <CutoffForm refusal={@refusal} is_unreadable={@outcome == :unreadable} on.give={give(value)}/>
       <p role="status">
         if not @is_in_yard {
           van = if desk.decisions_so_far.has(route.number) { "The trial's van" } else { "The van" }
@@ -41,6 +59,10 @@ pub view Leaving(route: Route, children: view()) {
           <b class="given">
             "Its cut-off is {time_text(cutoff.time)}, given at {time_text(cutoff.given)}."
           </b>
+          if @outcome is :changed(when) and when <= desk.now
+              and desk.current.change_ahead(desk.recorded.run(route.number)) is some(next) {
+            " Your later change to {time_text(next.time)}, at {time_text(next.given)}, still stands."
+          }
         } else if @is_in_yard {
           <span class="muted">
             "Pick a time, or type one. A cut-off holds the van until then, or until its mail is all ready."

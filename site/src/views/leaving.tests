@@ -148,7 +148,8 @@ test "a waiting van's choices begin at the clock, and picking one gives that cut
   tab.press_in("Cut-off at 09:29", "enter")
   expect tab.is_focused("Cut-off at 09:29")
   tab.click("Cut-off at 09:48")
-  expect tab.has_text(css(".refusal"), "already has a cut-off of 09:29")
+  expect tab.texts(status) == ["Its cut-off is 09:48, given at 09:10."]
+  tab.click("Cut-off at 09:29")
   tab.press("escape")
   expect row(tab, 2, ".cutoff, .held-back, .worth") == ["09:29", "15:56", "+$17"]
 }

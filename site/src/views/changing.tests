@@ -1,0 +1,131 @@
+// Changing a cut-off in a route's dialog.
+import test_tabs { BrowserTab, css }
+import ../driving {
+  enter_cutoff, give_cutoff, open_morning, row, scrub_to, time_shown, worth_by_night,
+}
+import ../rules/clock { at }
+
+with test_tabs
+
+// Gives a cut-off at 08:10, and opens the route's dialog at `now`.
+fn open_with_cutoff(morning: Str, route: Str, time: Str, now: Int) -> BrowserTab {
+  tab = open_morning(morning)
+  tab.click("Trays for {route}")
+  enter_cutoff(tab, time)
+  move_to(tab, now)
+  tab
+}
+
+fn move_to(tab: BrowserTab, now: Int) { tab.type("Time in this history", "{now}") }
+
+// What the dialog says of the cut-off, and then of any refusal.
+fn said(tab: BrowserTab) -> Text {
+  (tab.texts(css(".order [role=status]")) + tab.texts(css(".refusal"))).join(" ").trim()
+}
+
+// The row's cut-off and projected return, and the trial's worth by night.
+fn figures(tab: BrowserTab, route: Int) -> List<Text> {
+  row(tab, route, ".cutoff, .held-back") + [worth_by_night(tab)]
+}
+
+test "a cut-off follows the best time as the news changes, and nothing is asked" {
+  set_time_limit(120s)
+  tab = open_with_cutoff("Wednesday", "College", "09:01", at(8, 30))
+  expect figures(tab, 20) == ["09:01", "15:07", "$0.00"]
+  tab.press_in("Cut-off at 09:36", "enter")
+  expect tab.count(css("dialog")) == 1 and tab.is_focused("Cut-off at 09:36")
+  expect time_shown(tab) == "08:30" and said(tab) == "Its cut-off is 09:36, given at 08:30."
+  expect figures(tab, 20) == ["09:36", "16:08", "+$71.10"]
+  move_to(tab, at(9, 5))
+  expect figures(tab, 20) == ["09:36", "15:42", "$0.00"]
+  tab.click("Cut-off at 10:16")
+  expect figures(tab, 20) == ["10:16", "16:48", "+$41.10"]
+  move_to(tab, at(19, 0))
+  expect tab.texts(css(".van .tried")) == ["Trial: out from 10:16 to 16:22."]
+  expect worth_by_night(tab) == "−$16.50"
+}
+
+test "a change to a bad time is refused, and one to the same time changes nothing" {
+  tab = open_with_cutoff("Tuesday", "Guildhall", "09:50", at(9, 0))
+  saved = tab.stored(:local, "holds")
+  for (time, why) in [
+    ("09:00", " A cut-off has to be later than the clock."),
+    ("12:01", " A cut-off can't be later than 12:00."),
+    ("soon", " Give a time in hours and minutes, such as 09:05."),
+    ("09:50", ""),
+  ] {
+    enter_cutoff(tab, time)
+    expect said(tab) == "Its cut-off is 09:50, given at 08:10.{why}"
+    expect worth_by_night(tab) == "+$39.10" and tab.stored(:local, "holds") == saved
+  }
+
+  enter_cutoff(tab, "909")
+  expect said(tab) == "Its cut-off is 09:09, given at 09:00."
+  expect figures(tab, 2) == ["09:09", "15:28", "+$72.75"] and time_shown(tab) == "09:00"
+}
+
+test "a van that has a cut-off can be told to go on time after all" {
+  tab = open_with_cutoff("Tuesday", "Guildhall", "09:50", at(8, 42))
+  expect tab.texts(css(".soonest")) == ["08:42"]
+  move_to(tab, at(8, 41))
+  tab.click("Cut-off at 08:42")
+  expect figures(tab, 2) == ["08:42", "14:36", "$0.00"]
+}
+
+test "a change alters nothing before its minute, and outlasts an earlier one" {
+  set_time_limit(120s)
+  tab = open_with_cutoff("Wednesday", "College", "09:01", at(8, 29))
+  everything = css(".bulletin, .board, .side, .route-dialog")
+  before = tab.texts(everything)
+  move_to(tab, at(8, 30))
+  tab.click("Cut-off at 09:36")
+  move_to(tab, at(8, 29))
+  expect tab.texts(everything) == before
+
+  enter_cutoff(tab, "09:20")
+  expect said(tab)
+    == "Its cut-off is 09:20, given at 08:29. Your later change to 09:36, at 08:30, still stands."
+  move_to(tab, at(8, 30))
+  expect said(tab) == "Its cut-off is 09:36, given at 08:30."
+}
+
+test "changes are shared and saved, count as one cut-off, and are skipped by Hold several" {
+  set_time_limit(120s)
+  (tab, other) = (open_morning("Wednesday"), open_morning("Wednesday"))
+  tab.click("Hold several")
+  tab.click("Each until its best time (17)")
+  for each_tab in [tab, other] { scrub_to(each_tab, 8, 30) }
+  expect tab.is_visible("17 routes held") and worth_by_night(tab) == "−$32.25"
+  rest = tab.texts(css(".route:not(#route-20)"))
+  for time in ["09:20", "09:36"] { give_cutoff(tab, "College", time) }
+  expect worth_by_night(tab) == "+$38.85" and worth_by_night(other) == "+$38.85"
+  expect tab.texts(css(".route:not(#route-20)")) == rest
+
+  tab.click("Hold several")
+  tab.click("Cut-off for all held vans")
+  enter_cutoff(tab, "09:40")
+  expect tab.is_visible("Cut-off of 09:40: set 0, skipped 17.")
+  tab.reload()
+  tab.click("Wednesday: Nearly there")
+  scrub_to(tab, 8, 30)
+  expect worth_by_night(tab) == "+$38.85"
+  tab.click("Clear holds")
+  expect tab.is_visible("This forgets 17 holds, 17 cut-offs and 0 orders to go.")
+}
+
+test "a change doesn't bring back a hold that this tab hadn't heard was taken back" {
+  tab = open_with_cutoff("Tuesday", "Guildhall", "09:50", at(8, 20))
+  tab.store(:local, "holds", `{"Tuesday":[]}`, is_heard: false)
+  enter_cutoff(tab, "09:09")
+  expect tab.texts(css(".refusal")) == ["This van has no cut-off to change."]
+  expect row(tab, 2, ".cutoff, .held-back").is_empty()
+}
+
+test "a yes doesn't forget a cut-off that another tab changed while the question was open" {
+  other = open_with_cutoff("Tuesday", "Guildhall", "09:50", at(8, 20))
+  tab = open_morning("Tuesday")
+  tab.click("Clear holds")
+  enter_cutoff(other, "09:09")
+  tab.click("Clear")
+  expect row(other, 2, ".cutoff") == ["09:09"]
+}
