@@ -177,6 +177,13 @@ pub fn change_refusal(route: Route, time: Minute) -> Refusal? {
   @current.time_refusal(time)
 }
 
+// Adds ten minutes to the newest saved cut-off. Returns false if that leaves the row as it was.
+pub fn extend_cutoff(route: Route) -> Bool {
+  (real, shown) = (copy @recorded.run(route.number), cutoff_for(route))
+  decide(@weekday, it => it.extend_cutoff(real))
+  cutoff_for(route) != shown
+}
+
 // A hold with an order to go or a cut-off takes a yes. Those are looked for last, since the first
 // step reads the newest saved holds, and another tab may have just given one.
 pub fn take_back(route: Route) {

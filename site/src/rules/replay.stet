@@ -15,7 +15,7 @@ pub type Replay { pub readonly now: Minute, pub readonly holds: Holds }
   claim every method except [forget] {
     every route, was in old @holds { was.sent is none or @holds.get(route)?.sent is not none }
   }
-  claim every method except [forget, change_cutoff] {
+  claim every method except [forget, change_cutoff, extend_cutoff] {
     every route, was in old @holds {
       was.cutoff is none
         or (@holds.get(route) is some(hold)
@@ -183,6 +183,36 @@ pub fn Replay.change_cutoff(edit self, real: Run, time: Minute) -> Bool {
   hold = @holds.get(real.route.number) else panic("a van that has a cut-off is held")
   @holds[real.route.number] = hold.with_change(Cutoff { given: @now, time })
   true
+}
+
+fn ten_minutes_after(cutoff: Cutoff) -> Minute { min(cutoff.time + 10, last_call) }
+
+// Why a van's cut-off can't have ten more minutes.
+pub fn Replay.extension_refusal(self, real: Run) -> Refusal? {
+  if @change_refusal(real) is some(why) { return why }
+  cutoff = try @cutoff(real)
+  if cutoff.time == last_call { :too_late } else { @time_refusal(ten_minutes_after(cutoff)) }
+}
+
+// Adds ten minutes to the cut-off that a row shows, stopping at last call, unless that's refused.
+pub fn Replay.extend_cutoff(edit self, real: Run) {
+  claim @now == old @now
+  claim if (old self).cutoff(real) is some(was)
+      and holds.is_in_yard(real, (old @holds).get(real.route.number), @now)
+      and was.time < clock.at(12, 0)
+      and @now < was.time + 10 {
+    @cutoff(real) is some(cutoff)
+      and cutoff.given == @now
+      and cutoff.time == min(was.time + 10, clock.at(12, 0))
+  } else {
+    identical(self, old self)
+  }
+
+  claim same_except(real.route.number, @holds, old @holds)
+  claim past_is_unchanged(@holds, old @holds, @now)
+  claim stood_the_same(@holds, old @holds, @now)
+
+  if @cutoff(real) is some(cutoff) { _ = @change_cutoff(real, ten_minutes_after(cutoff)) }
 }
 
 // The change that the clock will come to next, if the cut-off won't have sent the van by then.

@@ -129,3 +129,89 @@ test "a yes doesn't forget a cut-off that another tab changed while the question
   tab.click("Clear")
   expect row(other, 2, ".cutoff") == ["09:09"]
 }
+
+const ten_more = "Ten more minutes"
+
+test "each press adds ten minutes to the cut-off, and keeps the focus" {
+  tab = open_with_cutoff("Tuesday", "Guildhall", "08:50", at(8, 45))
+  enter_cutoff(tab, "soon")
+  tab.focus(ten_more)
+  for (time, back, worth) in [("09:00", "15:03", "+$25.95"), ("09:10", "15:29", "+$72.75")] {
+    tab.press("enter")
+    expect said(tab) == "Its cut-off is {time}, given at 08:45."
+    expect figures(tab, 2) == [time, back, worth]
+    expect tab.is_focused(ten_more) and time_shown(tab) == "08:45"
+  }
+}
+
+test "ten more minutes stops at noon, and isn't offered once the van has left with all its mail" {
+  tab = open_with_cutoff("Tuesday", "Guildhall", "11:55", at(8, 10))
+  tab.click(ten_more)
+  expect said(tab) == "Its cut-off is 12:00, given at 08:10."
+  saved = tab.stored(:local, "holds")
+  for now in [at(8, 10), at(9, 49)] {
+    move_to(tab, now)
+    tab.click(ten_more)
+    expect said(tab) == "Its cut-off is 12:00, given at 08:10. A cut-off can't be later than 12:00."
+    expect tab.stored(:local, "holds") == saved
+  }
+
+  move_to(tab, at(9, 50))
+  expect not tab.is_visible(ten_more)
+}
+
+test "ten more minutes is offered from the minute of a cut-off until the van leaves" {
+  tab = open_morning("Tuesday")
+  tab.click("Trays for Guildhall")
+  expect not tab.is_visible(ten_more)
+  tab.press("escape")
+  tab.click("Hold Guildhall")
+  tab.click("Trays for Guildhall")
+  expect not tab.is_visible(ten_more)
+  enter_cutoff(tab, "09:09")
+  for (now, is_offered) in [(at(8, 9), false), (at(8, 10), true), (at(9, 8), true)] {
+    move_to(tab, now)
+    expect tab.is_visible(ten_more) == is_offered
+  }
+
+  tab.press_in(ten_more, ".")
+  expect not tab.is_visible(ten_more) and tab.is_focused(css(".leaving"))
+  left = "The trial's van left at 09:09. Its cut-off is 09:09, given at 08:10."
+  expect said(tab) == left
+  enter_cutoff(tab, "09:29")
+  expect said(tab) == "{left} This van has already left. Rewind to give it a cut-off."
+}
+
+// Guildhall isn't due out until 08:42.
+test "ten more minutes is refused if the cut-off still wouldn't be later than the clock" {
+  tab = open_with_cutoff("Tuesday", "Guildhall", "08:20", at(8, 30))
+  tab.click(ten_more)
+  expect said(tab)
+    == "Its cut-off is 08:20, given at 08:10. A cut-off has to be later than the clock."
+  move_to(tab, at(8, 29))
+  tab.click(ten_more)
+  expect said(tab) == "Its cut-off is 08:30, given at 08:29."
+}
+
+test "ten more minutes adds to a change that this tab hadn't yet heard of" {
+  tab = open_with_cutoff("Tuesday", "Guildhall", "08:50", at(8, 10))
+  saved = `{"Tuesday":[[2,{"decided":490,"cutoff":{"given":490,"time":560}}]]}`
+  tab.store(:local, "holds", saved, is_heard: false)
+  tab.click(ten_more)
+  expect said(tab) == "Its cut-off is 09:30, given at 08:10."
+}
+
+test "on a phone, the ways to change a cut-off fit, and a refusal doesn't move the button" {
+  set_time_limit(120s)
+  tab = open_with_cutoff("Wednesday", "World's End", "11:50", at(8, 20))
+  for width in [320, 390] {
+    tab.resize(width, 700)
+    enter_cutoff(tab, "11:50")
+    tab.click(ten_more)
+    before = tab.bounding_box(ten_more)
+    tab.click(ten_more)
+    expect tab.has_text(css(".refusal"), "later than 12:00")
+      and tab.bounding_box(ten_more) == before
+    expect not tab.overflows_horizontally(css(".route-dialog, .choices, .choices td, .cutoff-form"))
+  }
+}

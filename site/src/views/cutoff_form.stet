@@ -2,8 +2,8 @@
 import ../rules/clock { Minute, last_call, read_time, time_text }
 import ../rules/replay { Refusal }
 
-// `on.give` gets none if what was typed isn't a time.
-pub view CutoffForm(refusal: Refusal?, is_unreadable: Bool, on.give: Minute?) {
+// `on.give` gets none if what was typed isn't a time. `children` go beside its button.
+pub view CutoffForm(refusal: Refusal?, is_unreadable: Bool, on.give: Minute?, children: view() = view() {}) {
   var typed = ""
 
   <form class="cutoff-form" on.submit={on.give(read_time(@typed))}>
@@ -12,6 +12,7 @@ pub view CutoffForm(refusal: Refusal?, is_unreadable: Bool, on.give: Minute?) {
       <input inputmode="numeric" autocomplete="off" placeholder="hh:mm" value={edit @typed}/>
     </label>
     <button class="primary">"Set cut-off"</button>
+    children()
     <p class="refusal loss" role="alert">
       if refusal is some(why) {
         {refusal_text(why)}

@@ -7,10 +7,11 @@ import ./choice_table { ChoiceTable }
 import ./cutoff_form { CutoffForm }
 
 // What came of the last thing that was asked for here.
-type Outcome = settled | changed(when: Minute) | unreadable | not_given(Minute) | not_changed(Minute)
+type Outcome = settled | changed(when: Minute) | unreadable | not_given(Minute) | not_changed(Minute) | not_extended
 
 // `children` go under the cut-off, beside the choices.
 pub view Leaving(route: Route, children: view()) {
+  live real = desk.recorded.run(route.number)
   live departs = desk.trial.run(route.number).trip.departs
   live is_in_yard = desk.now < @departs
   live cutoff = desk.cutoff_for(route)
@@ -21,6 +22,7 @@ pub view Leaving(route: Route, children: view()) {
   live refusal = match @outcome {
     :not_given(time) => desk.refusal(route, time)
     :not_changed(time) => desk.change_refusal(route, time)
+    :not_extended => desk.current.extension_refusal(@real)
     else => none
   }
 
@@ -36,7 +38,11 @@ pub view Leaving(route: Route, children: view()) {
     }
   }
 
-  // The tabindex catches the focus when the clock passes a choice.
+  fn extend() {
+    @outcome = if desk.extend_cutoff(route) { :changed(desk.now) } else { :not_extended }
+  }
+
+  // The tabindex catches the focus when the clock passes a choice, or the van leaves.
   <div class="leaving" tabindex="-1">
     if @is_in_yard {
       <div>
@@ -49,7 +55,11 @@ pub view Leaving(route: Route, children: view()) {
       </div>
     }
     <div class="order">
-      <CutoffForm refusal={@refusal} is_unreadable={@outcome == :unreadable} on.give={give(value)}/>
+      <CutoffForm refusal={@refusal} is_unreadable={@outcome == :unreadable} on.give={give(value)}>
+        if desk.current.change_refusal(@real) is none {
+          <button type="button" on.click={extend()}>"Ten more minutes"</button>
+        }
+      </CutoffForm>
       <p role="status">
         if not @is_in_yard {
           van = if desk.decisions_so_far.has(route.number) { "The trial's van" } else { "The van" }
@@ -60,7 +70,7 @@ pub view Leaving(route: Route, children: view()) {
             "Its cut-off is {time_text(cutoff.time)}, given at {time_text(cutoff.given)}."
           </b>
           if @outcome is :changed(when) and when <= desk.now
-              and desk.current.change_ahead(desk.recorded.run(route.number)) is some(next) {
+              and desk.current.change_ahead(@real) is some(next) {
             " Your later change to {time_text(next.time)}, at {time_text(next.given)}, still stands."
           }
         } else if @is_in_yard {
