@@ -38,7 +38,10 @@ test "the help says that a real office is less sure when a setback will end" {
 test "the help explains cut-offs and best times" {
   tab = open_tab("/")
   tab.click("How it works")
-  expect tab.has_text(role(:dialog), "To change a cut-off, take the hold back.")
+  expect tab.has_text(
+    role(:dialog),
+    "you can pick or type another time there, or press Ten more minutes.",
+  )
   expect tab.has_text(role(:dialog), "The best time to leave is the one that should be worth most")
 }
 

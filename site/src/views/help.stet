@@ -22,8 +22,9 @@ pub view Help() {
         <p>
           <b>"A cut-off"</b>
           " says “wait until 09:05, then go”. Pick a route's name to give one, while its van is in the "
-          "yard. The van goes sooner if its mail is all ready, but never before it's due out. To change "
-          "a cut-off, take the hold back."
+          "yard. The van goes sooner if its mail is all ready, but never before it's due out. Until it "
+          "leaves, you can pick or type another time there, or press Ten more minutes. A change counts "
+          "from the minute that you make it."
         </p>
         <p>
           <b>"The best time"</b>
