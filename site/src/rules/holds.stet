@@ -8,6 +8,8 @@ import ./setbacks { Setback }
 import ./trays { pieces_due_by }
 import ./trips
 
+part proofs/holds
+
 // At `given`, the supervisor said "wait until `time`, then go".
 pub data Cutoff { given: Minute, time: Minute } where given < time <= last_call
 
@@ -40,13 +42,32 @@ pub fn Hold.is_full_wait(self) -> Bool { @sent is none and @cutoff is none }
 // The cut-off that's in force at `now`, for a van that's due out at `due`. After a rewind, she can
 // cut a van off before a change that she'd already made, which then comes too late to count.
 pub fn Hold.cutoff_at(self, now: Minute, due: Minute) -> Cutoff? {
+  claim (result is none) == (@cutoff is none or now < (@cutoff?.given else now))
+  claim if result is some(found) { is_in_force(found, self, due, now) }
+  claim every cutoff: Cutoff {
+    if is_in_force(cutoff, self, due, now) { result == cutoff }
+  }
+
+  // It's the one that sends the van, right up to the next minute.
+  claim every minute: Minute {
+    if minute <= now + 1 {
+      is_cut_off(self, due, minute) == (result is some(found) and max(due, found.time) <= minute)
+    }
+  }
+
+  proof changes_are_in_order(self)
   var current = try @cutoff
   if now < current.given { return none }
-  for change in @changes {
+  for index, change in @changes {
+    invariant current == (if index == 0 { @cutoff else current } else { @changes[index - 1] })
+    invariant current.given <= now and not is_cut_off(self, due, current.given)
+
     if now < change.given or max(due, current.time) <= change.given { break }
     current = change
   }
 
+  prove is_in_force(current, self, due, now)
+  proof sends_the_van(current, self, due, now)
   current
 }
 
@@ -55,9 +76,24 @@ pub fn Hold.last_cutoff(self, due: Minute) -> Cutoff? { @cutoff_at(last_call, du
 
 // Puts a change in its place among the others, in place of anything said in the same minute.
 pub fn Hold.with_change(self, change: Cutoff) -> Hold {
+  require @cutoff is some(first) and first.given <= change.given
+  claim is_changed_by(change, result, self)
+  claim every earlier: Minute {
+    if earlier < change.given { as_it_stood(result, earlier) == as_it_stood(self, earlier) }
+  }
+
   if @cutoff?.given == change.given { return Hold { ..self, cutoff: change } }
   before = @changes.filter(other => other.given < change.given)
   after = @changes.filter(other => other.given > change.given)
+  prove every earlier: Minute {
+    if earlier < change.given {
+      (before + [change] + after).filter(other => other.given <= earlier)
+        == @changes.filter(other => other.given <= earlier)
+    }
+  } by {
+    if earlier < change.given { earlier_changes_are_kept(@changes, change, earlier) }
+  }
+
   Hold { ..self, changes: before + [change] + after }
 }
 
@@ -71,6 +107,16 @@ spec fn is_cut_off(hold: Hold, due: Minute, now: Minute) -> Bool {
 spec fn stands_until(cutoff: Cutoff, hold: Hold, due: Minute, now: Minute) -> Bool {
   comes = max(due, cutoff.time)
   comes <= now and not (any change in hold.changes { cutoff.given < change.given < comes })
+}
+
+// It had been given by `now`, before another had sent the van, and no change has replaced it since.
+pub spec fn is_in_force(cutoff: Cutoff, hold: Hold, due: Minute, now: Minute) -> Bool {
+  (hold.cutoff == cutoff or hold.changes.has(cutoff))
+    and cutoff.given <= now
+    and not is_cut_off(hold, due, cutoff.given)
+    and not (any change in hold.changes {
+      cutoff.given < change.given <= now and change.given < max(due, cutoff.time)
+    })
 }
 
 // The hold on each route that has one, by the route's number.
@@ -241,6 +287,26 @@ pub proof fn later_decisions_change_nothing(one: Holds, other: Holds, now: Minut
   }
 
   claim trials_look_the_same(one, other, now)
+
+  prove every recorded: Day {
+    every real in recorded.runs {
+      runs_look_the_same(
+        real,
+        one.get(real.route.number),
+        other.get(real.route.number),
+        recorded.setbacks,
+        now,
+      )
+    }
+  } by {
+    later_orders_change_nothing(
+      real,
+      one.get(real.route.number),
+      other.get(real.route.number),
+      recorded.setbacks,
+      now,
+    )
+  }
 }
 
 // Whatever the recorded day is, no route looks different at `now` in the two trials.

@@ -181,7 +181,13 @@ pub fn Replay.change_cutoff(edit self, real: Run, time: Minute) -> Bool {
   if @change_refusal(real) is not none or @time_refusal(time) is not none { return false }
   if @cutoff(real)?.time == time { return true }
   hold = @holds.get(real.route.number) else panic("a van that has a cut-off is held")
-  @holds[real.route.number] = hold.with_change(Cutoff { given: @now, time })
+  change = Cutoff { given: @now, time }
+  changed = hold.with_change(change)
+  proof holds.change_comes_into_force(change, changed, hold, real.trip.departs)
+  @holds[real.route.number] = changed
+  prove @cutoff(real) == change
+  prove stood_the_same(@holds, old @holds, @now)
+  proof same_decisions_same_past(@holds, old @holds, @now)
   true
 }
 
@@ -200,7 +206,7 @@ pub fn Replay.extend_cutoff(edit self, real: Run) {
   claim if (old self).cutoff(real) is some(was)
       and holds.is_in_yard(real, (old @holds).get(real.route.number), @now)
       and was.time < clock.at(12, 0)
-      and @now < was.time + 10 {
+      and @now < min(was.time + 10, clock.at(12, 0)) {
     @cutoff(real) is some(cutoff)
       and cutoff.given == @now
       and cutoff.time == min(was.time + 10, clock.at(12, 0))
@@ -272,6 +278,11 @@ pub fn Replay.decisions_so_far(self) -> Holds {
 
   var made: Holds = Map()
   for route, hold in @holds {
+    invariant every number: Int {
+      made.get(number)
+        == (if _rest.has(number) { none } else { as_it_stood(@holds.get(number), @now) })
+    }
+
     if hold.decided > @now { continue }
     is_sent = hold.sent is some(sent) and sent <= @now
     is_given = hold.cutoff is some(cutoff) and cutoff.given <= @now
@@ -283,6 +294,11 @@ pub fn Replay.decisions_so_far(self) -> Holds {
     }
   }
 
+  prove every route: Int {
+    as_it_stood(made.get(route), @now) == as_it_stood(@holds.get(route), @now)
+  }
+
+  proof holds.later_decisions_change_nothing(made, @holds, @now)
   made
 }
 
@@ -316,6 +332,17 @@ spec fn stood_the_same(after: Holds, before: Holds, now: Minute) -> Bool {
         as_it_stood(after.get(route), earlier) == as_it_stood(before.get(route), earlier)
       }
     }
+  }
+}
+
+proof fn same_decisions_same_past(after: Holds, before: Holds, now: Minute) {
+  require stood_the_same(after, before, now)
+  claim past_is_unchanged(after, before, now)
+
+  prove every earlier: Minute {
+    if earlier < now { trials_look_the_same(after, before, earlier) }
+  } by {
+    if earlier < now { holds.later_decisions_change_nothing(after, before, earlier) }
   }
 }
 

@@ -3,7 +3,12 @@ import ../rules/clock { Minute, last_call, read_time, time_text }
 import ../rules/replay { Refusal }
 
 // `on.give` gets none if what was typed isn't a time. `children` go beside its button.
-pub view CutoffForm(refusal: Refusal?, is_unreadable: Bool, on.give: Minute?, children: view() = view() {}) {
+pub view CutoffForm(
+  refusal: Refusal?,
+  is_unreadable: Bool,
+  on.give: Minute?,
+  children: view() = view() {},
+) {
   var typed = ""
 
   <form class="cutoff-form" on.submit={on.give(read_time(@typed))}>

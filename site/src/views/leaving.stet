@@ -7,7 +7,13 @@ import ./choice_table { ChoiceTable }
 import ./cutoff_form { CutoffForm }
 
 // What came of the last thing that was asked for here.
-type Outcome = settled | changed(when: Minute) | unreadable | not_given(Minute) | not_changed(Minute) | not_extended
+type Outcome =
+  | settled
+  | changed(when: Minute)
+  | unreadable
+  | not_given(Minute)
+  | not_changed(Minute)
+  | not_extended
 
 // `children` go under the cut-off, beside the choices.
 pub view Leaving(route: Route, children: view()) {
@@ -34,7 +40,11 @@ pub view Leaving(route: Route, children: view()) {
       } else {
         :settled
       }
-      some(time) => if desk.change_cutoff(route, time) { :changed(desk.now) } else { :not_changed(time) }
+      some(time) => if desk.change_cutoff(route, time) {
+        :changed(desk.now)
+      } else {
+        :not_changed(time)
+      }
     }
   }
 
@@ -69,7 +79,8 @@ pub view Leaving(route: Route, children: view()) {
           <b class="given">
             "Its cut-off is {time_text(cutoff.time)}, given at {time_text(cutoff.given)}."
           </b>
-          if @outcome is :changed(when) and when <= desk.now
+          if @outcome is :changed(when)
+              and when <= desk.now
               and desk.current.change_ahead(@real) is some(next) {
             " Your later change to {time_text(next.time)}, at {time_text(next.given)}, still stands."
           }
