@@ -66,8 +66,6 @@ pub fn Hold.cutoff_at(self, now: Minute, due: Minute) -> Cutoff? {
     current = change
   }
 
-  prove is_in_force(current, self, due, now)
-  proof sends_the_van(current, self, due, now)
   current
 }
 

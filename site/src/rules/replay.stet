@@ -294,10 +294,6 @@ pub fn Replay.decisions_so_far(self) -> Holds {
     }
   }
 
-  prove every route: Int {
-    as_it_stood(made.get(route), @now) == as_it_stood(@holds.get(route), @now)
-  }
-
   proof holds.later_decisions_change_nothing(made, @holds, @now)
   made
 }

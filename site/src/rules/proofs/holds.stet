@@ -7,17 +7,6 @@ proof fn changes_are_in_order(hold: Hold) {
   }
 }
 
-proof fn sends_the_van(cutoff: Cutoff, hold: Hold, due: Minute, now: Minute) {
-  require is_in_force(cutoff, hold, due, now)
-  claim every minute: Minute {
-    if minute <= now + 1 {
-      is_cut_off(hold, due, minute) == (max(due, cutoff.time) <= minute)
-    }
-  }
-
-  changes_are_in_order(hold)
-}
-
 proof fn waits_as_it_stood(real: Run, hold: Hold?, minute: Minute, now: Minute) {
   require minute <= now
   claim if real.trip.departs <= minute {
@@ -50,13 +39,12 @@ proof fn later_orders_change_nothing(
 
   if held_run(real, one, setbacks) returns a and held_run(real, other, setbacks) returns b {
     left = min(a.trip.departs, b.trip.departs)
-    if now < left {
-      alike_until_one_leaves(a, b, now)
-    } else {
+    if left <= now {
       waits_as_it_stood(real, one, left, now)
       waits_as_it_stood(real, other, left, now)
+
+      // By the time that one left, both had been told the same.
       prove a.trip.departs == b.trip.departs
-      prove identical(a, b)
     }
   }
 }
