@@ -88,6 +88,7 @@ test "two tabs add to the same holds, each by its own clock" {
 test "saved holds and prices are only used if the page could have made them" {
   (hold, prices, is_valid) = each(
     (`{"decided":490,"sent":560}`, `{"overtime_dollars":60}`, true),
+    (`{"decided":490,"cutoff":{"given":490,"time":560}}`, `{"overtime_dollars":60}`, true),
     (`{"decided":490,"sent":480}`, `{"overtime_dollars":61}`, false),
     (`{"decided":-1}`, `{"overtime_dollars":9000000000000000000}`, false),
     (`{"decided":490,"cutoff":{"given":480,"time":560}}`, `{`, false),

@@ -215,3 +215,20 @@ test "on a phone, the ways to change a cut-off fit, and a refusal doesn't move t
     expect not tab.overflows_horizontally(css(".route-dialog, .choices, .choices td, .cutoff-form"))
   }
 }
+
+// This is the most that a morning can hold. The cut-offs go back and forth between 11:59 and 12:00.
+test "every route's cut-off can have been changed in every minute" {
+  set_time_limit(120s)
+  changes = List.filled_by(418, index => "\{\"given\":{301 + index},\"time\":{719 + index % 2}}")
+  hold = `{"decided":300,"cutoff":{"given":300,"time":720},"changes":[` + changes.join(",") + "]}"
+  holds = List.filled_by(36, index => "[{index + 1},{hold}]")
+  tab = open_morning("Wednesday")
+  tab.store(:local, "holds", `{"Wednesday":[` + holds.join(",") + "]}")
+  tab.click("Trays for College")
+  move_to(tab, at(10, 1))
+  expect said(tab) == "Its cut-off is 11:59, given at 10:01."
+  tab.click(ten_more)
+  expect said(tab)
+    == "Its cut-off is 12:00, given at 10:01. Your later change to 12:00, at 10:02, still stands."
+  expect tab.count(css(".route .cutoff", text: "11:59")) == 35
+}
