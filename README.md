@@ -61,8 +61,8 @@ giving one also holds the route.
   clock. *Hold several* skips a van that has one. A cut-off and an order to go never erase each other.
 - **It can be changed while its row shows it** and the trial's van is in the yard, to any time that a
   new one could have. The page doesn't ask first. The time that it already has changes nothing.
-- ***Ten more minutes*** is offered just then. It adds ten minutes to the cut-off, stopping at 12:00,
-  and once there says that it can't be later.
+- **Ten more minutes is offered only when it can be changed.** It adds ten minutes to the cut-off,
+  stopping at 12:00, and once there says that it can't be later.
 - **From the minute it's given or changed,** the row shows it and projections use it. Rewinding keeps
   it, as does bringing its hold forward. It's saved and shared between tabs with its hold.
 - **A van in the yard has choices:** leaving as soon as it can, and each later minute, up to noon, when
@@ -150,9 +150,9 @@ out from the morning alone, and the code for a trial can only read it.
 
 - Proved: a route that isn't held is untouched, and up to the minute of the decision a held one has
   the same pieces in each place, overtime and missed collections (`holds.stet`).
-- Proved: whatever has been decided already, holding, sending or giving a cut-off changes none of those
-  at any earlier minute (`replay.stet`). Taking a hold back forgets that it was tried, and changes none
-  of them before the minute that it was decided.
+- Proved: whatever has been decided already, holding, sending, or giving or changing a cut-off changes
+  none of those at any earlier minute (`replay.stet`). Taking a hold back forgets that it was tried, and
+  changes none of them before the minute that it was decided.
 - Only tested: adding the routes' scores up for the comparison.
 
 **Vans do as they're told.**
@@ -163,22 +163,31 @@ out from the morning alone, and the code for a trial can only read it.
 - Proved: a real van leaves on time (`days.stet`). A held one never leaves early, and otherwise goes
   at the first minute when its mail is all ready, it has been sent, its cut-off has come, or it's
   noon. Left to wait, it takes every tray that's ready by its cut-off, or else by noon (`holds.stet`).
-- Proved: on any day at all, no van that's due out waits past its cut-off (`holds.stet`).
+- Proved: the cut-off that's in force at a minute is the latest one given by then, leaving out changes
+  that came after an earlier time had sent the van. On any day at all, no van that's due out waits past
+  it (`holds.stet`).
 - Proved: a cut-off is taken just when its time is good, the trial's van is in the yard and its hold has
   none. It then holds the route and keeps any order to go. Otherwise nothing changes (`replay.stet`).
+- Proved: a change is taken just when its time is good, the trial's van is in the yard and its cut-off
+  has been given by now. A different time is then in force from that minute, and otherwise nothing
+  changes. *Ten more minutes* does that with ten minutes added, stopping at 12:00. Neither moves the
+  clock, or touches another route's hold (`replay.stet`).
 - Proved: given the setbacks that the real van met, a hold that doesn't delay it changes nothing
   (`holds.stet`).
 - Only tested: that a trial is given those setbacks, that holding a van that has left rewinds first,
   reading a typed time, the reason for a refusal, the menu's items, and that each morning keeps its own
-  clock and holds.
+  clock and holds. So is what the page shows of a cut-off: that the row has the one in force, when *Ten
+  more minutes* is offered, the note of a later change, and when the van left.
 
 **Your decisions aren't lost.**
 
 - Proved: moving the clock, holding, sending and giving a cut-off keep every hold and order to go, at
   the same minute or a sooner one, and every cut-off just as it was (`replay.stet`).
+- Proved: changing a cut-off keeps every hold and order to go too, and every time that a cut-off was
+  given in any other minute, earlier or later (`replay.stet`).
 - Proved: the page only forgets a hold from *Held* or after you've said yes, and an order to go or a
-  cut-off only after a yes (`app.stet`, `replay.stet`). This relies on Stet's experimental model of a
-  page.
+  cut-off only after a yes, though a cut-off can be changed without one (`app.stet`, `replay.stet`).
+  This relies on Stet's experimental model of a page.
 - Proved: given the holds that you agreed to lose, just those that are still the same are forgotten
   (`replay.stet`).
 - Only tested: that *Held* takes back just its own route's hold, what a question says and which holds
@@ -189,7 +198,8 @@ out from the morning alone, and the code for a trial can only read it.
 - Proved: the news so far is just the setbacks that have begun (`setbacks.stet`), and the decisions so
   far are just those made by now (`replay.stet`). Adding later setbacks doesn't change the morning
   that the office expects (`mornings.stet`).
-- Proved: giving a cut-off leaves the decisions as they stood at every earlier minute (`replay.stet`).
+- Proved: giving or changing a cut-off leaves the decisions as they stood at every earlier minute
+  (`replay.stet`).
 - Proved: no stay in a tray's history runs past the present, or is blamed on later news or on trouble
   that only another truck had (`history.stet`).
 - Only tested: that the rows, the chart, a route's dialog and the suggested holds use those and not
@@ -220,10 +230,10 @@ setback. `board.tests` checks that the board fits a laptop and a phone.
 the clock's lines pass behind the labels has only been checked by eye.
 
 Some things are checked as the page runs, wherever the compiler couldn't prove them: that a tray's
-scans come in order, that a street takes some time, that an index is in range, and that no sum
-overflows. A failed check stops that view or click, and doesn't show a wrong figure. Saved holds and
-prices are checked as they're read, and if they're damaged, the page starts with no holds or the usual
-prices.
+scans and a cut-off's changes come in order, that a street takes some time, that an index is in range,
+and that no sum overflows. A failed check stops that view or click, and doesn't show a wrong figure.
+Saved holds and prices are checked as they're read, and if they're damaged, the page starts with no
+holds or the usual prices.
 
 ## Stet's parts
 
