@@ -119,9 +119,14 @@ These must always hold:
 ## The rules that it keeps
 
 The rules are in `site/src/rules`, the state in `site/src/desk.stet`, and the views in
-`site/src/views`. But for the claims in `app.stet`, the proofs are about the rules, for calls that
-return. That the page hands them the right day, holds and prices, and draws their answers, is only
-tested. `desk.tests` does that beside a plain model of the clocks and holds.
+`site/src/views`. Three limits apply to all that's called proved below:
+
+- The proofs are about the rules, apart from one about asking first. That the page hands the rules the
+  right day, holds and prices, and draws and saves their answers, is only tested. `desk.tests` does that
+  beside a plain model of the clocks and holds.
+- What a hold or a time to leave is worth is only tested. The proofs about best times and verdicts take
+  those amounts as given.
+- A proof covers a calculation that finishes. One that fails a check as the page runs gives no answer.
 
 **Every piece is in exactly one place, and the totals match what entered.**
 
@@ -150,48 +155,49 @@ out from the morning alone, and the code for a trial can only read it.
 
 - Proved: a route that isn't held is untouched, and up to the minute of the decision a held one has
   the same pieces in each place, overtime and missed collections (`holds.stet`).
-- Proved: whatever has been decided already, holding, sending, or giving or changing a cut-off changes
-  none of those at any earlier minute (`replay.stet`). Taking a hold back forgets that it was tried, and
-  changes none of them before the minute that it was decided.
+- Proved: a new hold, order to go, cut-off or change of cut-off alters none of those figures at any
+  earlier minute. Taking a hold back alters none from before the hold was made (`replay.stet`).
 - Only tested: adding the routes' scores up for the comparison.
 
 **Vans do as they're told.**
 
-- Proved: holding a van that isn't yet due out or held records the time on the clock, and so does
-  sending a held van that hasn't yet been sent. Taking back a hold with no order to go or cut-off
-  removes it. None of them moves the clock, or touches another route's hold (`replay.stet`).
+- Proved: an unheld van that isn't yet due out can be held, and a held one can be sent, each from the
+  time on the clock. Taking back a hold with no order to go or cut-off removes it. None of these moves
+  the clock, or touches another route's hold (`replay.stet`).
 - Proved: a real van leaves on time (`days.stet`). A held one never leaves early, and otherwise goes
   at the first minute when its mail is all ready, it has been sent, its cut-off has come, or it's
   noon. Left to wait, it takes every tray that's ready by its cut-off, or else by noon (`holds.stet`).
-- Proved: the cut-off that's in force at a minute is the latest one given by then, leaving out changes
-  that came after an earlier time had sent the van. On any day at all, no van that's due out waits past
-  it (`holds.stet`).
-- Proved: a cut-off is taken just when its time is good, the trial's van is in the yard and its hold has
-  none. It then holds the route and keeps any order to go. Otherwise nothing changes (`replay.stet`).
-- Proved: a change is taken just when its time is good, the trial's van is in the yard and its cut-off
-  has been given by now. A different time is then in force from that minute, and otherwise nothing
-  changes. *Ten more minutes* does that with ten minutes added, stopping at 12:00. Neither moves the
-  clock, or touches another route's hold (`replay.stet`).
-- Proved: given the setbacks that the real van met, a hold that doesn't delay it changes nothing
-  (`holds.stet`).
-- Only tested: that a trial is given those setbacks, that holding a van that has left rewinds first,
-  reading a typed time, the reason for a refusal, the menu's items, and that each morning keeps its own
-  clock and holds. So is what the page shows of a cut-off: that the row has the one in force, when *Ten
-  more minutes* is offered, the note of a later change, and when the van left.
+- Proved: no van that's due out waits past the cut-off that's in force. That's the last time it was
+  given, up to the minute on the clock. A change doesn't count if the cut-off has already sent the van
+  (`holds.stet`). So a time that you give after a rewind can still give way to a change that lies ahead.
+- Proved: a cut-off is accepted just when it's later than the clock and no later than 12:00, the trial's
+  van is in the yard, and it has no cut-off already. It then holds the route and keeps any order to go.
+  A refusal changes nothing (`replay.stet`).
+- Proved: a change is accepted on the same terms, except that the van must have been given a cut-off by
+  now. The new time is in force from that minute. A refusal, or the time that it already has, changes
+  nothing. *Ten more minutes* is such a change, stopping at 12:00. Neither moves the clock, or touches
+  another route's hold (`replay.stet`).
+- Proved: a hold that doesn't delay its van changes nothing, if the van meets the same setbacks as on
+  the real day (`holds.stet`). That it does meet them is only tested.
+- Only tested: that holding a van that has left rewinds first, reading a typed time, the reason for a
+  refusal, the menu's items, and that each morning keeps its own clock and holds. So is what the page
+  shows of a cut-off: that the row has the one in force, when *Ten more minutes* is offered, the note of
+  a later change, and when the van left.
 
 **Your decisions aren't lost.**
 
 - Proved: moving the clock, holding, sending and giving a cut-off keep every hold and order to go, at
   the same minute or a sooner one, and every cut-off just as it was (`replay.stet`).
-- Proved: changing a cut-off keeps every hold and order to go too, and every time that a cut-off was
-  given in any other minute, earlier or later (`replay.stet`).
-- Proved: the page only forgets a hold from *Held* or after you've said yes, and an order to go or a
-  cut-off only after a yes, though a cut-off can be changed without one (`app.stet`, `replay.stet`).
-  This relies on Stet's experimental model of a page.
-- Proved: given the holds that you agreed to lose, just those that are still the same are forgotten
-  (`replay.stet`).
-- Only tested: that *Held* takes back just its own route's hold, what a question says and which holds
-  it's about, and that holds and prices are saved, read back and shared between tabs.
+- Proved: changing a cut-off keeps every hold and order to go too. It replaces only a time that you gave
+  that van in the same minute (`replay.stet`).
+- Proved: the rules have just two ways to forget a hold. The page uses one only for *Held*, and it never
+  forgets an order to go or a cut-off. It uses the other only after you've said yes (`app.stet`,
+  `replay.stet`). This relies on Stet's experimental model of a page.
+- Proved: a yes forgets just the holds that you agreed to lose, and keeps any that has changed since you
+  were asked (`replay.stet`).
+- Only tested: that the page never loses a hold by saving over it, and that holds and prices are saved,
+  read back and shared between tabs. So is that *Held* takes back just its own route's hold, what a
+  question says, and which holds it's about.
 
 **Projections use only the news and the decisions so far.**
 
@@ -200,27 +206,28 @@ out from the morning alone, and the code for a trial can only read it.
   that the office expects (`mornings.stet`).
 - Proved: giving or changing a cut-off leaves the decisions as they stood at every earlier minute
   (`replay.stet`).
-- Proved: no stay in a tray's history runs past the present, or is blamed on later news or on trouble
-  that only another truck had (`history.stet`).
+- Proved: a tray's history never runs past the clock, and never blames later news or trouble that only
+  another truck had (`history.stet`).
 - Only tested: that the rows, the chart, a route's dialog and the suggested holds use those and not
   the recorded day, and that a forecast has every tray where it really is until the next news.
 
 **No minute is worth more than the best time.**
 
 - Proved: for any route, trays, news and prices, leaving at any minute from the soonest until noon is
-  worth no more than the best time. Of the choices that are worth as much, it's the earliest
-  (`choices.stet`). That's because a van that leaves later with the same mail is never ahead.
+  worth no more than the best time. If several choices are worth that much, the best time is the
+  earliest of them (`choices.stet`).
 - Only tested: which other choices are listed, and that a choice's figures are what that cut-off then
   gives. `choices.tests` compares the best time with trying every cut-off, after each piece of news.
 
 **Verdicts follow from what the holds were worth, at your prices.**
 
-- Proved: given what its full waits were worth, a route is "Worth holding" just when it has some and
-  they all paid, and "Always go" just when none did (`verdicts.stet`).
+- Proved: a route is "Worth holding" just when the full wait was tried at least once and always paid,
+  and "Always go" just when it never paid (`verdicts.stet`).
 - Proved: overtime and missed collections are priced with no rounding (`worth.stet`).
-- Only tested: what a hold is worth, that trying it earns that much, which routes should pay, where a
-  shorter wait paid, and that every screen uses your prices. So are the standing cut-offs, which
-  `verdicts.tests` compares with trying every minute on all six mornings.
+- Only tested: that the full wait is tried on just the mornings when a route was short, that replaying
+  it earns what Verdicts says, which routes should pay, where a shorter wait paid, and that every screen
+  uses your prices. So are the standing cut-offs, which `verdicts.tests` compares with trying every
+  minute on all six mornings.
 
 Everything else is only tested, mostly against answers worked out by hand: the times of trucks,
 sorting and streets, the amounts of overtime and missed collections, and where a tray stalled.
@@ -232,8 +239,8 @@ the clock's lines pass behind the labels has only been checked by eye.
 Some things are checked as the page runs, wherever the compiler couldn't prove them: that a tray's
 scans and a cut-off's changes come in order, that a street takes some time, that an index is in range,
 and that no sum overflows. A failed check stops that view or click, and doesn't show a wrong figure.
-Saved holds and prices are checked as they're read, and if they're damaged, the page starts with no
-holds or the usual prices.
+Saved holds and prices are checked as they're read. If any hold is damaged, the page starts with no holds
+on any morning, and doesn't say so. Damaged prices give way to the usual ones.
 
 ## Stet's parts
 
