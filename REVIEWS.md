@@ -1,5 +1,54 @@
 # Reviews
 
+## 2027-01-08, at 1433d9c (a second look, at the same code)
+
+**One small bug found.**
+
+### The bug
+
+**An open tooltip keeps its old times while the clock plays.**
+
+- *Input:* on Wednesday at 08:10, hold College and press Play. Before 08:30, rest the pointer on the
+  middle of College's faint trial line, and leave it there until 10:18.
+- *Right answer:* "Trial: out from 11:01 to 17:33", or no tooltip. That's what it says after jumping to
+  that time, and SPEC.md says that playing and jumping give identical figures.
+- *What it did:* it still says "Trial: out from 09:01 to 15:33", two hours wrong, for a van that's still
+  in the yard. It also covers the row's right time. Moving the pointer off the line and back corrects it.
+
+The tip on *Hold* goes stale too. On Monday, press Play and rest the pointer on Guildhall's *Hold*. At
+09:11 it still says "Keep this van until all of its mail is ready", but the van has left, and a press
+rewinds to 08:10. The tip that warns of that never appears. No total or saved hold is affected.
+
+### What was tried
+
+All of it was in Chromium, on the built page. The review below covered holds and cut-offs, and took its
+trays from the program, so this one looked at the rest.
+
+- The histories of all 2,570 trays at 19:00, with each van's times and collections, real and held, agreed
+  with a separate model of the sorter, trucks, benches and streets. It took each tray's load and time of
+  entry from the page, and the town and rates from the source. Every tray that was left behind had a
+  stall, and every stall named a setback.
+- At 78 minutes over the six mornings, with holds and cut-offs, the page that had played there was the
+  same as a fresh one that jumped or rewound, down to its lines and chart. No tooltip was open for those.
+- Verdicts: sorting by each column both ways, and the highest and lowest prices. At 60¢, $120 and $0, each
+  of the 164 figures opened the right route and morning, and earned what it said by 19:00.
+- Dragging off a lane, shortcuts in a menu, a select and a slider, Back after another tab changed the
+  holds and prices, a slow load, blocked storage (the page warns), tablets, a phone on its side, and dark
+  mode.
+
+### For the owner to decide
+
+The earlier review's four questions are still open. This one is new:
+
+1. **A tray that stalled twice is told of just the longer stall.** On Saturday at 19:00, Quayside's tray
+   07-13 says "stalled 55 min", and blames the clerks. It also lost 40 minutes on the plant's dock, to the
+   sick driver, whom its history never names. That shows only as a longer stay than usual. On Tuesday and
+   Saturday, 89 trays lost 15 minutes or more in a second place. Should a history mark every stall?
+
+Two small things: a double click on a figure in Verdicts also clicks the lane that appears beneath it, so
+College's Wednesday opened at 13:10 and not 08:10. With forced colors, as in Windows' high contrast, the
+lanes' bars and the clock's line vanish, though the figures stay.
+
 ## 2027-01-08, at f08ab1f (after "Ten more minutes")
 
 **No bug found.**
