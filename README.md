@@ -57,10 +57,18 @@ giving one also holds the route.
   leaves before it's due out, and takes any tray that's ready that very minute.
 - **The trial's van must still be in the yard.** Otherwise, or for a bad time, the page says why and
   changes nothing, not even the clock. Once the van has left, its dialog says when.
-- **A hold has one cut-off,** however often it's changed, and even if it was given later than the
-  clock. *Hold several* skips a van that has one. A cut-off and an order to go never erase each other.
+- **A hold has one cut-off,** however often it's changed. *Hold several* skips a van that has one, or
+  that has orders ahead.
 - **It can be changed while its row shows it** and the trial's van is in the yard, to any time that a
-  new one could have. The page doesn't ask first. The time that it already has changes nothing.
+  new one could have. With no orders ahead, nothing is asked, and the time that it already has changes
+  nothing.
+- **A new time wins over orders ahead.** An order to go, a cut-off or a change is *ahead* if it was given
+  later than the clock. If a van has any, picking or typing a time, or *Ten more minutes*, asks first,
+  even for the time that it already has. The question pauses the clock, and gives each order with its
+  minute. A time that's refused for another reason asks nothing.
+- **A yes forgets just those orders,** and gives the time from this minute. Declining, or Escape, changes
+  no decision, and nor does a yes if another tab has changed that hold meanwhile. Either way, you're back
+  in the route's dialog. *Hold*, *Go* and rewinding keep orders ahead.
 - **Ten more minutes is offered only when it can be changed.** It adds ten minutes to the cut-off,
   stopping at 12:00, and once there says that it can't be later.
 - **From the minute it's given or changed,** the row shows it and projections use it. Rewinding keeps
@@ -78,7 +86,9 @@ These must always hold:
 - Whatever news comes, no van that's due out waits past the cut-off that its row shows.
 - A cut-off changes no figure, even a projected one, before the minute it was given. Nor does a change
   to one, so a rewind shows the time that it had then.
-- Changing a cut-off never moves the clock or touches another route.
+- Giving or changing a cut-off never moves the clock or touches another route.
+- Once a cut-off is given or changed, no order that lay ahead overrules it, and none was forgotten
+  without a yes.
 - On the same news and prices, no minute at which a van could still leave is worth more than its best
   time.
 
@@ -98,21 +108,22 @@ These must always hold:
 - A route whose hold lies ahead of the clock counts as unheld. Its row gives advice, a cut-off of its
   own brings the hold forward, and *Cut-off for all held vans* neither sets nor counts it.
 - A van that has a cut-off still lists all of its choices, so that you can see whether to change it.
-- Changing a cut-off after a rewind keeps the changes that lie ahead, since the page doesn't ask and so
-  mustn't forget them. The dialog then names the next one. Each takes effect again at its minute, unless
-  the cut-off has sent the van by then. Of two changes in one minute, the second replaces the first.
+- Of two changes in one minute, the second replaces the first. In a hold that was saved by an older
+  version, a change can come after the cut-off has sent the van, and then it doesn't count.
+- After a yes, even the time that the van already had is shown as given at this minute. The clock stays
+  paused, whatever the answer. If another tab's change makes a yes do nothing, the dialog says so.
 - A cut-off can pass before its van is due out, and can still be changed. *Ten more minutes* is refused
   if that wouldn't bring it past the clock.
 - While a cut-off can be changed, the time when the van is due out can be picked too, if it's still to
   come.
 - A question about a changed cut-off gives the time that it ends up with, even if that change lies ahead.
 - The menu's counts say what a press would do. So after a rewind, *Each until its best time* doesn't
-  count a route whose cut-off lies ahead.
+  count a route that has orders ahead.
 - On a phone, the comparison shows just the trial's worth until you press *Details*.
 - A time is typed on the page's 24-hour clock, as 09:05, 9:05 or, for a phone's keypad, 905.
 - A suggested trial asks before it replaces a hold, a cut-off or an order to go.
 - A yes forgets only what the question was about. A hold that another tab made or changed meanwhile
-  stays. A question doesn't pause the clock.
+  stays. Only the question about orders ahead pauses the clock.
 - After a question, the focus is back on its button. If *Clear holds* has nothing left to clear, it's
   disabled, and the focus is beside it on *Hold several*.
 
