@@ -25,6 +25,14 @@ pub type Replay { pub readonly now: Minute, pub readonly holds: Holds }
   }
   // A change to a cut-off replaces only what was said in that same minute.
   claim every method except [forget] { keeps_cutoffs(@holds, old @holds, @now) }
+  // However a van is given a time, nothing that was decided later in the day is left to overrule
+  // it.
+  claim every method {
+    every route, hold in @holds {
+      was = (old @holds).get(route) else Hold { decided: @now }
+      (hold.cutoff == was.cutoff and hold.changes == was.changes) or is_all_decided(hold, @now)
+    }
+  }
 
 pub fn Replay.new(time: Minute, take decided: Holds = Map()) -> Replay {
   claim if day_starts <= time <= day_ends { result.now == time }
@@ -318,6 +326,14 @@ spec fn keeps_cutoffs(after: Holds, before: Holds, now: Minute) -> Bool {
         and (every change in was.changes { change.given == now or hold.changes.has(change) })
     }
   }
+}
+
+// The clock will come to nothing in this hold that the projections at `now` don't know of.
+spec fn is_all_decided(hold: Hold, now: Minute) -> Bool {
+  hold.decided <= now
+    and (hold.sent else now) <= now
+    and (hold.cutoff?.given else now) <= now
+    and (every change in hold.changes { change.given <= now })
 }
 
 // No projection before `now` has changed, since those are made from the decisions as they stood.

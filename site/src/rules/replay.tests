@@ -157,6 +157,18 @@ type RouteIndex = Int where 0 <= it < 3
 type MorningMinute = Int where at(7, 30) <= it <= at(11, 0)
 type Decision = hold | send | cut_off(MorningMinute) | change(MorningMinute)
 
+// Returns the time that the van was given, if it took one.
+fn Replay.decide(edit self, decision: Decision, real: Run) -> Minute? {
+  match decision {
+    :hold => @hold(real.route)
+    :send => @send(real.route.number)
+    :cut_off(time) => if @cut_off(real, time) { return time }
+    :change(time) => if @change_cutoff(real, time) { return time }
+  }
+
+  none
+}
+
 // Everything that can be read from a day at one minute.
 fn figures(day: Day, now: Minute) -> (List<Int>, List<Score>) {
   (day.census(now), day.runs.map(run => run.score(now)))
@@ -172,13 +184,7 @@ test "no decision, in any order, changes a figure before it" (
   for (now, decision, index) in moves {
     replay.seek(now)
     before = holds.trial(recorded, replay.holds)
-    match decision {
-      :hold => replay.hold(recorded.runs[index].route)
-      :send => replay.send(index + 1)
-      :cut_off(time) => _ = replay.cut_off(recorded.runs[index], time)
-      :change(time) => _ = replay.change_cutoff(recorded.runs[index], time)
-    }
-
+    _ = replay.decide(decision, recorded.runs[index])
     after = holds.trial(recorded, replay.holds)
     expect figures(after, now - 1) == figures(before, now - 1)
     expect figures(after, now) == figures(holds.trial(recorded, replay.decisions_so_far()), now)
@@ -206,4 +212,18 @@ test "a van leaves when it would if it were told each time as its minute came" (
   // Its last tray is ready at 10:00.
   expect holds.trial(samples.day(), replay.holds).runs[0].trip.departs == min(now, at(10, 0))
   expect replay.time_shown_at(day_ends) == cutoff
+}
+
+// The sample's van is due out at 08:30, and its last tray is ready at 10:00.
+test "whatever was decided before, a van leaves at the time that it has just been given" (
+  moves: List<(MorningMinute, Decision)>,
+) {
+  var replay = told([])
+  for (now, decision) in moves {
+    replay.seek(now)
+    given = replay.decide(decision, sample) else continue
+    if replay.decisions_so_far().get(1)?.sent is not none { continue }
+    expect holds.trial(samples.day(), replay.holds).runs[0].trip.departs
+      == given.clamp(at(8, 30), at(10, 0))
+  }
 }
