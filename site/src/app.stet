@@ -24,6 +24,8 @@ import ./views/week_review { WeekReview }
 claim never uses Replay.take_back except [hold_buttons.toggle]
 claim never uses Replay.forget except [desk.forget]
 claim before desk.forget { dialog.confirm returned true }
+claim never uses Replay.overrule except [desk.overrule]
+claim before desk.overrule { dialog.confirm returned true }
 
 view Page() {
   var listener = shortcuts.Listener()

@@ -6,12 +6,13 @@ import ./rules/choices { Choice }
 import ./rules/clock { Minute, day_ends, day_starts, time_text }
 import ./rules/days { Day }
 import ./rules/history { Stay }
-import ./rules/holds { Cutoff, Hold, Holds }
+import ./rules/holds { Cutoff, Hold, Holds, Order }
 import ./rules/mornings { Morning, week }
 import ./rules/replay { Refusal, Replay }
 import ./rules/town { Route }
 import ./rules/trays { Journey, Tray }
 import ./rules/worth { Prices }
+import ./words
 
 pub table Speed | label: Str | minutes_a_second: F64 {
   slow          | "Slow"     | 2.0
@@ -147,10 +148,10 @@ pub fn send(routes: [Route]) {
   decide(@weekday, it => for route in routes { it.send(route.number) })
 }
 
-// Gives each route its cut-off, unless that's refused, and returns how many were given.
+// Gives each route its cut-off, if it can take one unasked, and returns how many were given.
 pub fn cut_off(orders: [(Route, Minute)]) -> Int {
   allowed = orders
-    .filter(((route, time)) => refusal(route, time) is none)
+    .filter(((route, time)) => can_cut_off(route, time))
     .map(((route, time)) => (copy @recorded.run(route.number), Cutoff { given: @now, time }))
   if allowed.is_empty() { return 0 }
   decide(@weekday, it => for (real, cutoff) in allowed { _ = it.cut_off(real, cutoff.time) })
@@ -159,17 +160,23 @@ pub fn cut_off(orders: [(Route, Minute)]) -> Int {
   allowed.count(((real, cutoff)) => @decisions.get(real.route.number)?.cutoff == cutoff)
 }
 
+pub fn can_cut_off(route: Route, time: Minute) -> Bool {
+  refusal(route, time) is none and not has_orders_ahead(route)
+}
+
+pub fn has_orders_ahead(route: Route) -> Bool { not @current.orders_ahead(route.number).is_empty() }
+
 pub fn refusal(route: Route, time: Minute) -> Refusal? {
   if @current.van_refusal(@recorded.run(route.number)) is some(why) { return why }
   @current.time_refusal(time)
 }
 
-// Returns false if that's refused. It's asked afterward, since another tab may have got there
-// first.
+// Returns false if that's refused, or the van has orders ahead. Those are looked for afterward,
+// since another tab may have got there first.
 pub fn change_cutoff(route: Route, time: Minute) -> Bool {
   real = copy @recorded.run(route.number)
   decide(@weekday, it => _ = it.change_cutoff(real, time))
-  change_refusal(route, time) is none
+  change_refusal(route, time) is none and not has_orders_ahead(route)
 }
 
 pub fn change_refusal(route: Route, time: Minute) -> Refusal? {
@@ -177,11 +184,49 @@ pub fn change_refusal(route: Route, time: Minute) -> Refusal? {
   @current.time_refusal(time)
 }
 
-// Adds ten minutes to the newest saved cut-off. Returns false if that leaves the row as it was.
+// Adds ten minutes to the newest saved cut-off. Returns false if that leaves the row as it was, or
+// the van has orders ahead.
 pub fn extend_cutoff(route: Route) -> Bool {
   (real, shown) = (copy @recorded.run(route.number), cutoff_for(route))
   decide(@weekday, it => it.extend_cutoff(real))
-  cutoff_for(route) != shown
+  cutoff_for(route) != shown and not has_orders_ahead(route)
+}
+
+// `overtaken` is a yes that came after another tab had changed the hold.
+pub type Answer = agreed | declined | overtaken
+
+// Asks whether a time is to replace a van's orders ahead, and gives it after a yes.
+pub fn ask_to_overrule(route: Route, time: Minute) -> Answer {
+  at_stake = copy @decisions.get(route.number) else panic("a van that has orders ahead is held")
+  orders = at_stake.orders_ahead(@now).map(order => order_text(order))
+
+  // What's ahead mustn't change while she reads.
+  @is_playing = false
+  agrees = await dialog.confirm(
+    "Replace your later orders for {route.name}?",
+    detail: "A cut-off of {time_text(time)} forgets {words.listed(orders)}.",
+    accept: "Replace",
+    decline: "Keep mine",
+    is_destructive: true,
+  )
+  if not agrees { return :declined }
+  if overrule(route, time, at_stake) { :agreed } else { :overtaken }
+}
+
+fn overrule(route: Route, time: Minute, agreed: Hold) -> Bool {
+  real = copy @recorded.run(route.number)
+  decide(@weekday, it => _ = it.overrule(real, time, agreed))
+  cutoff_for(route) == Cutoff { given: @now, time } and not has_orders_ahead(route)
+}
+
+fn order_text(order: Order) -> Text {
+  match order {
+    :go(given) => "your order to go at {time_text(given)}"
+    :cutoff(cutoff) =>
+      "your cut-off of {time_text(cutoff.time)} (given at {time_text(cutoff.given)})"
+    :change(change) =>
+      "your change to {time_text(change.time)} (given at {time_text(change.given)})"
+  }
 }
 
 // A hold with an order to go or a cut-off takes a yes. Those are looked for last, since the first
@@ -197,7 +242,7 @@ pub fn take_back(route: Route) {
 
 fn orders_text(route: Route, made: Hold) -> Text {
   var orders = List<Text>()
-  if made.sent is some(sent) { orders.push("your order to go at {time_text(sent)}") }
+  if made.sent is some(sent) { orders.push(order_text(:go(sent))) }
   if made.last_cutoff(route.leaves) is some(cutoff) {
     orders.push("your cut-off of {time_text(cutoff.time)}")
   }

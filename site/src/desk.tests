@@ -1,7 +1,7 @@
 // Drives the page beside a plain model of its clocks and holds, which is written from README.md.
 import random
 import test_tabs { BrowserTab, open_tab }
-import ./driving { give_cutoff, row, scrub_to, time_shown }
+import ./driving { enter_cutoff, row, scrub_to, time_shown }
 import ./rules/clock { at, time_text }
 import ./rules/trips
 
@@ -27,12 +27,14 @@ table Time       | minute: Minute {
   much_later     | at(10, 30)
 }
 
+// `cut_off` declines if it's asked about orders ahead, and `overrule` agrees.
 type Step =
   | choose(Weekday)
   | scrub(Time)
   | press_hold(Van)
   | press_go(Van, Time)
   | cut_off(Van, Time)
+  | overrule(Van, Time)
   | clear
   | reload
 
@@ -107,13 +109,43 @@ fn press_go(tab: BrowserTab, edit model: Model, route: Route) {
   model.sent[route.number] = model.now
 }
 
-fn try_cutoff(tab: BrowserTab, edit model: Model, route: Route, time: Minute) {
-  give_cutoff(tab, route.name, time_text(time))
-  has_left = model.trips(route).1.departs <= model.now
-  is_ahead = model.cutoffs.has(route.number) and model.cutoff(route) is none
-  if has_left or time <= model.now or is_ahead or model.cutoff(route) == time { return }
+// What a van was told later than the clock, in the question's words.
+fn Model.orders_ahead(self, route: Route) -> List<Text> {
+  var ahead = List<Text>()
+  if @sent.get(route.number) is some(sent) and sent > @now {
+    ahead.push("your order to go at {time_text(sent)}")
+  }
+
+  told = @cutoffs.get(route.number) else return ahead
+  for index, minute in told.keys().sorted() {
+    if minute <= @now { continue }
+    kind = if index == 0 { "cut-off of" } else { "change to" }
+    ahead.push("your {kind} {time_text(told.get(minute) else 0)} (given at {time_text(minute)})")
+  }
+
+  ahead
+}
+
+fn try_cutoff(tab: BrowserTab, edit model: Model, route: Route, time: Minute, agrees: Bool) {
+  tab.click("Trays for {route.name}")
+  enter_cutoff(tab, time_text(time))
+  ahead = model.orders_ahead(route)
+  is_refused = model.trips(route).1.departs <= model.now or time <= model.now
+  is_asked = not is_refused and not ahead.is_empty()
+  expect tab.is_visible("Replace") == is_asked
+  if is_asked {
+    expect tab.is_visible("A cut-off of {time_text(time)} forgets {words.listed(ahead)}.")
+    tab.click(if agrees { "Replace" } else { "Keep mine" })
+  }
+
+  tab.press("escape")
+  if is_refused or (if is_asked { not agrees } else { model.cutoff(route) == time }) { return }
   if not model.has_come(model.held.get(route.number)) { model.held[route.number] = model.now }
-  model.cutoffs.get_or_insert(route.number, Map())[model.now] = time
+  _ = model.sent.swap_remove(route.number)
+  given = model.now
+  edit told = model.cutoffs.get_or_insert(route.number, Map())
+  told.retain((minute, _) => minute < given)
+  told[given] = time
 }
 
 fn expect_to_match(tab: BrowserTab, model: Model) {
@@ -149,7 +181,13 @@ fn follow(steps: [Step]) {
         scrub(tab, edit model, time)
         press_go(tab, edit model, town.routes[van.number - 1])
       }
-      :cut_off(van, time) => try_cutoff(tab, edit model, town.routes[van.number - 1], time.minute)
+      :cut_off(van, time) | :overrule(van, time) => try_cutoff(
+        tab,
+        edit model,
+        town.routes[van.number - 1],
+        time.minute,
+        step is :overrule(_, _),
+      )
       :clear => if not model.held.is_empty() {
         tab.click("Clear holds")
         var held = model.held.size.with_noun("hold", "holds")
@@ -179,7 +217,8 @@ fn random_steps(seed: Int) -> List<Step> {
       1..=2 => :choose(Weekday.all[rng.below(Weekday.all.size)])
       3..=4 => :scrub(time)
       5..=7 => :press_hold(van)
-      8..=11 => :cut_off(van, time)
+      8..=9 => :cut_off(van, time)
+      10..=11 => :overrule(van, time)
       else => :press_go(van, time)
     })
   }
@@ -209,7 +248,7 @@ test "an order to go is hidden by a rewind, and gives way to an earlier one" {
   ])
 }
 
-test "a cut-off and an order to go don't erase each other, whichever is given first" {
+test "with no yes, a cut-off and an order to go don't erase each other, whichever is given first" {
   set_time_limit(120s)
   follow([
     :choose(:friday), :press_hold(:glasshouses), :scrub(:both_have_left),
@@ -219,7 +258,7 @@ test "a cut-off and an order to go don't erase each other, whichever is given fi
   ])
 }
 
-test "changes to a cut-off outlast a rewind and an order to go" {
+test "with no yes, changes to a cut-off outlast a rewind and an order to go" {
   set_time_limit(120s)
   follow([
     :choose(:friday), :cut_off(:trade_park, :later), :scrub(:both_have_left),
@@ -227,5 +266,15 @@ test "changes to a cut-off outlast a rewind and an order to go" {
     :scrub(:later), :scrub(:one_has_left), :cut_off(:trade_park, :later),
     :press_go(:trade_park, :later), :scrub(:early), :cut_off(:trade_park, :later),
     :scrub(:much_later), :press_hold(:trade_park),
+  ])
+}
+
+test "a yes forgets every kind of order that's ahead, and no other route's" {
+  set_time_limit(120s)
+  follow([
+    :choose(:friday), :press_hold(:glasshouses), :cut_off(:trade_park, :later),
+    :scrub(:both_have_left), :cut_off(:trade_park, :much_later), :press_go(:trade_park, :later),
+    :press_go(:glasshouses, :later), :scrub(:one_is_due), :overrule(:trade_park, :later),
+    :scrub(:much_later), :scrub(:early), :overrule(:trade_park, :much_later), :scrub(:later),
   ])
 }

@@ -33,6 +33,11 @@ fn sign(amount: Int) -> Str {
   if amount > 0 { "+" } else if amount < 0 { "−" } else { "" }
 }
 
+pub fn listed(items: [Text]) -> Text {
+  if items.size < 2 { return items.join("") }
+  "{items[..items.size - 1].join(", ")} and {items[items.size - 1]}"
+}
+
 // The class that colors an amount, where more is better.
 pub fn tone(amount: Int) -> Literal {
   if amount > 0 { "gain" } else if amount < 0 { "loss" } else { "even" }
@@ -44,3 +49,4 @@ expect [0, 59, 60, 135].map(duration) == ["0 min", "59 min", "1 h", "2 h 15 min"
 expect [0, 1250].map(count_or_dash) == ["–", "1,250"]
 expect [5, -123_450].map(exact_dollars) == ["+$0.05", "−$1,234.50"]
 expect [0, 25, 125].map(signed_duration) == ["0m", "+25m", "+2h 05m"]
+expect listed(["a"]) == "a" and listed(["a", "b", "c"]) == "a, b and c"

@@ -39,8 +39,8 @@ fn follow_in_order(first: Cutoff, changes: [Cutoff]) -> Bool {
 
 pub fn Hold.is_full_wait(self) -> Bool { @sent is none and @cutoff is none }
 
-// The cut-off that's in force at `now`, for a van that's due out at `due`. After a rewind, she can
-// cut a van off before a change that she'd already made, which then comes too late to count.
+// The cut-off that's in force at `now`, for a van that's due out at `due`. An older saved hold can
+// have a change from after its van was cut off, which comes too late to count.
 pub fn Hold.cutoff_at(self, now: Minute, due: Minute) -> Cutoff? {
   claim (result is none) == (@cutoff is none or now < (@cutoff?.given else now))
   claim if result is some(found) { is_in_force(found, self, due, now) }
@@ -72,27 +72,62 @@ pub fn Hold.cutoff_at(self, now: Minute, due: Minute) -> Cutoff? {
 // The cut-off that a van ends up with, once every change has been made.
 pub fn Hold.last_cutoff(self, due: Minute) -> Cutoff? { @cutoff_at(last_call, due) }
 
-// Puts a change in its place among the others, in place of anything said in the same minute.
-pub fn Hold.with_change(self, change: Cutoff) -> Hold {
-  require @cutoff is some(first) and first.given <= change.given
-  claim is_changed_by(change, result, self)
-  claim every earlier: Minute {
-    if earlier < change.given { as_it_stood(result, earlier) == as_it_stood(self, earlier) }
+// Something that a van was told, with the minute when that was.
+pub type Order = go(given: Minute) | cutoff(Cutoff) | change(Cutoff)
+
+// The orders that were given later than `now`.
+pub fn Hold.orders_ahead(self, now: Minute) -> List<Order> {
+  claim every order: Order {
+    result.has(order) == match order {
+      :go(given) => @sent == given and now < given
+      :cutoff(cutoff) => @cutoff == cutoff and now < cutoff.given
+      :change(change) => @changes.has(change) and now < change.given
+    }
   }
 
-  if @cutoff?.given == change.given { return Hold { ..self, cutoff: change } }
-  before = @changes.filter(other => other.given < change.given)
-  after = @changes.filter(other => other.given > change.given)
+  var ahead = List<Order>()
+  if @sent is some(sent) and now < sent { ahead.push(:go(sent)) }
+  if @cutoff is some(cutoff) and now < cutoff.given { ahead.push(:cutoff(cutoff)) }
+  ahead + @changes.filter(change => now < change.given).map(change => Order.change(change))
+}
+
+// A hold that was itself decided later than `now` is brought forward.
+pub fn Hold.without_orders_ahead(self, now: Minute) -> Hold {
+  require day_starts <= now
+  claim result == (as_it_stood(self, now) else Hold { decided: now })
+
+  if now < @decided { return Hold { decided: now } }
+  is_sent = @sent is some(sent) and sent <= now
+  is_given = @cutoff is some(cutoff) and cutoff.given <= now
+  Hold {
+    decided: @decided,
+    sent: if is_sent { @sent } else { none },
+    cutoff: if is_given { @cutoff } else { none },
+    changes: @changes.filter(change => change.given <= now),
+  }
+}
+
+// Adds the latest time that a van has been given, in place of any from the same minute.
+pub fn Hold.with_time(self, latest: Cutoff) -> Hold {
+  require @decided <= latest.given and (@cutoff?.given else latest.given) <= latest.given
+  require every change in @changes { change.given <= latest.given }
+  claim is_changed_by(latest, result, self)
+  claim every earlier: Minute {
+    if earlier < latest.given { as_it_stood(result, earlier) == as_it_stood(self, earlier) }
+  }
+
+  if @cutoff is none or @cutoff?.given == latest.given { return Hold { ..self, cutoff: latest } }
+  before = @changes.filter(change => change.given < latest.given)
   prove every earlier: Minute {
-    if earlier < change.given {
-      (before + [change] + after).filter(other => other.given <= earlier)
-        == @changes.filter(other => other.given <= earlier)
+    if earlier < latest.given {
+      (before + [latest]).filter(change => change.given <= earlier)
+        == @changes.filter(change => change.given <= earlier)
     }
   } by {
-    if earlier < change.given { earlier_changes_are_kept(@changes, change, earlier) }
+    if earlier < latest.given { earlier_changes_are_kept(@changes, latest, earlier) }
   }
 
-  Hold { ..self, changes: before + [change] + after }
+  Hold { ..self, changes: before + [latest] }
 }
 
 // Whether a time that the van was given has come by `now`, and wasn't changed before it came.

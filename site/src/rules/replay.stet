@@ -2,7 +2,7 @@
 // Every figure is worked out afresh from those, so it can't matter how the minute was reached.
 import ./clock { Minute, day_ends, day_starts, last_call }
 import ./days { Run }
-import ./holds { Cutoff, Hold, Holds, as_it_stood, trials_look_the_same }
+import ./holds { Cutoff, Hold, Holds, Order, as_it_stood, trials_look_the_same }
 import ./town { Route }
 
 pub type Replay { pub readonly now: Minute, pub readonly holds: Holds }
@@ -10,12 +10,12 @@ pub type Replay { pub readonly now: Minute, pub readonly holds: Holds }
   // No van is sent before it's held.
   claim every _, hold in @holds { hold.decided <= (hold.sent else hold.decided) }
   // No decision is lost unless it's taken back.
-  claim every method except [take_back, forget] { keeps_decisions(@holds, old @holds) }
+  claim every method except [take_back, forget, overrule] { keeps_decisions(@holds, old @holds) }
   // Even then, no order to go or cut-off is lost unless the user has agreed.
-  claim every method except [forget] {
+  claim every method except [forget, overrule] {
     every route, was in old @holds { was.sent is none or @holds.get(route)?.sent is not none }
   }
-  claim every method except [forget, change_cutoff, extend_cutoff] {
+  claim every method except [forget, overrule, change_cutoff, extend_cutoff] {
     every route, was in old @holds {
       was.cutoff is none
         or (@holds.get(route) is some(hold)
@@ -24,13 +24,14 @@ pub type Replay { pub readonly now: Minute, pub readonly holds: Holds }
     }
   }
   // A change to a cut-off replaces only what was said in that same minute.
-  claim every method except [forget] { keeps_cutoffs(@holds, old @holds, @now) }
+  claim every method except [forget, overrule] { keeps_cutoffs(@holds, old @holds, @now) }
   // However a van is given a time, nothing that was decided later in the day is left to overrule
   // it.
   claim every method {
     every route, hold in @holds {
       was = (old @holds).get(route) else Hold { decided: @now }
-      (hold.cutoff == was.cutoff and hold.changes == was.changes) or is_all_decided(hold, @now)
+      (hold.cutoff == was.cutoff and hold.changes == was.changes)
+        or (hold.decided <= @now and has_no_orders_ahead(hold, @now))
     }
   }
 
@@ -107,7 +108,15 @@ pub fn Replay.cutoff(self, real: Run) -> Cutoff? {
   (try @holds.get(real.route.number)).cutoff_at(@now, real.trip.departs)
 }
 
-// Why a cut-off can't be given or changed.
+// What a van was told later in the day. While there's any, it takes a new time only by `overrule`.
+pub fn Replay.orders_ahead(self, route: Int) -> List<Order> {
+  claim result.is_empty() == has_no_orders_ahead(@holds.get(route), @now)
+
+  hold = @holds.get(route) else return []
+  hold.orders_ahead(@now)
+}
+
+// Why a cut-off can't be given or changed, even with a yes.
 pub type Refusal = too_soon | too_late | has_left | has_one(Cutoff) | has_none
 
 pub fn Replay.time_refusal(self, time: Minute) -> Refusal? {
@@ -116,20 +125,20 @@ pub fn Replay.time_refusal(self, time: Minute) -> Refusal? {
 
 // Why a van can't take a new cut-off, whatever its time.
 pub fn Replay.van_refusal(self, real: Run) -> Refusal? {
-  hold: read Hold? = @holds.get(real.route.number)
-  if not holds.is_in_yard(real, hold, @now) { return :has_left }
-  :has_one(@cutoff(real) else try hold?.cutoff)
+  if not holds.is_in_yard(real, @holds.get(real.route.number), @now) { return :has_left }
+  :has_one(try @cutoff(real))
 }
 
 // Tells a van to wait until `time` at most, and holds it if it isn't held. Returns false if that's
-// refused.
+// refused, or it has orders ahead.
 pub fn Replay.cut_off(edit self, real: Run, time: Minute) -> Bool {
   spec was = (old @holds).get(real.route.number)
   claim @now == old @now
   claim result
     == (@now < time <= clock.at(12, 0)
       and holds.is_in_yard(real, was, @now)
-      and was?.cutoff is none)
+      and was?.cutoff is none
+      and has_no_orders_ahead(was, @now))
 
   claim if result {
     @holds.get(real.route.number) is some(hold)
@@ -146,6 +155,7 @@ pub fn Replay.cut_off(edit self, real: Run, time: Minute) -> Bool {
   claim stood_the_same(@holds, old @holds, @now)
 
   if @van_refusal(real) is not none or @time_refusal(time) is not none { return false }
+  if not @orders_ahead(real.route.number).is_empty() { return false }
   made = @holds.get(real.route.number) else Hold { decided: @now }
   @holds[real.route.number] = Hold {
     ..copy made,
@@ -163,14 +173,15 @@ pub fn Replay.change_refusal(self, real: Run) -> Refusal? {
 }
 
 // Gives a new time to the cut-off that a row shows, from this minute on. Returns false if that's
-// refused.
+// refused, or it has orders ahead.
 pub fn Replay.change_cutoff(edit self, real: Run, time: Minute) -> Bool {
   spec was = (old @holds).get(real.route.number)
   claim @now == old @now
   claim result
     == (@now < time <= clock.at(12, 0)
       and holds.is_in_yard(real, was, @now)
-      and as_it_stood(was, @now)?.cutoff is not none)
+      and as_it_stood(was, @now)?.cutoff is not none
+      and has_no_orders_ahead(was, @now))
 
   claim if result and (old self).cutoff(real)?.time != time {
     @cutoff(real) == Cutoff { given: @now, time }
@@ -187,10 +198,11 @@ pub fn Replay.change_cutoff(edit self, real: Run, time: Minute) -> Bool {
   claim stood_the_same(@holds, old @holds, @now)
 
   if @change_refusal(real) is not none or @time_refusal(time) is not none { return false }
+  if not @orders_ahead(real.route.number).is_empty() { return false }
   if @cutoff(real)?.time == time { return true }
   hold = @holds.get(real.route.number) else panic("a van that has a cut-off is held")
   change = Cutoff { given: @now, time }
-  changed = hold.with_change(change)
+  changed = hold.with_time(change)
   proof holds.change_comes_into_force(change, changed, hold, real.trip.departs)
   @holds[real.route.number] = changed
   prove @cutoff(real) == change
@@ -199,7 +211,7 @@ pub fn Replay.change_cutoff(edit self, real: Run, time: Minute) -> Bool {
   true
 }
 
-fn ten_minutes_after(cutoff: Cutoff) -> Minute { min(cutoff.time + 10, last_call) }
+pub fn ten_minutes_after(cutoff: Cutoff) -> Minute { min(cutoff.time + 10, last_call) }
 
 // Why a van's cut-off can't have ten more minutes.
 pub fn Replay.extension_refusal(self, real: Run) -> Refusal? {
@@ -208,11 +220,13 @@ pub fn Replay.extension_refusal(self, real: Run) -> Refusal? {
   if cutoff.time == last_call { :too_late } else { @time_refusal(ten_minutes_after(cutoff)) }
 }
 
-// Adds ten minutes to the cut-off that a row shows, stopping at last call, unless that's refused.
+// Adds ten minutes to the cut-off that a row shows, stopping at last call, unless that's refused or
+// it has orders ahead.
 pub fn Replay.extend_cutoff(edit self, real: Run) {
   claim @now == old @now
   claim if (old self).cutoff(real) is some(was)
       and holds.is_in_yard(real, (old @holds).get(real.route.number), @now)
+      and has_no_orders_ahead((old @holds).get(real.route.number), @now)
       and was.time < clock.at(12, 0)
       and @now < min(was.time + 10, clock.at(12, 0)) {
     @cutoff(real) is some(cutoff)
@@ -229,11 +243,46 @@ pub fn Replay.extend_cutoff(edit self, real: Run) {
   if @cutoff(real) is some(cutoff) { _ = @change_cutoff(real, ten_minutes_after(cutoff)) }
 }
 
-// The change that the clock will come to next, if the cut-off won't have sent the van by then.
-pub fn Replay.change_ahead(self, real: Run) -> Cutoff? {
-  hold = try @holds.get(real.route.number)
-  next = try hold.changes.first_where(change => change.given > @now)
-  if hold.cutoff_at(next.given, real.trip.departs) == next { next } else { none }
+// Forgets a van's orders ahead, and gives it `time` from this minute on. `agreed` is its hold as
+// the user was asked about it. Returns false if another tab has changed that since, or it's
+// refused.
+pub fn Replay.overrule(edit self, real: Run, time: Minute, agreed: Hold) -> Bool {
+  spec was = (old @holds).get(real.route.number)
+  claim @now == old @now
+  claim result
+    == (was == agreed and @now < time <= clock.at(12, 0) and holds.is_in_yard(real, was, @now))
+
+  claim if result {
+    @cutoff(real) == Cutoff { given: @now, time }
+      and @holds.get(real.route.number) is some(hold)
+      and hold.decided == min(agreed.decided, @now)
+      and hold.sent == as_it_stood(was, @now)?.sent
+      and has_no_orders_ahead(hold, @now)
+  } else {
+    identical(self, old self)
+  }
+
+  // It forgets nothing from an earlier minute, and nothing of another route's.
+  claim same_except(real.route.number, @holds, old @holds)
+  claim past_is_unchanged(@holds, old @holds, @now)
+  claim stood_the_same(@holds, old @holds, @now)
+
+  if @holds.get(real.route.number) != agreed { return false }
+  if not holds.is_in_yard(real, agreed, @now) or @time_refusal(time) is not none { return false }
+  (kept, latest) = (agreed.without_orders_ahead(@now), Cutoff { given: @now, time })
+  changed = kept.with_time(latest)
+  proof holds.change_comes_into_force(latest, changed, kept, real.trip.departs)
+  @holds[real.route.number] = changed
+  prove @cutoff(real) == latest
+  prove every earlier: Minute {
+    if earlier < @now { as_it_stood(kept, earlier) == as_it_stood(agreed, earlier) }
+  } by {
+    if earlier < @now { holds.later_orders_are_hidden(agreed.changes, earlier, @now) }
+  }
+
+  prove stood_the_same(@holds, old @holds, @now)
+  proof same_decisions_same_past(@holds, old @holds, @now)
+  true
 }
 
 // Forgets a hold, as if it had never been tried, unless it has an order to go or a cut-off.
@@ -291,15 +340,7 @@ pub fn Replay.decisions_so_far(self) -> Holds {
         == (if _rest.has(number) { none } else { as_it_stood(@holds.get(number), @now) })
     }
 
-    if hold.decided > @now { continue }
-    is_sent = hold.sent is some(sent) and sent <= @now
-    is_given = hold.cutoff is some(cutoff) and cutoff.given <= @now
-    made[route] = Hold {
-      decided: hold.decided,
-      sent: if is_sent { hold.sent } else { none },
-      cutoff: if is_given { hold.cutoff } else { none },
-      changes: hold.changes.filter(change => change.given <= @now),
-    }
+    if hold.decided <= @now { made[route] = hold.without_orders_ahead(@now) }
   }
 
   proof holds.later_decisions_change_nothing(made, @holds, @now)
@@ -328,12 +369,12 @@ spec fn keeps_cutoffs(after: Holds, before: Holds, now: Minute) -> Bool {
   }
 }
 
-// The clock will come to nothing in this hold that the projections at `now` don't know of.
-spec fn is_all_decided(hold: Hold, now: Minute) -> Bool {
-  hold.decided <= now
-    and (hold.sent else now) <= now
-    and (hold.cutoff?.given else now) <= now
-    and (every change in hold.changes { change.given <= now })
+// The clock will come to no order in this hold that hasn't been given by `now`.
+spec fn has_no_orders_ahead(hold: Hold?, now: Minute) -> Bool {
+  made = hold else return true
+  (made.sent else now) <= now
+    and (made.cutoff?.given else now) <= now
+    and (every change in made.changes { change.given <= now })
 }
 
 // No projection before `now` has changed, since those are made from the decisions as they stood.

@@ -82,7 +82,7 @@ test "a cut-off that lies ahead outlasts an earlier order to go and hold, and ba
   expect replay.cut_off(sample, cutoff.time)
   replay.seek(at(9, 9))
   expect replay.decisions_so_far().get(1) == Hold { decided: at(8, 0) }
-  expect replay.van_refusal(sample) == :has_one(cutoff)
+  expect not replay.cut_off(sample, at(9, 20)) and replay.orders_ahead(1) == [:cutoff(cutoff)]
   replay.send(1)
   replay.seek(at(7, 0))
   replay.hold(route)
@@ -90,12 +90,13 @@ test "a cut-off that lies ahead outlasts an earlier order to go and hold, and ba
   expect replay.holds.get(1) == Hold { decided: at(7, 0), sent: at(9, 9), cutoff }
 }
 
-test "a cut-off brings a later hold forward, with its order to go" {
-  later = Hold { decided: at(8, 0), sent: at(9, 0) }
+test "a cut-off brings a later hold forward, but needs a yes if that has an order to go" {
+  later = Hold { decided: at(8, 0), sent: each(none, some(at(9, 0))) }
   var replay = Replay(at(7, 0), decided: Map.of([1], number => (number, later)))
-  expect replay.cut_off(sample, at(9, 30))
+  expect replay.cut_off(sample, at(9, 30)) == (later.sent is none)
+  expect replay.overrule(sample, at(9, 30), later) == (later.sent is not none)
   expect replay.holds.get(1)
-    == Hold { ..later, decided: at(7, 0), cutoff: Cutoff { given: at(7, 0), time: at(9, 30) } }
+    == Hold { decided: at(7, 0), cutoff: Cutoff { given: at(7, 0), time: at(9, 30) } }
 }
 
 // The sample's van is held at 08:00, and then given each time at its minute.
@@ -141,11 +142,14 @@ test "the time that a cut-off already has changes nothing, and a minute keeps it
     == told([first, (at(8, 20), at(9, 30))]).holds
 }
 
-test "a change that lies ahead is kept, but doesn't call back a van that has been cut off" {
+// The page no longer leaves a change ahead of a new time, but an older saved hold can have one.
+test "a saved change doesn't call back a van that has been cut off" {
+  first = Cutoff { given: at(8, 10), time: at(9, 0) }
   ahead = Cutoff { given: at(8, 50), time: at(9, 40) }
   for (time, ends_up) in [(at(8, 51), ahead.time), (at(8, 50), at(8, 50))] {
-    var replay = told([(at(8, 10), at(9, 0)), (ahead.given, ahead.time), (at(8, 20), time)])
-    expect (replay.change_ahead(sample) == ahead) == (ends_up == ahead.time)
+    changes: List<Cutoff> = [Cutoff { given: at(8, 20), time }, ahead]
+    saved = Hold { decided: at(8, 0), cutoff: first, changes }
+    var replay = Replay(at(8, 20), decided: Map.of([1], number => (number, saved)))
     expect holds.trial(samples.day(), replay.holds).runs[0].trip.departs == ends_up
     for (now, shown) in [(at(8, 19), at(9, 0)), (at(8, 49), time), (at(8, 50), ends_up)] {
       expect replay.time_shown_at(now) == shown
@@ -155,7 +159,13 @@ test "a change that lies ahead is kept, but doesn't call back a van that has bee
 
 type RouteIndex = Int where 0 <= it < 3
 type MorningMinute = Int where at(7, 30) <= it <= at(11, 0)
-type Decision = hold | send | cut_off(MorningMinute) | change(MorningMinute)
+
+type Decision =
+  | hold
+  | send
+  | cut_off(MorningMinute)
+  | change(MorningMinute)
+  | overrule(MorningMinute)
 
 // Returns the time that the van was given, if it took one.
 fn Replay.decide(edit self, decision: Decision, real: Run) -> Minute? {
@@ -164,6 +174,9 @@ fn Replay.decide(edit self, decision: Decision, real: Run) -> Minute? {
     :send => @send(real.route.number)
     :cut_off(time) => if @cut_off(real, time) { return time }
     :change(time) => if @change_cutoff(real, time) { return time }
+    :overrule(time) => if @overrule(real, time, copy try @holds.get(real.route.number)) {
+      return time
+    }
   }
 
   none
@@ -196,13 +209,21 @@ test "a van leaves when it would if it were told each time as its minute came" (
   orders: List<(MorningMinute, MorningMinute)>,
 ) {
   var replay = told([(at(8, 0), at(9, 30))]), said = Map<Minute, Minute>()
+  said[at(8, 0)] = at(9, 30)
   for (now, time) in orders {
     replay.seek(now)
     is_new = replay.cutoff(sample)?.time != time
-    if replay.change_cutoff(sample, time) and is_new { said[now] = time }
+    if said.any((minute, _) => minute > now) {
+      expect not replay.change_cutoff(sample, time)
+      if replay.decide(:overrule(time), sample) is none { continue }
+      said.retain((minute, _) => minute < now)
+      said[now] = time
+    } else if replay.change_cutoff(sample, time) and is_new {
+      said[now] = time
+    }
   }
 
-  var now = at(8, 0), cutoff = at(9, 30)
+  var now = said.keys().min() else panic("it was told something"), cutoff = last_call
   while now < route.leaves or now < cutoff {
     cutoff = said.get(now) else cutoff
     expect replay.time_shown_at(now) == cutoff

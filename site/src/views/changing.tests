@@ -72,7 +72,7 @@ test "a van that has a cut-off can be told to go on time after all" {
   expect figures(tab, 2) == ["08:42", "14:36", "$0.00"]
 }
 
-test "a change alters nothing before its minute, and outlasts an earlier one" {
+test "a change alters nothing before its minute, and an earlier one replaces it after a yes" {
   set_time_limit(120s)
   tab = open_with_cutoff("Wednesday", "College", "09:01", at(8, 29))
   everything = css(".bulletin, .board, .side, .route-dialog")
@@ -83,10 +83,11 @@ test "a change alters nothing before its minute, and outlasts an earlier one" {
   expect tab.texts(everything) == before
 
   enter_cutoff(tab, "09:20")
-  expect said(tab)
-    == "Its cut-off is 09:20, given at 08:29. Your later change to 09:36, at 08:30, still stands."
-  move_to(tab, at(8, 30))
-  expect said(tab) == "Its cut-off is 09:36, given at 08:30."
+  tab.click("Replace")
+  for now in [at(8, 29), at(8, 30)] {
+    move_to(tab, now)
+    expect said(tab) == "Its cut-off is 09:20, given at 08:29."
+  }
 }
 
 test "changes are shared and saved, count as one cut-off, and are skipped by Hold several" {
@@ -228,7 +229,8 @@ test "every route's cut-off can have been changed in every minute" {
   move_to(tab, at(10, 1))
   expect said(tab) == "Its cut-off is 11:59, given at 10:01."
   tab.click(ten_more)
-  expect said(tab)
-    == "Its cut-off is 12:00, given at 10:01. Your later change to 12:00, at 10:02, still stands."
+  expect tab.texts(css(".confirm p"))[0].split_text("your change to").list().size == 1 + 117
+  tab.click("Replace")
+  expect said(tab) == "Its cut-off is 12:00, given at 10:01."
   expect tab.count(css(".route .cutoff", text: "11:59")) == 35
 }

@@ -14,7 +14,7 @@ pub view HoldMenu() {
   live waiting = town.routes.filter(route => desk.is_waiting(route))
   live best_waits = town.routes.filter_map(route => {
     time = (try desk.advice(route)).leaves
-    if time > route.leaves and desk.refusal(route, time) is none { (route, time) } else { none }
+    if time > route.leaves and desk.can_cut_off(route, time) { (route, time) } else { none }
   })
 
   var asks_for_cutoff = false
@@ -81,7 +81,10 @@ view CutoffForAll(on.close) {
 
   <dialog.Dialog aria-label="Cut-off for all held vans" on.close={on.close()}>
     <h2>"Cut-off for all held vans"</h2>
-    <p>"It's {time_text(desk.now)}. A van that has left, or already has a cut-off, is skipped."</p>
+    <p>
+      "It's {time_text(desk.now)}. A van is skipped if it has left, already has a cut-off, or has "
+      "orders that you gave later in the day."
+    </p>
     <CutoffForm refusal={@refusal} is_unreadable={@is_unreadable} on.give={give(value)}/>
     <footer><button on.click={on.close()}>"Cancel"</button></footer>
   </dialog.Dialog>

@@ -2,6 +2,7 @@
 import ../desk
 import ../rules/choices
 import ../rules/clock { Minute, time_text }
+import ../rules/replay
 import ../rules/town { Route }
 import ./choice_table { ChoiceTable }
 import ./cutoff_form { CutoffForm }
@@ -9,11 +10,11 @@ import ./cutoff_form { CutoffForm }
 // What came of the last thing that was asked for here.
 type Outcome =
   | settled
-  | changed(when: Minute)
   | unreadable
   | not_given(Minute)
   | not_changed(Minute)
   | not_extended
+  | overtaken
 
 // `children` go under the cut-off, beside the choices.
 pub view Leaving(route: Route, children: view()) {
@@ -40,16 +41,24 @@ pub view Leaving(route: Route, children: view()) {
       } else {
         :settled
       }
-      some(time) => if desk.change_cutoff(route, time) {
-        :changed(desk.now)
-      } else {
-        :not_changed(time)
-      }
+      some(time) => if desk.change_cutoff(route, time) { :settled } else { :not_changed(time) }
     }
+
+    if asked is some(time) { overrule_if_needed(time) }
   }
 
   fn extend() {
-    @outcome = if desk.extend_cutoff(route) { :changed(desk.now) } else { :not_extended }
+    @outcome = if desk.extend_cutoff(route) { :settled } else { :not_extended }
+    if @cutoff is some(cutoff) { overrule_if_needed(replay.ten_minutes_after(cutoff)) }
+  }
+
+  // A time that's refused for another reason asks nothing.
+  action overrule_if_needed(time: Minute) {
+    skip if running
+
+    if @refusal is not none or not desk.has_orders_ahead(route) { return }
+    @outcome = :settled
+    if await desk.ask_to_overrule(route, time) == :overtaken { @outcome = :overtaken }
   }
 
   // The tabindex catches the focus when the clock passes a choice, or the van leaves.
@@ -79,15 +88,13 @@ pub view Leaving(route: Route, children: view()) {
           <b class="given">
             "Its cut-off is {time_text(cutoff.time)}, given at {time_text(cutoff.given)}."
           </b>
-          if @outcome is :changed(when)
-              and when <= desk.now
-              and desk.current.change_ahead(@real) is some(next) {
-            " Your later change to {time_text(next.time)}, at {time_text(next.given)}, still stands."
-          }
         } else if @is_in_yard {
           <span class="muted">
             "Pick a time, or type one. A cut-off holds the van until then, or until its mail is all ready."
           </span>
+        }
+        if @outcome == :overtaken {
+          <span class="loss">" Another tab has changed this hold, so your time wasn't given."</span>
         }
       </p>
       children()

@@ -62,7 +62,8 @@ test "a cut-off changes nothing on the page before it's given, and holds through
   tab.click("Trays for College")
   expect tab.count(css(".given")) == 0
   enter_cutoff(tab, "09:25")
-  expect tab.has_text(css(".refusal"), "already has a cut-off of 09:30, given at 09:10.")
+  expect tab.is_visible("A cut-off of 09:25 forgets your cut-off of 09:30 (given at 09:10).")
+  tab.click("Keep mine")
   tab.press("escape")
   expect tab.texts(css(".bulletin, .board, .side")) == before
   expect row(tab, 20, ".held-back") == ["16:48"] and worth_by_night(tab) == "+$41.10"

@@ -1,6 +1,6 @@
 // Giving a time to a van that has orders ahead of the clock.
-import test_tabs { BrowserTab, css }
-import ../driving { enter_cutoff, open_morning, row, scrub_to, worth_by_night }
+import test_tabs { BrowserTab, css, wait }
+import ../driving { enter_cutoff, open_morning, row, scrub_to, time_shown, worth_by_night }
 import ../rules/clock { at }
 
 with test_tabs
@@ -126,4 +126,92 @@ test "the time that a row advises can replace a cut-off that's ahead, but a bad 
   expect given(tab) == ["Its cut-off is 09:09, given at 08:10."]
   expect tab.attribute("Hold Guildhall", "data-tip") == "Held from 08:10. Press to take that back."
   expect outcome(tab) == "Trial: out from 09:09 to 15:28. +$72.75"
+}
+
+test "after a yes, the time that a van already has dates from this minute" {
+  set_time_limit(120s)
+  tab = changed_and_rewound(at(8, 20))
+  enter_cutoff(tab, "09:01")
+  tab.click("Replace")
+  expect given(tab) == ["Its cut-off is 09:01, given at 08:20."]
+}
+
+test "ten more minutes asks nothing if it's refused, and a rewind alone asks nothing" {
+  tab = open_morning("Tuesday")
+  saved = `"decided":490,"sent":525,"cutoff":{"given":490,"time":720}`
+  tab.store(:local, "holds", `{"Tuesday":[[2,{` + saved + `}]]}`)
+  tab.click("Trays for Guildhall")
+  tab.click("Ten more minutes")
+  expect tab.texts(css(".refusal")) == ["A cut-off can't be later than 12:00."]
+  expect question(tab).is_empty()
+  move_to(tab, at(8, 45))
+  enter_cutoff(tab, "09:09")
+  expect tab.has_text(css(".refusal"), "already left") and question(tab).is_empty()
+  move_to(tab, at(8, 44))
+  expect tab.texts(css(".refusal, .confirm")).join("") == ""
+}
+
+test "the question pauses the clock, and the clock's keys can't move it meanwhile" {
+  set_time_limit(120s)
+  tab = sent_and_rewound()
+  tab.set_frame_rate(5)
+  tab.click("Play")
+  tab.click("Trays for Guildhall")
+  enter_cutoff(tab, "09:09")
+  asked = time_shown(tab)
+  for key in ["l", "k"] { tab.press(key) }
+  wait(5s)
+  tab.click("Replace")
+  wait(1s)
+  expect time_shown(tab) == asked and given(tab) == ["Its cut-off is 09:09, given at {asked}."]
+}
+
+test "a yes changes nothing if another tab has changed that hold, whether or not this one heard" {
+  set_time_limit(120s)
+  (changed, is_heard) = each(
+    (`[[2,{"decided":490,"sent":524}]]`, true),
+    (`[[2,{"decided":490,"sent":524}]]`, false),
+    (`[]`, true),
+  )
+  tab = sent_and_rewound()
+  tab.click("Trays for Guildhall")
+  tab.click("Cut-off at 09:09")
+  tab.store(:local, "holds", `{"Tuesday":` + changed + `}`, is_heard: is_heard)
+  tab.click("Replace")
+  expect tab.has_text(
+    css(".order"),
+    "Another tab has changed this hold, so your time wasn't given.",
+  )
+  expect given(tab).is_empty() and tab.count(css("dialog")) == 1
+  move_to(tab, at(9, 0))
+  expect tab.has_text(
+    css(".order"),
+    if changed == "[]" { "left at 08:42" } else { "left at 08:44" },
+  )
+}
+
+test "a yes still counts if another tab has only changed another route" {
+  set_time_limit(120s)
+  (tab, other) = (sent_and_rewound(), open_morning("Tuesday"))
+  tab.click("Trays for Guildhall")
+  tab.click("Cut-off at 09:09")
+  other.click("Hold College")
+  tab.click("Replace")
+  expect row(other, 2, ".cutoff") == ["09:09"] and other.is_visible("2 routes held")
+}
+
+test "an order ahead that this tab hadn't yet heard of is asked about" {
+  set_time_limit(120s)
+  (cutoff, press) = each(
+    ("", "Cut-off at 09:09"),
+    (`,"cutoff":{"given":490,"time":539}`, "Cut-off at 09:09"),
+    (`,"cutoff":{"given":490,"time":539}`, "Ten more minutes"),
+  )
+  tab = open_morning("Tuesday")
+  tab.click("Trays for Guildhall")
+  if cutoff != "" { enter_cutoff(tab, "08:50") }
+  saved = `{"Tuesday":[[2,{"decided":490,"sent":525` + cutoff + `}]]}`
+  tab.store(:local, "holds", saved, is_heard: false)
+  tab.click(press)
+  expect question(tab) == ["A cut-off of 09:09 forgets your order to go at 08:45."]
 }

@@ -54,7 +54,11 @@ spec fn is_changed_by(change: Cutoff, after: Hold, before: Hold) -> Bool {
   after.decided == before.decided
     and after.sent == before.sent
     and after.cutoff
-      == (if before.cutoff?.given == change.given { some(change) } else { before.cutoff })
+      == (if (before.cutoff?.given else change.given) == change.given {
+        some(change)
+      } else {
+        before.cutoff
+      })
     and (after.cutoff == change or after.changes.has(change))
     and (every other in before.changes { other.given == change.given or after.changes.has(other) })
     and (every other in after.changes { other == change or before.changes.has(other) })
@@ -67,9 +71,13 @@ pub proof fn change_comes_into_force(change: Cutoff, after: Hold, before: Hold, 
 
 proof fn earlier_changes_are_kept(changes: [Cutoff], change: Cutoff, earlier: Minute) {
   require earlier < change.given
-  claim (
-    changes.filter(other => other.given < change.given)
-      + [change]
-      + changes.filter(other => other.given > change.given)
-  ).filter(other => other.given <= earlier) == changes.filter(other => other.given <= earlier)
+  claim (changes.filter(other => other.given < change.given) + [change]).filter(
+    other => other.given <= earlier
+  ) == changes.filter(other => other.given <= earlier)
+}
+
+pub proof fn later_orders_are_hidden(changes: [Cutoff], earlier: Minute, now: Minute) {
+  require earlier < now
+  claim changes.filter(other => other.given <= now).filter(other => other.given <= earlier)
+    == changes.filter(other => other.given <= earlier)
 }
