@@ -147,10 +147,10 @@ test "a route's dialog says when its tray should be ready, and when its vans sho
   expect tab.count(css(".history .expected")) == 0
 }
 
-fn open_tray(morning: Str, code: Str) -> BrowserTab {
+fn open_tray(morning: Str, code: Str, route: Str = "Market Cross") -> BrowserTab {
   tab = open_tab("/")
   tab.click(morning)
-  tab.click("Trays for Market Cross")
+  tab.click("Trays for {route}")
   tab.click(css(".tray-button", showing: code))
   tab
 }
@@ -183,6 +183,40 @@ test "a tray that met a setback itself gives just that one" {
   expect saturday.texts(css(".stall b, .cause")) == [
     "Plant dock",
     "07:05: It's catalog day, three clerks are off sick, and now so is the last truck's driver.",
+  ]
+}
+
+const chosen_stall = css(".tray-button[aria-pressed=true] .lost")
+
+test "a tray that stalls twice has both places marked, and their sum on its button" {
+  tab = open_tray("Saturday: Short-handed", "07-13", route: "Quayside")
+  scrub_to(tab, 8, 45)
+  expect tab.texts(css(".stall b")) == ["Plant dock"]
+  expect tab.texts(chosen_stall) == ["stalled 40 min"]
+  scrub_to(tab, 8, 46)
+  expect tab.texts(css(".stall b")) == ["Plant dock", "Office sorting"]
+  expect tab.texts(chosen_stall) == ["stalled 45 min"]
+  scrub_to(tab, 19, 0)
+  expect tab.texts(chosen_stall) == ["stalled 1 h 35 min"]
+  expect tab.texts(css(".stall b, .cause")) == [
+    "Plant dock",
+    "07:05: It's catalog day, three clerks are off sick, and now so is the last truck's driver.",
+    "Office sorting",
+    "06:00: It's catalog day, and three clerks are off sick. Their benches are at half speed.",
+  ]
+}
+
+test "a tray that queued behind late trays says so, and names what made them late" {
+  tab = open_tray("Tuesday: Sorter jam", "01-07")
+  scrub_to(tab, 19, 0)
+  expect tab.texts(chosen_stall) == ["stalled 2 h 11 min"]
+  expect tab.texts(css(".stall b, .cause")) == [
+    "Plant dock",
+    "Its truck had to wait for other trays.",
+    belt_news,
+    "Office sorting",
+    "It had to queue behind other late trays.",
+    belt_news,
   ]
 }
 
