@@ -97,5 +97,10 @@ fn is_hit(leg: Leg, tray: Tray, setback: Setback) -> Bool {
 
 // Returns the stay that has lost the most time, if any has lost enough to matter.
 pub fn stall(so_far: [Stay]) -> Stay? {
+  // No place where a tray has lost five minutes goes unmarked.
+  claim every stay in so_far {
+    if stay.minutes >= stay.usual + 5 { result == stay }
+  }
+
   so_far.filter(stay => stay.lost() >= least_stall).max_by(stay => stay.lost())
 }

@@ -88,7 +88,7 @@ fn minutes_at(place: Place, tray: Tray) -> Int {
 }
 
 // A setback led to a stall if the tray would have spent less time there without it.
-test "at every minute of every morning, a stall names the setbacks so far that led to it" {
+test "at every minute of every morning, each stall names the setbacks so far that led to it" {
   set_time_limit(120s)
   morning = week[each(0..6)]
   (mail, smooth) = (mail_with(morning, morning.setbacks), mail_with(morning, []))
@@ -96,22 +96,24 @@ test "at every minute of every morning, a stall names the setbacks so far that l
     (left_out.from, mail_with(morning, morning.setbacks.filter(other => other != left_out)))
   })
 
-  var stalls = 0
+  var stalled = 0
   for index, tray in mail {
     for now in tray.journey.entered..=tray.journey.ready {
-      worst = stall(stays(tray, smooth[index].journey, mail, morning.setbacks, now)) else continue
-      to_blame = morning.setbacks.filter(setback => {
-        spared = (without.get(setback.from) else panic("each one was left out"))[index]
-        setback.from <= now and minutes_at(worst.place, spared) < minutes_at(worst.place, tray)
-      })
+      for stay in stays(tray, smooth[index].journey, mail, morning.setbacks, now) {
+        if stay.minutes < minutes_at(stay.place, smooth[index]) + 5 { continue }
+        to_blame = morning.setbacks.filter(setback => {
+          spared = (without.get(setback.from) else panic("each one was left out"))[index]
+          setback.from <= now and minutes_at(stay.place, spared) < minutes_at(stay.place, tray)
+        })
 
-      expect (tray.label.code, now, worst.causes) == (tray.label.code, now, to_blame)
-      expect not worst.causes.is_empty()
-      stalls += 1
+        expect (tray.label.code, now, stay.causes) == (tray.label.code, now, to_blame)
+        expect not stay.causes.is_empty()
+        stalled += 1
+      }
     }
   }
 
-  expect stalls > 0
+  expect stalled > 0
 }
 
 // Harbor's tray is on the dock from 06:32, and its truck should be loaded from 07:10. The truck's
