@@ -32,8 +32,11 @@ been tried in Chromium.
 
 ## The owner's rules
 
+- **Every place where a tray has lost five minutes or more is marked as a stall,** and its button gives
+  their sum.
 - **Every stall names a setback that led to it,** and never one that's later than the clock. A tray
-  whose truck waits for other trays says so, and gives the news of what held those up.
+  whose truck waits for other trays says so, and gives the news of what held those up. So does one that
+  queues in the office behind other late trays.
 - **A held route's row counts its trial van's mail.** From the minute of the hold, "Ready or aboard"
   has the trial's figure beside the real one, with a dash for none. Taking the trial's wherever there
   is one, the rows add up to the trial's "Ready to go" and "In a van" in the side panel.
@@ -101,6 +104,8 @@ These must always hold:
 - Rewinding past a decision keeps it, and it takes effect again when the clock reaches it. Holding
   that route again from the menu brings the hold forward, and keeps its order to go. Pressing *Go*
   again brings that order forward. Neither forgets anything, so neither asks.
+- A tray is said to queue behind late trays when those reached the office late, as on Tuesday. Where the
+  bench itself is slow, as on Saturday, its stall gives just that news.
 - Routes share no carriers, so holding one never helps or hurts another.
 - A hold that only breaks even isn't worth making. Rows round to the dollar, so a few cents show as +$0.
 - Each morning keeps its own clock and holds. Holds and prices are saved in the browser, and shared by
@@ -217,8 +222,11 @@ out from the morning alone, and the code for a trial can only read it.
   that the office expects (`mornings.stet`).
 - Proved: giving or changing a cut-off leaves the decisions as they stood at every earlier minute
   (`replay.stet`).
-- Proved: a tray's history never runs past the clock, and never blames later news or trouble that only
-  another truck had (`history.stet`).
+- Proved: a tray's history never runs past the clock, and never blames later news. It blames another
+  truck's trouble only in office sorting, and only if that truck's mail was ahead of it at its bench
+  (`history.stet`).
+- Proved: a stay counts as a stall just when it's five minutes or more over its usual time
+  (`history.stet`). That the page marks those, and adds them up, is only tested.
 - Only tested: that the rows, the chart, a route's dialog and the suggested holds use those and not
   the recorded day, and that a forecast has every tray where it really is until the next news.
 
@@ -241,7 +249,7 @@ out from the morning alone, and the code for a trial can only read it.
   minute on all six mornings.
 
 Everything else is only tested, mostly against answers worked out by hand: the times of trucks,
-sorting and streets, the amounts of overtime and missed collections, and where a tray stalled.
+sorting and streets, the amounts of overtime and missed collections, and what a stall is blamed on.
 `history.tests` checks each stall of the week, at every minute, against its morning without each
 setback. `board.tests` checks that the board fits a laptop and a phone.
 `keyboard.tests` follows the focus, and checks that a lane's times can be read without a mouse. That

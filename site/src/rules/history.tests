@@ -29,10 +29,10 @@ test "a history stops at the present" {
 }
 
 test "a tray has stalled once it's five minutes overdue, and only its own setback is blamed" {
-  expect stall(stays_at(at(6, 59))) is none
-  expect stall(stays_at(at(7, 0)))?.lost() == 5
-  worst = stall(stays_at(at(12, 0))) else panic("it stalled")
-  expect (worst.place, worst.lost(), worst.causes) == (:truck, 120, [flat_tire])
+  expect stalls(stays_at(at(6, 59))).is_empty()
+  expect stalls(stays_at(at(7, 0))).map(stall => stall.lost()) == [5]
+  [only] = stalls(stays_at(at(12, 0))) else panic("it stalled once")
+  expect (only.place, only.lost(), only.causes) == (:truck, 120, [flat_tire])
 }
 
 test "one stay ends, and the next begins, at the minute of the scan" {
@@ -54,9 +54,8 @@ fn unlucky_stays(met: [Setback]) -> List<Stay> {
   stays(Tray { ..smooth, journey }, smooth.journey, [], met, at(12, 0))
 }
 
-test "a tray that's held up in several places stalled where it lost the most" {
-  expect unlucky_stays([]).map(stay => stay.lost()) == [10, 30, 5, 20]
-  expect stall(unlucky_stays([]))?.place == :plant_dock
+test "a tray that's held up in several places stalled in each of them" {
+  expect stalls(unlucky_stays([])).map(stall => stall.lost()) == [10, 30, 5, 20]
 }
 
 test "a setback is blamed only for the stay at its own stage" {
@@ -108,6 +107,7 @@ test "at every minute of every morning, each stall names the setbacks so far tha
 
         expect (tray.label.code, now, stay.causes) == (tray.label.code, now, to_blame)
         expect not stay.causes.is_empty()
+        expect stay.queued() == (stay.place == :office_sort and morning.weekday == "Tuesday")
         stalled += 1
       }
     }
@@ -164,4 +164,36 @@ test "a wait on the dock gives each of its setbacks once, as the news comes" {
   }
 
   expect not on_the_dock([Setback { ..no_driver, from: at(7, 0) }], at(12, 0)).truck_waited()
+}
+
+// Harbor's tray should reach the office at 07:55. The coast truck's, which take 10 minutes each to
+// sort, should have come at 07:10, and the valley truck's at 07:20.
+fn in_the_office(met: [Setback]) -> Stay {
+  posted = [
+    Posting { label: samples.label(100), enters: at(6, 20) },
+    Posting { label: samples.label(1299, truck: :coast), enters: at(6, 0) },
+    Posting { label: samples.label(1300, truck: :coast), enters: at(6, 5) },
+    Posting { label: samples.label(1301, truck: :valley, district: :uplands), enters: at(6, 0) },
+  ]
+  mail = inbound.carry(posted, met).sorted_by(tray => tray.label.code)
+  smooth = inbound.carry(posted, []).sorted_by(tray => tray.label.code)
+  stays(mail[0], smooth[0].journey, mail, met, at(12, 0))[3]
+}
+
+test "a queue is blamed on whatever held up the truck that's ahead, and on nothing else" {
+  trouble = each(
+    Setback { from: at(6, 10), until: at(6, 55), stage: :plant_sort, trucks: [:coast] },
+    Setback { from: at(6, 20), until: at(7, 0), stage: :loading, trucks: [:coast] },
+    Setback { from: at(6, 30), until: at(7, 10), stage: :road, trucks: [:coast] },
+  )
+  bystander = each(
+    // Another bench's mail is just as late.
+    Setback { from: at(6, 40), until: at(7, 10), stage: :road, trucks: [:valley] },
+    // This tray is held up, but catches its truck.
+    Setback { from: at(6, 25), until: at(6, 35), stage: :plant_sort, trucks: [:last] },
+    // The trouble begins once the coast truck is in.
+    Setback { from: at(7, 55), until: at(9, 0), stage: :road, trucks: [:coast] },
+  )
+  stay = in_the_office([trouble, bystander])
+  expect stay.lost() >= 5 and stay.causes == [trouble] and stay.queued()
 }

@@ -69,7 +69,7 @@ pub view RouteDialog(route: Route, on.close) {
 
 view TrayButton(tray: Tray, ...button) {
   live place = places.place_of(tray, desk.recorded.run(tray.label.route).trip, desk.now)
-  live stall = history.stall(desk.stays(tray))
+  live lost = history.stalls(desk.stays(tray)).sum(stall => stall.lost())
 
   <button class="plain tray-button" ...>
     <b>{tray.label.code}</b>
@@ -79,7 +79,7 @@ view TrayButton(tray: Tray, ...button) {
     } else {
       <span class="muted">"Not in yet"</span>
     }
-    if @stall is some(stall) { <span class="lost">"stalled {duration(stall.lost())}"</span> }
+    if @lost > 0 { <span class="lost">"stalled {duration(@lost)}"</span> }
   </button>
 }
 

@@ -167,8 +167,8 @@ test "a tray whose truck waits for other trays gives the news of what held those
   expect tab.texts(css(".stall"))
     == ["06:00 Plant dock Stalled here 30 min so far, usually 25 min {why}"]
   scrub_to(tab, 10, 0)
-  expect tab.texts(css(".stall"))
-    == ["06:00 Plant dock Stalled here 2 h 12 min, usually 25 min {why}"]
+  expect tab.texts(css(".stall"))[0]
+    == "06:00 Plant dock Stalled here 2 h 12 min, usually 25 min {why}"
 }
 
 test "a tray that met a setback itself gives just that one" {

@@ -10,7 +10,7 @@ import ../words { duration }
 pub view TrayHistory(tray: Tray) {
   live run = desk.recorded.run(tray.label.route)
   live stays = desk.stays(tray)
-  live stall = history.stall(@stays)
+  live stalls = history.stalls(@stays)
 
   <article class="history">
     <h3>"Tray {tray.label.code}"</h3>
@@ -20,7 +20,7 @@ pub view TrayHistory(tray: Tray) {
     if @stays.is_empty() { <p>"It hasn't reached the plant yet."</p> }
     <ol>
       for stay in @stays {
-        <StayStep stay={stay} is_stall={@stall?.place == stay.place}/>
+        <StayStep stay={stay} is_stall={@stalls.has(stay)}/>
       }
       if tray.journey.ready <= desk.now {
         <li>
@@ -56,6 +56,7 @@ view StayStep(stay: Stay, is_stall: Bool) {
         if stay.truck_waited() {
           <p class="cause">"Its truck had to wait for other trays."</p>
         }
+        if stay.queued() { <p class="cause">"It had to queue behind other late trays."</p> }
         for cause in stay.causes key cause.from {
           <p class="cause">"{time_text(cause.from)}: {cause.news}"</p>
         }
