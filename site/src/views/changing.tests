@@ -234,3 +234,45 @@ test "every route's cut-off can have been changed in every minute" {
   expect said(tab) == "Its cut-off is 12:00, given at 10:01."
   expect tab.count(css(".route .cutoff", text: "11:59")) == 35
 }
+
+// Gives a cut-off at 09:00, rewinds to press Go at 08:50, and opens the route's dialog at 09:06.
+fn send_before_cutoff(tab: BrowserTab, route: Str, time: Str) {
+  scrub_to(tab, 9, 0)
+  give_cutoff(tab, route, time)
+  scrub_to(tab, 8, 50)
+  tab.click("Go now: {route}")
+  scrub_to(tab, 9, 6)
+  tab.click("Trays for {route}")
+}
+
+test "a van that Go has sent shows the cut-off that it left under, and a later one stays saved" {
+  set_time_limit(120s)
+  tab = open_morning("Wednesday")
+  give_cutoff(tab, "College", "09:01")
+  send_before_cutoff(tab, "College", "09:36")
+  expect row(tab, 20, ".cutoff") == ["09:01"]
+  expect said(tab) == "The trial's van left at 08:50. Its cut-off is 09:01, given at 08:10."
+  tab.press("escape")
+  tab.click("Hold College")
+  expect tab.is_visible("This also forgets your order to go at 08:50 and your cut-off of 09:36.")
+}
+
+test "a van that Go sent before it had a cut-off shows none, though the questions count it" {
+  set_time_limit(120s)
+  tab = open_morning("Tuesday")
+  tab.click("Hold Guildhall")
+  send_before_cutoff(tab, "Guildhall", "09:50")
+  expect figures(tab, 2) == ["14:44", "$0.00"] and said(tab) == "The trial's van left at 08:50."
+  tab.press("escape")
+  tab.click("Clear holds")
+  expect tab.is_visible("This forgets 1 hold, 1 cut-off and 1 order to go.")
+}
+
+test "a cut-off that's given in the same minute as Go still shows" {
+  tab = open_with_cutoff("Wednesday", "College", "09:01", at(8, 50))
+  enter_cutoff(tab, "09:36")
+  tab.press("escape")
+  tab.click("Go now: College")
+  scrub_to(tab, 9, 6)
+  expect row(tab, 20, ".cutoff") == ["09:36"]
+}
