@@ -56,7 +56,9 @@ view StayStep(stay: Stay, is_stall: Bool) {
         if stay.truck_waited() {
           <p class="cause">"Its truck had to wait for other trays."</p>
         }
-        if stay.queued() { <p class="cause">"It had to queue behind other late trays."</p> }
+        if stay.queued() {
+          <p class="cause">"It had to queue behind other late trays."</p>
+        }
         for cause in stay.causes key cause.from {
           <p class="cause">"{time_text(cause.from)}: {cause.news}"</p>
         }
