@@ -62,7 +62,10 @@ fn Model.cutoff_by(self, route: Route, until: Minute) -> Minute? {
   heard
 }
 
-fn Model.cutoff(self, route: Route) -> Minute? { @cutoff_by(route, @now) }
+// A van that Go has sent hears no more either.
+fn Model.cutoff(self, route: Route) -> Minute? {
+  @cutoff_by(route, min(@now, @sent.get(route.number) else @now))
+}
 
 // A route's projected trip on the real day, and in the trial.
 fn Model.trips(self, route: Route) -> (trips.Trip, trips.Trip) {

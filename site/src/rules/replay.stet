@@ -105,6 +105,20 @@ pub fn Replay.send(edit self, route: Int) {
 
 // The cut-off that a route's row shows. `real` is its run on the real day.
 pub fn Replay.cutoff(self, real: Run) -> Cutoff? {
+  // From the minute that a van leaves, whatever sent it, it shows the one that was in force then.
+  claim every left in day_starts..=@now {
+    if @holds.get(real.route.number) is some(hold)
+        and holds.is_in_yard(real, hold, left - 1)
+        and not holds.is_in_yard(real, hold, left) {
+      result == hold.cutoff_at(left, real.trip.departs)
+    }
+  }
+
+  // Until then, it shows the one that's in force now.
+  claim if holds.is_in_yard(real, @holds.get(real.route.number), @now) {
+    result == @holds.get(real.route.number)?.cutoff_at(@now, real.trip.departs)
+  }
+
   (try @holds.get(real.route.number)).cutoff_at(@now, real.trip.departs)
 }
 

@@ -248,3 +248,15 @@ test "whatever was decided before, a van leaves at the time that it has just bee
       == given.clamp(at(8, 30), at(10, 0))
   }
 }
+
+test "whatever was decided, a van that has left goes on showing the cut-off that it had then" (
+  moves: List<(MorningMinute, Decision)>,
+) {
+  var replay = told([])
+  for (now, decision) in moves {
+    replay.seek(now)
+    _ = replay.decide(decision, sample)
+    left = holds.trial(samples.day(), replay.holds).runs[0].trip.departs
+    expect replay.time_shown_at(day_ends) == replay.time_shown_at(left)
+  }
+}
