@@ -76,6 +76,8 @@ giving one also holds the route.
   stopping at 12:00, and once there says that it can't be later.
 - **From the minute it's given or changed,** the row shows it and projections use it. Rewinding keeps
   it, as does bringing its hold forward. It's saved and shared between tabs with its hold.
+- **A van that has left shows the cut-off that it left under,** or none if it had none. One that's given
+  in the same minute as *Go* still shows. Later ones stay saved, and the questions still count them.
 - **A van in the yard has choices:** leaving as soon as it can, and each later minute, up to noon, when
   one of its trays should be ready. The *best time* is the one worth most by night, at your prices and
   on the news so far, or the earliest of equals.

@@ -176,12 +176,20 @@ fn departure(run: Run, hold: Hold) -> Minute {
   max(run.trip.departs, min(all_ready, gives_up))
 }
 
+// When the trial's van leaves. A hold that came after it was due out makes no difference.
+pub fn leaves_at(real: Run, hold: Hold) -> Minute {
+  claim every now: Minute {
+    (now < result) == (now < real.trip.departs or is_kept_waiting(real, hold, now))
+  }
+
+  if hold.decided < real.trip.departs { departure(real, hold) } else { real.trip.departs }
+}
+
 // Whether the trial's van has yet to leave.
 pub fn is_in_yard(real: Run, hold: read Hold?, now: Minute) -> Bool {
   claim result == (now < real.trip.departs or is_kept_waiting(real, hold, now))
 
-  if hold is some(made) and made.decided < real.trip.departs { return now < departure(real, made) }
-  now < real.trip.departs
+  if hold is some(made) { now < leaves_at(real, made) } else { now < real.trip.departs }
 }
 
 pub fn held_run(run: Run, hold: read Hold?, setbacks: [Setback]) -> Run {

@@ -119,7 +119,8 @@ pub fn Replay.cutoff(self, real: Run) -> Cutoff? {
     result == @holds.get(real.route.number)?.cutoff_at(@now, real.trip.departs)
   }
 
-  (try @holds.get(real.route.number)).cutoff_at(@now, real.trip.departs)
+  hold = try @holds.get(real.route.number)
+  hold.cutoff_at(min(@now, holds.leaves_at(real, hold)), real.trip.departs)
 }
 
 // What a van was told later in the day. While there's any, it takes a new time only by `overrule`.
