@@ -48,6 +48,8 @@ been tried in Chromium.
   limit of the replay, since a real office is less sure.
 - **A short wait doesn't change a route's verdict.** The three groups, hindsight and *Those that
   should pay* judge the full wait.
+- **An open tooltip says what a freshly opened one would, or else closes.** It closes when its words
+  change, and opens again once the pointer or the focus comes back.
 - **Every collection gives its closing time,** to show the slack.
 - **Once every real van has left, the news says how many pieces they left without.**
 

@@ -1,9 +1,7 @@
 import widgets/dialog
-import widgets/floating
 import widgets/shortcuts
 import widgets/tabs
 import widgets/toasts
-import widgets/tooltips
 
 import ./commands
 import ./desk
@@ -17,6 +15,7 @@ import ./views/hold_buttons
 import ./views/hold_menu { HoldMenu }
 import ./views/legend { Legend }
 import ./views/masthead { Masthead }
+import ./views/tips { Tips }
 import ./views/transport { Transport }
 import ./views/week_review { WeekReview }
 
@@ -46,11 +45,7 @@ view Page() {
     if commands.shows_help { <Help/> }
     <dialog.ConfirmDialog/>
     <toasts.ToastList/>
-    // A tip below a row's button would hide the next row's.
-    <tooltips.Tooltips
-      placement={floating.Placement { side: :right, align: :center }}
-      popup_class="tip"
-    />
+    <Tips/>
   </div>
 }
 
