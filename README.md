@@ -50,6 +50,8 @@ been tried in Chromium.
   should pay* judge the full wait.
 - **An open tooltip says what a freshly opened one would, or else closes.** It closes when its words
   change, and opens again once the pointer or the focus comes back.
+- **A double click on a figure in Verdicts does just what one click does.** So does one on any other
+  button that goes away when it's pressed.
 - **Every collection gives its closing time,** to show the slack.
 - **Once every real van has left, the news says how many pieces they left without.**
 

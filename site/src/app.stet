@@ -10,6 +10,7 @@ import ./views/board { Board }
 import ./views/bulletin { Bulletin }
 import ./views/census { Census }
 import ./views/comparison { Comparison }
+import ./views/double_click { DoubleClickGuard }
 import ./views/help { Help }
 import ./views/hold_buttons
 import ./views/hold_menu { HoldMenu }
@@ -46,6 +47,7 @@ view Page() {
     <dialog.ConfirmDialog/>
     <toasts.ToastList/>
     <Tips/>
+    <DoubleClickGuard/>
   </div>
 }
 

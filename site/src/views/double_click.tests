@@ -37,8 +37,11 @@ test "whatever is under something that goes away, a double click does just what 
     (["Verdicts"], figure("Guildhall", "Thursday")),
     (["Verdicts"], figure("Guildhall", "Friday")),
     (["Verdicts"], figure("Guildhall", "Saturday")),
-    (["Trays for College", "Cut-off at 09:20", "Close", "Verdicts"], figure("College", "Monday")),
-    (["Trays for College", "Cut-off at 09:20", "Close", "Hold College"], "Keep mine"),
+    (
+      ["Trays for Guildhall", "Cut-off at 09:20", "Close", "Verdicts"],
+      figure("Guildhall", "Monday"),
+    ),
+    (["Trays for Guildhall", "Cut-off at 09:20", "Close", "Hold Guildhall"], "Keep mine"),
     (["Trays for College"], "Close"),
     (["Hold several"], "Short in Harbor (5)"),
   ]

@@ -8,26 +8,32 @@ pub fn across(time: Minute) -> F64 { F64(time - day_starts) * 100.0 / F64(day_en
 // A strip that's as wide as the day. Dragging along it moves the clock, though not with a finger,
 // which needs to scroll.
 pub view Lane(children: view()) {
+  var pressed: Minute? = none
   var is_dragging = false
 
-  fn follow(event: PointerEvent) {
-    if not @is_dragging or event.width <= 0.0 { return }
-    time = F64(day_starts) + event.x / event.width * F64(day_ends - day_starts)
-    desk.jump_to(time.round().to_int_clamped(day_starts, day_ends))
+  // This waits for mousedown, since a pointerdown can't be told from the rest of a double click.
+  fn start_dragging() {
+    time = @pressed.take() else return
+    @is_dragging = true
+    desk.jump_to(time)
   }
 
   <div
     class="lane"
-    on.pointerdown={
-      @is_dragging = event.button == 0 and not event.touch
-      follow(event)
-    }
-    on.pointermove={follow(event)}
-    on.pointerup={@is_dragging = false}
+    on.pointerdown={@pressed = if event.touch { none } else { time_under(event) }}
+    on.mousedown={if event.button == 0 { start_dragging() }}
+    on.pointermove={if @is_dragging and time_under(event) is some(time) { desk.jump_to(time) }}
+    on.mouseup={@is_dragging = false}
     on.pointercancel={@is_dragging = false}
   >
     children()
   </div>
+}
+
+fn time_under(event: PointerEvent) -> Minute? {
+  if event.width <= 0.0 { return none }
+  time = F64(day_starts) + event.x / event.width * F64(day_ends - day_starts)
+  time.round().to_int_clamped(day_starts, day_ends)
 }
 
 // A length of time. The part that has passed is solid, and the part that's only expected is pale.
