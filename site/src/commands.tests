@@ -45,6 +45,13 @@ test "the help explains cut-offs and best times" {
   expect tab.has_text(role(:dialog), "The best time to leave is the one that should be worth most")
 }
 
+test "the help explains stalls, and orders that lie ahead after a rewind" {
+  tab = open_tab("/")
+  tab.click("How it works")
+  expect tab.has_text(role(:dialog), "lost five minutes or more is marked as a stall")
+  expect tab.has_text(role(:dialog), "you're asked first, and a yes forgets those later orders.")
+}
+
 test "the help gives the user's prices" {
   tab = open_tab("/")
   set_prices(tab, other_prices)

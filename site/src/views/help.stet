@@ -12,7 +12,8 @@ pub view Help() {
       <div class="stack wide">
         <p>
           "Four trucks bring trays from the plant. Clerks sort them to 36 routes, and on the real day "
-          "each van leaves on time with whatever is ready. Pick a route's name to see its trays."
+          "each van leaves on time with whatever is ready. Pick a route's name to see its trays. "
+          "Each place where one has lost five minutes or more is marked as a stall, with its cause."
         </p>
         <p>
           <b>"A held van"</b>
@@ -24,7 +25,12 @@ pub view Help() {
           " says “wait until 09:05, then go”. Pick a route's name to give one, while its van is in the "
           "yard. The van goes sooner if its mail is all ready, but never before it's due out. Until it "
           "leaves, you can pick or type another time there, or press Ten more minutes. A change counts "
-          "from the minute that you make it."
+          "from the minute that you make it. A van that has left shows the cut-off that it left under."
+        </p>
+        <p>
+          <b>"After a rewind,"</b>
+          " what you told a van later in the day still stands. If you give it a time, you're asked first, "
+          "and a yes forgets those later orders. Hold several gives no cut-off to a van that has any."
         </p>
         <p>
           <b>"The best time"</b>
