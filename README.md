@@ -19,6 +19,7 @@ been tried in Chromium.
   own. A short row advises its best time. *Hold several* can give each route its best time, or one
   cut-off to all held vans, and skips any that can't take one.
 - **Change a cut-off** in the same dialog. Pick or type another time, or press *Ten more minutes*.
+  After a rewind, the page asks before a new time replaces what you told that van later.
 - **Play, or drag along the clock.** The side panel sets pieces delivered against overtime and missed
   collections, and accounts for every piece.
 - **Pick a route's name** to open its trays and see where each one stalled. It also gives the times
@@ -143,7 +144,7 @@ These must always hold:
 The rules are in `site/src/rules`, the state in `site/src/desk.stet`, and the views in
 `site/src/views`. Three limits apply to all that's called proved below:
 
-- The proofs are about the rules, apart from one about asking first. That the page hands the rules the
+- The proofs are about the rules, apart from those about asking first. That the page hands the rules the
   right day, holds and prices, and draws and saves their answers, is only tested. `desk.tests` does that
   beside a plain model of the clocks and holds.
 - What a hold or a time to leave is worth is only tested. The proofs about best times and verdicts take
@@ -191,35 +192,43 @@ out from the morning alone, and the code for a trial can only read it.
   noon. Left to wait, it takes every tray that's ready by its cut-off, or else by noon (`holds.stet`).
 - Proved: no van that's due out waits past the cut-off that's in force. That's the last time it was
   given, up to the minute on the clock. A change doesn't count if the cut-off has already sent the van
-  (`holds.stet`). So a time that you give after a rewind can still give way to a change that lies ahead.
-- Proved: a cut-off is accepted just when it's later than the clock and no later than 12:00, the trial's
-  van is in the yard, and it has no cut-off already. It then holds the route and keeps any order to go.
+  (`holds.stet`).
+- Proved: a cut-off is accepted unasked just when it's later than the clock and no later than 12:00, the
+  trial's van is in the yard, and it has no cut-off already and no orders ahead. It then holds the route.
   A refusal changes nothing (`replay.stet`).
 - Proved: a change is accepted on the same terms, except that the van must have been given a cut-off by
   now. The new time is in force from that minute. A refusal, or the time that it already has, changes
   nothing. *Ten more minutes* is such a change, stopping at 12:00. Neither moves the clock, or touches
   another route's hold (`replay.stet`).
+- Proved: however a van's cut-off is given or changed, it's left with no order ahead to overrule it
+  (`replay.stet`).
+- Proved: a van in the yard has the cut-off that's in force now, and one that has left keeps the one that
+  was in force at that minute (`replay.stet`).
 - Proved: a hold that doesn't delay its van changes nothing, if the van meets the same setbacks as on
   the real day (`holds.stet`). That it does meet them is only tested.
 - Only tested: that holding a van that has left rewinds first, reading a typed time, the reason for a
   refusal, the menu's items, and that each morning keeps its own clock and holds. So is what the page
-  shows of a cut-off: that the row has the one in force, when *Ten more minutes* is offered, the note of
-  a later change, and when the van left.
+  shows of a cut-off: that the row and the dialog give that one, when *Ten more minutes* is offered, and
+  when the van left.
 
 **Your decisions aren't lost.**
 
-- Proved: moving the clock, holding, sending and giving a cut-off keep every hold and order to go, at
-  the same minute or a sooner one, and every cut-off just as it was (`replay.stet`).
-- Proved: changing a cut-off keeps every hold and order to go too. It replaces only a time that you gave
-  that van in the same minute (`replay.stet`).
+- Proved: moving the clock, holding, sending and giving a cut-off unasked keep every hold and order to go,
+  at the same minute or a sooner one, and every cut-off just as it was (`replay.stet`).
+- Proved: changing a cut-off unasked keeps every hold and order to go too. It replaces only a time that
+  you gave that van in the same minute (`replay.stet`).
 - Proved: the rules have just two ways to forget a hold. The page uses one only for *Held*, and it never
   forgets an order to go or a cut-off. It uses the other only after you've said yes (`app.stet`,
   `replay.stet`). This relies on Stet's experimental model of a page.
 - Proved: a yes forgets just the holds that you agreed to lose, and keeps any that has changed since you
   were asked (`replay.stet`).
+- Proved: the rules have just one way to forget a van's orders ahead and keep its hold, and the page uses
+  it only after a yes. It works just when the hold is as it was when you were asked, the time is a good
+  one, and the van is in the yard. That time is then in force from this minute, and nothing changes at an
+  earlier minute or on another route. Otherwise nothing changes at all (`app.stet`, `replay.stet`).
 - Only tested: that the page never loses a hold by saving over it, and that holds and prices are saved,
-  read back and shared between tabs. So is that *Held* takes back just its own route's hold, what a
-  question says, and which holds it's about.
+  read back and shared between tabs. So is that *Held* takes back just its own route's hold, when a
+  question is asked, what it says, which holds it's about, and that one pauses the clock.
 
 **Projections use only the news and the decisions so far.**
 
@@ -231,8 +240,8 @@ out from the morning alone, and the code for a trial can only read it.
 - Proved: a tray's history never runs past the clock, and never blames later news. It blames another
   truck's trouble only in office sorting, and only if that truck's mail was ahead of it at its bench
   (`history.stet`).
-- Proved: a stay counts as a stall just when it's five minutes or more over its usual time
-  (`history.stet`). That the page marks those, and adds them up, is only tested.
+- Proved: a place counts as a stall just when a tray's time there is five minutes or more over the usual
+  (`history.stet`). Working out the usual time, marking the stalls and adding them up are only tested.
 - Only tested: that the rows, the chart, a route's dialog and the suggested holds use those and not
   the recorded day, and that a forecast has every tray where it really is until the next news.
 
@@ -258,7 +267,8 @@ Everything else is only tested, mostly against answers worked out by hand: the t
 sorting and streets, the amounts of overtime and missed collections, and what a stall is blamed on.
 `history.tests` checks each stall of the week, at every minute, against its morning without each
 setback. `board.tests` checks that the board fits a laptop and a phone.
-`keyboard.tests` follows the focus, and checks that a lane's times can be read without a mouse. That
+`keyboard.tests` follows the focus, and checks that a lane's times can be read without a mouse.
+`tips.tests` checks open tooltips, and `double_click.tests` compares a double click with one click. That
 the clock's lines pass behind the labels has only been checked by eye.
 
 Some things are checked as the page runs, wherever the compiler couldn't prove them: that a tray's

@@ -66,7 +66,9 @@ pub fn stays(tray: Tray, smooth: Journey, mail: [Tray], all: [Setback], now: Min
         and (cause.trucks.has(tray.label.truck)
           or (stay.place == :office_sort
             and (any other in mail {
-              cause.trucks.has(other.label.truck) and is_in_the_way(other, tray)
+              cause.trucks.has(other.label.truck)
+                and other.label.district == tray.label.district
+                and tray.journey.arrived < other.journey.ready < tray.journey.ready
             })))
     }
   }
