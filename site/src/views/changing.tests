@@ -232,7 +232,10 @@ test "every route's cut-off can have been changed in every minute" {
   expect tab.texts(css(".confirm p"))[0].split_text("your change to").list().size == 1 + 117
   tab.click("Replace")
   expect said(tab) == "Its cut-off is 12:00, given at 10:01."
-  expect tab.count(css(".route .cutoff", text: "11:59")) == 35
+
+  // Old Town's six vans left on time with all of their mail, in even minutes, so under 12:00.
+  expect tab.texts(css(".route .cutoff"))
+    == List<Text>.filled_by(36, index => if index < 6 or index == 19 { "12:00" } else { "11:59" })
 }
 
 // Gives a cut-off at 09:00, rewinds to press Go at 08:50, and opens the route's dialog at 09:06.
