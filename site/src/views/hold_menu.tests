@@ -1,6 +1,7 @@
 import test_tabs { BrowserTab, css, open_tab }
 import ../driving {
-  enter_cutoff, give_cutoff, open_morning, other_prices, row, scrub_to, set_prices, worth_by_night,
+  enter_cutoff, give_cutoff, open_morning, other_prices, row, scrub_to, set_prices, time_shown,
+  worth_by_night,
 }
 import ../rules/worth { Prices }
 
@@ -94,6 +95,21 @@ test "holding a route again after a rewind keeps its order to go" {
   pick(tab, "Short in Old Town")
   scrub_to(tab, 9, 0)
   expect row(tab, 2, ".held-back") == ["15:28"]
+}
+
+test "the menu offers a rewind once the clock is past the decision, and that keeps every order" {
+  rewind = "Rewind to 08:10, before any van left"
+  tab = open_tab("/")
+  tab.click("Hold Guildhall")
+  tab.click("Hold several")
+  expect tab.count(css("[role=menuitem]"), showing: "Rewind") == 0
+  tab.press("escape")
+  scrub_to(tab, 9, 0)
+  tab.click("Go now: Guildhall")
+  pick(tab, rewind)
+  expect time_shown(tab) == "08:10" and row(tab, 2, ".held-back, .worth") == ["16:25", "−$23"]
+  scrub_to(tab, 9, 0)
+  expect row(tab, 2, ".held-back, .worth") == ["15:28", "$0"]
 }
 
 test "Clear holds asks first, and counts decisions that lie ahead of the clock" {
@@ -210,4 +226,13 @@ test "a cut-off for all refuses a bad time, skips vans that have left, and holds
   enter_cutoff(tab, "09:20")
   expect tab.is_visible("Cut-off of 09:20: set 2, skipped 1.")
   expect held(tab) == 3 and row(tab, 7, ".cutoff").is_empty()
+}
+
+test "canceling a cut-off for all gives none, and puts the focus back on the menu" {
+  tab = open_morning("Tuesday")
+  tab.click("Hold Guildhall")
+  pick(tab, "Cut-off for all held vans")
+  tab.type(css(".cutoff-form input"), "09:09")
+  tab.click("Cancel")
+  expect row(tab, 2, ".cutoff, .held-back") == ["16:33"] and tab.is_focused("Hold several")
 }

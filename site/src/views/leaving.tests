@@ -1,4 +1,4 @@
-import test_tabs { BrowserTab, css, open_tab }
+import test_tabs { BrowserTab, css, open_tab, wait }
 import ../driving {
   enter_cutoff, give_cutoff, open_morning, row, scrub_to, set_prices, time_shown, worth_by_night,
 }
@@ -42,6 +42,28 @@ test "a cut-off that's refused says why, and changes nothing" {
     expect tab.attribute("Hold Guildhall", "aria-pressed") == "false"
     expect time_shown(tab) == "08:{minute}" and tab.stored(:local, "holds") is none
   }
+}
+
+test "the reason for a refusal follows the clock, but the time isn't tried again" {
+  tab = open_morning("Tuesday")
+  scrub_to(tab, 8, 30)
+  tab.click("Trays for Guildhall")
+  enter_cutoff(tab, "08:25")
+  expect tab.texts(css(".refusal")) == ["A cut-off has to be later than the clock."]
+  tab.type("Time in this history", "{at(8, 20)}")
+  expect tab.texts(css(".refusal")).join("") == ""
+  expect tab.attribute("Hold Guildhall", "aria-pressed") == "false"
+  tab.type("Time in this history", "{at(8, 42)}")
+  expect tab.texts(css(".refusal")) == ["This van has already left. Rewind to give it a cut-off."]
+}
+
+test "the clock's keys are just letters in the cut-off's field" {
+  tab = open_morning("Tuesday")
+  tab.click("Trays for Guildhall")
+  tab.type(css(".cutoff-form input"), "lek")
+  wait(1s)
+  expect tab.value(css(".cutoff-form input")) == "lek"
+  expect time_shown(tab) == "08:10" and not tab.is_visible("Pause")
 }
 
 test "a cut-off changes nothing on the page before it's given, and holds through worse news" {

@@ -1,6 +1,8 @@
 // Giving a time to a van that has orders ahead of the clock.
 import test_tabs { BrowserTab, css, wait }
-import ../driving { enter_cutoff, open_morning, row, scrub_to, time_shown, worth_by_night }
+import ../driving {
+  enter_cutoff, give_cutoff, open_morning, row, scrub_to, time_shown, worth_by_night,
+}
 import ../rules/clock { at }
 
 with test_tabs
@@ -214,4 +216,54 @@ test "an order ahead that this tab hadn't yet heard of is asked about" {
   tab.store(:local, "holds", saved, is_heard: false)
   tab.click(press)
   expect question(tab) == ["A cut-off of 09:09 forgets your order to go at 08:45."]
+}
+
+test "a question lists an order to go, a first cut-off and a change, in that order" {
+  set_time_limit(120s)
+  tab = open_morning("Wednesday")
+  tab.click("Hold College")
+  for (minute, time) in [(20, "09:01"), (30, "09:36")] {
+    scrub_to(tab, 8, minute)
+    give_cutoff(tab, "College", time)
+  }
+
+  scrub_to(tab, 9, 0)
+  tab.click("Go now: College")
+  scrub_to(tab, 8, 10)
+  tab.click("Trays for College")
+  enter_cutoff(tab, "09:10")
+  expect question(tab) == [
+    "A cut-off of 09:10 forgets your order to go at 09:00, your cut-off of 09:01 (given at 08:20) "
+      + "and your change to 09:36 (given at 08:30).",
+  ]
+  tab.click("Replace")
+  expect outcome(tab) == "Trial: out from 09:10 to 15:16. $0.00"
+}
+
+test "an older version's change, from after its van was cut off, only counts as an order ahead" {
+  set_time_limit(120s)
+  tab = open_morning("Wednesday")
+  tab.store(
+    :local,
+    "holds",
+    `{"Wednesday":[[20,{"decided":490,"cutoff":{"given":490,"time":530},"changes":[{"given":540,"time":616}]}]]}`,
+  )
+  scrub_to(tab, 9, 6)
+  tab.click("Trays for College")
+  expect tab.texts(css(".order [role=status]"))
+    == ["The trial's van left at 08:50. Its cut-off is 08:50, given at 08:10."]
+  tab.press("escape")
+  tab.click("Hold College")
+  expect question(tab) == ["This also forgets your cut-off of 08:50."]
+  tab.click("Keep mine")
+
+  scrub_to(tab, 8, 20)
+  tab.click("Trays for College")
+  tab.click("Ten more minutes")
+  expect question(tab) == ["A cut-off of 09:00 forgets your change to 10:16 (given at 09:00)."]
+  tab.click("Replace")
+
+  // The late trays are expected in time for it, until the truck won't start at 08:30.
+  expect tab.texts(css(".van .tried")) == ["Trial: out from 09:00 to 15:25."]
+  expect outcome(tab) == "Trial: out from 09:00 to 15:06. $0.00"
 }

@@ -231,3 +231,20 @@ test "the clock's keys step through a tray's morning" {
     expect time_shown(tab) == time and tab.texts(css(".history h3")) == ["Tray 01-10"]
   }
 }
+
+test "pieces that run out of daylight are in the van until it's back, and then brought back" {
+  tab = open_morning("Friday")
+  tab.click("Hold World's End")
+  tab.click("Trays for World's End")
+  tab.click(css(".tray-button", showing: "36-10"))
+  for (minute, fate, in_a_van, brought_back) in [
+    (41, "Trial: In the van since 09:11, with 47 of 48 delivered.", "2", "–"),
+    (42, "Trial: Out of daylight. 1 came back at 18:42.", "–", "2"),
+  ] {
+    scrub_to(tab, 18, minute)
+    expect tab.texts(css(".fate.tried")) == [fate]
+    expect tab.texts(css(".census tbody tr", showing: "In a van")) == ["In a van – {in_a_van}"]
+    expect tab.texts(css(".census tbody tr", showing: "Brought back"))
+      == ["Brought back – {brought_back}"]
+  }
+}

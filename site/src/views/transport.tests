@@ -1,4 +1,4 @@
-import test_tabs { css, open_tab, wait }
+import test_tabs { becomes_true, css, open_tab, wait }
 import ../driving { drawn_spans, row, scrub_to, time_shown }
 
 with test_tabs
@@ -58,4 +58,27 @@ test "dragging along a lane moves the clock until the button is let go" {
   tab.pointer_up()
   tab.point_at(lane, 9.0 * hour, 5.0)
   expect time_shown(tab) == "05:00"
+}
+
+test "a left click on a lane moves the clock, but a finger's tap or a right click doesn't" {
+  tab = open_tab("/")
+  lane = css("#route-2 .lane")
+  tab.tap(lane)
+  expect time_shown(tab) == "08:10"
+  tab.right_click(lane)
+  expect time_shown(tab) == "08:10"
+  tab.click(lane)
+  expect time_shown(tab) == "12:00"
+}
+
+test "the clock doesn't leap ahead when a hidden tab comes back" {
+  tab = open_tab("/")
+  tab.click("Play")
+  wait(1080ms)
+  expect time_shown(tab) == "08:20"
+  tab.hide()
+  wait(1m)
+  tab.show()
+  expect becomes_true(1s, () => time_shown(tab) != "08:20")
+  expect "08:20" < time_shown(tab) <= "08:23"
 }
