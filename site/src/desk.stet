@@ -8,7 +8,7 @@ import ./rules/days { Day }
 import ./rules/history { Stay }
 import ./rules/holds { Cutoff, Hold, Holds, Order }
 import ./rules/mornings { Morning, week }
-import ./rules/replay { Refusal, Replay }
+import ./rules/replay { Answer, Replay, Request }
 import ./rules/town { Route }
 import ./rules/trays { Journey, Tray }
 import ./rules/worth { Prices }
@@ -85,7 +85,7 @@ pub fn is_waiting(route: Route) -> Bool {
   route.leaves <= @now < @trial.run(route.number).trip.departs
 }
 
-pub fn cutoff_for(route: Route) -> Cutoff? { @current.cutoff(@recorded.run(route.number)) }
+pub fn cutoff_for(route: Route) -> Cutoff? { @current.cutoff_shown(@recorded.run(route.number)) }
 
 pub fn stays(tray: Tray) -> List<Stay> {
   history.stays(tray, journey_on(@smooth, tray), @all_trays, @morning.setbacks, @now)
@@ -131,12 +131,13 @@ pub fn set_speed(chosen: Speed) { @speed = chosen }
 pub fn set_prices(chosen: Prices) { @saved_prices.set(chosen) }
 
 // Changes a morning's newest saved holds, as of the minute on its clock.
-fn decide(index: Int, change: pure fn(edit Replay)) {
+fn decide<R: Owned>(index: Int, change: pure fn(edit Replay) -> R) -> R {
   (name, time) = (week[index].weekday, @clocks[index])
   @saved_holds.change(saved => {
     var changed = Replay(time, decided: copy saved.get(name) else Map())
-    change(edit changed)
+    outcome = change(edit changed)
     saved[name] = changed.holds
+    outcome
   })
 }
 
@@ -148,55 +149,54 @@ pub fn send(routes: [Route]) {
   decide(@weekday, it => for route in routes { it.send(route.number) })
 }
 
-// Gives each route its cut-off, if it can take one unasked, and returns how many were given.
-pub fn cut_off(orders: [(Route, Minute)]) -> Int {
-  allowed = orders
-    .filter(((route, time)) => can_cut_off(route, time))
-    .map(((route, time)) => (copy @recorded.run(route.number), Cutoff { given: @now, time }))
-  if allowed.is_empty() { return 0 }
-  decide(@weekday, it => for (real, cutoff) in allowed { _ = it.cut_off(real, cutoff.time) })
-
-  // Another tab may have got there first.
-  allowed.count(((real, cutoff)) => @decisions.get(real.route.number)?.cutoff == cutoff)
+// What would come of a request, going by the holds that this tab has heard of.
+pub fn answer(route: Route, request: Request) -> Answer {
+  @current.answer(@recorded.run(route.number), request)
 }
 
-pub fn can_cut_off(route: Route, time: Minute) -> Bool {
-  refusal(route, time) is none and not has_orders_ahead(route)
-}
+// Gives a van a time, if that's granted. Returns none if another tab got there first, in a way
+// that leaves nothing to explain.
+pub fn give_time(route: Route, request: Request) -> Answer? {
+  // A first cut-off saves nothing unless it can be given.
+  expected = answer(route, request)
+  if request is :first(_) and expected is not :granted(_) { return expected }
 
-pub fn has_orders_ahead(route: Route) -> Bool { not @current.orders_ahead(route.number).is_empty() }
-
-pub fn refusal(route: Route, time: Minute) -> Refusal? {
-  if @current.van_refusal(@recorded.run(route.number)) is some(why) { return why }
-  @current.time_refusal(time)
-}
-
-// Returns false if that's refused, or the van has orders ahead. Those are looked for afterward,
-// since another tab may have got there first.
-pub fn change_cutoff(route: Route, time: Minute) -> Bool {
-  real = copy @recorded.run(route.number)
-  decide(@weekday, it => _ = it.change_cutoff(real, time))
-  change_refusal(route, time) is none and not has_orders_ahead(route)
-}
-
-pub fn change_refusal(route: Route, time: Minute) -> Refusal? {
-  if @current.change_refusal(@recorded.run(route.number)) is some(why) { return why }
-  @current.time_refusal(time)
-}
-
-// Adds ten minutes to the newest saved cut-off. Returns false if that leaves the row as it was, or
-// the van has orders ahead.
-pub fn extend_cutoff(route: Route) -> Bool {
   (real, shown) = (copy @recorded.run(route.number), cutoff_for(route))
-  decide(@weekday, it => it.extend_cutoff(real))
-  cutoff_for(route) != shown and not has_orders_ahead(route)
+  found = decide(@weekday, it => it.give_time(real, request))
+  if found is not :refused(_) { return found }
+
+  // Saving reads the newest holds, so the row now shows whatever another tab has done.
+  has_orders_ahead = @current.has_orders_ahead(route.number)
+  match request {
+    :first(time) if is_first_cutoff(route, time) => if has_orders_ahead {
+      :needs_a_yes(time)
+    } else {
+      none
+    }
+    :ten_more if cutoff_for(route) != shown and not has_orders_ahead => none
+    else => found
+  }
+}
+
+// Gives each route its first cut-off, if that's granted. Returns how many now have theirs, whether
+// from this tab or from one that got there first.
+pub fn give_first_cutoffs(orders: [(Route, Minute)]) -> Int {
+  granted = orders.filter(((route, time)) => answer(route, :first(time)) is :granted(_))
+  if granted.is_empty() { return 0 }
+  vans = granted.map(((route, time)) => (copy @recorded.run(route.number), time))
+  decide(@weekday, it => for (real, time) in vans { _ = it.give_time(real, :first(time)) })
+  granted.count(((route, time)) => is_first_cutoff(route, time))
+}
+
+fn is_first_cutoff(route: Route, time: Minute) -> Bool {
+  @decisions.get(route.number)?.cutoff == Cutoff { given: @now, time }
 }
 
 // `overtaken` is a yes that came after another tab had changed the hold.
-pub type Answer = agreed | declined | overtaken
+pub type Reply = agreed | declined | overtaken
 
 // Asks whether a time is to replace a van's orders ahead, and gives it after a yes.
-pub fn ask_to_overrule(route: Route, time: Minute) -> Answer {
+pub fn ask_to_overrule(route: Route, time: Minute) -> Reply {
   at_stake = copy @decisions.get(route.number) else panic("a van that has orders ahead is held")
   orders = at_stake.orders_ahead(@now).map(order => order_text(order))
 
@@ -213,10 +213,11 @@ pub fn ask_to_overrule(route: Route, time: Minute) -> Answer {
   if overrule(route, time, at_stake) { :agreed } else { :overtaken }
 }
 
+// Returns false if another tab has changed the hold, unless that was to give it this very time.
 fn overrule(route: Route, time: Minute, agreed: Hold) -> Bool {
   real = copy @recorded.run(route.number)
-  decide(@weekday, it => _ = it.overrule(real, time, agreed))
-  cutoff_for(route) == Cutoff { given: @now, time } and not has_orders_ahead(route)
+  if decide(@weekday, it => it.overrule(real, time, agreed)) { return true }
+  cutoff_for(route) == Cutoff { given: @now, time } and not @current.has_orders_ahead(route.number)
 }
 
 fn order_text(order: Order) -> Text {

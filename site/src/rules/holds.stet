@@ -107,27 +107,22 @@ pub fn Hold.without_orders_ahead(self, now: Minute) -> Hold {
   }
 }
 
-// Adds the latest time that a van has been given, in place of any from the same minute.
+// Makes `latest` the last thing that a van has been told. It takes the place of any time from the
+// same minute, and of any orders ahead.
 pub fn Hold.with_time(self, latest: Cutoff) -> Hold {
-  require @decided <= latest.given and (@cutoff?.given else latest.given) <= latest.given
-  require every change in @changes { change.given <= latest.given }
-  claim is_changed_by(latest, result, self)
+  require day_starts <= latest.given
+  claim is_changed_by(latest, result, as_it_stood(self, latest.given)
+    else Hold { decided: latest.given })
   claim every earlier: Minute {
     if earlier < latest.given { as_it_stood(result, earlier) == as_it_stood(self, earlier) }
   }
 
-  if @cutoff is none or @cutoff?.given == latest.given { return Hold { ..self, cutoff: latest } }
-  before = @changes.filter(change => change.given < latest.given)
-  prove every earlier: Minute {
-    if earlier < latest.given {
-      (before + [latest]).filter(change => change.given <= earlier)
-        == @changes.filter(change => change.given <= earlier)
-    }
-  } by {
-    if earlier < latest.given { earlier_changes_are_kept(@changes, latest, earlier) }
+  kept = @without_orders_ahead(latest.given)
+  if kept.cutoff is none or kept.cutoff?.given == latest.given {
+    return Hold { ..kept, cutoff: latest }
   }
 
-  Hold { ..self, changes: before + [latest] }
+  Hold { ..kept, changes: @changes.filter(change => change.given < latest.given) + [latest] }
 }
 
 // Whether a time that the van was given has come by `now`, and wasn't changed before it came.

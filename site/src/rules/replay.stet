@@ -2,7 +2,7 @@
 // Every figure is worked out afresh from those, so it can't matter how the minute was reached.
 import ./clock { Minute, day_ends, day_starts, last_call }
 import ./days { Run }
-import ./holds { Cutoff, Hold, Holds, Order, as_it_stood, trials_look_the_same }
+import ./holds { Cutoff, Hold, Holds, as_it_stood, trials_look_the_same }
 import ./town { Route }
 
 pub type Replay { pub readonly now: Minute, pub readonly holds: Holds }
@@ -15,7 +15,7 @@ pub type Replay { pub readonly now: Minute, pub readonly holds: Holds }
   claim every method except [forget, overrule] {
     every route, was in old @holds { was.sent is none or @holds.get(route)?.sent is not none }
   }
-  claim every method except [forget, overrule, change_cutoff, extend_cutoff] {
+  claim every method except [forget, overrule, give_time] {
     every route, was in old @holds {
       was.cutoff is none
         or (@holds.get(route) is some(hold)
@@ -104,7 +104,7 @@ pub fn Replay.send(edit self, route: Int) {
 }
 
 // The cut-off that a route's row shows. `real` is its run on the real day.
-pub fn Replay.cutoff(self, real: Run) -> Cutoff? {
+pub fn Replay.cutoff_shown(self, real: Run) -> Cutoff? {
   // From the minute that a van leaves, whatever sent it, it shows the one that was in force then.
   claim every left in day_starts..=@now {
     if @holds.get(real.route.number) is some(hold)
@@ -123,139 +123,90 @@ pub fn Replay.cutoff(self, real: Run) -> Cutoff? {
   hold.cutoff_at(min(@now, holds.leaves_at(real, hold)), real.trip.departs)
 }
 
-// What a van was told later in the day. While there's any, it takes a new time only by `overrule`.
-pub fn Replay.orders_ahead(self, route: Int) -> List<Order> {
-  claim result.is_empty() == has_no_orders_ahead(@holds.get(route), @now)
+// Whether a van was told anything later in the day.
+pub fn Replay.has_orders_ahead(self, route: Int) -> Bool {
+  claim result == not has_no_orders_ahead(@holds.get(route), @now)
 
-  hold = @holds.get(route) else return []
-  hold.orders_ahead(@now)
+  @holds.get(route) is some(hold) and not hold.orders_ahead(@now).is_empty()
 }
 
-// Why a cut-off can't be given or changed, even with a yes.
+// The ways to give a van a time: its first cut-off, a change to the one that its row shows, or ten
+// more minutes on that one.
+pub type Request = first(Minute) | change(Minute) | ten_more
+
+// Why a van can't be given a time, even with a yes.
 pub type Refusal = too_soon | too_late | has_left | has_one(Cutoff) | has_none
 
+// A time needs a yes if the van has orders ahead, and is then given by `overrule`.
+pub type Answer = granted(Minute) | refused(Refusal) | needs_a_yes(Minute)
+
+// Decides whether a time is given, refused or asked about. `real` is the van's run on the real day.
+pub fn Replay.answer(self, real: Run, request: Request) -> Answer {
+  spec hold = @holds.get(real.route.number)
+  claim match result {
+    :granted(time) => is_allowed(self, real, request, time) and has_no_orders_ahead(hold, @now)
+    :needs_a_yes(time) =>
+      is_allowed(self, real, request, time) and not has_no_orders_ahead(hold, @now)
+    :refused(_) => every time: Minute { not is_allowed(self, real, request, time) }
+  }
+
+  if not holds.is_in_yard(real, @holds.get(real.route.number), @now) { return :refused(:has_left) }
+  time = match (request, @cutoff_shown(real)) {
+    (:first(asked), none) | (:change(asked), some(_)) => asked
+    (:first(_), some(cutoff)) => return :refused(:has_one(cutoff))
+    (:ten_more, some(cutoff)) if cutoff.time == last_call => return :refused(:too_late)
+    (:ten_more, some(cutoff)) => min(cutoff.time + 10, last_call)
+    (_, none) => return :refused(:has_none)
+  }
+
+  if @time_refusal(time) is some(why) { return :refused(why) }
+  if @has_orders_ahead(real.route.number) { :needs_a_yes(time) } else { :granted(time) }
+}
+
+// Why no van could be given this time.
 pub fn Replay.time_refusal(self, time: Minute) -> Refusal? {
   if time > last_call { :too_late } else if time <= @now { :too_soon } else { none }
 }
 
-// Why a van can't take a new cut-off, whatever its time.
-pub fn Replay.van_refusal(self, real: Run) -> Refusal? {
-  if not holds.is_in_yard(real, @holds.get(real.route.number), @now) { return :has_left }
-  :has_one(try @cutoff(real))
-}
-
-// Tells a van to wait until `time` at most, and holds it if it isn't held. Returns false if that's
-// refused, or it has orders ahead.
-pub fn Replay.cut_off(edit self, real: Run, time: Minute) -> Bool {
+// Gives a van the time that's asked for, from this minute on, if that's granted. A first cut-off
+// also holds the route.
+pub fn Replay.give_time(edit self, real: Run, request: Request) -> Answer {
   spec was = (old @holds).get(real.route.number)
   claim @now == old @now
-  claim result
-    == (@now < time <= clock.at(12, 0)
-      and holds.is_in_yard(real, was, @now)
-      and was?.cutoff is none
-      and has_no_orders_ahead(was, @now))
+  claim result == (old self).answer(real, request)
 
-  claim if result {
-    @holds.get(real.route.number) is some(hold)
-      and hold.cutoff == Cutoff { given: @now, time }
-      and hold.changes.is_empty()
+  // Nothing changes unless the time is granted, and is new to the van.
+  claim if result is :granted(time) and (old self).cutoff_shown(real)?.time != time {
+    @cutoff_shown(real) == Cutoff { given: @now, time }
+      and @holds.get(real.route.number) is some(hold)
       and hold.decided == (as_it_stood(was, @now)?.decided else @now)
       and hold.sent == was?.sent
   } else {
     identical(self, old self)
   }
 
+  // A first cut-off never takes the place of another.
+  claim if request is :first(time) and result is :granted(_) {
+    was?.cutoff is none
+      and @holds.get(real.route.number) is some(hold)
+      and hold.cutoff == Cutoff { given: @now, time }
+      and hold.changes.is_empty()
+  }
+
+  // A time never sends the van there and then.
+  claim if result is :granted(_) { holds.is_in_yard(real, @holds.get(real.route.number), @now) }
   claim same_except(real.route.number, @holds, old @holds)
   claim past_is_unchanged(@holds, old @holds, @now)
   claim stood_the_same(@holds, old @holds, @now)
 
-  if @van_refusal(real) is not none or @time_refusal(time) is not none { return false }
-  if not @orders_ahead(real.route.number).is_empty() { return false }
-  made = @holds.get(real.route.number) else Hold { decided: @now }
-  @holds[real.route.number] = Hold {
-    ..copy made,
-    decided: min(made.decided, @now),
-    cutoff: Cutoff { given: @now, time },
+  answer = @answer(real, request)
+  if answer is :granted(time) and @cutoff_shown(real)?.time != time {
+    hold = @holds.get(real.route.number) else Hold { decided: @now }
+    @holds[real.route.number] = hold.with_time(Cutoff { given: @now, time })
+    proof same_decisions_same_past(@holds, old @holds, @now)
   }
 
-  true
-}
-
-// Why a van's cut-off can't be changed, whatever the new time.
-pub fn Replay.change_refusal(self, real: Run) -> Refusal? {
-  if not holds.is_in_yard(real, @holds.get(real.route.number), @now) { return :has_left }
-  if @cutoff(real) is none { :has_none } else { none }
-}
-
-// Gives a new time to the cut-off that a row shows, from this minute on. Returns false if that's
-// refused, or it has orders ahead.
-pub fn Replay.change_cutoff(edit self, real: Run, time: Minute) -> Bool {
-  spec was = (old @holds).get(real.route.number)
-  claim @now == old @now
-  claim result
-    == (@now < time <= clock.at(12, 0)
-      and holds.is_in_yard(real, was, @now)
-      and as_it_stood(was, @now)?.cutoff is not none
-      and has_no_orders_ahead(was, @now))
-
-  claim if result and (old self).cutoff(real)?.time != time {
-    @cutoff(real) == Cutoff { given: @now, time }
-      and @holds.get(real.route.number)?.decided == was?.decided
-      and @holds.get(real.route.number)?.sent == was?.sent
-  } else {
-    identical(self, old self)
-  }
-
-  // A change never sends the van there and then.
-  claim if result { holds.is_in_yard(real, @holds.get(real.route.number), @now) }
-  claim same_except(real.route.number, @holds, old @holds)
-  claim past_is_unchanged(@holds, old @holds, @now)
-  claim stood_the_same(@holds, old @holds, @now)
-
-  if @change_refusal(real) is not none or @time_refusal(time) is not none { return false }
-  if not @orders_ahead(real.route.number).is_empty() { return false }
-  if @cutoff(real)?.time == time { return true }
-  hold = @holds.get(real.route.number) else panic("a van that has a cut-off is held")
-  change = Cutoff { given: @now, time }
-  changed = hold.with_time(change)
-  proof holds.change_comes_into_force(change, changed, hold, real.trip.departs)
-  @holds[real.route.number] = changed
-  prove @cutoff(real) == change
-  prove stood_the_same(@holds, old @holds, @now)
-  proof same_decisions_same_past(@holds, old @holds, @now)
-  true
-}
-
-pub fn ten_minutes_after(cutoff: Cutoff) -> Minute { min(cutoff.time + 10, last_call) }
-
-// Why a van's cut-off can't have ten more minutes.
-pub fn Replay.extension_refusal(self, real: Run) -> Refusal? {
-  if @change_refusal(real) is some(why) { return why }
-  cutoff = try @cutoff(real)
-  if cutoff.time == last_call { :too_late } else { @time_refusal(ten_minutes_after(cutoff)) }
-}
-
-// Adds ten minutes to the cut-off that a row shows, stopping at last call, unless that's refused or
-// it has orders ahead.
-pub fn Replay.extend_cutoff(edit self, real: Run) {
-  claim @now == old @now
-  claim if (old self).cutoff(real) is some(was)
-      and holds.is_in_yard(real, (old @holds).get(real.route.number), @now)
-      and has_no_orders_ahead((old @holds).get(real.route.number), @now)
-      and was.time < clock.at(12, 0)
-      and @now < min(was.time + 10, clock.at(12, 0)) {
-    @cutoff(real) is some(cutoff)
-      and cutoff.given == @now
-      and cutoff.time == min(was.time + 10, clock.at(12, 0))
-  } else {
-    identical(self, old self)
-  }
-
-  claim same_except(real.route.number, @holds, old @holds)
-  claim past_is_unchanged(@holds, old @holds, @now)
-  claim stood_the_same(@holds, old @holds, @now)
-
-  if @cutoff(real) is some(cutoff) { _ = @change_cutoff(real, ten_minutes_after(cutoff)) }
+  answer
 }
 
 // Forgets a van's orders ahead, and gives it `time` from this minute on. `agreed` is its hold as
@@ -268,7 +219,7 @@ pub fn Replay.overrule(edit self, real: Run, time: Minute, agreed: Hold) -> Bool
     == (was == agreed and @now < time <= clock.at(12, 0) and holds.is_in_yard(real, was, @now))
 
   claim if result {
-    @cutoff(real) == Cutoff { given: @now, time }
+    @cutoff_shown(real) == Cutoff { given: @now, time }
       and @holds.get(real.route.number) is some(hold)
       and hold.decided == min(agreed.decided, @now)
       and hold.sent == as_it_stood(was, @now)?.sent
@@ -284,17 +235,7 @@ pub fn Replay.overrule(edit self, real: Run, time: Minute, agreed: Hold) -> Bool
 
   if @holds.get(real.route.number) != agreed { return false }
   if not holds.is_in_yard(real, agreed, @now) or @time_refusal(time) is not none { return false }
-  (kept, latest) = (agreed.without_orders_ahead(@now), Cutoff { given: @now, time })
-  changed = kept.with_time(latest)
-  proof holds.change_comes_into_force(latest, changed, kept, real.trip.departs)
-  @holds[real.route.number] = changed
-  prove @cutoff(real) == latest
-  prove every earlier: Minute {
-    if earlier < @now { as_it_stood(kept, earlier) == as_it_stood(agreed, earlier) }
-  } by {
-    if earlier < @now { holds.later_orders_are_hidden(agreed.changes, earlier, @now) }
-  }
-
+  @holds[real.route.number] = agreed.with_time(Cutoff { given: @now, time })
   prove stood_the_same(@holds, old @holds, @now)
   proof same_decisions_same_past(@holds, old @holds, @now)
   true
@@ -360,6 +301,22 @@ pub fn Replay.decisions_so_far(self) -> Holds {
 
   proof holds.later_decisions_change_nothing(made, @holds, @now)
   made
+}
+
+// The van is in the yard, and the request is for `time`, which is later than the clock and by noon.
+// A van has to have a cut-off by now for that to be changed, and has to have none to get its first.
+spec fn is_allowed(replay: Replay, real: Run, request: Request, time: Minute) -> Bool {
+  hold = replay.holds.get(real.route.number)
+  has_one = as_it_stood(hold, replay.now)?.cutoff is not none
+  holds.is_in_yard(real, hold, replay.now)
+    and replay.now < time <= clock.at(12, 0)
+    and match request {
+      :first(asked) => time == asked and not has_one
+      :change(asked) => time == asked and has_one
+      :ten_more => replay.cutoff_shown(real) is some(was)
+        and was.time < clock.at(12, 0)
+        and time == min(was.time + 10, clock.at(12, 0))
+    }
 }
 
 // Each van that was held still is, and each that was sent still is, by the same minute or sooner.

@@ -60,17 +60,17 @@ test "rewinding hides a decision until the clock gets back to it" {
 const sample = samples.day().runs[0]
 
 test "a cut-off needs a time after the clock and by noon, and a van in the yard" {
-  for (now, time, is_given) in [
-    (at(8, 0), at(8, 0), false),
-    (at(8, 0), at(8, 1), true),
-    (at(8, 0), at(12, 0), true),
-    (at(8, 0), at(12, 1), false),
-    (at(8, 29), at(9, 0), true),
-    (at(8, 30), at(9, 0), false),
+  for (now, time, answer) in [
+    (at(8, 0), at(8, 0), Answer.refused(:too_soon)),
+    (at(8, 0), at(8, 1), Answer.granted(at(8, 1))),
+    (at(8, 0), at(12, 0), Answer.granted(at(12, 0))),
+    (at(8, 0), at(12, 1), Answer.refused(:too_late)),
+    (at(8, 29), at(9, 0), Answer.granted(at(9, 0))),
+    (at(8, 30), at(9, 0), Answer.refused(:has_left)),
   ] {
     var replay = Replay(now)
-    expect replay.cut_off(sample, time) == is_given
-    expect replay.holds.has(1) == is_given and replay.now == now
+    expect replay.give_time(sample, :first(time)) == answer
+    expect replay.holds.has(1) == (answer is :granted(_)) and replay.now == now
   }
 }
 
@@ -79,10 +79,11 @@ test "a cut-off that lies ahead outlasts an earlier order to go and hold, and ba
   var replay = Replay(at(8, 0))
   replay.hold(route)
   replay.seek(cutoff.given)
-  expect replay.cut_off(sample, cutoff.time)
+  expect replay.give_time(sample, :first(cutoff.time)) == :granted(cutoff.time)
   replay.seek(at(9, 9))
   expect replay.decisions_so_far().get(1) == Hold { decided: at(8, 0) }
-  expect not replay.cut_off(sample, at(9, 20)) and replay.orders_ahead(1) == [:cutoff(cutoff)]
+  expect replay.give_time(sample, :first(at(9, 20))) == :needs_a_yes(at(9, 20))
+  expect replay.holds.get(1) is some(hold) and hold.orders_ahead(replay.now) == [:cutoff(cutoff)]
   replay.send(1)
   replay.seek(at(7, 0))
   replay.hold(route)
@@ -93,7 +94,8 @@ test "a cut-off that lies ahead outlasts an earlier order to go and hold, and ba
 test "a cut-off brings a later hold forward, but needs a yes if that has an order to go" {
   later = Hold { decided: at(8, 0), sent: each(none, some(at(9, 0))) }
   var replay = Replay(at(7, 0), decided: Map.of([1], number => (number, later)))
-  expect replay.cut_off(sample, at(9, 30)) == (later.sent is none)
+  expect replay.give_time(sample, :first(at(9, 30)))
+    == if later.sent is none { :granted(at(9, 30)) } else { :needs_a_yes(at(9, 30)) }
   expect replay.overrule(sample, at(9, 30), later) == (later.sent is not none)
   expect replay.holds.get(1)
     == Hold { decided: at(7, 0), cutoff: Cutoff { given: at(7, 0), time: at(9, 30) } }
@@ -103,9 +105,10 @@ test "a cut-off brings a later hold forward, but needs a yes if that has an orde
 fn told(orders: [(Minute, Minute)]) -> Replay {
   var replay = Replay(at(8, 0))
   replay.hold(route)
-  for (now, time) in orders {
+  for index, (now, time) in orders {
     replay.seek(now)
-    expect replay.cut_off(sample, time) or replay.change_cutoff(sample, time)
+    request: Request = if index == 0 { :first(time) } else { :change(time) }
+    expect replay.give_time(sample, request) == :granted(time)
   }
 
   replay
@@ -113,7 +116,7 @@ fn told(orders: [(Minute, Minute)]) -> Replay {
 
 fn Replay.time_shown_at(edit self, now: Minute) -> Minute? {
   @seek(now)
-  @cutoff(sample)?.time
+  @cutoff_shown(sample)?.time
 }
 
 test "a cut-off can be changed once it has been given, to a good time, until its van leaves" {
@@ -129,8 +132,21 @@ test "a cut-off can be changed once it has been given, to a good time, until its
   ] {
     var replay = told([(at(8, 10), at(9, 0))])
     replay.seek(now)
-    expect replay.change_cutoff(sample, time) == is_changed and replay.now == now
+    expect (replay.give_time(sample, :change(time)) == :granted(time)) == is_changed
+    expect replay.now == now
     expect replay.time_shown_at(day_ends) == if is_changed { time } else { at(9, 0) }
+  }
+}
+
+test "a request has to suit the cut-off that the row shows, and ten more minutes stops at noon" {
+  first = Cutoff { given: at(8, 10), time: at(11, 55) }
+  var replay = told([(first.given, first.time)])
+  expect replay.answer(sample, :first(at(9, 0))) == :refused(:has_one(first))
+  expect replay.give_time(sample, :ten_more) == :granted(at(12, 0))
+  expect replay.give_time(sample, :ten_more) == :refused(:too_late)
+  replay.seek(at(8, 9))
+  for request in [Request.change(at(9, 0)), Request.ten_more] {
+    expect replay.answer(sample, request) == :refused(:has_none)
   }
 }
 
@@ -163,8 +179,9 @@ type MorningMinute = Int where at(7, 30) <= it <= at(11, 0)
 type Decision =
   | hold
   | send
-  | cut_off(MorningMinute)
+  | first(MorningMinute)
   | change(MorningMinute)
+  | ten_more
   | overrule(MorningMinute)
 
 // Returns the time that the van was given, if it took one.
@@ -172,8 +189,9 @@ fn Replay.decide(edit self, decision: Decision, real: Run) -> Minute? {
   match decision {
     :hold => @hold(real.route)
     :send => @send(real.route.number)
-    :cut_off(time) => if @cut_off(real, time) { return time }
-    :change(time) => if @change_cutoff(real, time) { return time }
+    :first(time) => if @give_time(real, :first(time)) is :granted(_) { return time }
+    :change(time) => if @give_time(real, :change(time)) is :granted(_) { return time }
+    :ten_more => if @give_time(real, :ten_more) is :granted(time) { return time }
     :overrule(time) => if @overrule(real, time, copy try @holds.get(real.route.number)) {
       return time
     }
@@ -212,13 +230,13 @@ test "a van leaves when it would if it were told each time as its minute came" (
   said[at(8, 0)] = at(9, 30)
   for (now, time) in orders {
     replay.seek(now)
-    is_new = replay.cutoff(sample)?.time != time
+    is_new = replay.cutoff_shown(sample)?.time != time
     if said.any((minute, _) => minute > now) {
-      expect not replay.change_cutoff(sample, time)
+      expect replay.give_time(sample, :change(time)) is not :granted(_)
       if replay.decide(:overrule(time), sample) is none { continue }
       said.retain((minute, _) => minute < now)
       said[now] = time
-    } else if replay.change_cutoff(sample, time) and is_new {
+    } else if replay.give_time(sample, :change(time)) is :granted(_) and is_new {
       said[now] = time
     }
   }

@@ -14,7 +14,8 @@ pub view HoldMenu() {
   live waiting = town.routes.filter(route => desk.is_waiting(route))
   live best_waits = town.routes.filter_map(route => {
     time = (try desk.advice(route)).leaves
-    if time > route.leaves and desk.can_cut_off(route, time) { (route, time) } else { none }
+    if time <= route.leaves { return none }
+    if desk.answer(route, :first(time)) is :granted(_) { (route, time) } else { none }
   })
 
   var asks_for_cutoff = false
@@ -27,7 +28,10 @@ pub view HoldMenu() {
         label="Those that should pay"
         routes={desk.holdable.filter(route => @paying.has(route.number))}
       />
-      <menus.MenuItem disabled={@best_waits.is_empty()} on.click={_ = desk.cut_off(@best_waits)}>
+      <menus.MenuItem
+        disabled={@best_waits.is_empty()}
+        on.click={_ = desk.give_first_cutoffs(@best_waits)}
+      >
         "Each until its best time ({@best_waits.size})"
       </menus.MenuItem>
       <hr/>
@@ -71,7 +75,7 @@ view CutoffForAll(on.close) {
     time = asked else return
     if desk.current.time_refusal(time) is not none { return }
     held = town.routes.filter(route => desk.decisions_so_far.has(route.number))
-    given = desk.cut_off(held.map(route => (route, time)))
+    given = desk.give_first_cutoffs(held.map(route => (route, time)))
     toasts.show(
       "Cut-off of {time_text(time)}: set {given}, skipped {held.size - given}.",
       duration: 10s,

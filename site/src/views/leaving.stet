@@ -2,23 +2,16 @@
 import ../desk
 import ../rules/choices
 import ../rules/clock { Minute, time_text }
-import ../rules/replay
+import ../rules/replay { Request }
 import ../rules/town { Route }
 import ./choice_table { ChoiceTable }
 import ./cutoff_form { CutoffForm }
 
 // What came of the last thing that was asked for here.
-type Outcome =
-  | settled
-  | unreadable
-  | not_given(Minute)
-  | not_changed(Minute)
-  | not_extended
-  | overtaken
+type Outcome = settled | unreadable | refused(Request) | overtaken
 
 // `children` go under the cut-off, beside the choices.
 pub view Leaving(route: Route, children: view()) {
-  live real = desk.recorded.run(route.number)
   live departs = desk.trial.run(route.number).trip.departs
   live is_in_yard = desk.now < @departs
   live cutoff = desk.cutoff_for(route)
@@ -26,39 +19,30 @@ pub view Leaving(route: Route, children: view()) {
 
   // The reason is worked out afresh, so that it stays true as the clock moves.
   var outcome = Outcome.settled
-  live refusal = match @outcome {
-    :not_given(time) => desk.refusal(route, time)
-    :not_changed(time) => desk.change_refusal(route, time)
-    :not_extended => desk.current.extension_refusal(@real)
-    else => none
+  live refusal = if @outcome is :refused(request) and desk.answer(route, request) is :refused(why) {
+    why
+  } else {
+    none
   }
 
   fn give(asked: Minute?) {
-    @outcome = match asked {
-      none => :unreadable
-      some(time) if @cutoff is none => if desk.cut_off([(route, time)]) == 0 {
-        :not_given(time)
-      } else {
-        :settled
-      }
-      some(time) => if desk.change_cutoff(route, time) { :settled } else { :not_changed(time) }
+    match asked {
+      none => @outcome = :unreadable
+      some(time) => ask_for(if @cutoff is none { :first(time) } else { :change(time) })
     }
-
-    if asked is some(time) { overrule_if_needed(time) }
   }
 
-  fn extend() {
-    @outcome = if desk.extend_cutoff(route) { :settled } else { :not_extended }
-    if @cutoff is some(cutoff) { overrule_if_needed(replay.ten_minutes_after(cutoff)) }
-  }
-
-  // A time that's refused for another reason asks nothing.
-  action overrule_if_needed(time: Minute) {
+  action ask_for(request: Request) {
     skip if running
 
-    if @refusal is not none or not desk.has_orders_ahead(route) { return }
     @outcome = :settled
-    if await desk.ask_to_overrule(route, time) == :overtaken { @outcome = :overtaken }
+    match desk.give_time(route, request) {
+      some(:refused(_)) => @outcome = :refused(request)
+      some(:needs_a_yes(time)) => if await desk.ask_to_overrule(route, time) == :overtaken {
+        @outcome = :overtaken
+      }
+      some(:granted(_)) | none => {}
+    }
   }
 
   // The tabindex catches the focus when the clock passes a choice, or the van leaves.
@@ -75,8 +59,8 @@ pub view Leaving(route: Route, children: view()) {
     }
     <div class="order">
       <CutoffForm refusal={@refusal} is_unreadable={@outcome == :unreadable} on.give={give(value)}>
-        if desk.current.change_refusal(@real) is none {
-          <button type="button" on.click={extend()}>"Ten more minutes"</button>
+        if @is_in_yard and @cutoff is not none {
+          <button type="button" on.click={ask_for(:ten_more)}>"Ten more minutes"</button>
         }
       </CutoffForm>
       <p role="status">

@@ -69,13 +69,6 @@ pub proof fn change_comes_into_force(change: Cutoff, after: Hold, before: Hold, 
   claim is_in_force(change, after, due, change.given)
 }
 
-proof fn earlier_changes_are_kept(changes: [Cutoff], change: Cutoff, earlier: Minute) {
-  require earlier < change.given
-  claim (changes.filter(other => other.given < change.given) + [change]).filter(
-    other => other.given <= earlier
-  ) == changes.filter(other => other.given <= earlier)
-}
-
 pub proof fn later_orders_are_hidden(changes: [Cutoff], earlier: Minute, now: Minute) {
   require earlier < now
   claim changes.filter(other => other.given <= now).filter(other => other.given <= earlier)
