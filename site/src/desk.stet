@@ -189,7 +189,8 @@ pub fn give_first_cutoffs(orders: [(Route, Minute)]) -> Int {
 }
 
 fn is_first_cutoff(route: Route, time: Minute) -> Bool {
-  @decisions.get(route.number)?.cutoff == Cutoff { given: @now, time }
+  @decisions.get(route.number) is some(made)
+    and made.cutoffs.first() == Cutoff { given: @now, time }
 }
 
 // `overtaken` is a yes that came after another tab had changed the hold.
@@ -255,7 +256,7 @@ fn orders_text(route: Route, made: Hold) -> Text {
 pub fn take_back_all() -> Bool {
   held = @decisions.size.with_noun("hold", "holds")
   sent = @decisions.count((_, made) => made.sent is not none).with_noun("order", "orders")
-  cutoffs = @decisions.count((_, made) => made.cutoff is not none)
+  cutoffs = @decisions.count((_, made) => not made.cutoffs.is_empty())
   cut = if cutoffs == 0 { "" } else { ", {cutoffs.with_noun("cut-off", "cut-offs")}" }
   title = "Clear {@morning.weekday}'s holds?"
   warning = "This forgets {held}{cut} and {sent} to go."

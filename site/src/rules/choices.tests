@@ -17,7 +17,7 @@ test "the choices are the soonest minute and each later tray's, in order, once e
 fn every_cutoff(real: Run, setbacks: [Setback]) -> List<Choice> {
   var found = List<Choice>()
   for time in real.route.leaves..=at(12, 0) {
-    hold = Hold { decided: at(8, 0), cutoff: Cutoff { given: at(8, 0), time } }
+    hold = Hold { decided: at(8, 0), cutoffs: [Cutoff { given: at(8, 0), time }] }
     tried = holds.held_run(real, hold, setbacks)
     if tried.trip.departs < time { break }
     change = tried.score(day_ends).minus(real.score(day_ends))

@@ -8,41 +8,31 @@ import ./setbacks { Setback }
 import ./trays { pieces_due_by }
 import ./trips
 
+part saved_holds
 part proofs/holds
 
 // At `given`, the supervisor said "wait until `time`, then go".
 pub data Cutoff { given: Minute, time: Minute } where given < time <= last_call
 
-Cutoff is Json
-
 // When the supervisor told a van to wait, and when she gave up and sent it anyway, if she did.
-// `cutoff` is as it was first given, and `changes` has each time that it was given later, since a
-// rewind has to show what the van had been told by then.
-pub data Hold {
-  decided: Minute,
-  sent: Minute? = none,
-  cutoff: Cutoff? = none,
-  changes: List<Cutoff> = [],
-}
+// `cutoffs` has every time that it was given, oldest first, since a rewind has to show what the van
+// had been told by then. `cutoff_at` finds the one that's in force.
+pub data Hold { decided: Minute, sent: Minute? = none, cutoffs: List<Cutoff> = [] }
   where day_starts <= decided <= (sent else decided)
-    and decided <= (cutoff?.given else decided)
-    and (changes.is_empty() or (cutoff is some(first) and follow_in_order(first, changes)))
+    and decided <= (cutoffs.first()?.given else decided)
+    and (cutoffs.is_empty() or follow_in_order(cutoffs))
 
-Hold is Json
-
-// A minute has one change at most.
-fn follow_in_order(first: Cutoff, changes: [Cutoff]) -> Bool {
-  every index, change in changes {
-    first.given < change.given and (index == 0 or changes[index - 1].given < change.given)
-  }
+// A minute has one cut-off at most.
+fn follow_in_order(cutoffs: [Cutoff]) -> Bool {
+  every index in 1..cutoffs.size { cutoffs[index - 1].given < cutoffs[index].given }
 }
 
-pub fn Hold.is_full_wait(self) -> Bool { @sent is none and @cutoff is none }
+pub fn Hold.is_full_wait(self) -> Bool { @sent is none and @cutoffs.is_empty() }
 
 // The cut-off that's in force at `now`, for a van that's due out at `due`. An older saved hold can
 // have a change from after its van was cut off, which comes too late to count.
 pub fn Hold.cutoff_at(self, now: Minute, due: Minute) -> Cutoff? {
-  claim (result is none) == (@cutoff is none or now < (@cutoff?.given else now))
+  claim (result is none) == (every cutoff in @cutoffs { now < cutoff.given })
   claim if result is some(found) { is_in_force(found, self, due, now) }
   claim every cutoff: Cutoff {
     if is_in_force(cutoff, self, due, now) { result == cutoff }
@@ -55,15 +45,17 @@ pub fn Hold.cutoff_at(self, now: Minute, due: Minute) -> Cutoff? {
     }
   }
 
-  proof changes_are_in_order(self)
-  var current = try @cutoff
-  if now < current.given { return none }
-  for index, change in @changes {
-    invariant current == (if index == 0 { @cutoff else current } else { @changes[index - 1] })
-    invariant current.given <= now and not is_cut_off(self, due, current.given)
+  proof cutoffs_are_in_order(self)
+  var current: Cutoff? = none
+  for index, cutoff in @cutoffs {
+    invariant current == (if index == 0 { none } else { some(@cutoffs[index - 1]) })
+    invariant if current is some(last) {
+      last.given <= now and not is_cut_off(self, due, last.given)
+    }
 
-    if now < change.given or max(due, current.time) <= change.given { break }
-    current = change
+    has_gone = current is some(last) and max(due, last.time) <= cutoff.given
+    if now < cutoff.given or has_gone { break }
+    current = cutoff
   }
 
   current
@@ -72,7 +64,8 @@ pub fn Hold.cutoff_at(self, now: Minute, due: Minute) -> Cutoff? {
 // The cut-off that a van ends up with, once every change has been made.
 pub fn Hold.last_cutoff(self, due: Minute) -> Cutoff? { @cutoff_at(last_call, due) }
 
-// Something that a van was told, with the minute when that was.
+// Something that a van was told, with the minute when that was. Each time after its first cut-off
+// is a change.
 pub type Order = go(given: Minute) | cutoff(Cutoff) | change(Cutoff)
 
 // The orders that were given later than `now`.
@@ -80,15 +73,20 @@ pub fn Hold.orders_ahead(self, now: Minute) -> List<Order> {
   claim every order: Order {
     result.has(order) == match order {
       :go(given) => @sent == given and now < given
-      :cutoff(cutoff) => @cutoff == cutoff and now < cutoff.given
-      :change(change) => @changes.has(change) and now < change.given
+      :cutoff(cutoff) | :change(cutoff) => @cutoffs.has(cutoff)
+        and now < cutoff.given
+        and (order is :cutoff(_)) == (@cutoffs.first() == cutoff)
     }
   }
 
   var ahead = List<Order>()
   if @sent is some(sent) and now < sent { ahead.push(:go(sent)) }
-  if @cutoff is some(cutoff) and now < cutoff.given { ahead.push(:cutoff(cutoff)) }
-  ahead + @changes.filter(change => now < change.given).map(change => Order.change(change))
+  ahead
+    + @cutoffs.filter(cutoff => now < cutoff.given).map(cutoff => if @cutoffs.first() == cutoff {
+      Order.cutoff(cutoff)
+    } else {
+      Order.change(cutoff)
+    })
 }
 
 // A hold that was itself decided later than `now` is brought forward.
@@ -96,14 +94,11 @@ pub fn Hold.without_orders_ahead(self, now: Minute) -> Hold {
   require day_starts <= now
   claim result == (as_it_stood(self, now) else Hold { decided: now })
 
-  if now < @decided { return Hold { decided: now } }
   is_sent = @sent is some(sent) and sent <= now
-  is_given = @cutoff is some(cutoff) and cutoff.given <= now
   Hold {
-    decided: @decided,
+    decided: min(@decided, now),
     sent: if is_sent { @sent } else { none },
-    cutoff: if is_given { @cutoff } else { none },
-    changes: @changes.filter(change => change.given <= now),
+    cutoffs: @cutoffs.filter(cutoff => cutoff.given <= now),
   }
 }
 
@@ -111,38 +106,55 @@ pub fn Hold.without_orders_ahead(self, now: Minute) -> Hold {
 // same minute, and of any orders ahead.
 pub fn Hold.with_time(self, latest: Cutoff) -> Hold {
   require day_starts <= latest.given
-  claim is_changed_by(latest, result, as_it_stood(self, latest.given)
-    else Hold { decided: latest.given })
+  claim result.decided == min(@decided, latest.given)
+  claim result.sent == as_it_stood(self, latest.given)?.sent
+  claim every cutoff: Cutoff {
+    result.cutoffs.has(cutoff)
+      == (cutoff == latest or (@cutoffs.has(cutoff) and cutoff.given < latest.given))
+  }
+
+  claim if @cutoffs.first() is some(first) and first.given <= latest.given {
+    result.cutoffs.first()?.given == first.given
+  }
+
+  // It's in force at once, unless an earlier cut-off has already sent the van.
+  claim every due: Minute {
+    if not is_cut_off(self, due, latest.given) { is_in_force(latest, result, due, latest.given) }
+  }
+
   claim every earlier: Minute {
     if earlier < latest.given { as_it_stood(result, earlier) == as_it_stood(self, earlier) }
   }
 
-  kept = @without_orders_ahead(latest.given)
-  if kept.cutoff is none or kept.cutoff?.given == latest.given {
-    return Hold { ..kept, cutoff: latest }
+  before = @cutoffs.filter(cutoff => cutoff.given < latest.given)
+  prove every earlier: Minute {
+    if earlier < latest.given {
+      (before + [latest]).filter(cutoff => cutoff.given <= earlier)
+        == @cutoffs.filter(cutoff => cutoff.given <= earlier)
+    }
+  } by {
+    if earlier < latest.given { earlier_cutoffs_are_kept(@cutoffs, latest, earlier) }
   }
 
-  Hold { ..kept, changes: @changes.filter(change => change.given < latest.given) + [latest] }
+  Hold { ..@without_orders_ahead(latest.given), cutoffs: before + [latest] }
 }
 
 // Whether a time that the van was given has come by `now`, and wasn't changed before it came.
 spec fn is_cut_off(hold: Hold, due: Minute, now: Minute) -> Bool {
-  first = hold.cutoff else return false
-  stands_until(first, hold, due, now)
-    or (any change in hold.changes { stands_until(change, hold, due, now) })
+  any cutoff in hold.cutoffs { stands_until(cutoff, hold, due, now) }
 }
 
 spec fn stands_until(cutoff: Cutoff, hold: Hold, due: Minute, now: Minute) -> Bool {
   comes = max(due, cutoff.time)
-  comes <= now and not (any change in hold.changes { cutoff.given < change.given < comes })
+  comes <= now and not (any change in hold.cutoffs { cutoff.given < change.given < comes })
 }
 
 // It had been given by `now`, before another had sent the van, and no change has replaced it since.
 pub spec fn is_in_force(cutoff: Cutoff, hold: Hold, due: Minute, now: Minute) -> Bool {
-  (hold.cutoff == cutoff or hold.changes.has(cutoff))
+  hold.cutoffs.has(cutoff)
     and cutoff.given <= now
     and not is_cut_off(hold, due, cutoff.given)
-    and not (any change in hold.changes {
+    and not (any change in hold.cutoffs {
       cutoff.given < change.given <= now and change.given < max(due, cutoff.time)
     })
 }
@@ -157,8 +169,7 @@ pub spec fn as_it_stood(hold: Hold?, now: Minute) -> Hold? {
   Hold {
     decided: made.decided,
     sent: if made.sent is some(sent) and now < sent { none } else { made.sent },
-    cutoff: if made.cutoff is some(cutoff) and now < cutoff.given { none } else { made.cutoff },
-    changes: made.changes.filter(change => change.given <= now),
+    cutoffs: made.cutoffs.filter(cutoff => cutoff.given <= now),
   }
 }
 

@@ -31,7 +31,7 @@ test "a van leaves at the first of its cut-off, its order to go and its last tra
     (at(9, 30), some(at(9, 45)), at(9, 30), 300),
   ]
   for (time, sent, departs, delivered) in cases {
-    run = tried(Hold { decided: at(8, 0), sent, cutoff: Cutoff { given: at(8, 0), time } })
+    run = tried(Hold { decided: at(8, 0), sent, cutoffs: [Cutoff { given: at(8, 0), time }] })
     expect (run.trip.departs, run.score(day_ends).delivered) == (departs, delivered)
   }
 }
@@ -49,7 +49,7 @@ test "a change to a cut-off counts if it's made before that cut-off sends the va
   ]
   for (time, later, departs) in cases {
     changes = later.map(change => Cutoff { given: change.0, time: change.1 })
-    hold = Hold { decided: at(8, 0), cutoff: Cutoff { given: at(8, 0), time }, changes }
+    hold = Hold { decided: at(8, 0), cutoffs: [Cutoff { given: at(8, 0), time }] + changes }
     expect tried(hold).trip.departs == departs
   }
 }
@@ -127,5 +127,24 @@ test "whatever goes wrong, and in any order, a forecast is right until the next 
       Hold { decided: at(8, 0) },
       setback.from - 1,
     )
+  }
+}
+
+test "a hold is saved just as older versions saved it, and their holds are read" {
+  (first, second) = (Cutoff { given: 490, time: 530 }, Cutoff { given: 540, time: 616 })
+  (hold, saved) = each(
+    (Hold { decided: 490, sent: 560 }, `{"decided":490,"sent":560,"changes":[]}`),
+    (
+      Hold { decided: 490, cutoffs: [first] },
+      `{"decided":490,"cutoff":{"given":490,"time":530},"changes":[]}`,
+    ),
+    (
+      Hold { decided: 490, cutoffs: [first, second] },
+      `{"decided":490,"cutoff":{"given":490,"time":530},"changes":[{"given":540,"time":616}]}`,
+    ),
+  )
+  expect json.encode(hold) == saved
+  for text in [saved, saved.replace(`,"changes":[]`, "")] {
+    expect json.try_decode<Hold>(text) == hold
   }
 }

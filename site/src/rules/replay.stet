@@ -17,10 +17,7 @@ pub type Replay { pub readonly now: Minute, pub readonly holds: Holds }
   }
   claim every method except [forget, overrule, give_time] {
     every route, was in old @holds {
-      was.cutoff is none
-        or (@holds.get(route) is some(hold)
-          and hold.cutoff == was.cutoff
-          and hold.changes == was.changes)
+      was.cutoffs.is_empty() or (@holds.get(route) is some(hold) and hold.cutoffs == was.cutoffs)
     }
   }
   // A change to a cut-off replaces only what was said in that same minute.
@@ -30,8 +27,7 @@ pub type Replay { pub readonly now: Minute, pub readonly holds: Holds }
   claim every method {
     every route, hold in @holds {
       was = (old @holds).get(route) else Hold { decided: @now }
-      (hold.cutoff == was.cutoff and hold.changes == was.changes)
-        or (hold.decided <= @now and has_no_orders_ahead(hold, @now))
+      hold.cutoffs == was.cutoffs or (hold.decided <= @now and has_no_orders_ahead(hold, @now))
     }
   }
 
@@ -187,10 +183,9 @@ pub fn Replay.give_time(edit self, real: Run, request: Request) -> Answer {
 
   // A first cut-off never takes the place of another.
   claim if request is :first(time) and result is :granted(_) {
-    was?.cutoff is none
+    has_no_cutoff(was)
       and @holds.get(real.route.number) is some(hold)
-      and hold.cutoff == Cutoff { given: @now, time }
-      and hold.changes.is_empty()
+      and hold.cutoffs == [Cutoff { given: @now, time }]
   }
 
   // A time never sends the van there and then.
@@ -244,7 +239,7 @@ pub fn Replay.overrule(edit self, real: Run, time: Minute, agreed: Hold) -> Bool
 // Forgets a hold, as if it had never been tried, unless it has an order to go or a cut-off.
 pub fn Replay.take_back(edit self, route: Int) {
   claim @now == old @now
-  claim if (old @holds).get(route)?.sent is none and (old @holds).get(route)?.cutoff is none {
+  claim if (old @holds).get(route)?.sent is none and has_no_cutoff((old @holds).get(route)) {
     not @holds.has(route)
   } else {
     identical(self, old self)
@@ -279,9 +274,8 @@ pub fn Replay.forget(edit self, agreed: Holds) {
 // After a rewind, some decisions lie ahead. Projections mustn't see those.
 pub fn Replay.decisions_so_far(self) -> Holds {
   claim every _, hold in result { hold.decided <= @now and (hold.sent else @now) <= @now }
-  claim every _, hold in result { (hold.cutoff?.given else @now) <= @now }
   claim every _, hold in result {
-    every change in hold.changes { change.given <= @now }
+    every cutoff in hold.cutoffs { cutoff.given <= @now }
   }
 
   claim every route: Int { result.get(route) == as_it_stood(@holds.get(route), @now) }
@@ -307,7 +301,7 @@ pub fn Replay.decisions_so_far(self) -> Holds {
 // A van has to have a cut-off by now for that to be changed, and has to have none to get its first.
 spec fn is_allowed(replay: Replay, real: Run, request: Request, time: Minute) -> Bool {
   hold = replay.holds.get(real.route.number)
-  has_one = as_it_stood(hold, replay.now)?.cutoff is not none
+  has_one = not has_no_cutoff(as_it_stood(hold, replay.now))
   holds.is_in_yard(real, hold, replay.now)
     and replay.now < time <= clock.at(12, 0)
     and match request {
@@ -332,11 +326,10 @@ spec fn keeps_decisions(after: Holds, before: Holds) -> Bool {
 // was at `now`.
 spec fn keeps_cutoffs(after: Holds, before: Holds, now: Minute) -> Bool {
   every route, was in before {
-    if was.cutoff is some(first) {
+    if was.cutoffs.first() is some(first) {
       after.get(route) is some(hold)
-        and hold.cutoff?.given == first.given
-        and (first.given == now or hold.cutoff == first)
-        and (every change in was.changes { change.given == now or hold.changes.has(change) })
+        and hold.cutoffs.first()?.given == first.given
+        and (every cutoff in was.cutoffs { cutoff.given == now or hold.cutoffs.has(cutoff) })
     }
   }
 }
@@ -344,9 +337,11 @@ spec fn keeps_cutoffs(after: Holds, before: Holds, now: Minute) -> Bool {
 // The clock will come to no order in this hold that hasn't been given by `now`.
 spec fn has_no_orders_ahead(hold: Hold?, now: Minute) -> Bool {
   made = hold else return true
-  (made.sent else now) <= now
-    and (made.cutoff?.given else now) <= now
-    and (every change in made.changes { change.given <= now })
+  (made.sent else now) <= now and (every cutoff in made.cutoffs { cutoff.given <= now })
+}
+
+spec fn has_no_cutoff(hold: Hold?) -> Bool {
+  if hold is some(made) { made.cutoffs.is_empty() }
 }
 
 // No projection before `now` has changed, since those are made from the decisions as they stood.

@@ -88,7 +88,7 @@ test "a cut-off that lies ahead outlasts an earlier order to go and hold, and ba
   replay.seek(at(7, 0))
   replay.hold(route)
   replay.take_back(1)
-  expect replay.holds.get(1) == Hold { decided: at(7, 0), sent: at(9, 9), cutoff }
+  expect replay.holds.get(1) == Hold { decided: at(7, 0), sent: at(9, 9), cutoffs: [cutoff] }
 }
 
 test "a cut-off brings a later hold forward, but needs a yes if that has an order to go" {
@@ -98,7 +98,7 @@ test "a cut-off brings a later hold forward, but needs a yes if that has an orde
     == if later.sent is none { :granted(at(9, 30)) } else { :needs_a_yes(at(9, 30)) }
   expect replay.overrule(sample, at(9, 30), later) == (later.sent is not none)
   expect replay.holds.get(1)
-    == Hold { decided: at(7, 0), cutoff: Cutoff { given: at(7, 0), time: at(9, 30) } }
+    == Hold { decided: at(7, 0), cutoffs: [Cutoff { given: at(7, 0), time: at(9, 30) }] }
 }
 
 // The sample's van is held at 08:00, and then given each time at its minute.
@@ -163,8 +163,7 @@ test "a saved change doesn't call back a van that has been cut off" {
   first = Cutoff { given: at(8, 10), time: at(9, 0) }
   ahead = Cutoff { given: at(8, 50), time: at(9, 40) }
   for (time, ends_up) in [(at(8, 51), ahead.time), (at(8, 50), at(8, 50))] {
-    changes: List<Cutoff> = [Cutoff { given: at(8, 20), time }, ahead]
-    saved = Hold { decided: at(8, 0), cutoff: first, changes }
+    saved = Hold { decided: at(8, 0), cutoffs: [first, Cutoff { given: at(8, 20), time }, ahead] }
     var replay = Replay(at(8, 20), decided: Map.of([1], number => (number, saved)))
     expect holds.trial(samples.day(), replay.holds).runs[0].trip.departs == ends_up
     for (now, shown) in [(at(8, 19), at(9, 0)), (at(8, 49), time), (at(8, 50), ends_up)] {

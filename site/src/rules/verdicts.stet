@@ -52,7 +52,7 @@ fn try_cutoffs(route: Route, recorded: [Day]) -> List<Standing> {
   var tried = List<Standing>()
   for time in route.leaves + 1..=last_call {
     if not ready.has(time) { continue }
-    hold = Hold { decided: day_starts, cutoff: Cutoff { given: day_starts, time } }
+    hold = Hold { decided: day_starts, cutoffs: [Cutoff { given: day_starts, time }] }
     changes = recorded.map(day => worth.change_by_night(day.run(route.number), hold, day))
     tried.push(Standing { time, change: days.total(changes) })
   }

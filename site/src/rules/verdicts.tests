@@ -31,7 +31,7 @@ test "a standing cut-off is the one found by trying every minute on all six morn
   for tried in try_every_hold() {
     var all = List<Standing>()
     for time in at(8, 11)..=at(12, 0) {
-      hold = Hold { decided: at(8, 10), cutoff: Cutoff { given: at(8, 10), time } }
+      hold = Hold { decided: at(8, 10), cutoffs: [Cutoff { given: at(8, 10), time }] }
       changes = recorded.map(day => {
         real = day.run(tried.route.number)
         holds.held_run(real, hold, day.setbacks).score(day_ends).minus(real.score(day_ends))

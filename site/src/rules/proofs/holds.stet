@@ -1,9 +1,9 @@
 // Why a cut-off's changes only matter from their own minutes on.
 part of holds
 
-proof fn changes_are_in_order(hold: Hold) {
-  claim every later in 0..hold.changes.size {
-    every earlier in 0..later { hold.changes[earlier].given < hold.changes[later].given }
+proof fn cutoffs_are_in_order(hold: Hold) {
+  claim every later in 0..hold.cutoffs.size {
+    every earlier in 0..later { hold.cutoffs[earlier].given < hold.cutoffs[later].given }
   }
 }
 
@@ -49,28 +49,9 @@ proof fn later_orders_change_nothing(
   }
 }
 
-// `after` has the change, and all that `before` had from other minutes, and nothing else.
-spec fn is_changed_by(change: Cutoff, after: Hold, before: Hold) -> Bool {
-  after.decided == before.decided
-    and after.sent == before.sent
-    and after.cutoff
-      == (if (before.cutoff?.given else change.given) == change.given {
-        some(change)
-      } else {
-        before.cutoff
-      })
-    and (after.cutoff == change or after.changes.has(change))
-    and (every other in before.changes { other.given == change.given or after.changes.has(other) })
-    and (every other in after.changes { other == change or before.changes.has(other) })
-}
-
-pub proof fn change_comes_into_force(change: Cutoff, after: Hold, before: Hold, due: Minute) {
-  require is_changed_by(change, after, before) and not is_cut_off(before, due, change.given)
-  claim is_in_force(change, after, due, change.given)
-}
-
-pub proof fn later_orders_are_hidden(changes: [Cutoff], earlier: Minute, now: Minute) {
-  require earlier < now
-  claim changes.filter(other => other.given <= now).filter(other => other.given <= earlier)
-    == changes.filter(other => other.given <= earlier)
+proof fn earlier_cutoffs_are_kept(cutoffs: [Cutoff], latest: Cutoff, earlier: Minute) {
+  require earlier < latest.given
+  claim (cutoffs.filter(other => other.given < latest.given) + [latest]).filter(
+    other => other.given <= earlier
+  ) == cutoffs.filter(other => other.given <= earlier)
 }
