@@ -2,6 +2,7 @@
 import widgets/shortcuts { Command }
 
 import ./desk
+import ./player
 import ./rules/clock { day_ends }
 
 pub type Shortcut = play | step(Int) | rewind | finish | help
@@ -23,7 +24,7 @@ pub var shows_help = false
 
 pub fn run(shortcut: Shortcut) {
   match shortcut {
-    :play => desk.play_or_pause()
+    :play => player.play_or_pause()
     :step(minutes) => desk.jump_to(desk.now + minutes)
     :rewind => desk.jump_to(desk.morning.opens)
     :finish => desk.jump_to(day_ends)

@@ -3,7 +3,7 @@ import storage
 import widgets/dialog
 
 import ./rules/choices { Choice }
-import ./rules/clock { Minute, day_ends, day_starts, time_text }
+import ./rules/clock { Minute, day_starts, time_text }
 import ./rules/days { Day }
 import ./rules/history { Stay }
 import ./rules/holds { Cutoff, Hold, Holds, Order }
@@ -13,12 +13,6 @@ import ./rules/town { Route }
 import ./rules/trays { Journey, Tray }
 import ./rules/worth { Prices }
 import ./words
-
-pub table Speed | label: Str | minutes_a_second: F64 {
-  slow          | "Slow"     | 2.0
-  steady        | "Steady"   | 10.0
-  fast          | "Fast"     | 40.0
-}
 
 pub table Screen | label: Str {
   replay         | "Replay"
@@ -31,7 +25,6 @@ pub var screen = Screen.replay
 pub var weekday = 0
 var clocks = week.map(each_morning => each_morning.opens)
 pub var is_playing = false
-pub var speed = Speed.steady
 
 // What the user has chosen is saved, and shared by her tabs. The holds are filed by weekday.
 live saved_holds = storage.slot("holds", Map<Text, Holds>())
@@ -100,7 +93,7 @@ fn journey_on(day: Day, tray: Tray) -> Journey {
 }
 
 pub fn show(chosen: Screen) {
-  @is_playing = false
+  pause()
   @screen = chosen
 }
 
@@ -109,24 +102,21 @@ pub fn choose_morning(index: Int) {
   @weekday = index
 }
 
+pub fn play() { @is_playing = true }
+
+pub fn pause() { @is_playing = false }
+
 // Moving the clock by hand pauses it, so that it stays where it's put.
 pub fn jump_to(time: Minute) {
-  @is_playing = false
+  pause()
   seek(time)
 }
 
-fn seek(time: Minute) {
+pub fn seek(time: Minute) {
   var moved = copy @current
   moved.seek(time)
   @clocks[@weekday] = moved.now
 }
-
-pub fn play_or_pause() {
-  if @now == day_ends { jump_to(day_starts) }
-  @is_playing = not @is_playing
-}
-
-pub fn set_speed(chosen: Speed) { @speed = chosen }
 
 pub fn set_prices(chosen: Prices) { @saved_prices.set(chosen) }
 
@@ -202,7 +192,7 @@ pub fn ask_to_overrule(route: Route, time: Minute) -> Reply {
   orders = at_stake.orders_ahead(@now).map(order => order_text(order))
 
   // What's ahead mustn't change while she reads.
-  @is_playing = false
+  pause()
   agrees = await dialog.confirm(
     "Replace your later orders for {route.name}?",
     detail: "A cut-off of {time_text(time)} forgets {words.listed(orders)}.",
@@ -284,21 +274,3 @@ fn ask_to_forget(index: Int, take at_stake: Holds, title: Str, warning: Str, acc
 }
 
 fn forget(index: Int, agreed: Holds) { decide(index, it => it.forget(agreed)) }
-
-// The clock only ever moves by whole minutes, so the frame rate has no effect on any figure.
-task play {
-  run while @is_playing
-
-  var last_frame = await Window.next_frame(), owed = 0.0
-  loop {
-    frame = await Window.next_frame()
-
-    // A hidden tab gets no frames, and the day shouldn't leap ahead when it comes back.
-    owed += min(frame - last_frame, 250.0) / 1000.0 * @speed.minutes_a_second
-    last_frame = frame
-    minutes = owed.floor().to_int_clamped(0, day_ends)
-    owed -= F64(minutes)
-    if minutes > 0 { seek(@now + minutes) }
-    if @now == day_ends { @is_playing = false }
-  }
-}

@@ -1,6 +1,7 @@
 // The running comparison of the trial with the real day.
 import icons { Icon }
 import ../desk
+import ../player
 import ../rules/clock { day_ends, time_text }
 import ../rules/town
 import ../rules/worth
@@ -105,7 +106,7 @@ view Hindsight() {
     if not await desk.make_way(desk.weekday, in_the_way.keys(), warning) { return }
     desk.jump_to(desk.morning.opens)
     desk.hold(town.routes.filter(route => @best.has(route.number)))
-    desk.play_or_pause()
+    player.play_or_pause()
   }
 
   <div class="hindsight">

@@ -1,5 +1,6 @@
 import icons { Icon }
-import ../desk { Speed }
+import ../desk
+import ../player { Speed }
 import ../rules/clock { day_ends, time_text }
 
 // The clock, and the buttons that run it.
@@ -19,7 +20,7 @@ pub view Transport() {
     <button
       class="play icon"
       aria-label={if desk.is_playing { "Pause" } else { "Play" }}
-      on.click={desk.play_or_pause()}
+      on.click={player.play_or_pause()}
     >
       <Icon name={if desk.is_playing { icons.pause } else { icons.play }}/>
     </button>
@@ -31,7 +32,7 @@ pub view Transport() {
     >
       <Icon name={icons.skip_forward}/>
     </button>
-    <select aria-label="Speed" value={desk.speed} on.change={desk.set_speed(value)}>
+    <select aria-label="Speed" value={player.speed} on.change={player.set_speed(value)}>
       for speed in Speed.all { <option value={speed.name}>{speed.label}</option> }
     </select>
   </div>
