@@ -1,18 +1,16 @@
 // The page's state, and the days that follow from it.
 import storage
-import widgets/dialog
 
 import ./rules/choices { Choice }
-import ./rules/clock { Minute, day_starts, time_text }
+import ./rules/clock { Minute, day_starts }
 import ./rules/days { Day }
 import ./rules/history { Stay }
-import ./rules/holds { Cutoff, Hold, Holds, Order }
+import ./rules/holds { Cutoff, Hold, Holds }
 import ./rules/mornings { Morning, week }
 import ./rules/replay { Answer, Replay, Request }
 import ./rules/town { Route }
 import ./rules/trays { Journey, Tray }
 import ./rules/worth { Prices }
-import ./words
 
 pub table Screen | label: Str {
   replay         | "Replay"
@@ -183,94 +181,14 @@ fn is_first_cutoff(route: Route, time: Minute) -> Bool {
     and made.cutoffs.first() == Cutoff { given: @now, time }
 }
 
-// `overtaken` is a yes that came after another tab had changed the hold.
-pub type Reply = agreed | declined | overtaken
-
-// Asks whether a time is to replace a van's orders ahead, and gives it after a yes.
-pub fn ask_to_overrule(route: Route, time: Minute) -> Reply {
-  at_stake = copy @decisions.get(route.number) else panic("a van that has orders ahead is held")
-  orders = at_stake.orders_ahead(@now).map(order => order_text(order))
-
-  // What's ahead mustn't change while she reads.
-  pause()
-  agrees = await dialog.confirm(
-    "Replace your later orders for {route.name}?",
-    detail: "A cut-off of {time_text(time)} forgets {words.listed(orders)}.",
-    accept: "Replace",
-    decline: "Keep mine",
-    is_destructive: true,
-  )
-  if not agrees { return :declined }
-  if overrule(route, time, at_stake) { :agreed } else { :overtaken }
-}
-
 // Returns false if another tab has changed the hold, unless that was to give it this very time.
-fn overrule(route: Route, time: Minute, agreed: Hold) -> Bool {
+pub fn overrule(route: Route, time: Minute, agreed: Hold) -> Bool {
   real = copy @recorded.run(route.number)
   if decide(@weekday, it => it.overrule(real, time, agreed)) { return true }
   cutoff_for(route) == Cutoff { given: @now, time } and not @current.has_orders_ahead(route.number)
 }
 
-fn order_text(order: Order) -> Text {
-  match order {
-    :go(given) => "your order to go at {time_text(given)}"
-    :cutoff(cutoff) =>
-      "your cut-off of {time_text(cutoff.time)} (given at {time_text(cutoff.given)})"
-    :change(change) =>
-      "your change to {time_text(change.time)} (given at {time_text(change.given)})"
-  }
-}
+// This leaves a hold that has an order to go or a cut-off.
+pub fn take_back(route: Route) { decide(@weekday, it => it.take_back(route.number)) }
 
-// A hold with an order to go or a cut-off takes a yes. Those are looked for last, since the first
-// step reads the newest saved holds, and another tab may have just given one.
-pub fn take_back(route: Route) {
-  decide(@weekday, it => it.take_back(route.number))
-  kept = @decisions.get(route.number) else return
-  at_stake = @decisions.filter((number, _) => number == route.number)
-  title = "Take back the hold on {route.name}?"
-  warning = "This also forgets {orders_text(route, kept)}."
-  _ = await ask_to_forget(@weekday, at_stake, title, warning, "Take back")
-}
-
-fn orders_text(route: Route, made: Hold) -> Text {
-  var orders = List<Text>()
-  if made.sent is some(sent) { orders.push(order_text(:go(sent))) }
-  if made.last_cutoff(route.leaves) is some(cutoff) {
-    orders.push("your cut-off of {time_text(cutoff.time)}")
-  }
-
-  orders.join(" and ")
-}
-
-// Forgets all of the morning's holds. Returns false if the user would rather keep them.
-pub fn take_back_all() -> Bool {
-  held = @decisions.size.with_noun("hold", "holds")
-  sent = @decisions.count((_, made) => made.sent is not none).with_noun("order", "orders")
-  cutoffs = @decisions.count((_, made) => not made.cutoffs.is_empty())
-  cut = if cutoffs == 0 { "" } else { ", {cutoffs.with_noun("cut-off", "cut-offs")}" }
-  title = "Clear {@morning.weekday}'s holds?"
-  warning = "This forgets {held}{cut} and {sent} to go."
-  await ask_to_forget(@weekday, copy @decisions, title, warning, "Clear")
-}
-
-// Makes way for a suggested trial by forgetting some of a morning's holds. Returns false if the
-// user would rather keep them.
-pub fn make_way(index: Int, routes: [Int], warning: Str) -> Bool {
-  if routes.is_empty() { return true }
-  in_the_way = decisions_on(index).filter((route, _) => routes.has(route))
-  await ask_to_forget(index, in_the_way, "Replace what you decided?", warning, "Replace")
-}
-
-fn ask_to_forget(index: Int, take at_stake: Holds, title: Str, warning: Str, accept: Str) -> Bool {
-  agrees = await dialog.confirm(
-    title,
-    detail: warning,
-    accept: accept,
-    decline: "Keep mine",
-    is_destructive: true,
-  )
-  if agrees { forget(index, at_stake) }
-  agrees
-}
-
-fn forget(index: Int, agreed: Holds) { decide(index, it => it.forget(agreed)) }
+pub fn forget(index: Int, agreed: Holds) { decide(index, it => it.forget(agreed)) }

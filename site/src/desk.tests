@@ -4,6 +4,7 @@ import test_tabs { BrowserTab, open_tab }
 import ./driving { enter_cutoff, row, scrub_to, time_shown }
 import ./rules/clock { at, time_text }
 import ./rules/trips
+import ./words
 
 with test_tabs
 

@@ -62,11 +62,19 @@ pub fn Hold.cutoff_at(self, now: Minute, due: Minute) -> Cutoff? {
 }
 
 // The cut-off that a van ends up with, once every change has been made.
-pub fn Hold.last_cutoff(self, due: Minute) -> Cutoff? { @cutoff_at(last_call, due) }
+fn Hold.last_cutoff(self, due: Minute) -> Cutoff? { @cutoff_at(last_call, due) }
 
 // Something that a van was told, with the minute when that was. Each time after its first cut-off
 // is a change.
 pub type Order = go(given: Minute) | cutoff(Cutoff) | change(Cutoff)
+
+// What a hold comes to in the end: any order to go, and the cut-off that its van ends up with.
+pub fn Hold.last_orders(self, due: Minute) -> List<Order> {
+  var orders = List<Order>()
+  if @sent is some(sent) { orders.push(:go(sent)) }
+  if @last_cutoff(due) is some(cutoff) { orders.push(:cutoff(cutoff)) }
+  orders
+}
 
 // The orders that were given later than `now`.
 pub fn Hold.orders_ahead(self, now: Minute) -> List<Order> {

@@ -2,6 +2,7 @@
 import icons { Icon }
 import ../desk
 import ../player
+import ../questions
 import ../rules/clock { day_ends, time_text }
 import ../rules/town
 import ../rules/worth
@@ -100,10 +101,7 @@ view Hindsight() {
   action replay_the_best() {
     skip if running
 
-    in_the_way =
-      desk.decisions.filter((route, hold) => not @best.has(route) or not hold.is_full_wait())
-    warning = "You chose differently for {in_the_way.size.with_noun("route", "routes")}."
-    if not await desk.make_way(desk.weekday, in_the_way.keys(), warning) { return }
+    if not await questions.make_way_for_hindsight(@best) { return }
     desk.jump_to(desk.morning.opens)
     desk.hold(town.routes.filter(route => @best.has(route.number)))
     player.play_or_pause()

@@ -1,5 +1,6 @@
 import icons { Icon }
 import ../desk
+import ../questions
 import ../rules/clock { time_text }
 import ../rules/town { Route }
 
@@ -48,7 +49,7 @@ pub view HoldButtons(route: Route) {
 action toggle(route: Route) {
   skip if running
 
-  if desk.decisions.has(route.number) { return await desk.take_back(route) }
+  if desk.decisions.has(route.number) { return await questions.take_back(route) }
   if desk.now >= route.leaves { desk.jump_to(desk.morning.opens) }
   desk.hold([route])
 }

@@ -3,6 +3,7 @@ import widgets/dialog
 import widgets/menus
 import widgets/toasts
 import ../desk
+import ../questions
 import ../rules/clock { Minute, time_text }
 import ../rules/town { District, Route }
 import ../rules/worth
@@ -98,7 +99,7 @@ action clear() {
   skip if running
 
   // With nothing left to clear, the button is disabled and can't keep the focus.
-  if await desk.take_back_all() { Window.focus("hold-several") }
+  if await questions.clear_holds() { Window.focus("hold-several") }
 }
 
 view HoldItem(label: Str, routes: [Route]) {

@@ -1,5 +1,6 @@
 // The part of a route's dialog that decides when its van leaves.
 import ../desk
+import ../questions
 import ../rules/choices
 import ../rules/clock { Minute, time_text }
 import ../rules/replay { Request }
@@ -38,7 +39,7 @@ pub view Leaving(route: Route, children: view()) {
     @outcome = :settled
     match desk.give_time(route, request) {
       some(:refused(_)) => @outcome = :refused(request)
-      some(:needs_a_yes(time)) => if await desk.ask_to_overrule(route, time) == :overtaken {
+      some(:needs_a_yes(time)) => if await questions.overrule(route, time) == :overtaken {
         @outcome = :overtaken
       }
       some(:granted(_)) | none => {}

@@ -1,6 +1,6 @@
 // Which routes are worth holding, and which should always go.
 import ../desk
-import ../rules/clock { time_text }
+import ../questions
 import ../rules/town { Route }
 import ../rules/verdicts { RouteWeek, Verdict }
 import ../words { signed_dollars }
@@ -37,17 +37,7 @@ pub view WeekReview() {
 action watch(route: Route, weekday: Int) {
   restart if running
 
-  if desk.decisions_on(weekday).get(route.number) is some(hold) and not hold.is_full_wait() {
-    var warning = ""
-    if hold.sent is some(sent) { warning.add("You sent {route.name} at {time_text(sent)}. ") }
-    if hold.last_cutoff(route.leaves) is some(cutoff) {
-      warning.add("You gave {route.name} a cut-off of {time_text(cutoff.time)}. ")
-    }
-
-    warning.add("This holds it for all of its mail.")
-    if not await desk.make_way(weekday, [route.number], warning) { return }
-  }
-
+  if not await questions.make_way_for_full_wait(weekday, route) { return }
   desk.choose_morning(weekday)
   desk.jump_to(desk.morning.opens)
   desk.hold([route])
