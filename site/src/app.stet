@@ -4,6 +4,7 @@ import widgets/tabs
 import widgets/toasts
 
 import ./commands
+import ./deciding
 import ./desk
 import ./rules/replay { Replay }
 import ./views/board { Board }
@@ -22,10 +23,10 @@ import ./views/week_review { WeekReview }
 
 // Decisions are only forgotten by pressing Held, or once the user has agreed.
 claim never uses Replay.take_back except [hold_buttons.toggle]
-claim never uses Replay.forget except [desk.forget]
-claim before desk.forget { dialog.confirm returned true }
-claim never uses Replay.overrule except [desk.overrule]
-claim before desk.overrule { dialog.confirm returned true }
+claim never uses Replay.forget except [deciding.forget]
+claim before deciding.forget { dialog.confirm returned true }
+claim never uses Replay.overrule except [deciding.overrule]
+claim before deciding.overrule { dialog.confirm returned true }
 
 view Page() {
   var listener = shortcuts.Listener()

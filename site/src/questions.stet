@@ -1,11 +1,13 @@
 // There's no undo, so the page asks before it forgets a decision. These are all of its questions.
 import widgets/dialog
 
+import ./deciding
 import ./desk
 import ./rules/clock { Minute, time_text }
 import ./rules/holds { Holds, Order }
 import ./rules/town { Route }
 import ./words { listed }
+import ./saved
 
 // `overtaken` is a yes that came after another tab had changed the hold.
 pub type Reply = agreed | declined | overtaken
@@ -22,13 +24,13 @@ pub fn overrule(route: Route, time: Minute) -> Reply {
     return :declined
   }
 
-  if desk.overrule(route, time, at_stake) { :agreed } else { :overtaken }
+  if deciding.overrule(route, time, at_stake) { :agreed } else { :overtaken }
 }
 
 // A hold with an order to go or a cut-off takes a yes. Those are looked for last, since the first
 // step reads the newest saved holds, and another tab may have just given one.
 pub fn take_back(route: Route) {
-  desk.take_back(route)
+  deciding.take_back(route)
   kept = desk.decisions.get(route.number) else return
   at_stake = desk.decisions.filter((number, _) => number == route.number)
   orders = kept.last_orders(route.leaves).map(order => order_text(order, :brief))
@@ -51,7 +53,7 @@ pub fn clear_holds() -> Bool {
 // These two forget whatever is in the way of a suggested trial. They return false if the user would
 // rather keep it.
 pub fn make_way_for_full_wait(weekday: Int, route: Route) -> Bool {
-  in_the_way = desk.decisions_on(weekday).filter((number, _) => number == route.number)
+  in_the_way = saved.holds_on(weekday).filter((number, _) => number == route.number)
   made = in_the_way.get(route.number) else return true
   if made.is_full_wait() { return true }
   orders = made.last_orders(route.leaves).map(order => order_text(order, :sentence(route.name)))
@@ -59,7 +61,8 @@ pub fn make_way_for_full_wait(weekday: Int, route: Route) -> Bool {
 }
 
 pub fn make_way_for_hindsight(best: [Int]) -> Bool {
-  in_the_way = desk.decisions.filter((route, made) => not best.has(route) or not made.is_full_wait())
+  in_the_way =
+    desk.decisions.filter((route, made) => not best.has(route) or not made.is_full_wait())
   if in_the_way.is_empty() { return true }
   warning = "You chose differently for {in_the_way.size.with_noun("route", "routes")}."
   await make_way(desk.weekday, in_the_way, warning)
@@ -69,14 +72,26 @@ fn make_way(weekday: Int, take in_the_way: Holds, warning: Str) -> Bool {
   await ask_to_forget(weekday, in_the_way, "Replace what you decided?", warning, "Replace")
 }
 
-fn ask_to_forget(weekday: Int, take at_stake: Holds, title: Str, warning: Str, accept: Str) -> Bool {
+fn ask_to_forget(
+  weekday: Int,
+  take at_stake: Holds,
+  title: Str,
+  warning: Str,
+  accept: Str,
+) -> Bool {
   agrees = await ask(title, warning, accept)
-  if agrees { desk.forget(weekday, at_stake) }
+  if agrees { deciding.forget(weekday, at_stake) }
   agrees
 }
 
 fn ask(title: Str, warning: Str, accept: Str) -> Bool {
-  await dialog.confirm(title, detail: warning, accept: accept, decline: "Keep mine", is_destructive: true)
+  await dialog.confirm(
+    title,
+    detail: warning,
+    accept: accept,
+    decline: "Keep mine",
+    is_destructive: true,
+  )
 }
 
 // An order is named in a list, with or without the minute when it was given, or in a sentence about

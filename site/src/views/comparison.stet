@@ -1,5 +1,6 @@
 // The running comparison of the trial with the real day.
 import icons { Icon }
+import ../deciding
 import ../desk
 import ../player
 import ../questions
@@ -23,7 +24,7 @@ view Invitation() {
     "that they'd have saved, and what it would have cost."
   </p>
   if not desk.holdable.is_empty() {
-    <button class="primary" on.click={desk.hold(desk.holdable)}>
+    <button class="primary" on.click={deciding.hold(desk.holdable)}>
       "Hold {desk.holdable.size.with_noun("short route", "short routes")}"
     </button>
   } else {
@@ -103,7 +104,7 @@ view Hindsight() {
 
     if not await questions.make_way_for_hindsight(@best) { return }
     desk.jump_to(desk.morning.opens)
-    desk.hold(town.routes.filter(route => @best.has(route.number)))
+    deciding.hold(town.routes.filter(route => @best.has(route.number)))
     player.play_or_pause()
   }
 

@@ -1,4 +1,5 @@
 import icons { Icon }
+import ../deciding
 import ../desk
 import ../questions
 import ../rules/clock { time_text }
@@ -38,7 +39,7 @@ pub view HoldButtons(route: Route) {
         class="plain send"
         aria-label="Go now: {route.name}"
         data-tip="Stop waiting, and leave with what's ready."
-        on.click={desk.send([route])}
+        on.click={deciding.send([route])}
       >
         "Go"
       </button>
@@ -51,5 +52,5 @@ action toggle(route: Route) {
 
   if desk.decisions.has(route.number) { return await questions.take_back(route) }
   if desk.now >= route.leaves { desk.jump_to(desk.morning.opens) }
-  desk.hold([route])
+  deciding.hold([route])
 }

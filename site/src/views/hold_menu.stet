@@ -2,6 +2,7 @@ import icons { Icon }
 import widgets/dialog
 import widgets/menus
 import widgets/toasts
+import ../deciding
 import ../desk
 import ../questions
 import ../rules/clock { Minute, time_text }
@@ -31,7 +32,7 @@ pub view HoldMenu() {
       />
       <menus.MenuItem
         disabled={@best_waits.is_empty()}
-        on.click={_ = desk.give_first_cutoffs(@best_waits)}
+        on.click={_ = deciding.give_first_cutoffs(@best_waits)}
       >
         "Each until its best time ({@best_waits.size})"
       </menus.MenuItem>
@@ -49,7 +50,7 @@ pub view HoldMenu() {
       >
         "Cut-off for all held vans"
       </menus.MenuItem>
-      <menus.MenuItem disabled={@waiting.is_empty()} on.click={desk.send(@waiting)}>
+      <menus.MenuItem disabled={@waiting.is_empty()} on.click={deciding.send(@waiting)}>
         "Send the waiting vans now ({@waiting.size})"
       </menus.MenuItem>
       if desk.now > desk.morning.opens {
@@ -76,7 +77,7 @@ view CutoffForAll(on.close) {
     time = asked else return
     if desk.current.time_refusal(time) is not none { return }
     held = town.routes.filter(route => desk.decisions_so_far.has(route.number))
-    given = desk.give_first_cutoffs(held.map(route => (route, time)))
+    given = deciding.give_first_cutoffs(held.map(route => (route, time)))
     toasts.show(
       "Cut-off of {time_text(time)}: set {given}, skipped {held.size - given}.",
       duration: 10s,
@@ -103,7 +104,7 @@ action clear() {
 }
 
 view HoldItem(label: Str, routes: [Route]) {
-  <menus.MenuItem disabled={routes.is_empty()} on.click={desk.hold(routes)}>
+  <menus.MenuItem disabled={routes.is_empty()} on.click={deciding.hold(routes)}>
     "{label} ({routes.size})"
   </menus.MenuItem>
 }

@@ -1,4 +1,5 @@
 // The part of a route's dialog that decides when its van leaves.
+import ../deciding
 import ../desk
 import ../questions
 import ../rules/choices
@@ -37,7 +38,7 @@ pub view Leaving(route: Route, children: view()) {
     skip if running
 
     @outcome = :settled
-    match desk.give_time(route, request) {
+    match deciding.give_time(route, request) {
       some(:refused(_)) => @outcome = :refused(request)
       some(:needs_a_yes(time)) => if await questions.overrule(route, time) == :overtaken {
         @outcome = :overtaken

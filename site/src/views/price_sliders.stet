@@ -1,5 +1,6 @@
 import ../desk
 import ../rules/worth { Prices }
+import ../saved
 
 pub view PriceSliders() {
   <fieldset>
@@ -9,7 +10,7 @@ pub view PriceSliders() {
       shown="{desk.prices.piece_cents}¢"
       amount={desk.prices.piece_cents}
       most={worth.most_piece_cents}
-      on.change={desk.set_prices(Prices { ..desk.prices, piece_cents: value })}
+      on.change={saved.set_prices(Prices { ..desk.prices, piece_cents: value })}
     />
     <Slider
       label="An hour of overtime"
@@ -17,7 +18,7 @@ pub view PriceSliders() {
       amount={desk.prices.overtime_dollars}
       most={worth.most_overtime_dollars}
       step={worth.overtime_step}
-      on.change={desk.set_prices(Prices { ..desk.prices, overtime_dollars: value })}
+      on.change={saved.set_prices(Prices { ..desk.prices, overtime_dollars: value })}
     />
     <Slider
       label="A missed collection"
@@ -25,7 +26,7 @@ pub view PriceSliders() {
       amount={desk.prices.missed_dollars}
       most={worth.most_missed_dollars}
       step={5}
-      on.change={desk.set_prices(Prices { ..desk.prices, missed_dollars: value })}
+      on.change={saved.set_prices(Prices { ..desk.prices, missed_dollars: value })}
     />
   </fieldset>
 }

@@ -1,4 +1,5 @@
 // Which routes are worth holding, and which should always go.
+import ../deciding
 import ../desk
 import ../questions
 import ../rules/town { Route }
@@ -40,7 +41,7 @@ action watch(route: Route, weekday: Int) {
   if not await questions.make_way_for_full_wait(weekday, route) { return }
   desk.choose_morning(weekday)
   desk.jump_to(desk.morning.opens)
-  desk.hold([route])
+  deciding.hold([route])
   await next_draw()
   Window.focus("hold-{route.number}")
 }
