@@ -3,12 +3,14 @@ import ./clock { Minute }
 import ./inbound
 import ./places { Place }
 import ./setbacks { Setback, Stage }
+import ./town { District, Truck }
 import ./trays { Journey, Tray }
 
 // A shorter delay than this is just the luck of the queue.
 const least_stall = 5
 
 // The time that a tray has spent in one place, beside what it would have on a smooth morning.
+// `waited_for_others` says that some of its `causes` held up other trays, which it had to wait for.
 pub data Stay {
   key place: Place,
   from: Minute,
@@ -16,37 +18,43 @@ pub data Stay {
   usual: Int,
   is_over: Bool,
   causes: List<Setback>,
+  waited_for_others: Bool,
 }
 
 pub fn Stay.lost(self) -> Int { @minutes - @usual }
 
-// Whether its truck was waiting for trays that were still in the sorter.
-pub fn Stay.truck_waited(self) -> Bool {
-  @place == :plant_dock and @causes.any(cause => cause.stage == :plant_sort)
+// One stage of a tray's journey, with the truck and district that decide which setbacks it meets.
+data Leg {
+  place: Place,
+  stage: Stage,
+  from: Minute,
+  until: Minute,
+  truck: Truck,
+  district: District,
 }
 
-// Whether it queued behind trays that had been held up on their way to the office.
-pub fn Stay.queued(self) -> Bool {
-  @place == :office_sort and @causes.any(cause => cause.stage != :office_sort)
+fn Leg.is_hit_by(self, setback: Setback) -> Bool {
+  setback.from < @until and @from < setback.until and setback.slows(@stage, @truck, @district)
 }
 
-data Leg { place: Place, stage: Stage, from: Minute, until: Minute }
-
-fn in_sorter(journey: Journey) -> Leg {
-  Leg { place: :plant_sorter, stage: :plant_sort, from: journey.entered, until: journey.sorted }
+fn leg_of(tray: Tray, place: Place, stage: Stage, from: Minute, until: Minute) -> Leg {
+  Leg { place, stage, from, until, truck: tray.label.truck, district: tray.label.district }
 }
 
-fn by_truck(journey: Journey) -> List<Leg> {
+fn in_sorter(tray: Tray) -> Leg {
+  leg_of(tray, :plant_sorter, :plant_sort, tray.journey.entered, tray.journey.sorted)
+}
+
+fn by_truck(tray: Tray) -> List<Leg> {
   [
-    Leg { place: :plant_dock, stage: :loading, from: journey.sorted, until: journey.loaded },
-    Leg { place: :truck, stage: :road, from: journey.loaded, until: journey.arrived },
+    leg_of(tray, :plant_dock, :loading, tray.journey.sorted, tray.journey.loaded),
+    leg_of(tray, :truck, :road, tray.journey.loaded, tray.journey.arrived),
   ]
 }
 
-fn legs(journey: Journey) -> List<Leg> {
-  [in_sorter(journey)] + by_truck(journey) + [
-    Leg { place: :office_sort, stage: :office_sort, from: journey.arrived, until: journey.ready },
-  ]
+fn legs(tray: Tray) -> List<Leg> {
+  in_office = leg_of(tray, :office_sort, :office_sort, tray.journey.arrived, tray.journey.ready)
+  [in_sorter(tray)] + by_truck(tray) + [in_office]
 }
 
 // `smooth` is the same tray's journey with no setbacks, and `mail` is all of the morning's trays.
@@ -77,43 +85,56 @@ pub fn stays(tray: Tray, smooth: Journey, mail: [Tray], all: [Setback], now: Min
   claim result.sum(stay => stay.minutes)
     == max(0, min(now, tray.journey.ready) - tray.journey.entered)
 
-  usual = legs(smooth).map(leg => leg.until - leg.from)
+  usual = legs(Tray { ..tray, journey: smooth }).map(leg => leg.until - leg.from)
+  known = setbacks.known_at(all, now)
   var so_far = List<Stay>()
-  for index, leg in legs(tray.journey) {
+  for index, leg in legs(tray) {
     if leg.from > now { break }
-    awaited = if leg.place == :plant_dock { stragglers(tray, mail, now) } else { List<Tray>() }
-    ahead = if leg.place == :office_sort {
-      mail.filter(other => is_in_the_way(other, tray))
-    } else {
-      List<Tray>()
-    }
-
-    causes = setbacks.known_at(all, now).filter(setback => {
-      is_hit(leg, tray, setback)
-        or awaited.any(other => is_hit(in_sorter(other.journey), other, setback))
-        or made_late(ahead, mail, setback)
-    })
-
-    minutes = min(leg.until, now) - leg.from
+    awaited = awaited_legs(leg.place, tray, mail, now)
+    held_others_up = known.filter(setback => awaited.any(other => other.is_hit_by(setback)))
     so_far.push(Stay {
       place: leg.place,
       from: leg.from,
-      minutes,
+      minutes: min(leg.until, now) - leg.from,
       usual: usual[index],
       is_over: leg.until <= now,
-      causes,
+      causes: known.filter(setback => leg.is_hit_by(setback) or held_others_up.has(setback)),
+      waited_for_others: not held_others_up.is_empty(),
     })
   }
 
   so_far
 }
 
-// The trays that have kept this one's truck waiting, while it was on the dock.
-fn stragglers(tray: Tray, mail: [Tray], now: Minute) -> List<Tray> {
-  waits_from = max(tray.journey.sorted, inbound.loading_due(tray.label.truck))
-  mail.filter(
-    other => other.label.truck == tray.label.truck and waits_from < min(other.journey.sorted, now)
-  )
+// The legs of other trays' journeys that this tray has had to wait for, in one place. On the dock,
+// its truck waits for stragglers. In the office, it queues behind trays whose trucks came late.
+fn awaited_legs(place: Place, tray: Tray, mail: [Tray], now: Minute) -> List<Leg> {
+  claim every leg in result {
+    leg.truck == tray.label.truck
+      or (place == :office_sort
+        and (any other in mail {
+          other.label.truck == leg.truck and is_in_the_way(other, tray)
+        }))
+  }
+
+  match place {
+    :plant_dock => stragglers(tray.label.truck, mail, now, since: tray.journey.sorted)
+    :office_sort => {
+      ahead = mail.filter(other => is_in_the_way(other, tray))
+      trucks = Truck.all.filter(truck => ahead.any(other => other.label.truck == truck))
+      trucks.flat_map(truck => stragglers(truck, mail, now))
+        + ahead.flat_map(other => by_truck(other))
+    }
+    else => []
+  }
+}
+
+// The sorter's work on each tray that has kept a truck waiting, at any time from `since` to `now`.
+fn stragglers(truck: Truck, mail: [Tray], now: Minute, since: Minute = 0) -> List<Leg> {
+  waits_from = max(since, inbound.loading_due(truck))
+  late =
+    mail.filter(other => other.label.truck == truck and waits_from < min(other.journey.sorted, now))
+  late.map(other => in_sorter(other))
 }
 
 // Whether another truck's tray was still ahead of this one at its bench when it came. Those from
@@ -122,23 +143,6 @@ fn is_in_the_way(other: Tray, tray: Tray) -> Bool {
   other.label.district == tray.label.district
     and other.label.truck != tray.label.truck
     and tray.journey.arrived < other.journey.ready < tray.journey.ready
-}
-
-// Whether a setback held up the truck that brought any of these trays.
-fn made_late(brought: [Tray], mail: [Tray], setback: Setback) -> Bool {
-  if brought.is_empty() { return false }
-  kept_waiting = mail.any(other => {
-    inbound.loading_due(other.label.truck) < other.journey.sorted
-      and is_hit(in_sorter(other.journey), other, setback)
-      and brought.any(tray => tray.label.truck == other.label.truck)
-  })
-
-  kept_waiting or brought.any(tray => by_truck(tray.journey).any(leg => is_hit(leg, tray, setback)))
-}
-
-fn is_hit(leg: Leg, tray: Tray, setback: Setback) -> Bool {
-  overlaps = setback.from < leg.until and leg.from < setback.until
-  overlaps and setback.slows(leg.stage, tray.label.truck, tray.label.district)
 }
 
 // The stays that have lost enough time to matter.

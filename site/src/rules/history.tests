@@ -107,7 +107,8 @@ test "at every minute of every morning, each stall names the setbacks so far tha
 
         expect (tray.label.code, now, stay.causes) == (tray.label.code, now, to_blame)
         expect not stay.causes.is_empty()
-        expect stay.queued() == (stay.place == :office_sort and morning.weekday == "Tuesday")
+        expect stay.waited_for_others
+          == (morning.weekday == "Tuesday" and stay.place is :plant_dock | :office_sort)
         stalled += 1
       }
     }
@@ -151,7 +152,7 @@ test "a wait for other trays isn't blamed on a setback that didn't make the truc
     Setback { from: at(8, 2), until: at(9, 0), stage: :plant_sort },
   )
   stay = on_the_dock([bystander, uplands_jam], at(12, 0))
-  expect stay.causes == [uplands_jam] and stay.truck_waited()
+  expect stay.causes == [uplands_jam] and stay.waited_for_others
 }
 
 test "a wait on the dock gives each of its setbacks once, as the news comes" {
@@ -163,7 +164,7 @@ test "a wait on the dock gives each of its setbacks once, as the news comes" {
     expect on_the_dock(met, now).causes == met[..count]
   }
 
-  expect not on_the_dock([Setback { ..no_driver, from: at(7, 0) }], at(12, 0)).truck_waited()
+  expect not on_the_dock([Setback { ..no_driver, from: at(7, 0) }], at(12, 0)).waited_for_others
 }
 
 // Harbor's tray should reach the office at 07:55. The coast truck's, which take 10 minutes each to
@@ -195,5 +196,5 @@ test "a queue is blamed on whatever held up the truck that's ahead, and on nothi
     Setback { from: at(7, 55), until: at(9, 0), stage: :road, trucks: [:coast] },
   )
   stay = in_the_office([trouble, bystander])
-  expect stay.lost() >= 5 and stay.causes == [trouble] and stay.queued()
+  expect stay.lost() >= 5 and stay.causes == [trouble] and stay.waited_for_others
 }

@@ -2,7 +2,7 @@
 import ../desk
 import ../rules/clock { Minute, time_text }
 import ../rules/history { Stay }
-import ../rules/places
+import ../rules/places { Place }
 import ../rules/trays { Tray }
 import ../rules/trips { Trip }
 import ../words { duration }
@@ -53,19 +53,19 @@ view StayStep(stay: Stay, is_stall: Bool) {
         "{duration(stay.minutes)}{if stay.is_over { "" } else { " so far" }}, usually {duration(stay.usual)}"
       </p>
       if is_stall {
-        if stay.truck_waited() {
-          <p class="cause">"Its truck had to wait for other trays."</p>
-        }
-        if stay.queued() {
-          <p class="cause">"It had to queue behind other late trays."</p>
-        }
+        if stay.waited_for_others { <p class="cause">{wait_text(stay.place)}</p> }
         for cause in stay.causes key cause.from {
           <p class="cause">"{time_text(cause.from)}: {cause.news}"</p>
         }
-        if stay.causes.is_empty() { <p class="cause">"It had to wait for other trays."</p> }
       }
     </div>
   </li>
+}
+
+// A tray only waits for others on the dock, or in the office.
+table wait_text(place: Place) -> Str {
+  :plant_dock => "Its truck had to wait for other trays."
+  else        => "It had to queue behind other late trays."
 }
 
 // What has become of a tray since it was sorted.
