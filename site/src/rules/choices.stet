@@ -13,12 +13,8 @@ part proofs/choices
 pub data Choice { leaves: Minute, back: Minute, change: Score }
 
 fn leaving_at(leaves: Minute, real: Run, setbacks: [Setback]) -> Choice {
-  tried = Run { ..real, trip: trips.drive(real.route, real.trays, leaves, setbacks) }
-  Choice {
-    leaves,
-    back: tried.trip.back,
-    change: tried.score(day_ends).minus(real.score(day_ends)),
-  }
+  tried = real.leaving_at(leaves, setbacks)
+  Choice { leaves, back: tried.trip.back, change: tried.change_by_night(real) }
 }
 
 // A van that's in the yard can leave as soon as it's due out, or when one of its trays is ready.

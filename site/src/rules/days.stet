@@ -1,5 +1,5 @@
 // A whole day, worked out once, and the figures that can be read from it at any minute.
-import ./clock { Minute }
+import ./clock { Minute, day_ends }
 import ./inbound
 import ./mornings { Morning }
 import ./places { Place }
@@ -102,6 +102,14 @@ pub fn Run.score(self, now: Minute) -> Score {
     missed: @route.pickups.count(pickup => @trip.has_missed(pickup, now)),
   }
 }
+
+// The same run, if its van left at another minute.
+pub fn Run.leaving_at(self, departs: Minute, setbacks: [Setback]) -> Run {
+  Run { ..self, trip: trips.drive(@route, @trays, departs, setbacks) }
+}
+
+// What this run changes by night, against the same route's run on the real day.
+pub fn Run.change_by_night(self, real: Run) -> Score { @score(day_ends).minus(real.score(day_ends)) }
 
 pub fn Day.pieces_at(self, place: Place, now: Minute) -> Int {
   claim result == @runs.sum(run => count_at(run, place, now))

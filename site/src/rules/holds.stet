@@ -181,13 +181,16 @@ pub spec fn as_it_stood(hold: Hold?, now: Minute) -> Hold? {
   }
 }
 
-// A held van leaves once all of its mail is ready, unless it's sent first, or its cut-off or last
-// call comes.
-fn departure(run: Run, hold: Hold) -> Minute {
+// When a van leaves, if it waits for all of its mail but gives up at `until`, or else at last call.
+pub fn end_of_wait(run: Run, until: Minute) -> Minute {
   all_ready = run.trays.map(tray => tray.journey.ready).max() else run.trip.departs
+  max(run.trip.departs, min(all_ready, min(until, last_call)))
+}
+
+// A held van gives up when it's sent, or its cut-off comes.
+fn departure(run: Run, hold: Hold) -> Minute {
   cutoff = hold.last_cutoff(run.trip.departs)
-  gives_up = min(hold.sent else last_call, cutoff?.time else last_call)
-  max(run.trip.departs, min(all_ready, gives_up))
+  end_of_wait(run, min(hold.sent else last_call, cutoff?.time else last_call))
 }
 
 // When the trial's van leaves. A hold that came after it was due out makes no difference.
@@ -232,7 +235,7 @@ pub fn held_run(run: Run, hold: read Hold?, setbacks: [Setback]) -> Run {
 
   decision = hold else return run
   if decision.decided >= run.trip.departs { return run }
-  Run { ..run, trip: trips.drive(run.route, run.trays, departure(run, decision), setbacks) }
+  run.leaving_at(departure(run, decision), setbacks)
 }
 
 // Once it's due out, a van is in the yard for just those minutes when it has a reason to be.

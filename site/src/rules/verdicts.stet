@@ -1,7 +1,6 @@
 // Judges each route over all the mornings of the week.
-import ./clock { Minute, day_starts, last_call }
+import ./clock { Minute, last_call }
 import ./days { Day, Score }
-import ./holds { Cutoff, Hold }
 import ./mornings { week }
 import ./town { Route }
 import ./worth { Prices }
@@ -52,8 +51,7 @@ fn try_cutoffs(route: Route, recorded: [Day]) -> List<Standing> {
   var tried = List<Standing>()
   for time in route.leaves + 1..=last_call {
     if not ready.has(time) { continue }
-    hold = Hold { decided: day_starts, cutoffs: [Cutoff { given: day_starts, time }] }
-    changes = recorded.map(day => worth.change_by_night(day.run(route.number), hold, day))
+    changes = recorded.map(day => worth.stake_until(time, day.run(route.number), day))
     tried.push(Standing { time, change: days.total(changes) })
   }
 

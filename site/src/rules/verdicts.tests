@@ -1,4 +1,5 @@
 import ./clock { at, day_ends }
+import ./holds { Cutoff, Hold }
 import ./samples
 
 test "a route's week leaves out the mornings when it had all its mail" {

@@ -1,8 +1,8 @@
 // Puts a price on a hold, so that pieces, overtime and collections can be weighed together.
 import json { Json }
-import ./clock { day_ends, day_starts }
+import ./clock { Minute, last_call }
 import ./days { Day, Run, Score }
-import ./holds { Hold }
+import ./holds
 
 pub const most_piece_cents = 60
 pub const most_overtime_dollars = 120
@@ -40,7 +40,7 @@ pub fn stakes(day: Day) -> List<Score?> { day.runs.map(run => stake(run, day)) }
 
 fn stake(run: Run, day: Day) -> Score? {
   if run.short_by() == 0 { return none }
-  change_by_night(run, Hold { decided: day_starts }, day)
+  stake_until(last_call, run, day)
 }
 
 // Returns what waiting for each late tray, and then going, would change. No other wait is worth
@@ -48,13 +48,12 @@ fn stake(run: Run, day: Day) -> Score? {
 pub fn stakes_by_tray(route: Int, day: Day) -> List<Score> {
   run = day.run(route)
   late = run.trays.filter(tray => not run.trip.carries(tray))
-  late.map(
-    tray => change_by_night(run, Hold { decided: day_starts, sent: tray.journey.ready }, day)
-  )
+  late.map(tray => stake_until(tray.journey.ready, run, day))
 }
 
-pub fn change_by_night(run: Run, hold: Hold, day: Day) -> Score {
-  holds.held_run(run, hold, day.setbacks).score(day_ends).minus(run.score(day_ends))
+// What waiting for a route's mail, until `time` at most, would change by night.
+pub fn stake_until(time: Minute, run: Run, day: Day) -> Score {
+  run.leaving_at(holds.end_of_wait(run, time), day.setbacks).change_by_night(run)
 }
 
 // Returns the numbers of the routes that are worth holding. A route that only breaks even isn't.

@@ -1,3 +1,5 @@
+import ./clock { day_ends }
+import ./holds { Hold }
 import ./mornings { week }
 import ./samples
 

@@ -1,5 +1,5 @@
 import ../desk
-import ../rules/clock { day_ends, shift_ends, time_text }
+import ../rules/clock { shift_ends, time_text }
 import ../rules/town { Route }
 import ../words { count_or_dash, signed_dollars, tone }
 import ./hold_buttons { HoldButtons }
@@ -54,7 +54,7 @@ pub view RouteRow(route: Route, on.open) {
       <span class="figure cutoff">{time_text(cutoff.time)}</span>
     }
     if @hold is not none {
-      net = desk.prices.net(@tried.score(day_ends).minus(@expected.score(day_ends)))
+      net = desk.prices.net(@tried.change_by_night(@expected))
       <span class="figure held-back">{time_text(@tried.trip.back)}</span>
       <span class="figure worth {tone(net)}">{signed_dollars(net)}</span>
     }
