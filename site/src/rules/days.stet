@@ -109,7 +109,9 @@ pub fn Run.leaving_at(self, departs: Minute, setbacks: [Setback]) -> Run {
 }
 
 // What this run changes by night, against the same route's run on the real day.
-pub fn Run.change_by_night(self, real: Run) -> Score { @score(day_ends).minus(real.score(day_ends)) }
+pub fn Run.change_by_night(self, real: Run) -> Score {
+  @score(day_ends).minus(real.score(day_ends))
+}
 
 pub fn Day.pieces_at(self, place: Place, now: Minute) -> Int {
   claim result == @runs.sum(run => count_at(run, place, now))

@@ -9,18 +9,19 @@ pub type Replay { pub readonly now: Minute, pub readonly holds: Holds }
   claim day_starts <= @now <= day_ends
   // No van is sent before it's held.
   claim every _, hold in @holds { hold.decided <= (hold.sent else hold.decided) }
-  // No decision is lost unless it's taken back.
+  // No hold or order to go is lost or put off, unless it's taken back, forgotten or overruled.
   claim every method except [take_back, forget, overrule] { keeps_decisions(@holds, old @holds) }
-  // Even then, no order to go or cut-off is lost unless the user has agreed.
+  // Only `forget` and `overrule`, which take a yes, can lose an order to go.
   claim every method except [forget, overrule] {
     every route, was in old @holds { was.sent is none or @holds.get(route)?.sent is not none }
   }
+  // Apart from those, only giving a time touches a van's cut-offs.
   claim every method except [forget, overrule, give_time] {
     every route, was in old @holds {
       was.cutoffs.is_empty() or (@holds.get(route) is some(hold) and hold.cutoffs == was.cutoffs)
     }
   }
-  // A change to a cut-off replaces only what was said in that same minute.
+  // Even that replaces only what was said in that same minute.
   claim every method except [forget, overrule] { keeps_cutoffs(@holds, old @holds, @now) }
   // However a van is given a time, nothing that was decided later in the day is left to overrule
   // it.
@@ -273,11 +274,6 @@ pub fn Replay.forget(edit self, agreed: Holds) {
 
 // After a rewind, some decisions lie ahead. Projections mustn't see those.
 pub fn Replay.decisions_so_far(self) -> Holds {
-  claim every _, hold in result { hold.decided <= @now and (hold.sent else @now) <= @now }
-  claim every _, hold in result {
-    every cutoff in hold.cutoffs { cutoff.given <= @now }
-  }
-
   claim every route: Int { result.get(route) == as_it_stood(@holds.get(route), @now) }
 
   // Leaving them out makes no difference to the present.

@@ -42,7 +42,7 @@ proof fn order_does_not_change_what_is_due(a: [Posting], b: [Posting], now: Minu
 }
 
 // The plant stops taking a truck's mail this many minutes before that truck is due to leave.
-const cutoff = 17
+const plant_deadline_minutes = 17
 
 // The setbacks play no part in this, so a forecast has the same trays as the real day.
 pub fn postings(morning: Morning) -> List<Posting> {
@@ -73,7 +73,7 @@ fn postings_for(route: Route, morning: Morning) -> List<Posting> {
         pieces: route.tray_size * rng.between(70, 130) * morning.volume / 10_000,
       }
 
-      made.push(Posting { label, enters: truck.leaves - cutoff - rng.below(40) })
+      made.push(Posting { label, enters: truck.leaves - plant_deadline_minutes - rng.below(40) })
     }
   }
 

@@ -24,8 +24,9 @@ pub fn judge(nets: [Int]) -> Verdict {
 // What one cut-off would have changed, if it had been used on every morning.
 pub data Standing { time: Minute, change: Score }
 
-// What holding a route would have changed on each morning, or none where it wasn't short.
-// `waits` has the same for waiting until each of the week's late trays.
+// `stakes` has what holding a route would have changed on each morning, or none where it wasn't
+// short. `waits` has the same for waiting until each of the week's late trays, and `cutoffs` has
+// each time that could be its standing cut-off.
 pub data RouteWeek {
   route: Route,
   stakes: List<Score?>,
