@@ -1,6 +1,7 @@
 // Holds the whole page to the brief's rules.
 import test_tabs { BrowserTab, css, open_tab, wait }
 import ./driving { number, other_prices, row, scrub_to, set_prices, time_shown }
+import ./rules/clock { at }
 
 with test_tabs
 
@@ -35,8 +36,8 @@ test "playing, jumping and rewinding to a time all show the same figures" {
 
   jumper = open_with_holds(morning, browser: "jumper")
   for start in [5, 19] {
-    scrub_to(jumper, start, 0)
-    scrub_to(jumper, reached / 100, reached % 100)
+    scrub_to(jumper, at(start, 0))
+    scrub_to(jumper, at(reached / 100, reached % 100))
     expect jumper.texts(css(".clock, .bulletin, .board, .side")) == played
   }
 }
@@ -47,15 +48,15 @@ test "holds leave every figure of the recorded day as it was" {
   plain = open_tab("/")
   plain.click("Friday: Snow")
   for hour in [8, 9, 13, 17, 19] {
-    scrub_to(held, hour, 0)
-    scrub_to(plain, hour, 0)
+    scrub_to(held, at(hour, 0))
+    scrub_to(plain, at(hour, 0))
     expect held.texts(css(real_figures)) == plain.texts(css(real_figures))
   }
 }
 
 test "before the decision, a trial shows no difference, even in its projections" {
   tab = open_with_holds("Tuesday: Sorter jam")
-  scrub_to(tab, 8, 9)
+  scrub_to(tab, at(8, 9))
   expect tab.texts(css(".score dd:not(.both)"))
     == ["0", "0", "0m", "0m", "0", "0", "$0.00", "$0.00"]
   expect tab.texts(css(".census td:nth-child(3)")) == tab.texts(css(".census td:nth-child(2)"))
@@ -66,17 +67,17 @@ test "holds, orders to go and prices outlast a reload" {
   tab = open_tab("/")
   set_prices(tab, other_prices)
   tab.click("Hold Guildhall")
-  scrub_to(tab, 9, 20)
+  scrub_to(tab, at(9, 20))
   tab.click("Go now: Guildhall")
   tab.reload()
-  scrub_to(tab, 9, 20)
+  scrub_to(tab, at(9, 20))
   expect row(tab, 2, ".held-back, .worth") == ["15:56", "+$22"]
 }
 
 test "two tabs add to the same holds, each by its own clock" {
   (one, other) = (open_tab("/"), open_tab("/"))
   one.click("Hold Guildhall")
-  scrub_to(one, 9, 20)
+  scrub_to(one, at(9, 20))
   other.click("Hold Quayside")
   one.click("Go now: Guildhall")
   other.click("Hold College")

@@ -86,7 +86,7 @@ fn Model.trips(self, route: Route) -> (trips.Trip, trips.Trip) {
 fn Model.is_waiting(self, route: Route) -> Bool { route.leaves <= @now < @trips(route).1.departs }
 
 fn scrub(tab: BrowserTab, edit model: Model, time: Time) {
-  scrub_to(tab, 0, time.minute)
+  scrub_to(tab, time.minute)
   model.now = time.minute
 }
 

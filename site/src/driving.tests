@@ -12,12 +12,13 @@
 //
 // Its collections are after street 2, by 11:15, and after street 4, by 13:30.
 import test_tabs { BrowserTab, css, open_tab, role }
-import ./rules/clock { at, time_text }
+import ./rules/clock { Minute, time_text }
 import ./rules/worth { Prices }
 
-pub fn scrub_to(tab: BrowserTab, hour: Int, minute: Int) {
-  tab.type("Time of day", "{at(hour, minute)}")
-}
+// These move the clock by the board's slider, and by the one in a route's dialog.
+pub fn scrub_to(tab: BrowserTab, time: Minute) { tab.type("Time of day", "{time}") }
+
+pub fn scrub_dialog_to(tab: BrowserTab, time: Minute) { tab.type("Time in this history", "{time}") }
 
 pub fn open_morning(morning: Str) -> BrowserTab {
   tab = open_tab("/")

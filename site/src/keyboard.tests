@@ -18,7 +18,7 @@ test "when a button goes away, the focus stays in the same part of the page" {
   )
   tab = open_tab("/")
   if part == "#route-2" { tab.click("Hold Guildhall") }
-  scrub_to(tab, 0, time)
+  scrub_to(tab, time)
   tab.press_in(button, key)
   expect not tab.is_visible(button)
   expect tab.count(css("{part}:focus, {part} :focus")) == 1
@@ -36,7 +36,7 @@ test "after a question, the keyboard is where it was, or beside it if that's dis
   )
   tab = open_tab("/")
   tab.click("Hold Guildhall")
-  scrub_to(tab, 9, 0)
+  scrub_to(tab, at(9, 0))
   tab.click("Go now: Guildhall")
   tab.press_in(button, "enter")
   declines = answer == "escape" or answer == "enter"
@@ -81,7 +81,7 @@ test "every time that a lane's tooltips give is in the route's dialog too" {
   tab = open_tab("/")
   tab.click(morning)
   tab.click("Hold Glasshouses")
-  scrub_to(tab, 0, time)
+  scrub_to(tab, time)
   tips = lane_tips(tab, 28)
   expect tips.size >= 18
 

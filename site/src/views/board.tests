@@ -2,6 +2,7 @@ import test_tabs { css, open_tab }
 import ../driving {
   drawn_spans, drawn_times, give_cutoff, open_morning, row, scrub_to, set_prices, worth_by_night,
 }
+import ../rules/clock { at }
 import ../rules/mornings { week }
 import ../rules/worth { Prices }
 
@@ -41,14 +42,14 @@ test "a held route's row counts its trial van's mail beside the real one's" {
   tab.click("Friday: Snow")
   tab.click("Hold College")
   expect row(tab, 20, ".held-ready") == row(tab, 20, ".ready")
-  scrub_to(tab, 8, 41)
+  scrub_to(tab, at(8, 41))
   expect row(tab, 20, ".ready, .held-ready") == ["945", "945"]
-  scrub_to(tab, 9, 10)
+  scrub_to(tab, at(9, 10))
   expect row(tab, 20, ".ready, .held-ready, .upstream") == ["894", "1,663", "441"]
-  scrub_to(tab, 9, 40)
+  scrub_to(tab, at(9, 40))
   expect row(tab, 20, ".ready, .held-ready") == ["808", "2,046"]
   expect row(tab, 21, ".held-ready").is_empty()
-  scrub_to(tab, 19, 0)
+  scrub_to(tab, at(19, 0))
   expect row(tab, 20, ".ready, .held-ready") == ["–", "–"]
 }
 
@@ -56,11 +57,11 @@ test "the trial's figure follows an order to go, and isn't there before the hold
   tab = open_tab("/")
   tab.click("Friday: Snow")
   tab.click("Hold College")
-  scrub_to(tab, 9, 10)
+  scrub_to(tab, at(9, 10))
   tab.click("Go now: College")
-  scrub_to(tab, 9, 40)
+  scrub_to(tab, at(9, 40))
   expect row(tab, 20, ".ready, .held-ready") == ["808", "1,557"]
-  scrub_to(tab, 8, 9)
+  scrub_to(tab, at(8, 9))
   expect row(tab, 20, ".held-ready").is_empty()
 }
 
@@ -94,13 +95,13 @@ test "a short row advises its best time at the user's prices, which counts in no
 test "a row has advice from the bad news until it's due out, or until the minute of its hold" {
   tab = open_tab("/")
   for (hour, minute, count) in [(7, 33, 0), (7, 34, 1), (8, 41, 1), (8, 42, 0)] {
-    scrub_to(tab, hour, minute)
+    scrub_to(tab, at(hour, minute))
     expect row(tab, 2, ".advice").size == count
   }
 
   tab.click("Hold Guildhall")
   expect row(tab, 2, ".advice").is_empty()
-  scrub_to(tab, 8, 9)
+  scrub_to(tab, at(8, 9))
   expect row(tab, 2, ".advice") == ["Best: go on time"]
 }
 
@@ -133,7 +134,7 @@ test "on a phone, nothing on the board overlaps or is cut off" {
   tab.click(each("Thursday: Stray cage", "Saturday: Short-handed"))
   tab.click(css(".comparison .primary"))
   give_cutoff(tab, "Wharf Lofts", "09:48")
-  scrub_to(tab, 9, 10)
+  scrub_to(tab, at(9, 10))
   for width in [320, 360, 390] {
     tab.resize(width, 800)
     boxes =
@@ -166,7 +167,7 @@ test "where the lane is shortest, the labels above the routes keep clear of each
     tab.resize(width, 800)
     for morning in week {
       tab.click("{morning.weekday}: {morning.title}")
-      scrub_to(tab, 10, 0)
+      scrub_to(tab, at(10, 0))
       boxes = tab.bounding_boxes(css(".arrival, .pinned .rules span"))
       for index, box in boxes {
         expect boxes[..index].filter(other => other.overlaps(box)) == []

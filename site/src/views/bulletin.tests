@@ -1,5 +1,6 @@
 import test_tabs { css, open_tab }
 import ../driving { drawn_spans, row, scrub_to }
+import ../rules/clock { at }
 
 with test_tabs
 
@@ -13,13 +14,13 @@ test "the bulletin's shortfall is the sum of the rows that are short" {
 
 test "nothing gives a setback away before its news comes" {
   tab = open_tab("/")
-  scrub_to(tab, 7, 33)
+  scrub_to(tab, at(7, 33))
   expect tab.texts(css(".bulletin p"))
     == ["Nothing has gone wrong yet.", "Every tray should make its van."]
   expect tab.texts(css(".arrival"))[3] == "07:55, on time"
   expect tab.count(css(".route .late-tray, .route .short")) == 0
 
-  scrub_to(tab, 7, 34)
+  scrub_to(tab, at(7, 34))
   expect tab.has_text(css(".news"), "07:34 The last truck has a flat tire")
   expect tab.texts(css(".arrival"))[3] == "09:15, 1 h 20 min late"
   expect drawn_spans(tab, ".truck .late-haul") == ["07:55-09:15"]
@@ -29,7 +30,7 @@ test "a broken-down truck's arrival slips with each piece of news" {
   tab = open_tab("/")
   tab.click("Wednesday: Nearly there")
   expect tab.texts(css(".arrival.late")) == ["08:38, 1 h 18 min late"]
-  scrub_to(tab, 9, 5)
+  scrub_to(tab, at(9, 5))
   expect tab.texts(css(".arrival.late")) == ["09:53, 2 h 33 min late"]
 }
 
@@ -43,9 +44,9 @@ test "a projected return moves when the snow comes, and not before" {
   tab = open_tab("/")
   tab.click("Friday: Snow")
   at_first = row(tab, 36, ".back")
-  scrub_to(tab, 10, 29)
+  scrub_to(tab, at(10, 29))
   expect row(tab, 36, ".back") == at_first
-  scrub_to(tab, 10, 30)
+  scrub_to(tab, at(10, 30))
   expect row(tab, 36, ".back") > at_first
 }
 
@@ -58,7 +59,7 @@ test "trucks that are kept at the plant aren't drawn as on the road" {
 test "the last tray is spoken of as past from the minute that it's ready" {
   tab = open_tab("/")
   for (minute, verb) in [(39, "should be"), (40, "was")] {
-    scrub_to(tab, 9, minute)
+    scrub_to(tab, at(9, minute))
     expect tab.has_text(css(".outlook"), "The last tray {verb} ready at 09:40.")
   }
 }
@@ -67,10 +68,10 @@ test "the last tray is spoken of as past from the minute that it's ready" {
 test "once every real van has left, it says what they left without, whatever is held" {
   tab = open_tab("/")
   tab.click("Hold Guildhall")
-  scrub_to(tab, 8, 49)
+  scrub_to(tab, at(8, 49))
   expect tab.has_text(css(".outlook"), "30 routes are short of 7,761 pieces.")
   for (hour, minute, verb) in [(8, 50, "should be"), (19, 0, "was")] {
-    scrub_to(tab, hour, minute)
+    scrub_to(tab, at(hour, minute))
     expect tab.texts(css(".outlook"))
       == ["30 vans left without 7,761 pieces. The last tray {verb} ready at 09:40."]
   }
@@ -79,6 +80,6 @@ test "once every real van has left, it says what they left without, whatever is 
 test "pieces that are still on a truck aren't said to be left behind" {
   tab = open_tab("/")
   tab.click("Wednesday: Nearly there")
-  scrub_to(tab, 9, 6)
+  scrub_to(tab, at(9, 6))
   expect tab.has_text(css(".outlook"), "18 vans left without 6,032 pieces.")
 }

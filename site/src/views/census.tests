@@ -1,12 +1,13 @@
 import test_tabs { css, open_tab }
 import ../driving { number, scrub_to }
+import ../rules/clock { at }
 
 with test_tabs
 
 test "held mail waits on its shelf in the trial, and ends up delivered" {
   tab = open_tab("/")
   tab.click("Hold Guildhall")
-  scrub_to(tab, 9, 0)
+  scrub_to(tab, at(9, 0))
   expect tab.texts(css(".census tbody tr"))[2..5]
     == ["On a truck 7,761 7,761", "Office sorting – –", "Ready to go – 1,435"]
   tab.click("Skip to the end")
@@ -20,7 +21,7 @@ test "both columns add up to what has entered, all through a day of snow" {
   tab.click("Friday: Snow")
   tab.click(css(".comparison .primary"))
   for hour in 5..=19 {
-    scrub_to(tab, hour, 0)
+    scrub_to(tab, at(hour, 0))
     entered = number(tab.texts(css(".total span"))[0])
     for column in [2, 3] {
       expect tab.texts(css(".census td:nth-child({column})")).sum(number) == entered
@@ -46,12 +47,12 @@ test "the rows add up to the trial's mail that's ready or in a van" {
   tab = open_tab("/")
   tab.click(each("Wednesday: Nearly there", "Friday: Snow"))
   for name in ["College", "Tannery", "Glasshouses"] { tab.click("Hold {name}") }
-  scrub_to(tab, 8, 30)
+  scrub_to(tab, at(8, 30))
   tab.click("Hold Weir Gardens")
-  scrub_to(tab, 9, 0)
+  scrub_to(tab, at(9, 0))
   tab.click("Go now: College")
   for (hour, minute) in [(8, 9), (8, 29), (8, 59), (9, 0), (10, 45), (14, 0), (17, 30), (19, 0)] {
-    scrub_to(tab, hour, minute)
+    scrub_to(tab, at(hour, minute))
     rows = tab.texts(css(".route .held-ready, .route:not(:has(.held-ready)) .ready"))
     expect rows.size == 36
     expect rows.sum(number) == tab.texts(css(".census td:nth-child(3)"))[4..6].sum(number)

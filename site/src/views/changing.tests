@@ -1,7 +1,8 @@
 // Changing a cut-off in a route's dialog.
 import test_tabs { BrowserTab, css }
 import ../driving {
-  enter_cutoff, give_cutoff, open_morning, row, scrub_to, time_shown, worth_by_night,
+  enter_cutoff, give_cutoff, open_morning, row, scrub_dialog_to, scrub_to, time_shown,
+  worth_by_night,
 }
 import ../rules/clock { at }
 
@@ -12,11 +13,9 @@ fn open_with_cutoff(morning: Str, route: Str, time: Str, now: Int) -> BrowserTab
   tab = open_morning(morning)
   tab.click("Trays for {route}")
   enter_cutoff(tab, time)
-  move_to(tab, now)
+  scrub_dialog_to(tab, now)
   tab
 }
-
-fn move_to(tab: BrowserTab, now: Int) { tab.type("Time in this history", "{now}") }
 
 // What the dialog says of the cut-off, and then of any refusal.
 fn said(tab: BrowserTab) -> Text {
@@ -36,11 +35,11 @@ test "a cut-off follows the best time as the news changes, and nothing is asked"
   expect tab.count(css("dialog")) == 1 and tab.is_focused("Cut-off at 09:36")
   expect time_shown(tab) == "08:30" and said(tab) == "Its cut-off is 09:36, given at 08:30."
   expect figures(tab, 20) == ["09:36", "16:08", "+$71.10"]
-  move_to(tab, at(9, 5))
+  scrub_dialog_to(tab, at(9, 5))
   expect figures(tab, 20) == ["09:36", "15:42", "$0.00"]
   tab.click("Cut-off at 10:16")
   expect figures(tab, 20) == ["10:16", "16:48", "+$41.10"]
-  move_to(tab, at(19, 0))
+  scrub_dialog_to(tab, at(19, 0))
   expect tab.texts(css(".van .tried")) == ["Trial: out from 10:16 to 16:22."]
   expect worth_by_night(tab) == "−$16.50"
 }
@@ -67,7 +66,7 @@ test "a change to a bad time is refused, and one to the same time changes nothin
 test "a van that has a cut-off can be told to go on time after all" {
   tab = open_with_cutoff("Tuesday", "Guildhall", "09:50", at(8, 42))
   expect tab.texts(css(".soonest")) == ["08:42"]
-  move_to(tab, at(8, 41))
+  scrub_dialog_to(tab, at(8, 41))
   tab.click("Cut-off at 08:42")
   expect figures(tab, 2) == ["08:42", "14:36", "$0.00"]
 }
@@ -77,15 +76,15 @@ test "a change alters nothing before its minute, and an earlier one replaces it 
   tab = open_with_cutoff("Wednesday", "College", "09:01", at(8, 29))
   everything = css(".bulletin, .board, .side, .route-dialog")
   before = tab.texts(everything)
-  move_to(tab, at(8, 30))
+  scrub_dialog_to(tab, at(8, 30))
   tab.click("Cut-off at 09:36")
-  move_to(tab, at(8, 29))
+  scrub_dialog_to(tab, at(8, 29))
   expect tab.texts(everything) == before
 
   enter_cutoff(tab, "09:20")
   tab.click("Replace")
   for now in [at(8, 29), at(8, 30)] {
-    move_to(tab, now)
+    scrub_dialog_to(tab, now)
     expect said(tab) == "Its cut-off is 09:20, given at 08:29."
   }
 }
@@ -95,7 +94,7 @@ test "changes are shared and saved, count as one cut-off, and are skipped by Hol
   (tab, other) = (open_morning("Wednesday"), open_morning("Wednesday"))
   tab.click("Hold several")
   tab.click("Each until its best time (17)")
-  for each_tab in [tab, other] { scrub_to(each_tab, 8, 30) }
+  for each_tab in [tab, other] { scrub_to(each_tab, at(8, 30)) }
   expect tab.is_visible("17 routes held") and worth_by_night(tab) == "−$32.25"
   rest = tab.texts(css(".route:not(#route-20)"))
   for time in ["09:20", "09:36"] { give_cutoff(tab, "College", time) }
@@ -108,7 +107,7 @@ test "changes are shared and saved, count as one cut-off, and are skipped by Hol
   expect tab.is_visible("Cut-off of 09:40: set 0, skipped 17.")
   tab.reload()
   tab.click("Wednesday: Nearly there")
-  scrub_to(tab, 8, 30)
+  scrub_to(tab, at(8, 30))
   expect worth_by_night(tab) == "+$38.85"
   tab.click("Clear holds")
   expect tab.is_visible("This forgets 17 holds, 17 cut-offs and 0 orders to go.")
@@ -151,13 +150,13 @@ test "ten more minutes stops at noon, and isn't offered once the van has left wi
   expect said(tab) == "Its cut-off is 12:00, given at 08:10."
   saved = tab.stored(:local, "holds")
   for now in [at(8, 10), at(9, 49)] {
-    move_to(tab, now)
+    scrub_dialog_to(tab, now)
     tab.click(ten_more)
     expect said(tab) == "Its cut-off is 12:00, given at 08:10. A cut-off can't be later than 12:00."
     expect tab.stored(:local, "holds") == saved
   }
 
-  move_to(tab, at(9, 50))
+  scrub_dialog_to(tab, at(9, 50))
   expect not tab.is_visible(ten_more)
 }
 
@@ -171,7 +170,7 @@ test "ten more minutes is offered from the minute of a cut-off until the van lea
   expect not tab.is_visible(ten_more)
   enter_cutoff(tab, "09:09")
   for (now, is_offered) in [(at(8, 9), false), (at(8, 10), true), (at(9, 8), true)] {
-    move_to(tab, now)
+    scrub_dialog_to(tab, now)
     expect tab.is_visible(ten_more) == is_offered
   }
 
@@ -189,7 +188,7 @@ test "ten more minutes is refused if the cut-off still wouldn't be later than th
   tab.click(ten_more)
   expect said(tab)
     == "Its cut-off is 08:20, given at 08:10. A cut-off has to be later than the clock."
-  move_to(tab, at(8, 29))
+  scrub_dialog_to(tab, at(8, 29))
   tab.click(ten_more)
   expect said(tab) == "Its cut-off is 08:30, given at 08:29."
 }
@@ -226,7 +225,7 @@ test "every route's cut-off can have been changed in every minute" {
   tab = open_morning("Wednesday")
   tab.store(:local, "holds", `{"Wednesday":[` + holds.join(",") + "]}")
   tab.click("Trays for College")
-  move_to(tab, at(10, 1))
+  scrub_dialog_to(tab, at(10, 1))
   expect said(tab) == "Its cut-off is 11:59, given at 10:01."
   tab.click(ten_more)
   expect tab.texts(css(".confirm p"))[0].split_text("your change to").list().size == 1 + 117
@@ -240,11 +239,11 @@ test "every route's cut-off can have been changed in every minute" {
 
 // Gives a cut-off at 09:00, rewinds to press Go at 08:50, and opens the route's dialog at 09:06.
 fn send_before_cutoff(tab: BrowserTab, route: Str, time: Str) {
-  scrub_to(tab, 9, 0)
+  scrub_to(tab, at(9, 0))
   give_cutoff(tab, route, time)
-  scrub_to(tab, 8, 50)
+  scrub_to(tab, at(8, 50))
   tab.click("Go now: {route}")
-  scrub_to(tab, 9, 6)
+  scrub_to(tab, at(9, 6))
   tab.click("Trays for {route}")
 }
 
@@ -276,6 +275,6 @@ test "a cut-off that's given in the same minute as Go still shows" {
   enter_cutoff(tab, "09:36")
   tab.press("escape")
   tab.click("Go now: College")
-  scrub_to(tab, 9, 6)
+  scrub_to(tab, at(9, 6))
   expect row(tab, 20, ".cutoff") == ["09:36"]
 }

@@ -1,5 +1,6 @@
 import test_tabs { BrowserTab, css, open_tab }
 import ../driving { give_cutoff, number, open_morning, other_prices, scrub_to, set_prices }
+import ../rules/clock { at }
 import ../rules/worth { Prices }
 
 with test_tabs
@@ -16,7 +17,7 @@ test "the comparison runs with the clock, and ends where it was projected to" {
   expect by_night(tab) == ["+503", "+25m", "+2", "−$23.30"]
 
   // The real van has done four streets, with 821 pieces, and the held one three, with 841.
-  scrub_to(tab, 12, 52)
+  scrub_to(tab, at(12, 52))
   expect so_far(tab) == ["+20", "0m", "+1", "−$37.00"]
 
   tab.click("Skip to the end")
@@ -38,18 +39,18 @@ test "a hold that looked good turns bad as the truck slips" {
   tab.click("Wednesday: Nearly there")
   tab.click(css(".comparison .primary"))
   expect number(by_night(tab)[3]) > 0
-  scrub_to(tab, 9, 45)
+  scrub_to(tab, at(9, 45))
   expect number(by_night(tab)[3]) < 0
 }
 
 test "a hold is counted from its decision, and projected to matter from the bad news" {
   tab = open_tab("/")
-  scrub_to(tab, 7, 33)
+  scrub_to(tab, at(7, 33))
   tab.click("Hold Guildhall")
   expect tab.is_visible("1 route held") and by_night(tab) == ["0", "0m", "0", "$0.00"]
-  scrub_to(tab, 7, 34)
+  scrub_to(tab, at(7, 34))
   expect by_night(tab) == ["+503", "+25m", "+2", "−$23.30"]
-  scrub_to(tab, 7, 32)
+  scrub_to(tab, at(7, 32))
   expect tab.is_visible("0 routes held")
 }
 
@@ -61,7 +62,7 @@ test "hindsight is about the recorded day, whatever has been held" {
   tab.click("Clear holds")
   tab.click("Clear")
   expect tab.texts(css(".hindsight p")) == with_holds and tab.is_visible("Replay with those held")
-  scrub_to(tab, 18, 59)
+  scrub_to(tab, at(18, 59))
   expect tab.count(css(".hindsight")) == 0
 }
 
@@ -70,7 +71,7 @@ test "hindsight comes at the end, and replaying it earns what it promised" {
   tab.click("Hold Guildhall")
   tab.click("Hold College")
   tab.click("Hold Wharf Lofts")
-  scrub_to(tab, 9, 0)
+  scrub_to(tab, at(9, 0))
   tab.click("Go now: College")
   expect not tab.is_visible("Replay with those held")
   tab.click("Skip to the end")
@@ -125,7 +126,7 @@ test "the comparison is at the user's prices" {
   tab = open_tab("/")
   set_prices(tab, other_prices)
   tab.click("Hold Guildhall")
-  scrub_to(tab, 12, 52)
+  scrub_to(tab, at(12, 52))
   expect (so_far(tab)[3], by_night(tab)[3]) == ("−$1.00", "+$65.60")
 }
 
@@ -134,7 +135,7 @@ test "on a phone, a whole route is on the first screen when there are holds" {
   tab = open_morning("Tuesday")
   tab.click("Hold 36 short routes")
   for (hour, width, height) in [(8, 320, 568), (19, 375, 667)] {
-    scrub_to(tab, hour, 0)
+    scrub_to(tab, at(hour, 0))
     tab.resize(width, height)
     first = tab.bounding_box(css("#route-1"))
     expect tab.bounding_box(css(".masthead")).y == 0.0

@@ -1,5 +1,6 @@
 import test_tabs { css, open_tab, wait }
 import ../driving { drawn_spans, drawn_times, give_cutoff, open_morning, row, scrub_to, time_shown }
+import ../rules/clock { at }
 
 with test_tabs
 
@@ -38,19 +39,19 @@ test "a waiting van can be sent with the mail that it has" {
   tab = open_tab("/")
   tab.click("Hold Guildhall")
   expect not tab.is_visible("Go now: Guildhall")
-  scrub_to(tab, 9, 20)
+  scrub_to(tab, at(9, 20))
   tab.click("Go now: Guildhall")
   expect row(tab, 2, ".held-back, .worth") == ["15:56", "−$56"]
   expect not tab.is_visible("Go now: Guildhall")
 
-  scrub_to(tab, 9, 19)
+  scrub_to(tab, at(9, 19))
   expect row(tab, 2, ".held-back") == ["16:25"]
 }
 
 test "a Hold button only stands out from the bad news until its van leaves" {
   tab = open_tab("/")
   for (hour, minute, is_quiet) in [(7, 33, true), (7, 34, false), (8, 41, false), (8, 42, true)] {
-    scrub_to(tab, hour, minute)
+    scrub_to(tab, at(hour, minute))
     expect tab.is_visible(css("#hold-2.quiet")) == is_quiet
   }
 
@@ -60,7 +61,7 @@ test "a Hold button only stands out from the bad news until its van leaves" {
 
 test "holding a van that has left rewinds first, so that no decision is backdated" {
   tab = open_tab("/")
-  scrub_to(tab, 8, 42)
+  scrub_to(tab, at(8, 42))
   tab.click("Hold Guildhall")
   expect time_shown(tab) == "08:10"
   expect row(tab, 2, ".held-back") == ["16:25"]
@@ -69,19 +70,19 @@ test "holding a van that has left rewinds first, so that no decision is backdate
 test "a hold is kept through a rewind and a look at another morning, and shows in neither" {
   tab = open_tab("/")
   tab.click("Hold Guildhall")
-  scrub_to(tab, 8, 9)
+  scrub_to(tab, at(8, 9))
   expect row(tab, 2, ".held-back").is_empty() and tab.count(css(".route .trial-trip")) == 0
   tab.click("Friday: Snow")
   expect tab.attribute("Hold Guildhall", "aria-pressed") == "false"
   tab.click("Monday: Flat tire")
-  scrub_to(tab, 8, 10)
+  scrub_to(tab, at(8, 10))
   expect row(tab, 2, ".held-back") == ["16:25"]
 }
 
 test "sending a van by the keyboard leaves the focus on its row" {
   tab = open_tab("/")
   tab.click("Hold College")
-  scrub_to(tab, 9, 0)
+  scrub_to(tab, at(9, 0))
   tab.press_in("Go now: College", "enter")
   expect tab.count(css("#route-20 :focus")) == 1
 }
@@ -91,7 +92,7 @@ test "Held asks only if there's an order to go, even one that lies ahead of the 
   tab = open_tab("/")
   tab.click("Tuesday: Sorter jam")
   tab.click("Hold Guildhall")
-  scrub_to(tab, 9, 9)
+  scrub_to(tab, at(9, 9))
   tab.click("Go now: Guildhall")
   expect row(tab, 2, ".held-back, .worth") == ["15:28", "+$73"]
   tab.click("Hold Guildhall")
@@ -99,7 +100,7 @@ test "Held asks only if there's an order to go, even one that lies ahead of the 
   if each(true, false) { tab.press("escape") } else { tab.click("Keep mine") }
   expect row(tab, 2, ".held-back, .worth") == ["15:28", "+$73"]
 
-  scrub_to(tab, 8, each(30, 0))
+  scrub_to(tab, at(8, each(30, 0)))
   tab.click("Hold Guildhall")
   expect tab.is_visible(warning)
   tab.click("Take back")
@@ -118,7 +119,7 @@ test "Held asks about an order to go that this tab hadn't yet heard of" {
   tab.click("Hold Guildhall")
   expect tab.is_visible("This also forgets your order to go at 09:20.")
   tab.press("escape")
-  scrub_to(tab, 9, 20)
+  scrub_to(tab, at(9, 20))
   expect row(tab, 2, ".held-back") == ["15:56"]
 }
 
@@ -126,7 +127,7 @@ test "Held's question outlasts a playing clock, and a yes leaves the other route
   tab = open_tab("/")
   tab.set_frame_rate(5)
   for name in ["Guildhall", "College"] { tab.click("Hold {name}") }
-  scrub_to(tab, 9, 0)
+  scrub_to(tab, at(9, 0))
   for name in ["Guildhall", "College"] { tab.click("Go now: {name}") }
   tab.click("Play")
   tab.click("Hold College")
@@ -138,17 +139,17 @@ test "Held's question outlasts a playing clock, and a yes leaves the other route
 test "Held asks about a cut-off, and about both it and an order to go" {
   tab = open_morning("Wednesday")
   tab.click("Hold College")
-  scrub_to(tab, 9, 10)
+  scrub_to(tab, at(9, 10))
   give_cutoff(tab, "College", "09:30")
-  scrub_to(tab, 9, 9)
+  scrub_to(tab, at(9, 9))
   tab.click("Hold College")
   expect tab.is_visible("This also forgets your cut-off of 09:30.")
   tab.click("Keep mine")
 
-  scrub_to(tab, 9, 20)
+  scrub_to(tab, at(9, 20))
   tab.click("Go now: College")
   expect row(tab, 20, ".cutoff, .held-back") == ["09:30", "15:26"]
-  scrub_to(tab, 9, 15)
+  scrub_to(tab, at(9, 15))
   expect row(tab, 20, ".cutoff, .held-back") == ["09:30", "15:36"]
   tab.click("Hold College")
   expect tab.is_visible("This also forgets your order to go at 09:20 and your cut-off of 09:30.")

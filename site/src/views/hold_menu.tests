@@ -3,6 +3,7 @@ import ../driving {
   enter_cutoff, give_cutoff, open_morning, other_prices, row, scrub_to, set_prices, time_shown,
   worth_by_night,
 }
+import ../rules/clock { at }
 import ../rules/worth { Prices }
 
 with test_tabs
@@ -56,7 +57,7 @@ test "a route isn't offered for holding until the news makes it short" {
   tab.click("Wednesday: Nearly there")
   tab.click("Hold 17 short routes")
   expect held(tab) == 17 and tab.attribute("Hold Trade Park", "aria-pressed") == "false"
-  scrub_to(tab, 8, 30)
+  scrub_to(tab, at(8, 30))
   pick(tab, "Every route that's short (1)")
   expect held(tab) == 18 and tab.attribute("Hold Trade Park", "aria-pressed") == "true"
 }
@@ -73,7 +74,7 @@ test "those that should pay are picked by the news so far, and can turn out to l
 // At 08:49, only Infirmary's and Station Flats' vans are still in the yard.
 test "vans that have left aren't held" {
   tab = open_tab("/")
-  scrub_to(tab, 8, 49)
+  scrub_to(tab, at(8, 49))
   pick(tab, "Every route that's short (2)")
   expect held(tab) == 2
 }
@@ -81,7 +82,7 @@ test "vans that have left aren't held" {
 test "every waiting van can be sent at once" {
   tab = open_tab("/")
   pick(tab, "Short in Old Town")
-  scrub_to(tab, 9, 0)
+  scrub_to(tab, at(9, 0))
   pick(tab, "Send the waiting vans now (6)")
   expect row(tab, 2, ".held-back") == ["15:28"] and tab.count(css(".send")) == 0
 }
@@ -89,11 +90,11 @@ test "every waiting van can be sent at once" {
 test "holding a route again after a rewind keeps its order to go" {
   tab = open_tab("/")
   tab.click("Hold Guildhall")
-  scrub_to(tab, 9, 0)
+  scrub_to(tab, at(9, 0))
   tab.click("Go now: Guildhall")
-  scrub_to(tab, 8, 0)
+  scrub_to(tab, at(8, 0))
   pick(tab, "Short in Old Town")
-  scrub_to(tab, 9, 0)
+  scrub_to(tab, at(9, 0))
   expect row(tab, 2, ".held-back") == ["15:28"]
 }
 
@@ -104,11 +105,11 @@ test "the menu offers a rewind once the clock is past the decision, and that kee
   tab.click("Hold several")
   expect tab.count(css("[role=menuitem]"), showing: "Rewind") == 0
   tab.press("escape")
-  scrub_to(tab, 9, 0)
+  scrub_to(tab, at(9, 0))
   tab.click("Go now: Guildhall")
   pick(tab, rewind)
   expect time_shown(tab) == "08:10" and row(tab, 2, ".held-back, .worth") == ["16:25", "−$23"]
-  scrub_to(tab, 9, 0)
+  scrub_to(tab, at(9, 0))
   expect row(tab, 2, ".held-back, .worth") == ["15:28", "$0"]
 }
 
@@ -118,7 +119,7 @@ test "Clear holds asks first, and counts decisions that lie ahead of the clock" 
   tab.click("Hold Guildhall")
   tab.click("Monday: Flat tire")
   tab.click("Hold 30 short routes")
-  scrub_to(tab, 9, 0)
+  scrub_to(tab, at(9, 0))
   tab.click("Go now: Guildhall")
   saved = tab.stored(:local, "holds")
   expect tab.texts(css(".net dd"))[1] == "+$449.20"
@@ -128,7 +129,7 @@ test "Clear holds asks first, and counts decisions that lie ahead of the clock" 
   if each(true, false) { tab.press("escape") } else { tab.click("Keep mine") }
   expect tab.texts(css(".net dd"))[1] == "+$449.20" and tab.stored(:local, "holds") == saved
 
-  scrub_to(tab, 8, 0)
+  scrub_to(tab, at(8, 0))
   tab.click("Clear holds")
   expect tab.is_visible("Clear Monday's holds?")
   expect tab.is_visible("This forgets 30 holds and 1 order to go.")
@@ -148,7 +149,7 @@ test "a yes doesn't forget what another tab decided while the question was open"
   one.click("Hold Quayside")
   one.click("Clear holds")
   other.click("Hold College")
-  scrub_to(other, 9, 0)
+  scrub_to(other, at(9, 0))
   other.click("Go now: Guildhall")
   expect one.is_visible("This forgets 2 holds and 0 orders to go.")
   one.click("Clear")
@@ -170,10 +171,10 @@ test "after a rewind, a best time brings a hold forward, but skips one that has 
   tab = open_morning("Tuesday")
   give_cutoff(tab, "Guildhall", "09:29")
   tab.click("Hold Market Cross")
-  scrub_to(tab, 8, 0)
+  scrub_to(tab, at(8, 0))
   pick(tab, "Each until its best time (32)")
   expect row(tab, 1, ".cutoff") == ["09:38"] and tab.is_visible("32 routes held")
-  scrub_to(tab, 8, 10)
+  scrub_to(tab, at(8, 10))
   expect row(tab, 2, ".cutoff") == ["09:29"]
   tab.click("Hold several")
   expect tab.is_disabled("Each until its best time (0)")
@@ -214,7 +215,7 @@ test "a cut-off for all refuses a bad time, skips vans that have left, and holds
   expect tab.is_disabled("Cut-off for all held vans")
   tab.press("escape")
   for name in ["Guildhall", "Quayside", "College"] { tab.click("Hold {name}") }
-  scrub_to(tab, 8, 40)
+  scrub_to(tab, at(8, 40))
   tab.click("Go now: Quayside")
   saved = tab.stored(:local, "holds")
   pick(tab, "Cut-off for all held vans")

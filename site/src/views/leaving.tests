@@ -1,6 +1,7 @@
 import test_tabs { BrowserTab, css, open_tab, wait }
 import ../driving {
-  enter_cutoff, give_cutoff, open_morning, row, scrub_to, set_prices, time_shown, worth_by_night,
+  enter_cutoff, give_cutoff, open_morning, row, scrub_dialog_to, scrub_to, set_prices, time_shown,
+  worth_by_night,
 }
 import ../rules/clock { at }
 import ../rules/worth { Prices }
@@ -34,7 +35,7 @@ test "a cut-off that's refused says why, and changes nothing" {
     (10, "", "Give a time in hours and minutes, such as 09:05."),
     (42, "09:09", "This van has already left. Rewind to give it a cut-off."),
   ] {
-    scrub_to(tab, 8, minute)
+    scrub_to(tab, at(8, minute))
     tab.click("Trays for Guildhall")
     enter_cutoff(tab, time)
     expect tab.texts(css(".refusal")) == [why]
@@ -46,14 +47,14 @@ test "a cut-off that's refused says why, and changes nothing" {
 
 test "the reason for a refusal follows the clock, but the time isn't tried again" {
   tab = open_morning("Tuesday")
-  scrub_to(tab, 8, 30)
+  scrub_to(tab, at(8, 30))
   tab.click("Trays for Guildhall")
   enter_cutoff(tab, "08:25")
   expect tab.texts(css(".refusal")) == ["A cut-off has to be later than the clock."]
-  tab.type("Time in this history", "{at(8, 20)}")
+  scrub_dialog_to(tab, at(8, 20))
   expect tab.texts(css(".refusal")).join("") == ""
   expect tab.attribute("Hold Guildhall", "aria-pressed") == "false"
-  tab.type("Time in this history", "{at(8, 42)}")
+  scrub_dialog_to(tab, at(8, 42))
   expect tab.texts(css(".refusal")) == ["This van has already left. Rewind to give it a cut-off."]
 }
 
@@ -69,18 +70,18 @@ test "the clock's keys are just letters in the cut-off's field" {
 test "a cut-off changes nothing on the page before it's given, and holds through worse news" {
   tab = open_morning("Wednesday")
   tab.click("Hold College")
-  scrub_to(tab, 9, 9)
+  scrub_to(tab, at(9, 9))
   before = tab.texts(css(".bulletin, .board, .side"))
-  scrub_to(tab, 9, 10)
+  scrub_to(tab, at(9, 10))
   expect row(tab, 20, ".cutoff, .held-back") == ["16:48"] and worth_by_night(tab) == "+$41.10"
   give_cutoff(tab, "College", "09:30")
   for hour in [9, 18] {
-    scrub_to(tab, hour, 10)
+    scrub_to(tab, at(hour, 10))
     expect row(tab, 20, ".cutoff, .held-back") == ["09:30", "15:36"]
     expect worth_by_night(tab) == "$0.00"
   }
 
-  scrub_to(tab, 9, 9)
+  scrub_to(tab, at(9, 9))
   tab.click("Trays for College")
   expect tab.count(css(".given")) == 0
   enter_cutoff(tab, "09:25")
@@ -112,11 +113,11 @@ test "a saved cut-off shows the time that it had at each minute, and questions g
     (at(9, 4), "09:36", "16:08"),
     (at(8, 30), "09:36", "16:08"),
   ] {
-    scrub_to(tab, 0, now)
+    scrub_to(tab, now)
     expect row(tab, 20, ".cutoff, .held-back") == [time, back]
   }
 
-  scrub_to(tab, 8, 29)
+  scrub_to(tab, at(8, 29))
   expect row(tab, 20, ".cutoff") == ["09:01"]
   tab.click("Hold College")
   expect tab.is_visible("This also forgets your cut-off of 10:16.")
@@ -163,7 +164,7 @@ test "a van's choices are listed at the user's prices, and the best is marked" {
 test "a waiting van's choices begin at the clock, and picking one gives that cut-off" {
   tab = open_morning("Tuesday")
   tab.click("Hold Guildhall")
-  scrub_to(tab, 9, 10)
+  scrub_to(tab, at(9, 10))
   expect choices_for(tab, "Guildhall", part: ends)
     == ["09:10 Best", "+$72.75", "09:29", "+$16.90", "09:48", "+$23.65", "09:50", "+$39.10"]
   tab.click("Trays for Guildhall")
@@ -179,7 +180,7 @@ test "a waiting van's choices begin at the clock, and picking one gives that cut
 
 test "a van has choices until the minute that it leaves, and the focus outlasts them" {
   tab = open_morning("Tuesday")
-  scrub_to(tab, 8, 41)
+  scrub_to(tab, at(8, 41))
   tab.click("Trays for Guildhall")
   tab.press_in("Cut-off at 09:29", ".")
   expect time_shown(tab) == "08:42" and tab.count(css(".choices")) == 0
@@ -194,7 +195,7 @@ test "from the minute that the trial's van leaves, its dialog says when, and inv
   )
   tab = open_morning("Tuesday")
   tab.store(:local, "holds", `{"Tuesday":` + hold + `}`)
-  scrub_to(tab, 0, leaves - 1)
+  scrub_to(tab, leaves - 1)
   tab.click("Trays for Guildhall")
   expect tab.texts(status) == [
     "Pick a time, or type one. A cut-off holds the van until then, or until its mail is all ready.",
@@ -208,9 +209,9 @@ test "from the minute that the trial's van leaves, its dialog says when, and inv
 test "the choices use only the news so far" {
   tab = open_morning("Wednesday")
   tab.click("Hold College")
-  scrub_to(tab, 9, 10)
+  scrub_to(tab, at(9, 10))
   expect choices_for(tab, "College", part: "td:last-child").last() == "+$41.10"
-  scrub_to(tab, 9, 45)
+  scrub_to(tab, at(9, 45))
   expect choices_for(tab, "College", part: "td:last-child").last() == worth_by_night(tab)
   expect worth_by_night(tab).starts_with("−")
 }
@@ -218,7 +219,7 @@ test "the choices use only the news so far" {
 test "on a phone, the widest choices fit without scrolling" {
   tab = open_morning("Wednesday")
   tab.click("Hold World's End")
-  scrub_to(tab, 9, 50)
+  scrub_to(tab, at(9, 50))
   tab.click("Trays for World's End")
   for width in [320, 390, 420] {
     tab.resize(width, 700)

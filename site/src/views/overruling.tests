@@ -1,13 +1,12 @@
 // Giving a time to a van that has orders ahead of the clock.
 import test_tabs { BrowserTab, css, wait }
 import ../driving {
-  enter_cutoff, give_cutoff, open_morning, row, scrub_to, time_shown, worth_by_night,
+  enter_cutoff, give_cutoff, open_morning, row, scrub_dialog_to, scrub_to, time_shown,
+  worth_by_night,
 }
 import ../rules/clock { at }
 
 with test_tabs
-
-fn move_to(tab: BrowserTab, now: Int) { tab.type("Time in this history", "{now}") }
 
 fn question(tab: BrowserTab) -> List<Text> { tab.texts(css(".confirm p")) }
 
@@ -15,7 +14,7 @@ fn given(tab: BrowserTab) -> List<Text> { tab.texts(css(".given")) }
 
 // The trial's trip and its worth, once the day is over.
 fn outcome(tab: BrowserTab) -> Text {
-  move_to(tab, at(19, 0))
+  scrub_dialog_to(tab, at(19, 0))
   "{tab.texts(css(".van .tried"))[0]} {worth_by_night(tab)}"
 }
 
@@ -23,9 +22,9 @@ fn outcome(tab: BrowserTab) -> Text {
 fn sent_and_rewound() -> BrowserTab {
   tab = open_morning("Tuesday")
   tab.click("Hold Guildhall")
-  scrub_to(tab, 8, 45)
+  scrub_to(tab, at(8, 45))
   tab.click("Go now: Guildhall")
-  scrub_to(tab, 8, 10)
+  scrub_to(tab, at(8, 10))
   tab
 }
 
@@ -34,11 +33,11 @@ fn changed_and_rewound(now: Int) -> BrowserTab {
   tab = open_morning("Wednesday")
   tab.click("Trays for College")
   for (minute, time) in [(at(8, 10), "09:01"), (at(8, 30), "09:36"), (at(9, 5), "10:16")] {
-    move_to(tab, minute)
+    scrub_dialog_to(tab, minute)
     enter_cutoff(tab, time)
   }
 
-  move_to(tab, now)
+  scrub_dialog_to(tab, now)
   tab
 }
 
@@ -67,10 +66,10 @@ test "Hold several skips a van that has an order to go ahead" {
   expect tab.is_visible("Cut-off of 09:09: set 0, skipped 1.")
 
   // Its hold is ahead too now, so it has a best time, as 32 other routes have.
-  scrub_to(tab, 8, 0)
+  scrub_to(tab, at(8, 0))
   tab.click("Hold several")
   tab.click("Each until its best time (32)")
-  scrub_to(tab, 8, 45)
+  scrub_to(tab, at(8, 45))
   expect row(tab, 2, ".cutoff, .worth") == ["$0"]
 }
 
@@ -105,7 +104,7 @@ test "ten more minutes asks about just what's ahead, and leaves the earlier time
   expect given(tab) == ["Its cut-off is 09:46, given at 08:40."]
   expect outcome(tab) == "Trial: out from 09:46 to 15:52. $0.00"
   for (now, shown) in [(at(8, 20), "09:01"), (at(8, 35), "09:36")] {
-    move_to(tab, now)
+    scrub_dialog_to(tab, now)
     expect row(tab, 20, ".cutoff") == [shown]
   }
 }
@@ -113,10 +112,10 @@ test "ten more minutes asks about just what's ahead, and leaves the earlier time
 test "the time that a row advises can replace a cut-off that's ahead, but a bad one asks nothing" {
   set_time_limit(120s)
   tab = open_morning("Tuesday")
-  scrub_to(tab, 8, 30)
+  scrub_to(tab, at(8, 30))
   tab.click("Trays for Guildhall")
   enter_cutoff(tab, "09:50")
-  move_to(tab, at(8, 10))
+  scrub_dialog_to(tab, at(8, 10))
   expect row(tab, 2, ".advice") == ["Best: go 09:09, +$73"]
   enter_cutoff(tab, "12:01")
   expect tab.texts(css(".refusal")) == ["A cut-off can't be later than 12:00."]
@@ -146,10 +145,10 @@ test "ten more minutes asks nothing if it's refused, and a rewind alone asks not
   tab.click("Ten more minutes")
   expect tab.texts(css(".refusal")) == ["A cut-off can't be later than 12:00."]
   expect question(tab).is_empty()
-  move_to(tab, at(8, 45))
+  scrub_dialog_to(tab, at(8, 45))
   enter_cutoff(tab, "09:09")
   expect tab.has_text(css(".refusal"), "already left") and question(tab).is_empty()
-  move_to(tab, at(8, 44))
+  scrub_dialog_to(tab, at(8, 44))
   expect tab.texts(css(".refusal, .confirm")).join("") == ""
 }
 
@@ -185,7 +184,7 @@ test "a yes changes nothing if another tab has changed that hold, whether or not
     "Another tab has changed this hold, so your time wasn't given.",
   )
   expect given(tab).is_empty() and tab.count(css("dialog")) == 1
-  move_to(tab, at(9, 0))
+  scrub_dialog_to(tab, at(9, 0))
   expect tab.has_text(
     css(".order"),
     if changed == "[]" { "left at 08:42" } else { "left at 08:44" },
@@ -223,13 +222,13 @@ test "a question lists an order to go, a first cut-off and a change, in that ord
   tab = open_morning("Wednesday")
   tab.click("Hold College")
   for (minute, time) in [(20, "09:01"), (30, "09:36")] {
-    scrub_to(tab, 8, minute)
+    scrub_to(tab, at(8, minute))
     give_cutoff(tab, "College", time)
   }
 
-  scrub_to(tab, 9, 0)
+  scrub_to(tab, at(9, 0))
   tab.click("Go now: College")
-  scrub_to(tab, 8, 10)
+  scrub_to(tab, at(8, 10))
   tab.click("Trays for College")
   enter_cutoff(tab, "09:10")
   expect question(tab) == [
@@ -248,7 +247,7 @@ test "an older version's change, from after its van was cut off, only counts as 
     "holds",
     `{"Wednesday":[[20,{"decided":490,"cutoff":{"given":490,"time":530},"changes":[{"given":540,"time":616}]}]]}`,
   )
-  scrub_to(tab, 9, 6)
+  scrub_to(tab, at(9, 6))
   tab.click("Trays for College")
   expect tab.texts(css(".order [role=status]"))
     == ["The trial's van left at 08:50. Its cut-off is 08:50, given at 08:10."]
@@ -257,7 +256,7 @@ test "an older version's change, from after its van was cut off, only counts as 
   expect question(tab) == ["This also forgets your cut-off of 08:50."]
   tab.click("Keep mine")
 
-  scrub_to(tab, 8, 20)
+  scrub_to(tab, at(8, 20))
   tab.click("Trays for College")
   tab.click("Ten more minutes")
   expect question(tab) == ["A cut-off of 09:00 forgets your change to 10:16 (given at 09:00)."]

@@ -1,12 +1,8 @@
 import test_tabs { BrowserTab, css, open_tab, role, wait }
-import ../driving { open_morning, time_shown }
+import ../driving { give_cutoff, open_morning, scrub_dialog_to, scrub_to, time_shown }
 import ../rules/clock { at }
 
 with test_tabs
-
-fn scrub_to(tab: BrowserTab, hour: Int, minute: Int) {
-  tab.type("Time in this history", "{at(hour, minute)}")
-}
 
 test "a route opens on its latest tray, whose history shows where it has stalled" {
   tab = open_tab("/")
@@ -24,18 +20,18 @@ test "a history follows the clock, on the real day and in the trial" {
   tab = open_tab("/")
   tab.click("Hold Guildhall")
   tab.click("Trays for Guildhall")
-  scrub_to(tab, 12, 19)
+  scrub_dialog_to(tab, at(12, 19))
   expect tab.texts(css(".fate")) == [
     "Left behind. Its van went at 08:42.",
     "Trial: In the van since 09:32, with 89 of 179 delivered.",
   ]
   expect tab.has_text(css(".tray-button[aria-pressed=true]"), "Left behind")
-  scrub_to(tab, 12, 52)
+  scrub_dialog_to(tab, at(12, 52))
   expect tab.texts(css(".fate"))[1] == "Trial: Delivered. The last doorstep scan was at 12:52."
   expect tab.texts(css(".collections p"))[0]
     == "County court (closes at 11:15): collection at 10:48. Trial: not collected by 11:15."
 
-  scrub_to(tab, 6, 47)
+  scrub_dialog_to(tab, at(6, 47))
   expect tab.is_visible("It hasn't reached the plant yet.")
   tab.press("escape")
   expect tab.count(role(:dialog)) == 0 and time_shown(tab) == "06:47"
@@ -57,12 +53,12 @@ test "a route's collections only go wrong once the bad news has come" {
   tab.click("Hold Glasshouses")
   tab.click("Trays for Glasshouses")
   for (hour, minute) in [(8, 10), (10, 29)] {
-    scrub_to(tab, hour, minute)
+    scrub_dialog_to(tab, at(hour, minute))
     expect tab.texts(css(".collections p"))
       == ["Bulb nursery (closes at 14:45): collection at 13:58. Trial: collection at 14:22."]
   }
 
-  scrub_to(tab, 10, 30)
+  scrub_dialog_to(tab, at(10, 30))
   expect tab.texts(css(".collections p"))
     == ["Bulb nursery (closes at 14:45): not collected by 14:45. Trial: not collected by 14:45."]
 }
@@ -78,7 +74,7 @@ test "a collection gives its closing time, in the dialog and on the lane" {
 // Sent at 10:00, it's back at 17:22, which is 42 minutes after its last street.
 test "so does one that misses the evening truck" {
   tab = open_morning("Wednesday")
-  driving.give_cutoff(tab, "World's End", "10:00")
+  give_cutoff(tab, "World's End", "10:00")
   tab.click("Skip to the end")
   tab.click("Trays for World's End")
   expect tab.texts(css(".collections span")) == [
@@ -92,7 +88,7 @@ test "a route opens on the tray that's expected last, going by the news so far" 
   tab = open_tab("/")
   tab.click("Wednesday: Nearly there")
   for (minute, code, truck) in [(11, "20-11", "last truck"), (12, "20-07", "valley truck")] {
-    driving.scrub_to(tab, 7, minute)
+    scrub_to(tab, at(7, minute))
     tab.click("Trays for College")
     expect tab.texts(css(".history h3")) == ["Tray {code}"] and tab.has_text(css(".history"), truck)
     tab.click("Close")
@@ -105,12 +101,12 @@ test "a route's dialog says nothing of the trial until the minute of the decisio
   tab.click("Trays for Guildhall")
   tab.click(css(".tray-button", showing: "02-01"))
   for minute in [0, 9] {
-    scrub_to(tab, 8, minute)
+    scrub_dialog_to(tab, at(8, minute))
     expect tab.texts(css(".fate")) == ["Waiting for its van to leave."]
     expect not tab.has_text(role(:dialog), "Trial:")
   }
 
-  scrub_to(tab, 8, 10)
+  scrub_dialog_to(tab, at(8, 10))
   expect tab.texts(css(".tried")) == [
     "Trial: not collected by 11:15.",
     "Trial: not collected by 13:30.",
@@ -123,12 +119,12 @@ test "a route's dialog says nothing of the trial until the minute of the decisio
 test "a route's collections don't count on an order to go that hasn't been given yet" {
   tab = open_tab("/")
   tab.click("Hold Guildhall")
-  driving.scrub_to(tab, 9, 0)
+  scrub_to(tab, at(9, 0))
   tab.click("Go now: Guildhall")
   tab.click("Trays for Guildhall")
   expect tab.texts(css(".collections .tried"))
     == ["Trial: collection at 11:06.", "Trial: collection at 13:10."]
-  scrub_to(tab, 8, 59)
+  scrub_dialog_to(tab, at(8, 59))
   expect tab.texts(css(".collections .tried"))
     == ["Trial: not collected by 11:15.", "Trial: not collected by 13:30."]
 }
@@ -143,7 +139,7 @@ test "a route's dialog says when its tray should be ready, and when its vans sho
     "Doorstep scans on the real day: Chapel Street from 08:48, Juniper Road from 09:51, "
       + "Quill Lane from 10:48, Yew Terrace from 11:45, Gorse Way from 12:52, Bell Close from 13:59.",
   ]
-  scrub_to(tab, 9, 32)
+  scrub_dialog_to(tab, at(9, 32))
   expect tab.count(css(".history .expected")) == 0
 }
 
@@ -161,25 +157,25 @@ const belt_news =
 test "a tray whose truck waits for other trays gives the news of what held those up" {
   why = "Its truck had to wait for other trays. {belt_news}"
   tab = open_tray("Tuesday: Sorter jam", "01-07")
-  scrub_to(tab, 6, 29)
+  scrub_dialog_to(tab, at(6, 29))
   expect tab.count(css(".stall, .cause")) == 0
-  scrub_to(tab, 6, 30)
+  scrub_dialog_to(tab, at(6, 30))
   expect tab.texts(css(".stall"))
     == ["06:00 Plant dock Stalled here 30 min so far, usually 25 min {why}"]
-  scrub_to(tab, 10, 0)
+  scrub_dialog_to(tab, at(10, 0))
   expect tab.texts(css(".stall"))[0]
     == "06:00 Plant dock Stalled here 2 h 12 min, usually 25 min {why}"
 }
 
 test "a tray that met a setback itself gives just that one" {
   tuesday = open_tray("Tuesday: Sorter jam", "01-11")
-  scrub_to(tuesday, 10, 0)
+  scrub_dialog_to(tuesday, at(10, 0))
   expect tuesday.texts(css(".stall b, .cause")) == ["Plant sorter", belt_news]
   tuesday.click(css(".tray-button", showing: "01-01"))
   expect tuesday.count(css(".stall, .cause")) == 0
 
   saturday = open_tray("Saturday: Short-handed", "01-12")
-  scrub_to(saturday, 10, 0)
+  scrub_dialog_to(saturday, at(10, 0))
   expect saturday.texts(css(".stall b, .cause")) == [
     "Plant dock",
     "07:05: It's catalog day, three clerks are off sick, and now so is the last truck's driver.",
@@ -190,13 +186,13 @@ const chosen_stall = css(".tray-button[aria-pressed=true] .lost")
 
 test "a tray that stalls twice has both places marked, and their sum on its button" {
   tab = open_tray("Saturday: Short-handed", "07-13", route: "Quayside")
-  scrub_to(tab, 8, 45)
+  scrub_dialog_to(tab, at(8, 45))
   expect tab.texts(css(".stall b")) == ["Plant dock"]
   expect tab.texts(chosen_stall) == ["stalled 40 min"]
-  scrub_to(tab, 8, 46)
+  scrub_dialog_to(tab, at(8, 46))
   expect tab.texts(css(".stall b")) == ["Plant dock", "Office sorting"]
   expect tab.texts(chosen_stall) == ["stalled 45 min"]
-  scrub_to(tab, 19, 0)
+  scrub_dialog_to(tab, at(19, 0))
   expect tab.texts(chosen_stall) == ["stalled 1 h 35 min"]
   expect tab.texts(css(".stall b, .cause")) == [
     "Plant dock",
@@ -208,7 +204,7 @@ test "a tray that stalls twice has both places marked, and their sum on its butt
 
 test "a tray that queued behind late trays says so, and names what made them late" {
   tab = open_tray("Tuesday: Sorter jam", "01-07")
-  scrub_to(tab, 19, 0)
+  scrub_dialog_to(tab, at(19, 0))
   expect tab.texts(chosen_stall) == ["stalled 2 h 11 min"]
   expect tab.texts(css(".stall b, .cause")) == [
     "Plant dock",
@@ -241,7 +237,7 @@ test "pieces that run out of daylight are in the van until it's back, and then b
     (41, "Trial: In the van since 09:11, with 47 of 48 delivered.", "2", "–"),
     (42, "Trial: Out of daylight. 1 came back at 18:42.", "–", "2"),
   ] {
-    scrub_to(tab, 18, minute)
+    scrub_dialog_to(tab, at(18, minute))
     expect tab.texts(css(".fate.tried")) == [fate]
     expect tab.texts(css(".census tbody tr", showing: "In a van")) == ["In a van – {in_a_van}"]
     expect tab.texts(css(".census tbody tr", showing: "Brought back"))

@@ -1,6 +1,7 @@
 // A tooltip that's open says what a freshly opened one would, or else closes.
 import test_tabs { BrowserTab, css, open_tab, role, wait }
 import ../driving { open_morning, scrub_to, time_shown }
+import ../rules/clock { at }
 
 with test_tabs
 
@@ -56,7 +57,7 @@ test "whatever a tip is on, it says what its element does at every frame, or is 
   )
   (tab, target) = (open_morning("Wednesday"), css(selector))
   tab.click("Hold College")
-  scrub_to(tab, 8, 20)
+  scrub_to(tab, at(8, 20))
   tab.set_frame_rate(4)
   tab.press_in("Play", "enter")
   if has_focus { tab.focus(target) } else { tab.hover(target) }

@@ -1,5 +1,6 @@
 import test_tabs { becomes_true, css, open_tab, wait }
 import ../driving { drawn_spans, row, scrub_to, time_shown }
+import ../rules/clock { at }
 
 with test_tabs
 
@@ -17,7 +18,7 @@ test "the clock plays at the chosen speed, and stays put when it's paused" {
 
 test "playing stops at the end of the day, and then starts again from dawn" {
   tab = open_tab("/")
-  scrub_to(tab, 18, 55)
+  scrub_to(tab, at(18, 55))
   tab.click("Play")
   wait(2s)
   expect time_shown(tab) == "19:00"
@@ -29,7 +30,7 @@ test "playing stops at the end of the day, and then starts again from dawn" {
 test "scrubbing pauses the clock, and moves the figures and the lines" {
   tab = open_tab("/")
   tab.click("Play")
-  scrub_to(tab, 9, 51)
+  scrub_to(tab, at(9, 51))
   wait(1s)
   expect time_shown(tab) == "09:51"
   expect row(tab, 2, ".ready, .upstream") == ["1,189", "–"]

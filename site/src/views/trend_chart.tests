@@ -1,5 +1,6 @@
 import test_tabs { BrowserTab, css, open_tab }
 import ../driving { other_prices, scrub_to, set_prices }
+import ../rules/clock { at }
 
 with test_tabs
 
@@ -14,7 +15,7 @@ fn end_of(tab: BrowserTab, line: Str) -> (F64, F64) {
 test "the chart draws gain and cost to one scale, up to now and as projected" {
   tab = open_tab("/")
   tab.click("Hold Guildhall")
-  scrub_to(tab, 12, 52)
+  scrub_to(tab, at(12, 52))
   expect tab.texts(css("figcaption span")) == ["Pieces $3", "Overtime and collections $40"]
 
   a_dollar = end_of(tab, ".projected .loss").1 / 98.75
@@ -32,16 +33,16 @@ test "the projected lines only cross over once the bad news has come" {
   tab.click("Wednesday: Nearly there")
   tab.click(css(".comparison .primary"))
   expect end_of(tab, ".projected .gain").1 > end_of(tab, ".projected .loss").1
-  scrub_to(tab, 9, 45)
+  scrub_to(tab, at(9, 45))
   expect end_of(tab, ".projected .gain").1 < end_of(tab, ".projected .loss").1
 }
 
 test "the projected lines are flat until there's news of anything to wait for" {
   tab = open_tab("/")
-  scrub_to(tab, 7, 33)
+  scrub_to(tab, at(7, 33))
   tab.click("Hold Guildhall")
   for line in [".projected .gain", ".projected .loss"] { expect end_of(tab, line).1 == 0.0 }
-  scrub_to(tab, 7, 34)
+  scrub_to(tab, at(7, 34))
   for line in [".projected .gain", ".projected .loss"] { expect end_of(tab, line).1 > 0.0 }
 }
 
@@ -49,7 +50,7 @@ test "the chart is drawn at the user's prices" {
   tab = open_tab("/")
   set_prices(tab, other_prices)
   tab.click("Hold Guildhall")
-  scrub_to(tab, 12, 52)
+  scrub_to(tab, at(12, 52))
   expect tab.texts(css("figcaption span")) == ["Pieces $4", "Overtime and collections $5"]
   a_dollar = end_of(tab, ".projected .loss").1 / 35.0
   expect (end_of(tab, ".projected .gain").1 / a_dollar - 100.6).abs() < 0.5
@@ -61,7 +62,7 @@ test "with no more news, the day follows its projected lines at each quarter of 
   line = each(".gain", ".loss")
   projected = corners(tab, ".projected {line}")
   for (hour, minute) in [(9, 45), (12, 45), (14, 30), (16, 15)] {
-    scrub_to(tab, hour, minute)
+    scrub_to(tab, at(hour, minute))
     expect corners(tab, ".so-far {line}").last() is some(reached) and projected.has(reached)
   }
 }

@@ -1,6 +1,6 @@
 import test_tabs { css, open_tab, wait }
 import ../driving { give_cutoff, number, other_prices, row, scrub_to, set_prices, time_shown }
-import ../rules/clock { day_ends, last_call }
+import ../rules/clock { at, day_ends, last_call }
 import ../rules/days { Day }
 import ../rules/holds { Hold }
 import ../rules/mornings { week }
@@ -48,7 +48,7 @@ test "a figure's tip says what it's made of" {
 test "picking a figure opens its morning with that hold, even over an earlier try" {
   tab = open_tab("/")
   tab.click("Hold Guildhall")
-  scrub_to(tab, 9, 20)
+  scrub_to(tab, at(9, 20))
   tab.click("Go now: Guildhall")
   tab.click("Friday: Snow")
   tab.click("Verdicts")
@@ -69,20 +69,20 @@ test "picking a figure adds its hold to the others, with no question if nothing 
 test "picking a figure leaves that van's order to go alone unless the user agrees" {
   tab = open_tab("/")
   tab.click("Hold Guildhall")
-  scrub_to(tab, 9, 20)
+  scrub_to(tab, at(9, 20))
   tab.click("Go now: Guildhall")
   tab.click("Verdicts")
   tab.click("−$23: watch Guildhall on Monday")
   tab.press("escape")
   tab.click("Replay")
-  scrub_to(tab, 9, 20)
+  scrub_to(tab, at(9, 20))
   expect row(tab, 2, ".worth") == ["−$56"]
 }
 
 test "picking a figure asks about a cut-off and an order to go, on whichever morning they are" {
   tab = open_tab("/")
   give_cutoff(tab, "Guildhall", "09:24")
-  scrub_to(tab, 9, 20)
+  scrub_to(tab, at(9, 20))
   tab.click("Go now: Guildhall")
   tab.click("Friday: Snow")
   tab.click("Verdicts")
@@ -135,7 +135,7 @@ test "a route that gained by a short wait isn't said never to have gained by wai
   tab = open_tab("/")
   tab.click("Friday: Snow")
   tab.click("Hold Trade Park")
-  scrub_to(tab, 9, 0)
+  scrub_to(tab, at(9, 0))
   tab.click("Go now: Trade Park")
   tab.click("Skip to the end")
   expect row(tab, 22, ".worth") == ["+$32"]
