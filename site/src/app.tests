@@ -1,6 +1,6 @@
 // Holds the whole page to the brief's rules.
 import test_tabs { BrowserTab, css, open_tab, wait }
-import ./driving { number, other_prices, row, scrub_to, set_prices, time_shown }
+import ./driving { number, open_morning, other_prices, row, scrub_to, set_prices, time_shown }
 import ./rules/clock { at }
 
 with test_tabs
@@ -9,8 +9,7 @@ const real_figures =
   ".route :is(.ready, .upstream, .back), .arrival, .bulletin, .census td:nth-child(2)"
 
 fn open_with_holds(morning: Str, browser: Str = "held") -> BrowserTab {
-  tab = open_tab("/", browser: browser)
-  tab.click(morning)
+  tab = open_morning(morning, browser: browser)
   tab.click(css(".comparison .primary"))
   tab
 }
@@ -23,7 +22,7 @@ test "the page opens on Monday, with every route on the board" {
 
 test "playing, jumping and rewinding to a time all show the same figures" {
   set_time_limit(120s)
-  morning = each("Wednesday: Nearly there", "Friday: Snow")
+  morning = each("Wednesday", "Friday")
   player = open_with_holds(morning)
   player.set_frame_rate(5)
   player.type("Speed", "Fast")
@@ -44,9 +43,8 @@ test "playing, jumping and rewinding to a time all show the same figures" {
 
 test "holds leave every figure of the recorded day as it was" {
   set_time_limit(120s)
-  held = open_with_holds("Friday: Snow")
-  plain = open_tab("/")
-  plain.click("Friday: Snow")
+  held = open_with_holds("Friday")
+  plain = open_morning("Friday")
   for hour in [8, 9, 13, 17, 19] {
     scrub_to(held, at(hour, 0))
     scrub_to(plain, at(hour, 0))
@@ -55,7 +53,7 @@ test "holds leave every figure of the recorded day as it was" {
 }
 
 test "before the decision, a trial shows no difference, even in its projections" {
-  tab = open_with_holds("Tuesday: Sorter jam")
+  tab = open_with_holds("Tuesday")
   scrub_to(tab, at(8, 9))
   expect tab.texts(css(".score dd:not(.both)"))
     == ["0", "0", "0m", "0m", "0", "0", "$0.00", "$0.00"]
@@ -126,7 +124,7 @@ test "the page stands up to random use" {
 }
 
 test "the replay fits a phone, a tablet and a small laptop" {
-  tab = open_with_holds("Friday: Snow")
+  tab = open_with_holds("Friday")
   for width in [390, 800, 1120] {
     tab.resize(width, 800)
     expect not tab.overflows_horizontally(css("html"))

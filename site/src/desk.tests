@@ -1,7 +1,7 @@
 // Drives the page beside a plain model of its clocks and holds, which is written from README.md.
 import random
 import test_tabs { BrowserTab, open_tab }
-import ./driving { enter_cutoff, row, scrub_to, time_shown }
+import ./driving { enter_cutoff, pick_morning, row, scrub_to, time_shown }
 import ./rules/clock { at, time_text }
 import ./rules/trips
 import ./words
@@ -178,7 +178,7 @@ fn follow(steps: [Step]) {
 
     edit model = models[shown]
     match step {
-      :choose(_) => tab.click("{model.morning.weekday}: {model.morning.title}")
+      :choose(_) => pick_morning(tab, model.morning.weekday)
       :scrub(time) => scrub(tab, edit model, time)
       :press_hold(van) => press_hold(tab, edit model, town.routes[van.number - 1])
       :press_go(van, time) => {

@@ -20,9 +20,13 @@ pub fn scrub_to(tab: BrowserTab, time: Minute) { tab.type("Time of day", "{time}
 
 pub fn scrub_dialog_to(tab: BrowserTab, time: Minute) { tab.type("Time in this history", "{time}") }
 
-pub fn open_morning(morning: Str) -> BrowserTab {
-  tab = open_tab("/")
-  tab.click(css(".mornings button", showing: morning))
+pub fn pick_morning(tab: BrowserTab, weekday: Str) {
+  tab.click(css(".mornings button", showing: weekday))
+}
+
+pub fn open_morning(weekday: Str, browser: Str = "tab") -> BrowserTab {
+  tab = open_tab("/", browser: browser)
+  pick_morning(tab, weekday)
   tab
 }
 

@@ -1,6 +1,6 @@
 // The page as it's used by someone who has only a keyboard.
 import test_tabs { BrowserTab, css, open_tab }
-import ./driving { scrub_to }
+import ./driving { open_morning, scrub_to }
 import ./rules/clock { at }
 import ./rules/town
 
@@ -73,13 +73,8 @@ fn times_in(text: Str) -> List<Text> {
 // Wednesday's and Friday's forecasts are wrong at 08:10, so the record wouldn't match their lanes.
 test "every time that a lane's tooltips give is in the route's dialog too" {
   set_time_limit(120s)
-  (morning, time) = each(
-    ("Wednesday: Nearly there", at(8, 10)),
-    ("Friday: Snow", at(8, 10)),
-    ("Friday: Snow", at(19, 0)),
-  )
-  tab = open_tab("/")
-  tab.click(morning)
+  (morning, time) = each(("Wednesday", at(8, 10)), ("Friday", at(8, 10)), ("Friday", at(19, 0)))
+  tab = open_morning(morning)
   tab.click("Hold Glasshouses")
   scrub_to(tab, time)
   tips = lane_tips(tab, 28)

@@ -1,6 +1,7 @@
 import test_tabs { css, open_tab }
 import ../driving {
-  drawn_spans, drawn_times, give_cutoff, open_morning, row, scrub_to, set_prices, worth_by_night,
+  drawn_spans, drawn_times, give_cutoff, open_morning, pick_morning, row, scrub_to, set_prices,
+  worth_by_night,
 }
 import ../rules/clock { at }
 import ../rules/mornings { week }
@@ -38,8 +39,7 @@ test "in a small window, Shift+Tab doesn't take the focus under the pinned clock
 }
 
 test "a held route's row counts its trial van's mail beside the real one's" {
-  tab = open_tab("/")
-  tab.click("Friday: Snow")
+  tab = open_morning("Friday")
   tab.click("Hold College")
   expect row(tab, 20, ".held-ready") == row(tab, 20, ".ready")
   scrub_to(tab, at(8, 41))
@@ -54,8 +54,7 @@ test "a held route's row counts its trial van's mail beside the real one's" {
 }
 
 test "the trial's figure follows an order to go, and isn't there before the hold" {
-  tab = open_tab("/")
-  tab.click("Friday: Snow")
+  tab = open_morning("Friday")
   tab.click("Hold College")
   scrub_to(tab, at(9, 10))
   tab.click("Go now: College")
@@ -130,8 +129,7 @@ test "a laptop shows 28 routes at once, and a larger one 35, even when they're h
 // Saturday has the largest figures, and Thursday the longest caption for a truck.
 test "on a phone, nothing on the board overlaps or is cut off" {
   set_time_limit(120s)
-  tab = open_tab("/")
-  tab.click(each("Thursday: Stray cage", "Saturday: Short-handed"))
+  tab = open_morning(each("Thursday", "Saturday"))
   tab.click(css(".comparison .primary"))
   give_cutoff(tab, "Wharf Lofts", "09:48")
   scrub_to(tab, at(9, 10))
@@ -166,7 +164,7 @@ test "where the lane is shortest, the labels above the routes keep clear of each
   for width in [760, 1100] {
     tab.resize(width, 800)
     for morning in week {
-      tab.click("{morning.weekday}: {morning.title}")
+      pick_morning(tab, morning.weekday)
       scrub_to(tab, at(10, 0))
       boxes = tab.bounding_boxes(css(".arrival, .pinned .rules span"))
       for index, box in boxes {

@@ -1,5 +1,5 @@
 import test_tabs { css, open_tab }
-import ../driving { drawn_spans, row, scrub_to }
+import ../driving { drawn_spans, open_morning, row, scrub_to }
 import ../rules/clock { at }
 
 with test_tabs
@@ -27,22 +27,19 @@ test "nothing gives a setback away before its news comes" {
 }
 
 test "a broken-down truck's arrival slips with each piece of news" {
-  tab = open_tab("/")
-  tab.click("Wednesday: Nearly there")
+  tab = open_morning("Wednesday")
   expect tab.texts(css(".arrival.late")) == ["08:38, 1 h 18 min late"]
   scrub_to(tab, at(9, 5))
   expect tab.texts(css(".arrival.late")) == ["09:53, 2 h 33 min late"]
 }
 
 test "a stray cage is told apart from a late truck" {
-  tab = open_tab("/")
-  tab.click("Thursday: Stray cage")
+  tab = open_morning("Thursday")
   expect tab.texts(css(".arrival.late")) == ["09:25, one cage 2 h 15 min late"]
 }
 
 test "a projected return moves when the snow comes, and not before" {
-  tab = open_tab("/")
-  tab.click("Friday: Snow")
+  tab = open_morning("Friday")
   at_first = row(tab, 36, ".back")
   scrub_to(tab, at(10, 29))
   expect row(tab, 36, ".back") == at_first
@@ -51,8 +48,7 @@ test "a projected return moves when the snow comes, and not before" {
 }
 
 test "trucks that are kept at the plant aren't drawn as on the road" {
-  tab = open_tab("/")
-  tab.click("Tuesday: Sorter jam")
+  tab = open_morning("Tuesday")
   expect drawn_spans(tab, ".truck .haul") == ["05:30-06:10"]
 }
 
@@ -78,8 +74,7 @@ test "once every real van has left, it says what they left without, whatever is 
 }
 
 test "pieces that are still on a truck aren't said to be left behind" {
-  tab = open_tab("/")
-  tab.click("Wednesday: Nearly there")
+  tab = open_morning("Wednesday")
   scrub_to(tab, at(9, 6))
   expect tab.has_text(css(".outlook"), "18 vans left without 6,032 pieces.")
 }

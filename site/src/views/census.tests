@@ -1,5 +1,5 @@
 import test_tabs { css, open_tab }
-import ../driving { number, scrub_to }
+import ../driving { number, open_morning, scrub_to }
 import ../rules/clock { at }
 
 with test_tabs
@@ -17,8 +17,7 @@ test "held mail waits on its shelf in the trial, and ends up delivered" {
 }
 
 test "both columns add up to what has entered, all through a day of snow" {
-  tab = open_tab("/")
-  tab.click("Friday: Snow")
+  tab = open_morning("Friday")
   tab.click(css(".comparison .primary"))
   for hour in 5..=19 {
     scrub_to(tab, at(hour, 0))
@@ -44,8 +43,7 @@ test "the bar shares out the real day's mail" {
 // Weir Gardens is held late, and College is sent early.
 test "the rows add up to the trial's mail that's ready or in a van" {
   set_time_limit(120s)
-  tab = open_tab("/")
-  tab.click(each("Wednesday: Nearly there", "Friday: Snow"))
+  tab = open_morning(each("Wednesday", "Friday"))
   for name in ["College", "Tannery", "Glasshouses"] { tab.click("Hold {name}") }
   scrub_to(tab, at(8, 30))
   tab.click("Hold Weir Gardens")

@@ -1,7 +1,7 @@
 // Changing a cut-off in a route's dialog.
 import test_tabs { BrowserTab, css }
 import ../driving {
-  enter_cutoff, give_cutoff, open_morning, row, scrub_dialog_to, scrub_to, time_shown,
+  enter_cutoff, give_cutoff, open_morning, pick_morning, row, scrub_dialog_to, scrub_to, time_shown,
   worth_by_night,
 }
 import ../rules/clock { at }
@@ -106,7 +106,7 @@ test "changes are shared and saved, count as one cut-off, and are skipped by Hol
   enter_cutoff(tab, "09:40")
   expect tab.is_visible("Cut-off of 09:40: set 0, skipped 17.")
   tab.reload()
-  tab.click("Wednesday: Nearly there")
+  pick_morning(tab, "Wednesday")
   scrub_to(tab, at(8, 30))
   expect worth_by_night(tab) == "+$38.85"
   tab.click("Clear holds")

@@ -35,8 +35,7 @@ test "the whole trial's worth is that of its rows, give or take their rounding" 
 }
 
 test "a hold that looked good turns bad as the truck slips" {
-  tab = open_tab("/")
-  tab.click("Wednesday: Nearly there")
+  tab = open_morning("Wednesday")
   tab.click(css(".comparison .primary"))
   expect number(by_night(tab)[3]) > 0
   scrub_to(tab, at(9, 45))

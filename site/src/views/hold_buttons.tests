@@ -1,5 +1,7 @@
 import test_tabs { css, open_tab, wait }
-import ../driving { drawn_spans, drawn_times, give_cutoff, open_morning, row, scrub_to, time_shown }
+import ../driving {
+  drawn_spans, drawn_times, give_cutoff, open_morning, pick_morning, row, scrub_to, time_shown,
+}
 import ../rules/clock { at }
 
 with test_tabs
@@ -72,9 +74,9 @@ test "a hold is kept through a rewind and a look at another morning, and shows i
   tab.click("Hold Guildhall")
   scrub_to(tab, at(8, 9))
   expect row(tab, 2, ".held-back").is_empty() and tab.count(css(".route .trial-trip")) == 0
-  tab.click("Friday: Snow")
+  pick_morning(tab, "Friday")
   expect tab.attribute("Hold Guildhall", "aria-pressed") == "false"
-  tab.click("Monday: Flat tire")
+  pick_morning(tab, "Monday")
   scrub_to(tab, at(8, 10))
   expect row(tab, 2, ".held-back") == ["16:25"]
 }
@@ -89,8 +91,7 @@ test "sending a van by the keyboard leaves the focus on its row" {
 
 test "Held asks only if there's an order to go, even one that lies ahead of the clock" {
   warning = "This also forgets your order to go at 09:09."
-  tab = open_tab("/")
-  tab.click("Tuesday: Sorter jam")
+  tab = open_morning("Tuesday")
   tab.click("Hold Guildhall")
   scrub_to(tab, at(9, 9))
   tab.click("Go now: Guildhall")

@@ -1,7 +1,7 @@
 import test_tabs { BrowserTab, css, open_tab }
 import ../driving {
-  enter_cutoff, give_cutoff, open_morning, other_prices, row, scrub_to, set_prices, time_shown,
-  worth_by_night,
+  enter_cutoff, give_cutoff, open_morning, other_prices, pick_morning, row, scrub_to, set_prices,
+  time_shown, worth_by_night,
 }
 import ../rules/clock { at }
 import ../rules/worth { Prices }
@@ -53,8 +53,7 @@ test "those that should pay are picked at the user's prices" {
 
 // Trade Park's mail should just make its van, until the truck won't start at 08:30.
 test "a route isn't offered for holding until the news makes it short" {
-  tab = open_tab("/")
-  tab.click("Wednesday: Nearly there")
+  tab = open_morning("Wednesday")
   tab.click("Hold 17 short routes")
   expect held(tab) == 17 and tab.attribute("Hold Trade Park", "aria-pressed") == "false"
   scrub_to(tab, at(8, 30))
@@ -63,8 +62,7 @@ test "a route isn't offered for holding until the news makes it short" {
 }
 
 test "those that should pay are picked by the news so far, and can turn out to lose" {
-  tab = open_tab("/")
-  tab.click("Wednesday: Nearly there")
+  tab = open_morning("Wednesday")
   pick(tab, "Those that should pay (17)")
   expect tab.count(css(".worth.gain")) == 17
   tab.click("Skip to the end")
@@ -114,10 +112,9 @@ test "the menu offers a rewind once the clock is past the decision, and that kee
 }
 
 test "Clear holds asks first, and counts decisions that lie ahead of the clock" {
-  tab = open_tab("/")
-  tab.click("Tuesday: Sorter jam")
+  tab = open_morning("Tuesday")
   tab.click("Hold Guildhall")
-  tab.click("Monday: Flat tire")
+  pick_morning(tab, "Monday")
   tab.click("Hold 30 short routes")
   scrub_to(tab, at(9, 0))
   tab.click("Go now: Guildhall")
@@ -137,7 +134,7 @@ test "Clear holds asks first, and counts decisions that lie ahead of the clock" 
   expect held(tab) == 0
   tab.reload()
   expect held(tab) == 0
-  tab.click("Tuesday: Sorter jam")
+  pick_morning(tab, "Tuesday")
   expect held(tab) == 1
   tab.click("Clear holds")
   expect tab.is_visible("This forgets 1 hold and 0 orders to go.")
@@ -190,7 +187,7 @@ test "one cut-off is given to every held van that hasn't one, and is only forgot
   expect tab.is_visible("Cut-off of 09:30: set 35, skipped 1.") and tab.is_focused("Hold several")
   expect worth_by_night(tab) == "+$1,751.15"
   tab.reload()
-  tab.click("Tuesday: Sorter jam")
+  pick_morning(tab, "Tuesday")
   expect worth_by_night(tab) == "+$1,751.15"
 
   saved = tab.stored(:local, "holds")

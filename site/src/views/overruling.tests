@@ -1,7 +1,7 @@
 // Giving a time to a van that has orders ahead of the clock.
 import test_tabs { BrowserTab, css, wait }
 import ../driving {
-  enter_cutoff, give_cutoff, open_morning, row, scrub_dialog_to, scrub_to, time_shown,
+  enter_cutoff, give_cutoff, open_morning, pick_morning, row, scrub_dialog_to, scrub_to, time_shown,
   worth_by_night,
 }
 import ../rules/clock { at }
@@ -90,7 +90,7 @@ test "a new time asks about every change that's ahead, even if it's the time tha
   expect outcome(tab) == ends_up
 
   tab.reload()
-  tab.click("Wednesday: Nearly there")
+  pick_morning(tab, "Wednesday")
   tab.click("Trays for College")
   expect outcome(tab) == ends_up
 }

@@ -48,8 +48,7 @@ test "a tray that came on time has no stall" {
 
 // The snow reaches the Orchards at 10:30.
 test "a route's collections only go wrong once the bad news has come" {
-  tab = open_tab("/")
-  tab.click("Friday: Snow")
+  tab = open_morning("Friday")
   tab.click("Hold Glasshouses")
   tab.click("Trays for Glasshouses")
   for (hour, minute) in [(8, 10), (10, 29)] {
@@ -85,8 +84,7 @@ test "so does one that misses the evening truck" {
 
 // The valley truck breaks down at 07:12. Until then, it's due well before the last truck.
 test "a route opens on the tray that's expected last, going by the news so far" {
-  tab = open_tab("/")
-  tab.click("Wednesday: Nearly there")
+  tab = open_morning("Wednesday")
   for (minute, code, truck) in [(11, "20-11", "last truck"), (12, "20-07", "valley truck")] {
     scrub_to(tab, at(7, minute))
     tab.click("Trays for College")
@@ -144,8 +142,7 @@ test "a route's dialog says when its tray should be ready, and when its vans sho
 }
 
 fn open_tray(morning: Str, code: Str, route: Str = "Market Cross") -> BrowserTab {
-  tab = open_tab("/")
-  tab.click(morning)
+  tab = open_morning(morning)
   tab.click("Trays for {route}")
   tab.click(css(".tray-button", showing: code))
   tab
@@ -156,7 +153,7 @@ const belt_news =
 
 test "a tray whose truck waits for other trays gives the news of what held those up" {
   why = "Its truck had to wait for other trays. {belt_news}"
-  tab = open_tray("Tuesday: Sorter jam", "01-07")
+  tab = open_tray("Tuesday", "01-07")
   scrub_dialog_to(tab, at(6, 29))
   expect tab.count(css(".stall, .cause")) == 0
   scrub_dialog_to(tab, at(6, 30))
@@ -168,13 +165,13 @@ test "a tray whose truck waits for other trays gives the news of what held those
 }
 
 test "a tray that met a setback itself gives just that one" {
-  tuesday = open_tray("Tuesday: Sorter jam", "01-11")
+  tuesday = open_tray("Tuesday", "01-11")
   scrub_dialog_to(tuesday, at(10, 0))
   expect tuesday.texts(css(".stall b, .cause")) == ["Plant sorter", belt_news]
   tuesday.click(css(".tray-button", showing: "01-01"))
   expect tuesday.count(css(".stall, .cause")) == 0
 
-  saturday = open_tray("Saturday: Short-handed", "01-12")
+  saturday = open_tray("Saturday", "01-12")
   scrub_dialog_to(saturday, at(10, 0))
   expect saturday.texts(css(".stall b, .cause")) == [
     "Plant dock",
@@ -185,7 +182,7 @@ test "a tray that met a setback itself gives just that one" {
 const chosen_stall = css(".tray-button[aria-pressed=true] .lost")
 
 test "a tray that stalls twice has both places marked, and their sum on its button" {
-  tab = open_tray("Saturday: Short-handed", "07-13", route: "Quayside")
+  tab = open_tray("Saturday", "07-13", route: "Quayside")
   scrub_dialog_to(tab, at(8, 45))
   expect tab.texts(css(".stall b")) == ["Plant dock"]
   expect tab.texts(chosen_stall) == ["stalled 40 min"]
@@ -203,7 +200,7 @@ test "a tray that stalls twice has both places marked, and their sum on its butt
 }
 
 test "a tray that queued behind late trays says so, and names what made them late" {
-  tab = open_tray("Tuesday: Sorter jam", "01-07")
+  tab = open_tray("Tuesday", "01-07")
   scrub_dialog_to(tab, at(19, 0))
   expect tab.texts(chosen_stall) == ["stalled 2 h 11 min"]
   expect tab.texts(css(".stall b, .cause")) == [
@@ -217,7 +214,7 @@ test "a tray that queued behind late trays says so, and names what made them lat
 }
 
 test "the clock's keys step through a tray's morning" {
-  tab = open_tray("Monday: Flat tire", "01-10")
+  tab = open_tray("Monday", "01-10")
   for (key, time) in [
     ("l", "08:25"), (",", "08:24"), ("j", "08:09"), (".", "08:10"), ("e", "19:00"), ("d", "08:10"),
     ("k", "08:20"), ("k", "08:20"),

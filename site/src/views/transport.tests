@@ -1,5 +1,5 @@
 import test_tabs { becomes_true, css, open_tab, wait }
-import ../driving { drawn_spans, row, scrub_to, time_shown }
+import ../driving { drawn_spans, pick_morning, row, scrub_to, time_shown }
 import ../rules/clock { at }
 
 with test_tabs
@@ -40,9 +40,9 @@ test "scrubbing pauses the clock, and moves the figures and the lines" {
 test "each morning keeps its own clock" {
   tab = open_tab("/")
   tab.click("Skip to the end")
-  tab.click("Friday: Snow")
+  pick_morning(tab, "Friday")
   expect time_shown(tab) == "08:10"
-  tab.click("Monday: Flat tire")
+  pick_morning(tab, "Monday")
   expect time_shown(tab) == "19:00"
   tab.click("Back to the decision at 08:10")
   expect time_shown(tab) == "08:10"

@@ -1,5 +1,5 @@
 import test_tabs { BrowserTab, css, open_tab }
-import ../driving { other_prices, scrub_to, set_prices }
+import ../driving { open_morning, other_prices, scrub_to, set_prices }
 import ../rules/clock { at }
 
 with test_tabs
@@ -29,8 +29,7 @@ test "the chart draws gain and cost to one scale, up to now and as projected" {
 }
 
 test "the projected lines only cross over once the bad news has come" {
-  tab = open_tab("/")
-  tab.click("Wednesday: Nearly there")
+  tab = open_morning("Wednesday")
   tab.click(css(".comparison .primary"))
   expect end_of(tab, ".projected .gain").1 > end_of(tab, ".projected .loss").1
   scrub_to(tab, at(9, 45))

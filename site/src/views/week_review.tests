@@ -1,5 +1,8 @@
 import test_tabs { css, open_tab, wait }
-import ../driving { give_cutoff, number, other_prices, row, scrub_to, set_prices, time_shown }
+import ../driving {
+  give_cutoff, number, open_morning, other_prices, pick_morning, row, scrub_to, set_prices,
+  time_shown,
+}
 import ../rules/clock { at, day_ends, last_call }
 import ../rules/days { Day }
 import ../rules/holds { Hold }
@@ -50,7 +53,7 @@ test "picking a figure opens its morning with that hold, even over an earlier tr
   tab.click("Hold Guildhall")
   scrub_to(tab, at(9, 20))
   tab.click("Go now: Guildhall")
-  tab.click("Friday: Snow")
+  pick_morning(tab, "Friday")
   tab.click("Verdicts")
   tab.click("−$23: watch Guildhall on Monday")
   tab.click("Replace")
@@ -84,7 +87,7 @@ test "picking a figure asks about a cut-off and an order to go, on whichever mor
   give_cutoff(tab, "Guildhall", "09:24")
   scrub_to(tab, at(9, 20))
   tab.click("Go now: Guildhall")
-  tab.click("Friday: Snow")
+  pick_morning(tab, "Friday")
   tab.click("Verdicts")
   tab.click("−$23: watch Guildhall on Monday")
   expect tab.has_text(
@@ -132,8 +135,7 @@ test "each verdict's total is that of its rows, give or take their rounding" {
 }
 
 test "a route that gained by a short wait isn't said never to have gained by waiting" {
-  tab = open_tab("/")
-  tab.click("Friday: Snow")
+  tab = open_morning("Friday")
   tab.click("Hold Trade Park")
   scrub_to(tab, at(9, 0))
   tab.click("Go now: Trade Park")
