@@ -42,6 +42,16 @@ pub fn give_cutoff(tab: BrowserTab, route: Str, time: Str) {
   tab.press("escape")
 }
 
+// What a route's dialog says of its van and its cut-off, and then of any refusal.
+pub fn said(tab: BrowserTab) -> Text {
+  "{tab.texts(css(".order [role=status]")).join(" ")} {refusal(tab)}".trim()
+}
+
+// These two are empty if nothing has been refused, or asked.
+pub fn refusal(tab: BrowserTab) -> Text { tab.texts(css(".refusal")).join(" ") }
+
+pub fn question(tab: BrowserTab) -> Text { tab.texts(css(".confirm p")).join(" ") }
+
 pub fn worth_by_night(tab: BrowserTab) -> Text { tab.texts(css(".net dd"))[1] }
 
 // Sets the prices under Verdicts, and goes back to the replay.

@@ -1,8 +1,8 @@
 // Changing a cut-off in a route's dialog.
 import test_tabs { BrowserTab, css }
 import ../driving {
-  enter_cutoff, give_cutoff, open_morning, pick_morning, row, scrub_dialog_to, scrub_to, time_shown,
-  worth_by_night,
+  enter_cutoff, give_cutoff, open_morning, pick_morning, question, refusal, row, said,
+  scrub_dialog_to, scrub_to, time_shown, worth_by_night,
 }
 import ../rules/clock { at }
 
@@ -15,11 +15,6 @@ fn open_with_cutoff(morning: Str, route: Str, time: Str, now: Int) -> BrowserTab
   enter_cutoff(tab, time)
   scrub_dialog_to(tab, now)
   tab
-}
-
-// What the dialog says of the cut-off, and then of any refusal.
-fn said(tab: BrowserTab) -> Text {
-  (tab.texts(css(".order [role=status]")) + tab.texts(css(".refusal"))).join(" ").trim()
 }
 
 // The row's cut-off and projected return, and the trial's worth by night.
@@ -117,7 +112,7 @@ test "a change doesn't bring back a hold that this tab hadn't heard was taken ba
   tab = open_with_cutoff("Tuesday", "Guildhall", "09:50", at(8, 20))
   tab.store(:local, "holds", `{"Tuesday":[]}`, is_heard: false)
   enter_cutoff(tab, "09:09")
-  expect tab.texts(css(".refusal")) == ["This van has no cut-off to change."]
+  expect refusal(tab) == "This van has no cut-off to change."
   expect row(tab, 2, ".cutoff, .held-back").is_empty()
 }
 
@@ -210,8 +205,7 @@ test "on a phone, the ways to change a cut-off fit, and a refusal doesn't move t
     tab.click(ten_more)
     before = tab.bounding_box(ten_more)
     tab.click(ten_more)
-    expect tab.has_text(css(".refusal"), "later than 12:00")
-      and tab.bounding_box(ten_more) == before
+    expect refusal(tab).contains("later than 12:00") and tab.bounding_box(ten_more) == before
     expect not tab.overflows_horizontally(css(".route-dialog, .choices, .choices td, .cutoff-form"))
   }
 }
@@ -228,7 +222,7 @@ test "every route's cut-off can have been changed in every minute" {
   scrub_dialog_to(tab, at(10, 1))
   expect said(tab) == "Its cut-off is 11:59, given at 10:01."
   tab.click(ten_more)
-  expect tab.texts(css(".confirm p"))[0].split_text("your change to").list().size == 1 + 117
+  expect question(tab).split_text("your change to").list().size == 1 + 117
   tab.click("Replace")
   expect said(tab) == "Its cut-off is 12:00, given at 10:01."
 

@@ -1,7 +1,7 @@
 import test_tabs { BrowserTab, css, open_tab }
 import ../driving {
-  enter_cutoff, give_cutoff, open_morning, other_prices, pick_morning, row, scrub_to, set_prices,
-  time_shown, worth_by_night,
+  enter_cutoff, give_cutoff, open_morning, other_prices, pick_morning, refusal, row, scrub_to,
+  set_prices, time_shown, worth_by_night,
 }
 import ../rules/clock { at }
 import ../rules/worth { Prices }
@@ -218,7 +218,7 @@ test "a cut-off for all refuses a bad time, skips vans that have left, and holds
   pick(tab, "Cut-off for all held vans")
   for (time, why) in [("08:40", "than the clock"), ("12:01", "than 12:00"), ("", "Give a time")] {
     enter_cutoff(tab, time)
-    expect tab.has_text(css(".refusal"), why) and tab.stored(:local, "holds") == saved
+    expect refusal(tab).contains(why) and tab.stored(:local, "holds") == saved
   }
 
   enter_cutoff(tab, "09:20")

@@ -1,14 +1,12 @@
 import test_tabs { BrowserTab, css, open_tab, wait }
 import ../driving {
-  enter_cutoff, give_cutoff, open_morning, row, scrub_dialog_to, scrub_to, set_prices, time_shown,
-  worth_by_night,
+  enter_cutoff, give_cutoff, open_morning, refusal, row, said, scrub_dialog_to, scrub_to,
+  set_prices, time_shown, worth_by_night,
 }
 import ../rules/clock { at }
 import ../rules/worth { Prices }
 
 with test_tabs
-
-const status = css(".order [role=status]")
 
 test "a cut-off holds a route until then, or until its mail is ready, but never sends it early" {
   (time, leaves, back, worth) = each(
@@ -20,7 +18,7 @@ test "a cut-off holds a route until then, or until its mail is ready, but never 
   tab = open_morning("Tuesday")
   tab.click("Trays for Guildhall")
   enter_cutoff(tab, time)
-  expect tab.is_visible("Its cut-off is {time}, given at 08:10.")
+  expect said(tab) == "Its cut-off is {time}, given at 08:10."
   expect tab.texts(css(".van .tried")) == ["Trial: out from {leaves} to {back}."]
   tab.press("escape")
   expect row(tab, 2, ".back, .cutoff, .held-back") == ["14:36", time, back]
@@ -38,7 +36,7 @@ test "a cut-off that's refused says why, and changes nothing" {
     scrub_to(tab, at(8, minute))
     tab.click("Trays for Guildhall")
     enter_cutoff(tab, time)
-    expect tab.texts(css(".refusal")) == [why]
+    expect refusal(tab) == why
     tab.press("escape")
     expect tab.attribute("Hold Guildhall", "aria-pressed") == "false"
     expect time_shown(tab) == "08:{minute}" and tab.stored(:local, "holds") is none
@@ -50,12 +48,12 @@ test "the reason for a refusal follows the clock, but the time isn't tried again
   scrub_to(tab, at(8, 30))
   tab.click("Trays for Guildhall")
   enter_cutoff(tab, "08:25")
-  expect tab.texts(css(".refusal")) == ["A cut-off has to be later than the clock."]
+  expect refusal(tab) == "A cut-off has to be later than the clock."
   scrub_dialog_to(tab, at(8, 20))
-  expect tab.texts(css(".refusal")).join("") == ""
+  expect refusal(tab) == ""
   expect tab.attribute("Hold Guildhall", "aria-pressed") == "false"
   scrub_dialog_to(tab, at(8, 42))
-  expect tab.texts(css(".refusal")) == ["This van has already left. Rewind to give it a cut-off."]
+  expect refusal(tab) == "This van has already left. Rewind to give it a cut-off."
 }
 
 test "the clock's keys are just letters in the cut-off's field" {
@@ -83,7 +81,7 @@ test "a cut-off changes nothing on the page before it's given, and holds through
 
   scrub_to(tab, at(9, 9))
   tab.click("Trays for College")
-  expect tab.count(css(".given")) == 0
+  expect said(tab).starts_with("Pick a time")
   enter_cutoff(tab, "09:25")
   expect tab.is_visible("A cut-off of 09:25 forgets your cut-off of 09:30 (given at 09:10).")
   tab.click("Keep mine")
@@ -133,7 +131,7 @@ test "a cut-off that this tab hadn't yet heard of isn't replaced" {
   saved = `{"Monday":[[2,{"decided":490,"cutoff":{"given":490,"time":560}}]]}`
   tab.store(:local, "holds", saved, is_heard: false)
   enter_cutoff(tab, "09:00")
-  expect tab.has_text(css(".refusal"), "already has a cut-off of 09:20")
+  expect refusal(tab).contains("already has a cut-off of 09:20")
 }
 
 fn choices_for(tab: BrowserTab, route: Str, part: Str = "tr") -> List<Text> {
@@ -172,7 +170,7 @@ test "a waiting van's choices begin at the clock, and picking one gives that cut
   tab.press_in("Cut-off at 09:29", "enter")
   expect tab.is_focused("Cut-off at 09:29")
   tab.click("Cut-off at 09:48")
-  expect tab.texts(status) == ["Its cut-off is 09:48, given at 09:10."]
+  expect said(tab) == "Its cut-off is 09:48, given at 09:10."
   tab.click("Cut-off at 09:29")
   tab.press("escape")
   expect row(tab, 2, ".cutoff, .held-back, .worth") == ["09:29", "15:56", "+$17"]
@@ -188,7 +186,7 @@ test "a van has choices until the minute that it leaves, and the focus outlasts 
 }
 
 test "from the minute that the trial's van leaves, its dialog says when, and invites nothing" {
-  (hold, leaves, said) = each(
+  (hold, leaves, has_left) = each(
     (`[]`, at(8, 42), "The van left at 08:42."),
     (`[[2,{"decided":490}]]`, at(9, 50), "The trial's van left at 09:50."),
     (`[[2,{"decided":490,"sent":540}]]`, at(9, 0), "The trial's van left at 09:00."),
@@ -197,12 +195,11 @@ test "from the minute that the trial's van leaves, its dialog says when, and inv
   tab.store(:local, "holds", `{"Tuesday":` + hold + `}`)
   scrub_to(tab, leaves - 1)
   tab.click("Trays for Guildhall")
-  expect tab.texts(status) == [
-    "Pick a time, or type one. A cut-off holds the van until then, or until its mail is all ready.",
-  ]
+  expect said(tab)
+    == "Pick a time, or type one. A cut-off holds the van until then, or until its mail is all ready."
   for key in [".", "e"] {
     tab.press_in("Close", key)
-    expect tab.texts(status) == [said]
+    expect said(tab) == has_left
   }
 }
 

@@ -1,10 +1,8 @@
 // Giving a van a time when another tab has got there first.
-import test_tabs { BrowserTab, css }
-import ../driving { enter_cutoff, open_morning, row }
+import test_tabs
+import ../driving { enter_cutoff, open_morning, refusal, row, said }
 
 with test_tabs
-
-fn refusal(tab: BrowserTab) -> Text { tab.texts(css(".refusal")).join("") }
 
 test "a first cut-off isn't refused if another tab has just given the same one" {
   is_sent_later = each(false, true)
@@ -52,6 +50,6 @@ test "a yes isn't said to have come too late if another tab has given the same t
 
   for each_tab in [other, tab] {
     each_tab.click("Replace")
-    expect each_tab.texts(css(".order [role=status]")) == ["Its cut-off is 09:09, given at 08:10."]
+    expect said(each_tab) == "Its cut-off is 09:09, given at 08:10."
   }
 }

@@ -1,16 +1,12 @@
 // Giving a time to a van that has orders ahead of the clock.
 import test_tabs { BrowserTab, css, wait }
 import ../driving {
-  enter_cutoff, give_cutoff, open_morning, pick_morning, row, scrub_dialog_to, scrub_to, time_shown,
-  worth_by_night,
+  enter_cutoff, give_cutoff, open_morning, pick_morning, question, refusal, row, said,
+  scrub_dialog_to, scrub_to, time_shown, worth_by_night,
 }
 import ../rules/clock { at }
 
 with test_tabs
-
-fn question(tab: BrowserTab) -> List<Text> { tab.texts(css(".confirm p")) }
-
-fn given(tab: BrowserTab) -> List<Text> { tab.texts(css(".given")) }
 
 // The trial's trip and its worth, once the day is over.
 fn outcome(tab: BrowserTab) -> Text {
@@ -49,7 +45,7 @@ test "a new time asks about an order to go that's ahead, and wins after a yes" {
   for answer in ["Keep mine", "Replace"] {
     expect row(tab, 2, ".cutoff").is_empty() and tab.stored(:local, "holds") == saved
     tab.click("Cut-off at 09:09")
-    expect question(tab) == ["A cut-off of 09:09 forgets your order to go at 08:45."]
+    expect question(tab) == "A cut-off of 09:09 forgets your order to go at 08:45."
     tab.click(answer)
     expect tab.count(css("dialog")) == 1 and tab.is_focused("Cut-off at 09:09")
   }
@@ -82,11 +78,10 @@ test "a new time asks about every change that's ahead, even if it's the time tha
   )
   tab = changed_and_rewound(at(8, 10))
   enter_cutoff(tab, time)
-  expect question(tab) == [
-    "A cut-off of {time} forgets your change to 09:36 (given at 08:30) and your change to 10:16 (given at 09:05).",
-  ]
+  expect question(tab)
+    == "A cut-off of {time} forgets your change to 09:36 (given at 08:30) and your change to 10:16 (given at 09:05)."
   if agrees { tab.click("Replace") } else { tab.press("escape") }
-  expect given(tab) == ["Its cut-off is {if agrees { time } else { "09:01" }}, given at 08:10."]
+  expect said(tab) == "Its cut-off is {if agrees { time } else { "09:01" }}, given at 08:10."
   expect outcome(tab) == ends_up
 
   tab.reload()
@@ -99,9 +94,9 @@ test "ten more minutes asks about just what's ahead, and leaves the earlier time
   set_time_limit(120s)
   tab = changed_and_rewound(at(8, 40))
   tab.click("Ten more minutes")
-  expect question(tab) == ["A cut-off of 09:46 forgets your change to 10:16 (given at 09:05)."]
+  expect question(tab) == "A cut-off of 09:46 forgets your change to 10:16 (given at 09:05)."
   tab.click("Replace")
-  expect given(tab) == ["Its cut-off is 09:46, given at 08:40."]
+  expect said(tab) == "Its cut-off is 09:46, given at 08:40."
   expect outcome(tab) == "Trial: out from 09:46 to 15:52. $0.00"
   for (now, shown) in [(at(8, 20), "09:01"), (at(8, 35), "09:36")] {
     scrub_dialog_to(tab, now)
@@ -118,13 +113,13 @@ test "the time that a row advises can replace a cut-off that's ahead, but a bad 
   scrub_dialog_to(tab, at(8, 10))
   expect row(tab, 2, ".advice") == ["Best: go 09:09, +$73"]
   enter_cutoff(tab, "12:01")
-  expect tab.texts(css(".refusal")) == ["A cut-off can't be later than 12:00."]
-  expect question(tab).is_empty()
+  expect refusal(tab) == "A cut-off can't be later than 12:00."
+  expect question(tab) == ""
 
   tab.click("Cut-off at 09:09")
-  expect question(tab) == ["A cut-off of 09:09 forgets your cut-off of 09:50 (given at 08:30)."]
+  expect question(tab) == "A cut-off of 09:09 forgets your cut-off of 09:50 (given at 08:30)."
   tab.click("Replace")
-  expect given(tab) == ["Its cut-off is 09:09, given at 08:10."]
+  expect said(tab) == "Its cut-off is 09:09, given at 08:10."
   expect tab.attribute("Hold Guildhall", "data-tip") == "Held from 08:10. Press to take that back."
   expect outcome(tab) == "Trial: out from 09:09 to 15:28. +$72.75"
 }
@@ -134,7 +129,7 @@ test "after a yes, the time that a van already has dates from this minute" {
   tab = changed_and_rewound(at(8, 20))
   enter_cutoff(tab, "09:01")
   tab.click("Replace")
-  expect given(tab) == ["Its cut-off is 09:01, given at 08:20."]
+  expect said(tab) == "Its cut-off is 09:01, given at 08:20."
 }
 
 test "ten more minutes asks nothing if it's refused, and a rewind alone asks nothing" {
@@ -143,13 +138,13 @@ test "ten more minutes asks nothing if it's refused, and a rewind alone asks not
   tab.store(:local, "holds", `{"Tuesday":[[2,{` + saved + `}]]}`)
   tab.click("Trays for Guildhall")
   tab.click("Ten more minutes")
-  expect tab.texts(css(".refusal")) == ["A cut-off can't be later than 12:00."]
-  expect question(tab).is_empty()
+  expect refusal(tab) == "A cut-off can't be later than 12:00."
+  expect question(tab) == ""
   scrub_dialog_to(tab, at(8, 45))
   enter_cutoff(tab, "09:09")
-  expect tab.has_text(css(".refusal"), "already left") and question(tab).is_empty()
+  expect refusal(tab).contains("already left") and question(tab) == ""
   scrub_dialog_to(tab, at(8, 44))
-  expect tab.texts(css(".refusal, .confirm")).join("") == ""
+  expect refusal(tab) == "" and question(tab) == ""
 }
 
 test "the question pauses the clock, and the clock's keys can't move it meanwhile" {
@@ -164,7 +159,7 @@ test "the question pauses the clock, and the clock's keys can't move it meanwhil
   wait(5s)
   tab.click("Replace")
   wait(1s)
-  expect time_shown(tab) == asked and given(tab) == ["Its cut-off is 09:09, given at {asked}."]
+  expect time_shown(tab) == asked and said(tab) == "Its cut-off is 09:09, given at {asked}."
 }
 
 test "a yes changes nothing if another tab has changed that hold, whether or not this one heard" {
@@ -179,16 +174,11 @@ test "a yes changes nothing if another tab has changed that hold, whether or not
   tab.click("Cut-off at 09:09")
   tab.store(:local, "holds", `{"Tuesday":` + changed + `}`, is_heard: is_heard)
   tab.click("Replace")
-  expect tab.has_text(
-    css(".order"),
-    "Another tab has changed this hold, so your time wasn't given.",
-  )
-  expect given(tab).is_empty() and tab.count(css("dialog")) == 1
+  expect said(tab).starts_with("Pick a time")
+  expect said(tab).ends_with("Another tab has changed this hold, so your time wasn't given.")
+  expect tab.count(css("dialog")) == 1
   scrub_dialog_to(tab, at(9, 0))
-  expect tab.has_text(
-    css(".order"),
-    if changed == "[]" { "left at 08:42" } else { "left at 08:44" },
-  )
+  expect said(tab).contains(if changed == "[]" { "left at 08:42" } else { "left at 08:44" })
 }
 
 test "a yes still counts if another tab has only changed another route" {
@@ -214,7 +204,7 @@ test "an order ahead that this tab hadn't yet heard of is asked about" {
   saved = `{"Tuesday":[[2,{"decided":490,"sent":525` + cutoff + `}]]}`
   tab.store(:local, "holds", saved, is_heard: false)
   tab.click(press)
-  expect question(tab) == ["A cut-off of 09:09 forgets your order to go at 08:45."]
+  expect question(tab) == "A cut-off of 09:09 forgets your order to go at 08:45."
 }
 
 test "a question lists an order to go, a first cut-off and a change, in that order" {
@@ -231,10 +221,9 @@ test "a question lists an order to go, a first cut-off and a change, in that ord
   scrub_to(tab, at(8, 10))
   tab.click("Trays for College")
   enter_cutoff(tab, "09:10")
-  expect question(tab) == [
-    "A cut-off of 09:10 forgets your order to go at 09:00, your cut-off of 09:01 (given at 08:20) "
-      + "and your change to 09:36 (given at 08:30).",
-  ]
+  expect question(tab)
+    == "A cut-off of 09:10 forgets your order to go at 09:00, your cut-off of 09:01 (given at 08:20) "
+      + "and your change to 09:36 (given at 08:30)."
   tab.click("Replace")
   expect outcome(tab) == "Trial: out from 09:10 to 15:16. $0.00"
 }
@@ -249,17 +238,16 @@ test "an older version's change, from after its van was cut off, only counts as 
   )
   scrub_to(tab, at(9, 6))
   tab.click("Trays for College")
-  expect tab.texts(css(".order [role=status]"))
-    == ["The trial's van left at 08:50. Its cut-off is 08:50, given at 08:10."]
+  expect said(tab) == "The trial's van left at 08:50. Its cut-off is 08:50, given at 08:10."
   tab.press("escape")
   tab.click("Hold College")
-  expect question(tab) == ["This also forgets your cut-off of 08:50."]
+  expect question(tab) == "This also forgets your cut-off of 08:50."
   tab.click("Keep mine")
 
   scrub_to(tab, at(8, 20))
   tab.click("Trays for College")
   tab.click("Ten more minutes")
-  expect question(tab) == ["A cut-off of 09:00 forgets your change to 10:16 (given at 09:00)."]
+  expect question(tab) == "A cut-off of 09:00 forgets your change to 10:16 (given at 09:00)."
   tab.click("Replace")
 
   // The late trays are expected in time for it, until the truck won't start at 08:30.
