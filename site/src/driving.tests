@@ -11,8 +11,10 @@
 //   Done, if held   10:41  11:46  12:52  14:07  15:14  16:19  16:25
 //
 // Its collections are after street 2, by 11:15, and after street 4, by 13:30.
+import json
 import test_tabs { BrowserTab, css, open_tab, role }
-import ./rules/clock { Minute, time_text }
+import ./rules/clock { Minute, at, time_text }
+import ./rules/holds { Cutoff, Hold, Holds }
 import ./rules/worth { Prices }
 
 // These move the clock by the board's slider, and by the one in a route's dialog.
@@ -51,6 +53,25 @@ pub fn said(tab: BrowserTab) -> Text {
 pub fn refusal(tab: BrowserTab) -> Text { tab.texts(css(".refusal")).join(" ") }
 
 pub fn question(tab: BrowserTab) -> Text { tab.texts(css(".confirm p")).join(" ") }
+
+// A hold that was made as the morning opened, at 08:10, along with any cut-off.
+pub fn opening_hold(sent: Minute? = none, cutoff: Minute? = none) -> Hold {
+  cutoffs = [cutoff].filter_map(time => Cutoff { given: at(8, 10), time: try time })
+  Hold { decided: at(8, 10), sent, cutoffs }
+}
+
+// These save over all of the week's holds, as another tab might. A tab that's frozen doesn't hear.
+pub fn save_hold(tab: BrowserTab, weekday: Str, route: Int, hold: Hold?, is_heard: Bool = true) {
+  var held: Holds = Map()
+  if hold is some(made) { held[route] = made }
+  save_holds(tab, weekday, held, is_heard: is_heard)
+}
+
+pub fn save_holds(tab: BrowserTab, weekday: Str, held: Holds, is_heard: Bool = true) {
+  var filed = Map<Text, Holds>()
+  filed[weekday] = held
+  tab.store(:local, "holds", json.encode(filed), is_heard: is_heard)
+}
 
 pub fn worth_by_night(tab: BrowserTab) -> Text { tab.texts(css(".net dd"))[1] }
 

@@ -1,10 +1,12 @@
 // Changing a cut-off in a route's dialog.
 import test_tabs { BrowserTab, css }
 import ../driving {
-  enter_cutoff, give_cutoff, open_morning, pick_morning, question, refusal, row, said,
-  scrub_dialog_to, scrub_to, time_shown, worth_by_night,
+  enter_cutoff, give_cutoff, open_morning, opening_hold, pick_morning, question, refusal, row, said,
+  save_hold, save_holds, scrub_dialog_to, scrub_to, time_shown, worth_by_night,
 }
 import ../rules/clock { at }
+import ../rules/holds { Cutoff, Hold }
+import ../rules/town
 
 with test_tabs
 
@@ -110,7 +112,7 @@ test "changes are shared and saved, count as one cut-off, and are skipped by Hol
 
 test "a change doesn't bring back a hold that this tab hadn't heard was taken back" {
   tab = open_with_cutoff("Tuesday", "Guildhall", "09:50", at(8, 20))
-  tab.store(:local, "holds", `{"Tuesday":[]}`, is_heard: false)
+  save_hold(tab, "Tuesday", 2, none, is_heard: false)
   enter_cutoff(tab, "09:09")
   expect refusal(tab) == "This van has no cut-off to change."
   expect row(tab, 2, ".cutoff, .held-back").is_empty()
@@ -190,8 +192,7 @@ test "ten more minutes is refused if the cut-off still wouldn't be later than th
 
 test "ten more minutes adds to a change that this tab hadn't yet heard of" {
   tab = open_with_cutoff("Tuesday", "Guildhall", "08:50", at(8, 10))
-  saved = `{"Tuesday":[[2,{"decided":490,"cutoff":{"given":490,"time":560}}]]}`
-  tab.store(:local, "holds", saved, is_heard: false)
+  save_hold(tab, "Tuesday", 2, opening_hold(cutoff: at(9, 20)), is_heard: false)
   tab.click(ten_more)
   expect said(tab) == "Its cut-off is 09:30, given at 08:10."
 }
@@ -213,11 +214,11 @@ test "on a phone, the ways to change a cut-off fit, and a refusal doesn't move t
 // This is the most that a morning can hold. The cut-offs go back and forth between 11:59 and 12:00.
 test "every route's cut-off can have been changed in every minute" {
   set_time_limit(120s)
-  changes = List.filled_by(418, index => "\{\"given\":{301 + index},\"time\":{719 + index % 2}}")
-  hold = `{"decided":300,"cutoff":{"given":300,"time":720},"changes":[` + changes.join(",") + "]}"
-  holds = List.filled_by(36, index => "[{index + 1},{hold}]")
+  cutoffs =
+    List.filled_by(419, index => Cutoff { given: at(5, 0) + index, time: at(12, 0) - index % 2 })
+  hold = Hold { decided: at(5, 0), cutoffs }
   tab = open_morning("Wednesday")
-  tab.store(:local, "holds", `{"Wednesday":[` + holds.join(",") + "]}")
+  save_holds(tab, "Wednesday", Map.of(town.routes, route => (route.number, hold)))
   tab.click("Trays for College")
   scrub_dialog_to(tab, at(10, 1))
   expect said(tab) == "Its cut-off is 11:59, given at 10:01."

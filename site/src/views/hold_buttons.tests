@@ -1,6 +1,7 @@
 import test_tabs { css, open_tab, wait }
 import ../driving {
-  drawn_spans, drawn_times, give_cutoff, open_morning, pick_morning, row, scrub_to, time_shown,
+  drawn_spans, drawn_times, give_cutoff, open_morning, opening_hold, pick_morning, row, save_hold,
+  scrub_to, time_shown,
 }
 import ../rules/clock { at }
 
@@ -116,7 +117,7 @@ test "Held asks only if there's an order to go, even one that lies ahead of the 
 test "Held asks about an order to go that this tab hadn't yet heard of" {
   tab = open_tab("/")
   tab.click("Hold Guildhall")
-  tab.store(:local, "holds", `{"Monday":[[2,{"decided":490,"sent":560}]]}`, is_heard: false)
+  save_hold(tab, "Monday", 2, opening_hold(sent: at(9, 20)), is_heard: false)
   tab.click("Hold Guildhall")
   expect tab.is_visible("This also forgets your order to go at 09:20.")
   tab.press("escape")

@@ -1,9 +1,10 @@
 import test_tabs { BrowserTab, css, open_tab, wait }
 import ../driving {
-  enter_cutoff, give_cutoff, open_morning, refusal, row, said, scrub_dialog_to, scrub_to,
-  set_prices, time_shown, worth_by_night,
+  enter_cutoff, give_cutoff, open_morning, opening_hold, refusal, row, said, save_hold,
+  scrub_dialog_to, scrub_to, set_prices, time_shown, worth_by_night,
 }
 import ../rules/clock { at }
+import ../rules/holds { Cutoff, Hold }
 import ../rules/worth { Prices }
 
 with test_tabs
@@ -103,9 +104,12 @@ test "a cut-off is added to a hold that was saved without one, and reaches other
 
 test "a saved cut-off shows the time that it had at each minute, and questions give its last" {
   tab = open_morning("Wednesday")
-  first = `"decided":490,"cutoff":{"given":490,"time":541}`
-  changes = `"changes":[{"given":510,"time":576},{"given":545,"time":616}]`
-  tab.store(:local, "holds", `{"Wednesday":[[20,{` + "{first},{changes}" + `}]]}`)
+  cutoffs: List<Cutoff> = [
+    Cutoff { given: at(8, 10), time: at(9, 1) },
+    Cutoff { given: at(8, 30), time: at(9, 36) },
+    Cutoff { given: at(9, 5), time: at(10, 16) },
+  ]
+  save_hold(tab, "Wednesday", 20, Hold { decided: at(8, 10), cutoffs })
   for (now, time, back) in [
     (at(9, 5), "10:16", "16:48"),
     (at(9, 4), "09:36", "16:08"),
@@ -128,8 +132,7 @@ test "a saved cut-off shows the time that it had at each minute, and questions g
 test "a cut-off that this tab hadn't yet heard of isn't replaced" {
   tab = open_tab("/")
   tab.click("Trays for Guildhall")
-  saved = `{"Monday":[[2,{"decided":490,"cutoff":{"given":490,"time":560}}]]}`
-  tab.store(:local, "holds", saved, is_heard: false)
+  save_hold(tab, "Monday", 2, opening_hold(cutoff: at(9, 20)), is_heard: false)
   enter_cutoff(tab, "09:00")
   expect refusal(tab).contains("already has a cut-off of 09:20")
 }
@@ -186,13 +189,13 @@ test "a van has choices until the minute that it leaves, and the focus outlasts 
 }
 
 test "from the minute that the trial's van leaves, its dialog says when, and invites nothing" {
-  (hold, leaves, has_left) = each(
-    (`[]`, at(8, 42), "The van left at 08:42."),
-    (`[[2,{"decided":490}]]`, at(9, 50), "The trial's van left at 09:50."),
-    (`[[2,{"decided":490,"sent":540}]]`, at(9, 0), "The trial's van left at 09:00."),
+  (hold, leaves, has_left) = each<(Hold?, Int, Text)>(
+    (none, at(8, 42), "The van left at 08:42."),
+    (some(opening_hold()), at(9, 50), "The trial's van left at 09:50."),
+    (some(opening_hold(sent: at(9, 0))), at(9, 0), "The trial's van left at 09:00."),
   )
   tab = open_morning("Tuesday")
-  tab.store(:local, "holds", `{"Tuesday":` + hold + `}`)
+  save_hold(tab, "Tuesday", 2, hold)
   scrub_to(tab, leaves - 1)
   tab.click("Trays for Guildhall")
   expect said(tab)

@@ -1,10 +1,11 @@
 // Giving a time to a van that has orders ahead of the clock.
 import test_tabs { BrowserTab, css, wait }
 import ../driving {
-  enter_cutoff, give_cutoff, open_morning, pick_morning, question, refusal, row, said,
-  scrub_dialog_to, scrub_to, time_shown, worth_by_night,
+  enter_cutoff, give_cutoff, open_morning, opening_hold, pick_morning, question, refusal, row, said,
+  save_hold, scrub_dialog_to, scrub_to, time_shown, worth_by_night,
 }
 import ../rules/clock { at }
+import ../rules/holds { Hold }
 
 with test_tabs
 
@@ -134,8 +135,7 @@ test "after a yes, the time that a van already has dates from this minute" {
 
 test "ten more minutes asks nothing if it's refused, and a rewind alone asks nothing" {
   tab = open_morning("Tuesday")
-  saved = `"decided":490,"sent":525,"cutoff":{"given":490,"time":720}`
-  tab.store(:local, "holds", `{"Tuesday":[[2,{` + saved + `}]]}`)
+  save_hold(tab, "Tuesday", 2, opening_hold(sent: at(8, 45), cutoff: at(12, 0)))
   tab.click("Trays for Guildhall")
   tab.click("Ten more minutes")
   expect refusal(tab) == "A cut-off can't be later than 12:00."
@@ -164,21 +164,21 @@ test "the question pauses the clock, and the clock's keys can't move it meanwhil
 
 test "a yes changes nothing if another tab has changed that hold, whether or not this one heard" {
   set_time_limit(120s)
-  (changed, is_heard) = each(
-    (`[[2,{"decided":490,"sent":524}]]`, true),
-    (`[[2,{"decided":490,"sent":524}]]`, false),
-    (`[]`, true),
+  (changed, is_heard) = each<(Hold?, Bool)>(
+    (some(opening_hold(sent: at(8, 44))), true),
+    (some(opening_hold(sent: at(8, 44))), false),
+    (none, true),
   )
   tab = sent_and_rewound()
   tab.click("Trays for Guildhall")
   tab.click("Cut-off at 09:09")
-  tab.store(:local, "holds", `{"Tuesday":` + changed + `}`, is_heard: is_heard)
+  save_hold(tab, "Tuesday", 2, changed, is_heard: is_heard)
   tab.click("Replace")
   expect said(tab).starts_with("Pick a time")
   expect said(tab).ends_with("Another tab has changed this hold, so your time wasn't given.")
   expect tab.count(css("dialog")) == 1
   scrub_dialog_to(tab, at(9, 0))
-  expect said(tab).contains(if changed == "[]" { "left at 08:42" } else { "left at 08:44" })
+  expect said(tab).contains(if changed is none { "left at 08:42" } else { "left at 08:44" })
 }
 
 test "a yes still counts if another tab has only changed another route" {
@@ -194,15 +194,14 @@ test "a yes still counts if another tab has only changed another route" {
 test "an order ahead that this tab hadn't yet heard of is asked about" {
   set_time_limit(120s)
   (cutoff, press) = each(
-    ("", "Cut-off at 09:09"),
-    (`,"cutoff":{"given":490,"time":539}`, "Cut-off at 09:09"),
-    (`,"cutoff":{"given":490,"time":539}`, "Ten more minutes"),
+    (none, "Cut-off at 09:09"),
+    (some(at(8, 59)), "Cut-off at 09:09"),
+    (some(at(8, 59)), "Ten more minutes"),
   )
   tab = open_morning("Tuesday")
   tab.click("Trays for Guildhall")
-  if cutoff != "" { enter_cutoff(tab, "08:50") }
-  saved = `{"Tuesday":[[2,{"decided":490,"sent":525` + cutoff + `}]]}`
-  tab.store(:local, "holds", saved, is_heard: false)
+  if cutoff is not none { enter_cutoff(tab, "08:50") }
+  save_hold(tab, "Tuesday", 2, opening_hold(sent: at(8, 45), cutoff: cutoff), is_heard: false)
   tab.click(press)
   expect question(tab) == "A cut-off of 09:09 forgets your order to go at 08:45."
 }
