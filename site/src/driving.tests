@@ -44,6 +44,25 @@ pub fn give_cutoff(tab: BrowserTab, route: Str, time: Str) {
   tab.press("escape")
 }
 
+// Gives a cut-off at 08:10, and opens the route's dialog at `now`.
+pub fn open_with_cutoff(morning: Str, route: Str, time: Str, now: Minute) -> BrowserTab {
+  tab = open_morning(morning)
+  tab.click("Trays for {route}")
+  enter_cutoff(tab, time)
+  scrub_dialog_to(tab, now)
+  tab
+}
+
+// Guildhall is held on Tuesday and sent at 08:45, and the clock is back at 08:10.
+pub fn sent_and_rewound() -> BrowserTab {
+  tab = open_morning("Tuesday")
+  tab.click("Hold Guildhall")
+  scrub_to(tab, at(8, 45))
+  tab.click("Go now: Guildhall")
+  scrub_to(tab, at(8, 10))
+  tab
+}
+
 // What a route's dialog says of its van and its cut-off, and then of any refusal.
 pub fn said(tab: BrowserTab) -> Text {
   "{tab.texts(css(".order [role=status]")).join(" ")} {refusal(tab)}".trim()

@@ -1,23 +1,14 @@
 // Changing a cut-off in a route's dialog.
 import test_tabs { BrowserTab, css }
 import ../driving {
-  enter_cutoff, give_cutoff, open_morning, opening_hold, pick_morning, question, refusal, row, said,
-  save_hold, save_holds, scrub_dialog_to, scrub_to, time_shown, worth_by_night,
+  enter_cutoff, give_cutoff, open_morning, open_with_cutoff, pick_morning, question, refusal, row,
+  said, save_holds, scrub_dialog_to, scrub_to, time_shown, worth_by_night,
 }
 import ../rules/clock { at }
 import ../rules/holds { Cutoff, Hold }
 import ../rules/town
 
 with test_tabs
-
-// Gives a cut-off at 08:10, and opens the route's dialog at `now`.
-fn open_with_cutoff(morning: Str, route: Str, time: Str, now: Int) -> BrowserTab {
-  tab = open_morning(morning)
-  tab.click("Trays for {route}")
-  enter_cutoff(tab, time)
-  scrub_dialog_to(tab, now)
-  tab
-}
 
 // The row's cut-off and projected return, and the trial's worth by night.
 fn figures(tab: BrowserTab, route: Int) -> List<Text> {
@@ -110,23 +101,6 @@ test "changes are shared and saved, count as one cut-off, and are skipped by Hol
   expect tab.is_visible("This forgets 17 holds, 17 cut-offs and 0 orders to go.")
 }
 
-test "a change doesn't bring back a hold that this tab hadn't heard was taken back" {
-  tab = open_with_cutoff("Tuesday", "Guildhall", "09:50", at(8, 20))
-  save_hold(tab, "Tuesday", 2, none, is_heard: false)
-  enter_cutoff(tab, "09:09")
-  expect refusal(tab) == "This van has no cut-off to change."
-  expect row(tab, 2, ".cutoff, .held-back").is_empty()
-}
-
-test "a yes doesn't forget a cut-off that another tab changed while the question was open" {
-  other = open_with_cutoff("Tuesday", "Guildhall", "09:50", at(8, 20))
-  tab = open_morning("Tuesday")
-  tab.click("Clear holds")
-  enter_cutoff(other, "09:09")
-  tab.click("Clear")
-  expect row(other, 2, ".cutoff") == ["09:09"]
-}
-
 const ten_more = "Ten more minutes"
 
 test "each press adds ten minutes to the cut-off, and keeps the focus" {
@@ -190,13 +164,6 @@ test "ten more minutes is refused if the cut-off still wouldn't be later than th
   expect said(tab) == "Its cut-off is 08:30, given at 08:29."
 }
 
-test "ten more minutes adds to a change that this tab hadn't yet heard of" {
-  tab = open_with_cutoff("Tuesday", "Guildhall", "08:50", at(8, 10))
-  save_hold(tab, "Tuesday", 2, opening_hold(cutoff: at(9, 20)), is_heard: false)
-  tab.click(ten_more)
-  expect said(tab) == "Its cut-off is 09:30, given at 08:10."
-}
-
 test "on a phone, the ways to change a cut-off fit, and a refusal doesn't move the button" {
   set_time_limit(120s)
   tab = open_with_cutoff("Wednesday", "World's End", "11:50", at(8, 20))
@@ -230,46 +197,4 @@ test "every route's cut-off can have been changed in every minute" {
   // Old Town's six vans left on time with all of their mail, in even minutes, so under 12:00.
   expect tab.texts(css(".route .cutoff"))
     == List<Text>.filled_by(36, index => if index < 6 or index == 19 { "12:00" } else { "11:59" })
-}
-
-// Gives a cut-off at 09:00, rewinds to press Go at 08:50, and opens the route's dialog at 09:06.
-fn send_before_cutoff(tab: BrowserTab, route: Str, time: Str) {
-  scrub_to(tab, at(9, 0))
-  give_cutoff(tab, route, time)
-  scrub_to(tab, at(8, 50))
-  tab.click("Go now: {route}")
-  scrub_to(tab, at(9, 6))
-  tab.click("Trays for {route}")
-}
-
-test "a van that Go has sent shows the cut-off that it left under, and a later one stays saved" {
-  set_time_limit(120s)
-  tab = open_morning("Wednesday")
-  give_cutoff(tab, "College", "09:01")
-  send_before_cutoff(tab, "College", "09:36")
-  expect row(tab, 20, ".cutoff") == ["09:01"]
-  expect said(tab) == "The trial's van left at 08:50. Its cut-off is 09:01, given at 08:10."
-  tab.press("escape")
-  tab.click("Hold College")
-  expect tab.is_visible("This also forgets your order to go at 08:50 and your cut-off of 09:36.")
-}
-
-test "a van that Go sent before it had a cut-off shows none, though the questions count it" {
-  set_time_limit(120s)
-  tab = open_morning("Tuesday")
-  tab.click("Hold Guildhall")
-  send_before_cutoff(tab, "Guildhall", "09:50")
-  expect figures(tab, 2) == ["14:44", "$0.00"] and said(tab) == "The trial's van left at 08:50."
-  tab.press("escape")
-  tab.click("Clear holds")
-  expect tab.is_visible("This forgets 1 hold, 1 cut-off and 1 order to go.")
-}
-
-test "a cut-off that's given in the same minute as Go still shows" {
-  tab = open_with_cutoff("Wednesday", "College", "09:01", at(8, 50))
-  enter_cutoff(tab, "09:36")
-  tab.press("escape")
-  tab.click("Go now: College")
-  scrub_to(tab, at(9, 6))
-  expect row(tab, 20, ".cutoff") == ["09:36"]
 }

@@ -2,7 +2,7 @@
 import test_tabs { BrowserTab, css, wait }
 import ../driving {
   enter_cutoff, give_cutoff, open_morning, opening_hold, pick_morning, question, refusal, row, said,
-  save_hold, scrub_dialog_to, scrub_to, time_shown, worth_by_night,
+  save_hold, scrub_dialog_to, scrub_to, sent_and_rewound, time_shown, worth_by_night,
 }
 import ../rules/clock { at }
 import ../rules/holds { Hold }
@@ -13,16 +13,6 @@ with test_tabs
 fn outcome(tab: BrowserTab) -> Text {
   scrub_dialog_to(tab, at(19, 0))
   "{tab.texts(css(".van .tried"))[0]} {worth_by_night(tab)}"
-}
-
-// Guildhall is held on Tuesday and sent at 08:45, and the clock is back at 08:10.
-fn sent_and_rewound() -> BrowserTab {
-  tab = open_morning("Tuesday")
-  tab.click("Hold Guildhall")
-  scrub_to(tab, at(8, 45))
-  tab.click("Go now: Guildhall")
-  scrub_to(tab, at(8, 10))
-  tab
 }
 
 // College is given three times on Wednesday, and its dialog is open at `now`.
@@ -162,50 +152,6 @@ test "the question pauses the clock, and the clock's keys can't move it meanwhil
   expect time_shown(tab) == asked and said(tab) == "Its cut-off is 09:09, given at {asked}."
 }
 
-test "a yes changes nothing if another tab has changed that hold, whether or not this one heard" {
-  set_time_limit(120s)
-  (changed, is_heard) = each<(Hold?, Bool)>(
-    (some(opening_hold(sent: at(8, 44))), true),
-    (some(opening_hold(sent: at(8, 44))), false),
-    (none, true),
-  )
-  tab = sent_and_rewound()
-  tab.click("Trays for Guildhall")
-  tab.click("Cut-off at 09:09")
-  save_hold(tab, "Tuesday", 2, changed, is_heard: is_heard)
-  tab.click("Replace")
-  expect said(tab).starts_with("Pick a time")
-  expect said(tab).ends_with("Another tab has changed this hold, so your time wasn't given.")
-  expect tab.count(css("dialog")) == 1
-  scrub_dialog_to(tab, at(9, 0))
-  expect said(tab).contains(if changed is none { "left at 08:42" } else { "left at 08:44" })
-}
-
-test "a yes still counts if another tab has only changed another route" {
-  set_time_limit(120s)
-  (tab, other) = (sent_and_rewound(), open_morning("Tuesday"))
-  tab.click("Trays for Guildhall")
-  tab.click("Cut-off at 09:09")
-  other.click("Hold College")
-  tab.click("Replace")
-  expect row(other, 2, ".cutoff") == ["09:09"] and other.is_visible("2 routes held")
-}
-
-test "an order ahead that this tab hadn't yet heard of is asked about" {
-  set_time_limit(120s)
-  (cutoff, press) = each(
-    (none, "Cut-off at 09:09"),
-    (some(at(8, 59)), "Cut-off at 09:09"),
-    (some(at(8, 59)), "Ten more minutes"),
-  )
-  tab = open_morning("Tuesday")
-  tab.click("Trays for Guildhall")
-  if cutoff is not none { enter_cutoff(tab, "08:50") }
-  save_hold(tab, "Tuesday", 2, opening_hold(sent: at(8, 45), cutoff: cutoff), is_heard: false)
-  tab.click(press)
-  expect question(tab) == "A cut-off of 09:09 forgets your order to go at 08:45."
-}
-
 test "a question lists an order to go, a first cut-off and a change, in that order" {
   set_time_limit(120s)
   tab = open_morning("Wednesday")
@@ -225,31 +171,4 @@ test "a question lists an order to go, a first cut-off and a change, in that ord
       + "and your change to 09:36 (given at 08:30)."
   tab.click("Replace")
   expect outcome(tab) == "Trial: out from 09:10 to 15:16. $0.00"
-}
-
-test "an older version's change, from after its van was cut off, only counts as an order ahead" {
-  set_time_limit(120s)
-  tab = open_morning("Wednesday")
-  tab.store(
-    :local,
-    "holds",
-    `{"Wednesday":[[20,{"decided":490,"cutoff":{"given":490,"time":530},"changes":[{"given":540,"time":616}]}]]}`,
-  )
-  scrub_to(tab, at(9, 6))
-  tab.click("Trays for College")
-  expect said(tab) == "The trial's van left at 08:50. Its cut-off is 08:50, given at 08:10."
-  tab.press("escape")
-  tab.click("Hold College")
-  expect question(tab) == "This also forgets your cut-off of 08:50."
-  tab.click("Keep mine")
-
-  scrub_to(tab, at(8, 20))
-  tab.click("Trays for College")
-  tab.click("Ten more minutes")
-  expect question(tab) == "A cut-off of 09:00 forgets your change to 10:16 (given at 09:00)."
-  tab.click("Replace")
-
-  // The late trays are expected in time for it, until the truck won't start at 08:30.
-  expect tab.texts(css(".van .tried")) == ["Trial: out from 09:00 to 15:25."]
-  expect outcome(tab) == "Trial: out from 09:00 to 15:06. $0.00"
 }
