@@ -28,14 +28,16 @@ pub fn give_time(route: Route, request: Request) -> Answer? {
 
   (real, shown) = (copy desk.recorded.run(route.number), desk.cutoff_for(route))
   found = decide(it => it.give_time(real, request))
-  if found is not :refused(_) { return found }
 
-  // Saving reads the newest holds, so the row now shows whatever another tab has done.
+  // Saving reads the newest holds, so the row now shows whatever another tab has done. Ten more
+  // minutes is only explained if that leaves the row as it was.
   has_orders_ahead = desk.current.has_orders_ahead(route.number)
-  match request {
-    :first(time) if is_first_cutoff(route, time) and has_orders_ahead => :needs_a_yes(time)
-    :first(time) if is_first_cutoff(route, time) => none
-    :ten_more if desk.cutoff_for(route) != shown and not has_orders_ahead => none
+  has_changed = desk.cutoff_for(route) != shown
+  match (request, found) {
+    (:first(time), :refused(_)) if is_first_cutoff(route, time) =>
+      if has_orders_ahead { :needs_a_yes(time) } else { none }
+    (:ten_more, :refused(_)) if has_changed and not has_orders_ahead => none
+    (:ten_more, :granted(_)) if not has_changed => desk.answer(route, request)
     else => found
   }
 }

@@ -64,6 +64,13 @@ test "ten more minutes shows what another tab did to the cut-off, in place of a 
   expect refusal(tab) == "" and row(tab, 2, ".cutoff").join("") == shown
 }
 
+test "ten more minutes says why if it leaves the row at noon, whatever another tab had saved" {
+  tab = open_with_cutoff("Tuesday", "Guildhall", "12:00", at(8, 10))
+  save_hold(tab, "Tuesday", 2, opening_hold(cutoff: at(11, 55)), is_heard: false)
+  tab.click("Ten more minutes")
+  expect said(tab) == "Its cut-off is 12:00, given at 08:10. A cut-off can't be later than 12:00."
+}
+
 test "an order ahead that this tab hadn't yet heard of is asked about" {
   set_time_limit(120s)
   (cutoff, press) = each(
