@@ -2,7 +2,6 @@
 import test_tabs { BrowserTab, css }
 import ../driving { open_morning, row, said, scrub_to, set_prices, time_shown, worth_by_night }
 import ../rules/clock { at }
-import ../rules/holds { Hold }
 import ../rules/worth { Prices }
 
 with test_tabs

@@ -5,7 +5,6 @@ import ../driving {
   time_shown, worth_by_night,
 }
 import ../rules/clock { at }
-import ../rules/holds { Hold }
 
 with test_tabs
 
