@@ -1,291 +1,248 @@
 # Hold the Vans
 
-A replay of a delivery office's day, which shows what waiting for a late mail truck would have saved
-and cost on each of 36 routes. The town, its work rates and its six bad mornings are made up.
+When a mail truck is late, a delivery office's supervisor has to decide whether her vans should wait for
+it. This page replays six bad mornings in a made-up town, and shows what waiting would have saved and
+cost on each of its 36 routes.
 
-It's a web page with no server, written in Stet. Stet's pages are experimental, and this one has only
-been tried in Chromium.
+- On the **real day**, every van leaves on time, with whichever trays of mail are ready.
+- A **hold** tells one route's van to wait for the rest of its mail. *Go* is an order to stop waiting.
+- A **cut-off** puts a limit on a hold, as in "wait until 09:05, then go".
+- The **trial** is the day as it would have gone with your holds. It's drawn as a faint line beneath the
+  real one.
+- A trial's **worth** is the value of the extra pieces that it delivers, less the cost of its extra
+  overtime and missed collections. You can set those prices under *Verdicts*.
+
+## Running it
+
+The page is written in Stet, and has no server of its own.
 
     stet run     # serves the page, and prints its address
     stet test    # needs Node 22.15 or later, and Chromium
     stet prove
 
-## Using it
+### An example
 
-- **Pick a morning.** It opens at 08:10, with bad news in and every van still in the yard.
-- **Hold** a route from its row, or many from *Hold several*. The trial runs as a faint line under the
-  real one. *Go* sends a waiting van with what it has, and pressing *Held* takes the hold back.
-- **Give a cut-off** by picking a route's name, and then one of its times to leave or a time of your
-  own. A short row advises its best time. *Hold several* can give each route its best time, or one
-  cut-off to all held vans, and skips any that can't take one.
-- **Change a cut-off** in the same dialog. Pick or type another time, or press *Ten more minutes*.
-  After a rewind, the page asks before a new time replaces what you told that van later.
-- **Play, or drag along the clock.** The side panel sets pieces delivered against overtime and missed
-  collections, and accounts for every piece.
-- **Pick a route's name** to open its trays and see where each one stalled. It also gives the times
-  that are in the lane's tooltips, and the clock's keys work there as they do on the board, except
-  while you're typing a cut-off.
-- **Verdicts** tries the full wait on every route and morning, at prices that you set, and sorts the
-  routes into those worth holding, those that depend and those that should always go. It also gives
-  each route a standing cut-off.
+1. Press *Tuesday*. The clock is at 08:10, and the plant's sorter has jammed. Guildhall's row has 959
+   pieces still upstream, and its van is due back at 14:36.
+2. Press *Hold* on that row. The van would now be back at 16:33. By night, the side panel has +959
+   delivered, +33m of overtime and +2 missed collections, for a worth of +$39.10.
+3. Press the name *Guildhall*, and pick 09:09, which is marked "Best". The dialog says "Its cut-off is
+   09:09, given at 08:10."
+4. Close the dialog, and press *Skip to the end*, just right of *Play*. The van was back at 15:28. The
+   side panel has +485 delivered, with no more overtime or missed collections, for +$72.75.
 
-*How it works*, or the `?` key, gives the town's deadlines and the keyboard shortcuts.
+You can also play the clock or drag along it, act on many routes from *Hold several*, and see in a
+route's dialog where each of its trays stalled. *Verdicts* judges each route over the whole week. *How
+it works*, or the `?` key, gives the town's deadlines and the keyboard shortcuts.
 
-## The owner's rules
+## Rules that must always hold
 
-- **Every place where a tray has lost five minutes or more is marked as a stall,** and its button gives
-  their sum.
-- **Every stall names a setback that led to it,** and never one that's later than the clock. A tray
-  whose truck waits for other trays says so, and gives the news of what held those up. So does one that
-  queues in the office behind other late trays.
-- **A held route's row counts its trial van's mail.** From the minute of the hold, "Ready or aboard"
-  has the trial's figure beside the real one, with a dash for none. Taking the trial's wherever there
-  is one, the rows add up to the trial's "Ready to go" and "In a van" in the side panel.
-- **There's no undo, so the page asks first.** Without a yes, no press forgets an order to go, a
-  cut-off, or more than one hold. *Clear holds* always asks, and says how many of each it would forget.
-  *Held* asks only if that hold has an order to go or a cut-off, and gives their times. Both count
-  decisions that lie ahead of the clock. Declining, or Escape, leaves every decision as it was.
-- **The office knows when a setback will end,** to the minute, as soon as it hears of it. That's a
-  limit of the replay, since a real office is less sure.
-- **A short wait doesn't change a route's verdict.** The three groups, hindsight and *Those that
-  should pay* judge the full wait.
-- **An open tooltip says what a freshly opened one would, or else closes.** It closes when its words
-  change, and opens again once the pointer or the focus comes back.
-- **A double click on a figure in Verdicts does just what one click does.** So does one on any other
-  button that goes away when it's pressed.
-- **Every collection gives its closing time,** to show the slack.
-- **Once every real van has left, the news says how many pieces they left without.**
+1. Every piece is in exactly one place at every moment, and the totals match what has entered.
+2. Reaching a time by playing, jumping or rewinding gives identical figures.
+3. No hold, order to go, cut-off or change of cut-off alters the real day, or any figure from before its
+   own minute, even a projected one. So a rewind shows the cut-off that a van had then.
+4. Whatever news comes, no van that's due out waits past the cut-off that its row shows.
+5. Giving or changing a cut-off never moves the clock or touches another route.
+6. If you rewind and give a van a new time, nothing that you had told it later in the day overrules
+   that.
+7. Without a yes, no press forgets an order to go, a cut-off, or more than one hold.
+8. On the same news and prices, no minute at which a van could still leave is worth more than the one
+   that's marked as its best time.
+
+## The other rules
+
+### Holds
+
+- A held van leaves as soon as its mail is all ready, its cut-off comes, you press *Go*, or it's noon.
+  It never leaves before it's due out, and it takes any tray that's ready that very minute.
+- Pressing *Held* takes a hold back. Pressing *Hold* for a van that has left first rewinds to 08:10, so
+  that no decision is backdated.
+- Routes share no carriers, so holding one never helps or hurts another.
+- From the minute of its hold, a row's "Ready or aboard" has the trial's figure beside the real one,
+  with a dash for none. Taking the trial's wherever there is one, the rows add up to the trial's "Ready
+  to go" and "In a van" in the side panel.
 
 ### Cut-offs
 
-A cut-off says "wait until 09:05, then go". It's a whole minute later than the clock, up to 12:00, and
-giving one also holds the route.
-
-- **The van leaves at the first of these:** its mail is all ready, its cut-off, *Go*, noon. It never
-  leaves before it's due out, and takes any tray that's ready that very minute.
-- **The trial's van must still be in the yard.** Otherwise, or for a bad time, the page says why and
-  changes nothing, not even the clock. Once the van has left, its dialog says when.
-- **A hold has one cut-off,** however often it's changed. *Hold several* skips a van that has one, or
-  that has orders ahead.
-- **It can be changed while its row shows it** and the trial's van is in the yard, to any time that a
-  new one could have. With no orders ahead, nothing is asked, and the time that it already has changes
+- A cut-off is a whole minute that's later than the clock and no later than 12:00, and giving one also
+  holds the route. In a route's dialog, you can pick one or type it as 09:05, 9:05 or 905.
+- The trial's van must still be in the yard. If it isn't, or the time is a bad one, the page says why.
+  It changes nothing, and asks no question.
+- A hold has one cut-off, which can be changed on the same terms while its row shows it, even if it has
+  passed before the van is due out. The row and the projections use each time from the minute it's
+  given. Of two times in one minute the second wins, and the time that a van already has changes
   nothing.
-- **A new time wins over orders ahead.** An order to go, a cut-off or a change is *ahead* if it was given
-  later than the clock. If a van has any, picking or typing a time, or *Ten more minutes*, asks first,
-  even for the time that it already has. The question pauses the clock, and gives each order with its
-  minute. A time that's refused for another reason asks nothing.
-- **A yes forgets just those orders,** and gives the time from this minute. Declining, or Escape, changes
-  no decision, and nor does a yes if another tab has changed that hold meanwhile. Either way, you're back
-  in the route's dialog. *Hold*, *Go* and rewinding keep orders ahead.
-- **Ten more minutes is offered only when it can be changed.** It adds ten minutes to the cut-off,
-  stopping at 12:00, and once there says that it can't be later.
-- **From the minute it's given or changed,** the row shows it and projections use it. Rewinding keeps
-  it, as does bringing its hold forward. It's saved and shared between tabs with its hold.
-- **A van that has left shows the cut-off that it left under,** or none if it had none. One that's given
-  in the same minute as *Go* still shows. Later ones stay saved, and the questions still count them.
-- **A van in the yard has choices:** leaving as soon as it can, and each later minute, up to noon, when
-  one of its trays should be ready. The *best time* is the one worth most by night, at your prices and
-  on the news so far, or the earliest of equals.
-- **An unheld row that's short, and not yet due out, gives its best time.** That's only advice, and
-  counts in no total.
-- **A route's standing cut-off** is the one that would have earned most if used on all six mornings,
-  or the earliest of equals. If none earns anything, it's "On time".
+- *Ten more minutes* is offered only while the cut-off can be changed. It stops at 12:00, and once there
+  says that it can't be later. It's refused if the new time wouldn't be later than the clock.
+- *Hold several* can give each route its best time, or one cut-off to all held vans. It skips a van that
+  has left, has a cut-off or has orders ahead (see below), and its counts say what a press would do.
+- Once a van has left, its dialog says when, and it shows the cut-off that it left under, if it had one.
+  That includes one that was given in the same minute as *Go*. Later ones stay saved.
 
-These must always hold:
+### Rewinding
 
-- Whatever news comes, no van that's due out waits past the cut-off that its row shows.
-- A cut-off changes no figure, even a projected one, before the minute it was given. Nor does a change
-  to one, so a rewind shows the time that it had then.
-- Giving or changing a cut-off never moves the clock or touches another route.
-- Once a cut-off is given or changed, no order that lay ahead overrules it, and none was forgotten
-  without a yes.
-- On the same news and prices, no minute at which a van could still leave is worth more than its best
-  time.
+- Rewinding past a decision keeps it, and it takes effect again when the clock reaches it. An order to
+  go, a cut-off or a change that was given later than the clock is an **order ahead**.
+- A route whose hold lies ahead counts as unheld. Its row gives advice, and *Cut-off for all held vans*
+  neither sets nor counts it.
+- Holding that route from the menu, or giving it a cut-off of its own, brings the hold forward. Pressing
+  *Go* again brings that order forward. Holding and *Go* keep the van's other orders, so they ask
+  nothing.
+- A new time for a van replaces its orders ahead, after a yes. It then counts as given at this minute,
+  even if it's the time that the van already had.
 
-## What was decided where the brief is silent
+### Asking first
 
-- On the real day, every van leaves on time. With no cut-off or order to go, a held van waits for all
-  of its mail, but not past noon.
-- Projections use only the news and the decisions so far, so they can turn out wrong.
-- Pressing *Hold* for a van that has left rewinds to 08:10 first, so that no decision is backdated.
-- Rewinding past a decision keeps it, and it takes effect again when the clock reaches it. Holding
-  that route again from the menu brings the hold forward, and keeps its order to go. Pressing *Go*
-  again brings that order forward. Neither forgets anything, so neither asks.
-- A tray is said to queue behind late trays when those reached the office late, as on Tuesday. Where the
-  bench itself is slow, as on Saturday, its stall gives just that news.
-- Routes share no carriers, so holding one never helps or hurts another.
+There's no undo, so the page asks in these four cases.
+
+- *Clear holds* always asks, and says how many holds, cut-offs and orders to go it would forget.
+- *Held* asks only if that hold has an order to go or a cut-off, and gives their times.
+- A suggested trial, from *Verdicts* or from the hindsight at the end of a day, asks before it replaces
+  a hold, a cut-off or an order to go.
+- Picking or typing a time, or *Ten more minutes*, asks if the van has orders ahead, and gives each with
+  its minute. Only this question pauses the clock, which stays paused whatever you answer. Afterward,
+  you're back in the route's dialog.
+
+The first three count decisions that lie ahead of the clock or came after the van left, and give a
+changed cut-off as the time that it ends up with. Declining, or Escape, changes no decision. A yes
+forgets only what the question was about, so a hold that another tab made or changed meanwhile stays. If
+that keeps a new time from being given, the dialog says so. The focus then goes back to the question's
+button, or to *Hold several* if *Clear holds* is now disabled.
+
+### Best times and verdicts
+
+- A van in the yard has these choices: leaving as soon as it can, or at any later minute, up to noon,
+  when one of its trays should be ready. Its dialog lists all of those, even once it has a cut-off. The
+  time when it's due out can be picked only to change a cut-off, and only if it's still to come.
+- The **best time** is the one that's worth most by night, at your prices and on the news so far, or the
+  earliest of equals. An unheld row that's short of mail and not yet due out advises it, and that counts
+  in no total.
+- *Verdicts* tries the full wait on every route and morning, and sorts the routes into those worth
+  holding, those that depend and those that should always go. Those groups, hindsight and *Those that
+  should pay* all judge only the full wait.
 - A hold that only breaks even isn't worth making. Rows round to the dollar, so a few cents show as +$0.
-- Each morning keeps its own clock and holds. Holds and prices are saved in the browser, and shared by
-  its tabs. Clocks aren't, so a reload opens on Monday at 08:10.
-- A route whose hold lies ahead of the clock counts as unheld. Its row gives advice, a cut-off of its
-  own brings the hold forward, and *Cut-off for all held vans* neither sets nor counts it.
-- A van that has a cut-off still lists all of its choices, so that you can see whether to change it.
-- Of two changes in one minute, the second replaces the first. In a hold that was saved by an older
-  version, a change can come after the cut-off has sent the van, and then it doesn't count.
-- After a yes, even the time that the van already had is shown as given at this minute. The clock stays
-  paused, whatever the answer. If another tab's change makes a yes do nothing, the dialog says so.
-- A cut-off can pass before its van is due out, and can still be changed. *Ten more minutes* is refused
-  if that wouldn't bring it past the clock.
-- While a cut-off can be changed, the time when the van is due out can be picked too, if it's still to
-  come.
-- A question about a changed cut-off gives the time that it ends up with, even if that change lies ahead.
-- The menu's counts say what a press would do. So after a rewind, *Each until its best time* doesn't
-  count a route that has orders ahead.
+- A route's **standing cut-off** is the one that would have earned most if used on all six mornings, or
+  the earliest of equals. If none earns anything, it's "On time".
+
+### News and stalls
+
+- Each morning opens at 08:10, with bad news in and every van still in the yard. Once every real van has
+  left, the news says how many pieces they left without.
+- Projections use only the news and the decisions so far, so they can turn out wrong.
+- Every place where a tray has lost five minutes or more is marked as a **stall**, and the tray's button
+  gives their sum. Each stall names a setback that led to it, and never one that's later than the clock.
+- A tray says so if its truck waited for other trays, or if it queued behind trays that reached the
+  office late, and it gives the news of what held those up. Where the bench itself is slow, as on
+  Saturday, the stall gives just that news.
+- Every collection gives its closing time, to show the slack.
+
+### Saving
+
+- Each morning keeps its own clock and holds. Holds, with their orders, and prices are saved in the
+  browser and shared by its tabs. Clocks aren't, so a reload opens on Monday at 08:10.
+- Holds that an older version saved still load. One of those can have a change from after its cut-off
+  sent the van, and that change doesn't move the van.
+- If any saved hold is damaged, the page starts with no holds on any morning, and doesn't say so.
+  Damaged prices give way to the usual ones.
+
+### Pointer, keyboard and phone
+
+- An open tooltip says what a freshly opened one would. It closes when its words change, and opens again
+  once the pointer or the focus comes back.
+- A double click on a button that goes away when it's pressed, such as a figure in *Verdicts*, does just
+  what one click does.
+- A route's dialog gives the times that are in its lane's tooltips. The clock's keys work there as they
+  do on the board, except while you're typing a cut-off.
 - On a phone, the comparison shows just the trial's worth until you press *Details*.
-- A time is typed on the page's 24-hour clock, as 09:05, 9:05 or, for a phone's keypad, 905.
-- A suggested trial asks before it replaces a hold, a cut-off or an order to go.
-- A yes forgets only what the question was about. A hold that another tab made or changed meanwhile
-  stays. Only the question about orders ahead pauses the clock.
-- After a question, the focus is back on its button. If *Clear holds* has nothing left to clear, it's
-  disabled, and the focus is beside it on *Hold several*.
 
-## The rules that it keeps
+## Limits
 
-The rules are in `site/src/rules`, the state in `site/src/desk.stet`, and the views in
-`site/src/views`. Three limits apply to all that's called proved below:
+- The office knows when a setback will end, to the minute, as soon as it hears of it. A real office is
+  less sure.
+- Stet's pages are experimental, and this one has only been tried in Chromium.
+- There are no styles for forced colors, as in Windows' high contrast, so the lanes' bars and the
+  clock's line vanish there.
+- A route's dialog scrolls sideways a little on a touch phone.
 
-- The proofs are about the rules, apart from those about asking first. That the page hands the rules the
-  right day, holds and prices, and draws and saves their answers, is only tested. `desk.tests` does that
-  beside a plain model of the clocks and holds.
-- What a hold or a time to leave is worth is only tested. The proofs about best times and verdicts take
-  those amounts as given.
-- A proof covers a calculation that finishes. One that fails a check as the page runs gives no answer.
+## What is proved
 
-**Every piece is in exactly one place, and the totals match what entered.**
+The proofs are about the rules in `site/src/rules`, and each covers any calculation that finishes.
 
-- Proved: every tray that's posted for a morning is in its day once, on its own route, and a trial has
-  the same trays (`inbound.stet`, `days.stet`, `holds.stet`).
-- Proved: a piece that has entered is in just one of the nine places, and a place's figure is the
-  number of pieces there (`places.stet`, `days.stet`).
-- Proved: at any minute of any morning, with any holds, the real day's figures and the trial's each
-  add up to the pieces posted so far (`holds.stet`).
-- Proved: a piece only moves onward, and once delivered it stays so. None is delivered before its van
-  has brought it to its street, and all that the van brought are once that's done (`places.stet`).
-- Proved: each route's mail that's ready or aboard, taking the trial's once it's held, adds up to what
-  the trial has ready to go and in its vans (`holds.stet`).
-- Only tested: which trays a morning posts, the pace of the scans along a street, and that a row shows
-  the trial's figure from the minute of its hold.
+- **Every piece is accounted for.** Each tray that's posted is in its day once, on its own route, and a
+  trial has the same trays. A piece is in just one place and only moves onward. It's never delivered
+  before its van reaches its street, and always is once the van has done that street with it aboard.
+  Both days' figures add up to what has been posted, and the routes' mail that's ready or aboard, taking
+  the trial's once a route is held, adds up to the trial's total (`inbound`, `places`, `days`, `holds`).
+- **The past doesn't change.** Moving the clock lands on that minute and leaves the holds alone, and
+  decisions that lie ahead make no difference to the trial. An unheld route is untouched. No new
+  decision alters a piece's place, the overtime or the missed collections at an earlier minute, and
+  taking a hold back alters none from before it was made (`holds`, `replay`).
+- **Vans do as they're told.** A real van leaves on time, and a held one just when the first rule under
+  Holds says, never waiting past the cut-off that's in force. Left to wait, it takes every tray that's
+  ready by then. A van shows that cut-off, and keeps the one that it left under. A hold that doesn't
+  delay its van changes nothing, if the van meets the same setbacks (`days`, `holds`, `replay`).
+- **Decisions are taken as the rules say.** An unheld van that isn't yet due out can be held, a held one
+  can be sent, and a hold with no order to go or cut-off can be taken back. A cut-off, a change or *Ten
+  more minutes* is given just when the rules above allow it, needs a yes just when the van also has
+  orders ahead, and otherwise changes nothing. A new time is in force from that minute, with no order
+  ahead. None of these moves the clock or touches another route (`replay`).
+- **Decisions aren't lost.** Without a yes, every order to go is kept or brought forward, and a time
+  replaces only one from the same minute. Only *Held* can drop a hold unasked, and only if it has no
+  order to go or cut-off. A yes forgets just what you were asked about, and only if that hold hasn't
+  changed since (`replay`). That the page waits for the yes is proved in `app.stet`, which relies on
+  Stet's experimental model of a page. Putting a hold in its saved layout and back loses nothing
+  (`saved_holds`).
+- **Nothing is known early.** The news and the decisions so far are just those from up to now, so later
+  setbacks or cut-offs change no earlier forecast. A tray's history never runs past the clock or blames
+  later news. It blames another truck's trouble only if that truck's mail was ahead of it at its bench.
+  A place is a stall just when the tray's time there is five minutes or more over the usual (`setbacks`,
+  `mornings`, `replay`, `history`).
+- **The advice follows from the amounts.** No minute until noon is worth more than the best time, which
+  is the earliest of equal choices. A route is "Worth holding" just when the full wait was tried and
+  always paid, and "Always go" just when it never paid. Overtime and missed collections are priced with
+  no rounding (`choices`, `verdicts`, `worth`).
 
-**Playing, jumping and rewinding give identical figures.** No figure is ever stepped forward. Each is
-worked out afresh from the morning, the holds, the prices and a whole minute.
+## What is only tested
 
-- Proved: moving the clock to a minute of the day lands on it, and leaves the holds alone. After a
-  rewind, decisions that lie ahead make no difference to the trial at that minute (`replay.stet`).
-- Only tested: that the page reads the same by all three ways.
+Everything else is only tested, mostly against answers that were worked out by hand.
 
-**A hold never alters the recorded day, or anything before the decision.** The recorded day is worked
-out from the morning alone, and the code for a trial can only read it.
+- **The page's own work is tested.** That covers handing the rules the right day, holds and prices,
+  drawing their answers, adding up the comparison, and reading the same after playing, jumping or
+  rewinding. It also covers reading a typed time, the reason for a refusal, the menu's items, the rewind
+  that *Hold* can make, that *Held* acts on its own route, when a question is asked, what it says and
+  which holds it's about. `desk.tests` drives the page beside a plain model of its clocks and holds.
+- **Saving is tested,** including the saved text, sharing it between tabs, and never saving over a hold.
+- **The town's figures are tested.** Those are the trays that a morning posts, the times of trucks,
+  sorting and streets, the overtime and missed collections, and so what any wait is worth. The proofs
+  take those as given. Tests also check that a forecast is right until the next news, and that a held
+  van meets the real one's setbacks.
+- **The lists of advice are tested.** `choices.tests` and `verdicts.tests` compare the best times and
+  standing cut-offs with trying every minute. Which choices are listed, which routes should pay and
+  which mornings a verdict covers are only tested too.
+- **A stall's usual time, sum and causes are tested.** `history.tests` checks each stall of the week, at
+  every minute, against its morning without each setback.
+- **The layout, focus, tooltips and double clicks are tested.** That the clock's lines pass behind the
+  labels has only been checked by eye.
 
-- Proved: a route that isn't held is untouched, and up to the minute of the decision a held one has
-  the same pieces in each place, overtime and missed collections (`holds.stet`).
-- Proved: a new hold, order to go, cut-off or change of cut-off alters none of those figures at any
-  earlier minute. Taking a hold back alters none from before the hold was made (`replay.stet`).
-- Only tested: adding the routes' scores up for the comparison.
+Where the compiler couldn't prove it, the page checks as it runs that scans and cut-offs come in order,
+that a street takes some time, that an index is in range and that no sum overflows. A failed check stops
+that view or click, and doesn't show a wrong figure.
 
-**Vans do as they're told.**
+## The code
 
-- Proved: an unheld van that isn't yet due out can be held, and a held one can be sent, each from the
-  time on the clock. Taking back a hold with no order to go or cut-off removes it. None of these moves
-  the clock, or touches another route's hold (`replay.stet`).
-- Proved: a real van leaves on time (`days.stet`). A held one never leaves early, and otherwise goes
-  at the first minute when its mail is all ready, it has been sent, its cut-off has come, or it's
-  noon. Left to wait, it takes every tray that's ready by its cut-off, or else by noon (`holds.stet`).
-- Proved: no van that's due out waits past the cut-off that's in force. That's the last time it was
-  given, up to the minute on the clock. A change doesn't count if the cut-off has already sent the van
-  (`holds.stet`).
-- Proved: a cut-off is accepted unasked just when it's later than the clock and no later than 12:00, the
-  trial's van is in the yard, and it has no cut-off already and no orders ahead. It then holds the route.
-  A refusal changes nothing (`replay.stet`).
-- Proved: a change is accepted on the same terms, except that the van must have been given a cut-off by
-  now. The new time is in force from that minute. A refusal, or the time that it already has, changes
-  nothing. *Ten more minutes* is such a change, stopping at 12:00. Neither moves the clock, or touches
-  another route's hold (`replay.stet`).
-- Proved: however a van's cut-off is given or changed, it's left with no order ahead to overrule it
-  (`replay.stet`).
-- Proved: a van in the yard has the cut-off that's in force now, and one that has left keeps the one that
-  was in force at that minute (`replay.stet`).
-- Proved: a hold that doesn't delay its van changes nothing, if the van meets the same setbacks as on
-  the real day (`holds.stet`). That it does meet them is only tested.
-- Only tested: that holding a van that has left rewinds first, reading a typed time, the reason for a
-  refusal, the menu's items, and that each morning keeps its own clock and holds. So is what the page
-  shows of a cut-off: that the row and the dialog give that one, when *Ten more minutes* is offered, and
-  when the van left.
+The code is in `site/src`, with each file's tests beside it and the page tests' helpers in
+`driving.tests`. `rules/` has the rules, and `views/` draws the page. `desk.stet` has the page's state,
+and works out every figure afresh from the morning, the holds, the prices and the minute. `player.stet`
+plays its clock. `questions.stet` asks first, `deciding.stet` makes a decision, and `saved.stet` keeps
+it.
 
-**Your decisions aren't lost.**
+The page uses the starter's look, icons, `extra/data_table` for the three tables, and Stet's dialog,
+tabs, menus, toasts, tooltips and shortcuts. These parts might have fitted, but aren't used:
 
-- Proved: moving the clock, holding, sending and giving a cut-off unasked keep every hold and order to go,
-  at the same minute or a sooner one, and every cut-off just as it was (`replay.stet`).
-- Proved: changing a cut-off unasked keeps every hold and order to go too. It replaces only a time that
-  you gave that van in the same minute (`replay.stet`).
-- Proved: the rules have just two ways to forget a hold. The page uses one only for *Held*, and it never
-  forgets an order to go or a cut-off. It uses the other only after you've said yes (`app.stet`,
-  `replay.stet`). This relies on Stet's experimental model of a page.
-- Proved: a yes forgets just the holds that you agreed to lose, and keeps any that has changed since you
-  were asked (`replay.stet`).
-- Proved: the rules have just one way to forget a van's orders ahead and keep its hold, and the page uses
-  it only after a yes. It works just when the hold is as it was when you were asked, the time is a good
-  one, and the van is in the yard. That time is then in force from this minute, and nothing changes at an
-  earlier minute or on another route. Otherwise nothing changes at all (`app.stet`, `replay.stet`).
-- Only tested: that the page never loses a hold by saving over it, and that holds and prices are saved,
-  read back and shared between tabs. So is that *Held* takes back just its own route's hold, when a
-  question is asked, what it says, which holds it's about, and that one pauses the clock.
-
-**Projections use only the news and the decisions so far.**
-
-- Proved: the news so far is just the setbacks that have begun (`setbacks.stet`), and the decisions so
-  far are just those made by now (`replay.stet`). Adding later setbacks doesn't change the morning
-  that the office expects (`mornings.stet`).
-- Proved: giving or changing a cut-off leaves the decisions as they stood at every earlier minute
-  (`replay.stet`).
-- Proved: a tray's history never runs past the clock, and never blames later news. It blames another
-  truck's trouble only in office sorting, and only if that truck's mail was ahead of it at its bench
-  (`history.stet`).
-- Proved: a place counts as a stall just when a tray's time there is five minutes or more over the usual
-  (`history.stet`). Working out the usual time, marking the stalls and adding them up are only tested.
-- Only tested: that the rows, the chart, a route's dialog and the suggested holds use those and not
-  the recorded day, and that a forecast has every tray where it really is until the next news.
-
-**No minute is worth more than the best time.**
-
-- Proved: for any route, trays, news and prices, leaving at any minute from the soonest until noon is
-  worth no more than the best time. If several choices are worth that much, the best time is the
-  earliest of them (`choices.stet`).
-- Only tested: which other choices are listed, and that a choice's figures are what that cut-off then
-  gives. `choices.tests` compares the best time with trying every cut-off, after each piece of news.
-
-**Verdicts follow from what the holds were worth, at your prices.**
-
-- Proved: a route is "Worth holding" just when the full wait was tried at least once and always paid,
-  and "Always go" just when it never paid (`verdicts.stet`).
-- Proved: overtime and missed collections are priced with no rounding (`worth.stet`).
-- Only tested: that the full wait is tried on just the mornings when a route was short, that replaying
-  it earns what Verdicts says, which routes should pay, where a shorter wait paid, and that every screen
-  uses your prices. So are the standing cut-offs, which `verdicts.tests` compares with trying every
-  minute on all six mornings.
-
-Everything else is only tested, mostly against answers worked out by hand: the times of trucks,
-sorting and streets, the amounts of overtime and missed collections, and what a stall is blamed on.
-`history.tests` checks each stall of the week, at every minute, against its morning without each
-setback. `board.tests` checks that the board fits a laptop and a phone.
-`keyboard.tests` follows the focus, and checks that a lane's times can be read without a mouse.
-`tips.tests` checks open tooltips, and `double_click.tests` compares a double click with one click. That
-the clock's lines pass behind the labels has only been checked by eye.
-
-Some things are checked as the page runs, wherever the compiler couldn't prove them: that a tray's
-scans and a cut-off's changes come in order, that a street takes some time, that an index is in range,
-and that no sum overflows. A failed check stops that view or click, and doesn't show a wrong figure.
-Saved holds and prices are checked as they're read. If any hold is damaged, the page starts with no holds
-on any morning, and doesn't say so. Damaged prices give way to the usual ones.
-
-## Stet's parts
-
-It uses the starter's look, icons, `extra/data_table` for the three tables, and the dialog, tabs, menus,
-toasts, tooltips and shortcuts widgets. These might have fitted, and were left:
-
-- `extra/data_table` for the board, which is a chart. Its rows share one time axis with the trucks,
-  the slider and the lines that run down through them.
-- `extra/zoomable`, since dragging the board moves the clock, and zooming would push a row's figures
-  out of sight.
-- `extra/panes`, since the side panel needs one width, and joins a single column on a small screen.
-- The combobox's `MultiSelect`, since routes are chosen on their rows, beside their figures.
-- Toasts for the news, which belongs to the replay's clock and has to come and go as that's scrubbed.
+- `extra/data_table` doesn't suit the board, which is a chart whose rows share one time axis.
+- `extra/zoomable` would clash with dragging the clock, and push a row's figures out of sight.
+- `extra/panes` isn't needed, since the side panel has one width, and joins one column on a small
+  screen.
+- The combobox's `MultiSelect` isn't needed, since routes are chosen on their rows, beside their
+  figures.
+- Toasts don't suit the news, which has to come and go as the replay's clock moves.

@@ -1,6 +1,6 @@
 // Holds the whole page to the brief's rules.
 import test_tabs { BrowserTab, css, open_tab, wait }
-import ./driving { number, open_morning, scrub_to, time_shown }
+import ./driving { number, open_morning, row, said, scrub_to, time_shown }
 import ./rules/clock { at }
 
 with test_tabs
@@ -18,6 +18,23 @@ test "the page opens on Monday, with every route on the board" {
   tab = open_tab("/")
   expect tab.attribute("Monday: Flat tire", "aria-pressed") == "true"
   expect tab.count(css(".route")) == 36
+}
+
+test "the example in README.md has the figures that the page shows" {
+  by_night = css(".score dd:nth-of-type(2)")
+  tab = open_morning("Tuesday")
+  expect time_shown(tab) == "08:10" and row(tab, 2, ".upstream, .back") == ["959", "14:36"]
+  tab.click("Hold Guildhall")
+  expect row(tab, 2, ".held-back") == ["16:33"]
+  expect tab.texts(by_night) == ["+959", "+33m", "+2", "+$39.10"]
+  tab.click("Trays for Guildhall")
+  expect tab.texts(css(".when:has(.best)")) == ["09:09 Best"]
+  tab.click("Cut-off at 09:09")
+  expect said(tab) == "Its cut-off is 09:09, given at 08:10."
+  tab.click("Close")
+  tab.click("Skip to the end")
+  expect row(tab, 2, ".held-back") == ["15:28"]
+  expect tab.texts(by_night) == ["+485", "0m", "0", "+$72.75"]
 }
 
 test "playing, jumping and rewinding to a time all show the same figures" {
