@@ -34,8 +34,11 @@ pub fn give_time(route: Route, request: Request) -> Answer? {
   has_orders_ahead = desk.current.has_orders_ahead(route.number)
   has_changed = desk.cutoff_for(route) != shown
   match (request, found) {
-    (:first(time), :refused(_)) if is_first_cutoff(route, time) =>
-      if has_orders_ahead { :needs_a_yes(time) } else { none }
+    (:first(time), :refused(_)) if is_first_cutoff(route, time) => if has_orders_ahead {
+      :needs_a_yes(time)
+    } else {
+      none
+    }
     (:ten_more, :refused(_)) if has_changed and not has_orders_ahead => none
     (:ten_more, :granted(_)) if not has_changed => desk.answer(route, request)
     else => found
